@@ -1,0 +1,48 @@
+// Parses a shoe's datagram. README.md describes the format.
+import ./reports { Batch, ContactCount, Foot, Report, ShoeId, WalkName }
+
+// The reply to a batch repeats its serial number.
+pub type Request = batch(serial: Int, batch: Batch) | malformed(serial: Int)
+
+// Returns none for a datagram of some other protocol, which gets no reply.
+pub fn parse(datagram: [u8]) -> Request? {
+  lines = (try datagram.utf8()).lines()
+  match (try lines.first()).words().list() {
+    ["BFG1", "REPORTS", digits, walk, foot, shoe] => {
+      serial = try parse_number(digits)
+      batch = parse_batch(walk, foot, shoe, lines[1..]) else return :malformed(serial)
+      :batch(serial, batch)
+    }
+    else => none
+  }
+}
+
+fn parse_batch(walk: Str, letter: Str, shoe: Str, lines: [Str]) -> Batch? {
+  var batch = Batch {
+    walk: try WalkName.of(walk),
+    foot: try Foot.all.first_where(foot => foot.letter == letter),
+    shoe: try ShoeId.of(try parse_number(shoe)),
+    reports: [],
+  }
+
+  for line in lines {
+    if not line.is_blank() { batch.reports.push(try parse_report(line)) }
+  }
+
+  batch
+}
+
+// A report is a word, followed by numbers.
+fn parse_report(line: Str) -> Report? {
+  words = line.words().list()
+  kind = try words.first()
+  var numbers = List<Int>()
+  for word in words[1..] { numbers.push(try parse_number(word)) }
+
+  match (kind, numbers[..]) {
+    ("COUNT", [count]) => :count(try ContactCount.of(count))
+    else => none
+  }
+}
+
+fn parse_number(word: Str) -> Int? { word.parse_digits(10) }

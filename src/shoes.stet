@@ -1,0 +1,56 @@
+// Serves the shoes, over UDP. A batch is acknowledged only once it's on disk.
+import error
+import net
+import tasks
+import server/rules
+import ./datagrams
+import ./reports { Batch }
+import ./state { database, Refusal }
+
+const max_datagram_size = 1_472  // This fills one Ethernet frame.
+
+data Datagram { sender: net.Peer, bytes: List<u8> }
+
+// Gives each datagram a task of its own, until it's canceled or the socket fails.
+pub fn serve(socket: net.Socket) {
+  tasks.workers<Datagram>(
+    limits: tasks.request_limits,
+    () => next_datagram(socket),
+    datagram => {
+      reply = respond(datagram.bytes) else return
+
+      // A shoe that gets no reply sends its datagram again.
+      _ = Udp.reply(socket, datagram.sender, "{reply}\n")
+    },
+  )
+}
+
+fn next_datagram(socket: net.Socket) -> tasks.Next<Datagram> {
+  var bytes = List<u8>()
+  match Udp.receive(socket, edit bytes, max_datagram_size) {
+    :ok(_, sender) => :ok(Datagram { sender, bytes })
+    :refused | :timed_out => :not_yet
+    :closed | :canceled | :malformed => :done
+  }
+}
+
+fn respond(datagram: [u8]) -> Text? {
+  match try datagrams.parse(datagram) {
+    :batch(serial, batch) => save(serial, batch)
+    :malformed(serial) => "ERR {serial} bad"
+  }
+}
+
+fn save(serial: Int, batch: Batch) -> Text {
+  database.change(rules.no_caller(), (state, tx) => state.record(batch, tx.now)) catch e {
+    match e {
+      Refusal(refusal) => return "ERR {serial} {refusal.name}"
+      error.Error(failure) => {
+        Log.line("can't save a batch: {failure}")
+        return "ERR {serial} down"
+      }
+    }
+  }
+
+  "OK {serial}"
+}

@@ -1,5 +1,8 @@
 // Parses a shoe's datagram. README.md describes the format.
-import ./reports { Batch, ContactCount, Foot, Report, ShoeId, WalkName }
+import ./reports {
+  Batch, Check, CheckNumber, Contact, ContactCount, ContactNumber, Foot, LapNumber, Meters, Reading,
+  Report, ShoeId, Split, WalkName,
+}
 
 // The reply to a batch repeats its serial number.
 pub type Request = batch(serial: Int, batch: Batch) | malformed(serial: Int)
@@ -40,6 +43,24 @@ fn parse_report(line: Str) -> Report? {
   for word in words[1..] { numbers.push(try parse_number(word)) }
 
   match (kind, numbers[..]) {
+    ("STEP", [number, touchdown, liftoff]) if touchdown < liftoff => :contact(
+      try ContactNumber.of(number),
+      Contact { touchdown: try Reading.of(touchdown), liftoff: try Reading.of(liftoff) },
+    )
+    ("CLOCK", [number, sent, run, answer, received]) if sent <= received => :check(
+      try CheckNumber.of(number),
+      Check {
+        sent: try Reading.of(sent),
+        run,
+        answer: try Reading.of(answer),
+        received: try Reading.of(received),
+      },
+    )
+    ("LAP", [number, start, end, meters]) if start < end => :split(try LapNumber.of(number), Split {
+      start: try Reading.of(start),
+      end: try Reading.of(end),
+      meters: try Meters.of(meters),
+    })
     ("COUNT", [count]) => :count(try ContactCount.of(count))
     else => none
   }

@@ -9,6 +9,7 @@ import system
 import tasks
 import server/listener
 import server/saved_state
+import server/saved_state_disk
 import ./coach
 import ./shoes
 import ./state { database }
@@ -46,5 +47,7 @@ fn main() {
   system.private_file_modes()  // so that this machine's other users can't read what it saves
   options = cli.read<Options>("both-feet")
   data: Path = options.data?.path() else "data"
-  with saved_state.Store = database.open_in(data) { database.upkeep().run(() => serve(options)) }
+  with saved_state.Store = saved_state_disk.open_in(database, data) {
+    database.upkeep().run(() => serve(options))
+  }
 }

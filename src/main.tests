@@ -53,6 +53,18 @@ test "a bad batch is refused whole, and another protocol's datagram gets no repl
   })
 }
 
+test "a repeat is acknowledged again, and a batch that contradicts a report is refused whole" {
+  with_server(() => {
+    for _ in 0..2 {
+      expect send("left", "BFG1 REPORTS 1 ana L 11\nSTEP 1 100 400") == "OK 1"
+    }
+
+    expect send("left", "BFG1 REPORTS 2 ana L 11\nSTEP 2 700 900\nSTEP 1 100 401")
+      == "ERR 2 conflict"
+    expect listed_walks() == ["ana 1"]
+  })
+}
+
 test "a line that isn't a command closes the connection, and the lines after it aren't run" {
   with_server(() => {
     reply = write_bytes("stranger", "HELLO\nWALKS\n", 1s)

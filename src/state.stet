@@ -2,7 +2,9 @@
 // coach asks, so the order in which reports arrive can't matter.
 import server/saved_state
 import server/store
-import ./reports { Batch, ContactCount, Foot, ShoeId, WalkName }
+import ./reports {
+  Batch, Check, Contact, ContactCount, Foot, LapNumber, ShoeId, ShoeLog, Split, WalkLog, WalkName,
+}
 
 const max_walks = 10_000
 
@@ -10,11 +12,18 @@ pub data Shoe { id: ShoeId, contacts_made: ContactCount = 0 }
 pub data Walk { first_heard: Moment, left: Shoe? = none, right: Shoe? = none }
 
 pub type Refusal =
-  | shoe  // Another shoe already reports for this foot, or this one has restarted.
-  | full  // There's no room for another walk.
+  | shoe      // Another shoe already reports for this foot, or this one has restarted.
+  | conflict  // A different report with the same number came earlier.
+  | full      // There's no room for another walk.
+
+// A report's key is its walk, its foot's name and its number.
+type Reports<T: Copy + Owned + store.DiskRow> = store.Table<(WalkName, Text, Int), T, store.OnDisk>
 
 pub type State {
   pub readonly walks: store.Table<WalkName, Walk> = store.Table(max_rows: max_walks),
+  contacts: Reports<Contact> = store.Table(),
+  checks: Reports<Check> = store.Table(),
+  splits: Reports<Split> = store.Table(),
 }
 
 pub State is store.Tables
@@ -43,6 +52,12 @@ pub fn State.record(edit self, batch: Batch, now: Moment) fails Refusal {
 
   for report in batch.reports {
     match report {
+      :contact(number, contact) => {
+        keep(edit @contacts, batch, number, contact)
+        shoe.contacts_made = max(shoe.contacts_made, number)
+      }
+      :check(number, check) => keep(edit @checks, batch, number, check)
+      :split(number, split) => keep(edit @splits, batch, number, split)
       :count(count) => shoe.contacts_made = max(shoe.contacts_made, count)
     }
   }
@@ -53,4 +68,33 @@ pub fn State.record(edit self, batch: Batch, now: Moment) fails Refusal {
   }
 
   @walks.put(batch.walk, walk)
+}
+
+// A shoe sends a report until it's acknowledged, so an exact repeat is normal.
+fn keep<T: Copy + Owned + Equal + store.DiskRow>(
+  edit table: Reports<T>,
+  batch: Batch,
+  number: Int,
+  report: T,
+) fails Refusal {
+  key: (WalkName, Text, Int) = (batch.walk, batch.foot.name, number)
+  earlier = table.get(key) else return table.insert(key, report)
+  if earlier != report { fail :conflict }
+}
+
+pub fn State.log(self, name: WalkName) -> WalkLog? {
+  walk = try @walks.get(name)
+  WalkLog { left: @shoe_log(name, walk, :left), right: @shoe_log(name, walk, :right) }
+}
+
+fn State.shoe_log(self, name: WalkName, walk: Walk, foot: Foot) -> ShoeLog {
+  shoe: (WalkName, Text) = (name, foot.name)
+  var contacts: List<Contact?> = List.filled(walk.contacts_made(foot), none)
+  for row in @contacts.all().under(shoe) { contacts[row.key().2 - 1] = row.value() }
+
+  ShoeLog {
+    contacts,
+    checks: @checks.all().under(shoe).values(),
+    splits: @splits.all().under(shoe).map(row => (LapNumber(row.key().2), row.value())),
+  }
 }

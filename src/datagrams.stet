@@ -4,13 +4,14 @@ import ./reports {
   Report, ShoeId, Split, WalkName,
 }
 
-// The reply to a batch repeats its serial number.
-pub type Request = batch(serial: Int, batch: Batch) | malformed(serial: Int)
+// A reply repeats its request's `sent` or `serial`, so that the shoe can match the two.
+pub type Request = time(sent: Reading) | batch(serial: Int, batch: Batch) | malformed(serial: Int)
 
 // Returns none for a datagram of some other protocol, which gets no reply.
 pub fn parse(datagram: [u8]) -> Request? {
   lines = (try datagram.utf8()).lines()
   match (try lines.first()).words().list() {
+    ["BFG1", "TIME", sent] => :time(try Reading.of(try parse_number(sent)))
     ["BFG1", "REPORTS", digits, walk, foot, shoe] => {
       serial = try parse_number(digits)
       batch = parse_batch(walk, foot, shoe, lines[1..]) else return :malformed(serial)

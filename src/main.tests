@@ -1,5 +1,8 @@
 // These tests run the real main on a simulated network, disk and clock.
-import server/scenarios { checkpoint, send_sigterm, udp_connect_to, write_bytes }
+import tasks
+import server/scenarios {
+  checkpoint, send_sigterm, set_disk_fault, start, udp_connect_to, wait, write_bytes,
+}
 
 with scenarios
 
@@ -24,6 +27,42 @@ fn listed_walks() -> List<Text> {
   listing.lines()[2..].map(line => {
     [name, _, count] = line.words().list() else panic("a row has three cells")
     "{name} {count}"
+  })
+}
+
+// Returns the collector's run, and what its clock showed.
+fn ask_time() -> (Int, Int) {
+  reply = send("timer", "BFG1 TIME 123")
+  ["TIME", "123", run, answer] = reply.words().list() else panic("the reply was {reply}")
+  (run.to_int() else panic("a run is a number"), answer.to_int() else panic("so is a time"))
+}
+
+test "the collector's clock counts microseconds, and a restart begins a new run" {
+  with_server(() => {
+    (run, before) = ask_time()
+    wait(5s)
+    (same_run, after) = ask_time()
+    expect same_run == run and 5_000_000 <= after - before < 5_200_000
+
+    send_sigterm()
+    start([])
+    expect ask_time().0 != run
+  })
+}
+
+test "a clock check doesn't wait for a batch that's being saved" {
+  with_server(() => {
+    set_disk_fault(:slow(2s))
+    (reply, waited_ms) = tasks.all(
+      () => send("left", "BFG1 REPORTS 1 ana L 11\nCOUNT 5"),
+      () => {
+        wait(100ms)
+        since = checkpoint()
+        _ = ask_time()
+        checkpoint().at - since.at
+      },
+    )
+    expect reply == "OK 1" and waited_ms <= 100
   })
 }
 

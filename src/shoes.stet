@@ -11,13 +11,18 @@ const max_datagram_size = 1_472  // This fills one Ethernet frame.
 
 data Datagram { sender: net.Peer, bytes: List<u8> }
 
+// The clock that the shoes check theirs against. It's the steady one, since the date can be set
+// back. That starts again with the program, so each run has its own number.
+type Stopwatch { run: Int, started: MonotonicTime }
+
 // Gives each datagram a task of its own, until it's canceled or the socket fails.
 pub fn serve(socket: net.Socket) {
+  stopwatch = Stopwatch { run: Random.below(1 << 32), started: Clock.monotonic() }
   tasks.workers<Datagram>(
     limits: tasks.request_limits,
     () => next_datagram(socket),
     datagram => {
-      reply = respond(datagram.bytes) else return
+      reply = respond(datagram.bytes, stopwatch) else return
 
       // A shoe that gets no reply sends its datagram again.
       _ = Udp.reply(socket, datagram.sender, "{reply}\n")
@@ -34,8 +39,9 @@ fn next_datagram(socket: net.Socket) -> tasks.Next<Datagram> {
   }
 }
 
-fn respond(datagram: [u8]) -> Text? {
+fn respond(datagram: [u8], stopwatch: Stopwatch) -> Text? {
   match try datagrams.parse(datagram) {
+    :time(sent) => "TIME {sent} {stopwatch.run} {(Clock.monotonic() - stopwatch.started).micros()}"
     :batch(serial, batch) => save(serial, batch)
     :malformed(serial) => "ERR {serial} bad"
   }

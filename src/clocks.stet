@@ -1,0 +1,107 @@
+// Relates the two shoes' clocks. The shoes never talk to each other, so each is compared with the
+// collector's clock, which then cancels out. Nothing assumes that a datagram's two trips take
+// equally long, so a slow network widens the uncertainty and can't move a span off the truth.
+import ./reports { Check }
+import ./spans { Span }
+
+// Two clocks may drift apart by one microsecond in this many, which is 100 parts per million.
+const drift_period = 10_000
+
+// Clocks show whole microseconds, so an interval may be off by one on each of two clocks.
+const rounding = 2
+
+// A reading is placed by this many syncs on each side of it, so that a slow check does no harm.
+const reach = 8
+
+// What the two shoes' clocks showed at one instant.
+data Sync { left: Span, right: Span }
+
+pub type Clocks {
+  syncs: List<Sync>,      // in the order of the right shoe's clock
+  is_steady: List<Bool>,  // for each place among the syncs, whether those around it agree
+}
+
+pub fn Clocks.new(left: [Check], right: [Check]) -> Clocks {
+  var syncs = paired(left, right).map(((own, other)) => Sync { left: own, right: other })
+    + paired(right, left).map(((own, other)) => Sync { left: other, right: own })
+  syncs.sort_by_int(sync => sync.right.middle())
+  is_steady = List.filled_by(syncs.size + 1, place => all_agree(around(syncs, place)))
+  Clocks { syncs, is_steady }
+}
+
+// Returns what the left shoe's clock showed when the right one showed `reading`. That's none if
+// the clocks haven't been compared, or if the nearby checks show that one jumped or drifts too
+// fast.
+pub fn Clocks.to_left(self, reading: Span) -> Span? {
+  place = @syncs.partition_point(sync => sync.right.middle() <= reading.middle())
+  if not @is_steady[place] { return none }
+  narrowest(around(@syncs, place).map(sync => carry(reading, sync.right, sync.left)))
+}
+
+// At some instant, one clock showed `from` and another showed `to`. Returns what the second showed
+// when the first showed `reading`.
+fn carry(reading: Span, from: Span, to: Span) -> Span {
+  // Whatever the clocks really showed, the result has the truth, if they drift no more than
+  // allowed.
+  claim every first_then: Int, first_now: Int, second_then: Int, second_now: Int {
+    if from.has(first_then)
+        and reading.has(first_now)
+        and to.has(second_then)
+        and keep_time(first_now - first_then, second_now - second_then) {
+      result.has(second_now)
+    }
+  }
+
+  elapsed = reading.minus(from)
+  Span {
+    low: to.low + elapsed.low - max_drift(elapsed.low),
+    high: to.high + elapsed.high + max_drift(elapsed.high),
+  }
+}
+
+// Whether two clocks' measures of one interval are within 100 parts per million, after rounding.
+spec fn keep_time(first: Int, second: Int) -> Bool {
+  ((second - first).abs() - 2) * 1_000_000 <= first.abs() * 100
+}
+
+fn max_drift(elapsed: Int) -> Int { elapsed.abs().ceil_div(drift_period) + rounding }
+
+fn narrowest(spans: [Span]) -> Span? {
+  // Combining several checks never loses a value that they all allow.
+  claim every truth: Int {
+    if not spans.is_empty() and (every span in spans { span.has(truth) }) {
+      result is some(found) and found.has(truth)
+    }
+  }
+
+  var common = try spans.first()
+  for span in spans { common = try common.overlap(span) }
+  common
+}
+
+// Returns what the shoe's own clock and the other shoe's showed as each check was answered. A check
+// is left out if the other shoe made none in the same run of the collector.
+fn paired(own: [Check], other: [Check]) -> List<(Span, Span)> {
+  others_by_run = other.sorted_by(check => check.answer).group_by(check => check.run)
+  own.filter_map(check => {
+    partner = try nearest(try others_by_run.get(check.run), check.answer)
+    carried =
+      carry(Span.around(check.answer, 0), Span.around(partner.answer, 0), round_trip(partner))
+    (round_trip(check), carried)
+  })
+}
+
+fn nearest(checks: [Check], answer: Int) -> Check? {
+  place = checks.partition_point(check => check.answer < answer)
+  [place - 1, place].filter_map(at => checks.get(at)).min_by(check => (check.answer - answer).abs())
+}
+
+fn round_trip(check: Check) -> Span { Span { low: check.sent, high: check.received } }
+
+fn around(syncs: [Sync], place: Int) -> [Sync] {
+  syncs[max(place - reach, 0)..min(place + reach, syncs.size)]
+}
+
+fn all_agree(syncs: [Sync]) -> Bool {
+  syncs.all(a => syncs.all(b => carry(b.right, a.right, a.left).overlap(b.left) is not none))
+}

@@ -1,0 +1,75 @@
+const second = 1_000_000
+
+type Rate = Int where -49 <= it <= 49  // parts per million
+type Delay = Int where 0 <= it <= 500_000
+type Second = Int where 1 <= it <= 20_000
+
+data TrueClock { zero: u32, rate: Rate = 0 }
+
+data Exchange {
+  at: Second,
+  out: Delay = 1_000,
+  back: Delay = 1_000,
+  is_after_restart: Bool = false,
+}
+
+fn TrueClock.at(self, time: Int) -> Int { @zero + time + (time * @rate).floor_div(1_000_000) }
+
+fn TrueClock.check(self, exchange: Exchange) -> Check {
+  time = exchange.at * second
+  Check {
+    sent: @at(time - exchange.out),
+    run: if exchange.is_after_restart { 2 } else { 1 },
+    answer: if exchange.is_after_restart { time } else { time + 777 * second },
+    received: @at(time + exchange.back),
+  }
+}
+
+const left_clock = TrueClock { zero: 5_000_000 }
+const right_clock = TrueClock { zero: 0 }
+
+fn placed(clocks: Clocks, seconds: Int) -> Span? {
+  clocks.to_left(Span.around(seconds * second, 0))
+}
+
+test "the true time is inside the span, whatever the offsets, drifts, delays and restarts" (
+  left: TrueClock,
+  right: TrueClock,
+  left_exchanges: List<Exchange>,
+  right_exchanges: List<Exchange>,
+  at: Second,
+) {
+  clocks =
+    Clocks(left_exchanges.map(it => left.check(it)), right_exchanges.map(it => right.check(it)))
+  found = clocks.to_left(Span.around(right.at(at * second), 0))
+  if left_exchanges.any(a => right_exchanges.any(b => a.is_after_restart == b.is_after_restart)) {
+    expect found is some(span) and span.low <= left.at(at * second) <= span.high
+  } else {
+    expect found is none
+  }
+}
+
+test "the uncertainty is half of both round trips, and grows by 0.1 ms a second" {
+  clocks = Clocks([left_clock.check(Exchange { at: 10 })], [right_clock.check(Exchange { at: 10 })])
+  expect placed(clocks, 10) == Span.around(15 * second, 2_005)
+  expect placed(clocks, 70)?.uncertainty() == 8_005
+}
+
+test "a slow check does no harm beside a quick one" {
+  exchanges = [Exchange { at: 10 }, Exchange { at: 11, back: 400_000 }]
+  clocks =
+    Clocks(exchanges.map(it => left_clock.check(it)), exchanges.map(it => right_clock.check(it)))
+  expect placed(clocks, 11)?.uncertainty() == 2_105
+}
+
+test "a clock that jumps isn't trusted around the jump, and is trusted again later" {
+  exchanges = List.filled_by(40, i => Exchange { at: 5 + 10 * i })
+  jumped = TrueClock { zero: left_clock.zero + 30_000 }
+  clocks = Clocks(
+    exchanges.map(it => if it.at < 200 { left_clock.check(it) } else { jumped.check(it) }),
+    exchanges.map(it => right_clock.check(it)),
+  )
+  expect placed(clocks, 100)?.middle() == 105 * second
+  for seconds in 190..=210 { expect placed(clocks, seconds) is none }
+  expect placed(clocks, 300)?.middle() == 305 * second + 30_000
+}

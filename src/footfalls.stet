@@ -1,0 +1,55 @@
+// Puts both shoes' contacts on one timeline, which is the left shoe's clock.
+import ./clocks { Clocks }
+import ./reports { Contact, Foot, Reading }
+import ./spans { Span }
+
+// A sensor that's read a thousand times a second is off by up to this many microseconds.
+const sensor_error = 500
+
+pub data Stance { touchdown: Span, liftoff: Span }
+
+// What's known of one contact. A foot has one of these for each number, so neighbors in its list
+// are consecutive contacts.
+pub type Footfall =
+  | timed(Stance)
+  | untimed  // The report arrived, but its times can't be trusted.
+  | missing
+
+pub fn on_timeline(clocks: Clocks, foot: Foot, reading: Reading) -> Span? {
+  sensed = Span.around(reading, sensor_error)
+  match foot {
+    :left => sensed
+    :right => clocks.to_left(sensed)
+  }
+}
+
+pub fn place(clocks: Clocks, foot: Foot, contacts: [Contact?]) -> List<Footfall> {
+  // A lost report leaves a hole, which nothing fills or closes up.
+  claim result.size == contacts.size
+  claim every at, contact in contacts { (result[at] is :missing) == (contact is none) }
+
+  var footfalls = contacts.map(contact => place_one(clocks, foot, contact))
+  distrust_overlaps(edit footfalls)
+  footfalls
+}
+
+fn place_one(clocks: Clocks, foot: Foot, report: Contact?) -> Footfall {
+  contact = report else return :missing
+  touchdown = on_timeline(clocks, foot, contact.touchdown) else return :untimed
+  liftoff = on_timeline(clocks, foot, contact.liftoff) else return :untimed
+  :timed(Stance { touchdown, liftoff })
+}
+
+// A foot can't land before it has lifted, so such times come from a faulty clock or sensor. Looking
+// at the next contact too keeps one wild time from condemning all that follow it.
+fn distrust_overlaps(edit footfalls: [Footfall]) {
+  var last_trusted: Stance? = none
+  for at in 0..footfalls.size {
+    :timed(stance) = footfalls[at] else continue
+    is_early = last_trusted is some(previous) and overlaps(previous, stance)
+    is_late = footfalls.get(at + 1) is some(:timed(next)) and overlaps(stance, next)
+    if is_early or is_late { footfalls[at] = :untimed } else { last_trusted = stance }
+  }
+}
+
+fn overlaps(first: Stance, second: Stance) -> Bool { second.touchdown.high < first.liftoff.low }

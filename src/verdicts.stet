@@ -1,0 +1,123 @@
+// Judges one stride. A stride begins when a foot lifts off, and its gap is the time from then until
+// the other foot lands. The gap is negative if that foot was already down.
+import ./footfalls { Footfall, Stance }
+import ./spans { Span }
+
+pub type Verdict = grounded(gap: Span) | airborne(gap: Span) | undecided(Doubt)
+
+pub type Doubt =
+  | too_close(gap: Span)  // The gap is within the uncertainty.
+  | no_report             // A contact that would decide it hasn't been reported.
+  | no_clock              // Such a contact's times can't be trusted.
+  | out_of_step           // The feet didn't clearly take turns.
+
+pub fn Verdict.gap(self) -> Span? {
+  match self {
+    :grounded(gap) | :airborne(gap) | :undecided(:too_close(gap)) => gap
+    :undecided(_) => none
+  }
+}
+
+// Judges the stride from `own[at]` to `other[partner]`. The claims hold for any partner, so a wrong
+// choice can only leave the stride undecided.
+pub fn judge(own: [Footfall], at: Size, other: [Footfall], partner: Size) -> Verdict {
+  // A stride is called airborne only when its gap exceeds the uncertainty.
+  claim if result is :airborne(gap) { gap.middle() > gap.uncertainty() }
+
+  // It takes the contacts on both sides of the flight, from both feet, with no number skipped.
+  claim if result is :airborne(_) {
+    own.get(at) is some(:timed(_))
+      and own.get(at + 1) is some(:timed(_))
+      and other.get(partner - 1) is some(:timed(_))
+      and other.get(partner) is some(:timed(_))
+  }
+
+  decide(own, at, other, partner) catch doubt { :undecided(doubt) }
+}
+
+fn decide(own: [Footfall], at: Size, other: [Footfall], partner: Size) -> Verdict fails Doubt {
+  liftoff = stance_at(own, at).liftoff
+  landing = stance_at(other, partner)
+  gap = landing.touchdown.minus(liftoff)
+  if gap.low <= 0 < gap.high { fail :too_close(gap) }
+
+  if gap.high <= 0 {
+    require_order(liftoff, landing.liftoff)
+    return :grounded(gap)
+  }
+
+  // The other foot had already lifted, and this one didn't come down again first.
+  require_order(stance_at(other, partner - 1).liftoff, liftoff)
+  require_order(landing.touchdown, stance_at(own, at + 1).touchdown)
+  :airborne(gap)
+}
+
+fn stance_at(footfalls: [Footfall], at: Int) -> Stance fails Doubt {
+  match footfalls.get(at) {
+    some(:timed(stance)) => stance
+    some(:untimed) => fail :no_clock
+    some(:missing) | none => fail :no_report
+  }
+}
+
+fn require_order(first: Span, second: Span) fails Doubt {
+  if first.high > second.low { fail :out_of_step }
+}
+
+// ## What a verdict says about the real walk
+
+// A contact as it really happened, whether or not its report arrived.
+pub data TrueContact { touchdown: Int, liftoff: Int }
+
+// The footfalls are an honest account of one foot's contacts, though any may be missing.
+pub spec fn describes(footfalls: [Footfall], truth: [TrueContact]) -> Bool {
+  footfalls.size <= truth.size
+    and (every contact in truth { contact.touchdown < contact.liftoff })
+    and (every i in 0..truth.size, j in 0..i { truth[j].liftoff <= truth[i].touchdown })
+    and every at, footfall in footfalls {
+      if footfall is :timed(stance) {
+        stance.touchdown.has(truth[at].touchdown) and stance.liftoff.has(truth[at].liftoff)
+      }
+    }
+}
+
+pub spec fn is_in_the_air(truth: [TrueContact], from: Int, to: Int) -> Bool {
+  every contact in truth { contact.liftoff <= from or to <= contact.touchdown }
+}
+
+// Whichever reports were lost, neither foot touched the ground during a flight that's called.
+pub proof fn nobody_is_wrongly_accused(
+  own: [Footfall],
+  at: Size,
+  other: [Footfall],
+  partner: Size,
+  own_truth: [TrueContact],
+  other_truth: [TrueContact],
+) {
+  require describes(own, own_truth), describes(other, other_truth)
+
+  claim if judge(own, at, other, partner) is :airborne(gap) {
+    from = own_truth[at].liftoff
+    to = other_truth[partner].touchdown
+    from < to
+      and gap.has(to - from)
+      and is_in_the_air(own_truth, from, to)
+      and is_in_the_air(other_truth, from, to)
+  }
+}
+
+// In a stride that's called grounded, the other foot really was down at the liftoff.
+pub proof fn nobody_is_wrongly_cleared(
+  own: [Footfall],
+  at: Size,
+  other: [Footfall],
+  partner: Size,
+  own_truth: [TrueContact],
+  other_truth: [TrueContact],
+) {
+  require describes(own, own_truth), describes(other, other_truth)
+
+  claim if judge(own, at, other, partner) is :grounded(_) {
+    other_truth[partner].touchdown <= own_truth[at].liftoff <= other_truth[partner].liftoff
+  }
+}

@@ -59,6 +59,13 @@ pub data ShoeLog {
 
 pub data WalkLog { left: ShoeLog, right: ShoeLog }
 
+pub fn WalkLog.shoe(self, foot: Foot) -> read ShoeLog {
+  match foot {
+    :left => @left
+    :right => @right
+  }
+}
+
 fn is_walk_name(text: Str) -> Bool {
   1 <= text.size <= 64 and text.bytes.all(c => c is 'a'..='z' | '0'..='9' | '-')
 }

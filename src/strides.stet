@@ -1,0 +1,93 @@
+// Interleaves the two feet. Every contact that a shoe has made ends in one stride, whether or not
+// its report arrived.
+import ./clocks { Clocks }
+import ./footfalls { Footfall }
+import ./reports { Foot, WalkLog }
+import ./verdicts { Verdict }
+
+pub data Stride {
+  foot: Foot,   // the one that pushed off
+  number: Int,  // of that foot's contact
+  time: Int?,   // about when it lifted, on the timeline, which is only used to sort and group
+  verdict: Verdict,
+}
+
+// A timed contact's place among its foot's footfalls, and about when it ended.
+data Liftoff { at: Size, time: Int }
+
+// Returns the strides in the order they were walked, followed by those that have no time.
+pub fn interleave(log: WalkLog, clocks: Clocks) -> List<Stride> {
+  // Every stride is there exactly once, and there are no others.
+  claim every foot: Foot, number: Int {
+    times_listed(result, foot, number)
+      == if 1 <= number <= log.shoe(foot).contacts.size { 1 } else { 0 }
+  }
+
+  left = footfalls.place(clocks, :left, log.left.contacts)
+  right = footfalls.place(clocks, :right, log.right.contacts)
+  var strides = pushed_off_by(:left, left, right) + pushed_off_by(:right, right, left)
+  strides.sort_by_int(stride => stride.time else Int.max_value())
+  strides
+}
+
+spec fn times_listed(strides: [Stride], foot: Foot, number: Int) -> Int {
+  strides.count(stride => stride.foot == foot and stride.number == number)
+}
+
+fn pushed_off_by(foot: Foot, own: [Footfall], other: [Footfall]) -> List<Stride> {
+  claim every pusher: Foot, number: Int {
+    times_listed(result, pusher, number)
+      == if pusher == foot and 1 <= number <= own.size { 1 } else { 0 }
+  }
+
+  own_liftoffs = liftoffs(own)
+  other_liftoffs = liftoffs(other)
+  var strides = List<Stride>()
+  for at in 0..own.size {
+    invariant every pusher: Foot, number: Int {
+      times_listed(strides, pusher, number)
+        == if pusher == foot and 1 <= number <= at { 1 } else { 0 }
+    }
+
+    time = estimate_time(own_liftoffs, at)
+
+    // A contact with no time is undecided whichever partner it's given.
+    partner = if time is some(lifted) { find_partner(other_liftoffs, lifted) } else { 0 }
+    strides.push(Stride {
+      foot,
+      number: at + 1,
+      time,
+      verdict: verdicts.judge(own, at, other, partner),
+    })
+  }
+
+  strides
+}
+
+fn liftoffs(all: [Footfall]) -> List<Liftoff> {
+  var found = List<Liftoff>()
+  for at, footfall in all {
+    if footfall is :timed(stance) { found.push(Liftoff { at, time: stance.liftoff.middle() }) }
+  }
+
+  found
+}
+
+// Contacts without a time of their own are spread evenly between their timed neighbors.
+fn estimate_time(known: [Liftoff], at: Size) -> Int? {
+  place = known.partition_point(liftoff => liftoff.at < at)
+  after = try known.get(place)
+  if after.at == at { return after.time }
+  before = try known.get(place - 1)
+  before.time + (after.time - before.time) / (after.at - before.at) * (at - before.at)
+}
+
+// The other foot takes the weight with its first timed contact that ends after `time`. If there's
+// none, the place after the last one shows what's lacking.
+fn find_partner(other: [Liftoff], time: Int) -> Size {
+  if other.get(other.partition_point(liftoff => liftoff.time <= time)) is some(next) {
+    return next.at
+  }
+
+  if other.last() is some(last) { last.at + 1 } else { 0 }
+}

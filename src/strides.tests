@@ -1,0 +1,94 @@
+import ./tallies { Tally }
+import ./walker { SimulatedShoe, Walker }
+
+type Gap = Int where -60_000 <= it <= 60_000
+type Delay = Int where 0 <= it <= 20_000
+
+fn strides_of(log: WalkLog) -> List<Stride> {
+  interleave(log, Clocks(log.left.checks, log.right.checks))
+}
+
+fn names(strides: [Stride]) -> Text {
+  strides.map(stride => "{stride.foot.letter}{stride.number}").join(" ")
+}
+
+fn lose(edit log: WalkLog, step: Int) {
+  edit shoe = if step % 2 == 0 { log.left } else { log.right }
+  shoe.contacts[step / 2] = none
+}
+
+test "the feet take turns, and a lost stride keeps its place" {
+  var log = Walker { gaps: List.filled(8, -20_000) }.log()
+  for step in [2, 3, 4] { lose(edit log, step) }
+  expect names(strides_of(log)) == "L1 R1 L2 R2 L3 R3 L4 R4"
+}
+
+test "verdicts match the true gaps, whatever is lost and however lopsided the network is" (
+  steps: List<(Gap, u8)>,
+  delays: [Delay; 4],
+) {
+  athlete = Walker {
+    left: SimulatedShoe { zero: 0, rate: 49, out: delays[0], back: delays[1] },
+    right: SimulatedShoe { zero: 123_456_789, rate: -49, out: delays[2], back: delays[3] },
+    gaps: steps.map(step => Int(step.0)),
+  }
+
+  has_arrived = steps.map(step => step.1 % 5 != 1)
+  var log = athlete.log()
+  for step, arrived in has_arrived {
+    if not arrived { lose(edit log, step) }
+  }
+
+  strides = strides_of(log)
+  expect strides.size == steps.size
+  margin = delays.sum() + 4_000
+  for stride in strides {
+    gap = athlete.true_gap(stride.foot, stride.number)
+    if stride.verdict.gap() is some(span) { expect span.low <= gap <= span.high }
+    if stride.verdict is :airborne(_) { expect gap > 0 }
+    if stride.verdict is :grounded(_) { expect gap <= 0 }
+
+    // A clear stride isn't left undecided if the reports around it arrived.
+    step = 2 * (stride.number - 1) + Int(stride.foot)
+    if gap < -margin and [0, 1].all(n => has_arrived.get(step + n) == true) {
+      expect stride.verdict is :grounded(_)
+    }
+
+    if gap > margin and [-1, 0, 1, 2].all(n => has_arrived.get(step + n) == true) {
+      expect stride.verdict is :airborne(_)
+    }
+  }
+}
+
+test "the stride after a lost contact can still be grounded" {
+  var log = Walker { gaps: [0, -4_001, 0] }.log()
+  lose(edit log, 0)
+  expect strides_of(log)[0] is Stride { foot: :right, number: 1, verdict: :grounded(_), .. }
+}
+
+test "no pattern of lost reports puts a grounded walker in the air" {
+  whole = Walker { gaps: List.filled(10, -20_000) }.log()
+  for pattern in 0..1_024 {
+    var log = copy whole
+    for step in 0..10 {
+      if ((pattern >> step) & 1) == 1 { lose(edit log, step) }
+    }
+
+    tally = Tally.of(strides_of(log))
+    expect tally.airborne == 0 and tally.grounded + tally.undecided == 10
+  }
+}
+
+test "until both shoes have checked their clocks, every stride is undecided" {
+  var log = Walker { gaps: List.filled(6, 40_000) }.log()
+  log.right.checks.clear()
+  expect strides_of(log).map(stride => stride.verdict)
+    == List.filled(6, Verdict.undecided(:no_clock))
+}
+
+test "a tally counts each kind of verdict" {
+  log = Walker { gaps: [-30_000, 20_000, 1_000, -10_000, -20_000, 0] }.log()
+  tally = Tally.of(strides_of(log))
+  expect (tally.grounded, tally.airborne, tally.undecided, tally.too_close) == (3, 1, 2, 1)
+  expect tally.median_gap is some(gap) and -10_100 < gap < -9_900
+}

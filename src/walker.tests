@@ -1,0 +1,62 @@
+// A simulated athlete, whose true gaps are known. The shoes' clocks have different zeros and rates.
+import ./reports { Check, Contact, Foot, ShoeLog, Split, WalkLog }
+
+const step_time = 300_000
+const check_period = 5_000_000
+const start_time = 1_000_000
+
+// `rate` is in parts per million, and `out` and `back` are the network's delays.
+pub data SimulatedShoe { zero: Int, rate: Int, out: Int = 1_000, back: Int = 1_000 }
+
+pub data Walker {
+  left: SimulatedShoe = SimulatedShoe { zero: 7_000_000, rate: 20 },
+  right: SimulatedShoe = SimulatedShoe { zero: 1_800_000_000_000_000, rate: -25 },
+  gaps: List<Int> = [],    // The left foot pushes off first, and then they take turns.
+  laps: List<Split> = [],  // in true time
+}
+
+// Walks 600 m at this many seconds a kilometer, with these gaps in milliseconds.
+pub fn Walker.walk_lap(edit self, pace: Int, left_gap: Int, right_gap: Int) {
+  start = @now()
+  for _ in 0..pace { @gaps.extend([left_gap * 1_000, right_gap * 1_000]) }
+  @laps.push(Split { start, end: @now(), meters: 600 })
+}
+
+// This is halfway through the next contact.
+fn Walker.now(self) -> Int { start_time + @gaps.size * step_time + step_time / 2 }
+
+pub fn Walker.true_gap(self, foot: Foot, number: Int) -> Int { @gaps[2 * (number - 1) + Int(foot)] }
+
+pub fn Walker.log(self) -> WalkLog {
+  WalkLog { left: @shoe_log(:left, @left), right: @shoe_log(:right, @right) }
+}
+
+fn Walker.shoe_log(self, foot: Foot, shoe: SimulatedShoe) -> ShoeLog {
+  var log = ShoeLog {}
+  for step in Int(foot)..@gaps.size by 2 {
+    touchdown = start_time + step * step_time
+    liftoff = touchdown + step_time - @gaps[step]
+    log.contacts.push(Contact { touchdown: shoe.clock(touchdown), liftoff: shoe.clock(liftoff) })
+  }
+
+  for time in start_time..@now() by check_period {
+    log.checks.push(Check {
+      sent: shoe.clock(time - shoe.out),
+      run: 1,
+      answer: time,
+      received: shoe.clock(time + shoe.back),
+    })
+  }
+
+  for at, lap in @laps {
+    log.splits.push(
+      (at + 1, Split { ..lap, start: shoe.clock(lap.start), end: shoe.clock(lap.end) })
+    )
+  }
+
+  log
+}
+
+fn SimulatedShoe.clock(self, time: Int) -> Int {
+  @zero + time + (time * @rate).floor_div(1_000_000)
+}

@@ -1,8 +1,13 @@
 // Serves the coach, over TCP. A command is one line, and its reply is `OK n` followed by n lines,
 // or `ERR` and a reason.
+import cores
+import error
 import net
 import server/listener
+import server/store
+import ./laps { Analysis }
 import ./pages
+import ./reports { WalkName }
 import ./state { database }
 
 const max_line_size = 1_024
@@ -12,7 +17,13 @@ pub const options: listener.Options = listener.Options {
   shutdown_timeout: 4s,
 }
 
-type Command = walks
+type Command = walks | show(WalkName, Page)
+type Page = laps
+
+table Rejection | message: Str {
+  missing       | "no such walk"
+  busy          | "busy"
+}
 
 pub fn handle_connection(edit connection: listener.Connection) {
   loop {
@@ -22,8 +33,7 @@ pub fn handle_connection(edit connection: listener.Connection) {
 
     // The client may be speaking another protocol, so its later lines mustn't run as commands.
     command = parse_command(line) else return connection.send("ERR unknown command\n")
-    page = run(command)
-    connection.send("OK {page.count("\n")}\n{page}")
+    connection.send(respond(command))
   }
 }
 
@@ -39,12 +49,39 @@ fn parse_command(line: [u8]) -> Command? {
   text = (try line.utf8()).lower_ascii()
   match text.words().list() {
     ["walks"] => :walks
+    ["laps", name] => :show(try WalkName.of(name), :laps)
     else => none
   }
 }
 
+fn respond(command: Command) -> Text {
+  page = run(command) catch e {
+    match e {
+      Rejection(rejection) => return "ERR {rejection.message}\n"
+      error.Error(failure) => {
+        Log.line("can't answer the coach: {failure}")
+        return "ERR down\n"
+      }
+    }
+  }
+
+  "OK {page.count("\n")}\n{page}"
+}
+
 fn run(command: Command) -> Text {
   match command {
-    :walks => pages.walks(database.state().walks.all().to_list())
+    :walks => pages.walk_list(database.state().walks.all().to_list())
+    :show(name, page) => {
+      log = store.read_state(database.state(), state => state.log(name)) else fail Rejection.missing
+
+      // This runs on another thread, since a clock check that's kept waiting is less exact.
+      cores.compute(() => render(laps.analyze(log), page)) else fail Rejection.busy
+    }
+  }
+}
+
+fn render(analysis: Analysis, page: Page) -> Text {
+  match page {
+    :laps => pages.lap_list(analysis)
   }
 }

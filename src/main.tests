@@ -3,6 +3,7 @@ import tasks
 import server/scenarios {
   checkpoint, send_sigterm, set_disk_fault, start, udp_connect_to, wait, write_bytes,
 }
+import ./walker { Walker }
 
 with scenarios
 
@@ -19,6 +20,12 @@ fn send(shoe: Str, datagram: Str) -> Text {
 // Sends a coach's command on the named connection, which stays open, and returns the reply.
 fn ask(command: Str, connection: Str = "coach") -> Text {
   write_bytes(connection, "{command}\n", 10s).bytes().utf8_lossy().trim_end()
+}
+
+fn upload(walk: Str, athlete: Walker) {
+  for serial, datagram in walker.datagrams(walk, athlete.log()) {
+    expect send("shoes", datagram) == "OK {serial}"
+  }
 }
 
 // Returns each walk's name and its number of strides.
@@ -101,6 +108,24 @@ test "a repeat is acknowledged again, and a batch that contradicts a report is r
     expect send("left", "BFG1 REPORTS 2 ana L 11\nSTEP 2 700 900\nSTEP 1 100 401")
       == "ERR 2 conflict"
     expect listed_walks() == ["ana 1"]
+  })
+}
+
+test "the coach reads each lap, and the strides since the last one" {
+  var athlete = Walker {}
+  athlete.walk_lap(300, -20, -20)
+  athlete.walk_lap(250, 25, -10)
+  athlete.gaps.extend([-20_000, -20_000])
+  with_server(() => {
+    expect ask("LAPS ana") == "ERR no such walk"
+    upload("ana", athlete)
+    expect ask("laps ana") == """
+      OK 4
+      lap   meters  pace  grounded  airborne  undecided  share  gap ms
+      1        600  5:00       600         0          0     0%   -20.0
+      2        600  4:10       250       250          0    50%    -9.9
+      none       -     -         1         0          1     0%   -20.0
+      """
   })
 }
 

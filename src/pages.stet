@@ -1,9 +1,14 @@
 // The tables that the coach reads. Every line of a page ends with a newline.
 import unicode
+import ./figures
+import ./laps { Analysis }
 import ./reports { WalkName }
 import ./state { Walk }
+import ./tallies { Tally }
 
-pub fn walks(all: [(WalkName, Walk)]) -> Text {
+const tally_headings: List<Text> = ["grounded", "airborne", "undecided", "share", "gap ms"]
+
+pub fn walk_list(all: [(WalkName, Walk)]) -> Text {
   var rows: List<List<Text>> = [["walk", "first heard", "strides"]]
   for (name, walk) in all {
     first_heard = Moment.from_seconds(walk.first_heard.seconds())
@@ -11,4 +16,39 @@ pub fn walks(all: [(WalkName, Walk)]) -> Text {
   }
 
   unicode.format_table(rows, [:left, :left, :right])
+}
+
+pub fn lap_list(analysis: Analysis) -> Text {
+  var rows: List<List<Text>> = [tally_heading(["lap", "meters", "pace"])]
+  for lap in analysis.laps {
+    rows.push(
+      tally_row(["{lap.number}", "{lap.meters}", figures.pace(lap.pace)], Tally.of(lap.strides))
+    )
+  }
+
+  if not analysis.outside_laps.is_empty() {
+    rows.push(tally_row(["none", "-", "-"], Tally.of(analysis.outside_laps)))
+  }
+
+  table_of_numbers(rows)
+}
+
+fn tally_heading(labels: List<Text>) -> List<Text> { labels + tally_headings }
+
+fn tally_row(labels: List<Text>, tally: Tally) -> List<Text> {
+  cells: List<Text> = [
+    "{tally.grounded}",
+    "{tally.airborne}",
+    "{tally.undecided}",
+    figures.airborne_share(tally),
+    tally.median_gap.map(gap => figures.signed_milliseconds(gap)) else "-",
+  ]
+  labels + cells
+}
+
+// The first row has the headings, and the first column has the labels.
+fn table_of_numbers(rows: [List<Text>]) -> Text {
+  var alignments = List.filled(rows[0].size, unicode.Align.right)
+  alignments[0] = :left
+  unicode.format_table(rows, alignments)
 }

@@ -18,6 +18,7 @@ data Liftoff { at: Size, time: Int }
 // Returns the strides in the order they were walked, followed by those that have no time.
 pub fn interleave(log: WalkLog, clocks: Clocks) -> List<Stride> {
   // Every stride is there exactly once, and there are no others.
+  claim result.size == log.left.contacts.size + log.right.contacts.size
   claim every foot: Foot, number: Int {
     times_listed(result, foot, number)
       == if 1 <= number <= log.shoe(foot).contacts.size { 1 } else { 0 }
@@ -35,6 +36,7 @@ spec fn times_listed(strides: [Stride], foot: Foot, number: Int) -> Int {
 }
 
 fn pushed_off_by(foot: Foot, own: [Footfall], other: [Footfall]) -> List<Stride> {
+  claim result.size == own.size
   claim every pusher: Foot, number: Int {
     times_listed(result, pusher, number)
       == if pusher == foot and 1 <= number <= own.size { 1 } else { 0 }

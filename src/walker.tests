@@ -60,3 +60,36 @@ fn Walker.shoe_log(self, foot: Foot, shoe: SimulatedShoe) -> ShoeLog {
 fn SimulatedShoe.clock(self, time: Int) -> Int {
   @zero + time + (time * @rate).floor_div(1_000_000)
 }
+
+// Returns the datagrams that the two shoes would send. Each one's serial number is its index.
+pub fn datagrams(walk: Str, log: WalkLog) -> List<Text> {
+  var all = List<Text>()
+  for foot in Foot.all {
+    lines = report_lines(log.shoe(foot))
+    for chunk in lines.chunks(20) {
+      all.push("BFG1 REPORTS {all.size} {walk} {foot.letter} 1\n{chunk.join("\n")}")
+    }
+  }
+
+  all
+}
+
+fn report_lines(log: ShoeLog) -> List<Text> {
+  var lines = List<Text>()
+  for at, report in log.contacts {
+    if report is some(contact) {
+      lines.push("STEP {at + 1} {contact.touchdown} {contact.liftoff}")
+    }
+  }
+
+  for at, check in log.checks {
+    lines.push("CLOCK {at + 1} {check.sent} {check.run} {check.answer} {check.received}")
+  }
+
+  for (number, split) in log.splits {
+    lines.push("LAP {number} {split.start} {split.end} {split.meters}")
+  }
+
+  lines.push("COUNT {log.contacts.size}")
+  lines
+}

@@ -1,0 +1,22 @@
+// How numbers are written for the coach.
+import ./laps { Pace }
+import ./tallies { Tally }
+
+pub fn pace(seconds: Pace) -> Text { "{seconds / 60}:{(seconds % 60).zero_pad(2)}" }
+
+pub fn milliseconds(micros: Int, places: Size = 1) -> Text {
+  (F64(micros) / 1_000.0).to_fixed(places)
+}
+
+pub fn signed_milliseconds(micros: Int, places: Size = 1) -> Text {
+  "{if micros < 0 { "-" } else { "+" }}{milliseconds(micros.abs(), places)}"
+}
+
+// The share is rounded down, so that it never seems to reach a threshold that it hasn't.
+pub fn airborne_share(tally: Tally) -> Text {
+  if tally.measured() == 0 { "-" } else { "{100 * tally.airborne / tally.measured()}%" }
+}
+
+expect pace(245) == "4:05"
+expect signed_milliseconds(-20_040) == "-20.0"
+expect signed_milliseconds(3_001, 3) == "+3.001"

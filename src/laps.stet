@@ -1,0 +1,77 @@
+// Gives each stride the pace of the lap that it was walked in.
+import ./clocks { Clocks }
+import ./footfalls
+import ./reports { Foot, LapNumber, Meters, Split, WalkLog }
+import ./strides { Stride }
+
+pub type Pace = Int  // in seconds a kilometer, so less is faster
+
+// Its start and end are on the timeline.
+pub data Lap {
+  number: LapNumber,
+  start: Int,
+  end: Int,
+  meters: Meters,
+  pace: Pace,
+  strides: List<Stride> = [],
+}
+
+// A whole walk, judged.
+pub data Analysis {
+  strides: List<Stride>,
+  laps: List<Lap>,             // in the order they began
+  outside_laps: List<Stride>,  // such as a warm-up, or a lap that hasn't been reported yet
+}
+
+pub fn analyze(log: WalkLog) -> Analysis {
+  // The laps and what's outside them add up to all the contacts that the shoes have made.
+  claim result.strides.size == log.left.contacts.size + log.right.contacts.size
+  claim result.laps.sum(lap => lap.strides.size) + result.outside_laps.size == result.strides.size
+
+  clocks = Clocks(log.left.checks, log.right.checks)
+  all = strides.interleave(log, clocks)
+  var laps = empty_laps(log, clocks), outside_laps = List<Stride>()
+  for done, stride in all {
+    invariant laps.sum(lap => lap.strides.size) + outside_laps.size == done
+
+    if find_lap(laps, stride) is some(at) {
+      laps[at].strides.push(stride)
+    } else {
+      outside_laps.push(stride)
+    }
+  }
+
+  Analysis { strides: all, laps, outside_laps }
+}
+
+// A lap is cut short if another begins before it ends.
+pub fn find_lap(laps: [Lap], stride: Stride) -> Size? {
+  time = try stride.time
+  at = try Size.of(laps.partition_point(lap => lap.start <= time) - 1)
+  if time < laps[at].end { at } else { none }
+}
+
+// Either shoe may report a lap. If both do, the left one's split is used.
+fn empty_laps(log: WalkLog, clocks: Clocks) -> List<Lap> {
+  claim result.sum(lap => lap.strides.size) == 0
+
+  var laps = List<Lap>(), numbers = Set<Int>()
+  for foot in Foot.all {
+    for (number, split) in log.shoe(foot).splits {
+      start = footfalls.on_timeline(clocks, foot, split.start)?.middle() else continue
+      end = footfalls.on_timeline(clocks, foot, split.end)?.middle() else continue
+      if numbers.add(number) {
+        laps.push(Lap { number, start, end, meters: split.meters, pace: pace_of(split) })
+      }
+    }
+  }
+
+  laps.sort_by_int(lap => lap.start)
+  laps
+}
+
+// This is rounded to the nearest second.
+fn pace_of(split: Split) -> Pace {
+  milliseconds_per_kilometer = (split.end - split.start) / split.meters
+  (milliseconds_per_kilometer + 500) / 1_000
+}

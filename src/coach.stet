@@ -7,8 +7,10 @@ import server/listener
 import server/store
 import ./laps { Analysis }
 import ./pages
-import ./reports { WalkName }
+import ./reports { LapNumber, WalkName }
 import ./state { database }
+import ./stride_list
+import ./verdicts
 
 const max_line_size = 1_024
 
@@ -18,7 +20,7 @@ pub const options: listener.Options = listener.Options {
 }
 
 type Command = walks | show(WalkName, Page)
-type Page = laps
+type Page = laps | strides(stride_list.Filter)
 
 table Rejection | message: Str {
   missing       | "no such walk"
@@ -47,9 +49,20 @@ pub fn send_goodbye(socket: net.Conn, reason: listener.EndReason) {
 
 fn parse_command(line: [u8]) -> Command? {
   text = (try line.utf8()).lower_ascii()
-  match text.words().list() {
+  words = text.words().list()
+  match words {
     ["walks"] => :walks
     ["laps", name] => :show(try WalkName.of(name), :laps)
+    ["strides", name, ..] => :show(try WalkName.of(name), :strides(try parse_filter(words[2..])))
+    else => none
+  }
+}
+
+fn parse_filter(words: [Str]) -> stride_list.Filter? {
+  kind = verdicts.Kind.from_name(words.first() else "")
+  match words[if kind is none { 0 } else { 1 }..] {
+    [] => stride_list.Filter { kind }
+    [lap] => stride_list.Filter { kind, lap: try LapNumber.of(try lap.parse_digits(10)) }
     else => none
   }
 }
@@ -83,5 +96,6 @@ fn run(command: Command) -> Text {
 fn render(analysis: Analysis, page: Page) -> Text {
   match page {
     :laps => pages.lap_list(analysis)
+    :strides(filter) => stride_list.page(analysis, filter)
   }
 }

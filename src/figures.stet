@@ -4,6 +4,11 @@ import ./tallies { Tally }
 
 pub fn pace(seconds: Pace) -> Text { "{seconds / 60}:{(seconds % 60).zero_pad(2)}" }
 
+pub fn stopwatch(micros: Int) -> Text {
+  seconds = micros / 1_000_000
+  "{seconds / 60}:{(seconds % 60).zero_pad(2)}.{micros / 100_000 % 10}"
+}
+
 pub fn milliseconds(micros: Int, places: Size = 1) -> Text {
   (F64(micros) / 1_000.0).to_fixed(places)
 }
@@ -18,5 +23,6 @@ pub fn airborne_share(tally: Tally) -> Text {
 }
 
 expect pace(245) == "4:05"
+expect stopwatch(61_250_000) == "1:01.2"
 expect signed_milliseconds(-20_040) == "-20.0"
 expect signed_milliseconds(3_001, 3) == "+3.001"

@@ -37,6 +37,11 @@ fn listed_walks() -> List<Text> {
   })
 }
 
+fn listed_strides(filter: Str) -> Text {
+  listing = ask("STRIDES ana {filter}")
+  listing.lines()[2..].map(line => line.cut(' ').0).join(" ")
+}
+
 // Returns the collector's run, and what its clock showed.
 fn ask_time() -> (Int, Int) {
   reply = send("timer", "BFG1 TIME 123")
@@ -108,6 +113,50 @@ test "a repeat is acknowledged again, and a batch that contradicts a report is r
     expect send("left", "BFG1 REPORTS 2 ana L 11\nSTEP 2 700 900\nSTEP 1 100 401")
       == "ERR 2 conflict"
     expect listed_walks() == ["ana 1"]
+  })
+}
+
+// The right shoe's clock is 4 s ahead of the left's, and its third contact is missing.
+const left_batch = """
+  BFG1 REPORTS 1 ana L 11
+  CLOCK 1 1000000 7 501000 1002000
+  STEP 1 1000000 1320000
+  STEP 2 1600000 1875000
+  STEP 3 2200000 2520000
+  STEP 4 2800000 3120000
+  LAP 1 1000000 2890000 7
+  """
+
+const right_batch = """
+  BFG1 REPORTS 1 ana R 22
+  CLOCK 1 5000000 7 501000 5002000
+  STEP 1 5300000 5615000
+  STEP 2 5900000 6199000
+  STEP 4 7100000 7420000
+  """
+
+test "the coach reads each stride, and a late report settles those that waited for it" {
+  with_server(() => {
+    expect send("left", left_batch) == "OK 1" and send("right", right_batch) == "OK 1"
+    expect ask("STRIDES ana") == """
+      OK 9
+      stride       time   lap     gap ms     +/- ms  verdict
+      L1         0:00.0     1    -19.999      3.035  grounded
+      R1         0:00.2     1    -15.000      3.066  grounded
+      L2         0:00.5     1    +25.001      3.095  airborne
+      R2         0:00.8     1     +1.000      3.124  undecided (too close)
+      L3         0:01.2     1          -          -  undecided (no report)
+      R3         0:01.4     1          -          -  undecided (no report)
+      L4         0:01.8     -    -19.999      3.215  grounded
+      R4         0:02.1     -          -          -  undecided (no report)
+      """
+
+    expect listed_strides("airborne") == "L2"
+    expect listed_strides("1") == "L1 R1 L2 R2 L3 R3"
+    expect listed_strides("undecided 1") == "R2 L3 R3"
+
+    expect send("right", "BFG1 REPORTS 2 ana R 22\nSTEP 3 6500000 6820000") == "OK 2"
+    expect listed_strides("grounded") == "L1 R1 L3 R3 L4"
   })
 }
 

@@ -11,6 +11,17 @@ pub type Doubt =
   | no_clock              // Such a contact's times can't be trusted.
   | out_of_step           // The feet didn't clearly take turns.
 
+// A verdict without its details.
+pub type Kind = grounded | airborne | undecided
+
+pub fn Verdict.kind(self) -> Kind {
+  match self {
+    :grounded(_) => :grounded
+    :airborne(_) => :airborne
+    :undecided(_) => :undecided
+  }
+}
+
 pub fn Verdict.gap(self) -> Span? {
   match self {
     :grounded(gap) | :airborne(gap) | :undecided(:too_close(gap)) => gap

@@ -1,0 +1,50 @@
+// The page with a line for each stride. It can be very long, so its columns have fixed widths and
+// it's written a line at a time.
+import ./figures
+import ./laps { Analysis }
+import ./reports { LapNumber }
+import ./verdicts { Kind, Verdict }
+
+pub data Filter { kind: Kind? = none, lap: LapNumber? = none }
+
+pub fn page(analysis: Analysis, filter: Filter) -> Text {
+  var text = line("stride", "time", "lap", "gap ms", "+/- ms", "verdict")
+  for stride in analysis.strides {
+    lap = laps.find_lap(analysis.laps, stride).map(at => analysis.laps[at].number)
+    if filter.kind is some(kind) and kind != stride.verdict.kind() { continue }
+    if filter.lap is not none and filter.lap != lap { continue }
+
+    gap = stride.verdict.gap()
+    text.add(
+      line(
+        "{stride.foot.letter}{stride.number}",
+        time_since(analysis.strides[0].time, stride.time) else "-",
+        lap.map(number => "{number}") else "-",
+        gap.map(span => figures.signed_milliseconds(span.middle(), 3)) else "-",
+        gap.map(span => figures.milliseconds(span.uncertainty(), 3)) else "-",
+        describe(stride.verdict),
+      )
+    )
+  }
+
+  text
+}
+
+fn line(stride: Str, time: Str, lap: Str, gap: Str, uncertainty: Str, verdict: Str) -> Text {
+  "{stride.pad_end(7)} {time.pad_start(9)} {lap.pad_start(5)} "
+    + "{gap.pad_start(10)} {uncertainty.pad_start(10)}  {verdict}\n"
+}
+
+fn time_since(start: Int?, time: Int?) -> Text? { figures.stopwatch((try time) - (try start)) }
+
+fn describe(verdict: Verdict) -> Text {
+  :undecided(doubt) = verdict else return verdict.kind().name
+  reason = match doubt {
+    :too_close(_) => "too close"
+    :no_report => "no report"
+    :no_clock => "no clock"
+    :out_of_step => "out of step"
+  }
+
+  "undecided ({reason})"
+}

@@ -10,6 +10,7 @@ import ./pages
 import ./reports { LapNumber, WalkName }
 import ./state { database }
 import ./stride_list
+import ./summary
 import ./verdicts
 
 const max_line_size = 1_024
@@ -20,7 +21,7 @@ pub const options: listener.Options = listener.Options {
 }
 
 type Command = walks | show(WalkName, Page)
-type Page = laps | strides(stride_list.Filter)
+type Page = report | laps | strides(stride_list.Filter)
 
 table Rejection | message: Str {
   missing       | "no such walk"
@@ -52,6 +53,7 @@ fn parse_command(line: [u8]) -> Command? {
   words = text.words().list()
   match words {
     ["walks"] => :walks
+    ["report", name] => :show(try WalkName.of(name), :report)
     ["laps", name] => :show(try WalkName.of(name), :laps)
     ["strides", name, ..] => :show(try WalkName.of(name), :strides(try parse_filter(words[2..])))
     else => none
@@ -95,6 +97,7 @@ fn run(command: Command) -> Text {
 
 fn render(analysis: Analysis, page: Page) -> Text {
   match page {
+    :report => summary.page(analysis)
     :laps => pages.lap_list(analysis)
     :strides(filter) => stride_list.page(analysis, filter)
   }

@@ -1,6 +1,7 @@
-// How numbers are written for the coach.
+// How numbers and reasons are written for the coach.
 import ./laps { Pace }
 import ./tallies { Tally }
+import ./verdicts { Doubt }
 
 pub fn pace(seconds: Pace) -> Text { "{seconds / 60}:{(seconds % 60).zero_pad(2)}" }
 
@@ -20,6 +21,13 @@ pub fn signed_milliseconds(micros: Int, places: Size = 1) -> Text {
 // The share is rounded down, so that it never seems to reach a threshold that it hasn't.
 pub fn airborne_share(tally: Tally) -> Text {
   if tally.measured() == 0 { "-" } else { "{100 * tally.airborne / tally.measured()}%" }
+}
+
+pub table reason(doubt: Doubt) -> Str {
+  :too_close(_) => "too close"
+  :no_report    => "no report"
+  :no_clock     => "no clock"
+  :out_of_step  => "out of step"
 }
 
 expect pace(245) == "4:05"

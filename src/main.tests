@@ -160,6 +160,26 @@ test "the coach reads each stride, and a late report settles those that waited f
   })
 }
 
+test "the report counts each leg's strides, and says what it's waiting for" {
+  with_server(() => {
+    expect send("left", left_batch) == "OK 1"
+    expect ask("REPORT ana").contains("That takes contacts and clock checks from both shoes.")
+
+    expect send("right", right_batch) == "OK 1"
+    report = ask("REPORT ana")
+    expect report.contains("Leg:       Neither leg can be singled out.\n")
+    expect report.ends_with("""
+      Timing:    A typical gap is known to within 3.1 ms.
+      Undecided: 3 no report, 1 too close
+
+      push-off  grounded  airborne  undecided  share  gap ms
+      left             2         1          1    33%   -20.0
+      right            1         0          3     0%   -15.0
+      both             3         1          4    20%   -17.5
+      """)
+  })
+}
+
 test "the coach reads each lap, and the strides since the last one" {
   var athlete = Walker {}
   athlete.walk_lap(300, -20, -20)
@@ -172,7 +192,7 @@ test "the coach reads each lap, and the strides since the last one" {
       OK 4
       lap   meters  pace  grounded  airborne  undecided  share  gap ms
       1        600  5:00       600         0          0     0%   -20.0
-      2        600  4:10       250       250          0    50%    -9.9
+      2        600  4:10       250       250          0    50%    +7.5
       none       -     -         1         0          1     0%   -20.0
       """
   })

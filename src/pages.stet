@@ -33,6 +33,15 @@ pub fn lap_list(analysis: Analysis) -> Text {
   table_of_numbers(rows)
 }
 
+pub fn leg_list(left: Tally, right: Tally, both: Tally) -> Text {
+  table_of_numbers([
+    tally_heading(["push-off"]),
+    tally_row(["left"], left),
+    tally_row(["right"], right),
+    tally_row(["both"], both),
+  ])
+}
+
 fn tally_heading(labels: List<Text>) -> List<Text> { labels + tally_headings }
 
 fn tally_row(labels: List<Text>, tally: Tally) -> List<Text> {
@@ -41,7 +50,7 @@ fn tally_row(labels: List<Text>, tally: Tally) -> List<Text> {
     "{tally.airborne}",
     "{tally.undecided}",
     figures.airborne_share(tally),
-    tally.median_gap.map(gap => figures.signed_milliseconds(gap)) else "-",
+    tally.typical_gap.map(gap => figures.signed_milliseconds(gap)) else "-",
   ]
   labels + cells
 }

@@ -39,12 +39,5 @@ fn time_since(start: Int?, time: Int?) -> Text? { figures.stopwatch((try time) -
 
 fn describe(verdict: Verdict) -> Text {
   :undecided(doubt) = verdict else return verdict.kind().name
-  reason = match doubt {
-    :too_close(_) => "too close"
-    :no_report => "no report"
-    :no_clock => "no clock"
-    :out_of_step => "out of step"
-  }
-
-  "undecided ({reason})"
+  "undecided ({figures.reason(doubt)})"
 }

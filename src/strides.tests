@@ -90,5 +90,10 @@ test "a tally counts each kind of verdict" {
   log = Walker { gaps: [-30_000, 20_000, 1_000, -10_000, -20_000, 0] }.log()
   tally = Tally.of(strides_of(log))
   expect (tally.grounded, tally.airborne, tally.undecided, tally.too_close) == (3, 1, 2, 1)
-  expect tally.median_gap is some(gap) and -10_100 < gap < -9_900
+}
+
+test "the typical gap is between the legs', and a lopsided network doesn't move it" {
+  var athlete = Walker { right: SimulatedShoe { zero: 0, rate: 0, out: each(1_000, 15_000) } }
+  athlete.walk_lap(250, 30, -10)
+  expect Tally.of(strides_of(athlete.log())).typical_gap is some(gap) and 9_950 < gap < 10_050
 }

@@ -1,12 +1,15 @@
 // Counts any group of strides, such as a leg's or a lap's.
+import ./reports { Foot }
 import ./strides { Stride }
+
+const min_decided = 20
 
 pub data Tally {
   grounded: Size,
   airborne: Size,
   undecided: Size,
-  too_close: Size,   // These are among the undecided.
-  median_gap: Int?,  // A mean would be swamped by one pause for a drink.
+  too_close: Size,  // These are among the undecided.
+  typical_gap: Int?,
 }
 
 pub fn Tally.of(strides: [Stride]) -> Tally {
@@ -18,12 +21,30 @@ pub fn Tally.of(strides: [Stride]) -> Tally {
     airborne: strides.count(stride => stride.verdict is :airborne(_)),
     undecided: strides.count(stride => stride.verdict is :undecided(_)),
     too_close: strides.count(stride => stride.verdict is :undecided(:too_close(_))),
-    median_gap: median(strides.filter_map(stride => stride.verdict.gap()?.middle())),
+    typical_gap: typical_gap(strides),
   }
 }
 
 // The strides whose gap is known. Shares are taken of these.
 pub fn Tally.measured(self) -> Int { @grounded + @airborne + @too_close }
+
+// No finding rests on fewer strides than this.
+pub fn Tally.is_enough(self) -> Bool { @grounded + @airborne >= min_decided }
+
+// This is halfway between the two legs' medians. An error in the clocks lengthens one leg's gaps by
+// as much as it shortens the other's, so it cancels. A mean would be swamped by one pause for a
+// drink.
+fn typical_gap(strides: [Stride]) -> Int? {
+  medians = Foot.all.filter_map(foot => {
+    median(of_leg(strides, foot).filter_map(stride => stride.verdict.gap()?.middle()))
+  })
+
+  if medians.is_empty() { none } else { medians.sum() / medians.size }
+}
+
+pub fn of_leg(strides: [Stride], foot: Foot) -> List<Stride> {
+  strides.filter(stride => stride.foot == foot)
+}
 
 // Of two middle values, this returns the lower.
 pub fn median(values: [Int]) -> Int? { values.sorted().get((values.size - 1) / 2) }

@@ -21,7 +21,7 @@ pub const options: listener.Options = listener.Options {
 }
 
 type Command = walks | show(WalkName, Page)
-type Page = report | laps | strides(stride_list.Filter)
+type Page = report | laps | paces | strides(stride_list.Filter)
 
 table Rejection | message: Str {
   missing       | "no such walk"
@@ -55,6 +55,7 @@ fn parse_command(line: [u8]) -> Command? {
     ["walks"] => :walks
     ["report", name] => :show(try WalkName.of(name), :report)
     ["laps", name] => :show(try WalkName.of(name), :laps)
+    ["paces", name] => :show(try WalkName.of(name), :paces)
     ["strides", name, ..] => :show(try WalkName.of(name), :strides(try parse_filter(words[2..])))
     else => none
   }
@@ -99,6 +100,7 @@ fn render(analysis: Analysis, page: Page) -> Text {
   match page {
     :report => summary.page(analysis)
     :laps => pages.lap_list(analysis)
+    :paces => pages.pace_list(analysis)
     :strides(filter) => stride_list.page(analysis, filter)
   }
 }

@@ -1,9 +1,14 @@
 // How numbers and reasons are written for the coach.
 import ./laps { Pace }
+import ./paces { Band }
 import ./tallies { Tally }
 import ./verdicts { Doubt }
 
 pub fn pace(seconds: Pace) -> Text { "{seconds / 60}:{(seconds % 60).zero_pad(2)}" }
+
+pub fn paces_of(band: Band) -> Text {
+  "{pace(band.fastest)}-{pace(band.fastest + paces.band_width - 1)}"
+}
 
 pub fn stopwatch(micros: Int) -> Text {
   seconds = micros / 1_000_000

@@ -198,6 +198,26 @@ test "the coach reads each lap, and the strides since the last one" {
   })
 }
 
+test "the coach learns at what pace lifting starts, and from which leg" {
+  var athlete = Walker {}
+  athlete.walk_lap(290, -15, -25)
+  athlete.walk_lap(270, 10, -10)
+  athlete.walk_lap(250, 30, 10)
+  with_server(() => {
+    upload("ana", athlete)
+    report = ask("REPORT ana")
+    expect report.contains("Pace:      Lifting starts at 4:30-4:34 /km (50% airborne).\n")
+    expect report.contains("Leg:       The left leg pushes off into flight more often.\n")
+    expect ask("PACES ana") == """
+      OK 4
+      pace       grounded  airborne  undecided  share  gap ms
+      4:50-4:54       580         0          0     0%   -20.0
+      4:30-4:34       270       270          0    50%    +0.0
+      4:10-4:14         0       498          2   100%   +20.0
+      """
+  })
+}
+
 test "a line that isn't a command closes the connection, and the lines after it aren't run" {
   with_server(() => {
     reply = write_bytes("stranger", "HELLO\nWALKS\n", 1s)

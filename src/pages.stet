@@ -2,6 +2,7 @@
 import unicode
 import ./figures
 import ./laps { Analysis }
+import ./paces
 import ./reports { WalkName }
 import ./state { Walk }
 import ./tallies { Tally }
@@ -28,6 +29,15 @@ pub fn lap_list(analysis: Analysis) -> Text {
 
   if not analysis.outside_laps.is_empty() {
     rows.push(tally_row(["none", "-", "-"], Tally.of(analysis.outside_laps)))
+  }
+
+  table_of_numbers(rows)
+}
+
+pub fn pace_list(analysis: Analysis) -> Text {
+  var rows: List<List<Text>> = [tally_heading(["pace"])]
+  for band in paces.bands(analysis.laps) {
+    rows.push(tally_row([figures.paces_of(band)], band.tally))
   }
 
   table_of_numbers(rows)

@@ -2,6 +2,7 @@
 import ./figures
 import ./laps { Analysis }
 import ./legs
+import ./paces { Band, Onset }
 import ./pages
 import ./strides { Stride }
 import ./tallies { Tally }
@@ -10,12 +11,28 @@ pub fn page(analysis: Analysis) -> Text {
   left = Tally.of(tallies.of_leg(analysis.strides, :left))
   right = Tally.of(tallies.of_leg(analysis.strides, :right))
   """
+    Pace:      {pace_finding(paces.onset(paces.bands(analysis.laps)))}
     Leg:       {leg_finding(left, right)}
     Timing:    {timing_finding(analysis.strides)}
     Undecided: {doubts(analysis.strides)}
 
     {pages.leg_list(left, right, Tally.of(analysis.strides))}
     """
+}
+
+fn pace_finding(onset: Onset) -> Text {
+  match onset {
+    :unknown => "No pace has enough decided strides yet."
+    :not_seen(band) => "No lifting seen, even at {with_share(band)}."
+    :starts(band) => "Lifting starts at {with_share(band)}."
+    :throughout(band) => "Lifting at every pace, even {with_share(band)}."
+    :uneven(lifting, faster) =>
+      "Lifting at {with_share(lifting)}, but not seen at the faster {with_share(faster)}."
+  }
+}
+
+fn with_share(band: Band) -> Text {
+  "{figures.paces_of(band)} /km ({figures.airborne_share(band.tally)} airborne)"
 }
 
 fn leg_finding(left: Tally, right: Tally) -> Text {

@@ -1,0 +1,27 @@
+import ./walker { Walker }
+
+fn band(fastest: Pace, airborne: Size, grounded: Size = 90) -> Band {
+  Band {
+    fastest,
+    tally: Tally { grounded, airborne, undecided: 0, too_close: 0, typical_gap: none },
+  }
+}
+
+expect onset([]) == :unknown
+expect onset([band(240, 19, grounded: 0)]) == :unknown
+expect onset([band(300, 0), band(270, 9)]) == :not_seen(band(270, 9))
+expect onset([band(300, 0), band(270, 10), band(240, 80)]) == :starts(band(270, 10))
+expect onset([band(300, 20), band(270, 50)]) == :throughout(band(300, 20))
+expect onset([band(300, 50), band(270, 0)]) == :uneven(band(300, 50), band(270, 0))
+
+test "a jog to warm up isn't taken for the pace at which lifting starts" {
+  expect onset([band(400, 900), band(300, 0), band(270, 30)]) == :starts(band(270, 30))
+}
+
+test "laps of about the same pace are counted together, in whatever order they were walked" {
+  var athlete = Walker {}
+  for pace in [274, 300, 269, 270] { athlete.walk_lap(pace, -20, -20) }
+  found = bands(laps.analyze(athlete.log()).laps)
+  expect found.map(it => it.fastest) == [300, 270, 265]
+  expect found.map(it => it.tally.grounded + it.tally.undecided) == [600, 1_088, 538]
+}

@@ -210,10 +210,32 @@ test "the coach learns at what pace lifting starts, and from which leg" {
     expect report.contains("Leg:       The left leg pushes off into flight more often.\n")
     expect ask("PACES ana") == """
       OK 4
-      pace       grounded  airborne  undecided  share  gap ms
-      4:50-4:54       580         0          0     0%   -20.0
-      4:30-4:34       270       270          0    50%    +0.0
-      4:10-4:14         0       498          2   100%   +20.0
+      pace       half  grounded  airborne  undecided  share  gap ms
+      4:50-4:54   1st       580         0          0     0%   -20.0
+      4:30-4:34   1st       270       270          0    50%    +0.0
+      4:10-4:14   2nd         0       498          2   100%   +20.0
+      """
+  })
+}
+
+test "the coach sees a tired athlete lift at a pace that was safe before" {
+  var athlete = Walker {}
+  athlete.walk_lap(270, -6, -6)
+  athlete.walk_lap(270, 6, 6)
+  with_server(() => {
+    upload("ana", athlete)
+    expect ask("REPORT ana").contains("""
+      Leg:       Neither leg can be singled out.
+      Fatigue:   At the same pace, gaps move 12.0 ms toward flight in the 2nd half.
+      1st half:  No lifting seen, even at 4:30-4:34 /km (0% airborne).
+      2nd half:  Lifting at every pace, even 4:30-4:34 /km (100% airborne).
+      """)
+    expect ask("PACES ana") == """
+      OK 4
+      pace       half  grounded  airborne  undecided  share  gap ms
+      4:30-4:34   1st       540         0          0     0%    -6.0
+      4:30-4:34   2nd         0       538          2   100%    +6.0
+      4:30-4:34  both       540       538          2    49%    -5.9
       """
   })
 }

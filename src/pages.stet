@@ -1,5 +1,6 @@
 // The tables that the coach reads. Every line of a page ends with a newline.
 import unicode
+import ./fatigue { Halves }
 import ./figures
 import ./laps { Analysis }
 import ./paces
@@ -34,10 +35,19 @@ pub fn lap_list(analysis: Analysis) -> Text {
   table_of_numbers(rows)
 }
 
+// A pace that was walked in both halves has a row for each, and one for their total.
 pub fn pace_list(analysis: Analysis) -> Text {
-  var rows: List<List<Text>> = [tally_heading(["pace"])]
+  halves = Halves.of(analysis.laps)
+  var rows: List<List<Text>> = [tally_heading(["pace", "half"])]
   for band in paces.bands(analysis.laps) {
-    rows.push(tally_row([figures.paces_of(band)], band.tally))
+    label = figures.paces_of(band)
+    first = halves.first.first_where(part => part.fastest == band.fastest)
+    second = halves.second.first_where(part => part.fastest == band.fastest)
+    if first is some(part) { rows.push(tally_row([label, "1st"], part.tally)) }
+    if second is some(part) { rows.push(tally_row([label, "2nd"], part.tally)) }
+    if first is not none and second is not none {
+      rows.push(tally_row([label, "both"], band.tally))
+    }
   }
 
   table_of_numbers(rows)

@@ -1,4 +1,5 @@
 // The page that tells the coach what a walk showed, in a few sentences.
+import ./fatigue { Halves }
 import ./figures
 import ./laps { Analysis }
 import ./legs
@@ -7,12 +8,18 @@ import ./pages
 import ./strides { Stride }
 import ./tallies { Tally }
 
+const min_growth = 1_000  // A change of fewer microseconds is finer than the sensors.
+
 pub fn page(analysis: Analysis) -> Text {
   left = Tally.of(tallies.of_leg(analysis.strides, :left))
   right = Tally.of(tallies.of_leg(analysis.strides, :right))
+  halves = Halves.of(analysis.laps)
   """
     Pace:      {pace_finding(paces.onset(paces.bands(analysis.laps)))}
     Leg:       {leg_finding(left, right)}
+    Fatigue:   {fatigue_finding(halves)}
+    1st half:  {pace_finding(paces.onset(halves.first))}
+    2nd half:  {pace_finding(paces.onset(halves.second))}
     Timing:    {timing_finding(analysis.strides)}
     Undecided: {doubts(analysis.strides)}
 
@@ -45,6 +52,16 @@ fn leg_finding(left: Tally, right: Tally) -> Text {
   } else {
     "Neither leg can be singled out."
   }
+}
+
+fn fatigue_finding(halves: Halves) -> Text {
+  growth = halves.gap_growth() else return "The two halves have no pace in common to compare."
+  if growth.abs() < min_growth {
+    return "At the same pace, gaps are no different in the 2nd half."
+  }
+
+  direction = if growth > 0 { "toward flight" } else { "away from flight" }
+  "At the same pace, gaps move {figures.milliseconds(growth.abs())} ms {direction} in the 2nd half."
 }
 
 fn timing_finding(all: [Stride]) -> Text {

@@ -1,0 +1,38 @@
+// Compares the two halves of a walk. Only like paces are compared, or a fast finish would look like
+// tiredness.
+import ./laps { Lap }
+import ./paces { Band }
+
+pub data Halves { first: List<Band>, second: List<Band> }
+
+// Each lap goes to the half of the distance that its middle is in.
+pub fn Halves.of(walked: [Lap]) -> Halves {
+  total = walked.sum(lap => Int(lap.meters))
+  var covered = 0, count = 0
+  for lap in walked {
+    if 2 * covered + lap.meters > total { break }
+    covered += lap.meters
+    count += 1
+  }
+
+  Halves { first: paces.bands(walked[..count]), second: paces.bands(walked[count..]) }
+}
+
+// Returns how many microseconds the typical gap grew by, or none if no pace was walked in both
+// halves. A pace is weighted by the half that has fewer strides at it.
+pub fn Halves.gap_growth(self) -> Int? {
+  var weighted_sum: i128 = 0, total_weight = 0
+  for early in @first {
+    late = @second.first_where(band => band.fastest == early.fastest) else continue
+    if not early.tally.is_enough() or not late.tally.is_enough() { continue }
+    weight = min(early.tally.measured(), late.tally.measured())
+    weighted_sum += i128(typical_gap(late) - typical_gap(early)) * weight
+    total_weight += weight
+  }
+
+  if total_weight == 0 { none } else { Int(weighted_sum / total_weight) }
+}
+
+fn typical_gap(band: Band) -> Int {
+  band.tally.typical_gap else panic("a decided stride has a gap")
+}

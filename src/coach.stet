@@ -4,6 +4,7 @@ import cores
 import error
 import net
 import server/listener
+import server/rules
 import server/store
 import ./laps { Analysis }
 import ./pages
@@ -20,7 +21,7 @@ pub const options: listener.Options = listener.Options {
   shutdown_timeout: 4s,
 }
 
-type Command = walks | show(WalkName, Page)
+type Command = walks | show(WalkName, Page) | delete(WalkName)
 type Page = report | laps | paces | strides(stride_list.Filter)
 
 table Rejection | message: Str {
@@ -57,6 +58,7 @@ fn parse_command(line: [u8]) -> Command? {
     ["laps", name] => :show(try WalkName.of(name), :laps)
     ["paces", name] => :show(try WalkName.of(name), :paces)
     ["strides", name, ..] => :show(try WalkName.of(name), :strides(try parse_filter(words[2..])))
+    ["delete", name] => :delete(try WalkName.of(name))
     else => none
   }
 }
@@ -92,6 +94,10 @@ fn run(command: Command) -> Text {
 
       // This runs on another thread, since a clock check that's kept waiting is less exact.
       cores.compute(() => render(laps.analyze(log), page)) else fail Rejection.busy
+    }
+    :delete(name) => {
+      was_there = database.change(rules.no_caller(), (state, _) => state.delete(name))
+      if was_there { "" } else { fail Rejection.missing }
     }
   }
 }

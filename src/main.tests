@@ -240,6 +240,16 @@ test "the coach sees a tired athlete lift at a pace that was safe before" {
   })
 }
 
+test "a deleted walk's name can be used by other shoes" {
+  with_server(() => {
+    expect send("left", left_batch) == "OK 1"
+    expect ask("DELETE ana") == "OK 0"
+    expect ask("DELETE ana") == "ERR no such walk"
+    expect send("left", "BFG1 REPORTS 1 ana L 99\nSTEP 1 5 6") == "OK 1"
+    expect listed_walks() == ["ana 1"]
+  })
+}
+
 test "a line that isn't a command closes the connection, and the lines after it aren't run" {
   with_server(() => {
     reply = write_bytes("stranger", "HELLO\nWALKS\n", 1s)

@@ -82,6 +82,16 @@ fn keep<T: Copy + Owned + Equal + store.DiskRow>(
   if earlier != report { fail :conflict }
 }
 
+// Returns false if there's no such walk.
+pub fn State.delete(edit self, name: WalkName) -> Bool {
+  if not @walks.has(name) { return false }
+  @walks.remove(name)
+  _ = @contacts.remove_range(:under(name))
+  _ = @checks.remove_range(:under(name))
+  _ = @splits.remove_range(:under(name))
+  true
+}
+
 pub fn State.log(self, name: WalkName) -> WalkLog? {
   walk = try @walks.get(name)
   WalkLog { left: @shoe_log(name, walk, :left), right: @shoe_log(name, walk, :right) }

@@ -57,3 +57,16 @@ test "when there's no room for another walk, the others go on" {
   expect state.record(batch_of("ana", :left, :count, 1), Moment.epoch()) fails :full
   state.record(batch_of("walk-0", :left, :count, 1), Moment.epoch())
 }
+
+test "deleting a walk leaves nothing of it, and doesn't touch one with a longer name" {
+  var state = state_after(Kind.all.flat_map(kind => [
+    batch_of("ana", :left, kind, 1),
+    batch_of("ana-2", :left, kind, 1),
+  ]))
+  other = state.log("ana-2")
+  expect state.delete("ana") and not state.delete("ana")
+  expect state.log("ana-2") == other
+
+  state.record(batch_of("ana", :left, :count, 1), Moment.epoch())
+  expect state.log("ana") == WalkLog { left: ShoeLog { contacts: [none] }, right: ShoeLog {} }
+}

@@ -1,7 +1,7 @@
 // These tests run the real main on a simulated network, disk and clock.
 import tasks
 import server/scenarios {
-  checkpoint, send_sigterm, set_disk_fault, start, udp_connect_to, wait, write_bytes,
+  checkpoint, power_loss, send_sigterm, set_disk_fault, start, udp_connect_to, wait, write_bytes,
 }
 import ./walker { Walker }
 
@@ -264,5 +264,54 @@ test "a shutdown doesn't wait for an idle coach" {
     since = checkpoint()
     send_sigterm()
     expect since.exit_codes() == [0] and checkpoint().at - since.at < 1000
+  })
+}
+
+test "shoes that send and repeat themselves at once are each counted once" {
+  with_server(() => {
+    batches = [left_batch, right_batch, left_batch, right_batch]
+    replies = simulate(only: [], () => tasks.map_index(4, i => send("shoe-{i}", batches[i])))
+    expect replies.all(reply => reply == "OK 1")
+    expect listed_strides("") == "L1 R1 L2 R2 L3 R3 L4 R4"
+    expect listed_strides("airborne") == "L2"
+  })
+}
+
+test "of two shoes that claim one foot at once, only one gets it" {
+  with_server(() => {
+    replies = simulate(
+      only: [],
+      () => tasks.map_index(2, i => send("shoe-{i}", "BFG1 REPORTS 1 ana L {i}")),
+    )
+    expect replies.sorted() == ["ERR 1 shoe", "OK 1"]
+  })
+}
+
+test "a batch that can't be saved isn't acknowledged, and the coach can still read" {
+  with_server(() => {
+    expect send("left", left_batch) == "OK 1"
+    set_disk_fault(:full)
+    expect send("right", right_batch) == "ERR 1 down"
+    expect listed_strides("") == "L1 L2 L3 L4"
+
+    set_disk_fault(:ok)
+    expect send("right", right_batch) == "OK 1"
+    expect listed_strides("airborne") == "L2"
+  })
+}
+
+test "whatever fails, a batch is kept whole or not at all, and an acknowledged one is kept" {
+  with_server(() => {
+    expect send("left", left_batch) == "OK 1"
+    reply = simulate(() => send("right", right_batch))
+    power_loss()
+    start([])
+
+    was_kept = listed_strides("grounded") == "L1 R1 L4"
+    was_dropped = listed_strides("undecided") == "L1 L2 L3 L4"
+    expect was_kept or (was_dropped and reply != "OK 1")
+
+    expect send("right-again", right_batch) == "OK 1"
+    expect listed_strides("") == "L1 R1 L2 R2 L3 R3 L4 R4"
   })
 }

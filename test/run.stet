@@ -7,11 +7,20 @@ import tasks
 import unix
 import server/listener
 
+// These are the most that one shoe may report.
+const contacts = 100_000
+const checks = 20_000
+const laps = 2_000
+
+const cycle_time = 600_000
+const walk_time = contacts * cycle_time
+
 fn check(is_true: Bool, what: Str) {
   if not is_true { panic("expected that {what}") }
 }
 
-fn exchange(shoe: net.Socket, datagram: Str) -> Text {
+fn exchange(port: net.Port, datagram: Str) -> Text {
+  :ok(shoe) = Udp.connect("127.0.0.1", port) else panic("there's no socket for a shoe")
   check(Udp.write(shoe, datagram) is :sent, "a datagram is sent")
   var reply = List<u8>()
   check(
@@ -33,6 +42,54 @@ fn ask(port: net.Port, command: Str) -> List<Text> {
   lines
 }
 
+// Each stride overlaps the next by 20 ms, until the left leg begins to fly for 20 ms at halfway.
+fn report_lines(foot: Str) -> List<Text> {
+  zero = if foot == "L" { 1_000_000 } else { 77_000_000 }
+  var lines = List<Text>()
+  for i in 0..contacts {
+    touchdown = zero + i * cycle_time + if foot == "L" { 0 } else { cycle_time / 2 }
+    stance = if foot == "L" and i >= contacts / 2 { 280_000 } else { 320_000 }
+    lines.push("STEP {i + 1} {touchdown} {touchdown + stance}")
+  }
+
+  for i in 0..checks {
+    time = i * (walk_time / checks)
+    lines.push("CLOCK {i + 1} {zero + time - 900} 1 {time} {zero + time + 1_500}")
+  }
+
+  lap_time = walk_time / laps
+  for i in 0..laps {
+    lines.push("LAP {i + 1} {zero + i * lap_time} {zero + (i + 1) * lap_time} 100")
+  }
+
+  lines
+}
+
+fn try_the_largest_walk(port: net.Port) {
+  check(exchange(port, "BFG1 TIME 5").starts_with("TIME 5 "), "a clock check is answered")
+  for foot in ["L", "R"] {
+    lines = report_lines(foot)
+    batches = lines.chunks(25).map(chunk => chunk.join("\n"))
+    replies = tasks.map_index(batches.size, max_tasks: 16, serial => {
+      exchange(port, "BFG1 REPORTS {serial} ana {foot} 1\n{batches[serial]}")
+    })
+
+    for serial, reply in replies {
+      check(reply == "OK {serial}", "a batch is saved, but it got {reply}")
+    }
+  }
+
+  report = ask(port, "REPORT ana")
+  totals = report[report.size - 1].words().list()
+  check(totals[..4].join(" ") == "both 149999 49999 2", "every stride is counted")
+  check(report[1].contains("The left leg"), "the left leg is responsible")
+  check(ask(port, "STRIDES ana").size == 1 + 2 * contacts, "every stride is listed")
+  check(ask(port, "LAPS ana").size == 2 + laps, "every lap is listed")
+  check(ask(port, "PACES ana").size == 4, "one pace is listed for both halves")
+  check(ask(port, "DELETE ana").is_empty(), "the walk is deleted")
+  check(ask(port, "WALKS").size == 1, "no walk is left")
+}
+
 fn main() {
   program = Env.get("PROGRAM") else panic("PROGRAM isn't set")
   port = settings.port("PORT") else panic("PORT isn't set")
@@ -41,9 +98,7 @@ fn main() {
     else panic("the server didn't start")
   if Exec.stream(server, :output)?.next() is none { panic("the server didn't start") }
 
-  :ok(shoe) = Udp.connect("127.0.0.1", port) else panic("there's no socket for the shoes")
-  check(exchange(shoe, "BFG1 REPORTS 1 ana L 1\nCOUNT 5") == "OK 1", "a batch is saved")
-  check(ask(port, "WALKS")[1].ends_with(" 5"), "the walk is listed")
+  try_the_largest_walk(port)
 
   // On Windows, :term is a kill.
   stopped = exec.stop(server, :term, 10s)

@@ -1,7 +1,8 @@
 // These tests run the real main on a simulated network, disk and clock.
 import tasks
 import server/scenarios {
-  checkpoint, power_loss, send_sigterm, set_disk_fault, start, udp_connect_to, wait, write_bytes,
+  checkpoint, move_clock, power_loss, send_sigterm, set_disk_fault, start, udp_connect_to, wait,
+  write_bytes,
 }
 import ./walker { Walker }
 
@@ -58,6 +59,14 @@ test "the collector's clock counts microseconds, and a restart begins a new run"
 
     send_sigterm()
     start([])
+    expect ask_time().0 != run
+  })
+}
+
+test "a new run begins when the date jumps ahead of the steady clock, as after a sleep" {
+  with_server(() => {
+    (run, _) = ask_time()
+    move_clock(10m)
     expect ask_time().0 != run
   })
 }

@@ -8,16 +8,34 @@ import ./reports { Batch }
 import ./state { database, Refusal }
 
 const max_datagram_size = 1_472  // This fills one Ethernet frame.
+const run_numbers = 1 << 32
 
 data Datagram { sender: net.Peer, bytes: List<u8> }
 
 // The clock that the shoes check theirs against. It's the steady one, since the date can be set
 // back. That starts again with the program, so each run has its own number.
-type Stopwatch { run: Int, started: MonotonicTime }
+type Stopwatch { first_run: Int, started: MonotonicTime, start_date: Moment }
+
+fn Stopwatch.new() -> Stopwatch {
+  Stopwatch {
+    first_run: Random.below(run_numbers),
+    started: Clock.monotonic(),
+    start_date: Clock.now(),
+  }
+}
+
+// Returns the run and the time. The steady clock may stand still while a laptop sleeps, so it
+// counts as a new run whenever it has slipped against the date.
+fn Stopwatch.read(self) -> (Int, Int) {
+  elapsed = Clock.monotonic() - @started
+  slip = Clock.now() - @start_date - elapsed
+  slipped_seconds = (slip.ms() + 500).floor_div(1_000)
+  ((@first_run + slipped_seconds).floor_mod(run_numbers), elapsed.micros())
+}
 
 // Gives each datagram a task of its own, until it's canceled or the socket fails.
 pub fn serve(socket: net.Socket) {
-  stopwatch = Stopwatch { run: Random.below(1 << 32), started: Clock.monotonic() }
+  stopwatch = Stopwatch()
   tasks.workers<Datagram>(
     limits: tasks.request_limits,
     () => next_datagram(socket),
@@ -41,7 +59,10 @@ fn next_datagram(socket: net.Socket) -> tasks.Next<Datagram> {
 
 fn respond(datagram: [u8], stopwatch: Stopwatch) -> Text? {
   match try datagrams.parse(datagram) {
-    :time(sent) => "TIME {sent} {stopwatch.run} {(Clock.monotonic() - stopwatch.started).micros()}"
+    :time(sent) => {
+      (run, answer) = stopwatch.read()
+      "TIME {sent} {run} {answer}"
+    }
     :batch(serial, batch) => save(serial, batch)
     :malformed(serial) => "ERR {serial} bad"
   }

@@ -176,7 +176,9 @@ test "the report counts each leg's strides, and says what it's waiting for" {
 
     expect send("right", right_batch) == "OK 1"
     report = ask("REPORT ana")
-    expect report.contains("Leg:       Neither leg can be singled out.\n")
+    expect report.contains(
+      "Leg:       Neither stands out by more than the clocks or chance could explain.\n"
+    )
     expect report.ends_with("""
       Timing:    A typical gap is known to within 3.1 ms.
       Undecided: 3 no report, 1 too close
@@ -234,7 +236,7 @@ test "the coach sees a tired athlete lift at a pace that was safe before" {
   with_server(() => {
     upload("ana", athlete)
     expect ask("REPORT ana").contains("""
-      Leg:       Neither leg can be singled out.
+      Leg:       Neither stands out by more than the clocks or chance could explain.
       Fatigue:   At the same pace, gaps move 12.0 ms toward flight in the 2nd half.
       1st half:  No lifting seen, even at 4:30-4:34 /km (0% airborne).
       2nd half:  Lifting at every pace, even 4:30-4:34 /km (100% airborne).

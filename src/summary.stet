@@ -50,7 +50,7 @@ fn leg_finding(left: Tally, right: Tally) -> Text {
   if left.airborne + right.airborne == 0 {
     "No stride was called airborne."
   } else {
-    "Neither leg can be singled out."
+    "Neither stands out by more than the clocks or chance could explain."
   }
 }
 

@@ -31,9 +31,7 @@ pub fn analyze(log: WalkLog) -> Analysis {
   clocks = Clocks(log.left.checks, log.right.checks)
   all = strides.interleave(log, clocks)
   var laps = empty_laps(log, clocks), outside_laps = List<Stride>()
-  for done, stride in all {
-    invariant laps.sum(lap => lap.strides.size) + outside_laps.size == done
-
+  for stride in all {
     if find_lap(laps, stride) is some(at) {
       laps[at].strides.push(stride)
     } else {

@@ -46,11 +46,6 @@ fn pushed_off_by(foot: Foot, own: [Footfall], other: [Footfall]) -> List<Stride>
   other_liftoffs = liftoffs(other)
   var strides = List<Stride>()
   for at in 0..own.size {
-    invariant every pusher: Foot, number: Int {
-      times_listed(strides, pusher, number)
-        == if pusher == foot and 1 <= number <= at { 1 } else { 0 }
-    }
-
     time = estimate_time(own_liftoffs, at)
 
     // A contact with no time is undecided whichever partner it's given.

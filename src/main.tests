@@ -4,7 +4,9 @@ import server/scenarios {
   checkpoint, move_clock, power_loss, send_sigterm, set_disk_fault, start, udp_connect_to, wait,
   write_bytes,
 }
+import ./reports { WalkLog }
 import ./walker { Walker }
+import ./workout { Workout, second }
 
 with scenarios
 
@@ -23,8 +25,8 @@ fn ask(command: Str, connection: Str = "coach") -> Text {
   write_bytes(connection, "{command}\n", 10s).bytes().utf8_lossy().trim_end()
 }
 
-fn upload(walk: Str, athlete: Walker) {
-  for serial, datagram in walker.datagrams(walk, athlete.log()) {
+fn upload(walk: Str, log: WalkLog) {
+  for serial, datagram in walker.datagrams(walk, log) {
     expect send("shoes", datagram) == "OK {serial}"
   }
 }
@@ -198,7 +200,7 @@ test "the coach reads each lap, and the strides since the last one" {
   athlete.gaps.extend([-20_000, -20_000])
   with_server(() => {
     expect ask("LAPS ana") == "ERR no such walk"
-    upload("ana", athlete)
+    upload("ana", athlete.log())
     expect ask("laps ana") == """
       OK 4
       lap   meters  pace  grounded  airborne  undecided  share  gap ms
@@ -215,7 +217,7 @@ test "the coach learns at what pace lifting starts, and from which leg" {
   athlete.walk_lap(270, 10, -10)
   athlete.walk_lap(250, 30, 10)
   with_server(() => {
-    upload("ana", athlete)
+    upload("ana", athlete.log())
     report = ask("REPORT ana")
     expect report.contains("Pace:      Lifting starts at 4:30-4:34 /km (50% airborne).\n")
     expect report.contains("Leg:       The left leg pushes off into flight more often.\n")
@@ -234,7 +236,7 @@ test "the coach sees a tired athlete lift at a pace that was safe before" {
   athlete.walk_lap(270, -6, -6)
   athlete.walk_lap(270, 6, 6)
   with_server(() => {
-    upload("ana", athlete)
+    upload("ana", athlete.log())
     expect ask("REPORT ana").contains("""
       Leg:       Neither stands out by more than the clocks or chance could explain.
       Fatigue:   At the same pace, gaps move 12.0 ms toward flight in the 2nd half.
@@ -248,6 +250,20 @@ test "the coach sees a tired athlete lift at a pace that was safe before" {
       4:30-4:34   2nd         0       538          2   100%    +6.0
       4:30-4:34  both       540       538          2    49%    -5.9
       """
+  })
+}
+
+test "a stop for a drink gives no false pace and no false fatigue" {
+  var athlete = Workout {}
+  athlete.slow_lap()
+  athlete.fast_lap()
+  athlete.fast_lap(stop: 20 * second)
+  athlete.fast_lap()
+  with_server(() => {
+    upload("ana", athlete.log())
+    report = ask("REPORT ana")
+    expect report.contains("Pace:      Lifting starts at 4:10-4:14 /km (99% airborne).\n")
+    expect report.contains("Fatigue:   At the same pace, gaps are no different in the 2nd half.\n")
   })
 }
 

@@ -3,7 +3,7 @@ import ./reports { Check, Contact, Foot, ShoeLog, Split, WalkLog }
 
 const step_time = 300_000
 const check_period = 5_000_000
-const start_time = 1_000_000
+pub const start_time = 1_000_000
 
 // `rate` is in parts per million, and `out` and `back` are the network's delays.
 pub data SimulatedShoe { zero: Int, rate: Int, out: Int = 1_000, back: Int = 1_000 }
@@ -32,26 +32,40 @@ pub fn Walker.log(self) -> WalkLog {
 }
 
 fn Walker.shoe_log(self, foot: Foot, shoe: SimulatedShoe) -> ShoeLog {
-  var log = ShoeLog {}
-  for step in Int(foot)..@gaps.size by 2 {
+  contacts = List.filled_by(@gaps.size, step => {
     touchdown = start_time + step * step_time
-    liftoff = touchdown + step_time - @gaps[step]
-    log.contacts.push(Contact { touchdown: shoe.clock(touchdown), liftoff: shoe.clock(liftoff) })
+    Contact { touchdown, liftoff: touchdown + step_time - @gaps[step] }
+  })
+
+  shoe.log(foot, contacts, @laps, @now())
+}
+
+// Returns what this shoe reports until `end`. The contacts are both feet's in turn, left first, and
+// all the times are true ones.
+pub fn SimulatedShoe.log(
+  self,
+  foot: Foot,
+  contacts: [Contact],
+  laps: [Split],
+  end: Int,
+) -> ShoeLog {
+  var log = ShoeLog {}
+  for step in Int(foot)..contacts.size by 2 {
+    Contact { touchdown, liftoff } = contacts[step]
+    log.contacts.push(Contact { touchdown: @clock(touchdown), liftoff: @clock(liftoff) })
   }
 
-  for time in start_time..@now() by check_period {
+  for time in start_time..end by check_period {
     log.checks.push(Check {
-      sent: shoe.clock(time - shoe.out),
+      sent: @clock(time - @out),
       run: 1,
       answer: time,
-      received: shoe.clock(time + shoe.back),
+      received: @clock(time + @back),
     })
   }
 
-  for at, lap in @laps {
-    log.splits.push(
-      (at + 1, Split { ..lap, start: shoe.clock(lap.start), end: shoe.clock(lap.end) })
-    )
+  for at, lap in laps {
+    log.splits.push((at + 1, Split { ..lap, start: @clock(lap.start), end: @clock(lap.end) }))
   }
 
   log

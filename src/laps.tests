@@ -1,4 +1,5 @@
-import ./walker { Walker }
+import ./walker { SimulatedShoe, Walker }
+import ./workout { Workout, second, step_time }
 
 fn three_laps() -> WalkLog {
   var athlete = Walker {}
@@ -40,3 +41,78 @@ test "laps that overlap don't share a stride" {
 }
 
 test "no log makes the analysis panic" (log: WalkLog) { _ = analyze(log) }
+
+// ## Stops
+
+type Rate = Int where -49 <= it <= 49  // parts per million
+type Delay = Int where 0 <= it <= 5_000
+type StopLength = Int where 3 * second <= it <= 900 * second
+type Steps = Int where 0 <= it <= 50
+
+test "however long she stands, and whichever shoe times the lap, its pace is the one she walked" (
+  steps_before: Steps,
+  length: StopLength,
+  laps_from: Foot,
+  rates: [Rate; 2],
+  delays: [Delay; 4],
+) {
+  var athlete = Workout {
+    left: SimulatedShoe { zero: 0, rate: rates[0], out: delays[0], back: delays[1] },
+    right: SimulatedShoe { zero: 123_456_789, rate: rates[1], out: delays[2], back: delays[3] },
+  }
+
+  athlete.walk(steps_before)
+  athlete.stop(length)
+  athlete.walk(50 - steps_before)
+  athlete.end_lap(meters: 50)
+  expect analyze(athlete.log(laps_from)).laps[0].pace == 250
+}
+
+// A tick is the time of one step. Every stop and every split below is a whole number of ticks.
+type Ticks = Int where 2 <= it <= 20
+type Move = walk(Ticks) | stand(Ticks)
+
+fn tick_time(tick: Int) -> Int { walker.start_time + tick * step_time }
+
+fn is_reported_standing(log: WalkLog, time: Int) -> Bool {
+  Foot.all.any(foot => log.shoe(foot).contacts.any(report => {
+    report is some(contact)
+      and contact.liftoff - contact.touchdown > 2 * second
+      and contact.touchdown <= time < contact.liftoff
+  }))
+}
+
+test "a pace leaves out just the reported stops, whatever is lost and wherever the splits fall" (
+  moves: List<Move>,
+  lost: List<(Foot, u8)>,
+  ends: List<(u8, u8)>,
+  laps_from: Foot,
+) {
+  var athlete = Workout {}
+  for move in moves {
+    match move {
+      :walk(ticks) => athlete.walk(ticks)
+      :stand(ticks) => athlete.stop(ticks * step_time)
+    }
+  }
+
+  ranges = ends.map(((a, b)) => (Int(min(a, b)), Int(max(a, b)) + 1))
+  athlete.laps =
+    ranges.map(((from, to)) => Split { start: tick_time(from), end: tick_time(to), meters: 100 })
+  var log = athlete.log(laps_from)
+  for (foot, at) in lost {
+    edit shoe = if foot == :left { log.left } else { log.right }
+    if not shoe.contacts.is_empty() { shoe.contacts[Int(at) % shoe.contacts.size] = none }
+  }
+
+  for lap in analyze(log).laps {
+    (from, to) = ranges[lap.number - 1]
+    var walked = 0
+    for tick in from..to {
+      if not is_reported_standing(log, tick_time(tick)) { walked += 1 }
+    }
+
+    // A tick is 2.5 s/km, so an odd number of them is rounded wrongly if a microsecond goes astray.
+    if walked > 0 { expect lap.pace == (5 * walked).ceil_div(2) }
+  }
+}

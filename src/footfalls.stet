@@ -23,6 +23,15 @@ pub fn on_timeline(clocks: Clocks, foot: Foot, reading: Reading) -> Span? {
   }
 }
 
+// Returns the likeliest time of a reading, for measuring how long something took. The middle of
+// `on_timeline` can be a microsecond late even on perfect clocks, which would tip a rounded pace.
+pub fn best_time(clocks: Clocks, foot: Foot, reading: Reading) -> Int? {
+  match foot {
+    :left => reading
+    :right => clocks.to_left(Span.around(reading, 0))?.middle()
+  }
+}
+
 pub fn place(clocks: Clocks, foot: Foot, contacts: [Contact?]) -> List<Footfall> {
   // A lost report leaves a hole, which nothing fills or closes up.
   claim result.size == contacts.size

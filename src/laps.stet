@@ -2,6 +2,7 @@
 import ./clocks { Clocks }
 import ./footfalls
 import ./reports { Foot, LapNumber, Meters, Split, WalkLog }
+import ./stops { StoppedTime }
 import ./strides { Stride }
 
 pub type Pace = Int  // in seconds a kilometer, so less is faster
@@ -12,7 +13,7 @@ pub data Lap {
   start: Int,
   end: Int,
   meters: Meters,
-  pace: Pace,
+  pace: Pace?,  // This is none if the athlete was stopped throughout.
   strides: List<Stride> = [],
 }
 
@@ -28,9 +29,22 @@ pub fn analyze(log: WalkLog) -> Analysis {
   claim result.strides.size == log.left.contacts.size + log.right.contacts.size
   claim result.laps.sum(lap => lap.strides.size) + result.outside_laps.size == result.strides.size
 
+  // Each of those contacts gives exactly one stride.
+  claim every foot: Foot, number: Int {
+    strides.times_listed(result.strides, foot, number)
+      == if 1 <= number <= log.shoe(foot).contacts.size { 1 } else { 0 }
+  }
+
   clocks = Clocks(log.left.checks, log.right.checks)
-  all = strides.interleave(log, clocks)
-  var laps = empty_laps(log, clocks), outside_laps = List<Stride>()
+  left = footfalls.place(clocks, :left, log.left.contacts)
+  right = footfalls.place(clocks, :right, log.right.contacts)
+  stopped_time = StoppedTime(
+    stops.find(clocks, :left, log.left.contacts, left)
+      + stops.find(clocks, :right, log.right.contacts, right)
+  )
+
+  all = strides.interleave(left, right)
+  var laps = empty_laps(log, clocks, stopped_time), outside_laps = List<Stride>()
   for stride in all {
     if find_lap(laps, stride) is some(at) {
       laps[at].strides.push(stride)
@@ -50,7 +64,7 @@ pub fn find_lap(laps: [Lap], stride: Stride) -> Size? {
 }
 
 // Either shoe may report a lap. If both do, the left one's split is used.
-fn empty_laps(log: WalkLog, clocks: Clocks) -> List<Lap> {
+fn empty_laps(log: WalkLog, clocks: Clocks, stopped_time: StoppedTime) -> List<Lap> {
   claim result.sum(lap => lap.strides.size) == 0
 
   var laps = List<Lap>(), numbers = Set<Int>()
@@ -58,8 +72,12 @@ fn empty_laps(log: WalkLog, clocks: Clocks) -> List<Lap> {
     for (number, split) in log.shoe(foot).splits {
       start = footfalls.on_timeline(clocks, foot, split.start)?.middle() else continue
       end = footfalls.on_timeline(clocks, foot, split.end)?.middle() else continue
+      from = footfalls.best_time(clocks, foot, split.start) else continue
+      to = footfalls.best_time(clocks, foot, split.end) else continue
       if numbers.add(number) {
-        laps.push(Lap { number, start, end, meters: split.meters, pace: pace_of(split) })
+        stopped = stopped_time.between(from, to)
+        pace = pace_of(split, to - from, stopped)
+        laps.push(Lap { number, start, end, meters: split.meters, pace })
       }
     }
   }
@@ -68,8 +86,13 @@ fn empty_laps(log: WalkLog, clocks: Clocks) -> List<Lap> {
   laps
 }
 
-// This is rounded to the nearest second.
-fn pace_of(split: Split) -> Pace {
-  milliseconds_per_kilometer = (split.end - split.start) / split.meters
+// The split took `elapsed` on the timeline, and `stopped` is part of that. The pace is rounded to
+// the nearest second.
+fn pace_of(split: Split, elapsed: Int, stopped: Int) -> Pace? {
+  // A split's own times are exact, but they may be the right shoe's. Taking a stop from those would
+  // count the clocks' drift during it as walking.
+  walked = if stopped == 0 { split.end - split.start } else { elapsed - stopped }
+  if walked == 0 { return none }
+  milliseconds_per_kilometer = walked / split.meters
   (milliseconds_per_kilometer + 500) / 1_000
 }

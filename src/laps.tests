@@ -9,11 +9,17 @@ fn three_laps() -> WalkLog {
 
 // Returns each lap's number, pace and count of strides.
 fn outline(log: WalkLog) -> Text {
-  analyze(log).laps.map(lap => "{lap.number} {lap.pace} {lap.strides.size}").join(", ")
+  analyze(log).laps
+    .map(lap => "{lap.number} {lap.pace else panic("each lap was walked")} {lap.strides.size}")
+    .join(", ")
 }
 
-expect pace_of(Split { start: 5, end: 108_000_005, meters: 400 }) == 270
-expect pace_of(Split { start: 0, end: 108_200_000, meters: 400 }) == 271
+expect pace_of(Split { start: 5, end: 108_000_005, meters: 400 }, 108_000_000, 0) == 270
+expect pace_of(Split { start: 0, end: 108_200_000, meters: 400 }, 108_200_000, 0) == 271
+
+test "a lap without a stop is timed by its own shoe, whatever the other clock made of it" {
+  expect pace_of(Split { start: 0, end: 108_200_000, meters: 400 }, 108_190_000, 0) == 271
+}
 
 test "either shoe's splits give the same laps as both" {
   var log = three_laps()
@@ -113,6 +119,6 @@ test "a pace leaves out just the reported stops, whatever is lost and wherever t
     }
 
     // A tick is 2.5 s/km, so an odd number of them is rounded wrongly if a microsecond goes astray.
-    if walked > 0 { expect lap.pace == (5 * walked).ceil_div(2) }
+    expect lap.pace == if walked == 0 { none } else { some((5 * walked).ceil_div(2)) }
   }
 }

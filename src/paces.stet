@@ -17,11 +17,13 @@ pub type Onset =
   | throughout(slowest: Band)
   | uneven(lifting: Band, faster: Band)  // The athlete lifts, but not in the fastest band.
 
-// Returns the bands from slowest to fastest.
+// Returns the bands from slowest to fastest. A lap without a pace is in none of them.
 pub fn bands(walked: [Lap]) -> List<Band> {
   walked
-    .group_by(lap => lap.pace / band_width * band_width)
-    .map((fastest, group) => Band { fastest, tally: Tally.of(group.flat_map(lap => lap.strides)) })
+    .group_by(lap => lap.pace.map(pace => pace / band_width * band_width))
+    .filter_map((fastest, group) => {
+      Band { fastest: try fastest, tally: Tally.of(group.flat_map(lap => lap.strides)) }
+    })
     .sorted_by(band => -band.fastest)
 }
 

@@ -23,9 +23,8 @@ pub fn walk_list(all: [(WalkName, Walk)]) -> Text {
 pub fn lap_list(analysis: Analysis) -> Text {
   var rows: List<List<Text>> = [tally_heading(["lap", "meters", "pace"])]
   for lap in analysis.laps {
-    rows.push(
-      tally_row(["{lap.number}", "{lap.meters}", figures.pace(lap.pace)], Tally.of(lap.strides))
-    )
+    pace = lap.pace.map(seconds => figures.pace(seconds)) else "-"
+    rows.push(tally_row(["{lap.number}", "{lap.meters}", pace], Tally.of(lap.strides)))
   }
 
   if not analysis.outside_laps.is_empty() {

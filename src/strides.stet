@@ -1,8 +1,7 @@
 // Interleaves the two feet. Every contact that a shoe has made ends in one stride, whether or not
 // its report arrived.
-import ./clocks { Clocks }
 import ./footfalls { Footfall }
-import ./reports { Foot, WalkLog }
+import ./reports { Foot }
 import ./verdicts { Verdict }
 
 pub data Stride {
@@ -16,22 +15,20 @@ pub data Stride {
 data Liftoff { at: Size, time: Int }
 
 // Returns the strides in the order they were walked, followed by those that have no time.
-pub fn interleave(log: WalkLog, clocks: Clocks) -> List<Stride> {
+pub fn interleave(left: [Footfall], right: [Footfall]) -> List<Stride> {
   // Every stride is there exactly once, and there are no others.
-  claim result.size == log.left.contacts.size + log.right.contacts.size
+  claim result.size == left.size + right.size
   claim every foot: Foot, number: Int {
-    times_listed(result, foot, number)
-      == if 1 <= number <= log.shoe(foot).contacts.size { 1 } else { 0 }
+    made = if foot == :left { left.size } else { right.size }
+    times_listed(result, foot, number) == if 1 <= number <= made { 1 } else { 0 }
   }
 
-  left = footfalls.place(clocks, :left, log.left.contacts)
-  right = footfalls.place(clocks, :right, log.right.contacts)
   var strides = pushed_off_by(:left, left, right) + pushed_off_by(:right, right, left)
   strides.sort_by_int(stride => stride.time else Int.max_value())
   strides
 }
 
-spec fn times_listed(strides: [Stride], foot: Foot, number: Int) -> Int {
+pub spec fn times_listed(strides: [Stride], foot: Foot, number: Int) -> Int {
   strides.count(stride => stride.foot == foot and stride.number == number)
 }
 

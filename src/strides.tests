@@ -1,12 +1,12 @@
+import ./laps
+import ./reports { WalkLog }
 import ./tallies { Tally }
 import ./walker { SimulatedShoe, Walker }
 
 type Gap = Int where -60_000 <= it <= 60_000
 type Delay = Int where 0 <= it <= 20_000
 
-fn strides_of(log: WalkLog) -> List<Stride> {
-  interleave(log, Clocks(log.left.checks, log.right.checks))
-}
+fn strides_of(log: WalkLog) -> List<Stride> { laps.analyze(log).strides }
 
 fn names(strides: [Stride]) -> Text {
   strides.map(stride => "{stride.foot.letter}{stride.number}").join(" ")

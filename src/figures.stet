@@ -15,6 +15,9 @@ pub fn stopwatch(micros: Int) -> Text {
   "{seconds / 60}:{(seconds % 60).zero_pad(2)}.{micros / 100_000 % 10}"
 }
 
+// Halves are rounded up.
+pub fn whole_seconds(micros: Int) -> Text { "{(micros + 500_000) / 1_000_000}" }
+
 pub fn milliseconds(micros: Int, places: Size = 1) -> Text {
   (F64(micros) / 1_000.0).to_fixed(places)
 }

@@ -13,7 +13,8 @@ pub data Lap {
   start: Int,
   end: Int,
   meters: Meters,
-  pace: Pace?,  // This is none if the athlete was stopped throughout.
+  pace: Pace?,   // This is none if the athlete was stopped throughout.
+  stopped: Int,  // in microseconds
   strides: List<Stride> = [],
 }
 
@@ -77,7 +78,7 @@ fn empty_laps(log: WalkLog, clocks: Clocks, stopped_time: StoppedTime) -> List<L
       if numbers.add(number) {
         stopped = stopped_time.between(from, to)
         pace = pace_of(split, to - from, stopped)
-        laps.push(Lap { number, start, end, meters: split.meters, pace })
+        laps.push(Lap { number, start, end, meters: split.meters, pace, stopped })
       }
     }
   }

@@ -203,10 +203,10 @@ test "the coach reads each lap, and the strides since the last one" {
     upload("ana", athlete.log())
     expect ask("laps ana") == """
       OK 4
-      lap   meters  pace  grounded  airborne  undecided  share  gap ms
-      1        600  5:00       600         0          0     0%   -20.0
-      2        600  4:10       250       250          0    50%    +7.5
-      none       -     -         1         0          1     0%   -20.0
+      lap   meters  pace  stopped  grounded  airborne  undecided  share  gap ms
+      1        600  5:00        0       600         0          0     0%   -20.0
+      2        600  4:10        0       250       250          0    50%    +7.5
+      none       -     -        -         1         0          1     0%   -20.0
       """
   })
 }
@@ -264,6 +264,14 @@ test "a stop for a drink gives no false pace and no false fatigue" {
     report = ask("REPORT ana")
     expect report.contains("Pace:      Lifting starts at 4:10-4:14 /km (99% airborne).\n")
     expect report.contains("Fatigue:   At the same pace, gaps are no different in the 2nd half.\n")
+    expect ask("LAPS ana") == """
+      OK 5
+      lap  meters  pace  stopped  grounded  airborne  undecided  share  gap ms
+      1       400  5:00        0       479         0          0     0%   -20.0
+      2       400  4:10        0         1       400          0    99%   +20.0
+      3       400  4:10       20         1       400          1    99%   +20.0
+      4       400  4:10        0         0       398          2   100%   +20.0
+      """
   })
 }
 

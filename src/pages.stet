@@ -21,14 +21,15 @@ pub fn walk_list(all: [(WalkName, Walk)]) -> Text {
 }
 
 pub fn lap_list(analysis: Analysis) -> Text {
-  var rows: List<List<Text>> = [tally_heading(["lap", "meters", "pace"])]
+  var rows: List<List<Text>> = [tally_heading(["lap", "meters", "pace", "stopped"])]
   for lap in analysis.laps {
     pace = lap.pace.map(seconds => figures.pace(seconds)) else "-"
-    rows.push(tally_row(["{lap.number}", "{lap.meters}", pace], Tally.of(lap.strides)))
+    stopped = figures.whole_seconds(lap.stopped)
+    rows.push(tally_row(["{lap.number}", "{lap.meters}", pace, stopped], Tally.of(lap.strides)))
   }
 
   if not analysis.outside_laps.is_empty() {
-    rows.push(tally_row(["none", "-", "-"], Tally.of(analysis.outside_laps)))
+    rows.push(tally_row(["none", "-", "-", "-"], Tally.of(analysis.outside_laps)))
   }
 
   table_of_numbers(rows)

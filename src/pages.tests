@@ -1,0 +1,111 @@
+import ./laps
+import ./reports { Foot, WalkLog }
+import ./summary
+import ./workout { Workout, second }
+
+// Returns each lap's pace and seconds stopped, as LAPS shows them.
+fn shown(log: WalkLog) -> Text {
+  page = lap_list(laps.analyze(log))
+  page.lines()[1..]
+    .filter(line => not line.starts_with("none"))
+    .map(line => line.words().list()[2..4].join(" "))
+    .join(", ")
+}
+
+fn fast_lap(stop: Int?) -> WalkLog {
+  var athlete = Workout {}
+  athlete.fast_lap(stop)
+  athlete.log()
+}
+
+test "rests at the end of each repeat don't slow it" {
+  var athlete = Workout {}
+  for _ in 0..4 {
+    athlete.walk(400)
+    athlete.stop(60 * second)
+    athlete.end_lap()
+  }
+
+  log = athlete.log()
+  expect shown(log) == "4:10 60, 4:10 60, 4:10 60, 4:10 60"
+  expect summary.page(laps.analyze(log))
+    .starts_with("Pace:      Lifting at every pace, even 4:10-4:14 /km (99% airborne).\n")
+}
+
+test "a stop across a split is shared between its laps" {
+  var athlete = Workout {}
+  athlete.walk(400)
+  athlete.stop(20 * second)
+  athlete.end_lap(ago: 15 * second)
+  athlete.fast_lap()
+  expect shown(athlete.log(laps_from: each(Foot.all))) == "4:10 5, 4:10 15"
+}
+
+test "a contact is a stop only if it lasts more than 2 seconds" {
+  expect shown(fast_lap(2_250_000)) == "4:16 0"
+  expect shown(fast_lap(2_250_001)) == "4:10 2"
+}
+
+test "the 2 seconds are by the contact's own shoe" {
+  var athlete = Workout {}
+  athlete.right.rate = 50
+  athlete.fast_lap(stop: 2_249_950)  // Only the right shoe's fast clock makes this a stop.
+  expect shown(athlete.log()) == "4:11 2"
+}
+
+test "half a second stopped is rounded up" {
+  expect shown(fast_lap(2_499_999)) == "4:10 2"
+  expect shown(fast_lap(2_500_000)) == "4:10 3"
+}
+
+test "a stop counts as its contacts arrive" {
+  whole = fast_lap(20 * second)
+  var log = copy whole
+  log.left.contacts[100] = none
+  log.right.contacts[100] = none
+  expect shown(log) == "5:00 0"
+  log.left.contacts[100] = whole.left.contacts[100]
+  expect shown(log) == "4:11 20"
+  expect shown(whole) == "4:10 20"
+}
+
+test "a stretch of lost reports isn't a stop" {
+  var log = fast_lap(none)
+  for at in 80..120 {
+    log.left.contacts[at] = none
+    log.right.contacts[at] = none
+  }
+
+  expect shown(log) == "4:10 0"
+}
+
+test "the right foot makes no stop until the clocks have been compared" {
+  var log = fast_lap(20 * second)
+  log.right.checks.clear()
+  expect shown(log) == "4:11 20"
+}
+
+test "a lap that's all rest has no pace, and is in no band" {
+  var athlete = Workout {}
+  athlete.right.rate = each(0, -90, 90)
+  athlete.walk(400)
+  athlete.stop(60 * second)
+  athlete.end_lap(ago: 50 * second)
+  athlete.end_lap(ago: 10 * second)
+  athlete.fast_lap()
+  log = athlete.log(laps_from: each(Foot.all))
+  expect shown(log) == "4:10 10, - 40, 4:10 10"
+
+  page = pace_list(laps.analyze(log))
+  expect page.lines()[1..].map(line => line.cut(' ').0).join(" ") == "4:10-4:14 4:10-4:14 4:10-4:14"
+}
+
+test "the meters of a lap that's all rest count toward the halves" {
+  var athlete = Workout {}
+  athlete.stop(60 * second)
+  athlete.end_lap(meters: 800)
+  athlete.fast_lap()
+  athlete.fast_lap()
+  halves = Halves.of(laps.analyze(athlete.log()).laps)
+  expect halves.first.is_empty() and halves.second.map(band => band.fastest) == [250]
+}

@@ -122,3 +122,24 @@ test "a pace leaves out just the reported stops, whatever is lost and wherever t
     expect lap.pace == if walked == 0 { none } else { some((5 * walked).ceil_div(2)) }
   }
 }
+
+test "a wild time that another report contradicts is no stop, whichever others are lost" {
+  var athlete = Workout {}
+  athlete.walk(40)
+  athlete.end_lap(meters: 40)
+  foot = each(Foot.all)
+  direction = each(-1, 1)
+
+  // The foot's 11th contact is stretched over five others, and at least one of those arrives.
+  for arrived in 1..32 {
+    var log = athlete.log()
+    edit shoe = if foot == :left { log.left } else { log.right }
+    edit wild = shoe.contacts[10] else panic("nothing is lost yet")
+    if direction < 0 { wild.touchdown -= 2_600_000 } else { wild.liftoff += 2_600_000 }
+    for bit in 0..5 {
+      if ((arrived >> bit) & 1) == 0 { shoe.contacts[10 + direction * (bit + 1)] = none }
+    }
+
+    expect analyze(log).laps[0].stopped == 0
+  }
+}

@@ -61,4 +61,28 @@ fn distrust_overlaps(edit footfalls: [Footfall]) {
   }
 }
 
+// Whether the foot is reported to have landed again while the contact at `at` lasted. `place` can
+// miss that when the reports nearby are lost, and a wild time would then look like a long stop.
+pub fn is_contradicted(
+  clocks: Clocks,
+  foot: Foot,
+  contacts: [Contact?],
+  at: Size,
+  stance: Stance,
+) -> Bool {
+  for report in contacts[at + 1..] {
+    :timed(next) = place_one(clocks, foot, report) else continue
+    if overlaps(stance, next) { return true }
+    break
+  }
+
+  // If an earlier contact only ends too late, the wild time is its own.
+  for report in reverse contacts[..at] {
+    :timed(previous) = place_one(clocks, foot, report) else continue
+    return stance.touchdown.high < previous.touchdown.low and overlaps(stance, previous)
+  }
+
+  false
+}
+
 fn overlaps(first: Stance, second: Stance) -> Bool { second.touchdown.high < first.liftoff.low }

@@ -1,5 +1,5 @@
 import ./laps
-import ./reports { Foot, WalkLog }
+import ./reports { Contact, Foot, WalkLog }
 import ./summary
 import ./workout { Workout, second }
 
@@ -83,6 +83,12 @@ test "the right foot makes no stop until the clocks have been compared" {
   var log = fast_lap(20 * second)
   log.right.checks.clear()
   expect shown(log) == "4:11 20"
+}
+
+test "a wild time just before a stop doesn't spoil it" {
+  var log = fast_lap(20 * second)
+  log.left.contacts[99] = Contact { touchdown: each(50, 900) * second, liftoff: 901 * second }
+  expect shown(log) == "4:10 20"
 }
 
 test "a lap that's all rest has no pace, and is in no band" {

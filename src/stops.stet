@@ -14,7 +14,8 @@ pub fn find(clocks: Clocks, foot: Foot, contacts: [Contact?], placed: [Footfall]
   for at, report in contacts {
     contact = report else continue
     if contact.liftoff - contact.touchdown <= longest_step { continue }
-    if placed[at] is not :timed(_) { continue }
+    :timed(stance) = placed[at] else continue
+    if footfalls.is_contradicted(clocks, foot, contacts, at, stance) { continue }
     start = footfalls.best_time(clocks, foot, contact.touchdown) else continue
     end = footfalls.best_time(clocks, foot, contact.liftoff) else continue
     found.push(Stop { start, end })

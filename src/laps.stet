@@ -97,3 +97,23 @@ fn pace_of(split: Split, elapsed: Int, stopped: Int) -> Pace? {
   milliseconds_per_kilometer = walked / split.meters
   (milliseconds_per_kilometer + 500) / 1_000
 }
+
+// The lap runs from `from` until `to`, or until `later_to` if she stands for longer at `at`.
+pub proof fn standing_longer_keeps_the_pace(
+  split: Split,
+  longer_split: Split,
+  stopped: StoppedTime,
+  longer_stopped: StoppedTime,
+  from: Int,
+  at: Int,
+  to: Int,
+  later_to: Int,
+) {
+  require from <= at < to, later_to - from <= Int.max_value(), split.meters == longer_split.meters
+  require stops.is_prolonged(stopped, longer_stopped, at, later_to - to)
+
+  claim pace_of(longer_split, later_to - from, longer_stopped.between(from, later_to))
+    == pace_of(split, to - from, stopped.between(from, to))
+
+  stops.extra_time_is_all_stopped(stopped, longer_stopped, at, later_to - to, from, later_to)
+}

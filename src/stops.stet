@@ -10,6 +10,17 @@ pub data Stop { start: Int, end: Int }
 
 // `placed` has the footfall of each contact.
 pub fn find(clocks: Clocks, foot: Foot, contacts: [Contact?], placed: [Footfall]) -> List<Stop> {
+  // Every stop is a trusted contact of more than 2 seconds that has arrived, and never a lost one.
+  claim every stop in result {
+    any at in 0..contacts.size {
+      contacts[at] is some(contact)
+        and placed.get(at) is some(:timed(_))
+        and contact.liftoff - contact.touchdown > 2_000_000
+        and footfalls.best_time(clocks, foot, contact.touchdown) == stop.start
+        and footfalls.best_time(clocks, foot, contact.liftoff) == stop.end
+    }
+  }
+
   var found = List<Stop>()
   for at, report in contacts {
     contact = report else continue
@@ -30,11 +41,25 @@ data Piece { start: Int, end: Int, earlier: Int }
 
 // The time when either foot stood.
 pub type StoppedTime { pieces: List<Piece> }
+  claim is_running_total(@pieces)
 
 pub fn StoppedTime.new(take stops: List<Stop>) -> StoppedTime {
+  claim every time: Int {
+    result.has(time) == any stop in old stops { stop.start <= time < stop.end }
+  }
+
   stops.sort_by_int(stop => stop.start)
   var pieces = List<Piece>(), total = 0
-  for stop in stops {
+  for at, stop in stops {
+    invariant is_running_total(pieces) and total == total_of_first(pieces, pieces.size)
+    invariant if pieces.last() is some(last) {
+      any i in 0..at { stops[i].end == last.end }
+    }
+
+    invariant every time: Int {
+      covers(pieces, time) == any i in 0..at { stops[i].start <= time < stops[i].end }
+    }
+
     start = if pieces.last() is some(last) { max(last.end, stop.start) } else { stop.start }
     if start < stop.end {
       pieces.push(Piece { start, end: stop.end, earlier: total })
@@ -46,10 +71,100 @@ pub fn StoppedTime.new(take stops: List<Stop>) -> StoppedTime {
 }
 
 pub fn StoppedTime.between(self, from: Int, to: Int) -> Int {
-  if from < to { @before(to) - @before(from) } else { 0 }
+  // Each stopped microsecond counts once, even if both feet stood.
+  claim result == @count(from, to)
+
+  if to <= from { return 0 }
+  proof totals_count_each_microsecond(self, from, to)
+  @before(to) - @before(from)
 }
 
 fn StoppedTime.before(self, time: Int) -> Int {
-  piece = @pieces.get(@pieces.partition_point(each => each.start < time) - 1) else return 0
-  piece.earlier + min(time, piece.end) - piece.start
+  claim result == @total_before(time)
+
+  begun = @pieces.partition_point(piece => piece.start < time)
+  last = @pieces.get(begun - 1) else return 0
+  proof last_piece_gives_total(self, begun, time)
+  last.earlier + min(time, last.end) - last.start
+}
+
+// ## What the totals mean
+
+// Whether the microsecond that begins at `time` is stopped.
+pub spec fn StoppedTime.has(self, time: Int) -> Bool { covers(@pieces, time) }
+
+pub spec fn StoppedTime.count(self, from: Int, to: Int) -> Int {
+  range_list(from, to).count(time => @has(time))
+}
+
+spec fn covers(pieces: [Piece], time: Int) -> Bool {
+  any piece in pieces { piece.start <= time < piece.end }
+}
+
+spec fn is_running_total(pieces: [Piece]) -> Bool {
+  (every piece in pieces { piece.start < piece.end })
+    and (every i in 0..pieces.size, j in 0..i { pieces[j].end <= pieces[i].start })
+    and every i in 0..pieces.size { pieces[i].earlier == total_of_first(pieces, i) }
+}
+
+spec fn total_of_first(pieces: [Piece], count: Int) -> Int {
+  if pieces.get(count - 1) is some(last) { last.earlier + last.end - last.start } else { 0 }
+}
+
+// Just the first `count` pieces begin before `time`.
+spec fn have_begun(pieces: [Piece], count: Int, time: Int) -> Bool {
+  0 <= count <= pieces.size
+    and every i in 0..pieces.size { (i < count) == (pieces[i].start < time) }
+}
+
+spec fn StoppedTime.total_before(self, time: Int) -> Int {
+  if @pieces.first() is some(first) { @count(first.start, time) } else { 0 }
+}
+
+proof fn last_piece_gives_total(stopped: StoppedTime, begun: Int, time: Int) {
+  require begun >= 1, have_begun(stopped.pieces, begun, time)
+  decreases time - stopped.pieces[0].start
+  claim stopped.pieces.get(begun - 1) is some(last)
+    and stopped.total_before(time) == last.earlier + min(time, last.end) - last.start
+
+  if stopped.pieces[begun - 1].start < time - 1 {
+    last_piece_gives_total(stopped, begun, time - 1)
+  } else if begun > 1 {
+    last_piece_gives_total(stopped, begun - 1, time - 1)
+  }
+}
+
+proof fn totals_count_each_microsecond(stopped: StoppedTime, from: Int, to: Int) {
+  require from <= to
+  decreases to - from
+  claim stopped.total_before(to) - stopped.total_before(from) == stopped.count(from, to)
+
+  if from < to { totals_count_each_microsecond(stopped, from, to - 1) }
+}
+
+// `longer` is the same walk, except that she stands for `extra` more at a stopped time, `at`.
+pub spec fn is_prolonged(shorter: StoppedTime, longer: StoppedTime, at: Int, extra: Int) -> Bool {
+  extra >= 0 and shorter.has(at) and every time: Int {
+    longer.has(time) == shorter.has(without_extra(time, at, extra))
+  }
+}
+
+spec fn without_extra(time: Int, at: Int, extra: Int) -> Int { min(time, max(at, time - extra)) }
+
+pub proof fn extra_time_is_all_stopped(
+  shorter: StoppedTime,
+  longer: StoppedTime,
+  at: Int,
+  extra: Int,
+  from: Int,
+  to: Int,
+) {
+  require is_prolonged(shorter, longer, at, extra), from <= at, from <= to
+  decreases to - from
+  claim to - longer.count(from, to)
+    == without_extra(to, at, extra) - shorter.count(from, without_extra(to, at, extra))
+
+  if from < to {
+    extra_time_is_all_stopped(shorter, longer, at, extra, from, to - 1)
+  }
 }

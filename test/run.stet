@@ -65,19 +65,38 @@ fn report_lines(foot: Str) -> List<Text> {
   lines
 }
 
+// Every contact is a stop of 2.5 s, with half a second before the next, and every lap has them all.
+fn stop_lines(foot: Str) -> List<Text> {
+  period = 6_000_000
+  var lines = List<Text>()
+  for i in 0..contacts {
+    touchdown = i * period + if foot == "L" { 0 } else { period / 2 }
+    lines.push("STEP {i + 1} {touchdown} {touchdown + 2_500_000}")
+  }
+
+  for i in 0..checks {
+    time = i * (contacts * period / checks)
+    lines.push("CLOCK {i + 1} {time} 1 {time} {time}")
+  }
+
+  for i in 0..laps { lines.push("LAP {i + 1} 0 {contacts * period} 100000") }
+  lines
+}
+
+fn upload(port: net.Port, walk: Str, foot: Str, lines: [Text]) {
+  batches = lines.chunks(25).map(chunk => chunk.join("\n"))
+  replies = tasks.map_index(batches.size, max_tasks: 16, serial => {
+    exchange(port, "BFG1 REPORTS {serial} {walk} {foot} 1\n{batches[serial]}")
+  })
+
+  for serial, reply in replies {
+    check(reply == "OK {serial}", "a batch is saved, but it got {reply}")
+  }
+}
+
 fn try_the_largest_walk(port: net.Port) {
   check(exchange(port, "BFG1 TIME 5").starts_with("TIME 5 "), "a clock check is answered")
-  for foot in ["L", "R"] {
-    lines = report_lines(foot)
-    batches = lines.chunks(25).map(chunk => chunk.join("\n"))
-    replies = tasks.map_index(batches.size, max_tasks: 16, serial => {
-      exchange(port, "BFG1 REPORTS {serial} ana {foot} 1\n{batches[serial]}")
-    })
-
-    for serial, reply in replies {
-      check(reply == "OK {serial}", "a batch is saved, but it got {reply}")
-    }
-  }
+  for foot in ["L", "R"] { upload(port, "ana", foot, report_lines(foot)) }
 
   report = ask(port, "REPORT ana")
   totals = report[report.size - 1].words().list()
@@ -90,6 +109,14 @@ fn try_the_largest_walk(port: net.Port) {
   check(ask(port, "WALKS").size == 1, "no walk is left")
 }
 
+fn try_the_most_stops(port: net.Port) {
+  for foot in ["L", "R"] { upload(port, "luis", foot, stop_lines(foot)) }
+
+  rows = ask(port, "LAPS luis")
+  right_rows = rows.count(row => row.words().list()[2..4].join(" ") == "16:40 500000")
+  check(right_rows == laps, "every lap leaves out every stop")
+}
+
 fn main() {
   program = Env.get("PROGRAM") else panic("PROGRAM isn't set")
   port = settings.port("PORT") else panic("PORT isn't set")
@@ -99,6 +126,7 @@ fn main() {
   if Exec.stream(server, :output)?.next() is none { panic("the server didn't start") }
 
   try_the_largest_walk(port)
+  try_the_most_stops(port)
 
   // On Windows, :term is a kill.
   stopped = exec.stop(server, :term, 10s)

@@ -1,12 +1,7 @@
 # Notes
 
 ## Open questions
-- **What do the shoes really send?** SPEC.md gives no format, so README.md defines one.
-- **How good are the shoes?** We assume that any two clocks run within 100 parts per million of each other, and that a sensor times a touchdown or a liftoff to within 0.5 ms. Worse hardware needs larger numbers, or a stride could be called airborne wrongly.
-- **Which leg is responsible?** We take it to be the one that pushed off, and not the one that landed late.
-- **When does an athlete start to leave the ground?** We say when one measured stride in ten is airborne, however short the flight. A judge's eye misses flights that this counts.
-- **Is the track's network trusted?** We assume so. Anyone who can reach the shoes' port can begin walks until the quota or the disk is full, and anyone who overhears a shoe can add to its walk.
-- **Should the coach's pages be in Spanish?** They're in English, as SPEC.md is.
+- **Should a rest that's reported as a lap need some least time walked to have a pace?** Only a lap with no time left has none. A 400 m split that's all rest but for one second shows 0:03. It has too few strides to count in a finding, but with about five seconds of walking it would be the fastest band.
 
 ## Rules that must always hold
 1. A stride is called airborne only when its gap exceeds the uncertainty between the two clocks.
@@ -15,14 +10,22 @@
 4. Reports that come late, twice or out of order give the same answer as reports that come in order.
 5. A report that the collector has acknowledged is kept until the coach deletes its walk.
 6. A leg is never blamed for a difference that the clocks could explain.
+7. Standing for longer in a reported stop never changes a lap's pace.
+8. A lost report never counts as time stopped.
 
 ## Other rules
+- Any two clocks are taken to run within 100 parts per million of each other, and a sensor to time a touchdown or a liftoff to within 0.5 ms.
+- The leg that's responsible for a stride is the one that pushed off.
+- An athlete is lifting when one measured stride in ten is airborne, however short the flight.
+- The coach's pages are in English.
 - A gap's uncertainty covers both shoes' round trips to the collector, the drift since those checks, and both sensors.
 - Two clock checks are compared only if the collector didn't restart or sleep between them. Where checks contradict each other, strides within about four checks of each shoe are undecided.
 - A contact that overlaps another of the same foot isn't used.
+- A long contact makes no stop if its foot is reported to have landed again during it, even when the reports in between are lost.
 - A grounded stride takes two reports and an airborne one takes four, so reports that are lost for good make the airborne share read low. Close calls do too.
 - A group's gap is halfway between its two legs' median gaps.
 - A stride has the average pace of its lap. If both shoes report a lap, the left one's is used, and the right one's needs the clocks to have been compared. A lap ends early if another begins.
+- Time stopped is measured on the left shoe's clock, and so is the rest of a lap that has any. The right shoe's part in it is only as exact as the clock checks. `LAPS` shows it in whole seconds, with halves rounded up.
 - A lost stride is placed evenly between its foot's known contacts. With none on one side, it's in no lap and is listed last.
 - Paces are grouped in bands of 5 seconds a kilometer. Lifting starts at the slowest band that lifts along with all faster ones.
 - A pace or a leg needs 20 decided strides to count in a finding. A leg is named only if its lead is also more than twice what chance would typically give.

@@ -71,6 +71,7 @@ fn empty_laps(log: WalkLog, clocks: Clocks, stopped_time: StoppedTime) -> List<L
   var laps = List<Lap>(), numbers = Set<Int>()
   for foot in Foot.all {
     for (number, split) in log.shoe(foot).splits {
+      // The ends are placed as strides are, to group those, and as stops are, to measure those.
       start = footfalls.on_timeline(clocks, foot, split.start)?.middle() else continue
       end = footfalls.on_timeline(clocks, foot, split.end)?.middle() else continue
       from = footfalls.best_time(clocks, foot, split.start) else continue

@@ -5,7 +5,7 @@ import ./reports { Foot, LapNumber, Meters, Split, WalkLog }
 import ./stops { StoppedTime }
 import ./strides { Stride }
 
-pub type Pace = Int  // in seconds a kilometer, so less is faster
+pub type Pace = Int where it >= 0  // in seconds a kilometer, so less is faster
 
 // Its start and end are on the timeline.
 pub data Lap {

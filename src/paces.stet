@@ -19,12 +19,50 @@ pub type Onset =
 
 // Returns the bands from slowest to fastest. A lap without a pace is in none of them.
 pub fn bands(walked: [Lap]) -> List<Band> {
-  walked
-    .group_by(lap => lap.pace.map(pace => pace / band_width * band_width))
-    .filter_map((fastest, group) => {
-      Band { fastest: try fastest, tally: Tally.of(group.flat_map(lap => lap.strides)) }
-    })
-    .sorted_by(band => -band.fastest)
+  // Each pace that was walked is in a band, and no two bands overlap.
+  claim every lap in walked {
+    if lap.pace is not none {
+      any band in result { is_in_band(lap, band.fastest) }
+    }
+  }
+
+  claim every i in 0..result.size, j in 0..i { result[i].fastest + 5 <= result[j].fastest }
+
+  // A band counts the strides of just the laps that it has.
+  claim every band in result {
+    band.tally.counts(
+      walked.filter(lap => is_in_band(lap, band.fastest)).flat_map(lap => lap.strides)
+    )
+  }
+
+  groups = walked.group_by(lap => lap.pace.map(pace => pace / band_width * band_width))
+  prove every key, group in groups {
+    if key is some(fastest) { fastest % 5 == 0 }
+  } by {
+    prove walked.has(group[0])
+  }
+
+  prove every key, group in groups {
+    if key is some(fastest) { group == walked.filter(lap => is_in_band(lap, fastest)) }
+  }
+
+  found = groups.filter_map((fastest, group) => {
+    Band { fastest: try fastest, tally: Tally.of(group.flat_map(lap => lap.strides)) }
+  })
+
+  prove every band in found { band.fastest % 5 == 0 }
+  prove every i in 0..found.size, j in 0..i { found[i].fastest != found[j].fastest }
+  prove every band in found {
+    band.tally.counts(
+      walked.filter(lap => is_in_band(lap, band.fastest)).flat_map(lap => lap.strides)
+    )
+  }
+
+  found.sorted_by(band => -band.fastest)
+}
+
+spec fn is_in_band(lap: Lap, fastest: Int) -> Bool {
+  lap.pace is some(pace) and fastest <= pace < fastest + 5
 }
 
 pub fn onset(slowest_first: [Band]) -> Onset {

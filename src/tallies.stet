@@ -16,6 +16,10 @@ pub fn Tally.of(strides: [Stride]) -> Tally {
   // Every stride is counted exactly once.
   claim result.grounded + result.airborne + result.undecided == strides.size
 
+  // It's counted as the kind that it's listed as, and is measured if it's listed with a gap.
+  claim result.counts(strides)
+  claim result.measured() == strides.count(stride => stride.verdict.gap() is not none)
+
   Tally {
     grounded: strides.count(stride => stride.verdict is :grounded(_)),
     airborne: strides.count(stride => stride.verdict is :airborne(_)),
@@ -23,6 +27,12 @@ pub fn Tally.of(strides: [Stride]) -> Tally {
     too_close: strides.count(stride => stride.verdict is :undecided(:too_close(_))),
     typical_gap: typical_gap(strides),
   }
+}
+
+pub spec fn Tally.counts(self, strides: [Stride]) -> Bool {
+  @grounded == strides.count(stride => stride.verdict.kind() == :grounded)
+    and @airborne == strides.count(stride => stride.verdict.kind() == :airborne)
+    and @undecided == strides.count(stride => stride.verdict.kind() == :undecided)
 }
 
 // The strides whose gap is known. Shares are taken of these.
@@ -43,6 +53,11 @@ fn typical_gap(strides: [Stride]) -> Int? {
 }
 
 pub fn of_leg(strides: [Stride], foot: Foot) -> List<Stride> {
+  // A stride counts for the leg that pushed off, and not for the other.
+  claim every stride: Stride {
+    result.count_of(stride) == if stride.foot == foot { strides.count_of(stride) } else { 0 }
+  }
+
   strides.filter(stride => stride.foot == foot)
 }
 

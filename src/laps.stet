@@ -36,6 +36,10 @@ pub fn analyze(log: WalkLog) -> Analysis {
       == if 1 <= number <= log.shoe(foot).contacts.size { 1 } else { 0 }
   }
 
+  // Each stride is in just one lap or else outside them all, and it's the lap that it was walked
+  // in.
+  claim result.has_each_stride_in_its_lap()
+
   clocks = Clocks(log.left.checks, log.right.checks)
   left = footfalls.place(clocks, :left, log.left.contacts)
   right = footfalls.place(clocks, :right, log.right.contacts)
@@ -44,9 +48,32 @@ pub fn analyze(log: WalkLog) -> Analysis {
       + stops.find(clocks, :right, log.right.contacts, right)
   )
 
-  all = strides.interleave(left, right)
-  var laps = empty_laps(log, clocks, stopped_time), outside_laps = List<Stride>()
-  for stride in all {
+  group_by_lap(strides.interleave(left, right), empty_laps(log, clocks, stopped_time))
+}
+
+fn group_by_lap(take all: List<Stride>, take laps: List<Lap>) -> Analysis {
+  proved require are_in_order(laps) and every lap in laps { lap.strides.is_empty() }
+  claim result.strides == all and result.has_each_stride_in_its_lap()
+  claim result.laps.sum(lap => lap.strides.size) + result.outside_laps.size == all.size
+  claim differ_only_in_strides(result.laps, old laps)
+
+  var outside_laps = List<Stride>()
+  for done, stride in all {
+    invariant differ_only_in_strides(laps, old laps)
+    invariant laps.sum(lap => lap.strides.size) + outside_laps.size == done
+    invariant every one: Stride {
+      laps.sum(lap => lap.strides.count_of(one)) + outside_laps.count_of(one)
+        == all[..done].count_of(one)
+    }
+
+    invariant every at in 0..laps.size {
+      every one in laps[at].strides { is_walked_in(one, old laps, at) }
+    }
+
+    invariant every one in outside_laps {
+      every at in 0..laps.size { not is_walked_in(one, old laps, at) }
+    }
+
     if find_lap(laps, stride) is some(at) {
       laps[at].strides.push(stride)
     } else {
@@ -59,6 +86,10 @@ pub fn analyze(log: WalkLog) -> Analysis {
 
 // A lap is cut short if another begins before it ends.
 pub fn find_lap(laps: [Lap], stride: Stride) -> Size? {
+  claim if are_in_order(laps) {
+    every at in 0..laps.size { (result == at) == is_walked_in(stride, laps, at) }
+  }
+
   time = try stride.time
   at = try Size.of(laps.partition_point(lap => lap.start <= time) - 1)
   if time < laps[at].end { at } else { none }
@@ -66,7 +97,7 @@ pub fn find_lap(laps: [Lap], stride: Stride) -> Size? {
 
 // Either shoe may report a lap. If both do, the left one's split is used.
 fn empty_laps(log: WalkLog, clocks: Clocks, stopped_time: StoppedTime) -> List<Lap> {
-  claim result.sum(lap => lap.strides.size) == 0
+  claim are_in_order(result) and every lap in result { lap.strides.is_empty() }
 
   var laps = List<Lap>(), numbers = Set<Int>()
   for foot in Foot.all {
@@ -117,4 +148,34 @@ pub proof fn standing_longer_keeps_the_pace(
     == pace_of(split, to - from, stopped.between(from, to))
 
   stops.extra_time_is_all_stopped(stopped, longer_stopped, at, later_to - to, from, later_to)
+}
+
+// ## Where each stride belongs
+
+spec fn Analysis.has_each_stride_in_its_lap(self) -> Bool {
+  is_listed_once = every stride: Stride {
+    @laps.sum(lap => lap.strides.count_of(stride)) + @outside_laps.count_of(stride)
+      == @strides.count_of(stride)
+  }
+
+  is_listed_once and every at, lap in @laps {
+    (every stride in lap.strides { is_walked_in(stride, @laps, at) })
+      and every stride in @outside_laps { not is_walked_in(stride, @laps, at) }
+  }
+}
+
+// The stride lifted during the lap at `at`, and before any later lap began.
+spec fn is_walked_in(stride: Stride, laps: [Lap], at: Int) -> Bool {
+  stride.time is some(time)
+    and laps.get(at) is some(lap)
+    and lap.start <= time < lap.end
+    and every later in at + 1..laps.size { time < laps[later].start }
+}
+
+spec fn are_in_order(laps: [Lap]) -> Bool {
+  every i in 0..laps.size, j in 0..i { laps[j].start <= laps[i].start }
+}
+
+spec fn differ_only_in_strides(a: [Lap], b: [Lap]) -> Bool {
+  a.size == b.size and every at in 0..a.size { a[at] == Lap { ..b[at], strides: a[at].strides } }
 }

@@ -1,7 +1,9 @@
 import ./laps
-import ./reports { Contact, Foot, WalkLog }
+import ./reports { Contact, Foot, Split, WalkLog }
+import ./stride_list
 import ./summary
-import ./workout { Workout, second }
+import ./walker
+import ./workout { Workout, second, step_time }
 
 // Returns each lap's pace and seconds stopped, as LAPS shows them.
 fn shown(log: WalkLog) -> Text {
@@ -114,4 +116,84 @@ test "the meters of a lap that's all rest count toward the halves" {
   athlete.fast_lap()
   halves = Halves.of(laps.analyze(athlete.log()).laps)
   expect halves.first.is_empty() and halves.second.map(band => band.fastest) == [250]
+}
+
+// ## The pages against each other
+
+type Gap = Int where -4 <= it <= 4  // in milliseconds, so that some are too close to call
+type Tick = Int where 0 <= it <= 40
+
+// Returns the words of each line but the first.
+fn rows_of(page: Str) -> List<List<Text>> {
+  page.lines()[1..].map(line => line.words().map(word => "{word}"))
+}
+
+// Counts these rows of STRIDES by their verdicts, as the other pages show them.
+fn counted(listed: [List<Text>]) -> List<Text> {
+  ["grounded", "airborne", "undecided"].map(kind => "{listed.count(row => row[5] == kind)}")
+}
+
+fn seconds_in(pace: Str) -> Int? {
+  (minutes, seconds) = pace.cut(':')
+  60 * (try minutes.to_int()) + (try seconds?.to_int())
+}
+
+fn is_among(pace: Str, band: Str) -> Bool {
+  seconds = seconds_in(pace) else return false
+  [some(low), some(high)] = band.split('-').map(seconds_in) else panic("a band has two ends")
+  low <= seconds <= high
+}
+
+test "every page counts the strides that STRIDES lists, whatever is lost and however laps overlap" (
+  steps: [(Gap, u8); 30],
+  ends: List<(Tick, Tick)>,
+) {
+  var athlete = Workout {}
+  for (gap, _) in steps { athlete.walk(1, gap) }
+  athlete.stop(3 * second)
+  athlete.laps = ends.map(((a, b)) => Split {
+    start: walker.start_time + min(a, b) * step_time,
+    end: walker.start_time + (max(a, b) + 1) * step_time,
+    meters: 100,
+  })
+
+  var log = athlete.log()
+  for at, (_, luck) in steps {
+    edit shoe = if at % 2 == 0 { log.left } else { log.right }
+    if luck % 8 == 3 { shoe.contacts[at / 2] = none }
+  }
+
+  analysis = laps.analyze(log)
+  listed = rows_of(stride_list.page(analysis, stride_list.Filter {}))
+  expect listed.size == 32 and Set.of(listed.map(row => row[0])).size == 32
+
+  [left, right, both] = rows_of(summary.page(analysis)).last_items(3) else panic("it has 3 rows")
+  expect left[1..4] == counted(listed.filter(row => row[0].starts_with("L")))
+  expect right[1..4] == counted(listed.filter(row => row[0].starts_with("R")))
+  expect both[1..4] == counted(listed)
+
+  lap_rows = rows_of(lap_list(analysis).replace("none", "-"))
+  expect listed.all(row => lap_rows.count(lap => lap[0] == row[2]) == 1)
+  for lap in lap_rows {
+    expect lap[4..7] == counted(listed.filter(row => row[2] == lap[0]))
+  }
+
+  pace_rows = rows_of(pace_list(analysis))
+  expect lap_rows.all(lap => lap[2] == "-" or pace_rows.any(row => is_among(lap[2], row[0])))
+  for band, rows in pace_rows.group_by(row => row[0]) {
+    numbers = lap_rows.filter(lap => is_among(lap[2], band)).map(lap => lap[0])
+    in_band = listed.filter(row => numbers.has(row[2]))
+    expect rows[rows.size - 1][2..5] == counted(in_band)
+
+    halves = rows.filter(row => row[1] != "both")
+    expect halves.sum(row => row[2..5].filter_map(cell => cell.to_int()).sum()) == in_band.size
+  }
+}
+
+test "no log makes a page panic" (log: WalkLog) {
+  analysis = laps.analyze(log)
+  _ = summary.page(analysis)
+  _ = lap_list(analysis)
+  _ = pace_list(analysis)
+  _ = stride_list.page(analysis, stride_list.Filter {})
 }

@@ -94,6 +94,8 @@ fn StoppedTime.before(self, time: Int) -> Int {
 pub spec fn StoppedTime.has(self, time: Int) -> Bool { covers(@pieces, time) }
 
 pub spec fn StoppedTime.count(self, from: Int, to: Int) -> Int {
+  claim 0 <= result <= max(to - from, 0)
+
   range_list(from, to).count(time => @has(time))
 }
 

@@ -40,6 +40,13 @@ pub fn analyze(log: WalkLog) -> Analysis {
   // in.
   claim result.has_each_stride_in_its_lap()
 
+  // A lap's time stopped and its pace come from its own split, and from all of both feet's stops.
+  claim any stopped: StoppedTime {
+    (every time: Int { stopped.has(time) == is_stopped(log, time) }) and every lap in result.laps {
+      lap.is_reported(log, Clocks(log.left.checks, log.right.checks), stopped)
+    }
+  }
+
   clocks = Clocks(log.left.checks, log.right.checks)
   left = footfalls.place(clocks, :left, log.left.contacts)
   right = footfalls.place(clocks, :right, log.right.contacts)
@@ -48,7 +55,17 @@ pub fn analyze(log: WalkLog) -> Analysis {
       + stops.find(clocks, :right, log.right.contacts, right)
   )
 
-  group_by_lap(strides.interleave(left, right), empty_laps(log, clocks, stopped_time))
+  prove every time: Int {
+    stopped_time.has(time)
+      == (stops.is_standing(clocks, :left, log.left.contacts, left, time)
+        or stops.is_standing(clocks, :right, log.right.contacts, right, time))
+  }
+
+  prove every time: Int { stopped_time.has(time) == is_stopped(log, time) }
+
+  analysis = group_by_lap(strides.interleave(left, right), empty_laps(log, clocks, stopped_time))
+  prove every lap in analysis.laps { lap.is_reported(log, clocks, stopped_time) }
+  analysis
 }
 
 fn group_by_lap(take all: List<Stride>, take laps: List<Lap>) -> Analysis {
@@ -99,9 +116,15 @@ pub fn find_lap(laps: [Lap], stride: Stride) -> Size? {
 fn empty_laps(log: WalkLog, clocks: Clocks, stopped_time: StoppedTime) -> List<Lap> {
   claim are_in_order(result) and every lap in result { lap.strides.is_empty() }
 
+  claim every lap in result { lap.is_reported(log, clocks, stopped_time) }
+
   var laps = List<Lap>(), numbers = Set<Int>()
   for foot in Foot.all {
+    invariant every lap in laps { lap.is_reported(log, clocks, stopped_time) }
+
     for (number, split) in log.shoe(foot).splits {
+      invariant every lap in laps { lap.is_reported(log, clocks, stopped_time) }
+
       // The ends are placed as strides are, to group those, and as stops are, to measure those.
       start = footfalls.on_timeline(clocks, foot, split.start)?.middle() else continue
       end = footfalls.on_timeline(clocks, foot, split.end)?.middle() else continue
@@ -122,12 +145,52 @@ fn empty_laps(log: WalkLog, clocks: Clocks, stopped_time: StoppedTime) -> List<L
 // The split took `elapsed` on the timeline, and `stopped` is part of that. The pace is rounded to
 // the nearest second.
 fn pace_of(split: Split, elapsed: Int, stopped: Int) -> Pace? {
+  claim if 0 <= stopped <= max(elapsed, 0) { is_pace(result, split, elapsed, stopped) }
+
   // A split's own times are exact, but they may be the right shoe's. Taking a stop from those would
   // count the clocks' drift during it as walking.
   walked = if stopped == 0 { split.end - split.start } else { elapsed - stopped }
   if walked == 0 { return none }
   milliseconds_per_kilometer = walked / split.meters
   (milliseconds_per_kilometer + 500) / 1_000
+}
+
+// ## What a lap's times mean
+
+spec fn is_stopped(log: WalkLog, time: Int) -> Bool {
+  clocks = Clocks(log.left.checks, log.right.checks)
+  left = footfalls.place(clocks, :left, log.left.contacts)
+  right = footfalls.place(clocks, :right, log.right.contacts)
+  stops.is_standing(clocks, :left, log.left.contacts, left, time)
+    or stops.is_standing(clocks, :right, log.right.contacts, right, time)
+}
+
+spec fn Lap.is_reported(self, log: WalkLog, clocks: Clocks, stopped: StoppedTime) -> Bool {
+  any foot: Foot {
+    any report in log.shoe(foot).splits {
+      (number, split) = report
+      number == @number
+        and footfalls.best_time(clocks, foot, split.start) is some(from)
+        and footfalls.best_time(clocks, foot, split.end) is some(to)
+        and @is_timed_by(split, from, to, stopped)
+    }
+  }
+}
+
+// The split runs from `from` until `to`, on the timeline.
+spec fn Lap.is_timed_by(self, split: Split, from: Int, to: Int, stopped: StoppedTime) -> Bool {
+  @meters == split.meters
+    and @stopped == stopped.count(from, to)
+    and is_pace(@pace, split, to - from, @stopped)
+}
+
+// At half a second a kilometer either side of the pace, the meters take less and more than the time
+// that was walked.
+spec fn is_pace(pace: Pace?, split: Split, elapsed: Int, stopped: Int) -> Bool {
+  walked = if stopped == 0 { split.end - split.start } else { elapsed - stopped }
+  seconds = pace else return walked == 0
+  walked > 0
+    and (1_000 * seconds - 500) * split.meters <= walked < (1_000 * seconds + 500) * split.meters
 }
 
 // The lap runs from `from` until `to`, or until `later_to` if she stands for longer at `at`.
@@ -144,10 +207,17 @@ pub proof fn standing_longer_keeps_the_pace(
   require from <= at < to, later_to - from <= Int.max_value(), split.meters == longer_split.meters
   require stops.is_prolonged(stopped, longer_stopped, at, later_to - to)
 
-  claim pace_of(longer_split, later_to - from, longer_stopped.between(from, later_to))
-    == pace_of(split, to - from, stopped.between(from, to))
+  claim every lap: Lap, longer: Lap {
+    if lap.is_timed_by(split, from, to, stopped)
+        and longer.is_timed_by(longer_split, from, later_to, longer_stopped) {
+      longer.pace == lap.pace
+    }
+  }
 
   stops.extra_time_is_all_stopped(stopped, longer_stopped, at, later_to - to, from, later_to)
+  prove range_list(from, to)[at - from] == at
+  prove stopped.count(from, to) > 0
+  prove later_to - longer_stopped.count(from, later_to) == to - stopped.count(from, to)
 }
 
 // ## Where each stride belongs

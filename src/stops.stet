@@ -21,8 +21,19 @@ pub fn find(clocks: Clocks, foot: Foot, contacts: [Contact?], placed: [Footfall]
     }
   }
 
+  // None is missed, unless another report contradicts it.
+  claim every time: Int {
+    (any stop in result { stop.start <= time < stop.end })
+      == is_standing(clocks, foot, contacts, placed, time)
+  }
+
   var found = List<Stop>()
   for at, report in contacts {
+    invariant every time: Int {
+      (any stop in found { stop.start <= time < stop.end })
+        == any i in 0..at { is_stop_at(clocks, foot, contacts, placed, i, time) }
+    }
+
     contact = report else continue
     if contact.liftoff - contact.touchdown <= longest_step { continue }
     :timed(stance) = placed[at] else continue
@@ -33,6 +44,33 @@ pub fn find(clocks: Clocks, foot: Foot, contacts: [Contact?], placed: [Footfall]
   }
 
   found
+}
+
+pub spec fn is_standing(
+  clocks: Clocks,
+  foot: Foot,
+  contacts: [Contact?],
+  placed: [Footfall],
+  time: Int,
+) -> Bool {
+  any at in 0..contacts.size { is_stop_at(clocks, foot, contacts, placed, at, time) }
+}
+
+spec fn is_stop_at(
+  clocks: Clocks,
+  foot: Foot,
+  contacts: [Contact?],
+  placed: [Footfall],
+  at: Int,
+  time: Int,
+) -> Bool {
+  contacts.get(at) is some(some(contact))
+    and contact.liftoff - contact.touchdown > 2_000_000
+    and placed.get(at) is some(:timed(stance))
+    and not footfalls.is_contradicted(clocks, foot, contacts, at, stance)
+    and footfalls.best_time(clocks, foot, contact.touchdown) is some(start)
+    and footfalls.best_time(clocks, foot, contact.liftoff) is some(end)
+    and start <= time < end
 }
 
 // The part of a stop that no earlier one covers. `earlier` is all the time stopped before it, so

@@ -1,7 +1,7 @@
 // Gives each stride the pace of the lap that it was walked in.
 import ./clocks { Clocks }
 import ./footfalls
-import ./reports { Foot, LapNumber, Meters, Split, WalkLog }
+import ./reports { Contact, Foot, LapNumber, Meters, Split, WalkLog }
 import ./stops { StoppedTime }
 import ./strides { Stride }
 
@@ -47,6 +47,18 @@ pub fn analyze(log: WalkLog) -> Analysis {
     }
   }
 
+  // A stride is called airborne only when its gap exceeds its uncertainty, and both feet's contacts
+  // on both sides of the flight have arrived.
+  claim every stride in result.strides {
+    if stride.verdict is :airborne(gap) {
+      own = log.shoe(stride.foot).contacts
+      other = log.shoe(stride.foot.other()).contacts
+      gap.middle() > gap.uncertainty()
+        and has_pair_from(own, stride.number - 1)
+        and any at in 0..other.size { has_pair_from(other, at) }
+    }
+  }
+
   clocks = Clocks(log.left.checks, log.right.checks)
   left = footfalls.place(clocks, :left, log.left.contacts)
   right = footfalls.place(clocks, :right, log.right.contacts)
@@ -66,6 +78,10 @@ pub fn analyze(log: WalkLog) -> Analysis {
   analysis = group_by_lap(strides.interleave(left, right), empty_laps(log, clocks, stopped_time))
   prove every lap in analysis.laps { lap.is_reported(log, clocks, stopped_time) }
   analysis
+}
+
+spec fn has_pair_from(contacts: [Contact?], at: Int) -> Bool {
+  contacts.get(at) is some(some(_)) and contacts.get(at + 1) is some(some(_))
 }
 
 fn group_by_lap(take all: List<Stride>, take laps: List<Lap>) -> Analysis {

@@ -13,6 +13,10 @@ pub table Foot | letter: Str {
   right        | "R"
 }
 
+pub spec fn Foot.other(self) -> Foot {
+  if self == :left { :right } else { :left }
+}
+
 // A walk is one athlete's outing. Both shoes are given its name.
 pub type WalkName = Text where is_walk_name(it)
 

@@ -23,6 +23,11 @@ pub fn interleave(left: [Footfall], right: [Footfall]) -> List<Stride> {
     times_listed(result, foot, number) == if 1 <= number <= made { 1 } else { 0 }
   }
 
+  // Each has the verdict that `judge` gave its own contact.
+  claim every stride in result {
+    if stride.foot == :left { stride.is_judged(left, right) } else { stride.is_judged(right, left) }
+  }
+
   var strides = pushed_off_by(:left, left, right) + pushed_off_by(:right, right, left)
   strides.sort_by_int(stride => stride.time else Int.max_value())
   strides
@@ -32,12 +37,21 @@ pub spec fn times_listed(strides: [Stride], foot: Foot, number: Int) -> Int {
   strides.count(stride => stride.foot == foot and stride.number == number)
 }
 
+pub spec fn Stride.is_judged(self, own: [Footfall], other: [Footfall]) -> Bool {
+  1 <= @number <= own.size and any partner in 0..=other.size {
+    verdicts.judge(own, @number - 1, other, partner) returns _
+      and @verdict == verdicts.judge(own, @number - 1, other, partner)
+  }
+}
+
 fn pushed_off_by(foot: Foot, own: [Footfall], other: [Footfall]) -> List<Stride> {
   claim result.size == own.size
   claim every pusher: Foot, number: Int {
     times_listed(result, pusher, number)
       == if pusher == foot and 1 <= number <= own.size { 1 } else { 0 }
   }
+
+  claim every stride in result { stride.foot == foot and stride.is_judged(own, other) }
 
   own_liftoffs = liftoffs(own)
   other_liftoffs = liftoffs(other)

@@ -1,7 +1,7 @@
 // Relates the two shoes' clocks. The shoes never talk to each other, so each is compared with the
 // collector's clock, which then cancels out. Nothing assumes that a datagram's two trips take
 // equally long, so a slow network widens the uncertainty and can't move a span off the truth.
-import ./reports { Check }
+import ./reports { Check, Foot, Reading }
 import ./spans { Span }
 
 // Two clocks may drift apart by one microsecond in this many, which is 100 parts per million.
@@ -22,6 +22,18 @@ pub type Clocks {
 }
 
 pub fn Clocks.new(left: [Check], right: [Check]) -> Clocks {
+  // True checks of good clocks are paired truly, and never seem to contradict each other.
+  claim every instants: List<Instant> {
+    if all_keep_time(instants)
+        and are_true(left, :left, instants)
+        and are_true(right, :right, instants) {
+      result.are_true_to(instants)
+    }
+  }
+
+  // It takes one check from each shoe, in the same run of the collector.
+  claim result.are_compared() == share_a_run(left, right)
+
   var syncs = paired(left, right).map(((own, other)) => Sync { left: own, right: other })
     + paired(right, left).map(((own, other)) => Sync { left: other, right: own })
   syncs.sort_by_int(sync => sync.right.middle())
@@ -33,6 +45,16 @@ pub fn Clocks.new(left: [Check], right: [Check]) -> Clocks {
 // the clocks haven't been compared, or if the nearby checks show that one jumped or drifts too
 // fast.
 pub fn Clocks.to_left(self, reading: Span) -> Span? {
+  claim every instants: List<Instant> {
+    if @are_true_to(instants) and @are_compared() {
+      every now in instants {
+        if reading.has(now.right) { result is some(span) and span.has(now.left) }
+      }
+    }
+  }
+
+  claim @are_compared() or result is none
+
   place = @syncs.partition_point(sync => sync.right.middle() <= reading.middle())
   if not @is_steady[place] { return none }
   narrowest(around(@syncs, place).map(sync => carry(reading, sync.right, sync.left)))
@@ -74,6 +96,8 @@ fn narrowest(spans: [Span]) -> Span? {
     }
   }
 
+  claim if spans.is_empty() { result is none }
+
   var common = try spans.first()
   for span in spans { common = try common.overlap(span) }
   common
@@ -82,16 +106,49 @@ fn narrowest(spans: [Span]) -> Span? {
 // Returns what the shoe's own clock and the other shoe's showed as each check was answered. A check
 // is left out if the other shoe made none in the same run of the collector.
 fn paired(own: [Check], other: [Check]) -> List<(Span, Span)> {
+  claim every instants: List<Instant>, foot: Foot {
+    if all_keep_time(instants)
+        and are_true(own, foot, instants)
+        and are_true(other, foot.other(), instants) {
+      every pair in result {
+        any then in instants {
+          pair.0.has(then.shoe(foot)) and pair.1.has(then.shoe(foot.other()))
+        }
+      }
+    }
+  }
+
+  claim (result.size > 0) == share_a_run(own, other)
+
   others_by_run = other.sorted_by(check => check.answer).group_by(check => check.run)
+  prove every run, group in others_by_run {
+    every check in group { check.run == run and other.has(check) }
+  }
+
+  prove every check in other { others_by_run.has(check.run) }
+
   own.filter_map(check => {
     partner = try nearest(try others_by_run.get(check.run), check.answer)
-    carried =
-      carry(Span.around(check.answer, 0), Span.around(partner.answer, 0), round_trip(partner))
-    (round_trip(check), carried)
+    (round_trip(check), shoe_time_at(check.answer, partner))
   })
 }
 
+// Returns what the shoe that made `check` showed when the collector showed `answer`, in that run.
+fn shoe_time_at(answer: Reading, check: Check) -> Span {
+  claim every instants: List<Instant>, foot: Foot {
+    if all_keep_time(instants) and is_true(check, foot, instants) {
+      every now in instants {
+        if now.run == check.run and now.collector == answer { result.has(now.shoe(foot)) }
+      }
+    }
+  }
+
+  carry(Span.around(answer, 0), Span.around(check.answer, 0), round_trip(check))
+}
+
 fn nearest(checks: [Check], answer: Int) -> Check? {
+  claim if result is some(check) { checks.has(check) } else { checks.is_empty() }
+
   place = checks.partition_point(check => check.answer < answer)
   [place - 1, place].filter_map(at => checks.get(at)).min_by(check => (check.answer - answer).abs())
 }
@@ -103,5 +160,58 @@ fn around(syncs: [Sync], place: Int) -> [Sync] {
 }
 
 fn all_agree(syncs: [Sync]) -> Bool {
+  claim every instants: List<Instant> {
+    if all_keep_time(instants) and (every sync in syncs { sync.is_among(instants) }) { result }
+  }
+
   syncs.all(a => syncs.all(b => carry(b.right, a.right, a.left).overlap(b.left) is not none))
+}
+
+// ## What the clocks really showed
+
+// What all three clocks showed at one instant. The collector's starts again with each run.
+pub data Instant { left: Int, right: Int, run: Int, collector: Int }
+
+pub spec fn Instant.shoe(self, foot: Foot) -> Int {
+  if foot == :left { @left } else { @right }
+}
+
+// No clock jumps, and no two drift apart by more than 100 parts per million.
+pub spec fn all_keep_time(instants: [Instant]) -> Bool {
+  every a in instants, b in instants {
+    keep_time(b.right - a.right, b.left - a.left)
+      and if a.run == b.run {
+        keep_time(b.collector - a.collector, b.left - a.left)
+          and keep_time(b.collector - a.collector, b.right - a.right)
+      }
+  }
+}
+
+pub spec fn are_true(checks: [Check], foot: Foot, instants: [Instant]) -> Bool {
+  every check in checks { is_true(check, foot, instants) }
+}
+
+// The check was answered after it was sent and before it was received, however long those took.
+spec fn is_true(check: Check, foot: Foot, instants: [Instant]) -> Bool {
+  any then in instants {
+    then.run == check.run
+      and then.collector == check.answer
+      and check.sent <= then.shoe(foot) <= check.received
+  }
+}
+
+pub spec fn Clocks.are_true_to(self, instants: [Instant]) -> Bool {
+  all_keep_time(instants)
+    and (every sync in @syncs { sync.is_among(instants) })
+    and every is_steady in @is_steady { is_steady }
+}
+
+spec fn Sync.is_among(self, instants: [Instant]) -> Bool {
+  any then in instants { @left.has(then.left) and @right.has(then.right) }
+}
+
+pub spec fn Clocks.are_compared(self) -> Bool { @syncs.size > 0 }
+
+pub spec fn share_a_run(own: [Check], other: [Check]) -> Bool {
+  any a in own, b in other { a.run == b.run }
 }

@@ -2,6 +2,7 @@
 import ./clocks { Clocks }
 import ./reports { Contact, Foot, Reading }
 import ./spans { Span }
+import ./truth { describes, TrueContact, TrueWalk }
 
 // A sensor that's read a thousand times a second is off by up to this many microseconds.
 const sensor_error = 500
@@ -16,12 +17,20 @@ pub type Footfall =
   | missing
 
 pub fn on_timeline(clocks: Clocks, foot: Foot, reading: Reading) -> Span? {
+  claim every walk: TrueWalk, time: Int {
+    if clocks.are_true_to(walk.instants) and walk.is_close(foot, reading, time) {
+      if can_time(clocks, foot) { result is some(span) and span.has(time) } else { result is none }
+    }
+  }
+
   sensed = Span.around(reading, sensor_error)
   match foot {
     :left => sensed
     :right => clocks.to_left(sensed)
   }
 }
+
+pub spec fn can_time(clocks: Clocks, foot: Foot) -> Bool { foot == :left or clocks.are_compared() }
 
 // Returns the likeliest time of a reading, for measuring how long something took. The middle of
 // `on_timeline` can be a microsecond late even on perfect clocks, which would tip a rounded pace.
@@ -36,6 +45,16 @@ pub fn place(clocks: Clocks, foot: Foot, contacts: [Contact?]) -> List<Footfall>
   // A lost report leaves a hole, which nothing fills or closes up.
   claim result.size == contacts.size
   claim every at, contact in contacts { (result[at] is :missing) == (contact is none) }
+
+  // An honest shoe's true times are inside their spans, and none of its contacts is distrusted.
+  claim every walk: TrueWalk {
+    if clocks.are_true_to(walk.instants) and walk.is_sensed_as(foot, contacts) {
+      describes(result, walk.contacts(foot))
+        and if can_time(clocks, foot) {
+          every footfall in result { footfall is not :untimed }
+        }
+    }
+  }
 
   var footfalls = contacts.map(contact => place_one(clocks, foot, contact))
   distrust_overlaps(edit footfalls)
@@ -52,8 +71,29 @@ fn place_one(clocks: Clocks, foot: Foot, report: Contact?) -> Footfall {
 // A foot can't land before it has lifted, so such times come from a faulty clock or sensor. Looking
 // at the next contact too keeps one wild time from condemning all that follow it.
 fn distrust_overlaps(edit footfalls: [Footfall]) {
+  claim footfalls.size == old footfalls.size
+  claim every at, was in old footfalls {
+    footfalls[at] == was or (was is :timed(_) and footfalls[at] is :untimed)
+  }
+
+  claim every real: List<TrueContact> {
+    if describes(old footfalls, real) { footfalls == old footfalls }
+  }
+
   var last_trusted: Stance? = none
   for at in 0..footfalls.size {
+    invariant if last_trusted is some(previous) {
+      any i in 0..at { (old footfalls)[i] == :timed(previous) }
+    }
+
+    invariant every i, was in old footfalls {
+      footfalls[i] == was or (was is :timed(_) and footfalls[i] is :untimed)
+    }
+
+    invariant every real: List<TrueContact> {
+      if describes(old footfalls, real) { footfalls == old footfalls }
+    }
+
     :timed(stance) = footfalls[at] else continue
     is_early = last_trusted is some(previous) and overlaps(previous, stance)
     is_late = footfalls.get(at + 1) is some(:timed(next)) and overlaps(stance, next)

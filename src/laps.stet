@@ -4,6 +4,7 @@ import ./footfalls
 import ./reports { Contact, Foot, LapNumber, Meters, Split, WalkLog }
 import ./stops { StoppedTime }
 import ./strides { Stride }
+import ./truth { TrueWalk }
 
 pub type Pace = Int where it >= 0  // in seconds a kilometer, so less is faster
 
@@ -56,6 +57,13 @@ pub fn analyze(log: WalkLog) -> Analysis {
       gap.middle() > gap.uncertainty()
         and has_pair_from(own, stride.number - 1)
         and any at in 0..other.size { has_pair_from(other, at) }
+    }
+  }
+
+  // If the shoes are honest, every verdict is true of the real walk, whichever reports were lost.
+  claim every walk: TrueWalk {
+    if walk.is_told_by(log) {
+      every stride in result.strides { walk.bears_out(stride) }
     }
   }
 

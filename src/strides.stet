@@ -2,6 +2,7 @@
 // its report arrived.
 import ./footfalls { Footfall }
 import ./reports { Foot }
+import ./truth { describes, TrueWalk }
 import ./verdicts { Verdict }
 
 pub data Stride {
@@ -26,6 +27,12 @@ pub fn interleave(left: [Footfall], right: [Footfall]) -> List<Stride> {
   // Each has the verdict that `judge` gave its own contact.
   claim every stride in result {
     if stride.foot == :left { stride.is_judged(left, right) } else { stride.is_judged(right, left) }
+  }
+
+  claim every walk: TrueWalk {
+    if describes(left, walk.left) and describes(right, walk.right) {
+      every stride in result { walk.bears_out(stride) }
+    }
   }
 
   var strides = pushed_off_by(:left, left, right) + pushed_off_by(:right, right, left)

@@ -2,6 +2,7 @@
 // the other foot lands. The gap is negative if that foot was already down.
 import ./footfalls { Footfall, Stance }
 import ./spans { Span }
+import ./truth { describes, is_in_the_air, TrueContact }
 
 pub type Verdict = grounded(gap: Span) | airborne(gap: Span) | undecided(Doubt)
 
@@ -77,25 +78,6 @@ fn require_order(first: Span, second: Span) fails Doubt {
 
 // ## What a verdict says about the real walk
 
-// A contact as it really happened, whether or not its report arrived.
-pub data TrueContact { touchdown: Int, liftoff: Int }
-
-// The footfalls are an honest account of one foot's contacts, though any may be missing.
-pub spec fn describes(footfalls: [Footfall], truth: [TrueContact]) -> Bool {
-  footfalls.size <= truth.size
-    and (every contact in truth { contact.touchdown < contact.liftoff })
-    and (every i in 0..truth.size, j in 0..i { truth[j].liftoff <= truth[i].touchdown })
-    and every at, footfall in footfalls {
-      if footfall is :timed(stance) {
-        stance.touchdown.has(truth[at].touchdown) and stance.liftoff.has(truth[at].liftoff)
-      }
-    }
-}
-
-pub spec fn is_in_the_air(truth: [TrueContact], from: Int, to: Int) -> Bool {
-  every contact in truth { contact.liftoff <= from or to <= contact.touchdown }
-}
-
 // Whichever reports were lost, neither foot touched the ground during a flight that's called.
 pub proof fn nobody_is_wrongly_accused(
   own: [Footfall],
@@ -128,7 +110,8 @@ pub proof fn nobody_is_wrongly_cleared(
 ) {
   require describes(own, own_truth), describes(other, other_truth)
 
-  claim if judge(own, at, other, partner) is :grounded(_) {
+  claim if judge(own, at, other, partner) is :grounded(gap) {
     other_truth[partner].touchdown <= own_truth[at].liftoff <= other_truth[partner].liftoff
+      and gap.has(other_truth[partner].touchdown - own_truth[at].liftoff)
   }
 }

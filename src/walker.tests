@@ -32,12 +32,15 @@ pub fn Walker.log(self) -> WalkLog {
 }
 
 fn Walker.shoe_log(self, foot: Foot, shoe: SimulatedShoe) -> ShoeLog {
-  contacts = List.filled_by(@gaps.size, step => {
+  shoe.log(foot, @contacts(), @laps, @now())
+}
+
+// Returns both feet's contacts in turn, in true time.
+pub fn Walker.contacts(self) -> List<Contact> {
+  List.filled_by(@gaps.size, step => {
     touchdown = start_time + step * step_time
     Contact { touchdown, liftoff: touchdown + step_time - @gaps[step] }
   })
-
-  shoe.log(foot, contacts, @laps, @now())
 }
 
 // Returns what this shoe reports until `end`. The contacts are both feet's in turn, left first, and
@@ -71,7 +74,7 @@ pub fn SimulatedShoe.log(
   log
 }
 
-fn SimulatedShoe.clock(self, time: Int) -> Int {
+pub fn SimulatedShoe.clock(self, time: Int) -> Int {
   @zero + time + (time * @rate).floor_div(1_000_000)
 }
 

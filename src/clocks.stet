@@ -8,7 +8,7 @@ import ./spans { Span }
 const drift_period = 10_000
 
 // Clocks show whole microseconds, so an interval may be off by one on each of two clocks.
-const rounding = 2
+pub const rounding = 2
 
 // A reading is placed by this many syncs on each side of it, so that a slow check does no harm.
 const reach = 8

@@ -7,6 +7,9 @@ import ./truth { describes, TrueContact, TrueWalk }
 // A sensor that's read a thousand times a second is off by up to this many microseconds.
 const sensor_error = 500
 
+// Two of an honest shoe's times may be out of order by this much.
+const slack = 2 * sensor_error + clocks.rounding
+
 pub data Stance { touchdown: Span, liftoff: Span }
 
 // What's known of one contact. A foot has one of these for each number, so neighbors in its list
@@ -56,7 +59,32 @@ pub fn place(clocks: Clocks, foot: Foot, contacts: [Contact?]) -> List<Footfall>
     }
   }
 
-  var footfalls = contacts.map(contact => place_one(clocks, foot, contact))
+  // A long contact isn't used if its foot is reported to have landed again during it.
+  claim every at, report in contacts {
+    if report is some(contact) and contact.liftoff - contact.touchdown > 2_000_000 {
+      every other in contacts {
+        if other is some(again)
+            and contact.touchdown + 1_002 < again.touchdown < contact.liftoff - 1_002 {
+          result[at] is :untimed
+        }
+      }
+    }
+  }
+
+  touchdowns = contacts.filter_map(report => report?.touchdown).sorted()
+  prove every walk: TrueWalk {
+    if clocks.are_true_to(walk.instants) and walk.is_sensed_as(foot, contacts) {
+      are_in_turn(contacts)
+    }
+  } by {
+    honest_contacts_are_in_turn(walk, foot, contacts)
+  }
+
+  var footfalls = contacts.map(report => {
+    if report is some(contact) and is_interrupted(contact, touchdowns) { return Footfall.untimed }
+    place_one(clocks, foot, report)
+  })
+
   distrust_overlaps(edit footfalls)
   footfalls
 }
@@ -66,6 +94,19 @@ fn place_one(clocks: Clocks, foot: Foot, report: Contact?) -> Footfall {
   touchdown = on_timeline(clocks, foot, contact.touchdown) else return :untimed
   liftoff = on_timeline(clocks, foot, contact.liftoff) else return :untimed
   :timed(Stance { touchdown, liftoff })
+}
+
+// Whether this is a long contact during which its foot landed again. Its neighbors may be lost or
+// wild too, and it would then pass for a stop, and ground every stride of the other foot.
+fn is_interrupted(contact: Contact, touchdowns: [Reading]) -> Bool {
+  proved require touchdowns.is_sorted()
+  claim result
+    == (contact.is_long()
+      and any time in touchdowns { contact.touchdown + slack < time < contact.liftoff - slack })
+
+  if not contact.is_long() { return false }
+  next = touchdowns.partition_point(time => time <= contact.touchdown + slack)
+  touchdowns.get(next) is some(time) and time < contact.liftoff - slack
 }
 
 // A foot can't land before it has lifted, so such times come from a faulty clock or sensor. Looking
@@ -101,8 +142,8 @@ fn distrust_overlaps(edit footfalls: [Footfall]) {
   }
 }
 
-// Whether the foot is reported to have landed again while the contact at `at` lasted. `place` can
-// miss that when the reports nearby are lost, and a wild time would then look like a long stop.
+// Whether the next contact that has arrived began before the one at `at` ended. `place` misses that
+// when the reports between them are lost, and a wild time would then look like a stop.
 pub fn is_contradicted(
   clocks: Clocks,
   foot: Foot,
@@ -112,17 +153,28 @@ pub fn is_contradicted(
 ) -> Bool {
   for report in contacts[at + 1..] {
     :timed(next) = place_one(clocks, foot, report) else continue
-    if overlaps(stance, next) { return true }
-    break
-  }
-
-  // If an earlier contact only ends too late, the wild time is its own.
-  for report in reverse contacts[..at] {
-    :timed(previous) = place_one(clocks, foot, report) else continue
-    return stance.touchdown.high < previous.touchdown.low and overlaps(stance, previous)
+    return overlaps(stance, next)
   }
 
   false
 }
 
 fn overlaps(first: Stance, second: Stance) -> Bool { second.touchdown.high < first.liftoff.low }
+
+// No contact begins well inside another.
+spec fn are_in_turn(contacts: [Contact?]) -> Bool {
+  every first in contacts, second in contacts {
+    if first is some(a) and second is some(b) {
+      b.touchdown <= a.touchdown + slack or a.liftoff - slack <= b.touchdown
+    }
+  }
+}
+
+proof fn honest_contacts_are_in_turn(walk: TrueWalk, foot: Foot, contacts: [Contact?]) {
+  require clocks.all_keep_time(walk.instants), walk.is_sensed_as(foot, contacts)
+  claim are_in_turn(contacts)
+
+  prove every i in 0..contacts.size, j in 0..i {
+    if contacts[j] is some(a) and contacts[i] is some(b) { a.liftoff - slack <= b.touchdown }
+  }
+}

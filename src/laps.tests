@@ -143,3 +143,31 @@ test "a wild time that another report contradicts is no stop, whichever others a
     expect analyze(log).laps[0].stopped == 0
   }
 }
+
+test "a wild liftoff makes no stop and grounds no flight, even if the next report is lost or wild" {
+  var athlete = Workout {}
+  athlete.fast_lap()
+  var log = athlete.log()
+  edit shoe = if each(Foot.all) == :left { log.left } else { log.right }
+  edit wild = shoe.contacts[10] else panic("nothing is lost yet")
+  wild.liftoff += 900 * second
+  also_wild = Contact { touchdown: 907 * second, liftoff: 907 * second + step_time }
+  shoe.contacts[11] = each(none, some(also_wild))
+
+  analysis = analyze(log)
+  expect analysis.laps[0].stopped == 0
+  expect analysis.strides.count(stride => stride.verdict is :grounded(_)) == 0
+
+  // Six strides need one of those two contacts, and three are at the ends of the walk.
+  expect analysis.strides.count(stride => stride.verdict is :airborne(_)) == 400 - 6 - 3
+}
+
+test "a long contact that's later than those after it is no stop, whichever of those are lost" {
+  var athlete = Workout {}
+  athlete.fast_lap()
+  var log = athlete.log()
+  log.left.contacts[10] = Contact { touchdown: 50 * second, liftoff: 55 * second }
+  for at in 95..115 { log.left.contacts[at] = none }
+  for at in 11..each(11, 12, 90) { log.left.contacts[at] = none }
+  expect analyze(log).laps[0].stopped == 0
+}

@@ -8,6 +8,8 @@ const max_laps = 2_000
 
 const max_lap_meters = 100_000
 
+const longest_step = 2_000_000  // A contact that lasts more microseconds than this is standing.
+
 pub table Foot | letter: Str {
   left         | "L"
   right        | "R"
@@ -69,6 +71,8 @@ pub fn WalkLog.shoe(self, foot: Foot) -> read ShoeLog {
     :right => @right
   }
 }
+
+pub fn Contact.is_long(self) -> Bool { @liftoff - @touchdown > longest_step }
 
 fn is_walk_name(text: Str) -> Bool {
   1 <= text.size <= 64 and text.bytes.all(c => c is 'a'..='z' | '0'..='9' | '-')

@@ -3,8 +3,6 @@ import ./clocks { Clocks }
 import ./footfalls { Footfall }
 import ./reports { Contact, Foot }
 
-const longest_step = 2_000_000  // A contact that lasts more microseconds than this is a stop.
-
 // One foot stood from `start` until `end`, on the timeline.
 pub data Stop { start: Int, end: Int }
 
@@ -35,7 +33,7 @@ pub fn find(clocks: Clocks, foot: Foot, contacts: [Contact?], placed: [Footfall]
     }
 
     contact = report else continue
-    if contact.liftoff - contact.touchdown <= longest_step { continue }
+    if not contact.is_long() { continue }
     :timed(stance) = placed[at] else continue
     if footfalls.is_contradicted(clocks, foot, contacts, at, stance) { continue }
     start = footfalls.best_time(clocks, foot, contact.touchdown) else continue

@@ -1,5 +1,5 @@
 // Puts both shoes' contacts on one timeline, which is the left shoe's clock.
-import ./clocks { Clocks }
+import ./clocks { Clocks, Instant }
 import ./reports { Contact, Foot, Reading }
 import ./spans { Span }
 import ./truth { describes, TrueContact, TrueWalk }
@@ -38,6 +38,20 @@ pub spec fn can_time(clocks: Clocks, foot: Foot) -> Bool { foot == :left or cloc
 // Returns the likeliest time of a reading, for measuring how long something took. The middle of
 // `on_timeline` can be a microsecond late even on perfect clocks, which would tip a rounded pace.
 pub fn best_time(clocks: Clocks, foot: Foot, reading: Reading) -> Int? {
+  // It's exact for the left shoe, and as good as the clock checks for the right.
+  claim if foot == :left { result == reading }
+  claim every instants: List<Instant> {
+    if foot == :right and clocks.are_true_to(instants) and clocks.are_compared() {
+      every now in instants {
+        if now.right == reading {
+          result is some(time)
+            and clocks.to_left(Span.around(reading, 0)) is some(span)
+            and (time - now.left).abs() <= span.uncertainty()
+        }
+      }
+    }
+  }
+
   match foot {
     :left => reading
     :right => clocks.to_left(Span.around(reading, 0))?.middle()
@@ -52,10 +66,7 @@ pub fn place(clocks: Clocks, foot: Foot, contacts: [Contact?]) -> List<Footfall>
   // An honest shoe's true times are inside their spans, and none of its contacts is distrusted.
   claim every walk: TrueWalk {
     if clocks.are_true_to(walk.instants) and walk.is_sensed_as(foot, contacts) {
-      describes(result, walk.contacts(foot))
-        and if can_time(clocks, foot) {
-          every footfall in result { footfall is not :untimed }
-        }
+      are_true_and_trusted(result, clocks, foot, walk)
     }
   }
 
@@ -87,6 +98,18 @@ pub fn place(clocks: Clocks, foot: Foot, contacts: [Contact?]) -> List<Footfall>
 
   distrust_overlaps(edit footfalls)
   footfalls
+}
+
+pub spec fn are_true_and_trusted(
+  placed: [Footfall],
+  clocks: Clocks,
+  foot: Foot,
+  walk: TrueWalk,
+) -> Bool {
+  describes(placed, walk.contacts(foot))
+    and if can_time(clocks, foot) {
+      every footfall in placed { footfall is not :untimed }
+    }
 }
 
 fn place_one(clocks: Clocks, foot: Foot, report: Contact?) -> Footfall {
@@ -151,6 +174,16 @@ pub fn is_contradicted(
   at: Size,
   stance: Stance,
 ) -> Bool {
+  // An honest shoe never contradicts itself.
+  claim every walk: TrueWalk {
+    if clocks.are_true_to(walk.instants)
+        and walk.is_sensed_as(foot, contacts)
+        and walk.contacts(foot).get(at) is some(real)
+        and stance.liftoff.has(real.liftoff) {
+      not result
+    }
+  }
+
   for report in contacts[at + 1..] {
     :timed(next) = place_one(clocks, foot, report) else continue
     return overlaps(stance, next)

@@ -1,7 +1,7 @@
 // Gives each stride the pace of the lap that it was walked in.
 import ./clocks { Clocks }
 import ./footfalls
-import ./reports { Contact, Foot, LapNumber, Meters, Split, WalkLog }
+import ./reports { Contact, Foot, LapNumber, Meters, ShoeLog, Split, WalkLog }
 import ./stops { StoppedTime }
 import ./strides { Stride }
 import ./truth { TrueWalk }
@@ -47,6 +47,16 @@ pub fn analyze(log: WalkLog) -> Analysis {
       lap.is_reported(log, Clocks(log.left.checks, log.right.checks), stopped)
     }
   }
+
+  // If the shoes are honest, every long contact that has arrived is a stop, whatever else is lost.
+  claim every walk: TrueWalk {
+    if walk.is_told_by(log) {
+      every time: Int { is_stopped(log, time) == is_in_long_contact(log, time) }
+    }
+  }
+
+  // No lap is listed twice, and none that the left shoe reports is left out.
+  claim has_each_lap_once(result.laps, log)
 
   // A stride is called airborne only when its gap exceeds its uncertainty, and both feet's contacts
   // on both sides of the flight have arrived.
@@ -141,12 +151,28 @@ fn empty_laps(log: WalkLog, clocks: Clocks, stopped_time: StoppedTime) -> List<L
   claim are_in_order(result) and every lap in result { lap.strides.is_empty() }
 
   claim every lap in result { lap.is_reported(log, clocks, stopped_time) }
+  claim has_each_lap_once(result, log)
 
   var laps = List<Lap>(), numbers = Set<Int>()
-  for foot in Foot.all {
+  for turn, foot in Foot.all {
+    invariant turn == 0 or every report in log.left.splits { numbers.has(report.0) }
+    invariant every n: Int {
+      numbers.has(n) == any lap in laps { lap.number == n }
+    }
+
+    invariant every i in 0..laps.size, j in 0..i { laps[i].number != laps[j].number }
     invariant every lap in laps { lap.is_reported(log, clocks, stopped_time) }
 
-    for (number, split) in log.shoe(foot).splits {
+    for done, (number, split) in log.shoe(foot).splits {
+      invariant every i, report in log.left.splits {
+        (turn == 0 and i >= done) or numbers.has(report.0)
+      }
+
+      invariant every n: Int {
+        numbers.has(n) == any lap in laps { lap.number == n }
+      }
+
+      invariant every i in 0..laps.size, j in 0..i { laps[i].number != laps[j].number }
       invariant every lap in laps { lap.is_reported(log, clocks, stopped_time) }
 
       // The ends are placed as strides are, to group those, and as stops are, to measure those.
@@ -189,16 +215,36 @@ spec fn is_stopped(log: WalkLog, time: Int) -> Bool {
     or stops.is_standing(clocks, :right, log.right.contacts, right, time)
 }
 
+spec fn is_in_long_contact(log: WalkLog, time: Int) -> Bool {
+  clocks = Clocks(log.left.checks, log.right.checks)
+  stops.has_long_contact(clocks, :left, log.left.contacts, time)
+    or stops.has_long_contact(clocks, :right, log.right.contacts, time)
+}
+
 spec fn Lap.is_reported(self, log: WalkLog, clocks: Clocks, stopped: StoppedTime) -> Bool {
   any foot: Foot {
     any report in log.shoe(foot).splits {
       (number, split) = report
       number == @number
+        and (foot == :left or not has_split(log.left, number))
+        and footfalls.on_timeline(clocks, foot, split.start)?.middle() == @start
+        and footfalls.on_timeline(clocks, foot, split.end)?.middle() == @end
         and footfalls.best_time(clocks, foot, split.start) is some(from)
         and footfalls.best_time(clocks, foot, split.end) is some(to)
         and @is_timed_by(split, from, to, stopped)
     }
   }
+}
+
+spec fn has_each_lap_once(laps: [Lap], log: WalkLog) -> Bool {
+  (every i in 0..laps.size, j in 0..i { laps[i].number != laps[j].number })
+    and every report in log.left.splits {
+      any lap in laps { lap.number == report.0 }
+    }
+}
+
+spec fn has_split(shoe: ShoeLog, number: Int) -> Bool {
+  any report in shoe.splits { report.0 == number }
 }
 
 // The split runs from `from` until `to`, on the timeline.

@@ -2,12 +2,16 @@
 import ./clocks { Clocks }
 import ./footfalls { Footfall }
 import ./reports { Contact, Foot }
+import ./truth { TrueWalk }
 
 // One foot stood from `start` until `end`, on the timeline.
 pub data Stop { start: Int, end: Int }
 
-// `placed` has the footfall of each contact.
 pub fn find(clocks: Clocks, foot: Foot, contacts: [Contact?], placed: [Footfall]) -> List<Stop> {
+  // `placed` has the footfall of each contact.
+  proved require placed.size == contacts.size
+  proved require every at, contact in contacts { (placed[at] is :missing) == (contact is none) }
+
   // Every stop is a trusted contact of more than 2 seconds that has arrived, and never a lost one.
   claim every stop in result {
     any at in 0..contacts.size {
@@ -23,6 +27,18 @@ pub fn find(clocks: Clocks, foot: Foot, contacts: [Contact?], placed: [Footfall]
   claim every time: Int {
     (any stop in result { stop.start <= time < stop.end })
       == is_standing(clocks, foot, contacts, placed, time)
+  }
+
+  // An honest shoe's long contacts are all stops.
+  claim every walk: TrueWalk {
+    if clocks.are_true_to(walk.instants)
+        and walk.is_sensed_as(foot, contacts)
+        and footfalls.are_true_and_trusted(placed, clocks, foot, walk) {
+      every time: Int {
+        (any stop in result { stop.start <= time < stop.end })
+          == has_long_contact(clocks, foot, contacts, time)
+      }
+    }
   }
 
   var found = List<Stop>()
@@ -54,6 +70,18 @@ pub spec fn is_standing(
   any at in 0..contacts.size { is_stop_at(clocks, foot, contacts, placed, at, time) }
 }
 
+pub spec fn has_long_contact(clocks: Clocks, foot: Foot, contacts: [Contact?], time: Int) -> Bool {
+  any report in contacts { is_long_around(clocks, foot, report, time) }
+}
+
+spec fn is_long_around(clocks: Clocks, foot: Foot, report: Contact?, time: Int) -> Bool {
+  report is some(contact)
+    and contact.liftoff - contact.touchdown > 2_000_000
+    and footfalls.best_time(clocks, foot, contact.touchdown) is some(start)
+    and footfalls.best_time(clocks, foot, contact.liftoff) is some(end)
+    and start <= time < end
+}
+
 spec fn is_stop_at(
   clocks: Clocks,
   foot: Foot,
@@ -62,13 +90,10 @@ spec fn is_stop_at(
   at: Int,
   time: Int,
 ) -> Bool {
-  contacts.get(at) is some(some(contact))
-    and contact.liftoff - contact.touchdown > 2_000_000
+  contacts.get(at) is some(report)
+    and is_long_around(clocks, foot, report, time)
     and placed.get(at) is some(:timed(stance))
     and not footfalls.is_contradicted(clocks, foot, contacts, at, stance)
-    and footfalls.best_time(clocks, foot, contact.touchdown) is some(start)
-    and footfalls.best_time(clocks, foot, contact.liftoff) is some(end)
-    and start <= time < end
 }
 
 // The part of a stop that no earlier one covers. `earlier` is all the time stopped before it, so

@@ -4,3 +4,4 @@ limits src/main.stet
   may listen on $--shoes, 127.0.0.1:$--coach
   may read $BACKUP_SENT
   may edit $--data, data
+  nobody may use saved_state.Tx.skip_proof

@@ -29,7 +29,39 @@ pub type State {
 pub State is store.Tables
 
 pub State is saved_state.Stored {
-  fn rules(_before: State, _after: State, edit _tx: saved_state.Tx) {}
+  // These are proved of every change, and checked before each is saved.
+  fn rules(before: State, after: State, edit tx: saved_state.Tx) {
+    reports_stay = are_kept(before.contacts, after.contacts, after)
+      and are_kept(before.checks, after.checks, after)
+      and are_kept(before.splits, after.splits, after)
+    kept_reports =
+      tx.keeps_rule("a report never changes, and goes only with its walk", reports_stay)
+    proved require kept_reports
+
+    shoes_stay = after.walks.all_changes(before.walks, (_, old_walk, new_walk) => {
+      (some(was), some(now)) = (old_walk, new_walk) else return true
+      carries_on(was.left, now.left) and carries_on(was.right, now.right)
+    })
+
+    kept_shoes = tx.keeps_rule("a foot keeps its shoe, whose count never falls", shoes_stay)
+    proved require kept_shoes
+  }
+}
+
+fn are_kept<T: Copy + Owned + Equal + store.DiskRow>(
+  before: Reports<T>,
+  after: Reports<T>,
+  state: State,
+) -> Bool {
+  after.all_changes(
+    before,
+    (key, was, now) => was is none or (now is none and not state.walks.has(key.0)),
+  )
+}
+
+fn carries_on(before: Shoe?, after: Shoe?) -> Bool {
+  was = before else return true
+  after is some(now) and now.id == was.id and now.contacts_made >= was.contacts_made
 }
 
 pub const database = saved_state.Database<State>.new()
@@ -51,6 +83,10 @@ pub fn State.record(edit self, batch: Batch, now: Moment) fails Refusal {
   if shoe.id != batch.shoe { fail :shoe }
 
   for report in batch.reports {
+    invariant extends(@contacts, old @contacts)
+    invariant extends(@checks, old @checks)
+    invariant extends(@splits, old @splits)
+
     match report {
       :contact(number, contact) => {
         keep(edit @contacts, batch, number, contact)
@@ -106,5 +142,14 @@ fn State.shoe_log(self, name: WalkName, walk: Walk, foot: Foot) -> ShoeLog {
     contacts,
     checks: @checks.all().under(shoe).values(),
     splits: @splits.all().under(shoe).map(row => (LapNumber(row.key().2), row.value())),
+  }
+}
+
+spec fn extends<T: Copy + Owned + Equal + store.DiskRow>(
+  table: Reports<T>,
+  earlier: Reports<T>,
+) -> Bool {
+  every key: (WalkName, Text, Int) {
+    earlier.row(key) is none or table.row(key) == earlier.row(key)
   }
 }

@@ -70,3 +70,40 @@ test "deleting a walk leaves nothing of it, and doesn't touch one with a longer 
   state.record(batch_of("ana", :left, :count, 1), Moment.epoch())
   expect state.log("ana") == WalkLog { left: ShoeLog { contacts: [none] }, right: ShoeLog {} }
 }
+
+// ## The rules, broken on purpose
+
+fn is_allowed(change: fn(edit State)) -> Bool {
+  before = state_after(
+    Kind.all.map(kind => batch_of("ana", :left, kind, 2)) + [batch_of("ana", :right, :count, 2)]
+  )
+  var after = copy before, tx = saved_state.fake_tx("", Moment.epoch())
+  change(edit after)
+  saved_state.run_rules(before, after, edit tx)
+  tx.broken_rule is none
+}
+
+test "the rules refuse to change a report, or to remove one and keep its walk" {
+  key: (WalkName, Text, Int) = ("ana", "left", 2)
+  expect not is_allowed(state => state.contacts.put(key, Contact { touchdown: 0, liftoff: 9 }))
+  expect not is_allowed(state => _ = state.checks.update(key, check => check.run = 9))
+  expect not is_allowed(state => _ = state.splits.update(key, split => split.meters = 9))
+  expect not is_allowed(state => state.contacts.remove(key))
+  expect not is_allowed(state => state.checks.remove(key))
+  expect not is_allowed(state => state.splits.remove(key))
+  expect is_allowed(state => _ = state.delete("ana"))
+}
+
+fn may_become(foot: Foot, shoe: Shoe?) -> Bool {
+  is_allowed(state => _ = state.walks.update("ana", walk => {
+    if foot == :left { walk.left = shoe } else { walk.right = shoe }
+  }))
+}
+
+test "the rules refuse to replace or forget a shoe, or to lower its count" {
+  foot = each(Foot.all)
+  expect may_become(foot, Shoe { id: 1, contacts_made: 3 })
+  expect not may_become(foot, Shoe { id: 1, contacts_made: 1 })
+  expect not may_become(foot, Shoe { id: 2, contacts_made: 2 })
+  expect not may_become(foot, none)
+}

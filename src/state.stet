@@ -3,7 +3,8 @@
 import server/saved_state
 import server/store
 import ./reports {
-  Batch, Check, Contact, ContactCount, Foot, LapNumber, ShoeId, ShoeLog, Split, WalkLog, WalkName,
+  Batch, Check, Contact, ContactCount, ContactNumber, Foot, LapNumber, Report, ShoeId, ShoeLog,
+  Split, WalkLog, WalkName,
 }
 
 const max_walks = 10_000
@@ -77,15 +78,65 @@ fn Walk.shoe(self, foot: Foot) -> Shoe? {
 
 // If this fails partway, the store discards the change, so a batch is kept whole or not at all.
 pub fn State.record(edit self, batch: Batch, now: Moment) fails Refusal {
+  // What's saved is what was saved and what the batch says, so order and repeats don't matter.
+  claim if succeeds {
+    every name: WalkName, foot: Foot, report: Report {
+      @has(name, foot, report)
+        == ((old self).has(name, foot, report)
+          or (name == batch.walk and foot == batch.foot and says(batch.reports, report)))
+    }
+  }
+
+  claim if succeeds {
+    every name: WalkName {
+      (@walks.row(name) is not none) == (name == batch.walk or (old @walks).row(name) is not none)
+    }
+  }
+
+  // A batch is refused only for the reason that's given.
+  claim if fails :full {
+    (old @walks).row(batch.walk) is none and (old @walks).size() >= 10_000
+  }
+
+  claim if fails :shoe {
+    (old @walks).row(batch.walk)?.shoe(batch.foot) is some(other) and other.id != batch.shoe
+  }
+
+  claim if fails :conflict {
+    any report in batch.reports {
+      ((old self).in_place_of(batch.walk, batch.foot, report) is some(saved) and saved != report)
+        or any other in batch.reports { clash(report, other) }
+    }
+  }
+
   if not @walks.has(batch.walk) and @walks.size() >= max_walks { fail :full }
   var walk = @walks.get(batch.walk) else Walk { first_heard: now }
   var shoe = walk.shoe(batch.foot) else Shoe { id: batch.shoe }
   if shoe.id != batch.shoe { fail :shoe }
 
-  for report in batch.reports {
+  for done, report in batch.reports {
+    invariant every name: WalkName, foot: Foot, one: Report {
+      one is :count(_)
+        or @has(name, foot, one)
+          == ((old self).has(name, foot, one)
+            or (name == batch.walk and foot == batch.foot and batch.reports[..done].has(one)))
+    }
+
+    invariant every count: ContactCount {
+      (count <= shoe.contacts_made)
+        == (count <= walk.contacts_made(batch.foot) or says(batch.reports[..done], :count(count)))
+    }
+
     invariant extends(@contacts, old @contacts)
     invariant extends(@checks, old @checks)
     invariant extends(@splits, old @splits)
+
+    prove if @in_place_of(batch.walk, batch.foot, report) is some(saved) and saved != report {
+      @has(batch.walk, batch.foot, saved)
+        and clash(report, saved)
+        and ((old self).in_place_of(batch.walk, batch.foot, report) == saved
+          or batch.reports.has(saved))
+    }
 
     match report {
       :contact(number, contact) => {
@@ -120,6 +171,17 @@ fn keep<T: Copy + Owned + Equal + store.DiskRow>(
 
 // Returns false if there's no such walk.
 pub fn State.delete(edit self, name: WalkName) -> Bool {
+  // It removes all of that walk, and nothing of any other.
+  claim result == ((old @walks).row(name) is not none)
+  claim @walks.row(name) is none and @walks.differs_only_at(old @walks, name)
+  claim every other: WalkName, foot: Foot, report: Report {
+    if other != name {
+      @has(other, foot, report) == (old self).has(other, foot, report)
+    } else if result and report != :count(0) {
+      not @has(other, foot, report)
+    }
+  }
+
   if not @walks.has(name) { return false }
   @walks.remove(name)
   _ = @contacts.remove_range(:under(name))
@@ -129,20 +191,107 @@ pub fn State.delete(edit self, name: WalkName) -> Bool {
 }
 
 pub fn State.log(self, name: WalkName) -> WalkLog? {
+  // The coach's answers come from all that's saved of the walk, and from nothing else.
+  claim (result is none) == (@walks.row(name) is none)
+  claim if result is some(log) {
+    every foot: Foot { @is_all_in(log.shoe(foot), name, foot) }
+  }
+
   walk = try @walks.get(name)
   WalkLog { left: @shoe_log(name, walk, :left), right: @shoe_log(name, walk, :right) }
 }
 
 fn State.shoe_log(self, name: WalkName, walk: Walk, foot: Foot) -> ShoeLog {
+  claim if @walks.row(name) == walk { @is_all_in(result, name, foot) }
+
   shoe: (WalkName, Text) = (name, foot.name)
   var contacts: List<Contact?> = List.filled(walk.contacts_made(foot), none)
-  for row in @contacts.all().under(shoe) { contacts[row.key().2 - 1] = row.value() }
+  for row in @contacts.all().under(shoe) {
+    invariant contacts.size == walk.contacts_made(foot)
+    invariant every number: ContactNumber {
+      (contacts.get(number - 1) else none)
+        == if _rest.rows_left().has((name, foot.name, number)) {
+          none
+        } else {
+          @contacts.row((name, foot.name, number))
+        }
+    }
+
+    contacts[row.key().2 - 1] = row.value()
+  }
+
+  check_rows = @checks.all().under(shoe).to_list()
+  split_rows = @splits.all().under(shoe).to_list()
+  prove every (key, check) in check_rows { @checks.row((name, foot.name, key.2)) == check }
+  prove every (key, split) in split_rows { @splits.row((name, foot.name, key.2)) == split }
+  prove every number: Int {
+    if @checks.row((name, foot.name, number)) is some(check) {
+      any row in check_rows { row.0.2 == number and row.1 == check }
+    }
+  }
+
+  prove every number: Int {
+    if @splits.row((name, foot.name, number)) is some(split) {
+      any row in split_rows { row.0.2 == number and row.1 == split }
+    }
+  }
 
   ShoeLog {
     contacts,
-    checks: @checks.all().under(shoe).values(),
-    splits: @splits.all().under(shoe).map(row => (LapNumber(row.key().2), row.value())),
+    checks: check_rows.map(((_, check)) => check),
+    splits: split_rows.map(((key, split)) => (LapNumber(key.2), split)),
   }
+}
+
+// ## What's saved
+
+// A count says that the shoe has made at least that many contacts.
+spec fn State.has(self, name: WalkName, foot: Foot, report: Report) -> Bool {
+  match report {
+    :contact(number, contact) => @contacts.row((name, foot.name, number)) == contact
+    :check(number, check) => @checks.row((name, foot.name, number)) == check
+    :split(number, split) => @splits.row((name, foot.name, number)) == split
+    :count(count) => count <= (@walks.row(name)?.contacts_made(foot) else 0)
+  }
+}
+
+// Returns the saved report of the same kind and number.
+spec fn State.in_place_of(self, name: WalkName, foot: Foot, report: Report) -> Report? {
+  match report {
+    :contact(number, _) => :contact(number, try @contacts.row((name, foot.name, number)))
+    :check(number, _) => :check(number, try @checks.row((name, foot.name, number)))
+    :split(number, _) => :split(number, try @splits.row((name, foot.name, number)))
+    :count(_) => none
+  }
+}
+
+spec fn says(sent: [Report], report: Report) -> Bool {
+  :count(count) = report else return sent.has(report)
+  any one in sent {
+    (one is :count(made) and count <= made) or (one is :contact(number, _) and count <= number)
+  }
+}
+
+spec fn clash(a: Report, b: Report) -> Bool {
+  a != b and match (a, b) {
+    (:contact(m, _), :contact(n, _)) => m == n
+    (:check(m, _), :check(n, _)) => m == n
+    (:split(m, _), :split(n, _)) => m == n
+    else => false
+  }
+}
+
+spec fn State.is_all_in(self, log: ShoeLog, name: WalkName, foot: Foot) -> Bool {
+  log.contacts.size == @walks.row(name)?.contacts_made(foot)
+    and (every number: ContactNumber {
+      @contacts.row((name, foot.name, number)) == (log.contacts.get(number - 1) else none)
+    })
+    and (every check: Check {
+      log.checks.has(check) == any number: Int { @checks.row((name, foot.name, number)) == check }
+    })
+    and every number: LapNumber, split: Split {
+      log.splits.has((number, split)) == @has(name, foot, :split(number, split))
+    }
 }
 
 spec fn extends<T: Copy + Owned + Equal + store.DiskRow>(

@@ -5,11 +5,12 @@ import error
 import net
 import server/listener
 import server/rules
+import server/saved_state
 import server/store
 import ./laps { Analysis }
 import ./pages
 import ./reports { LapNumber, WalkName }
-import ./state { database }
+import ./state { database, State }
 import ./stride_list
 import ./summary
 import ./verdicts
@@ -87,6 +88,10 @@ fn respond(command: Command) -> Text {
 }
 
 fn run(command: Command) -> Text {
+  // Only DELETE changes anything, and it deletes just the walk that it names.
+  claim if command is not :delete(_) { saved_state.Database.change never called }
+  claim before State.delete(_, name) { command == :delete(name) }
+
   match command {
     :walks => pages.walk_list(database.state().walks.all().to_list())
     :show(name, page) => {

@@ -12,7 +12,11 @@ import server/saved_state
 import server/saved_state_disk
 import ./coach
 import ./shoes
-import ./state { database }
+import ./state { database, State }
+
+// Nothing but a shoe's batch or a coach's command changes what's saved, and only the coach deletes.
+claim never uses saved_state.Database.change except [shoes.save, coach.run]
+claim never uses State.delete except [coach.run]
 
 data Options is cli.Cli {
   shoes: net.Address,  // where the shoes send their datagrams

@@ -3,9 +3,10 @@ import error
 import net
 import tasks
 import server/rules
+import server/saved_state
 import ./datagrams
-import ./reports { Batch }
-import ./state { database, Refusal }
+import ./reports { Batch, WalkName }
+import ./state { database, Refusal, State }
 
 const max_datagram_size = 1_472  // This fills one Ethernet frame.
 const run_numbers = 1 << 32
@@ -69,7 +70,20 @@ fn respond(datagram: [u8], stopwatch: Stopwatch) -> Text? {
 }
 
 fn save(serial: Int, batch: Batch) -> Text {
-  database.change(rules.no_caller(), (state, tx) => state.record(batch, tx.now)) catch e {
+  // A batch is acknowledged just when the store has said that it's on disk.
+  claim result.starts_with("OK") == saved_state.Database.change returned _
+  claim if result.starts_with("OK") { State.record(batch: batch) returned _ }
+
+  database.change(rules.no_caller(), (state, tx) => {
+    // No walk is dropped, even to make room for another.
+    claim if succeeds {
+      every name: WalkName {
+        (old state).walks.row(name) is none or state.walks.row(name) is not none
+      }
+    }
+
+    state.record(batch, tx.now)
+  }) catch e {
     match e {
       Refusal(refusal) => return "ERR {serial} {refusal.name}"
       error.Error(failure) => {

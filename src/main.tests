@@ -1,4 +1,5 @@
 // These tests run the real main on a simulated network, disk and clock.
+import random
 import tasks
 import server/scenarios {
   checkpoint, move_clock, power_loss, send_sigterm, set_disk_fault, start, udp_connect_to, wait,
@@ -348,5 +349,71 @@ test "whatever fails, a batch is kept whole or not at all, and an acknowledged o
 
     expect send("right-again", right_batch) == "OK 1"
     expect listed_strides("") == "L1 R1 L2 R2 L3 R3 L4 R4"
+  })
+}
+
+fn all_pages(walk: Str) -> List<Text> {
+  ["REPORT", "LAPS", "PACES", "STRIDES"].map(page => ask("{page} {walk}"))
+}
+
+test "datagrams that are shuffled, repeated and split by a power cut give the same pages" (
+  seed: u32,
+) {
+  var athlete = Workout {}
+  athlete.right.rate = 40
+  for gap in [-20, 20] {
+    athlete.walk(60, gap)
+    athlete.stop(60 * second)
+    athlete.end_lap(meters: 60)
+  }
+
+  var sent = walker.datagrams("mixed", athlete.log(laps_from: :right)), rng = random.new(seed)
+  sent = sent + sent
+  rng.shuffle(edit sent)
+  with_server(() => {
+    upload("tidy", athlete.log(laps_from: :right))
+    for at, datagram in sent {
+      expect send("shoes", datagram).starts_with("OK ")
+      if at == sent.size / 2 {
+        power_loss()
+        start([])
+      }
+    }
+
+    expect all_pages("mixed") == all_pages("tidy")
+  })
+}
+
+test "whatever fails, a walk is deleted whole or not at all, and the others stay" {
+  with_server(() => {
+    expect send("left", left_batch) == "OK 1" and send("right", right_batch) == "OK 1"
+    expect send("other", left_batch.replace("ana", "ana-2")) == "OK 1"
+    (whole, other) = (ask("STRIDES ana"), ask("STRIDES ana-2"))
+    reply = simulate(() => ask("DELETE ana"))
+    power_loss()
+    start([])
+
+    left = ask("STRIDES ana", "later")
+    expect left == "ERR no such walk" or (left == whole and reply != "OK 0")
+    expect ask("STRIDES ana-2", "later") == other
+  })
+}
+
+test "a batch that races a DELETE either goes with the walk or begins it again" {
+  with_server(() => {
+    expect send("left", left_batch) == "OK 1"
+    replies =
+      simulate(only: [], () => tasks.all(() => send("right", right_batch), () => ask("DELETE ana")))
+    expect replies.0 == "OK 1" and replies.1 == "OK 0"
+    expect listed_walks().is_empty() or listed_strides("") == "R1 R2 R3 R4"
+  })
+}
+
+test "a datagram that's too long is dropped, and isn't cut short into a different report" {
+  fits = "BFG1 REPORTS 1 ana L 11\n".pad_end(1_472 - "STEP 1 1 30".size) + "STEP 1 1 30"
+  with_server(() => {
+    expect send("left", "{fits}0") == ""
+    expect listed_walks().is_empty()
+    expect send("left", fits) == "OK 1"
   })
 }

@@ -1,3 +1,4 @@
+import ./tallies { Tally }
 import ./walker { Walker }
 
 // Each lap has a pace, and a gap in milliseconds. The result is to the nearest millisecond.
@@ -19,4 +20,26 @@ test "there's nothing to compare unless both halves share a pace" {
   expect growth([]) is none
   expect growth([(270, 10)]) is none
   expect growth([(300, -30), (250, 20)]) is none
+}
+
+fn band(fastest: Size, grounded: Size, gap: Int) -> Band {
+  Band {
+    fastest,
+    tally: Tally { grounded, airborne: 0, undecided: 0, too_close: 0, typical_gap: gap },
+  }
+}
+
+test "a pace needs 20 decided strides in each half" {
+  (early, late, expected) = each((19, 20, none), (20, 19, none), (20, 20, some(5)))
+  expect Halves { first: [band(270, early, 0)], second: [band(270, late, 5)] }.gap_growth()
+    == expected
+}
+
+test "a pace is weighted by the half that has fewer strides at it" {
+  halves = Halves {
+    first: [band(300, 900, 0), band(270, 60, 0)],
+    second: [band(300, 20, 4_000), band(270, 100, 0)],
+  }
+
+  expect halves.gap_growth() == 1_000
 }

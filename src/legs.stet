@@ -12,7 +12,7 @@ pub fn responsible(left: Tally, right: Tally) -> Foot? {
 
 // The leg has the larger airborne share, even if all of its close calls were really grounded and
 // all of the other leg's were really airborne.
-spec fn is_surely_worse(leg: Tally, other: Tally) -> Bool {
+pub spec fn is_surely_worse(leg: Tally, other: Tally) -> Bool {
   leg.airborne * (other.grounded + other.airborne + other.too_close)
     > (other.airborne + other.too_close) * (leg.grounded + leg.airborne + leg.too_close)
 }

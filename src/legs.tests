@@ -10,6 +10,9 @@ expect responsible(tally(1_000, 0), tally(995, 5)) == :right
 expect responsible(tally(1_000, 0), tally(996, 4)) is none
 expect responsible(tally(690, 310), tally(700, 300)) is none
 expect responsible(tally(0, 500), tally(3, 0)) is none
+expect responsible(tally(0, 20), tally(20, 0)) == :left
+expect responsible(tally(0, 20), tally(19, 0)) is none
+expect responsible(tally(0, 19), tally(20, 0)) is none
 expect responsible(tally(0, 0), tally(0, 0)) is none
 
 test "a lopsided network doesn't make an even walker look lame" {

@@ -294,6 +294,14 @@ test "a line that isn't a command closes the connection, and the lines after it 
   })
 }
 
+test "a coach may be idle for 30 minutes, and no longer" {
+  with_server(() => {
+    expect listed_walks().is_empty()
+    expect not write_bytes("coach", "", 29m).is_closed()
+    expect write_bytes("coach", "", 2m).is_closed()
+  })
+}
+
 test "a shutdown doesn't wait for an idle coach" {
   with_server(() => {
     expect listed_walks().is_empty()

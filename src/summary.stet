@@ -43,6 +43,10 @@ fn with_share(band: Band) -> Text {
 }
 
 fn leg_finding(left: Tally, right: Tally) -> Text {
+  // The coach is never told of a leg whose lead the clocks could explain.
+  claim if result.starts_with("The left") { legs.is_surely_worse(left, right) }
+  claim if result.starts_with("The right") { legs.is_surely_worse(right, left) }
+
   if legs.responsible(left, right) is some(foot) {
     return "The {foot.name} leg pushes off into flight more often."
   }

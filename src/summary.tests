@@ -1,0 +1,61 @@
+import ./reports { WalkLog }
+import ./walker { SimulatedShoe, Walker }
+
+type Gap = Int where -30 <= it <= 30   // in milliseconds
+type Rate = Int where -49 <= it <= 49  // parts per million
+type Delay = Int where 0 <= it <= 20_000
+
+fn finding(log: WalkLog, label: Str) -> Text {
+  text = page(laps.analyze(log))
+  [rest] = text.lines().filter_map(line => line.strip_prefix(label)) else panic("it has one line")
+  rest.trim()
+}
+
+// Each lap has a pace, and a gap in milliseconds.
+fn walk_of(plan: [(Int, Int)]) -> WalkLog {
+  var athlete = Walker {}
+  for (pace, gap) in plan { athlete.walk_lap(pace, gap, gap) }
+  athlete.log()
+}
+
+test "no drift or lopsided network gets a leg of an even walker blamed" (
+  gap: Gap,
+  rates: [Rate; 2],
+  delays: [Delay; 4],
+) {
+  var athlete = Walker {
+    left: SimulatedShoe { zero: 0, rate: rates[0], out: delays[0], back: delays[1] },
+    right: SimulatedShoe { zero: 123_456_789, rate: rates[1], out: delays[2], back: delays[3] },
+  }
+
+  athlete.walk_lap(30, -60, -60)  // This gives both legs enough decided strides.
+  athlete.walk_lap(60, gap, gap)
+  expect not finding(athlete.log(), "Leg:").contains("leg")
+}
+
+test "the leg that limps is the one that's named" {
+  (left_gap, right_gap, leg) = each((20, -20, "left"), (-20, 20, "right"))
+  var athlete = Walker {}
+  athlete.walk_lap(30, left_gap, right_gap)
+  expect finding(athlete.log(), "Leg:") == "The {leg} leg pushes off into flight more often."
+}
+
+test "fatigue has a direction, and 2 ms is enough to report" {
+  (late_gap, direction) = each((-18, "toward"), (-22, "away from"))
+  expect finding(walk_of([(270, -20), (270, late_gap)]), "Fatigue:")
+    == "At the same pace, gaps move 2.0 ms {direction} flight in the 2nd half."
+}
+
+test "lifting at a slow pace alone names both paces" {
+  expect finding(walk_of([(300, 20), (270, -20)]), "Pace:")
+    == "Lifting at 5:00-5:04 /km (100% airborne), "
+      + "but not seen at the faster 4:30-4:34 /km (0% airborne)."
+}
+
+test "each doubt has its own name" {
+  var log = Walker { gaps: List.filled(10, -20_000) }.log()
+  _ = log.right.contacts.remove(2)  // The sensor never noticed this one.
+  expect finding(log, "Undecided:") == "1 out of step, 1 no report"
+  log.right.checks.clear()
+  expect finding(log, "Undecided:") == "9 no clock"
+}

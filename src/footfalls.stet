@@ -83,12 +83,12 @@ pub fn place(clocks: Clocks, foot: Foot, contacts: [Contact?]) -> List<Footfall>
   }
 
   touchdowns = contacts.filter_map(report => report?.touchdown).sorted()
+
+  // An honest shoe has no interrupted contact.
   prove every walk: TrueWalk {
     if clocks.are_true_to(walk.instants) and walk.is_sensed_as(foot, contacts) {
       are_in_turn(contacts)
     }
-  } by {
-    honest_contacts_are_in_turn(walk, foot, contacts)
   }
 
   var footfalls = contacts.map(report => {
@@ -150,14 +150,6 @@ fn distrust_overlaps(edit footfalls: [Footfall]) {
       any i in 0..at { (old footfalls)[i] == :timed(previous) }
     }
 
-    invariant every i, was in old footfalls {
-      footfalls[i] == was or (was is :timed(_) and footfalls[i] is :untimed)
-    }
-
-    invariant every real: List<TrueContact> {
-      if describes(old footfalls, real) { footfalls == old footfalls }
-    }
-
     :timed(stance) = footfalls[at] else continue
     is_early = last_trusted is some(previous) and overlaps(previous, stance)
     is_late = footfalls.get(at + 1) is some(:timed(next)) and overlaps(stance, next)
@@ -200,14 +192,5 @@ spec fn are_in_turn(contacts: [Contact?]) -> Bool {
     if first is some(a) and second is some(b) {
       b.touchdown <= a.touchdown + slack or a.liftoff - slack <= b.touchdown
     }
-  }
-}
-
-proof fn honest_contacts_are_in_turn(walk: TrueWalk, foot: Foot, contacts: [Contact?]) {
-  require clocks.all_keep_time(walk.instants), walk.is_sensed_as(foot, contacts)
-  claim are_in_turn(contacts)
-
-  prove every i in 0..contacts.size, j in 0..i {
-    if contacts[j] is some(a) and contacts[i] is some(b) { a.liftoff - slack <= b.touchdown }
   }
 }

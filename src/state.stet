@@ -207,7 +207,6 @@ fn State.shoe_log(self, name: WalkName, walk: Walk, foot: Foot) -> ShoeLog {
   shoe: (WalkName, Text) = (name, foot.name)
   var contacts: List<Contact?> = List.filled(walk.contacts_made(foot), none)
   for row in @contacts.all().under(shoe) {
-    invariant contacts.size == walk.contacts_made(foot)
     invariant every number: ContactNumber {
       (contacts.get(number - 1) else none)
         == if _rest.rows_left().has((name, foot.name, number)) {

@@ -27,37 +27,6 @@ pub data Analysis {
 }
 
 pub fn analyze(log: WalkLog) -> Analysis {
-  // The laps and what's outside them add up to all the contacts that the shoes have made.
-  claim result.strides.size == log.left.contacts.size + log.right.contacts.size
-  claim result.laps.sum(lap => lap.strides.size) + result.outside_laps.size == result.strides.size
-
-  // Each of those contacts gives exactly one stride.
-  claim every foot: Foot, number: Int {
-    strides.times_listed(result.strides, foot, number)
-      == if 1 <= number <= log.shoe(foot).contacts.size { 1 } else { 0 }
-  }
-
-  // Each stride is in just one lap or else outside them all, and it's the lap that it was walked
-  // in.
-  claim result.has_each_stride_in_its_lap()
-
-  // A lap's time stopped and its pace come from its own split, and from all of both feet's stops.
-  claim any stopped: StoppedTime {
-    (every time: Int { stopped.has(time) == is_stopped(log, time) }) and every lap in result.laps {
-      lap.is_reported(log, Clocks(log.left.checks, log.right.checks), stopped)
-    }
-  }
-
-  // If the shoes are honest, every long contact that has arrived is a stop, whatever else is lost.
-  claim every walk: TrueWalk {
-    if walk.is_told_by(log) {
-      every time: Int { is_stopped(log, time) == is_in_long_contact(log, time) }
-    }
-  }
-
-  // No lap is listed twice, and none that the left shoe reports is left out.
-  claim has_each_lap_once(result.laps, log)
-
   // A stride is called airborne only when its gap exceeds its uncertainty, and both feet's contacts
   // on both sides of the flight have arrived.
   claim every stride in result.strides {
@@ -76,6 +45,36 @@ pub fn analyze(log: WalkLog) -> Analysis {
       every stride in result.strides { walk.bears_out(stride) }
     }
   }
+
+  // The laps and what's outside them add up to all the contacts that the shoes have made.
+  claim result.strides.size == log.left.contacts.size + log.right.contacts.size
+  claim result.laps.sum(lap => lap.strides.size) + result.outside_laps.size == result.strides.size
+
+  // Each of those contacts gives exactly one stride.
+  claim every foot: Foot, number: Int {
+    strides.times_listed(result.strides, foot, number)
+      == if 1 <= number <= log.shoe(foot).contacts.size { 1 } else { 0 }
+  }
+
+  // Each stride is in just one lap or else outside them all, according to its time.
+  claim result.has_each_stride_in_its_lap()
+
+  // A lap's time stopped and its pace come from its own split, and from all of both feet's stops.
+  claim any stopped: StoppedTime {
+    (every time: Int { stopped.has(time) == is_stopped(log, time) }) and every lap in result.laps {
+      lap.is_reported(log, Clocks(log.left.checks, log.right.checks), stopped)
+    }
+  }
+
+  // If the shoes are honest, every long contact that has arrived is a stop, whatever else is lost.
+  claim every walk: TrueWalk {
+    if walk.is_told_by(log) {
+      every time: Int { is_stopped(log, time) == is_in_long_contact(log, time) }
+    }
+  }
+
+  // No lap is listed twice, and none that the left shoe reports is left out.
+  claim has_each_lap_once(result.laps, log)
 
   clocks = Clocks(log.left.checks, log.right.checks)
   left = footfalls.place(clocks, :left, log.left.contacts)
@@ -136,7 +135,6 @@ pub fn find_lap(laps: [Lap], stride: Stride) -> Size? {
 // Either shoe may report a lap. If both do, the left one's split is used.
 fn empty_laps(log: WalkLog, clocks: Clocks, stopped_time: StoppedTime) -> List<Lap> {
   claim are_in_order(result) and every lap in result { lap.strides.is_empty() }
-
   claim every lap in result { lap.is_reported(log, clocks, stopped_time) }
   claim has_each_lap_once(result, log)
 
@@ -241,8 +239,7 @@ spec fn Lap.is_timed_by(self, split: Split, from: Int, to: Int, stopped: Stopped
     and is_pace(@pace, split, to - from, @stopped)
 }
 
-// At half a second a kilometer either side of the pace, the meters take less and more than the time
-// that was walked.
+// The pace is the time walked over the meters, to the nearest second a kilometer.
 spec fn is_pace(pace: Pace?, split: Split, elapsed: Int, stopped: Int) -> Bool {
   walked = if stopped == 0 { split.end - split.start } else { elapsed - stopped }
   seconds = pace else return walked == 0

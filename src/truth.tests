@@ -42,7 +42,11 @@ test "shoes that drift and lose reports are honest, unless a sensor is over 0.5 
   var log = athlete.log()
   log.left.contacts[3] = none
   edit sensed = log.right.contacts[5] else panic("that one isn't lost")
-  error = each(-501, -500, 500, 501)
+
+  // A slow left clock sometimes shows one time for two microseconds. A touchdown at that time could
+  // be at either, and the right clock may have moved on by two.
+  too_far = if rates[0] < 0 { 503 } else { 501 }
+  error = each(-too_far, -500, 500, too_far)
   sensed.touchdown += error
   walk = true_walk(athlete)
   claim walk.is_told_by(log) == (error.abs() <= 500)

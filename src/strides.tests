@@ -1,7 +1,8 @@
 import ./laps
-import ./reports { WalkLog }
+import ./reports { Contact, WalkLog }
 import ./tallies { Tally }
 import ./walker { SimulatedShoe, Walker }
+import ./workout { Workout, second }
 
 type Gap = Int where -60_000 <= it <= 60_000
 type Delay = Int where 0 <= it <= 20_000
@@ -96,4 +97,46 @@ test "the typical gap is between the legs', and a lopsided network doesn't move 
   var athlete = Walker { right: SimulatedShoe { zero: 0, rate: 0, out: each(1_000, 15_000) } }
   athlete.walk_lap(250, 30, -10)
   expect Tally.of(strides_of(athlete.log())).typical_gap is some(gap) and 9_950 < gap < 10_050
+}
+
+// ## Wild times
+
+// Every stride is airborne. The shoes' zeros leave room for a time that's far too early.
+fn flying_lap() -> WalkLog {
+  shoe = SimulatedShoe { zero: 1_000 * second, rate: 0 }
+  var athlete = Workout { left: shoe, right: shoe }
+  athlete.fast_lap()
+  athlete.log()
+}
+
+// Moves each end of a reported contact by this many microseconds.
+fn mistime(edit log: WalkLog, step: Int, touchdown: Int, liftoff: Int) {
+  edit shoe = if step % 2 == 0 { log.left } else { log.right }
+  real = shoe.contacts[step / 2] else panic("the contact isn't lost")
+  shoe.contacts[step / 2] = Contact {
+    touchdown: real.touchdown + touchdown,
+    liftoff: real.liftoff + liftoff,
+  }
+}
+
+test "a liftoff that's under 2 seconds late grounds no flight, though the next report is lost" {
+  var log = flying_lap()
+  mistime(edit log, 20, 0, 1_700_000)
+  lose(edit log, 22)
+  expect Tally.of(strides_of(log)).grounded == 0
+}
+
+test "a touchdown that's inside its foot's previous contact grounds no flight" {
+  var log = flying_lap()
+  mistime(edit log, 20, -400_000, 0)
+  expect Tally.of(strides_of(log)).grounded == 0
+}
+
+test "a contact that's far too late spoils only its own strides, though the next report is lost" {
+  var log = flying_lap()
+  mistime(edit log, 20, 900 * second, 900 * second)
+  lose(edit log, 22)
+
+  // Six strides need one of those two contacts, and three are at the ends of the walk.
+  expect Tally.of(strides_of(log)).airborne == 400 - 6 - 3
 }

@@ -101,11 +101,12 @@ test "the typical gap is between the legs', and a lopsided network doesn't move 
 
 // ## Wild times
 
-// Every stride is airborne. The shoes' zeros leave room for a time that's far too early.
-fn flying_lap() -> WalkLog {
+// The gap is in milliseconds. The shoes' zeros leave room for a time that's far too early.
+fn steady_lap(steps: Int, gap: Int) -> WalkLog {
   shoe = SimulatedShoe { zero: 1_000 * second, rate: 0 }
   var athlete = Workout { left: shoe, right: shoe }
-  athlete.fast_lap()
+  athlete.walk(steps, gap)
+  athlete.end_lap()
   athlete.log()
 }
 
@@ -120,23 +121,64 @@ fn mistime(edit log: WalkLog, step: Int, touchdown: Int, liftoff: Int) {
 }
 
 test "a liftoff that's under 2 seconds late grounds no flight, though the next report is lost" {
-  var log = flying_lap()
+  var log = steady_lap(400, gap: 20)
   mistime(edit log, 20, 0, 1_700_000)
   lose(edit log, 22)
   expect Tally.of(strides_of(log)).grounded == 0
 }
 
 test "a touchdown that's inside its foot's previous contact grounds no flight" {
-  var log = flying_lap()
+  var log = steady_lap(400, gap: 20)
   mistime(edit log, 20, -400_000, 0)
   expect Tally.of(strides_of(log)).grounded == 0
 }
 
 test "a contact that's far too late spoils only its own strides, though the next report is lost" {
-  var log = flying_lap()
+  var log = steady_lap(400, gap: 20)
   mistime(edit log, 20, 900 * second, 900 * second)
   lose(edit log, 22)
 
   // Six strides need one of those two contacts, and three are at the ends of the walk.
   expect Tally.of(strides_of(log)).airborne == 400 - 6 - 3
+}
+
+fn is_out_of_order(contacts: [Contact?], at: Size) -> Bool {
+  contact = contacts[at] else return false
+  contacts[..at].any(report => report is some(other) and contact.touchdown < other.liftoff)
+    or contacts[at + 1..].any(report => report is some(other) and other.touchdown < contact.liftoff)
+}
+
+// Returns the verdicts in the order that the steps were really taken.
+fn verdicts_by_step(log: WalkLog) -> List<Verdict> {
+  strides_of(log)
+    .sorted_by(stride => 2 * stride.number + Int(stride.foot))
+    .map(stride => stride.verdict)
+}
+
+test "a wild contact that any report contradicts can only leave nearby strides undecided" {
+  errors = [-900_000, -2_600, -1_200, -400, 0, 400, 1_200, 2_600, 900_000].map(ms => ms * 1_000)
+  step = each(30, 31)
+  whole = steady_lap(60, gap: each(-20, 20))
+
+  // Any of the foot's three reports on each side may be lost.
+  for pattern in 0..64 {
+    var honest = copy whole
+    for bit, distance in [-3, -2, -1, 1, 2, 3] {
+      if ((pattern >> bit) & 1) == 1 { lose(edit honest, step + 2 * distance) }
+    }
+
+    expected = verdicts_by_step(honest)
+    for i, touchdown in errors {
+      for liftoff in errors[i..] {
+        var log = copy honest
+        mistime(edit log, step, touchdown, liftoff)
+        if not is_out_of_order(log.shoe(Foot.all[step % 2]).contacts, step / 2) { continue }
+
+        expect laps.analyze(log).laps[0].stopped == 0
+        for at, verdict in verdicts_by_step(log) {
+          expect verdict == expected[at] or ((at - step).abs() <= 10 and verdict.gap() is none)
+        }
+      }
+    }
+  }
 }

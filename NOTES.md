@@ -20,8 +20,8 @@
 - The coach's pages are in English.
 - A gap's uncertainty covers both shoes' round trips to the collector, the drift since those checks, and both sensors.
 - Two clock checks are compared only if the collector didn't restart or sleep between them. Where checks contradict each other, strides within about four checks of each shoe are undecided.
-- A contact isn't used if it begins before its foot's last trusted one has ended, or ends after the one with the next number has begun.
-- A long contact makes no stop and decides no stride if its foot is reported to have landed again during it, even when the reports in between are lost or wild. Nor is it a stop if the next one that has arrived began before it.
+- A contact isn't used if it begins before its foot's last trusted one has ended, or ends after the next one that has arrived has begun. That next one isn't used either, unless the first also ends after a third has begun, which shows that the first is the wild one.
+- A long contact makes no stop and decides no stride if its foot is reported to have landed again during it, even when the reports in between are lost or wild.
 - A grounded stride takes two reports and an airborne one takes four, so reports that are lost for good make the airborne share read low. Close calls do too.
 - A group's gap is halfway between its two legs' median gaps.
 - A stride has the average pace of its lap. If both shoes report a lap, the left one's is used, and the right one's needs the clocks to have been compared. A lap ends early if another begins.

@@ -91,12 +91,13 @@ pub fn place(clocks: Clocks, foot: Foot, contacts: [Contact?]) -> List<Footfall>
     }
   }
 
-  var footfalls = contacts.map(report => {
-    if report is some(contact) and is_interrupted(contact, touchdowns) { return Footfall.untimed }
-    place_one(clocks, foot, report)
-  })
+  reported = contacts.map(report => place_one(clocks, foot, report))
+  var footfalls = copy reported
+  for at, report in contacts {
+    if report is some(contact) and is_interrupted(contact, touchdowns) { footfalls[at] = :untimed }
+  }
 
-  distrust_overlaps(edit footfalls)
+  distrust_overlaps(edit footfalls, reported)
   footfalls
 }
 
@@ -132,56 +133,64 @@ fn is_interrupted(contact: Contact, touchdowns: [Reading]) -> Bool {
   touchdowns.get(next) is some(time) and time < contact.liftoff - slack
 }
 
-// A foot can't land before it has lifted, so such times come from a faulty clock or sensor. Looking
-// at the next contact too keeps one wild time from condemning all that follow it.
-fn distrust_overlaps(edit footfalls: [Footfall]) {
+// A foot can't land before it has lifted, so such times come from a faulty clock or sensor.
+// `reported` has the footfalls as they were before any was distrusted.
+fn distrust_overlaps(edit footfalls: [Footfall], reported: [Footfall]) {
   claim footfalls.size == old footfalls.size
   claim every at, was in old footfalls {
     footfalls[at] == was or (was is :timed(_) and footfalls[at] is :untimed)
   }
 
   claim every real: List<TrueContact> {
-    if describes(old footfalls, real) { footfalls == old footfalls }
+    if describes(reported, real) { footfalls == old footfalls }
   }
 
   var last_trusted: Stance? = none
-  for at in 0..footfalls.size {
-    invariant if last_trusted is some(previous) {
-      any i in 0..at { (old footfalls)[i] == :timed(previous) }
+  for at, footfall in reported {
+    invariant if last_trusted is some(trusted) {
+      any i in 0..at { reported[i] == :timed(trusted) }
     }
 
-    :timed(stance) = footfalls[at] else continue
-    is_early = last_trusted is some(previous) and overlaps(previous, stance)
-    is_late = footfalls.get(at + 1) is some(:timed(next)) and overlaps(stance, next)
-    if is_early or is_late { footfalls[at] = :untimed } else { last_trusted = stance }
+    :timed(stance) = footfall else continue
+    if footfalls[at] is not :timed(_) { continue }
+    next = first_stance(reported[at + 1..])
+
+    // Of two neighbors that overlap, either may be wild, unless the first overlaps a third too.
+    is_disputed = last_stance(reported[..at]) is some(previous)
+      and overlaps(previous, stance)
+      and not is_late(previous, next)
+    is_early = last_trusted is some(trusted) and overlaps(trusted, stance)
+    if is_disputed or is_early or is_late(stance, next) {
+      footfalls[at] = :untimed
+    } else {
+      last_trusted = stance
+    }
   }
 }
 
-// Whether the next contact that has arrived began before the one at `at` ended. `place` misses that
-// when the reports between them are lost, and a wild time would then look like a stop.
-pub fn is_contradicted(
-  clocks: Clocks,
-  foot: Foot,
-  contacts: [Contact?],
-  at: Size,
-  stance: Stance,
-) -> Bool {
-  // An honest shoe never contradicts itself.
-  claim every walk: TrueWalk {
-    if clocks.are_true_to(walk.instants)
-        and walk.is_sensed_as(foot, contacts)
-        and walk.contacts(foot).get(at) is some(real)
-        and stance.liftoff.has(real.liftoff) {
-      not result
-    }
+// These look past lost reports, which would otherwise hide a contradiction.
+fn first_stance(placed: [Footfall]) -> Stance? {
+  claim if result is some(stance) { placed.has(:timed(stance)) }
+
+  for footfall in placed {
+    if footfall is :timed(stance) { return stance }
   }
 
-  for report in contacts[at + 1..] {
-    :timed(next) = place_one(clocks, foot, report) else continue
-    return overlaps(stance, next)
+  none
+}
+
+fn last_stance(placed: [Footfall]) -> Stance? {
+  claim if result is some(stance) { placed.has(:timed(stance)) }
+
+  for footfall in reverse placed {
+    if footfall is :timed(stance) { return stance }
   }
 
-  false
+  none
+}
+
+fn is_late(stance: Stance, next: Stance?) -> Bool {
+  next is some(other) and overlaps(stance, other)
 }
 
 fn overlaps(first: Stance, second: Stance) -> Bool { second.touchdown.high < first.liftoff.low }

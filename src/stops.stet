@@ -23,7 +23,7 @@ pub fn find(clocks: Clocks, foot: Foot, contacts: [Contact?], placed: [Footfall]
     }
   }
 
-  // None is missed, unless another report contradicts it.
+  // No such contact is missed.
   claim every time: Int {
     (any stop in result { stop.start <= time < stop.end })
       == is_standing(clocks, foot, contacts, placed, time)
@@ -49,9 +49,7 @@ pub fn find(clocks: Clocks, foot: Foot, contacts: [Contact?], placed: [Footfall]
     }
 
     contact = report else continue
-    if not contact.is_long() { continue }
-    :timed(stance) = placed[at] else continue
-    if footfalls.is_contradicted(clocks, foot, contacts, at, stance) { continue }
+    if not contact.is_long() or placed[at] is not :timed(_) { continue }
     start = footfalls.best_time(clocks, foot, contact.touchdown) else continue
     end = footfalls.best_time(clocks, foot, contact.liftoff) else continue
     found.push(Stop { start, end })
@@ -92,8 +90,7 @@ spec fn is_stop_at(
 ) -> Bool {
   contacts.get(at) is some(report)
     and is_long_around(clocks, foot, report, time)
-    and placed.get(at) is some(:timed(stance))
-    and not footfalls.is_contradicted(clocks, foot, contacts, at, stance)
+    and placed.get(at) is some(:timed(_))
 }
 
 // The part of a stop that no earlier one covers. `earlier` is all the time stopped before it, so

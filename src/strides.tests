@@ -182,3 +182,9 @@ test "a wild contact that any report contradicts can only leave nearby strides u
     }
   }
 }
+
+test "two contacts in a row that are far too late don't spoil the rest of the walk" {
+  var log = steady_lap(400, gap: 20)
+  for step in [20, 22] { mistime(edit log, step, 900 * second, 900 * second) }
+  expect Tally.of(strides_of(log)).airborne == 400 - 6 - 3
+}

@@ -188,3 +188,32 @@ test "two contacts in a row that are far too late don't spoil the rest of the wa
   for step in [20, 22] { mistime(edit log, step, 900 * second, 900 * second) }
   expect Tally.of(strides_of(log)).airborne == 400 - 6 - 3
 }
+
+// In seconds. It's further than the contacts around it could reach, even if half are lost.
+type FarOff = Int where 30 <= it <= 900
+type Burst = List<(FarOff, Bool, Bool)> where it.size <= 8
+
+test "a burst of up to eight contacts that are far off can only leave nearby strides undecided" (
+  burst: Burst,
+  foot: Foot,
+) {
+  var honest = steady_lap(400, gap: each(-20, 20))
+  var log = copy honest
+  first = 150 + Int(foot)
+  var step = first
+  for (seconds, is_early, is_next_lost) in burst {
+    error = if is_early { -seconds * second } else { seconds * second }
+    mistime(edit log, step, error, error)
+    step += 2
+    if is_next_lost {
+      lose(edit log, step)
+      lose(edit honest, step)
+      step += 2
+    }
+  }
+
+  expected = verdicts_by_step(honest)
+  for at, verdict in verdicts_by_step(log) {
+    expect verdict == expected[at] or (first - 4 <= at <= step and verdict.gap() is none)
+  }
+}

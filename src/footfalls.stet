@@ -10,6 +10,9 @@ const sensor_error = 500
 // Two of an honest shoe's times may be out of order by this much.
 const slack = 2 * sensor_error + clocks.rounding
 
+// Up to this many contacts in a row may be far too late. More than that means a clock went back.
+const longest_burst = 8
+
 pub data Stance { touchdown: Span, liftoff: Span }
 
 // What's known of one contact. A foot has one of these for each number, so neighbors in its list
@@ -153,14 +156,18 @@ fn distrust_overlaps(edit footfalls: [Footfall], reported: [Footfall]) {
 
     :timed(stance) = footfall else continue
     if footfalls[at] is not :timed(_) { continue }
-    next = first_stance(reported[at + 1..])
+    later = first_stances(reported[at + 1..], 2 * longest_burst)
 
     // Of two neighbors that overlap, either may be wild, unless the first overlaps a third too.
     is_disputed = last_stance(reported[..at]) is some(previous)
       and overlaps(previous, stance)
-      and not is_late(previous, next)
+      and not overlaps_first(previous, later)
     is_early = last_trusted is some(trusted) and overlaps(trusted, stance)
-    if is_disputed or is_early or is_late(stance, next) {
+
+    // Were a late contact trusted, all that follow it would seem early.
+    is_late =
+      overlaps_first(stance, later) or later.count(other => overlaps(stance, other)) > longest_burst
+    if is_disputed or is_early or is_late {
       footfalls[at] = :untimed
     } else {
       last_trusted = stance
@@ -169,14 +176,16 @@ fn distrust_overlaps(edit footfalls: [Footfall], reported: [Footfall]) {
 }
 
 // These look past lost reports, which would otherwise hide a contradiction.
-fn first_stance(placed: [Footfall]) -> Stance? {
-  claim if result is some(stance) { placed.has(:timed(stance)) }
+fn first_stances(placed: [Footfall], limit: Int) -> List<Stance> {
+  claim every stance in result { placed.has(:timed(stance)) }
 
+  var found = List<Stance>()
   for footfall in placed {
-    if footfall is :timed(stance) { return stance }
+    if found.size == limit { break }
+    if footfall is :timed(stance) { found.push(stance) }
   }
 
-  none
+  found
 }
 
 fn last_stance(placed: [Footfall]) -> Stance? {
@@ -189,8 +198,8 @@ fn last_stance(placed: [Footfall]) -> Stance? {
   none
 }
 
-fn is_late(stance: Stance, next: Stance?) -> Bool {
-  next is some(other) and overlaps(stance, other)
+fn overlaps_first(stance: Stance, later: [Stance]) -> Bool {
+  later.first() is some(next) and overlaps(stance, next)
 }
 
 fn overlaps(first: Stance, second: Stance) -> Bool { second.touchdown.high < first.liftoff.low }

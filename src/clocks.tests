@@ -1,3 +1,9 @@
+import ./laps
+import ./reports { Contact, ShoeLog, WalkLog }
+import ./tallies { Tally }
+import ./walker { SimulatedShoe }
+import ./workout { Workout }
+
 const second = 1_000_000
 
 type Rate = Int where -49 <= it <= 49  // parts per million
@@ -72,4 +78,58 @@ test "a clock that jumps isn't trusted around the jump, and is trusted again lat
   expect placed(clocks, 100)?.middle() == 105 * second
   for seconds in 190..=210 { expect placed(clocks, seconds) is none }
   expect placed(clocks, 300)?.middle() == 305 * second + 30_000
+}
+
+// ## Jumps in a whole walk
+
+// Every gap is -20 ms. Each shoe checks its clock every 5 seconds, and shows 1,000 more than the
+// truth.
+fn grounded_walk(seconds: Int) -> WalkLog {
+  shoe = SimulatedShoe { zero: 1_000 * second, rate: 0 }
+  var athlete = Workout { left: shoe, right: shoe }
+  athlete.walk(4 * seconds, gap: -20)
+  athlete.log()
+}
+
+// The shoe's clock moves by `size` microseconds, this many seconds into the walk.
+fn jump(edit shoe: ShoeLog, seconds: Int, size: Int) {
+  for edit report in shoe.contacts {
+    if report is some(was) and was.touchdown >= (1_000 + seconds) * second {
+      report = Contact { touchdown: was.touchdown + size, liftoff: was.liftoff + size }
+    }
+  }
+
+  for edit check in shoe.checks {
+    if check.answer >= seconds * second {
+      check = Check { ..check, sent: check.sent + size, received: check.received + size }
+    }
+  }
+}
+
+fn delay(edit checks: [Check], out: Int, back: Int) {
+  for edit check in checks {
+    check = Check { ..check, sent: check.sent - out, received: check.received + back }
+  }
+}
+
+fn flights(log: WalkLog) -> Int { Tally.of(laps.analyze(log).strides).airborne }
+
+test "a clock that jumps while its checks are being lost puts nobody in the air" {
+  var log = grounded_walk(400)
+  jump(edit log.right, 65, 40_000)
+  log.right.checks.remove_range(13, 49)
+  expect flights(log) == 0
+}
+
+test "a clock that jumps while its checks are slow puts nobody in the air" {
+  var log = grounded_walk(400)
+  jump(edit log.right, 65, 40_000)
+  delay(edit log.right.checks[13..33], 50_000, 50_000)
+  expect flights(log) == 0
+}
+
+test "a left clock that goes back by a minute puts nobody in the air" {
+  var log = grounded_walk(400)
+  jump(edit log.left, 200, -60_100_000)
+  expect flights(log) == 0
 }

@@ -133,3 +133,46 @@ test "a left clock that goes back by a minute puts nobody in the air" {
   jump(edit log.left, 200, -60_100_000)
   expect flights(log) == 0
 }
+
+type JumpSecond = Int where 150 <= it <= 250
+type JumpSize = Int where 60_000 <= it <= 100 * second  // It's too large to pass for drift.
+type Interval = Int where 1 <= it <= 6                  // in fives of seconds
+type CheckCount = Int where 0 <= it <= 16
+
+// One shoe's checks are lost or slow for a while, on both sides of the jump.
+data Spell { foot: Foot, before: CheckCount, after: CheckCount, trouble: Trouble }
+type Trouble = lost | slow(out: Delay, back: Delay)
+
+test "a jump between good checks puts nobody in the air, however the checks are spaced" (
+  foot: Foot,
+  seconds: JumpSecond,
+  size: JumpSize,
+  intervals: [Interval; 2],
+  spell: Spell,
+) {
+  var log = grounded_walk(600)
+  for side in Foot.all {
+    edit shoe = if side == :left { log.left } else { log.right }
+    is_silent = side == spell.foot and spell.trouble is :lost
+
+    // NOTES.md asks about a clock that goes back further than this while its checks are lost.
+    setback = if is_silent { min(size, 15 * second) } else { size }
+    if side == foot {
+      jump(edit shoe, seconds, each(size, -setback, 60_000, -60_000))
+    }
+
+    (from, to) = (seconds / 5 - spell.before, seconds / 5 + spell.after)
+    if side == spell.foot and spell.trouble is :slow(out, back) {
+      delay(edit shoe.checks[from..to], out, back)
+    }
+
+    if is_silent { shoe.checks.remove_range(from, to) }
+    shoe.checks.retain(check => check.answer / (5 * second) % intervals[Int(side)] == 0)
+  }
+
+  strides = laps.analyze(log).strides
+  expect Tally.of(strides).airborne == 0
+
+  // The clocks are trusted again by the end.
+  expect strides.count(stride => stride.number == 1_190 and stride.verdict is :grounded(_)) == 2
+}

@@ -19,7 +19,7 @@
 - An athlete is lifting when one measured stride in ten is airborne, however short the flight.
 - The coach's pages are in English.
 - A gap's uncertainty covers both shoes' round trips to the collector, the drift since those checks, and both sensors.
-- Two clock checks are compared only if the collector didn't restart or sleep between them. Where checks contradict each other, strides within about four checks of each shoe are undecided.
+- Two clock checks are compared only if the collector didn't restart or sleep between them. Where checks contradict each other, the strides between them and within about four checks of each shoe are undecided. So are those at times that the checks say a clock showed twice.
 - A contact isn't used if it begins before its foot's last trusted one has ended, or ends after the next one that has arrived has begun. That next one isn't used either, unless the first also ends after a third has begun, which shows that the first is the wild one.
 - Nor is a contact used if it ends after more than 8 of the next 16 that have arrived have begun. So up to 8 in a row that are far too late cost only their own strides.
 - A long contact makes no stop and decides no stride if its foot is reported to have landed again during it, even when the reports in between are lost or wild.

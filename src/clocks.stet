@@ -13,12 +13,17 @@ pub const rounding = 2
 // A reading is placed by this many syncs on each side of it, so that a slow check does no harm.
 const reach = 8
 
+// A jump also puts this many of the shoe's checks in doubt, beyond the two that show it.
+const jump_margin = 3
+
 // What the two shoes' clocks showed at one instant.
 data Sync { left: Span, right: Span }
 
 pub type Clocks {
-  syncs: List<Sync>,      // in the order of the right shoe's clock
-  is_steady: List<Bool>,  // for each place among the syncs, whether those around it agree
+  syncs: List<Sync>,       // in the order of the right shoe's clock
+  is_steady: List<Bool>,   // for each place among the syncs, whether those around it agree
+  left_jumps: List<Span>,  // the times around each jump, in order, by the left shoe's clock
+  right_jumps: List<Span>,
 }
 
 pub fn Clocks.new(left: [Check], right: [Check]) -> Clocks {
@@ -34,15 +39,21 @@ pub fn Clocks.new(left: [Check], right: [Check]) -> Clocks {
   // It takes one check from each shoe, in the same run of the collector.
   claim result.are_compared() == share_a_run(left, right)
 
-  var syncs = paired(left, right).map(((own, other)) => Sync { left: own, right: other })
-    + paired(right, left).map(((own, other)) => Sync { left: other, right: own })
+  by_left = paired(left, right).map(((own, other)) => Sync { left: own, right: other })
+  by_right = paired(right, left).map(((own, other)) => Sync { left: other, right: own })
+  var syncs = by_left + by_right
   syncs.sort_by_int(sync => sync.right.middle())
   is_steady = List.filled_by(syncs.size + 1, place => all_agree(around(syncs, place)))
-  Clocks { syncs, is_steady }
+  Clocks {
+    syncs,
+    is_steady,
+    left_jumps: find_jumps(by_left, :left),
+    right_jumps: find_jumps(by_right, :right),
+  }
 }
 
 // Returns what the left shoe's clock showed when the right one showed `reading`. That's none if
-// the clocks haven't been compared, or if the nearby checks show that one jumped or drifts too
+// the clocks haven't been compared, or if the checks show that one jumped or drifts too
 // fast.
 pub fn Clocks.to_left(self, reading: Span) -> Span? {
   claim every instants: List<Instant> {
@@ -56,8 +67,9 @@ pub fn Clocks.to_left(self, reading: Span) -> Span? {
   claim @are_compared() or result is none
 
   place = @syncs.partition_point(sync => sync.right.middle() <= reading.middle())
-  if not @is_steady[place] { return none }
-  narrowest(around(@syncs, place).map(sync => carry(reading, sync.right, sync.left)))
+  if not @is_steady[place] or is_near_jump(@right_jumps, reading) { return none }
+  found = try narrowest(around(@syncs, place).map(sync => carry(reading, sync.right, sync.left)))
+  if is_near_jump(@left_jumps, found) { none } else { found }
 }
 
 // At some instant, one clock showed `from` and another showed `to`. Returns what the second showed
@@ -167,6 +179,65 @@ fn all_agree(syncs: [Sync]) -> Bool {
   syncs.all(a => syncs.all(b => carry(b.right, a.right, a.left).overlap(b.left) is not none))
 }
 
+// ## Jumps
+
+// Takes the syncs of one shoe's checks. If two contradict each other, its clock may have jumped at
+// any time between them. The nearest syncs can hide that, when they're slow, or are the other
+// shoe's and all rest on one check of this shoe.
+fn find_jumps(own: [Sync], foot: Foot) -> List<Span> {
+  claim every instants: List<Instant> {
+    if all_keep_time(instants) and (every sync in own { sync.is_among(instants) }) {
+      result.is_empty()
+    }
+  }
+
+  // If the clock went back, this order mixes the syncs of all the times that it showed twice.
+  syncs = own.sorted_by(sync => sync.time(foot))
+  var jumps = List<Span>()
+
+  // Of the syncs since the last jump, these bound the left clock's lead most tightly.
+  var floor = syncs.first() else return jumps
+  var ceiling = floor
+  for at, sync in syncs {
+    invariant syncs.has(floor) and syncs.has(ceiling)
+
+    if all_agree([floor, sync]) and all_agree([ceiling, sync]) {
+      if sync.lead().low >= floor.lead_at(sync).low { floor = sync }
+      if sync.lead().high <= ceiling.lead_at(sync).high { ceiling = sync }
+      continue
+    }
+
+    before = syncs[..at].find_last_where(earlier => not all_agree([earlier, sync]))
+      else panic("the floor or the ceiling disagrees")
+    jumps.push(Span {
+      low: syncs[max(before - jump_margin, 0)].time(foot),
+      high: syncs[min(at + jump_margin, syncs.size - 1)].time(foot),
+    })
+
+    floor = sync
+    ceiling = sync
+  }
+
+  jumps
+}
+
+fn is_near_jump(jumps: [Span], reading: Span) -> Bool {
+  time = reading.middle()
+  jumps.get(jumps.partition_point(jump => jump.high < time)) is some(next) and next.low <= time
+}
+
+fn Sync.time(self, foot: Foot) -> Int {
+  if foot == :left { @left.middle() } else { @right.middle() }
+}
+
+// Returns how far the left clock was ahead of the right.
+fn Sync.lead(self) -> Span { @left.minus(@right) }
+
+// Returns what the lead could have drifted to by the time of another sync.
+fn Sync.lead_at(self, other: Sync) -> Span {
+  @lead().minus(Span.around(0, max_drift(other.time(:right) - @time(:right))))
+}
+
 // ## What the clocks really showed
 
 // What all three clocks showed at one instant. The collector's starts again with each run.
@@ -203,6 +274,8 @@ spec fn is_true(check: Check, foot: Foot, instants: [Instant]) -> Bool {
 pub spec fn Clocks.are_true_to(self, instants: [Instant]) -> Bool {
   all_keep_time(instants)
     and (every sync in @syncs { sync.is_among(instants) })
+    and @left_jumps.is_empty()
+    and @right_jumps.is_empty()
     and every is_steady in @is_steady { is_steady }
 }
 

@@ -425,3 +425,9 @@ test "a datagram that's too long is dropped, and isn't cut short into a differen
     expect send("left", fits) == "OK 1"
   })
 }
+
+test "a shoe that's given a walk's name with a space in it is told that it's bad" {
+  with_server(() => {
+    expect send("left", "BFG1 REPORTS 7 ana maria L 11\nCOUNT 5") == "ERR 7 bad"
+  })
+}

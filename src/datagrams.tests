@@ -41,3 +41,8 @@ test "no datagram makes the parser panic" (bytes: List<u8>) {
   _ = parse(bytes)
   _ = parse(concat(["BFG1 REPORTS 1 ana L 1\n", bytes]))
 }
+
+test "a batch is answered under its serial, whatever follows that" (rest: List<u8>) {
+  start = each("BFG1 REPORTS 4 ", "BFG1 REPORTS 4\n", "BFG1 REPORTS 4 ana L 1\n")
+  expect parse(concat([start, rest])) is some(:batch(4, _) | :malformed(4))
+}

@@ -31,6 +31,6 @@
 - Paces are grouped in bands of 5 seconds a kilometer. Lifting starts at the slowest band that lifts along with all faster ones.
 - A pace or a leg needs 20 decided strides to count in a finding. A leg is named only if its lead is also more than twice what chance would typically give.
 - Fatigue compares the first and second halves of the laps' distance, at the paces that both have. A change of under 1 ms counts as none.
-- A datagram that's too long, or isn't of this protocol, gets no reply.
+- A datagram gets no reply if it's too long, or is neither a clock check nor a batch with a serial below 2^63.
 - A deleted walk begins again if its shoes are still sending. Deleting the largest walk delays other shoes' acknowledgments by about two seconds.
 - A coach's connection is closed after 30 idle minutes.

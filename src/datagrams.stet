@@ -9,19 +9,22 @@ pub type Request = time(sent: Reading) | batch(serial: Int, batch: Batch) | malf
 
 // Returns none for a datagram of some other protocol, which gets no reply.
 pub fn parse(datagram: [u8]) -> Request? {
-  lines = (try datagram.utf8()).lines()
-  match (try lines.first()).words().list() {
+  text = datagram.utf8_lossy()  // No field allows the character that stands for a bad byte.
+  lines = text.lines()
+  header = (try lines.first()).words().list()
+  match header {
     ["BFG1", "TIME", sent] => :time(try Reading.of(try parse_number(sent)))
-    ["BFG1", "REPORTS", digits, walk, foot, shoe] => {
+    ["BFG1", "REPORTS", digits, ..] => {
       serial = try parse_number(digits)
-      batch = parse_batch(walk, foot, shoe, lines[1..]) else return :malformed(serial)
+      batch = parse_batch(header[3..], lines[1..]) else return :malformed(serial)
       :batch(serial, batch)
     }
     else => none
   }
 }
 
-fn parse_batch(walk: Str, letter: Str, shoe: Str, lines: [Str]) -> Batch? {
+fn parse_batch(sender: [Str], lines: [Str]) -> Batch? {
+  [walk, letter, shoe] = sender else return none
   var batch = Batch {
     walk: try WalkName.of(walk),
     foot: try Foot.all.first_where(foot => foot.letter == letter),

@@ -59,3 +59,8 @@ test "each doubt has its own name" {
   log.right.checks.clear()
   expect finding(log, "Undecided:") == "9 no clock"
 }
+
+test "halves that were walked at one pace aren't said to have none in common" {
+  expect finding(walk_of([(270, -2), (270, 20)]), "Fatigue:")
+    == "No pace has enough decided strides in both halves."
+}

@@ -64,3 +64,13 @@ test "halves that were walked at one pace aren't said to have none in common" {
   expect finding(walk_of([(270, -2), (270, 20)]), "Fatigue:")
     == "No pace has enough decided strides in both halves."
 }
+
+test "the report says that no pace is in common just when the halves share none" (
+  gaps: [Gap; 2],
+  has_clocks: Bool,
+) {
+  late_pace = each(30, 34, 35)
+  var log = walk_of([(30, gaps[0]), (late_pace, gaps[1])])
+  if not has_clocks { log.right.checks.clear() }
+  expect finding(log, "Fatigue:").contains("no pace in common") == (late_pace == 35)
+}

@@ -18,8 +18,12 @@ pub fn Halves.of(walked: [Lap]) -> Halves {
   Halves { first: paces.bands(walked[..count]), second: paces.bands(walked[count..]) }
 }
 
-// Returns how many microseconds the typical gap grew by, or none if no pace was walked in both
-// halves. A pace is weighted by the half that has fewer strides at it.
+pub fn Halves.share_a_pace(self) -> Bool {
+  @first.any(early => @second.any(late => late.fastest == early.fastest))
+}
+
+// Returns how many microseconds the typical gap grew by, or none if no pace has enough decided
+// strides in both halves. A pace is weighted by the half that has fewer strides at it.
 pub fn Halves.gap_growth(self) -> Int? {
   var weighted_sum: i128 = 0, total_weight = 0
   for early in @first {

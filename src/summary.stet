@@ -59,7 +59,8 @@ fn leg_finding(left: Tally, right: Tally) -> Text {
 }
 
 fn fatigue_finding(halves: Halves) -> Text {
-  growth = halves.gap_growth() else return "The two halves have no pace in common to compare."
+  if not halves.share_a_pace() { return "The two halves have no pace in common to compare." }
+  growth = halves.gap_growth() else return "No pace has enough decided strides in both halves."
   if growth.abs() < min_growth {
     return "At the same pace, gaps are no different in the 2nd half."
   }

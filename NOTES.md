@@ -1,7 +1,14 @@
 # Notes
 
 ## Open questions
-- **Should a rest that's reported as a lap need some least time walked to have a pace?** Only a lap with no time left has none. A 400 m split that's all rest but for one second shows 0:03. It has too few strides to count in a finding, but with about five seconds of walking it would be the fastest band.
+- **Should a rest that's reported as a lap need some least time walked to have a pace?** Only a lap with no time left has none. A 400 m split with a minute's rest and six seconds of walking shows 0:15, and `REPORT` then says that lifting is "not seen at the faster 0:15-0:19 /km". A pace that nobody could walk, such as under 2:30, could show `-` instead.
+- **Should the findings leave out every stride that's next to a lost report?** A loss hides more flights than grounded strides, and the findings use all that are measured. With a fifth of the first half's reports lost for good, an athlete who never tires shows 1.8 ms of fatigue. With every fifth contact of both shoes lost, an even walker's right leg is named. Using only strides that have all four reports would remove that bias, but the share would no longer follow from the counts beside it.
+- **Should a lap have a pace if its shoe's clock jumped during it?** It has the pace of its split. A jump of 20 s can turn 4:10 into 5:00, which gives a false pace for lifting and false fatigue. And a right shoe's lap that begins or ends near a jump isn't listed. Both could be listed with `-` instead.
+- **Should fatigue have to beat chance, as a leg does?** Any change of 1 ms is reported. If gaps vary by 10 ms, an athlete who never tires is told of one in about three of ten walks of two laps, and one of ten walks of four.
+- **Should "no lifting seen" need the close calls to be few?** They count as not airborne, so a slow network hides lifting. With round trips of 14 ms, a true share of about 70% read as 10%. `REPORT` could give the share as a range instead.
+- **May standing longer move a pace by a second, despite rule 7?** It does when that takes the other foot's contact past 2 seconds, so that all of it becomes a stop (4:11 to 4:10). The right shoe's uncertainty can also tip a pace that's on a rounding edge. Only a different definition of a stop would avoid the first.
+- **Should a shoe that shows a gross fault lose its whole walk?** Only the strides around the fault are undecided, so two cases get through. A clock that goes back by more than three checks' time, while its own checks are being lost, can give false flights. Several wild contacts that agree with each other can give a few false verdicts, and more than 8 in a row that are far too late leave the walk undecided until it catches up with them.
+- **Should a flight have a longest length?** If both sensors miss a contact in turn, without skipping a number, that's called a flight of about 480 ms. It could be out of step instead.
 
 ## Rules that must always hold
 1. A stride is called airborne only when its gap exceeds the uncertainty between the two clocks.
@@ -19,13 +26,13 @@
 - An athlete is lifting when one measured stride in ten is airborne, however short the flight.
 - The coach's pages are in English.
 - A gap's uncertainty covers both shoes' round trips to the collector, the drift since those checks, and both sensors.
-- Two clock checks are compared only if the collector didn't restart or sleep between them. Where checks contradict each other, the strides between them and within about four checks of each shoe are undecided. So are those at times that the checks say a clock showed twice.
+- Two clock checks are compared only if the collector didn't restart or sleep between them. Where checks contradict each other, the strides between them and within about four checks of each shoe are undecided. So are those at times that the checks say a clock showed twice. A check that's far off can do the same to the start or the end of the walk.
 - A contact isn't used if it begins before its foot's last trusted one has ended, or ends after the next one that has arrived has begun. That next one isn't used either, unless the first also ends after a third has begun, which shows that the first is the wild one.
 - Nor is a contact used if it ends after more than 8 of the next 16 that have arrived have begun. So up to 8 in a row that are far too late cost only their own strides.
 - A long contact makes no stop and decides no stride if its foot is reported to have landed again during it, even when the reports in between are lost or wild.
 - A grounded stride takes two reports and an airborne one takes four, so reports that are lost for good make the airborne share read low. Close calls do too.
 - A group's gap is halfway between its two legs' median gaps.
-- A stride has the average pace of its lap. If both shoes report a lap, the left one's is used, and the right one's needs the clocks to have been compared. A lap ends early if another begins.
+- A stride has the average pace of its lap. If both shoes report a lap, the left one's is used, and the right one's needs the clocks to have been compared, and to be trusted at both of its ends. A lap ends early if another begins.
 - Time stopped is measured on the left shoe's clock, and so is the rest of a lap that has any. The right shoe's part in it is only as exact as the clock checks. `LAPS` shows it in whole seconds, with halves rounded up.
 - A lost stride is placed evenly between its foot's known contacts. With none on one side, it's in no lap and is listed last.
 - Paces are grouped in bands of 5 seconds a kilometer. Lifting starts at the slowest band that lifts along with all faster ones.

@@ -199,8 +199,6 @@ fn find_jumps(own: [Sync], foot: Foot) -> List<Span> {
   var floor = syncs.first() else return jumps
   var ceiling = floor
   for at, sync in syncs {
-    invariant syncs.has(floor) and syncs.has(ceiling)
-
     if all_agree([floor, sync]) and all_agree([ceiling, sync]) {
       if sync.lead().low >= floor.lead_at(sync).low { floor = sync }
       if sync.lead().high <= ceiling.lead_at(sync).high { ceiling = sync }

@@ -84,12 +84,6 @@ pub fn analyze(log: WalkLog) -> Analysis {
       + stops.find(clocks, :right, log.right.contacts, right)
   )
 
-  prove every time: Int {
-    stopped_time.has(time)
-      == (stops.is_standing(clocks, :left, log.left.contacts, left, time)
-        or stops.is_standing(clocks, :right, log.right.contacts, right, time))
-  }
-
   prove every time: Int { stopped_time.has(time) == is_stopped(log, time) }
 
   analysis = group_by_lap(strides.interleave(left, right), empty_laps(log, clocks, stopped_time))

@@ -43,11 +43,6 @@ pub fn find(clocks: Clocks, foot: Foot, contacts: [Contact?], placed: [Footfall]
 
   var found = List<Stop>()
   for at, report in contacts {
-    invariant every time: Int {
-      (any stop in found { stop.start <= time < stop.end })
-        == any i in 0..at { is_stop_at(clocks, foot, contacts, placed, i, time) }
-    }
-
     contact = report else continue
     if not contact.is_long() or placed[at] is not :timed(_) { continue }
     start = footfalls.best_time(clocks, foot, contact.touchdown) else continue

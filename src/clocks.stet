@@ -22,7 +22,7 @@ data Sync { left: Span, right: Span }
 pub type Clocks {
   syncs: List<Sync>,       // in the order of the right shoe's clock
   is_steady: List<Bool>,   // for each place among the syncs, whether those around it agree
-  left_jumps: List<Span>,  // the times around each jump, in order, by the left shoe's clock
+  left_jumps: List<Span>,  // the times around each jump, in order, by that shoe's own clock
   right_jumps: List<Span>,
 }
 
@@ -53,8 +53,7 @@ pub fn Clocks.new(left: [Check], right: [Check]) -> Clocks {
 }
 
 // Returns what the left shoe's clock showed when the right one showed `reading`. That's none if
-// the clocks haven't been compared, or if the checks show that one jumped or drifts too
-// fast.
+// the clocks haven't been compared, or if the checks show that one jumped or drifts too fast.
 pub fn Clocks.to_left(self, reading: Span) -> Span? {
   claim every instants: List<Instant> {
     if @are_true_to(instants) and @are_compared() {

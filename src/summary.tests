@@ -1,5 +1,6 @@
 import ./reports { WalkLog }
 import ./walker { SimulatedShoe, Walker }
+import ./workout { Workout }
 
 type Gap = Int where -30 <= it <= 30   // in milliseconds
 type Rate = Int where -49 <= it <= 49  // parts per million
@@ -73,4 +74,35 @@ test "the report says that no pace is in common just when the halves share none"
   var log = walk_of([(30, gaps[0]), (late_pace, gaps[1])])
   if not has_clocks { log.right.checks.clear() }
   expect finding(log, "Fatigue:").contains("no pace in common") == (late_pace == 35)
+}
+
+// ## Lost reports
+
+// Every fifth contact of both shoes is lost, up to this one.
+fn varied_laps(last_lost: Int) -> WalkLog {
+  var athlete = Workout {}
+  for _ in 0..4 { athlete.lap_of(420, [-10, -10, 10, 10, 20, 20]) }
+  var log = athlete.log()
+  for number in 5..=last_lost by 5 {
+    log.left.contacts[number - 1] = none
+    log.right.contacts[number - 1] = none
+  }
+
+  log
+}
+
+test "lost reports give an even walker no limp" {
+  log = varied_laps(last_lost: 840)
+  expect finding(log, "Leg:")
+    == "Neither stands out by more than the clocks or chance could explain."
+  expect finding(log, "left").words().list() == ["224", "224", "392", "66%", "+10.0"]
+  expect finding(log, "right").words().list() == ["168", "336", "336", "66%", "+10.0"]
+}
+
+test "reports lost in the first half give an untiring walker no fatigue" {
+  log = varied_laps(last_lost: 420)
+  expect finding(log, "Fatigue:") == "At the same pace, gaps are no different in the 2nd half."
+  paces_page = pages.pace_list(laps.analyze(log))
+  expect paces_page.lines()[1..].map(row => row.words().list()[5..].join(" "))
+    == ["66% +10.0", "66% +10.0", "66% +10.0"]
 }

@@ -52,6 +52,12 @@ pub fn Workout.fast_lap(edit self, stop: Int? = none) {
   @end_lap()
 }
 
+// The gaps are in milliseconds, and repeat until the lap has this many steps.
+pub fn Workout.lap_of(edit self, steps: Int, gaps: [Int]) {
+  for step in 0..steps { @walk(1, gaps[step % gaps.size]) }
+  @end_lap()
+}
+
 // Only one shoe reports the laps.
 pub fn Workout.log(self, laps_from: Foot = :left) -> WalkLog {
   var log = WalkLog {

@@ -1,3 +1,4 @@
+import random
 import ./laps
 import ./reports { Contact, Foot, Split, WalkLog }
 import ./stride_list
@@ -188,6 +189,69 @@ test "every page counts the strides that STRIDES lists, whatever is lost and how
     halves = rows.filter(row => row[1] != "both")
     expect halves.sum(row => row[2..5].filter_map(cell => cell.to_int()).sum()) == in_band.size
   }
+}
+
+// ## Incomplete strides
+
+// The first and last strides of a walk lack a neighbor too.
+fn has_four_reports(has_arrived: [Bool], step: Int) -> Bool {
+  [-1, 0, 1, 2].all(distance => has_arrived.get(step + distance) == true)
+}
+
+// This is two laps at one pace, with a step for each gap.
+fn lossy_walk(gaps: [Int], has_arrived: [Bool]) -> WalkLog {
+  var athlete = Workout {}
+  for lap in gaps.chunks(gaps.size / 2) {
+    for gap in lap { athlete.walk(1, gap) }
+    athlete.end_lap(meters: lap.size)
+  }
+
+  // Each lap ends late enough to keep its last stride, whatever that one's gap.
+  for edit lap in athlete.laps {
+    lap = Split { ..lap, start: lap.start + step_time / 2, end: lap.end + step_time / 2 }
+  }
+
+  var log = athlete.log()
+  for step, arrived in has_arrived {
+    edit shoe = if step % 2 == 0 { log.left } else { log.right }
+    if not arrived { shoe.contacts[step / 2] = none }
+  }
+
+  log
+}
+
+// Returns the lines on pace, leg and fatigue, and then every row's share and gap.
+fn findings_and_shares(log: WalkLog) -> List<Text> {
+  analysis = laps.analyze(log)
+  report = summary.page(analysis)
+  (findings, _) = report.cut_text("Timing:")
+  rows = rows_of(report).last_items(3)
+    + rows_of(lap_list(analysis)).first_items(2)
+    + rows_of(pace_list(analysis))
+  ["{findings}"] + rows.map(row => row.last_items(2).join(" "))
+}
+
+type LossPercent = Int where 0 <= it <= 50
+
+test "the gap of a stride that lacks one of its four reports changes no share and no finding" (
+  seed: u32,
+  loss: LossPercent,
+) {
+  var rng = random.new(seed)
+  has_arrived = List.filled_by(200, _ => rng.below(100) >= loss)
+  gaps = List.filled_by(200, _ => 10 * (rng.below(5) - 2))
+  changed = List.filled_by(200, step => {
+    if has_four_reports(has_arrived, step) { gaps[step] } else { 10 * (rng.below(9) - 4) }
+  })
+
+  shown = findings_and_shares(lossy_walk(gaps, has_arrived))
+  expect shown == findings_and_shares(lossy_walk(changed, has_arrived))
+
+  // Every other stride does count.
+  complete = List.filled_by(200, step => step).filter(step => has_four_reports(has_arrived, step))
+  flights = complete.count(step => gaps[step] > 0)
+  expect shown[3].cut(' ').0
+    == if complete.is_empty() { "-" } else { "{100 * flights / complete.size}%" }
 }
 
 test "no log makes a page panic" (log: WalkLog) {

@@ -2,7 +2,6 @@
 
 ## Open questions
 - **Should a rest that's reported as a lap need some least time walked to have a pace?** Only a lap with no time left has none. A 400 m split with a minute's rest and six seconds of walking shows 0:15, and `REPORT` then says that lifting is "not seen at the faster 0:15-0:19 /km". A pace that nobody could walk, such as under 2:30, could show `-` instead.
-- **Should the findings leave out every stride that's next to a lost report?** A loss hides more flights than grounded strides, and the findings use all that are measured. With a fifth of the first half's reports lost for good, an athlete who never tires shows 1.8 ms of fatigue. With every fifth contact of both shoes lost, an even walker's right leg is named. Using only strides that have all four reports would remove that bias, but the share would no longer follow from the counts beside it.
 - **Should a lap have a pace if its shoe's clock jumped during it?** It has the pace of its split. A jump of 20 s can turn 4:10 into 5:00, which gives a false pace for lifting and false fatigue. And a right shoe's lap that begins or ends near a jump isn't listed. Both could be listed with `-` instead.
 - **Should fatigue have to beat chance, as a leg does?** Any change of 1 ms is reported. If gaps vary by 10 ms, an athlete who never tires is told of one in about three of ten walks of two laps, and one of ten walks of four.
 - **Should "no lifting seen" need the close calls to be few?** They count as not airborne, so a slow network hides lifting. With round trips of 14 ms, a true share of about 70% read as 10%. `REPORT` could give the share as a range instead.
@@ -19,24 +18,24 @@
 6. A leg is never blamed for a difference that the clocks could explain.
 7. Standing for longer in a reported stop never changes a lap's pace.
 8. A lost report never counts as time stopped.
+9. A stride that lacks one of its four reports never counts in a share, or in a finding on pace, leg or fatigue.
 
 ## Other rules
 - Any two clocks are taken to run within 100 parts per million of each other, and a sensor to time a touchdown or a liftoff to within 0.5 ms.
 - The leg that's responsible for a stride is the one that pushed off.
-- An athlete is lifting when one measured stride in ten is airborne, however short the flight.
+- An athlete is lifting when one complete stride in ten is airborne, however short the flight.
 - The coach's pages are in English.
 - A gap's uncertainty covers both shoes' round trips to the collector, the drift since those checks, and both sensors.
 - Two clock checks are compared only if the collector didn't restart or sleep between them. Where checks contradict each other, the strides between them and within about four checks of each shoe are undecided. So are those at times that the checks say a clock showed twice. A check that's far off can do the same to the start or the end of the walk.
 - A contact isn't used if it begins before its foot's last trusted one has ended, or ends after the next one that has arrived has begun. That next one isn't used either, unless the first also ends after a third has begun, which shows that the first is the wild one.
 - Nor is a contact used if it ends after more than 8 of the next 16 that have arrived have begun. So up to 8 in a row that are far too late cost only their own strides.
 - A long contact makes no stop and decides no stride if its foot is reported to have landed again during it, even when the reports in between are lost or wild.
-- A grounded stride takes two reports and an airborne one takes four, so reports that are lost for good make the airborne share read low. Close calls do too.
 - A group's gap is halfway between its two legs' median gaps.
 - A stride has the average pace of its lap. If both shoes report a lap, the left one's is used, and the right one's needs the clocks to have been compared, and to be trusted at both of its ends. A lap ends early if another begins.
 - Time stopped is measured on the left shoe's clock, and so is the rest of a lap that has any. The right shoe's part in it is only as exact as the clock checks. `LAPS` shows it in whole seconds, with halves rounded up.
 - A lost stride is placed evenly between its foot's known contacts. With none on one side, it's in no lap and is listed last.
 - Paces are grouped in bands of 5 seconds a kilometer. Lifting starts at the slowest band that lifts along with all faster ones.
-- A pace or a leg needs 20 decided strides to count in a finding. A leg is named only if its lead is also more than twice what chance would typically give.
+- A pace or a leg needs 20 strides that are complete and decided to count in a finding. A leg is named only if its lead is also more than twice what chance would typically give.
 - Fatigue compares the first and second halves of the laps' distance, at the paces that both have. A change of under 1 ms counts as none.
 - A datagram gets no reply if it's too long, or is neither a clock check nor a batch with a serial below 2^63.
 - A deleted walk begins again if its shoes are still sending. Deleting the largest walk delays other shoes' acknowledgments by about two seconds.

@@ -2,6 +2,7 @@
 // tiredness.
 import ./laps { Lap }
 import ./paces { Band }
+import ./tallies { Sample }
 
 pub data Halves { first: List<Band>, second: List<Band> }
 
@@ -26,10 +27,11 @@ pub fn Halves.share_a_pace(self) -> Bool {
 // strides in both halves. A pace is weighted by the half that has fewer strides at it.
 pub fn Halves.gap_growth(self) -> Int? {
   var weighted_sum: i128 = 0, total_weight = 0
-  for early in @first {
-    late = @second.first_where(band => band.fastest == early.fastest) else continue
-    if not early.tally.is_enough() or not late.tally.is_enough() { continue }
-    weight = min(early.tally.measured(), late.tally.measured())
+  for band in @first {
+    early = band.tally.complete
+    late = @second.first_where(other => other.fastest == band.fastest)?.tally.complete else continue
+    if not early.is_enough() or not late.is_enough() { continue }
+    weight = min(early.measured(), late.measured())
     weighted_sum += i128(typical_gap(late) - typical_gap(early)) * weight
     total_weight += weight
   }
@@ -37,6 +39,6 @@ pub fn Halves.gap_growth(self) -> Int? {
   if total_weight == 0 { none } else { Int(weighted_sum / total_weight) }
 }
 
-fn typical_gap(band: Band) -> Int {
-  band.tally.typical_gap else panic("a decided stride has a gap")
+fn typical_gap(sample: Sample) -> Int {
+  sample.typical_gap else panic("a decided stride has a gap")
 }

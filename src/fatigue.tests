@@ -23,10 +23,8 @@ test "there's nothing to compare unless both halves share a pace" {
 }
 
 fn band(fastest: Size, grounded: Size, gap: Int) -> Band {
-  Band {
-    fastest,
-    tally: Tally { grounded, airborne: 0, undecided: 0, too_close: 0, typical_gap: gap },
-  }
+  complete = Sample { grounded, airborne: 0, too_close: 0, typical_gap: gap }
+  Band { fastest, tally: Tally { grounded, airborne: 0, undecided: 0, complete } }
 }
 
 test "a pace needs 20 decided strides in each half" {

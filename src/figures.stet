@@ -1,7 +1,7 @@
 // How numbers and reasons are written for the coach.
 import ./laps { Pace }
 import ./paces { Band }
-import ./tallies { Tally }
+import ./tallies { Sample }
 import ./verdicts { Doubt }
 
 pub fn pace(seconds: Pace) -> Text { "{seconds / 60}:{(seconds % 60).zero_pad(2)}" }
@@ -27,8 +27,8 @@ pub fn signed_milliseconds(micros: Int, places: Size = 1) -> Text {
 }
 
 // The share is rounded down, so that it never seems to reach a threshold that it hasn't.
-pub fn airborne_share(tally: Tally) -> Text {
-  if tally.measured() == 0 { "-" } else { "{100 * tally.airborne / tally.measured()}%" }
+pub fn airborne_share(sample: Sample) -> Text {
+  if sample.measured() == 0 { "-" } else { "{100 * sample.airborne / sample.measured()}%" }
 }
 
 pub table reason(doubt: Doubt) -> Str {

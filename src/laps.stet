@@ -27,15 +27,17 @@ pub data Analysis {
 }
 
 pub fn analyze(log: WalkLog) -> Analysis {
-  // A stride is called airborne only when its gap exceeds its uncertainty, and both feet's contacts
-  // on both sides of the flight have arrived.
+  // A stride is called airborne only when its gap exceeds its uncertainty, and it's complete.
   claim every stride in result.strides {
-    if stride.verdict is :airborne(gap) {
+    if stride.verdict is :airborne(gap) { gap.middle() > gap.uncertainty() and stride.is_complete }
+  }
+
+  // A stride is complete only when both feet's contacts on both sides of its gap have arrived.
+  claim every stride in result.strides {
+    if stride.is_complete {
       own = log.shoe(stride.foot).contacts
       other = log.shoe(stride.foot.other()).contacts
-      gap.middle() > gap.uncertainty()
-        and has_pair_from(own, stride.number - 1)
-        and any at in 0..other.size { has_pair_from(other, at) }
+      has_pair_from(own, stride.number - 1) and any at in 0..other.size { has_pair_from(other, at) }
     }
   }
 

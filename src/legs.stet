@@ -1,8 +1,8 @@
 // Decides whether one leg is responsible for the flights.
 import ./reports { Foot }
-import ./tallies { Tally }
+import ./tallies { Sample }
 
-pub fn responsible(left: Tally, right: Tally) -> Foot? {
+pub fn responsible(left: Sample, right: Sample) -> Foot? {
   // A leg is never blamed for a difference that the clocks could explain.
   claim if result == :left { is_surely_worse(left, right) }
   claim if result == :right { is_surely_worse(right, left) }
@@ -12,14 +12,14 @@ pub fn responsible(left: Tally, right: Tally) -> Foot? {
 
 // The leg has the larger airborne share, even if all of its close calls were really grounded and
 // all of the other leg's were really airborne.
-pub spec fn is_surely_worse(leg: Tally, other: Tally) -> Bool {
+pub spec fn is_surely_worse(leg: Sample, other: Sample) -> Bool {
   leg.airborne * (other.grounded + other.airborne + other.too_close)
     > (other.airborne + other.too_close) * (leg.grounded + leg.airborne + leg.too_close)
 }
 
 // An error in the clocks moves one leg's flights into the close calls and the other's out of them,
 // which looks just like a limp. So the other leg's close calls count as flights here.
-fn lifts_more(leg: Tally, other: Tally) -> Bool {
+fn lifts_more(leg: Sample, other: Sample) -> Bool {
   claim if result { is_surely_worse(leg, other) }
 
   if not leg.is_enough() or not other.is_enough() { return false }

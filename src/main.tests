@@ -187,9 +187,9 @@ test "the report counts each leg's strides, and says what it's waiting for" {
       Undecided: 3 no report, 1 too close
 
       push-off  grounded  airborne  undecided  share  gap ms
-      left             2         1          1    33%   -20.0
+      left             2         1          1   100%   +25.0
       right            1         0          3     0%   -15.0
-      both             3         1          4    20%   -17.5
+      both             3         1          4    50%    +5.0
       """)
   })
 }
@@ -207,7 +207,7 @@ test "the coach reads each lap, and the strides since the last one" {
       lap   meters  pace  stopped  grounded  airborne  undecided  share  gap ms
       1        600  5:00        0       600         0          0     0%   -20.0
       2        600  4:10        0       250       250          0    50%    +7.5
-      none       -     -        -         1         0          1     0%   -20.0
+      none       -     -        -         1         0          1      -       -
       """
   })
 }

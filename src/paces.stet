@@ -4,7 +4,7 @@ import ./tallies { Tally }
 
 pub const band_width = 5  // seconds a kilometer
 
-// The athlete is lifting when at least one measured stride in this many is airborne.
+// The athlete is lifting when at least one complete stride in this many is airborne.
 const lifting_ratio = 10
 
 // The strides of all the laps whose paces are in one band.
@@ -66,7 +66,7 @@ spec fn is_in_band(lap: Lap, fastest: Int) -> Bool {
 }
 
 pub fn onset(slowest_first: [Band]) -> Onset {
-  usable = slowest_first.filter(band => band.tally.is_enough())
+  usable = slowest_first.filter(band => band.tally.complete.is_enough())
   fastest = usable.last() else return :unknown
   last_clear =
     usable.find_last_where(band => not band.is_lifting()) else return :throughout(usable[0])
@@ -75,4 +75,6 @@ pub fn onset(slowest_first: [Band]) -> Onset {
   :uneven(lifting, fastest)
 }
 
-fn Band.is_lifting(self) -> Bool { @tally.airborne * lifting_ratio >= @tally.measured() }
+fn Band.is_lifting(self) -> Bool {
+  @tally.complete.airborne * lifting_ratio >= @tally.complete.measured()
+}

@@ -1,10 +1,9 @@
+import ./tallies { Sample }
 import ./walker { Walker }
 
 fn band(fastest: Pace, airborne: Size, grounded: Size = 90) -> Band {
-  Band {
-    fastest,
-    tally: Tally { grounded, airborne, undecided: 0, too_close: 0, typical_gap: none },
-  }
+  complete = Sample { grounded, airborne, too_close: 0 }
+  Band { fastest, tally: Tally { grounded, airborne, undecided: 0, complete } }
 }
 
 expect onset([]) == :unknown

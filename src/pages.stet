@@ -69,8 +69,8 @@ fn tally_row(labels: List<Text>, tally: Tally) -> List<Text> {
     "{tally.grounded}",
     "{tally.airborne}",
     "{tally.undecided}",
-    figures.airborne_share(tally),
-    tally.typical_gap.map(gap => figures.signed_milliseconds(gap)) else "-",
+    figures.airborne_share(tally.complete),
+    tally.complete.typical_gap.map(gap => figures.signed_milliseconds(gap)) else "-",
   ]
   labels + cells
 }

@@ -10,6 +10,9 @@ pub data Stride {
   number: Int,  // of that foot's contact
   time: Int?,   // about when it lifted, on the timeline, which is only used to sort and group
   verdict: Verdict,
+
+  // Its gap is measured, and the four contacts that a flight takes have arrived and are trusted.
+  is_complete: Bool,
 }
 
 // A timed contact's place among its foot's footfalls, and about when it ended.
@@ -48,6 +51,9 @@ pub spec fn Stride.is_judged(self, own: [Footfall], other: [Footfall]) -> Bool {
   1 <= @number <= own.size and any partner in 0..=other.size {
     verdicts.judge(own, @number - 1, other, partner) returns _
       and @verdict == verdicts.judge(own, @number - 1, other, partner)
+      and @is_complete
+        == (@verdict.gap() is not none
+          and verdicts.has_four_contacts(own, @number - 1, other, partner))
   }
 }
 
@@ -68,12 +74,9 @@ fn pushed_off_by(foot: Foot, own: [Footfall], other: [Footfall]) -> List<Stride>
 
     // A contact with no time is undecided whichever partner it's given.
     partner = if time is some(lifted) { find_partner(other_liftoffs, lifted) } else { 0 }
-    strides.push(Stride {
-      foot,
-      number: at + 1,
-      time,
-      verdict: verdicts.judge(own, at, other, partner),
-    })
+    verdict = verdicts.judge(own, at, other, partner)
+    is_complete = verdict.gap() is not none and verdicts.has_four_contacts(own, at, other, partner)
+    strides.push(Stride { foot, number: at + 1, time, verdict, is_complete })
   }
 
   strides

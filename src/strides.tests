@@ -1,6 +1,6 @@
 import ./laps
 import ./reports { Contact, WalkLog }
-import ./tallies { Tally }
+import ./tallies { Sample, Tally }
 import ./walker { SimulatedShoe, Walker }
 import ./workout { Workout, second }
 
@@ -90,13 +90,17 @@ test "until both shoes have checked their clocks, every stride is undecided" {
 test "a tally counts each kind of verdict" {
   log = Walker { gaps: [-30_000, 20_000, 1_000, -10_000, -20_000, 0] }.log()
   tally = Tally.of(strides_of(log))
-  expect (tally.grounded, tally.airborne, tally.undecided, tally.too_close) == (3, 1, 2, 1)
+  expect (tally.grounded, tally.airborne, tally.undecided) == (3, 1, 2)
+
+  // The first stride and the last two each lack a contact.
+  expect tally.complete is Sample { grounded: 1, airborne: 1, too_close: 1, .. }
 }
 
 test "the typical gap is between the legs', and a lopsided network doesn't move it" {
   var athlete = Walker { right: SimulatedShoe { zero: 0, rate: 0, out: each(1_000, 15_000) } }
   athlete.walk_lap(250, 30, -10)
-  expect Tally.of(strides_of(athlete.log())).typical_gap is some(gap) and 9_950 < gap < 10_050
+  expect Tally.of(strides_of(athlete.log())).complete.typical_gap is some(gap)
+    and 9_950 < gap < 10_050
 }
 
 // ## Wild times
@@ -125,6 +129,13 @@ test "a liftoff that's under 2 seconds late grounds no flight, though the next r
   mistime(edit log, 20, 0, 1_700_000)
   lose(edit log, 22)
   expect Tally.of(strides_of(log)).grounded == 0
+}
+
+test "a stride that's next to an untrusted contact is incomplete" {
+  var log = steady_lap(40, gap: -20)
+  mistime(edit log, 20, 900 * second, 900 * second)
+  grounded = strides_of(log).filter(stride => stride.verdict is :grounded(_))
+  expect names(grounded.filter(stride => not stride.is_complete)) == "L1 L10 R11 L20"
 }
 
 test "a touchdown that's inside its foot's previous contact grounds no flight" {

@@ -6,7 +6,7 @@ import ./legs
 import ./paces { Band, Onset }
 import ./pages
 import ./strides { Stride }
-import ./tallies { Tally }
+import ./tallies { Sample, Tally }
 
 const min_growth = 1_000  // A change of fewer microseconds is finer than the sensors.
 
@@ -16,7 +16,7 @@ pub fn page(analysis: Analysis) -> Text {
   halves = Halves.of(analysis.laps)
   """
     Pace:      {pace_finding(paces.onset(paces.bands(analysis.laps)))}
-    Leg:       {leg_finding(left, right)}
+    Leg:       {leg_finding(left.complete, right.complete)}
     Fatigue:   {fatigue_finding(halves)}
     1st half:  {pace_finding(paces.onset(halves.first))}
     2nd half:  {pace_finding(paces.onset(halves.second))}
@@ -39,10 +39,10 @@ fn pace_finding(onset: Onset) -> Text {
 }
 
 fn with_share(band: Band) -> Text {
-  "{figures.paces_of(band)} /km ({figures.airborne_share(band.tally)} airborne)"
+  "{figures.paces_of(band)} /km ({figures.airborne_share(band.tally.complete)} airborne)"
 }
 
-fn leg_finding(left: Tally, right: Tally) -> Text {
+fn leg_finding(left: Sample, right: Sample) -> Text {
   // The coach is never told of a leg whose lead the clocks could explain.
   claim if result.starts_with("The left") { legs.is_surely_worse(left, right) }
   claim if result.starts_with("The right") { legs.is_surely_worse(right, left) }

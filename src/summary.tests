@@ -99,6 +99,16 @@ test "lost reports give an even walker no limp" {
   expect finding(log, "right").words().list() == ["168", "336", "336", "66%", "+10.0"]
 }
 
+test "a pace needs 20 decided strides that are complete, and a group with none shows no share" {
+  var athlete = Workout {}
+  athlete.slow_lap()
+  var log = athlete.log()
+  for at in 0..240 by 2 { log.left.contacts[at] = none }
+  expect finding(log, "Pace:") == "No pace has enough decided strides yet."
+  expect finding(log, "both").words().list() == ["240", "0", "240", "-", "-"]
+  expect finding(log, "Timing:").starts_with("A typical gap is known to within")
+}
+
 test "reports lost in the first half give an untiring walker no fatigue" {
   log = varied_laps(last_lost: 420)
   expect finding(log, "Fatigue:") == "At the same pace, gaps are no different in the 2nd half."

@@ -4,28 +4,27 @@ import ./strides { Stride }
 
 const min_decided = 20
 
-pub data Tally {
-  grounded: Size,
-  airborne: Size,
-  undecided: Size,
-  too_close: Size,  // These are among the undecided.
-  typical_gap: Int?,
-}
+pub data Tally { grounded: Size, airborne: Size, undecided: Size, complete: Sample }
+
+// A group's complete strides, which are all that a share or a finding may use. A grounded stride
+// takes two reports and a flight takes four, so among the rest, losses hide more of the flights.
+pub data Sample { grounded: Size, airborne: Size, too_close: Size, typical_gap: Int? = none }
 
 pub fn Tally.of(strides: [Stride]) -> Tally {
   // Every stride is counted exactly once.
   claim result.grounded + result.airborne + result.undecided == strides.size
 
-  // It's counted as the kind that it's listed as, and is measured if it's listed with a gap.
+  // It's counted as the kind that it's listed as.
   claim result.counts(strides)
-  claim result.measured() == strides.count(stride => stride.verdict.gap() is not none)
+
+  // Nothing in the sample comes from an incomplete stride.
+  claim result.complete == Sample.of(strides.filter(stride => stride.is_complete))
 
   Tally {
     grounded: strides.count(stride => stride.verdict is :grounded(_)),
     airborne: strides.count(stride => stride.verdict is :airborne(_)),
     undecided: strides.count(stride => stride.verdict is :undecided(_)),
-    too_close: strides.count(stride => stride.verdict is :undecided(:too_close(_))),
-    typical_gap: typical_gap(strides),
+    complete: Sample.of(strides.filter(stride => stride.is_complete)),
   }
 }
 
@@ -35,11 +34,23 @@ pub spec fn Tally.counts(self, strides: [Stride]) -> Bool {
     and @undecided == strides.count(stride => stride.verdict.kind() == :undecided)
 }
 
-// The strides whose gap is known. Shares are taken of these.
-pub fn Tally.measured(self) -> Int { @grounded + @airborne + @too_close }
+fn Sample.of(strides: [Stride]) -> Sample {
+  // A stride is measured if it's listed with a gap.
+  claim result.measured() == strides.count(stride => stride.verdict.gap() is not none)
+
+  Sample {
+    grounded: strides.count(stride => stride.verdict is :grounded(_)),
+    airborne: strides.count(stride => stride.verdict is :airborne(_)),
+    too_close: strides.count(stride => stride.verdict is :undecided(:too_close(_))),
+    typical_gap: typical_gap(strides),
+  }
+}
+
+// Shares are taken of these.
+pub fn Sample.measured(self) -> Int { @grounded + @airborne + @too_close }
 
 // No finding rests on fewer strides than this.
-pub fn Tally.is_enough(self) -> Bool { @grounded + @airborne >= min_decided }
+pub fn Sample.is_enough(self) -> Bool { @grounded + @airborne >= min_decided }
 
 // This is halfway between the two legs' medians. An error in the clocks lengthens one leg's gaps by
 // as much as it shortens the other's, so it cancels. A mean would be swamped by one pause for a

@@ -37,14 +37,16 @@ pub fn judge(own: [Footfall], at: Size, other: [Footfall], partner: Size) -> Ver
   claim if result is :airborne(gap) { gap.middle() > gap.uncertainty() }
 
   // It takes the contacts on both sides of the flight, from both feet, with no number skipped.
-  claim if result is :airborne(_) {
-    own.get(at) is some(:timed(_))
-      and own.get(at + 1) is some(:timed(_))
-      and other.get(partner - 1) is some(:timed(_))
-      and other.get(partner) is some(:timed(_))
-  }
+  claim if result is :airborne(_) { has_four_contacts(own, at, other, partner) }
 
   decide(own, at, other, partner) catch doubt { :undecided(doubt) }
+}
+
+pub fn has_four_contacts(own: [Footfall], at: Size, other: [Footfall], partner: Size) -> Bool {
+  own.get(at) is some(:timed(_))
+    and own.get(at + 1) is some(:timed(_))
+    and other.get(partner - 1) is some(:timed(_))
+    and other.get(partner) is some(:timed(_))
 }
 
 fn decide(own: [Footfall], at: Size, other: [Footfall], partner: Size) -> Verdict fails Doubt {

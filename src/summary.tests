@@ -116,3 +116,38 @@ test "reports lost in the first half give an untiring walker no fatigue" {
   expect paces_page.lines()[1..].map(row => row.words().list()[5..].join(" "))
     == ["66% +10.0", "66% +10.0", "66% +10.0"]
 }
+
+// ## Close calls
+
+// Every clock check takes 7 ms each way, so a gap is known to within about 15 ms.
+fn on_a_slow_network() -> Workout {
+  shoe = SimulatedShoe { zero: 0, rate: 0, out: 7_000, back: 7_000 }
+  Workout { left: shoe, right: shoe }
+}
+
+fn Workout.mixed_lap(edit self) { @lap_of(400, [30, -30] + List.filled(18, 10)) }
+
+test "a slow network doesn't clear an athlete who lifts" {
+  var athlete = on_a_slow_network()
+  athlete.slow_lap()
+  athlete.mixed_lap()
+  log = athlete.log()
+  expect page(laps.analyze(log)).starts_with("""
+    Pace:      Too close to call at 4:10-4:14 /km (5-94% airborne).
+    At worst:  Lifting starts at 4:10-4:14 /km (94% airborne).
+    """)
+  expect finding(log, "1st half:") == "No lifting seen, even at 5:00-5:04 /km (0% airborne)."
+  expect finding(log, "2nd half:") == finding(log, "Pace:")
+}
+
+test "a slow network doesn't clear a pace that's faster than one at which she lifts" {
+  var athlete = on_a_slow_network()
+  athlete.slow_lap()
+  athlete.lap_of(440, [30])
+  athlete.mixed_lap()
+  log = athlete.log()
+  expect finding(log, "Pace:")
+    == "Lifting at 4:35-4:39 /km (99% airborne), "
+      + "but too close to call at the faster 4:10-4:14 /km (5-94% airborne)."
+  expect finding(log, "At worst:") == "Lifting starts at 4:35-4:39 /km (99% airborne)."
+}

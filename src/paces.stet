@@ -1,6 +1,6 @@
 // Finds the pace at which the athlete starts to leave the ground.
 import ./laps { Lap, Pace }
-import ./tallies { Tally }
+import ./tallies { Sample, Tally }
 
 pub const band_width = 5  // seconds a kilometer
 
@@ -66,6 +66,12 @@ spec fn is_in_band(lap: Lap, fastest: Int) -> Bool {
 }
 
 pub fn onset(slowest_first: [Band]) -> Onset {
+  // No pace is cleared if its close calls could make one stride in ten airborne.
+  claim if result is :not_seen(band) | :uneven(_, band) {
+    Sample { grounded, airborne, too_close, .. } = band.tally.complete
+    10 * (airborne + too_close) < grounded + airborne + too_close
+  }
+
   usable = slowest_first.filter(band => band.tally.complete.is_enough())
   fastest = usable.last() else return :unknown
   last_clear =

@@ -1,4 +1,3 @@
-import ./tallies { Sample }
 import ./walker { Walker }
 
 fn band(fastest: Pace, airborne: Size, grounded: Size = 90) -> Band {

@@ -151,3 +151,28 @@ test "a slow network doesn't clear a pace that's faster than one at which she li
       + "but too close to call at the faster 4:10-4:14 /km (5-94% airborne)."
   expect finding(log, "At worst:") == "Lifting starts at 4:35-4:39 /km (99% airborne)."
 }
+
+type Flights = Int where 0 <= it <= 20  // in every 20 strides
+
+test "no line of the report clears a pace at which she really lifts, however slow the network" (
+  flights: [Flights; 2],
+  delays: [Delay; 4],
+) {
+  var athlete = Workout {
+    left: SimulatedShoe { zero: 0, rate: 0, out: delays[0], back: delays[1] },
+    right: SimulatedShoe { zero: 0, rate: 0, out: delays[2], back: delays[3] },
+  }
+
+  // The first lap is at 5:00, and the second is at 4:10.
+  for lap, steps in [480, 400] {
+    athlete.lap_of(steps, List.filled_by(20, step => if step < flights[lap] { 5 } else { -60 }))
+  }
+
+  report = page(laps.analyze(athlete.log()))
+  for lap, pace in ["5:00", "4:10"] {
+    // Two in 20 is just the threshold, which the strides at a lap's ends could tip.
+    if flights[lap] <= 2 { continue }
+    expect not report.contains("No lifting seen, even at {pace}")
+    expect not report.contains("not seen at the faster {pace}")
+  }
+}

@@ -13,9 +13,11 @@ pub data Band { fastest: Pace, tally: Tally }
 pub type Onset =
   | unknown  // No band has enough strides.
   | not_seen(fastest: Band)
-  | starts(Band)  // The athlete lifts in this band and all faster ones.
+  | too_close(fastest: Band)  // No lifting is seen, but that band's close calls could hide it.
+  | starts(Band)              // The athlete lifts in this band and all faster ones.
   | throughout(slowest: Band)
-  | uneven(lifting: Band, faster: Band)  // The athlete lifts, but not in the fastest band.
+  | uneven(lifting: Band, faster: Band)        // The athlete lifts, but not in the fastest band.
+  | maybe_uneven(lifting: Band, faster: Band)  // The fastest band is too close to call.
 
 // Returns the bands from slowest to fastest. A lap without a pace is in none of them.
 pub fn bands(walked: [Lap]) -> List<Band> {
@@ -77,8 +79,21 @@ pub fn onset(slowest_first: [Band]) -> Onset {
   last_clear =
     usable.find_last_where(band => not band.is_lifting()) else return :throughout(usable[0])
   if usable.get(last_clear + 1) is some(band) { return :starts(band) }
-  lifting = usable.last_where(band => band.is_lifting()) else return :not_seen(fastest)
-  :uneven(lifting, fastest)
+  is_too_close = fastest.at_worst().is_lifting()
+  if usable.last_where(band => band.is_lifting()) is some(lifting) {
+    return if is_too_close { :maybe_uneven(lifting, fastest) } else { :uneven(lifting, fastest) }
+  }
+
+  if is_too_close { :too_close(fastest) } else { :not_seen(fastest) }
+}
+
+// Returns the band as a finding would see it if all of its close calls had been airborne.
+pub fn Band.at_worst(self) -> Band {
+  var worst = copy self
+  edit sample = worst.tally.complete
+  sample.airborne += sample.too_close
+  sample.too_close = 0
+  worst
 }
 
 fn Band.is_lifting(self) -> Bool {

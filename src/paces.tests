@@ -1,8 +1,8 @@
 import ./walker { Walker }
 
-fn band(fastest: Pace, airborne: Size, grounded: Size = 90) -> Band {
-  complete = Sample { grounded, airborne, too_close: 0 }
-  Band { fastest, tally: Tally { grounded, airborne, undecided: 0, complete } }
+fn band(fastest: Pace, airborne: Size, grounded: Size = 90, too_close: Size = 0) -> Band {
+  complete = Sample { grounded, airborne, too_close }
+  Band { fastest, tally: Tally { grounded, airborne, undecided: too_close, complete } }
 }
 
 expect onset([]) == :unknown
@@ -11,6 +11,15 @@ expect onset([band(300, 0), band(270, 9)]) == :not_seen(band(270, 9))
 expect onset([band(300, 0), band(270, 10), band(240, 80)]) == :starts(band(270, 10))
 expect onset([band(300, 20), band(270, 50)]) == :throughout(band(300, 20))
 expect onset([band(300, 50), band(270, 0)]) == :uneven(band(300, 50), band(270, 0))
+
+test "a pace is too close to call once its close calls could make one stride in ten airborne" {
+  clear = band(270, 4, grounded: 91, too_close: 5)
+  close = band(270, 4, grounded: 90, too_close: 6)
+  expect onset([clear]) == :not_seen(clear)
+  expect onset([close]) == :too_close(close)
+  expect onset([band(300, 50), clear]) == :uneven(band(300, 50), clear)
+  expect onset([band(300, 50), close]) == :maybe_uneven(band(300, 50), close)
+}
 
 test "a jog to warm up isn't taken for the pace at which lifting starts" {
   expect onset([band(400, 900), band(300, 0), band(270, 30)]) == :starts(band(270, 30))

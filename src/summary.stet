@@ -13,9 +13,11 @@ const min_growth = 1_000  // A change of fewer microseconds is finer than the se
 pub fn page(analysis: Analysis) -> Text {
   left = Tally.of(tallies.of_leg(analysis.strides, :left))
   right = Tally.of(tallies.of_leg(analysis.strides, :right))
+  bands = paces.bands(analysis.laps)
   halves = Halves.of(analysis.laps)
   """
-    Pace:      {pace_finding(paces.onset(paces.bands(analysis.laps)))}
+    Pace:      {pace_finding(paces.onset(bands))}
+    At worst:  {pace_finding(paces.onset(bands.map(band => band.at_worst())))}
     Leg:       {leg_finding(left.complete, right.complete)}
     Fatigue:   {fatigue_finding(halves)}
     1st half:  {pace_finding(paces.onset(halves.first))}
@@ -31,15 +33,24 @@ fn pace_finding(onset: Onset) -> Text {
   match onset {
     :unknown => "No pace has enough decided strides yet."
     :not_seen(band) => "No lifting seen, even at {with_share(band)}."
+    :too_close(band) => "Too close to call at {with_range(band)}."
     :starts(band) => "Lifting starts at {with_share(band)}."
     :throughout(band) => "Lifting at every pace, even {with_share(band)}."
     :uneven(lifting, faster) =>
       "Lifting at {with_share(lifting)}, but not seen at the faster {with_share(faster)}."
+    :maybe_uneven(lifting, faster) =>
+      "Lifting at {with_share(lifting)}, but too close to call at the faster {with_range(faster)}."
   }
 }
 
 fn with_share(band: Band) -> Text {
   "{figures.paces_of(band)} /km ({figures.airborne_share(band.tally.complete)} airborne)"
+}
+
+fn with_range(band: Band) -> Text {
+  least = figures.airborne_share(band.tally.complete).trim_suffix("%")
+  most = figures.airborne_share(band.at_worst().tally.complete)
+  "{figures.paces_of(band)} /km ({least}-{most} airborne)"
 }
 
 fn leg_finding(left: Sample, right: Sample) -> Text {

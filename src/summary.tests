@@ -152,6 +152,14 @@ test "a slow network doesn't clear a pace that's faster than one at which she li
   expect finding(log, "At worst:") == "Lifting starts at 4:35-4:39 /km (99% airborne)."
 }
 
+test "at worst, close calls count toward the 20 decided strides that a pace needs" {
+  var athlete = on_a_slow_network()
+  athlete.lap_of(400, [10])
+  expect finding(athlete.log(), "Pace:") == "No pace has enough decided strides yet."
+  expect finding(athlete.log(), "At worst:")
+    == "Lifting at every pace, even 4:10-4:14 /km (100% airborne)."
+}
+
 type Flights = Int where 0 <= it <= 20  // in every 20 strides
 
 test "no line of the report clears a pace at which she really lifts, however slow the network" (

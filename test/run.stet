@@ -101,7 +101,7 @@ fn try_the_largest_walk(port: net.Port) {
   report = ask(port, "REPORT ana")
   totals = report[report.size - 1].words().list()
   check(totals[..4].join(" ") == "both 149999 49999 2", "every stride is counted")
-  check(report[1].contains("The left leg"), "the left leg is responsible")
+  check(report[2].contains("The left leg"), "the left leg is responsible")
   check(ask(port, "STRIDES ana").size == 1 + 2 * contacts, "every stride is listed")
   check(ask(port, "LAPS ana").size == 2 + laps, "every lap is listed")
   check(ask(port, "PACES ana").size == 4, "one pace is listed for both halves")

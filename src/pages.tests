@@ -119,6 +119,32 @@ test "the meters of a lap that's all rest count toward the halves" {
   expect halves.first.is_empty() and halves.second.map(band => band.fastest) == [250]
 }
 
+test "a rest that's reported as a lap doesn't become the fastest pace" {
+  var athlete = Workout {}
+  athlete.slow_lap()
+  athlete.fast_lap()
+  athlete.stop(60 * second)
+  athlete.lap_of(24, [-20])
+  athlete.fast_lap()
+  log = athlete.log()
+  expect shown(log) == "5:00 0, 4:10 0, - 60, 4:10 0"
+
+  analysis = laps.analyze(log)
+  expect rows_of(lap_list(analysis))[2][4] == "24"
+  expect summary.page(analysis).starts_with("""
+    Pace:      Lifting starts at 4:10-4:14 /km (99% airborne).
+    At worst:  Lifting starts at 4:10-4:14 /km (99% airborne).
+    """)
+}
+
+test "a lap may be as fast as 2:30, and no faster" {
+  (steps, lap, bands) = each((240, "2:30 0", 1), (238, "- 0", 0))
+  var athlete = Workout {}
+  athlete.lap_of(steps, [20])
+  expect shown(athlete.log()) == lap
+  expect rows_of(pace_list(laps.analyze(athlete.log()))).size == bands
+}
+
 // ## The pages against each other
 
 type Gap = Int where -4 <= it <= 4  // in milliseconds, so that some are too close to call

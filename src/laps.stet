@@ -6,7 +6,8 @@ import ./stops { StoppedTime }
 import ./strides { Stride }
 import ./truth { TrueWalk }
 
-pub type Pace = Int where it >= 0  // in seconds a kilometer, so less is faster
+// This is in seconds a kilometer, so less is faster. Nobody walks faster than 2:30.
+pub type Pace = Int where it >= 150
 
 // Its start and end are on the timeline.
 pub data Lap {

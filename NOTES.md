@@ -1,7 +1,6 @@
 # Notes
 
 ## Open questions
-- **Should a rest that's reported as a lap need some least time walked to have a pace?** Only a lap with no time left has none. A 400 m split with a minute's rest and six seconds of walking shows 0:15, and `REPORT` then says that lifting is "not seen at the faster 0:15-0:19 /km". A pace that nobody could walk, such as under 2:30, could show `-` instead.
 - **Should a lap have a pace if its shoe's clock jumped during it?** It has the pace of its split. A jump of 20 s can turn 4:10 into 5:00, which gives a false pace for lifting and false fatigue. And a right shoe's lap that begins or ends near a jump isn't listed. Both could be listed with `-` instead.
 - **Should fatigue have to beat chance, as a leg does?** Any change of 1 ms is reported. If gaps vary by 10 ms, an athlete who never tires is told of one in about three of ten walks of two laps, and one of ten walks of four.
 - **May standing longer move a pace by a second, despite rule 7?** It does when that takes the other foot's contact past 2 seconds, so that all of it becomes a stop (4:11 to 4:10). The right shoe's uncertainty can also tip a pace that's on a rounding edge. Only a different definition of a stop would avoid the first.
@@ -19,6 +18,7 @@
 8. A lost report never counts as time stopped.
 9. A stride that lacks one of its four reports never counts in a share, or in a finding on pace, leg or fatigue.
 10. The pace that a finding names as having no lifting seen is never one that its close calls could make lifting.
+11. No pace faster than 2:30 /km is ever shown.
 
 ## Other rules
 - Any two clocks are taken to run within 100 parts per million of each other, and a sensor to time a touchdown or a liftoff to within 0.5 ms.

@@ -1,3 +1,4 @@
+import ./laps { Pace }
 import ./tallies { Tally }
 import ./walker { Walker }
 
@@ -22,7 +23,7 @@ test "there's nothing to compare unless both halves share a pace" {
   expect growth([(300, -30), (250, 20)]) is none
 }
 
-fn band(fastest: Size, grounded: Size, gap: Int) -> Band {
+fn band(fastest: Pace, grounded: Size, gap: Int) -> Band {
   complete = Sample { grounded, airborne: 0, too_close: 0, typical_gap: gap }
   Band { fastest, tally: Tally { grounded, airborne: 0, undecided: 0, complete } }
 }

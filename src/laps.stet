@@ -15,7 +15,7 @@ pub data Lap {
   start: Int,
   end: Int,
   meters: Meters,
-  pace: Pace?,   // This is none if the athlete was stopped throughout.
+  pace: Pace?,   // This is none if nobody could have walked the lap in the time that it has left.
   stopped: Int,  // in microseconds
   strides: List<Stride> = [],
 }
@@ -182,9 +182,8 @@ fn pace_of(split: Split, elapsed: Int, stopped: Int) -> Pace? {
   // A split's own times are exact, but they may be the right shoe's. Taking a stop from those would
   // count the clocks' drift during it as walking.
   walked = if stopped == 0 { split.end - split.start } else { elapsed - stopped }
-  if walked == 0 { return none }
   milliseconds_per_kilometer = walked / split.meters
-  (milliseconds_per_kilometer + 500) / 1_000
+  Pace.of((milliseconds_per_kilometer + 500) / 1_000)
 }
 
 // ## What a lap's times mean
@@ -236,12 +235,12 @@ spec fn Lap.is_timed_by(self, split: Split, from: Int, to: Int, stopped: Stopped
     and is_pace(@pace, split, to - from, @stopped)
 }
 
-// The pace is the time walked over the meters, to the nearest second a kilometer.
+// The pace is the time walked over the meters, to the nearest second a kilometer. A lap has none
+// if that would be under 2:30.
 spec fn is_pace(pace: Pace?, split: Split, elapsed: Int, stopped: Int) -> Bool {
   walked = if stopped == 0 { split.end - split.start } else { elapsed - stopped }
-  seconds = pace else return walked == 0
-  walked > 0
-    and (1_000 * seconds - 500) * split.meters <= walked < (1_000 * seconds + 500) * split.meters
+  seconds = pace else return walked < 149_500 * split.meters
+  (1_000 * seconds - 500) * split.meters <= walked < (1_000 * seconds + 500) * split.meters
 }
 
 // The lap runs from `from` until `to`, or until `later_to` if she stands for longer at `at`.

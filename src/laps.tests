@@ -17,6 +17,11 @@ fn outline(log: WalkLog) -> Text {
 expect pace_of(Split { start: 5, end: 108_000_005, meters: 400 }, 108_000_000, 0) == 270
 expect pace_of(Split { start: 0, end: 108_200_000, meters: 400 }, 108_200_000, 0) == 271
 
+test "it's the rounded pace that can't be faster than 2:30" {
+  (time, pace) = each((59_800_000, some(150)), (59_799_999, none))
+  expect pace_of(Split { start: 0, end: time, meters: 400 }, time, 0) == pace
+}
+
 test "a lap without a stop is timed by its own shoe, whatever the other clock made of it" {
   expect pace_of(Split { start: 0, end: 108_200_000, meters: 400 }, 108_190_000, 0) == 271
 }
@@ -104,7 +109,7 @@ test "a pace leaves out just the reported stops, whatever is lost and wherever t
 
   ranges = ends.map(((a, b)) => (Int(min(a, b)), Int(max(a, b)) + 1))
   athlete.laps =
-    ranges.map(((from, to)) => Split { start: tick_time(from), end: tick_time(to), meters: 100 })
+    ranges.map(((from, to)) => Split { start: tick_time(from), end: tick_time(to), meters: 4 })
   var log = athlete.log(laps_from)
   for (foot, at) in lost {
     edit shoe = if foot == :left { log.left } else { log.right }
@@ -118,8 +123,9 @@ test "a pace leaves out just the reported stops, whatever is lost and wherever t
       if not is_reported_standing(log, tick_time(tick)) { walked += 1 }
     }
 
-    // A tick is 2.5 s/km, so an odd number of them is rounded wrongly if a microsecond goes astray.
-    expect lap.pace == if walked == 0 { none } else { some((5 * walked).ceil_div(2)) }
+    // A tick is 62.5 s/km, so an odd number of them is rounded wrongly if a microsecond goes
+    // astray. Fewer than three are faster than 2:30.
+    expect lap.pace == if walked < 3 { none } else { some((125 * walked).ceil_div(2)) }
   }
 }
 

@@ -181,7 +181,7 @@ test "every page counts the strides that STRIDES lists, whatever is lost and how
   athlete.laps = ends.map(((a, b)) => Split {
     start: walker.start_time + min(a, b) * step_time,
     end: walker.start_time + (max(a, b) + 1) * step_time,
-    meters: 100,
+    meters: (a - b).abs() + 2,  // This gives paces from 2:05 to 4:04, so some laps have none.
   })
 
   var log = athlete.log()

@@ -70,10 +70,10 @@ test "the report says that no pace is in common just when the halves share none"
   gaps: [Gap; 2],
   has_clocks: Bool,
 ) {
-  late_pace = each(30, 34, 35)
-  var log = walk_of([(30, gaps[0]), (late_pace, gaps[1])])
+  late_pace = each(150, 154, 155)
+  var log = walk_of([(150, gaps[0]), (late_pace, gaps[1])])
   if not has_clocks { log.right.checks.clear() }
-  expect finding(log, "Fatigue:").contains("no pace in common") == (late_pace == 35)
+  expect finding(log, "Fatigue:").contains("no pace in common") == (late_pace == 155)
 }
 
 // ## Lost reports

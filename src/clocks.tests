@@ -1,5 +1,6 @@
 import ./laps
-import ./reports { Contact, ShoeLog, WalkLog }
+import ./reports { Contact, ShoeLog, Split, WalkLog }
+import ./summary
 import ./tallies { Tally }
 import ./walker { SimulatedShoe }
 import ./workout { Workout }
@@ -99,6 +100,16 @@ fn jump(edit shoe: ShoeLog, seconds: Int, size: Int) {
     }
   }
 
+  for edit report in shoe.splits {
+    Split { start, end, meters } = report.1
+    if end < (1_000 + seconds) * second { continue }
+    report.1 = Split {
+      start: if start < (1_000 + seconds) * second { start } else { start + size },
+      end: end + size,
+      meters,
+    }
+  }
+
   for edit check in shoe.checks {
     if check.answer >= seconds * second {
       check = Check { ..check, sent: check.sent + size, received: check.received + size }
@@ -175,4 +186,27 @@ test "a jump between good checks puts nobody in the air, however the checks are 
 
   // The clocks are trusted again by the end.
   expect strides.count(stride => stride.number == 1_190 and stride.verdict is :grounded(_)) == 2
+}
+
+// ## The pace of a lap with a jump
+
+fn shoes_from_1000() -> Workout {
+  shoe = SimulatedShoe { zero: 1_000 * second, rate: 0, out: 0, back: 0 }
+  Workout { left: shoe, right: shoe }
+}
+
+// A lap with no pace has 0.
+fn paces(log: WalkLog) -> List<Int> { laps.analyze(log).laps.map(lap => lap.pace else 0) }
+
+test "a clock's jump gives no false pace and no false fatigue" {
+  var athlete = shoes_from_1000()
+  athlete.slow_lap()
+  for _ in 0..3 { athlete.fast_lap() }
+  var log = athlete.log()
+  jump(edit log.left, 271, 20 * second)
+  expect paces(log) == [300, 250, 0, 250]
+
+  report = summary.page(laps.analyze(log))
+  expect report.contains("Pace:      Lifting starts at 4:10-4:14 /km (99% airborne).\n")
+  expect report.contains("Fatigue:   At the same pace, gaps are no different in the 2nd half.\n")
 }

@@ -210,3 +210,69 @@ test "a clock's jump gives no false pace and no false fatigue" {
   expect report.contains("Pace:      Lifting starts at 4:10-4:14 /km (99% airborne).\n")
   expect report.contains("Fatigue:   At the same pace, gaps are no different in the 2nd half.\n")
 }
+
+// These are at 5:00, and lap n ends 120 n + 1 seconds into the walk.
+fn five_laps(laps_from: Foot = :left) -> WalkLog {
+  var athlete = shoes_from_1000()
+  for _ in 0..5 { athlete.slow_lap() }
+  athlete.log(laps_from)
+}
+
+// The collector's clock starts again, this many seconds into the walk.
+fn restart(edit shoe: ShoeLog, seconds: Int) {
+  for edit check in shoe.checks {
+    if check.answer >= seconds * second {
+      check = Check { ..check, run: 2, answer: check.answer - seconds * second }
+    }
+  }
+}
+
+// When both clocks jump, only the collector's can show it. After a restart, only the other shoe's.
+type Culprit = one(Foot) | both | during_restart(Foot)
+
+test "a lap has no pace if a clock jumps in it, and has its own if the checks rule that out" (
+  culprit: Culprit,
+  seconds: JumpSecond,
+  size: JumpSize,
+  intervals: [Interval; 2],
+  lost: [CheckCount; 2],
+  laps_from: Foot,
+) {
+  moved = each(size, -size)
+  var log = five_laps(laps_from)
+
+  // The checks leave the jump's time open, from `earliest` until `latest`.
+  var earliest = seconds * second, latest = seconds * second
+  for side in Foot.all {
+    edit shoe = if side == :left { log.left } else { log.right }
+    shoe.checks.retain(check => {
+      fives = check.answer / (5 * second)
+      fives % intervals[Int(side)] == 0 and (fives - seconds / 5).abs() >= lost[Int(side)]
+    })
+
+    if culprit is :one(foot) and foot != side { continue }
+    if culprit is :one(_) | :both or culprit == :during_restart(side) {
+      jump(edit shoe, seconds, moved)
+    }
+
+    next = shoe.checks.partition_point(check => check.answer < seconds * second)
+    earliest = min(earliest, shoe.checks[next - 1].answer)
+    latest = max(latest, shoe.checks[next].answer)
+    if culprit is :during_restart(_) { restart(edit shoe, seconds) }
+  }
+
+  // A lap can't be cleared if it has times that a clock may have shown twice.
+  margin = second + if moved < 0 or culprit is :during_restart(_) { size } else { 0 }
+  found = laps.analyze(log).laps
+  expect laps_from == :right or found.size == 5
+  for lap in found {
+    (start, end) = ((120 * lap.number - 119) * second, (120 * lap.number + 1) * second)
+    if start < seconds * second <= end {
+      expect lap.pace is none
+    } else if end < earliest - margin or latest + margin < start {
+      expect lap.pace == 300
+    } else {
+      expect lap.pace is none or lap.pace == 300
+    }
+  }
+}

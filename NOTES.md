@@ -1,7 +1,6 @@
 # Notes
 
 ## Open questions
-- **Should a lap have a pace if its shoe's clock jumped during it?** It has the pace of its split. A jump of 20 s can turn 4:10 into 5:00, which gives a false pace for lifting and false fatigue. And a right shoe's lap that begins or ends near a jump isn't listed. Both could be listed with `-` instead.
 - **Should fatigue have to beat chance, as a leg does?** Any change of 1 ms is reported. If gaps vary by 10 ms, an athlete who never tires is told of one in about three of ten walks of two laps, and one of ten walks of four.
 - **May standing longer move a pace by a second, despite rule 7?** It does when that takes the other foot's contact past 2 seconds, so that all of it becomes a stop (4:11 to 4:10). The right shoe's uncertainty can also tip a pace that's on a rounding edge. Only a different definition of a stop would avoid the first.
 - **Should a shoe that shows a gross fault lose its whole walk?** Only the strides around the fault are undecided, so two cases get through. A clock that goes back by more than three checks' time, while its own checks are being lost, can give false flights. Several wild contacts that agree with each other can give a few false verdicts, and more than 8 in a row that are far too late leave the walk undecided until it catches up with them.
@@ -32,6 +31,7 @@
 - A long contact makes no stop and decides no stride if its foot is reported to have landed again during it, even when the reports in between are lost or wild.
 - A group's gap is halfway between its two legs' median gaps.
 - A stride has the average pace of its lap. If both shoes report a lap, the left one's is used, and the right one's needs the clocks to have been compared, and to be trusted at both of its ends. A lap ends early if another begins.
+- For a lap's pace, a jump may lie anywhere between two checks of one shoe that contradict each other, taken in the order of their numbers. They're compared by the collector's clock, or by the other shoe's if the collector restarted between them. A lap with times that a clock may have shown twice has no pace either.
 - Time stopped is measured on the left shoe's clock, and so is the rest of a lap that has any. The right shoe's part in it is only as exact as the clock checks. `LAPS` shows it in whole seconds, with halves rounded up.
 - A lost stride is placed evenly between its foot's known contacts. With none on one side, it's in no lap and is listed last.
 - Paces are grouped in bands of 5 seconds a kilometer. Lifting starts at the slowest band that lifts along with all faster ones.

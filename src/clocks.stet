@@ -1,7 +1,9 @@
 // Relates the two shoes' clocks. The shoes never talk to each other, so each is compared with the
 // collector's clock, which then cancels out. Nothing assumes that a datagram's two trips take
 // equally long, so a slow network widens the uncertainty and can't move a span off the truth.
-import ./reports { Check, Foot, Reading }
+part stretches
+
+import ./reports { Check, Foot, Reading, Split }
 import ./spans { Span }
 
 // Two clocks may drift apart by one microsecond in this many, which is 100 parts per million.
@@ -16,14 +18,18 @@ const reach = 8
 // A jump also puts this many of the shoe's checks in doubt, beyond the two that show it.
 const jump_margin = 3
 
-// What the two shoes' clocks showed at one instant.
-data Sync { left: Span, right: Span }
+// What the two shoes' clocks showed as a check of either one was answered.
+data Sync { left: Span, right: Span, check: Check }
+
+// The places of two syncs that contradict each other.
+data Jump { before: Size, after: Size }
 
 pub type Clocks {
   syncs: List<Sync>,       // in the order of the right shoe's clock
   is_steady: List<Bool>,   // for each place among the syncs, whether those around it agree
   left_jumps: List<Span>,  // the times around each jump, in order, by that shoe's own clock
   right_jumps: List<Span>,
+  stretches: Stretches,
 }
 
 pub fn Clocks.new(left: [Check], right: [Check]) -> Clocks {
@@ -39,8 +45,10 @@ pub fn Clocks.new(left: [Check], right: [Check]) -> Clocks {
   // It takes one check from each shoe, in the same run of the collector.
   claim result.are_compared() == share_a_run(left, right)
 
-  by_left = paired(left, right).map(((own, other)) => Sync { left: own, right: other })
-  by_right = paired(right, left).map(((own, other)) => Sync { left: other, right: own })
+  by_left =
+    paired(left, right).map(((own, other, check)) => Sync { left: own, right: other, check })
+  by_right =
+    paired(right, left).map(((own, other, check)) => Sync { left: other, right: own, check })
   var syncs = by_left + by_right
   syncs.sort_by_int(sync => sync.right.middle())
   is_steady = List.filled_by(syncs.size + 1, place => all_agree(around(syncs, place)))
@@ -49,6 +57,7 @@ pub fn Clocks.new(left: [Check], right: [Check]) -> Clocks {
     is_steady,
     left_jumps: find_jumps(by_left, :left),
     right_jumps: find_jumps(by_right, :right),
+    stretches: Stretches(left, right, by_left, by_right),
   }
 }
 
@@ -116,7 +125,7 @@ fn narrowest(spans: [Span]) -> Span? {
 
 // Returns what the shoe's own clock and the other shoe's showed as each check was answered. A check
 // is left out if the other shoe made none in the same run of the collector.
-fn paired(own: [Check], other: [Check]) -> List<(Span, Span)> {
+fn paired(own: [Check], other: [Check]) -> List<(Span, Span, Check)> {
   claim every instants: List<Instant>, foot: Foot {
     if all_keep_time(instants)
         and are_true(own, foot, instants)
@@ -129,6 +138,7 @@ fn paired(own: [Check], other: [Check]) -> List<(Span, Span)> {
     }
   }
 
+  claim every pair in result { own.has(pair.2) }
   claim (result.size > 0) == share_a_run(own, other)
 
   others_by_run = other.sorted_by(check => check.answer).group_by(check => check.run)
@@ -140,7 +150,7 @@ fn paired(own: [Check], other: [Check]) -> List<(Span, Span)> {
 
   own.filter_map(check => {
     partner = try nearest(try others_by_run.get(check.run), check.answer)
-    (round_trip(check), shoe_time_at(check.answer, partner))
+    (round_trip(check), shoe_time_at(check.answer, partner), check)
   })
 }
 
@@ -192,30 +202,46 @@ fn find_jumps(own: [Sync], foot: Foot) -> List<Span> {
 
   // If the clock went back, this order mixes the syncs of all the times that it showed twice.
   syncs = own.sorted_by(sync => sync.time(foot))
-  var jumps = List<Span>()
+  contradictions(syncs).map(jump => Span {
+    low: syncs[max(jump.before - jump_margin, 0)].time(foot),
+    high: syncs[min(jump.after + jump_margin, syncs.size - 1)].time(foot),
+  })
+}
+
+// Follows the syncs in the order given, and starts afresh at each that contradicts an earlier one.
+fn contradictions(syncs: [Sync]) -> List<Jump> {
+  claim every jump in result {
+    jump.before < jump.after < syncs.size
+      and not could_be_true(syncs[jump.before], syncs[jump.after])
+  }
+
+  var jumps = List<Jump>()
 
   // Of the syncs since the last jump, these bound the left clock's lead most tightly.
   var floor = syncs.first() else return jumps
   var ceiling = floor
   for at, sync in syncs {
-    if all_agree([floor, sync]) and all_agree([ceiling, sync]) {
+    if agree(floor, sync) and agree(ceiling, sync) {
       if sync.lead().low >= floor.lead_at(sync).low { floor = sync }
       if sync.lead().high <= ceiling.lead_at(sync).high { ceiling = sync }
       continue
     }
 
-    before = syncs[..at].find_last_where(earlier => not all_agree([earlier, sync]))
+    before = syncs[..at].find_last_where(earlier => not agree(earlier, sync))
       else panic("the floor or the ceiling disagrees")
-    jumps.push(Span {
-      low: syncs[max(before - jump_margin, 0)].time(foot),
-      high: syncs[min(at + jump_margin, syncs.size - 1)].time(foot),
-    })
-
+    jumps.push(Jump { before, after: at })
     floor = sync
     ceiling = sync
   }
 
   jumps
+}
+
+fn agree(a: Sync, b: Sync) -> Bool {
+  claim if could_be_true(a, b) { result }
+
+  carry(b.right, a.right, a.left).overlap(b.left) is not none
+    and carry(a.right, b.right, b.left).overlap(a.left) is not none
 }
 
 fn is_near_jump(jumps: [Span], reading: Span) -> Bool {
@@ -273,7 +299,19 @@ pub spec fn Clocks.are_true_to(self, instants: [Instant]) -> Bool {
     and (every sync in @syncs { sync.is_among(instants) })
     and @left_jumps.is_empty()
     and @right_jumps.is_empty()
+    and @stretches.show_no_jump()
     and every is_steady in @is_steady { is_steady }
+}
+
+// Two good clocks could have given both syncs.
+spec fn could_be_true(a: Sync, b: Sync) -> Bool {
+  any left_then: Int, right_then: Int, left_now: Int, right_now: Int {
+    a.left.has(left_then)
+      and a.right.has(right_then)
+      and b.left.has(left_now)
+      and b.right.has(right_now)
+      and keep_time(right_now - right_then, left_now - left_then)
+  }
 }
 
 spec fn Sync.is_among(self, instants: [Instant]) -> Bool {

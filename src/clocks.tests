@@ -276,3 +276,50 @@ test "a lap has no pace if a clock jumps in it, and has its own if the checks ru
     }
   }
 }
+
+test "a jump costs a lap its pace even if the other shoe has stopped checking" {
+  foot = each(Foot.all)
+  var log = five_laps(laps_from: foot)
+  edit other = if foot == :left { log.right } else { log.left }
+  other.checks.truncate(10)
+  edit shoe = if foot == :left { log.left } else { log.right }
+  jump(edit shoe, 300, 20 * second)
+  restart(edit shoe, 100)
+  expect paces(log) == [300, 300, 0, 300, 300]
+}
+
+test "a jump ten seconds from a lap's end leaves the lap next to it alone" {
+  var log = five_laps()
+  edit shoe = if each(Foot.all) == :left { log.left } else { log.right }
+  jump(edit shoe, each(251, 351), 20 * second)
+  expect paces(log) == [300, 300, 0, 300, 300]
+}
+
+test "a check that's far off costs just the lap that it was made in" {
+  var log = five_laps()
+  edit shoe = if each(Foot.all) == :left { log.left } else { log.right }
+  error = each(-900, 900) * second
+  check = shoe.checks[60]
+  shoe.checks[60] = Check { ..check, sent: check.sent + error, received: check.received + error }
+  expect paces(log) == [300, 300, 0, 300, 300]
+}
+
+test "a clock that goes back to before the walk doesn't cost the other laps their paces" {
+  var log = five_laps()
+  _ = log.left.splits.remove(2)  // It would end before it began, so the shoe can't report it.
+  edit shoe = if each(Foot.all) == :left { log.left } else { log.right }
+  jump(edit shoe, 300, -900 * second)
+  expect paces(log) == [300, 300, 300, 300]
+}
+
+test "a right-shoe lap has no pace if the left clock goes back by more than its length" {
+  var log = five_laps(laps_from: :right)
+  jump(edit log.left, 300, -900 * second)
+  expect laps.analyze(log).laps.filter(lap => lap.pace is none).map(lap => lap.number) == [3]
+}
+
+test "a right-shoe lap with an end near a jump isn't listed" {
+  var log = five_laps(laps_from: :right)
+  jump(edit log.right, 243, 20 * second)
+  expect laps.analyze(log).laps.map(lap => lap.number) == [1, 4, 5]
+}

@@ -15,7 +15,7 @@ pub data Lap {
   start: Int,
   end: Int,
   meters: Meters,
-  pace: Pace?,   // This is none if nobody could have walked the lap in the time that it has left.
+  pace: Pace?,   // This is none if it would be too fast, or if a clock may have jumped.
   stopped: Int,  // in microseconds
   strides: List<Stride> = [],
 }
@@ -164,7 +164,8 @@ fn empty_laps(log: WalkLog, clocks: Clocks, stopped_time: StoppedTime) -> List<L
       to = footfalls.best_time(clocks, foot, split.end) else continue
       if numbers.add(number) {
         stopped = stopped_time.between(from, to)
-        pace = pace_of(split, to - from, stopped)
+        is_spoiled = clocks.may_have_jumped(foot, split, from, to)
+        pace = if is_spoiled { none } else { pace_of(split, to - from, stopped) }
         laps.push(Lap { number, start, end, meters: split.meters, pace, stopped })
       }
     }
@@ -212,7 +213,7 @@ spec fn Lap.is_reported(self, log: WalkLog, clocks: Clocks, stopped: StoppedTime
         and footfalls.on_timeline(clocks, foot, split.end)?.middle() == @end
         and footfalls.best_time(clocks, foot, split.start) is some(from)
         and footfalls.best_time(clocks, foot, split.end) is some(to)
-        and @is_timed_by(split, from, to, stopped)
+        and @is_timed_by(split, from, to, stopped, clocks.may_have_jumped(foot, split, from, to))
     }
   }
 }
@@ -229,10 +230,17 @@ spec fn has_split(shoe: ShoeLog, number: Int) -> Bool {
 }
 
 // The split runs from `from` until `to`, on the timeline.
-spec fn Lap.is_timed_by(self, split: Split, from: Int, to: Int, stopped: StoppedTime) -> Bool {
+spec fn Lap.is_timed_by(
+  self,
+  split: Split,
+  from: Int,
+  to: Int,
+  stopped: StoppedTime,
+  may_have_jumped: Bool,
+) -> Bool {
   @meters == split.meters
     and @stopped == stopped.count(from, to)
-    and is_pace(@pace, split, to - from, @stopped)
+    and if may_have_jumped { @pace is none } else { is_pace(@pace, split, to - from, @stopped) }
 }
 
 // The pace is the time walked over the meters, to the nearest second a kilometer. A lap has none
@@ -257,9 +265,9 @@ pub proof fn standing_longer_keeps_the_pace(
   require from <= at < to, later_to - from <= Int.max_value(), split.meters == longer_split.meters
   require stops.is_prolonged(stopped, longer_stopped, at, later_to - to)
 
-  claim every lap: Lap, longer: Lap {
-    if lap.is_timed_by(split, from, to, stopped)
-        and longer.is_timed_by(longer_split, from, later_to, longer_stopped) {
+  claim every lap: Lap, longer: Lap, may_have_jumped: Bool {
+    if lap.is_timed_by(split, from, to, stopped, may_have_jumped)
+        and longer.is_timed_by(longer_split, from, later_to, longer_stopped, may_have_jumped) {
       longer.pace == lap.pace
     }
   }

@@ -1,0 +1,118 @@
+// Tells whether a clock may have jumped during a lap. Jumps cut a shoe's checks into stretches, and
+// a lap with a jump in it has times from two of them. Within a run, the collector's clock shows
+// which shoe jumped. Across a restart only the other shoe's can show a jump, so both are suspected.
+part of clocks
+
+// The times that a clock may have shown from one jump until the next. If it went back, two overlap.
+data Stretch { from: Int, to: Int }
+
+// Each way of finding jumps gives its own list of stretches.
+type Stretches {
+  on_timeline: List<List<Stretch>>,
+  on_right_clock: List<Stretch>,  // This needs no checks from the left shoe.
+}
+
+fn Stretches.new(left: [Check], right: [Check], by_left: [Sync], by_right: [Sync]) -> Stretches {
+  claim every instants: List<Instant> {
+    if all_keep_time(instants)
+        and are_true(left, :left, instants)
+        and are_true(right, :right, instants)
+        and are_true(by_right.map(sync => sync.check), :right, instants)
+        and (every sync in by_left { sync.is_among(instants) })
+        and (every sync in by_right { sync.is_among(instants) }) {
+      result.show_no_jump()
+    }
+  }
+
+  Stretches {
+    on_timeline: [
+      cut(with_collector(left), jumps_within_runs(left), :left),
+      cut(by_left, jumps_across_runs(by_left), :left),
+      cut(by_right, jumps_within_runs(by_right.map(sync => sync.check)), :right),
+      cut(by_right, jumps_across_runs(by_right), :right),
+    ],
+    on_right_clock: cut(with_collector(right), jumps_within_runs(right), :left),
+  }
+}
+
+// The split is this foot's, and runs from `from` until `to` on the timeline.
+pub fn Clocks.may_have_jumped(self, foot: Foot, split: Split, from: Int, to: Int) -> Bool {
+  // Good clocks never cost a lap its pace.
+  claim every instants: List<Instant> {
+    if @are_true_to(instants) { not result }
+  }
+
+  // If the left clock went far back, a right shoe's lap may end before it begins.
+  @stretches.on_timeline.any(stretches => touches_two(stretches, min(from, to), max(from, to)))
+    or (foot == :right and touches_two(@stretches.on_right_clock, split.start, split.end))
+}
+
+fn touches_two(stretches: [Stretch], from: Int, to: Int) -> Bool {
+  stretches.count(stretch => stretch.from <= to and from <= stretch.to) >= 2
+}
+
+// Returns stretches of the syncs' left clock. `jumper` is the side of the syncs that's suspected.
+fn cut(syncs: [Sync], jumps: [Jump], jumper: Foot) -> List<Stretch> {
+  claim result.size <= jumps.size + 1
+
+  first = syncs.first() else return []
+  var stretches = List<Stretch>(), from = first.left.low
+  for jump in jumps {
+    (before, after) = (syncs[jump.before], syncs[jump.after])
+
+    // The jump may have come just before the later check, or just after the earlier one.
+    (latest, earliest) = match jumper {
+      :left => (
+        carry(after.right, before.right, before.left),
+        carry(before.right, after.right, after.left),
+      )
+      :right => (after.left, before.left)
+    }
+
+    stretches.push(Stretch { from, to: latest.high })
+    from = earliest.low
+  }
+
+  stretches.push(Stretch { from, to: syncs[syncs.size - 1].left.high })
+  stretches
+}
+
+fn jumps_within_runs(checks: [Check]) -> List<Jump> {
+  claim every instants: List<Instant>, foot: Foot {
+    if all_keep_time(instants) and are_true(checks, foot, instants) { result.is_empty() }
+  }
+
+  syncs = with_collector(checks)
+
+  // The instants at which two checks were answered show that they could both be true.
+  prove every instants: List<Instant>, foot: Foot {
+    if all_keep_time(instants) and are_true(checks, foot, instants) {
+      every a in syncs, b in syncs {
+        every then in instants, now in instants {
+          if then.run == now.run
+              and a.left.has(then.shoe(foot))
+              and a.right.has(then.collector)
+              and b.left.has(now.shoe(foot))
+              and b.right.has(now.collector) {
+            could_be_true(a, b)
+          }
+        }
+      }
+    }
+  }
+
+  contradictions(syncs).filter(jump => checks[jump.before].run == checks[jump.after].run)
+}
+
+fn jumps_across_runs(syncs: [Sync]) -> List<Jump> {
+  contradictions(syncs).filter(jump => syncs[jump.before].check.run != syncs[jump.after].check.run)
+}
+
+// In these syncs, the shoe's clock stands for the left one and the collector's for the right.
+fn with_collector(checks: [Check]) -> List<Sync> {
+  checks.map(check => Sync { left: round_trip(check), right: Span.around(check.answer, 0), check })
+}
+
+spec fn Stretches.show_no_jump(self) -> Bool {
+  @on_right_clock.size <= 1 and every stretches in @on_timeline { stretches.size <= 1 }
+}

@@ -1,5 +1,6 @@
 import ./laps
 import ./reports { Contact, WalkLog }
+import ./stride_list
 import ./tallies { Sample, Tally }
 import ./walker { SimulatedShoe, Walker }
 import ./workout { Workout, second }
@@ -227,4 +228,35 @@ test "a burst of up to eight contacts that are far off can only leave nearby str
   for at, verdict in verdicts_by_step(log) {
     expect verdict == expected[at] or (first - 4 <= at <= step and verdict.gap() is none)
   }
+}
+
+// ## Contacts that a sensor misses
+
+// Returns the stride's gap, uncertainty and verdict, as STRIDES lists them.
+fn listed(log: WalkLog, name: Str) -> Text {
+  page = stride_list.page(laps.analyze(log), stride_list.Filter {})
+  line = page.lines().first_where(row => row.starts_with("{name} ")) else panic("it's listed")
+  line.words().list()[3..].join(" ")
+}
+
+fn slow_lap() -> WalkLog {
+  var athlete = Workout {}
+  athlete.slow_lap()
+  athlete.log()
+}
+
+test "a contact that both sensors miss isn't a flight" {
+  var log = slow_lap()
+  _ = log.left.contacts.remove(49)
+  _ = log.right.contacts.remove(49)
+  expect listed(log, "R49") == "- - undecided (out of step)"
+  expect Tally.of(strides_of(log)).airborne == 0
+}
+
+test "a flight may last 200 ms, and no longer" {
+  var log = slow_lap()
+  mistime(edit log, 100, 0, -219_900)
+  mistime(edit log, 102, 0, -220_100)
+  expect listed(log, "L51").starts_with("+199.9") and listed(log, "L51").ends_with(" airborne")
+  expect listed(log, "L52") == "- - undecided (out of step)"
 }

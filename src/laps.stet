@@ -33,6 +33,11 @@ pub fn analyze(log: WalkLog) -> Analysis {
     if stride.verdict is :airborne(gap) { gap.middle() > gap.uncertainty() and stride.is_complete }
   }
 
+  // No flight is shown as longer than 200 ms.
+  claim every stride in result.strides {
+    if stride.verdict is :airborne(gap) { gap.middle() <= 200_000 }
+  }
+
   // A stride is complete only when both feet's contacts on both sides of its gap have arrived.
   claim every stride in result.strides {
     if stride.is_complete {

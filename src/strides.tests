@@ -260,3 +260,16 @@ test "a flight may last 200 ms, and no longer" {
   expect listed(log, "L51").starts_with("+199.9") and listed(log, "L51").ends_with(" airborne")
   expect listed(log, "L52") == "- - undecided (out of step)"
 }
+
+test "no pattern of missed contacts puts a grounded walker in the air" {
+  whole = steady_lap(14, gap: -20)
+  for pattern in 0..1_024 {
+    var log = copy whole
+    for step in reverse 2..12 {
+      edit shoe = if step % 2 == 0 { log.left } else { log.right }
+      if ((pattern >> (step - 2)) & 1) == 1 { _ = shoe.contacts.remove(step / 2) }
+    }
+
+    expect Tally.of(strides_of(log)).airborne == 0
+  }
+}

@@ -36,6 +36,9 @@ pub fn judge(own: [Footfall], at: Size, other: [Footfall], partner: Size) -> Ver
   // A stride is called airborne only when its gap exceeds the uncertainty.
   claim if result is :airborne(gap) { gap.middle() > gap.uncertainty() }
 
+  // No flight is longer than 200 ms.
+  claim if result is :airborne(gap) { gap.middle() <= 200_000 }
+
   // It takes the contacts on both sides of the flight, from both feet, with no number skipped.
   claim if result is :airborne(_) { has_four_contacts(own, at, other, partner) }
 

@@ -4,7 +4,6 @@
 - **Should fatigue have to beat chance, as a leg does?** Any change of 1 ms is reported. If gaps vary by 10 ms, an athlete who never tires is told of one in about three of ten walks of two laps, and one of ten walks of four.
 - **May standing longer move a pace by a second, despite rule 7?** It does when that takes the other foot's contact past 2 seconds, so that all of it becomes a stop (4:11 to 4:10). The right shoe's uncertainty can also tip a pace that's on a rounding edge. Only a different definition of a stop would avoid the first.
 - **Should a shoe that shows a gross fault lose its whole walk?** Only the strides around the fault are undecided, so two cases get through. A clock that goes back by more than three checks' time, while its own checks are being lost, can give false flights. Several wild contacts that agree with each other can give a few false verdicts, and more than 8 in a row that are far too late leave the walk undecided until it catches up with them.
-- **Should a flight have a longest length?** If both sensors miss a contact in turn, without skipping a number, that's called a flight of about 480 ms. It could be out of step instead.
 
 ## Rules that must always hold
 1. A stride is called airborne only when its gap exceeds the uncertainty between the two clocks.
@@ -35,7 +34,7 @@
 - Time stopped is measured on the left shoe's clock, and so is the rest of a lap that has any. The right shoe's part in it is only as exact as the clock checks. `LAPS` shows it in whole seconds, with halves rounded up.
 - A lost stride is placed evenly between its foot's known contacts. With none on one side, it's in no lap and is listed last.
 - Paces are grouped in bands of 5 seconds a kilometer. Lifting starts at the slowest band that lifts along with all faster ones.
-- A pace or a leg needs 20 strides that are complete and decided to count in a finding. A leg is named only if its lead is also more than twice what chance would typically give.
+- A pace or a leg needs 20 strides that are complete and decided to count in a finding. A leg is named only if its lead is also more than twice what chance would typically give. To keep rule 6, a stride that's out of step by no more than the clocks could explain counts against that lead as a close call does.
 - Fatigue compares the first and second halves of the laps' distance, at the paces that both have. A change of under 1 ms counts as none.
 - A datagram gets no reply if it's too long, or is neither a clock check nor a batch with a serial below 2^63.
 - A deleted walk begins again if its shoes are still sending. Deleting the largest walk delays other shoes' acknowledgments by about two seconds.

@@ -32,10 +32,11 @@ pub fn airborne_share(sample: Sample) -> Text {
 }
 
 pub table reason(doubt: Doubt) -> Str {
-  :too_close(_) => "too close"
-  :no_report    => "no report"
-  :no_clock     => "no clock"
-  :out_of_step  => "out of step"
+  :too_close(_)       => "too close"
+  :no_report          => "no report"
+  :no_clock           => "no clock"
+  :out_of_step        => "out of step"
+  :barely_out_of_step => "out of step"
 }
 
 expect pace(245) == "4:05"

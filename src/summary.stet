@@ -18,7 +18,7 @@ pub fn page(analysis: Analysis) -> Text {
   """
     Pace:      {pace_finding(paces.onset(bands))}
     At worst:  {pace_finding(paces.onset(bands.map(band => band.at_worst())))}
-    Leg:       {leg_finding(left.complete, right.complete)}
+    Leg:       {leg_finding(left.for_comparing_legs(), right.for_comparing_legs())}
     Fatigue:   {fatigue_finding(halves)}
     1st half:  {pace_finding(paces.onset(halves.first))}
     2nd half:  {pace_finding(paces.onset(halves.second))}

@@ -184,3 +184,29 @@ test "no line of the report clears a pace at which she really lifts, however slo
     expect not report.contains("not seen at the faster {pace}")
   }
 }
+
+// ## Flights that are too long
+
+// One stride in three is a flight of this many milliseconds, so the legs take turns at it.
+fn even_leaper(gap: Int, delays: [Int; 4]) -> WalkLog {
+  var athlete = Walker {
+    left: SimulatedShoe { zero: 0, rate: 0, out: delays[0], back: delays[1] },
+    right: SimulatedShoe { zero: 0, rate: 0, out: delays[2], back: delays[3] },
+  }
+
+  for _ in 0..140 { athlete.gaps.extend([gap * 1_000, -45_000, -45_000]) }
+  athlete.log()
+}
+
+test "clocks that make one leg's flights seem too long don't get the other leg blamed" {
+  log = even_leaper(each(196, 200, 204), each([0, 10_000, 0, 0], [10_000, 0, 0, 0]))
+  expect finding(log, "Undecided:").contains("out of step")
+  expect finding(log, "Leg:")
+    == "Neither stands out by more than the clocks or chance could explain."
+}
+
+test "gaps that are far too long don't hide a limp in the other leg" {
+  var athlete = Workout {}
+  athlete.lap_of(400, [20, 220, -20, -20, -20, -20])
+  expect finding(athlete.log(), "Leg:") == "The left leg pushes off into flight more often."
+}

@@ -4,7 +4,13 @@ import ./strides { Stride }
 
 const min_decided = 20
 
-pub data Tally { grounded: Size, airborne: Size, undecided: Size, complete: Sample }
+pub data Tally {
+  grounded: Size,
+  airborne: Size,
+  undecided: Size,
+  complete: Sample,
+  barely_out_of_step: Size = 0,  // These are among the undecided.
+}
 
 // A group's complete strides, which are all that a share or a finding may use. A grounded stride
 // takes two reports and a flight takes four, so among the rest, losses hide more of the flights.
@@ -25,7 +31,14 @@ pub fn Tally.of(strides: [Stride]) -> Tally {
     airborne: strides.count(stride => stride.verdict is :airborne(_)),
     undecided: strides.count(stride => stride.verdict is :undecided(_)),
     complete: Sample.of(strides.filter(stride => stride.is_complete)),
+    barely_out_of_step: strides.count(stride => stride.verdict is :undecided(:barely_out_of_step)),
   }
+}
+
+// An error in the clocks can put one leg's flights out of step and leave the other's, which looks
+// like a limp. So where legs are compared, such strides count as close calls.
+pub fn Tally.for_comparing_legs(self) -> Sample {
+  Sample { ..@complete, too_close: @complete.too_close + @barely_out_of_step }
 }
 
 pub spec fn Tally.counts(self, strides: [Stride]) -> Bool {

@@ -4,6 +4,9 @@ import ./footfalls { Footfall, Stance }
 import ./spans { Span }
 import ./truth { describes, is_in_the_air, TrueContact }
 
+// A longer gap than this many microseconds means that the sensors missed something.
+const longest_flight = 200_000
+
 pub type Verdict = grounded(gap: Span) | airborne(gap: Span) | undecided(Doubt)
 
 pub type Doubt =
@@ -11,6 +14,7 @@ pub type Doubt =
   | no_report             // A contact that would decide it hasn't been reported.
   | no_clock              // Such a contact's times can't be trusted.
   | out_of_step           // The feet didn't clearly take turns.
+  | barely_out_of_step    // This is out of step by no more than the clocks could explain.
 
 // A verdict without its details.
 pub type Kind = grounded | airborne | undecided
@@ -66,7 +70,11 @@ fn decide(own: [Footfall], at: Size, other: [Footfall], partner: Size) -> Verdic
   // The other foot had already lifted, and this one didn't come down again first.
   require_order(stance_at(other, partner - 1).liftoff, liftoff)
   require_order(landing.touchdown, stance_at(own, at + 1).touchdown)
-  :airborne(gap)
+  if gap.middle() <= longest_flight { return :airborne(gap) }
+
+  // The clocks can lengthen one leg's gaps by the uncertainty, and shorten the other's by as much.
+  if gap.middle() - 2 * gap.uncertainty() <= longest_flight { fail :barely_out_of_step }
+  fail :out_of_step
 }
 
 fn stance_at(footfalls: [Footfall], at: Int) -> Stance fails Doubt {

@@ -36,3 +36,9 @@ test "the wrong partner leaves a stride undecided" {
   other = [down(-320, -20), down(320, 620), down(960, 1_260)]
   expect judge(own, 0, other, each(0, 2, 3)) is :undecided(_)
 }
+
+test "a flight of exactly 200 ms is called, and a longer one isn't" {
+  own = [down(0, 300_000), down(900_000, 990_000)]
+  (gap, kind) = each((200_000, Kind.airborne), (200_001, Kind.undecided))
+  expect judge(own, 0, [down(0, 20_000), down(300_000 + gap, 800_000)], 1).kind() == kind
+}

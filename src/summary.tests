@@ -188,13 +188,16 @@ test "no line of the report clears a pace at which she really lifts, however slo
 // ## Flights that are too long
 
 // One stride in three is a flight of this many milliseconds, so the legs take turns at it.
-fn even_leaper(gap: Int, delays: [Int; 4]) -> WalkLog {
+fn even_leaper(gap: Int, delays: [Int; 4], overlap: Int = 45) -> WalkLog {
   var athlete = Walker {
     left: SimulatedShoe { zero: 0, rate: 0, out: delays[0], back: delays[1] },
     right: SimulatedShoe { zero: 0, rate: 0, out: delays[2], back: delays[3] },
   }
 
-  for _ in 0..140 { athlete.gaps.extend([gap * 1_000, -45_000, -45_000]) }
+  for _ in 0..140 {
+    athlete.gaps.extend([gap * 1_000, -overlap * 1_000, -overlap * 1_000])
+  }
+
   athlete.log()
 }
 
@@ -202,6 +205,11 @@ test "clocks that make one leg's flights seem too long don't get the other leg b
   log = even_leaper(each(196, 200, 204), each([0, 10_000, 0, 0], [10_000, 0, 0, 0]))
   expect finding(log, "Undecided:").contains("out of step")
   expect finding(log, "Leg:")
+    == "Neither stands out by more than the clocks or chance could explain."
+}
+
+test "clocks that blur the order of one leg's short contacts don't get the other leg blamed" {
+  expect finding(even_leaper(150, [0, 20_000, 20_000, 0], overlap: 110), "Leg:")
     == "Neither stands out by more than the clocks or chance could explain."
 }
 

@@ -213,6 +213,18 @@ test "clocks that blur the order of one leg's short contacts don't get the other
     == "Neither stands out by more than the clocks or chance could explain."
 }
 
+type LongGap = Int where 0 <= it <= 250  // in milliseconds
+type Overlap = Int where 0 <= it <= 150
+
+test "no error in the clocks gets a leg of an even athlete blamed, whatever her strides" (
+  gap: LongGap,
+  overlap: Overlap,
+  delays: [Delay; 4],
+) {
+  log = even_leaper(gap, [delays[0], delays[1], delays[2], delays[3]], overlap)
+  expect not finding(log, "Leg:").contains("leg")
+}
+
 test "gaps that are far too long don't hide a limp in the other leg" {
   var athlete = Workout {}
   athlete.lap_of(400, [20, 220, -20, -20, -20, -20])

@@ -35,7 +35,7 @@ pub fn Tally.of(strides: [Stride]) -> Tally {
   }
 }
 
-// An error in the clocks can put one leg's flights out of step and leave the other's, which looks
+// An error in the clocks can put one leg's strides out of step and leave the other's, which looks
 // like a limp. So where legs are compared, such strides count as close calls.
 pub fn Tally.for_comparing_legs(self) -> Sample {
   Sample { ..@complete, too_close: @complete.too_close + @barely_out_of_step }

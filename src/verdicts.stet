@@ -46,7 +46,13 @@ pub fn judge(own: [Footfall], at: Size, other: [Footfall], partner: Size) -> Ver
   // It takes the contacts on both sides of the flight, from both feet, with no number skipped.
   claim if result is :airborne(_) { has_four_contacts(own, at, other, partner) }
 
-  decide(own, at, other, partner) catch doubt { :undecided(doubt) }
+  // A stride that's barely out of step can count in the finding on legs, so it takes them too.
+  claim if result is :undecided(:barely_out_of_step) { has_four_contacts(own, at, other, partner) }
+
+  decide(own, at, other, partner) catch doubt {
+    is_plain = doubt is :barely_out_of_step and not has_four_contacts(own, at, other, partner)
+    :undecided(if is_plain { :out_of_step } else { doubt })
+  }
 }
 
 pub fn has_four_contacts(own: [Footfall], at: Size, other: [Footfall], partner: Size) -> Bool {
@@ -86,7 +92,8 @@ fn stance_at(footfalls: [Footfall], at: Int) -> Stance fails Doubt {
 }
 
 fn require_order(first: Span, second: Span) fails Doubt {
-  if first.high > second.low { fail :out_of_step }
+  if first.low > second.high { fail :out_of_step }
+  if first.high > second.low { fail :barely_out_of_step }
 }
 
 // ## What a verdict says about the real walk

@@ -1,9 +1,8 @@
 # Notes
 
 ## Open questions
-- **Should fatigue have to beat chance, as a leg does?** Any change of 1 ms is reported. If gaps vary by 10 ms, an athlete who never tires is told of one in about three of ten walks of two laps, and one of ten walks of four.
-- **May standing longer move a pace by a second, despite rule 7?** It does when that takes the other foot's contact past 2 seconds, so that all of it becomes a stop (4:11 to 4:10). The right shoe's uncertainty can also tip a pace that's on a rounding edge. Only a different definition of a stop would avoid the first.
-- **Should a shoe that shows a gross fault lose its whole walk?** Only the strides around the fault are undecided, so two cases get through. A clock that goes back by more than three checks' time, while its own checks are being lost, can give false flights. Several wild contacts that agree with each other can give a few false verdicts, and more than 8 in a row that are far too late leave the walk undecided until it catches up with them.
+- **Should a lap lose its pace when the checks contradict each other by too little to move it?** It does, since the checks can't tell a small jump from drift, or both shoes' jump from the collector's. So a collector whose clock runs 200 parts per million fast leaves a walk with no paces, though its strides are still judged. A jump could have to be some least size instead.
+- **Should a right clock that jumps far ahead while the collector restarts cost more than one lap?** The checks then fit a left clock that went back as well, so every lap within the jump's length of it has no pace. The left shoe's contacts could be used to tell the two apart.
 
 ## Rules that must always hold
 1. A stride is called airborne only when its gap exceeds the uncertainty between the two clocks.
@@ -12,7 +11,7 @@
 4. Reports that come late, twice or out of order give the same answer as reports that come in order.
 5. A report that the collector has acknowledged is kept until the coach deletes its walk.
 6. A leg is never blamed for a difference that the clocks could explain.
-7. Standing for longer in a reported stop never changes a lap's pace.
+7. Standing for longer in a reported stop never changes a lap's pace, with two exceptions that can move it by a second. The longer stop may take the other foot's contact past 2 seconds, so that all of that becomes a stop. And the right shoe's uncertainty may tip a pace that's on a rounding edge.
 8. A lost report never counts as time stopped.
 9. A stride that lacks one of its four reports never counts in a share, or in a finding on pace, leg or fatigue.
 10. The pace that a finding names as having no lifting seen is never one that its close calls could make lifting.
@@ -35,7 +34,7 @@
 - A lost stride is placed evenly between its foot's known contacts. With none on one side, it's in no lap and is listed last.
 - Paces are grouped in bands of 5 seconds a kilometer. Lifting starts at the slowest band that lifts along with all faster ones.
 - A pace or a leg needs 20 strides that are complete and decided to count in a finding. A leg is named only if its lead is also more than twice what chance would typically give. To keep rule 6, a stride that's out of step by no more than the clocks could explain counts against that lead as a close call does.
-- Fatigue compares the first and second halves of the laps' distance, at the paces that both have. A change of under 1 ms counts as none.
+- Fatigue compares the first and second halves of the laps' distance, at the paces that both have.
 - A datagram gets no reply if it's too long, or is neither a clock check nor a batch with a serial below 2^63.
 - A deleted walk begins again if its shoes are still sending. Deleting the largest walk delays other shoes' acknowledgments by about two seconds.
 - A coach's connection is closed after 30 idle minutes.

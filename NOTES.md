@@ -1,8 +1,7 @@
 # Notes
 
 ## Open questions
-- **Should a lap lose its pace when the checks contradict each other by too little to move it?** It does, since the checks can't tell a small jump from drift, or both shoes' jump from the collector's. So a collector whose clock runs 200 parts per million fast leaves a walk with no paces, though its strides are still judged. A jump could have to be some least size instead.
-- **Should a right clock that jumps far ahead while the collector restarts cost more than one lap?** The checks then fit a left clock that went back as well, so every lap within the jump's length of it has no pace. The left shoe's contacts could be used to tell the two apart.
+- **May a stride be `unseen` if the contact that its gap is measured to may have ended before the liftoff?** It stays too close, even when its gap plus its uncertainty is within the limit. Its real gap could run to the next landing and be over the limit, which rule 12 forbids. This takes a contact that's shorter than twice the uncertainty, as when clock checks take a few hundred milliseconds.
 
 ## Rules that must always hold
 1. A stride is called airborne only when its gap exceeds the uncertainty between the two clocks.
@@ -16,6 +15,9 @@
 9. A stride that lacks one of its four reports never counts in a share, or in a finding on pace, leg or fatigue.
 10. The pace that a finding names as having no lifting seen is never one that its close calls could make lifting.
 11. No pace faster than 2:30 /km is ever shown.
+12. A stride is called visible only if its flight really was longer than the limit, and unseen only if its gap really wasn't, for any clocks that fit the checks.
+13. At any limit, every stride is counted exactly once, and raising the limit never makes another stride visible.
+14. A run never reaches across a lost report, and no stride is in two runs.
 
 ## Other rules
 - Any two clocks are taken to run within 100 parts per million of each other, and a sensor to time a touchdown or a liftoff to within 0.5 ms.
@@ -28,13 +30,14 @@
 - Nor is a contact used if it ends after more than 8 of the next 16 that have arrived have begun. So up to 8 in a row that are far too late cost only their own strides.
 - A long contact makes no stop and decides no stride if its foot is reported to have landed again during it, even when the reports in between are lost or wild.
 - A group's gap is halfway between its two legs' median gaps.
-- A stride has the average pace of its lap. If both shoes report a lap, the left one's is used, and the right one's needs the clocks to have been compared, and to be trusted at both of its ends. A lap ends early if another begins.
-- For a lap's pace, a jump may lie anywhere between two checks of one shoe that contradict each other, taken in the order of their numbers. They're compared by the collector's clock, or by the other shoe's if the collector restarted between them. A lap with times that a clock may have shown twice has no pace either.
+- A stride has the average pace of its lap. If both shoes report a lap, the left one's is used, and the right one's needs the clocks to have been compared, and to be trusted at both of its ends, as for a stride. A lap ends early if another begins.
+- For a lap's pace, a jump may lie anywhere between two checks of one shoe that drift of 1,000 parts per million can't explain, taken in the order of their numbers. They're compared by the collector's clock, or by the other shoe's if the collector restarted between them. A lap with times that a clock may have shown twice has no pace either.
 - Time stopped is measured on the left shoe's clock, and so is the rest of a lap that has any. The right shoe's part in it is only as exact as the clock checks. `LAPS` shows it in whole seconds, with halves rounded up.
 - A lost stride is placed evenly between its foot's known contacts. With none on one side, it's in no lap and is listed last.
 - Paces are grouped in bands of 5 seconds a kilometer. Lifting starts at the slowest band that lifts along with all faster ones.
 - A pace or a leg needs 20 strides that are complete and decided to count in a finding. A leg is named only if its lead is also more than twice what chance would typically give. To keep rule 6, a stride that's out of step by no more than the clocks could explain counts against that lead as a close call does.
 - Fatigue compares the first and second halves of the laps' distance, at the paces that both have.
+- A line gets `ERR bad limit` only if a good limit would make it a command, so `STRIDES w airborne OVER 0` closes the connection. A limit may have leading zeros, and no sign.
 - A datagram gets no reply if it's too long, or is neither a clock check nor a batch with a serial below 2^63.
 - A deleted walk begins again if its shoes are still sending. Deleting the largest walk delays other shoes' acknowledgments by about two seconds.
 - A coach's connection is closed after 30 idle minutes.

@@ -6,8 +6,12 @@ part stretches
 import ./reports { Check, Foot, Reading, Split }
 import ./spans { Span }
 
-// Two clocks may drift apart by one microsecond in this many, which is 100 parts per million.
-const drift_period = 10_000
+// Two clocks may drift apart by one microsecond in each period. That's 100 parts per million, but
+// 1,000 in looking for a jump that would spoil a pace. A clock that slow shows 999 for every 1,000.
+table Drift | period: Int {
+  for_gaps  | 10_000
+  for_paces | 999
+}
 
 // Clocks show whole microseconds, so an interval may be off by one on each of two clocks.
 pub const rounding = 2
@@ -45,10 +49,7 @@ pub fn Clocks.new(left: [Check], right: [Check]) -> Clocks {
   // It takes one check from each shoe, in the same run of the collector.
   claim result.are_compared() == share_a_run(left, right)
 
-  by_left =
-    paired(left, right).map(((own, other, check)) => Sync { left: own, right: other, check })
-  by_right =
-    paired(right, left).map(((own, other, check)) => Sync { left: other, right: own, check })
+  (by_left, by_right) = syncs_of(left, right, :for_gaps)
   var syncs = by_left + by_right
   syncs.sort_by_int(sync => sync.right.middle())
   is_steady = List.filled_by(syncs.size + 1, place => all_agree(around(syncs, place)))
@@ -57,7 +58,7 @@ pub fn Clocks.new(left: [Check], right: [Check]) -> Clocks {
     is_steady,
     left_jumps: find_jumps(by_left, :left),
     right_jumps: find_jumps(by_right, :right),
-    stretches: Stretches(left, right, by_left, by_right),
+    stretches: Stretches(left, right),
   }
 }
 
@@ -76,13 +77,14 @@ pub fn Clocks.to_left(self, reading: Span) -> Span? {
 
   place = @syncs.partition_point(sync => sync.right.middle() <= reading.middle())
   if not @is_steady[place] or is_near_jump(@right_jumps, reading) { return none }
-  found = try narrowest(around(@syncs, place).map(sync => carry(reading, sync.right, sync.left)))
+  spans = around(@syncs, place).map(sync => carry(reading, sync.right, sync.left, :for_gaps))
+  found = try narrowest(spans)
   if is_near_jump(@left_jumps, found) { none } else { found }
 }
 
 // At some instant, one clock showed `from` and another showed `to`. Returns what the second showed
 // when the first showed `reading`.
-fn carry(reading: Span, from: Span, to: Span) -> Span {
+fn carry(reading: Span, from: Span, to: Span, drift: Drift) -> Span {
   // Whatever the clocks really showed, the result has the truth, if they drift no more than
   // allowed.
   claim every first_then: Int, first_now: Int, second_then: Int, second_now: Int {
@@ -96,8 +98,8 @@ fn carry(reading: Span, from: Span, to: Span) -> Span {
 
   elapsed = reading.minus(from)
   Span {
-    low: to.low + elapsed.low - max_drift(elapsed.low),
-    high: to.high + elapsed.high + max_drift(elapsed.high),
+    low: to.low + elapsed.low - drift.most_in(elapsed.low),
+    high: to.high + elapsed.high + drift.most_in(elapsed.high),
   }
 }
 
@@ -106,7 +108,7 @@ spec fn keep_time(first: Int, second: Int) -> Bool {
   ((second - first).abs() - 2) * 1_000_000 <= first.abs() * 100
 }
 
-fn max_drift(elapsed: Int) -> Int { elapsed.abs().ceil_div(drift_period) + rounding }
+fn Drift.most_in(self, elapsed: Int) -> Int { elapsed.abs().ceil_div(@period) + rounding }
 
 fn narrowest(spans: [Span]) -> Span? {
   // Combining several checks never loses a value that they all allow.
@@ -123,9 +125,18 @@ fn narrowest(spans: [Span]) -> Span? {
   common
 }
 
+// Returns the syncs of the left shoe's checks, and those of the right's.
+fn syncs_of(left: [Check], right: [Check], drift: Drift) -> (List<Sync>, List<Sync>) {
+  by_left =
+    paired(left, right, drift).map(((own, other, check)) => Sync { left: own, right: other, check })
+  by_right =
+    paired(right, left, drift).map(((own, other, check)) => Sync { left: other, right: own, check })
+  (by_left, by_right)
+}
+
 // Returns what the shoe's own clock and the other shoe's showed as each check was answered. A check
 // is left out if the other shoe made none in the same run of the collector.
-fn paired(own: [Check], other: [Check]) -> List<(Span, Span, Check)> {
+fn paired(own: [Check], other: [Check], drift: Drift) -> List<(Span, Span, Check)> {
   claim every instants: List<Instant>, foot: Foot {
     if all_keep_time(instants)
         and are_true(own, foot, instants)
@@ -150,12 +161,12 @@ fn paired(own: [Check], other: [Check]) -> List<(Span, Span, Check)> {
 
   own.filter_map(check => {
     partner = try nearest(try others_by_run.get(check.run), check.answer)
-    (round_trip(check), shoe_time_at(check.answer, partner), check)
+    (round_trip(check), shoe_time_at(check.answer, partner, drift), check)
   })
 }
 
 // Returns what the shoe that made `check` showed when the collector showed `answer`, in that run.
-fn shoe_time_at(answer: Reading, check: Check) -> Span {
+fn shoe_time_at(answer: Reading, check: Check, drift: Drift) -> Span {
   claim every instants: List<Instant>, foot: Foot {
     if all_keep_time(instants) and is_true(check, foot, instants) {
       every now in instants {
@@ -164,7 +175,7 @@ fn shoe_time_at(answer: Reading, check: Check) -> Span {
     }
   }
 
-  carry(Span.around(answer, 0), Span.around(check.answer, 0), round_trip(check))
+  carry(Span.around(answer, 0), Span.around(check.answer, 0), round_trip(check), drift)
 }
 
 fn nearest(checks: [Check], answer: Int) -> Check? {
@@ -185,7 +196,9 @@ fn all_agree(syncs: [Sync]) -> Bool {
     if all_keep_time(instants) and (every sync in syncs { sync.is_among(instants) }) { result }
   }
 
-  syncs.all(a => syncs.all(b => carry(b.right, a.right, a.left).overlap(b.left) is not none))
+  syncs.all(
+    a => syncs.all(b => carry(b.right, a.right, a.left, :for_gaps).overlap(b.left) is not none)
+  )
 }
 
 // ## Jumps
@@ -202,14 +215,14 @@ fn find_jumps(own: [Sync], foot: Foot) -> List<Span> {
 
   // If the clock went back, this order mixes the syncs of all the times that it showed twice.
   syncs = own.sorted_by(sync => sync.time(foot))
-  contradictions(syncs).map(jump => Span {
+  contradictions(syncs, :for_gaps).map(jump => Span {
     low: syncs[max(jump.before - jump_margin, 0)].time(foot),
     high: syncs[min(jump.after + jump_margin, syncs.size - 1)].time(foot),
   })
 }
 
 // Follows the syncs in the order given, and starts afresh at each that contradicts an earlier one.
-fn contradictions(syncs: [Sync]) -> List<Jump> {
+fn contradictions(syncs: [Sync], drift: Drift) -> List<Jump> {
   claim every jump in result {
     jump.before < jump.after < syncs.size
       and not could_be_true(syncs[jump.before], syncs[jump.after])
@@ -221,13 +234,13 @@ fn contradictions(syncs: [Sync]) -> List<Jump> {
   var floor = syncs.first() else return jumps
   var ceiling = floor
   for at, sync in syncs {
-    if agree(floor, sync) and agree(ceiling, sync) {
-      if sync.lead().low >= floor.lead_at(sync).low { floor = sync }
-      if sync.lead().high <= ceiling.lead_at(sync).high { ceiling = sync }
+    if agree(floor, sync, drift) and agree(ceiling, sync, drift) {
+      if sync.lead().low >= floor.lead_at(sync, drift).low { floor = sync }
+      if sync.lead().high <= ceiling.lead_at(sync, drift).high { ceiling = sync }
       continue
     }
 
-    before = syncs[..at].find_last_where(earlier => not agree(earlier, sync))
+    before = syncs[..at].find_last_where(earlier => not agree(earlier, sync, drift))
       else panic("the floor or the ceiling disagrees")
     jumps.push(Jump { before, after: at })
     floor = sync
@@ -237,11 +250,11 @@ fn contradictions(syncs: [Sync]) -> List<Jump> {
   jumps
 }
 
-fn agree(a: Sync, b: Sync) -> Bool {
+fn agree(a: Sync, b: Sync, drift: Drift) -> Bool {
   claim if could_be_true(a, b) { result }
 
-  carry(b.right, a.right, a.left).overlap(b.left) is not none
-    and carry(a.right, b.right, b.left).overlap(a.left) is not none
+  carry(b.right, a.right, a.left, drift).overlap(b.left) is not none
+    and carry(a.right, b.right, b.left, drift).overlap(a.left) is not none
 }
 
 fn is_near_jump(jumps: [Span], reading: Span) -> Bool {
@@ -257,8 +270,8 @@ fn Sync.time(self, foot: Foot) -> Int {
 fn Sync.lead(self) -> Span { @left.minus(@right) }
 
 // Returns what the lead could have drifted to by the time of another sync.
-fn Sync.lead_at(self, other: Sync) -> Span {
-  @lead().minus(Span.around(0, max_drift(other.time(:right) - @time(:right))))
+fn Sync.lead_at(self, other: Sync, drift: Drift) -> Span {
+  @lead().minus(Span.around(0, drift.most_in(other.time(:right) - @time(:right))))
 }
 
 // ## What the clocks really showed

@@ -146,7 +146,7 @@ test "a left clock that goes back by a minute puts nobody in the air" {
 }
 
 type JumpSecond = Int where 150 <= it <= 250
-type JumpSize = Int where 60_000 <= it <= 100 * second  // It's too large to pass for drift.
+type JumpSize = Int where 60_000 <= it <= 100 * second  // No gap takes it for drift.
 type Interval = Int where 1 <= it <= 6                  // in fives of seconds
 type CheckCount = Int where 0 <= it <= 16
 
@@ -243,6 +243,7 @@ test "a lap has no pace if a clock jumps in it, and has its own if the checks ru
 
   // The checks leave the jump's time open, from `earliest` until `latest`.
   var earliest = seconds * second, latest = seconds * second
+  var silences = List<Span>()
   for side in Foot.all {
     edit shoe = if side == :left { log.left } else { log.right }
     shoe.checks.retain(check => {
@@ -258,8 +259,21 @@ test "a lap has no pace if a clock jumps in it, and has its own if the checks ru
     next = shoe.checks.partition_point(check => check.answer < seconds * second)
     earliest = min(earliest, shoe.checks[next - 1].answer)
     latest = max(latest, shoe.checks[next].answer)
+    silences.push(Span { low: shoe.checks[next - 1].answer, high: shoe.checks[next].answer })
     if culprit is :during_restart(_) { restart(edit shoe, seconds) }
   }
+
+  // Clocks drift between one shoe's checks. Across a restart, each is also tied to the other
+  // shoe's.
+  (a, b) = (silences[0], silences[silences.size - 1])
+  drifting = min(a.high - a.low, b.high - b.low)
+    + if culprit is :during_restart(_) {
+      (a.low - b.low).abs() + (a.high - b.high).abs()
+    } else {
+      0
+    }
+
+  could_be_drift = size <= drifting / 999 + 10
 
   // A lap can't be cleared if it has times that a clock may have shown twice.
   margin = second + if moved < 0 or culprit is :during_restart(_) { size } else { 0 }
@@ -268,7 +282,7 @@ test "a lap has no pace if a clock jumps in it, and has its own if the checks ru
   for lap in found {
     (start, end) = ((120 * lap.number - 119) * second, (120 * lap.number + 1) * second)
     if start < seconds * second <= end {
-      expect lap.pace is none
+      expect lap.pace is none or (could_be_drift and lap.pace is some(299..=301))
     } else if end < earliest - margin or latest + margin < start {
       expect lap.pace == 300
     } else {
@@ -322,4 +336,69 @@ test "a right-shoe lap with an end near a jump isn't listed" {
   var log = five_laps(laps_from: :right)
   jump(edit log.right, 243, 20 * second)
   expect laps.analyze(log).laps.map(lap => lap.number) == [1, 4, 5]
+}
+
+test "a right clock that jumps far ahead during a restart costs the laps within that of it" {
+  var log = five_laps()
+  jump(edit log.right, 300, 100 * second)
+  restart(edit log.left, 300)
+  restart(edit log.right, 300)
+  expect paces(log) == [300, 0, 0, 0, 300]
+}
+
+// ## Drift that only a pace allows
+
+// The collector's clock runs fast by this many parts per million.
+fn speed_up_collector(edit log: WalkLog, rate: Int) {
+  for foot in Foot.all {
+    edit shoe = if foot == :left { log.left } else { log.right }
+    for edit check in shoe.checks { check.answer += (check.answer * rate).floor_div(1_000_000) }
+  }
+}
+
+test "a collector's clock may be 1,000 parts per million off before it costs the paces" {
+  var athlete = shoes_from_1000()
+  athlete.slow_lap()
+  athlete.fast_lap()
+  var log = athlete.log()
+  rate = each(200, 1_000, 1_010, 2_000)
+  speed_up_collector(edit log, each(rate, -rate))
+  expect paces(log) == if rate <= 1_000 { [300, 250] } else { [0, 0] }
+}
+
+test "a shoe that's 200 parts per million off leaves the paces, but no verdicts" {
+  var athlete = shoes_from_1000()
+  athlete.right.rate = 200
+  athlete.fast_lap()
+  expect paces(athlete.log()) == [250]
+  expect laps.analyze(athlete.log()).strides.all(stride => stride.verdict == :undecided(:no_clock))
+}
+
+test "between checks that are 5 seconds apart, a jump of 5 ms passes for drift" {
+  var log = five_laps()
+  edit shoe = if each(Foot.all) == :left { log.left } else { log.right }
+  (size, pace) = each((5_000, 300), (5_020, 0))
+  jump(edit shoe, 300, each(size, -size))
+  expect paces(log) == [300, 300, pace, 300, 300]
+}
+
+type LooseRate = Int where -499 <= it <= 499
+
+test "clocks within 1,000 parts per million cost no pace, whichever checks a restart loses" (
+  rates: [LooseRate; 3],
+  lost: [CheckCount; 2],
+) {
+  var athlete = shoes_from_1000()
+  athlete.left.rate = rates[0]
+  athlete.right.rate = rates[1]
+  for _ in 0..3 { athlete.slow_lap() }
+  var log = athlete.log()
+  for foot in Foot.all {
+    edit shoe = if foot == :left { log.left } else { log.right }
+    restart(edit shoe, 180)
+    shoe.checks.remove_range(36 - lost[Int(foot)], 36 + lost[Int(foot)])
+  }
+
+  speed_up_collector(edit log, rates[2])
+  expect paces(log) == [300, 300, 300]
 }

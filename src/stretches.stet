@@ -12,18 +12,16 @@ type Stretches {
   on_right_clock: List<Stretch>,  // This needs no checks from the left shoe.
 }
 
-fn Stretches.new(left: [Check], right: [Check], by_left: [Sync], by_right: [Sync]) -> Stretches {
+fn Stretches.new(left: [Check], right: [Check]) -> Stretches {
   claim every instants: List<Instant> {
     if all_keep_time(instants)
         and are_true(left, :left, instants)
-        and are_true(right, :right, instants)
-        and are_true(by_right.map(sync => sync.check), :right, instants)
-        and (every sync in by_left { sync.is_among(instants) })
-        and (every sync in by_right { sync.is_among(instants) }) {
+        and are_true(right, :right, instants) {
       result.show_no_jump()
     }
   }
 
+  (by_left, by_right) = syncs_of(left, right, :for_paces)
   Stretches {
     on_timeline: [
       cut(with_collector(left), jumps_within_runs(left), :left),
@@ -63,8 +61,8 @@ fn cut(syncs: [Sync], jumps: [Jump], jumper: Foot) -> List<Stretch> {
     // The jump may have come just before the later check, or just after the earlier one.
     (latest, earliest) = match jumper {
       :left => (
-        carry(after.right, before.right, before.left),
-        carry(before.right, after.right, after.left),
+        carry(after.right, before.right, before.left, :for_paces),
+        carry(before.right, after.right, after.left, :for_paces),
       )
       :right => (after.left, before.left)
     }
@@ -101,11 +99,13 @@ fn jumps_within_runs(checks: [Check]) -> List<Jump> {
     }
   }
 
-  contradictions(syncs).filter(jump => checks[jump.before].run == checks[jump.after].run)
+  contradictions(syncs, :for_paces)
+    .filter(jump => checks[jump.before].run == checks[jump.after].run)
 }
 
 fn jumps_across_runs(syncs: [Sync]) -> List<Jump> {
-  contradictions(syncs).filter(jump => syncs[jump.before].check.run != syncs[jump.after].check.run)
+  contradictions(syncs, :for_paces)
+    .filter(jump => syncs[jump.before].check.run != syncs[jump.after].check.run)
 }
 
 // In these syncs, the shoe's clock stands for the left one and the collector's for the right.

@@ -1,8 +1,25 @@
-// How numbers and reasons are written for the coach.
+// How numbers, verdicts and reasons are written for the coach.
 import ./laps { Pace }
 import ./paces { Band }
 import ./tallies { Sample }
-import ./verdicts { Doubt }
+import ./verdicts { Doubt, Kind, Limit }
+
+pub table Terms | grounded: Str | airborne: Str | flight: Str {
+  plain         | "grounded"    | "airborne"    | "flight"
+  with_limit    | "unseen"      | "visible"     | "visible flight"
+}
+
+pub fn Terms.at(limit: Limit?) -> Terms {
+  if limit is none { :plain } else { :with_limit }
+}
+
+pub fn Terms.word_for(self, kind: Kind) -> Str {
+  match kind {
+    :grounded => @grounded
+    :airborne => @airborne
+    :undecided => "undecided"
+  }
+}
 
 pub fn pace(seconds: Pace) -> Text { "{seconds / 60}:{(seconds % 60).zero_pad(2)}" }
 

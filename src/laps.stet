@@ -5,6 +5,7 @@ import ./reports { Contact, Foot, LapNumber, Meters, ShoeLog, Split, WalkLog }
 import ./stops { StoppedTime }
 import ./strides { Stride }
 import ./truth { TrueWalk }
+import ./verdicts { Limit }
 
 // This is in seconds a kilometer, so less is faster. Nobody walks faster than 2:30.
 pub type Pace = Int where it >= 150
@@ -25,6 +26,7 @@ pub data Analysis {
   strides: List<Stride>,
   laps: List<Lap>,             // in the order they began
   outside_laps: List<Stride>,  // such as a warm-up, or a lap that hasn't been reported yet
+  limit: Limit? = none,        // the one that the verdicts go by
 }
 
 pub fn analyze(log: WalkLog) -> Analysis {
@@ -97,6 +99,16 @@ pub fn analyze(log: WalkLog) -> Analysis {
   analysis = group_by_lap(strides.interleave(left, right), empty_laps(log, clocks, stopped_time))
   prove every lap in analysis.laps { lap.is_reported(log, clocks, stopped_time) }
   analysis
+}
+
+// Returns the walk as a judge would see it.
+pub fn Analysis.over(self, limit: Limit) -> Analysis {
+  Analysis {
+    strides: @strides.map(stride => stride.over(limit)),
+    laps: @laps.map(lap => Lap { ..lap, strides: lap.strides.map(stride => stride.over(limit)) }),
+    outside_laps: @outside_laps.map(stride => stride.over(limit)),
+    limit,
+  }
 }
 
 spec fn has_pair_from(contacts: [Contact?], at: Int) -> Bool {

@@ -1,6 +1,6 @@
 // The page with a line for each stride. It can be very long, so its columns have fixed widths and
 // it's written a line at a time.
-import ./figures
+import ./figures { Terms }
 import ./laps { Analysis }
 import ./reports { LapNumber }
 import ./verdicts { Kind, Verdict }
@@ -22,7 +22,7 @@ pub fn page(analysis: Analysis, filter: Filter) -> Text {
         lap.map(number => "{number}") else "-",
         gap.map(span => figures.signed_milliseconds(span.middle(), 3)) else "-",
         gap.map(span => figures.milliseconds(span.uncertainty(), 3)) else "-",
-        describe(stride.verdict),
+        describe(stride.verdict, Terms.at(analysis.limit)),
       )
     )
   }
@@ -37,7 +37,7 @@ fn line(stride: Str, time: Str, lap: Str, gap: Str, uncertainty: Str, verdict: S
 
 fn time_since(start: Int?, time: Int?) -> Text? { figures.stopwatch((try time) - (try start)) }
 
-fn describe(verdict: Verdict) -> Text {
-  :undecided(doubt) = verdict else return verdict.kind().name
+fn describe(verdict: Verdict, terms: Terms) -> Text {
+  :undecided(doubt) = verdict else return terms.word_for(verdict.kind())
   "undecided ({figures.reason(doubt)})"
 }

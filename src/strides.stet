@@ -3,7 +3,7 @@
 import ./footfalls { Footfall }
 import ./reports { Foot }
 import ./truth { describes, TrueWalk }
-import ./verdicts { Verdict }
+import ./verdicts { Limit, Verdict }
 
 pub data Stride {
   foot: Foot,   // the one that pushed off
@@ -13,6 +13,10 @@ pub data Stride {
 
   // Its gap is measured, and the four contacts that a flight takes have arrived and are trusted.
   is_complete: Bool,
+}
+
+pub fn Stride.over(self, limit: Limit) -> Stride {
+  Stride { ..self, verdict: @verdict.over(limit) }
 }
 
 // A timed contact's place among its foot's footfalls, and about when it ended.

@@ -62,6 +62,39 @@ test "verdicts match the true gaps, whatever is lost and however lopsided the ne
   }
 }
 
+test "at any limit, verdicts match the true gaps, and a higher one makes no more visible" (
+  steps: List<(Gap, u8)>,
+  delays: [Delay; 4],
+  limits: [Limit; 2],
+) {
+  athlete = Walker {
+    left: SimulatedShoe { zero: 0, rate: 49, out: delays[0], back: delays[1] },
+    right: SimulatedShoe { zero: 123_456_789, rate: -49, out: delays[2], back: delays[3] },
+    gaps: steps.map(step => step.0 + 50_000),
+  }
+
+  var log = athlete.log()
+  for step, (_, luck) in steps {
+    if luck % 5 == 1 { lose(edit log, step) }
+  }
+
+  plain = laps.analyze(log)
+  limit = min(limits[0], limits[1])
+  (seen, higher) = (plain.over(limit), plain.over(max(limits[0], limits[1])))
+  expect names(seen.strides) == names(plain.strides)
+  for at, stride in seen.strides {
+    excess = athlete.true_gap(stride.foot, stride.number) - 1_000 * limit
+    expect stride.verdict.gap() == plain.strides[at].verdict.gap()
+    if higher.strides[at].verdict is :airborne(_) { expect stride.verdict is :airborne(_) }
+    gap = stride.verdict.gap() else continue
+    match stride.verdict.kind() {
+      :airborne => expect excess > 0
+      :grounded => expect excess <= 0
+      :undecided => expect excess.abs() <= 2 * gap.uncertainty()
+    }
+  }
+}
+
 test "the stride after a lost contact can still be grounded" {
   var log = Walker { gaps: [0, -4_001, 0] }.log()
   lose(edit log, 0)

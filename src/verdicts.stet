@@ -7,6 +7,10 @@ import ./truth { describes, is_in_the_air, TrueContact }
 // A longer gap than this many microseconds means that the sensors missed something.
 const longest_flight = 200_000
 
+// A judge sees only the flights that are longer than this many milliseconds.
+pub type Limit = Int where 1 <= it <= 100
+
+// With a limit, `grounded` stands for unseen and `airborne` for visible.
 pub type Verdict = grounded(gap: Span) | airborne(gap: Span) | undecided(Doubt)
 
 pub type Doubt =
@@ -32,6 +36,14 @@ pub fn Verdict.gap(self) -> Span? {
     :grounded(gap) | :airborne(gap) | :undecided(:too_close(gap)) => gap
     :undecided(_) => none
   }
+}
+
+// Judges the stride again, by its gap and uncertainty as the coach reads them.
+pub fn Verdict.over(self, limit: Limit) -> Verdict {
+  gap = @gap() else return self
+  if gap.middle() - gap.uncertainty() > 1_000 * limit { return :airborne(gap) }
+  if gap.middle() + gap.uncertainty() <= 1_000 * limit { return :grounded(gap) }
+  :undecided(:too_close(gap))
 }
 
 // Judges the stride from `own[at]` to `other[partner]`. The claims hold for any partner, so a wrong

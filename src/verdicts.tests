@@ -42,3 +42,13 @@ test "a flight of exactly 200 ms is called, and a longer one isn't" {
   (gap, kind) = each((200_000, Kind.airborne), (200_001, Kind.undecided))
   expect judge(own, 0, [down(0, 20_000), down(300_000 + gap, 800_000)], 1).kind() == kind
 }
+
+test "a stride with no gap stays undecided at any limit, for the same reason" (limit: Limit) {
+  verdict = Verdict.undecided(each(Doubt.no_report, :no_clock, :out_of_step, :barely_out_of_step))
+  expect verdict.over(limit) == verdict
+}
+
+test "a limit goes by the uncertainty that's shown, which is rounded up" {
+  gap = Span { low: 37_999, high: 40_000 }
+  expect Verdict.airborne(gap).over(40) == :undecided(:too_close(gap))
+}

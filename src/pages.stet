@@ -1,14 +1,12 @@
 // The tables that the coach reads. Every line of a page ends with a newline.
 import unicode
 import ./fatigue { Halves }
-import ./figures
+import ./figures { Terms }
 import ./laps { Analysis }
 import ./paces
 import ./reports { WalkName }
 import ./state { Walk }
 import ./tallies { Tally }
-
-const tally_headings: List<Text> = ["grounded", "airborne", "undecided", "share", "gap ms"]
 
 pub fn walk_list(all: [(WalkName, Walk)]) -> Text {
   var rows: List<List<Text>> = [["walk", "first heard", "strides"]]
@@ -21,7 +19,8 @@ pub fn walk_list(all: [(WalkName, Walk)]) -> Text {
 }
 
 pub fn lap_list(analysis: Analysis) -> Text {
-  var rows: List<List<Text>> = [tally_heading(["lap", "meters", "pace", "stopped"])]
+  terms = Terms.at(analysis.limit)
+  var rows: List<List<Text>> = [tally_heading(["lap", "meters", "pace", "stopped"], terms)]
   for lap in analysis.laps {
     pace = lap.pace.map(seconds => figures.pace(seconds)) else "-"
     stopped = figures.whole_seconds(lap.stopped)
@@ -38,7 +37,7 @@ pub fn lap_list(analysis: Analysis) -> Text {
 // A pace that was walked in both halves has a row for each, and one for their total.
 pub fn pace_list(analysis: Analysis) -> Text {
   halves = Halves.of(analysis.laps)
-  var rows: List<List<Text>> = [tally_heading(["pace", "half"])]
+  var rows: List<List<Text>> = [tally_heading(["pace", "half"], Terms.at(analysis.limit))]
   for band in paces.bands(analysis.laps) {
     label = figures.paces_of(band)
     first = halves.first.first_where(part => part.fastest == band.fastest)
@@ -53,16 +52,19 @@ pub fn pace_list(analysis: Analysis) -> Text {
   table_of_numbers(rows)
 }
 
-pub fn leg_list(left: Tally, right: Tally, both: Tally) -> Text {
+pub fn leg_list(left: Tally, right: Tally, both: Tally, terms: Terms) -> Text {
   table_of_numbers([
-    tally_heading(["push-off"]),
+    tally_heading(["push-off"], terms),
     tally_row(["left"], left),
     tally_row(["right"], right),
     tally_row(["both"], both),
   ])
 }
 
-fn tally_heading(labels: List<Text>) -> List<Text> { labels + tally_headings }
+fn tally_heading(labels: List<Text>, terms: Terms) -> List<Text> {
+  headings: List<Text> = [terms.grounded, terms.airborne, "undecided", "share", "gap ms"]
+  labels + headings
+}
 
 fn tally_row(labels: List<Text>, tally: Tally) -> List<Text> {
   cells: List<Text> = [

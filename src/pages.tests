@@ -3,6 +3,7 @@ import ./laps
 import ./reports { Contact, Foot, Split, WalkLog }
 import ./stride_list
 import ./summary
+import ./verdicts { Limit }
 import ./walker
 import ./workout { Workout, second, step_time }
 
@@ -156,8 +157,9 @@ fn rows_of(page: Str) -> List<List<Text>> {
 }
 
 // Counts these rows of STRIDES by their verdicts, as the other pages show them.
-fn counted(listed: [List<Text>]) -> List<Text> {
-  ["grounded", "airborne", "undecided"].map(kind => "{listed.count(row => row[5] == kind)}")
+fn counted(listed: [List<Text>], limit: Limit?) -> List<Text> {
+  (clear, lifting) = if limit is none { ("grounded", "airborne") } else { ("unseen", "visible") }
+  [clear, lifting, "undecided"].map(kind => "{listed.count(row => row[5] == kind)}")
 }
 
 fn seconds_in(pace: Str) -> Int? {
@@ -190,19 +192,21 @@ test "every page counts the strides that STRIDES lists, whatever is lost and how
     if luck % 8 == 3 { shoe.contacts[at / 2] = none }
   }
 
-  analysis = laps.analyze(log)
+  limit: Limit? = each(none, some(2))
+  var analysis = laps.analyze(log)
+  if limit is some(milliseconds) { analysis = analysis.over(milliseconds) }
   listed = rows_of(stride_list.page(analysis, stride_list.Filter {}))
   expect listed.size == 32 and Set.of(listed.map(row => row[0])).size == 32
 
   [left, right, both] = rows_of(summary.page(analysis)).last_items(3) else panic("it has 3 rows")
-  expect left[1..4] == counted(listed.filter(row => row[0].starts_with("L")))
-  expect right[1..4] == counted(listed.filter(row => row[0].starts_with("R")))
-  expect both[1..4] == counted(listed)
+  expect left[1..4] == counted(listed.filter(row => row[0].starts_with("L")), limit)
+  expect right[1..4] == counted(listed.filter(row => row[0].starts_with("R")), limit)
+  expect both[1..4] == counted(listed, limit)
 
   lap_rows = rows_of(lap_list(analysis).replace("none", "-"))
   expect listed.all(row => lap_rows.count(lap => lap[0] == row[2]) == 1)
   for lap in lap_rows {
-    expect lap[4..7] == counted(listed.filter(row => row[2] == lap[0]))
+    expect lap[4..7] == counted(listed.filter(row => row[2] == lap[0]), limit)
   }
 
   pace_rows = rows_of(pace_list(analysis))
@@ -210,7 +214,7 @@ test "every page counts the strides that STRIDES lists, whatever is lost and how
   for band, rows in pace_rows.group_by(row => row[0]) {
     numbers = lap_rows.filter(lap => is_among(lap[2], band)).map(lap => lap[0])
     in_band = listed.filter(row => numbers.has(row[2]))
-    expect rows[rows.size - 1][2..5] == counted(in_band)
+    expect rows[rows.size - 1][2..5] == counted(in_band, limit)
 
     halves = rows.filter(row => row[1] != "both")
     expect halves.sum(row => row[2..5].filter_map(cell => cell.to_int()).sum()) == in_band.size

@@ -1,12 +1,13 @@
 // The page that tells the coach what a walk showed, in a few sentences.
 import ./fatigue { Halves }
-import ./figures
+import ./figures { Terms }
 import ./laps { Analysis }
 import ./legs
 import ./paces { Band, Onset }
 import ./pages
 import ./strides { Stride }
 import ./tallies { Sample, Tally }
+import ./verdicts { Limit }
 
 const min_growth = 1_000  // A change of fewer microseconds is finer than the sensors.
 
@@ -15,55 +16,61 @@ pub fn page(analysis: Analysis) -> Text {
   right = Tally.of(tallies.of_leg(analysis.strides, :right))
   bands = paces.bands(analysis.laps)
   halves = Halves.of(analysis.laps)
-  """
-    Pace:      {pace_finding(paces.onset(bands))}
-    At worst:  {pace_finding(paces.onset(bands.map(band => band.at_worst())))}
-    Leg:       {leg_finding(left.for_comparing_legs(), right.for_comparing_legs())}
+  terms = Terms.at(analysis.limit)
+  limit_line(analysis.limit) + """
+    Pace:      {pace_finding(paces.onset(bands), terms)}
+    At worst:  {pace_finding(paces.onset(bands.map(band => band.at_worst())), terms)}
+    Leg:       {leg_finding(left.for_comparing_legs(), right.for_comparing_legs(), terms)}
     Fatigue:   {fatigue_finding(halves)}
-    1st half:  {pace_finding(paces.onset(halves.first))}
-    2nd half:  {pace_finding(paces.onset(halves.second))}
+    1st half:  {pace_finding(paces.onset(halves.first), terms)}
+    2nd half:  {pace_finding(paces.onset(halves.second), terms)}
     Timing:    {timing_finding(analysis.strides)}
     Undecided: {doubts(analysis.strides)}
 
-    {pages.leg_list(left, right, Tally.of(analysis.strides))}
+    {pages.leg_list(left, right, Tally.of(analysis.strides), terms)}
     """
 }
 
-fn pace_finding(onset: Onset) -> Text {
+fn limit_line(limit: Limit?) -> Text {
+  milliseconds = limit else return ""
+  "Limit:     Only flights over {milliseconds} ms count as lifting.\n"
+}
+
+fn pace_finding(onset: Onset, terms: Terms) -> Text {
   match onset {
     :unknown => "No pace has enough decided strides yet."
-    :not_seen(band) => "No lifting seen, even at {with_share(band)}."
-    :too_close(band) => "Too close to call at {with_range(band)}."
-    :starts(band) => "Lifting starts at {with_share(band)}."
-    :throughout(band) => "Lifting at every pace, even {with_share(band)}."
-    :uneven(lifting, faster) =>
-      "Lifting at {with_share(lifting)}, but not seen at the faster {with_share(faster)}."
-    :maybe_uneven(lifting, faster) =>
-      "Lifting at {with_share(lifting)}, but too close to call at the faster {with_range(faster)}."
+    :not_seen(band) => "No lifting seen, even at {with_share(band, terms)}."
+    :too_close(band) => "Too close to call at {with_range(band, terms)}."
+    :starts(band) => "Lifting starts at {with_share(band, terms)}."
+    :throughout(band) => "Lifting at every pace, even {with_share(band, terms)}."
+    :uneven(lifting, faster) => "Lifting at {with_share(lifting, terms)}, "
+      + "but not seen at the faster {with_share(faster, terms)}."
+    :maybe_uneven(lifting, faster) => "Lifting at {with_share(lifting, terms)}, "
+      + "but too close to call at the faster {with_range(faster, terms)}."
   }
 }
 
-fn with_share(band: Band) -> Text {
-  "{figures.paces_of(band)} /km ({figures.airborne_share(band.tally.complete)} airborne)"
+fn with_share(band: Band, terms: Terms) -> Text {
+  "{figures.paces_of(band)} /km ({figures.airborne_share(band.tally.complete)} {terms.airborne})"
 }
 
-fn with_range(band: Band) -> Text {
+fn with_range(band: Band, terms: Terms) -> Text {
   least = figures.airborne_share(band.tally.complete).trim_suffix("%")
   most = figures.airborne_share(band.at_worst().tally.complete)
-  "{figures.paces_of(band)} /km ({least}-{most} airborne)"
+  "{figures.paces_of(band)} /km ({least}-{most} {terms.airborne})"
 }
 
-fn leg_finding(left: Sample, right: Sample) -> Text {
+fn leg_finding(left: Sample, right: Sample, terms: Terms) -> Text {
   // The coach is never told of a leg whose lead the clocks could explain.
   claim if result.starts_with("The left") { legs.is_surely_worse(left, right) }
   claim if result.starts_with("The right") { legs.is_surely_worse(right, left) }
 
   if legs.responsible(left, right) is some(foot) {
-    return "The {foot.name} leg pushes off into flight more often."
+    return "The {foot.name} leg pushes off into {terms.flight} more often."
   }
 
   if left.airborne + right.airborne == 0 {
-    "No stride was called airborne."
+    "No stride was called {terms.airborne}."
   } else {
     "Neither stands out by more than the clocks or chance could explain."
   }

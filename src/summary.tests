@@ -6,8 +6,9 @@ type Gap = Int where -30 <= it <= 30   // in milliseconds
 type Rate = Int where -49 <= it <= 49  // parts per million
 type Delay = Int where 0 <= it <= 20_000
 
-fn finding(log: WalkLog, label: Str) -> Text {
-  text = page(laps.analyze(log))
+fn finding(log: WalkLog, label: Str, over: Limit? = none) -> Text {
+  analysis = laps.analyze(log)
+  text = page(if over is some(limit) { analysis.over(limit) } else { analysis })
   [rest] = text.lines().filter_map(line => line.strip_prefix(label)) else panic("it has one line")
   rest.trim()
 }
@@ -229,4 +230,57 @@ test "gaps that are far too long don't hide a limp in the other leg" {
   var athlete = Workout {}
   athlete.lap_of(400, [20, 220, -20, -20, -20, -20])
   expect finding(athlete.log(), "Leg:") == "The left leg pushes off into flight more often."
+}
+
+// ## With a limit
+
+test "a limit names the leg whose flights a judge could see" {
+  var athlete = Workout {}
+  athlete.lap_of(400, [50, 25])
+  expect finding(athlete.log(), "Leg:").starts_with("Neither")
+  expect finding(athlete.log(), "Leg:", over: 40)
+    == "The left leg pushes off into visible flight more often."
+}
+
+test "no leg is named while the other's flights are too close to the limit" {
+  var athlete = on_a_slow_network()
+  athlete.lap_of(400, [60, 30])
+  log = athlete.log()
+  expect finding(log, "left", over: 40).words().list()[..3] == ["0", "198", "2"]
+  expect finding(log, "right", over: 40).words().list()[..3] == ["0", "0", "200"]
+  expect finding(log, "Undecided:", over: 40) == "199 too close, 3 no report"
+  expect finding(log, "Leg:", over: 40).starts_with("Neither")
+}
+
+test "a pace isn't cleared while its flights are too close to the limit" {
+  var athlete = on_a_slow_network()
+  athlete.lap_of(480, [20])
+  athlete.lap_of(400, [60, 20] + List.filled(18, 45))
+  log = athlete.log()
+  expect finding(log, "Pace:", over: 40) == "Too close to call at 4:10-4:14 /km (5-94% visible)."
+  expect finding(log, "At worst:", over: 40) == "Lifting starts at 4:10-4:14 /km (94% visible)."
+  expect finding(log, "Undecided:", over: 40) == "358 too close, 3 no report"
+}
+
+test "strides that a limit decides count toward the 20 that a finding needs" {
+  var athlete = on_a_slow_network()
+  for gap in [4, 10] { athlete.lap_of(400, [gap]) }
+  log = athlete.log()
+  expect finding(log, "Fatigue:") == "No pace has enough decided strides in both halves."
+  expect finding(log, "Fatigue:", over: 40)
+    == "At the same pace, gaps move 6.0 ms toward flight in the 2nd half."
+}
+
+test "at no limit does an error in the clocks get a leg of an even athlete blamed" (
+  gap: LongGap,
+  overlap: Overlap,
+  delays: [Delay; 4],
+  limit: Limit,
+) {
+  log = even_leaper(
+    each(gap, limit + gap % 10),
+    [delays[0], delays[1], delays[2], delays[3]],
+    overlap,
+  )
+  expect not finding(log, "Leg:", over: limit).contains("leg")
 }

@@ -7,13 +7,14 @@ import server/listener
 import server/rules
 import server/saved_state
 import server/store
+import ./figures { Terms }
 import ./laps { Analysis }
 import ./pages
 import ./reports { LapNumber, WalkName }
 import ./state { database, State }
 import ./stride_list
 import ./summary
-import ./verdicts
+import ./verdicts { Kind, Limit }
 
 const max_line_size = 1_024
 
@@ -22,11 +23,12 @@ pub const options: listener.Options = listener.Options {
   shutdown_timeout: 4s,
 }
 
-type Command = walks | show(WalkName, Page) | delete(WalkName)
+type Command = walks | show(WalkName, Page, Limit?) | bad_limit | delete(WalkName)
 type Page = report | laps | paces | strides(stride_list.Filter)
 
 table Rejection | message: Str {
   missing       | "no such walk"
+  bad_limit     | "bad limit"
   busy          | "busy"
 }
 
@@ -55,17 +57,35 @@ fn parse_command(line: [u8]) -> Command? {
   words = text.words().list()
   match words {
     ["walks"] => :walks
-    ["report", name] => :show(try WalkName.of(name), :report)
-    ["laps", name] => :show(try WalkName.of(name), :laps)
-    ["paces", name] => :show(try WalkName.of(name), :paces)
-    ["strides", name, ..] => :show(try WalkName.of(name), :strides(try parse_filter(words[2..])))
     ["delete", name] => :delete(try WalkName.of(name))
+    [page, name, ..] => parse_show(page, try WalkName.of(name), words[2..])
     else => none
   }
 }
 
-fn parse_filter(words: [Str]) -> stride_list.Filter? {
-  kind = verdicts.Kind.from_name(words.first() else "")
+// `rest` has the words after the walk's name, which may itself be "over".
+fn parse_show(page_name: Str, walk: WalkName, rest: [Str]) -> Command? {
+  ["over", word] =
+    rest.last_items(2) else return :show(walk, try parse_page(page_name, rest, :plain), none)
+  page = try parse_page(page_name, rest[..rest.size - 2], :with_limit)
+  limit = parse_limit(word) else return :bad_limit
+  :show(walk, page, limit)
+}
+
+fn parse_limit(word: Str) -> Limit? { Limit.of(try word.parse_digits(10)) }
+
+fn parse_page(name: Str, words: [Str], terms: Terms) -> Page? {
+  match (name, words) {
+    ("report", []) => :report
+    ("laps", []) => :laps
+    ("paces", []) => :paces
+    ("strides", _) => :strides(try parse_filter(words, terms))
+    else => none
+  }
+}
+
+fn parse_filter(words: [Str], terms: Terms) -> stride_list.Filter? {
+  kind = Kind.all.first_where(named => words.first() == terms.word_for(named))
   match words[if kind is none { 0 } else { 1 }..] {
     [] => stride_list.Filter { kind }
     [lap] => stride_list.Filter { kind, lap: try LapNumber.of(try lap.parse_digits(10)) }
@@ -94,12 +114,13 @@ fn run(command: Command) -> Text {
 
   match command {
     :walks => pages.walk_list(database.state().walks.all().to_list())
-    :show(name, page) => {
+    :show(name, page, limit) => {
       log = store.read_state(database.state(), state => state.log(name)) else fail Rejection.missing
 
       // This runs on another thread, since a clock check that's kept waiting is less exact.
-      cores.compute(() => render(laps.analyze(log), page)) else fail Rejection.busy
+      cores.compute(() => render(laps.analyze(log), page, limit)) else fail Rejection.busy
     }
+    :bad_limit => fail Rejection.bad_limit
     :delete(name) => {
       was_there = database.change(rules.no_caller(), (state, _) => state.delete(name))
       if was_there { "" } else { fail Rejection.missing }
@@ -107,7 +128,8 @@ fn run(command: Command) -> Text {
   }
 }
 
-fn render(analysis: Analysis, page: Page) -> Text {
+fn render(take analysis: Analysis, page: Page, over: Limit?) -> Text {
+  if over is some(limit) { analysis = analysis.over(limit) }
   match page {
     :report => summary.page(analysis)
     :laps => pages.lap_list(analysis)

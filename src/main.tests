@@ -431,3 +431,123 @@ test "a shoe that's given a walk's name with a space in it is told that it's bad
     expect send("left", "BFG1 REPORTS 7 ana maria L 11\nCOUNT 5") == "ERR 7 bad"
   })
 }
+
+// ## Limits
+
+// Returns the reply's lines after `OK n`, without their padding.
+fn rows(command: Str) -> List<Text> {
+  reply = ask(command)
+  reply.lines()[1..].map(line => line.words().list().join(" "))
+}
+
+fn three_racing_laps() -> WalkLog {
+  var athlete = Workout {}
+  for (steps, gap) in [(480, 20), (440, 30), (400, 50)] { athlete.lap_of(steps, [gap]) }
+  athlete.log()
+}
+
+test "the coach learns at what pace a judge could see the flights" {
+  with_server(() => {
+    upload("w", three_racing_laps())
+    expect ask("REPORT w OVER 40") == """
+      OK 14
+      Limit:     Only flights over 40 ms count as lifting.
+      Pace:      Lifting starts at 4:10-4:14 /km (100% visible).
+      At worst:  Lifting starts at 4:10-4:14 /km (100% visible).
+      Leg:       Neither stands out by more than the clocks or chance could explain.
+      Fatigue:   The two halves have no pace in common to compare.
+      1st half:  No lifting seen, even at 4:35-4:39 /km (0% visible).
+      2nd half:  Lifting at every pace, even 4:10-4:14 /km (100% visible).
+      Timing:    A typical gap is known to within 1.1 ms.
+      Undecided: 3 no report
+
+      push-off  unseen  visible  undecided  share  gap ms
+      left         459      199          2    30%   +30.0
+      right        460      199          1    30%   +30.0
+      both         919      398          3    30%   +30.0
+      """
+    expect rows("LAPS w over 40")[0]
+      == "lap meters pace stopped unseen visible undecided share gap ms"
+    expect rows("LAPS w over 40")[2] == "2 400 4:35 0 440 0 0 0% +30.0"
+    expect rows("PACES w OVER 25")[0] == "pace half unseen visible undecided share gap ms"
+    expect rows("PACES w OVER 25")[2] == "4:35-4:39 1st 0 440 0 100% +30.0"
+
+    higher = ask("REPORT w OVER 60")
+    expect higher.contains("Pace:      No lifting seen, even at 4:10-4:14 /km (0% visible).\n")
+    expect higher.contains("Leg:       No stride was called visible.\n")
+
+    plain = ask("REPORT w")
+    expect plain.starts_with("OK 13\nPace:      Lifting at every pace")
+    expect not plain.contains("Limit:") and not plain.contains("Runs:")
+  })
+}
+
+test "a bad limit leaves the connection open, even for an unknown walk" {
+  with_server(() => {
+    expect send("left", left_batch.replace("ana", "w")) == "OK 1"
+    for command in [
+      "REPORT w OVER 0",
+      "LAPS w OVER 101",
+      "PACES w OVER 4.5",
+      "LAPS nobody OVER forty",
+    ] {
+      expect ask(command) == "ERR bad limit"
+    }
+
+    for word in ["-1", "+40", "over", "99999999999999999999999"] {
+      expect ask("STRIDES w visible 1 OVER {word}") == "ERR bad limit"
+    }
+
+    expect ask("LAPS nobody OVER 40") == "ERR no such walk"
+    for limit in [1, 100] {
+      expect ask("REPORT w OVER {limit}").contains(" over {limit} ms ")
+    }
+  })
+}
+
+test "a walk may be named over" {
+  with_server(() => {
+    expect send("left", left_batch.replace("ana", "over")) == "OK 1"
+    expect rows("REPORT over")[0].starts_with("Pace:")
+    expect rows("REPORT over OVER 40")[0].starts_with("Limit:")
+    expect rows("STRIDES over 1").size == 4
+    expect rows("STRIDES over undecided 1 over 40").size == 4
+    expect ask("DELETE over") == "OK 0"
+  })
+}
+
+test "a misplaced limit, or a filter from the wrong set of verdicts, isn't a command" {
+  line = each(
+    "REPORT w OVER",
+    "REPORT OVER 40",
+    "REPORT w OVER 40 OVER 40",
+    "STRIDES w visible",
+    "STRIDES w unseen 1",
+    "STRIDES w airborne OVER 40",
+    "STRIDES w grounded OVER 0",
+    "STRIDES w OVER 40 visible",
+    "WALKS OVER 40",
+    "DELETE w OVER 40",
+    "DELETE w OVER 0",
+  )
+  with_server(() => {
+    expect send("left", left_batch.replace("ana", "w")) == "OK 1"
+    reply = write_bytes("stranger", "{line}\n", 1s)
+    expect reply.bytes() == "ERR unknown command\n" and reply.is_closed()
+    expect listed_walks() == ["w 4"]
+  })
+}
+
+test "coaches who ask at once each get their own limit" {
+  with_server(() => {
+    expect send("left", left_batch) == "OK 1" and send("right", right_batch) == "OK 1"
+    endings = ["OVER 10", "", "OVER 40"]
+    replies = simulate(
+      only: [],
+      () => tasks.map_index(3, i => ask("STRIDES ana {endings[i]}", "coach-{i}")),
+    )
+    for i, verdict in ["visible", "airborne", "unseen"] {
+      expect replies[i].contains("+25.001      3.095  {verdict}\n")
+    }
+  })
+}

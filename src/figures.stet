@@ -50,6 +50,7 @@ pub fn airborne_share(sample: Sample) -> Text {
 
 pub table reason(doubt: Doubt) -> Str {
   :too_close(_)       => "too close"
+  :blurred(_)         => "too close"
   :no_report          => "no report"
   :no_clock           => "no clock"
   :out_of_step        => "out of step"

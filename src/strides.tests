@@ -95,6 +95,15 @@ test "at any limit, verdicts match the true gaps, and a higher one makes no more
   }
 }
 
+test "a long flight isn't unseen, even if the clocks pair it with a contact that had ended" {
+  for delay in 0..=600_000 by 10_000 {
+    var athlete = Workout { right: SimulatedShoe { zero: 0, rate: 0, out: delay, back: 0 } }
+    athlete.lap_of(20, [90, 20])
+    seen = laps.analyze(athlete.log()).over(40)
+    expect Tally.of(tallies.of_leg(seen.strides, :left)).grounded == 0
+  }
+}
+
 test "the stride after a lost contact can still be grounded" {
   var log = Walker { gaps: [0, -4_001, 0] }.log()
   lose(edit log, 0)

@@ -54,7 +54,7 @@ fn Sample.of(strides: [Stride]) -> Sample {
   Sample {
     grounded: strides.count(stride => stride.verdict is :grounded(_)),
     airborne: strides.count(stride => stride.verdict is :airborne(_)),
-    too_close: strides.count(stride => stride.verdict is :undecided(:too_close(_))),
+    too_close: strides.count(stride => stride.verdict is :undecided(:too_close(_) | :blurred(_))),
     typical_gap: typical_gap(strides),
   }
 }

@@ -15,6 +15,7 @@ pub type Verdict = grounded(gap: Span) | airborne(gap: Span) | undecided(Doubt)
 
 pub type Doubt =
   | too_close(gap: Span)  // The gap is within the uncertainty.
+  | blurred(gap: Span)    // It's too close, and is measured to a contact that may have ended.
   | no_report             // A contact that would decide it hasn't been reported.
   | no_clock              // Such a contact's times can't be trusted.
   | out_of_step           // The feet didn't clearly take turns.
@@ -33,13 +34,16 @@ pub fn Verdict.kind(self) -> Kind {
 
 pub fn Verdict.gap(self) -> Span? {
   match self {
-    :grounded(gap) | :airborne(gap) | :undecided(:too_close(gap)) => gap
+    :grounded(gap) | :airborne(gap) | :undecided(:too_close(gap) | :blurred(gap)) => gap
     :undecided(_) => none
   }
 }
 
 // Judges the stride again, by its gap and uncertainty as the coach reads them.
 pub fn Verdict.over(self, limit: Limit) -> Verdict {
+  // Its real gap may run until the next landing.
+  if self is :undecided(:blurred(_)) { return self }
+
   gap = @gap() else return self
   if gap.middle() - gap.uncertainty() > 1_000 * limit { return :airborne(gap) }
   if gap.middle() + gap.uncertainty() <= 1_000 * limit { return :grounded(gap) }
@@ -78,7 +82,10 @@ fn decide(own: [Footfall], at: Size, other: [Footfall], partner: Size) -> Verdic
   liftoff = stance_at(own, at).liftoff
   landing = stance_at(other, partner)
   gap = landing.touchdown.minus(liftoff)
-  if gap.low <= 0 < gap.high { fail :too_close(gap) }
+  if gap.low <= 0 < gap.high {
+    if landing.liftoff.low < liftoff.high { fail :blurred(gap) }
+    fail :too_close(gap)
+  }
 
   if gap.high <= 0 {
     require_order(liftoff, landing.liftoff)

@@ -13,7 +13,7 @@ const slack = 2 * sensor_error + clocks.rounding
 // Up to this many contacts in a row may be far too late. More than that means a clock went back.
 const longest_burst = 8
 
-pub data Stance { touchdown: Span, liftoff: Span }
+pub data Stance { touchdown: Span, liftoff: Span, is_stop: Bool = false }
 
 // What's known of one contact. A foot has one of these for each number, so neighbors in its list
 // are consecutive contacts.
@@ -120,7 +120,7 @@ fn place_one(clocks: Clocks, foot: Foot, report: Contact?) -> Footfall {
   contact = report else return :missing
   touchdown = on_timeline(clocks, foot, contact.touchdown) else return :untimed
   liftoff = on_timeline(clocks, foot, contact.liftoff) else return :untimed
-  :timed(Stance { touchdown, liftoff })
+  :timed(Stance { touchdown, liftoff, is_stop: contact.is_long() })
 }
 
 // Whether this is a long contact during which its foot landed again. Its neighbors may be lost or

@@ -10,6 +10,7 @@ pub data Stride {
   number: Int,  // of that foot's contact
   time: Int?,   // about when it lifted, on the timeline, which is only used to sort and group
   verdict: Verdict,
+  is_from_stop: Bool,  // The contact that it pushed off from is a stop.
 
   // Its gap is measured, and the four contacts that a flight takes have arrived and are trusted.
   is_complete: Bool,
@@ -80,7 +81,8 @@ fn pushed_off_by(foot: Foot, own: [Footfall], other: [Footfall]) -> List<Stride>
     partner = if time is some(lifted) { find_partner(other_liftoffs, lifted) } else { 0 }
     verdict = verdicts.judge(own, at, other, partner)
     is_complete = verdict.gap() is not none and verdicts.has_four_contacts(own, at, other, partner)
-    strides.push(Stride { foot, number: at + 1, time, verdict, is_complete })
+    is_from_stop = own[at] is :timed(stance) and stance.is_stop
+    strides.push(Stride { foot, number: at + 1, time, verdict, is_from_stop, is_complete })
   }
 
   strides

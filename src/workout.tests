@@ -25,6 +25,13 @@ pub fn Workout.walk(edit self, steps: Int, gap: Int = 20) {
   }
 }
 
+// Takes one step whose contact lasts `extra` longer, which delays all that follows.
+pub fn Workout.linger(edit self, extra: Int, gap: Int) {
+  @walk(1, gap)
+  @contacts[@contacts.size - 1].liftoff += extra
+  @now += extra
+}
+
 // Each foot is down for all but one step's time of the stop.
 pub fn Workout.stop(edit self, length: Int) {
   @contacts.push(Contact { touchdown: @now, liftoff: @now + length - step_time })

@@ -24,7 +24,7 @@ pub const options: listener.Options = listener.Options {
 }
 
 type Command = walks | show(WalkName, Page, Limit?) | bad_limit | delete(WalkName)
-type Page = report | laps | paces | strides(stride_list.Filter)
+type Page = report | laps | paces | runs | strides(stride_list.Filter)
 
 table Rejection | message: Str {
   missing       | "no such walk"
@@ -79,6 +79,7 @@ fn parse_page(name: Str, words: [Str], terms: Terms) -> Page? {
     ("report", []) => :report
     ("laps", []) => :laps
     ("paces", []) => :paces
+    ("runs", []) => :runs
     ("strides", _) => :strides(try parse_filter(words, terms))
     else => none
   }
@@ -134,6 +135,7 @@ fn render(take analysis: Analysis, page: Page, over: Limit?) -> Text {
     :report => summary.page(analysis)
     :laps => pages.lap_list(analysis)
     :paces => pages.pace_list(analysis)
+    :runs => pages.run_list(analysis)
     :strides(filter) => stride_list.page(analysis, filter)
   }
 }

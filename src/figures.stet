@@ -1,6 +1,7 @@
 // How numbers, verdicts and reasons are written for the coach.
-import ./laps { Pace }
+import ./laps { Analysis, Pace }
 import ./paces { Band }
+import ./strides { Stride }
 import ./tallies { Sample }
 import ./verdicts { Doubt, Kind, Limit }
 
@@ -27,7 +28,15 @@ pub fn paces_of(band: Band) -> Text {
   "{pace(band.fastest)}-{pace(band.fastest + paces.band_width - 1)}"
 }
 
-pub fn stopwatch(micros: Int) -> Text {
+pub fn name_of(stride: Stride) -> Text { "{stride.foot.letter}{stride.number}" }
+
+// Times are counted from the walk's first stride.
+pub fn time_of(stride: Stride, analysis: Analysis) -> Text {
+  (some(start), some(time)) = (analysis.strides[0].time, stride.time) else return "-"
+  stopwatch(time - start)
+}
+
+fn stopwatch(micros: Int) -> Text {
   seconds = micros / 1_000_000
   "{seconds / 60}:{(seconds % 60).zero_pad(2)}.{micros / 100_000 % 10}"
 }

@@ -361,7 +361,7 @@ test "whatever fails, a batch is kept whole or not at all, and an acknowledged o
 }
 
 fn all_pages(walk: Str) -> List<Text> {
-  ["REPORT", "LAPS", "PACES", "STRIDES"].map(page => ask("{page} {walk}"))
+  ["REPORT", "LAPS", "PACES", "STRIDES", "RUNS"].map(page => ask("{page} {walk}"))
 }
 
 test "datagrams that are shuffled, repeated and split by a power cut give the same pages" (
@@ -489,7 +489,7 @@ test "a bad limit leaves the connection open, even for an unknown walk" {
       "REPORT w OVER 0",
       "LAPS w OVER 101",
       "PACES w OVER 4.5",
-      "LAPS nobody OVER forty",
+      "RUNS nobody OVER forty",
     ] {
       expect ask(command) == "ERR bad limit"
     }
@@ -498,7 +498,7 @@ test "a bad limit leaves the connection open, even for an unknown walk" {
       expect ask("STRIDES w visible 1 OVER {word}") == "ERR bad limit"
     }
 
-    expect ask("LAPS nobody OVER 40") == "ERR no such walk"
+    expect ask("RUNS nobody OVER 40") == "ERR no such walk"
     for limit in [1, 100] {
       expect ask("REPORT w OVER {limit}").contains(" over {limit} ms ")
     }
@@ -549,5 +549,73 @@ test "coaches who ask at once each get their own limit" {
     for i, verdict in ["visible", "airborne", "unseen"] {
       expect replies[i].contains("+25.001      3.095  {verdict}\n")
     }
+  })
+}
+
+// ## Runs
+
+test "the coach reads each run once, though it crosses laps" {
+  with_server(() => {
+    upload("w", three_racing_laps())
+    expect ask("RUNS w") == """
+      OK 2
+      from    to    time  lap  pace  left  right  longest ms
+      R1    R659  0:00.2    1  5:00   658    659       +50.0
+      """
+    expect rows("RUNS w OVER 60") == ["from to time lap pace left right longest ms"]
+  })
+}
+
+test "one leg's flights make a run" {
+  var athlete = Workout {}
+  athlete.lap_of(400, [50, 25])
+  with_server(() => {
+    upload("w", athlete.log())
+    expect rows("RUNS w OVER 40")[1..] == ["L2 L199 0:00.5 1 4:10 198 0 +50.0"]
+  })
+}
+
+table gap_of_step(step: Int) -> Int {
+  11..=15 or 21..=23 or 41..=43 or 46..=48 or 398..=403 => 50
+  25..=27 => 55
+  else    => 20
+}
+
+test "a run takes six visible strides, with at most one other between any two" {
+  var athlete = Workout {}
+  athlete.lap_of(400, List.filled_by(400, at => gap_of_step(at + 1)))
+  athlete.lap_of(480, List.filled_by(480, at => gap_of_step(at + 401)))
+  with_server(() => {
+    upload("w", athlete.log())
+    expect rows("RUNS w OVER 40")[1..]
+      == ["L11 L14 0:04.9 1 4:10 4 2 +55.0", "R199 L202 1:39.2 1 4:10 3 3 +50.0"]
+    expect rows("STRIDES w visible 2 OVER 40")[1..].map(row => "{row.cut(' ').0}")
+      == ["L201", "R201", "L202"]
+  })
+}
+
+test "a lost report cuts a run in two, until it arrives" {
+  var athlete = Workout {}
+  athlete.lap_of(400, [50])
+  var log = athlete.log()
+  log.right.contacts[99] = none
+  with_server(() => {
+    upload("w", log)
+    expect rows("RUNS w OVER 40")[1..]
+      == ["R1 L99 0:00.2 1 4:10 98 98 +50.0", "R101 R199 0:50.2 1 4:10 98 99 +50.0"]
+    upload("w", athlete.log())
+    expect rows("RUNS w OVER 40")[1..] == ["R1 R199 0:00.2 1 4:10 198 199 +50.0"]
+  })
+}
+
+test "a flight from a stop begins a new run" {
+  var athlete = Workout {}
+  athlete.walk(200, 50)
+  athlete.linger(3 * second, 50)
+  athlete.lap_of(199, [50])
+  with_server(() => {
+    upload("w", athlete.log())
+    expect rows("RUNS w OVER 40")[1..]
+      == ["R1 R100 0:00.2 1 4:10 99 100 +50.0", "L101 R199 0:53.0 1 4:10 99 99 +50.0"]
   })
 }

@@ -5,6 +5,7 @@ import ./figures { Terms }
 import ./laps { Analysis }
 import ./paces
 import ./reports { WalkName }
+import ./runs { Run }
 import ./state { Walk }
 import ./tallies { Tally }
 
@@ -50,6 +51,32 @@ pub fn pace_list(analysis: Analysis) -> Text {
   }
 
   table_of_numbers(rows)
+}
+
+pub fn run_list(analysis: Analysis) -> Text {
+  var rows: List<List<Text>> = [
+    ["from", "to", "time", "lap", "pace", "left", "right", "longest ms"],
+  ]
+  for run in runs.find(analysis.strides) { rows.push(run_row(run, analysis)) }
+  table_of_numbers(rows)
+}
+
+fn run_row(run: Run, analysis: Analysis) -> List<Text> {
+  flights = run.flights(analysis.strides)
+  lap = laps.find_lap(analysis.laps, flights[0])
+  pace = if lap is some(at) { analysis.laps[at].pace } else { none }
+  longest = flights.filter_map(flight => flight.verdict.gap()?.middle()).max()
+    else panic("a flight has a gap")
+  [
+    figures.name_of(flights[0]),
+    figures.name_of(flights[flights.size - 1]),
+    figures.time_of(flights[0], analysis),
+    lap.map(at => "{analysis.laps[at].number}") else "-",
+    pace.map(seconds => figures.pace(seconds)) else "-",
+    "{flights.count(flight => flight.foot == :left)}",
+    "{flights.count(flight => flight.foot == :right)}",
+    figures.signed_milliseconds(longest),
+  ]
 }
 
 pub fn leg_list(left: Tally, right: Tally, both: Tally, terms: Terms) -> Text {

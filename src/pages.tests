@@ -221,6 +221,59 @@ test "every page counts the strides that STRIDES lists, whatever is lost and how
   }
 }
 
+// Sifts the rows of STRIDES as a coach would by hand, and returns the flights of each run.
+fn runs_by_hand(listed: [List<Text>], stops: [Text]) -> List<List<List<Text>>> {
+  var found = List<List<List<Text>>>(), between = 0, is_broken = true
+  for row in listed {
+    if row[3] == "-" or stops.has(row[0]) { is_broken = true }
+    if row[5] != "airborne" and row[5] != "visible" {
+      between += 1
+      continue
+    }
+
+    if is_broken or between > 1 { found.push([]) }
+    found[found.size - 1].push(row)
+    between = 0
+    is_broken = false
+  }
+
+  found.filter(flights => flights.size >= 6)
+}
+
+test "RUNS lists the runs that can be sifted from STRIDES" (seed: u32, limit: Limit?) {
+  var rng = random.new(seed), athlete = Workout {}, stops = List<Text>()
+  for step in 0..300 {
+    gap = (limit else 0) + rng.below(30) - 6
+    is_stop = rng.below(40) == 0
+    if is_stop { stops.push("{Foot.all[step % 2].letter}{step / 2 + 1}") }
+    athlete.linger(if is_stop { 3 * second } else { 0 }, gap)
+
+    // The second lap has no pace, and the last steps are in no lap.
+    if step is 100 | 200 {
+      athlete.end_lap(meters: if step == 100 { 100 } else { 1_000 })
+    }
+  }
+
+  var log = athlete.log()
+  log.left.contacts[rng.below(150)] = none
+  log.right.contacts[rng.below(150)] = none
+  var analysis = laps.analyze(log)
+  if limit is some(milliseconds) { analysis = analysis.over(milliseconds) }
+
+  lap_rows = rows_of(lap_list(analysis))
+  listed = rows_of(stride_list.page(analysis, stride_list.Filter {}))
+  expected = runs_by_hand(listed, stops).map(flights => {
+    [from, time, lap, ..] = flights[0] else panic("a row has six cells")
+    pace = lap_rows.first_where(row => row[0] == lap).map(row => "{row[2]}") else "-"
+    left = flights.count(row => row[0].starts_with("L"))
+    longest = flights.filter_map(row => row[3].to_float()).max() else panic("a flight has a gap")
+    "{from} {flights[flights.size - 1][0]} {time} {lap} {pace} "
+      + "{left} {flights.size - left} +{longest.to_fixed(1)}"
+  })
+
+  expect rows_of(run_list(analysis)).map(row => row.join(" ")) == expected
+}
+
 // ## Incomplete strides
 
 // The first and last strides of a walk lack a neighbor too.
@@ -284,10 +337,12 @@ test "the gap of a stride that lacks one of its four reports changes no share an
     == if complete.is_empty() { "-" } else { "{100 * flights / complete.size}%" }
 }
 
-test "no log makes a page panic" (log: WalkLog) {
-  analysis = laps.analyze(log)
+test "no log makes a page panic" (log: WalkLog, limit: Limit) {
+  var analysis = laps.analyze(log)
+  if each(false, true) { analysis = analysis.over(limit) }
   _ = summary.page(analysis)
   _ = lap_list(analysis)
   _ = pace_list(analysis)
+  _ = run_list(analysis)
   _ = stride_list.page(analysis, stride_list.Filter {})
 }

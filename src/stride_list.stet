@@ -17,8 +17,8 @@ pub fn page(analysis: Analysis, filter: Filter) -> Text {
     gap = stride.verdict.gap()
     text.add(
       line(
-        "{stride.foot.letter}{stride.number}",
-        time_since(analysis.strides[0].time, stride.time) else "-",
+        figures.name_of(stride),
+        figures.time_of(stride, analysis),
         lap.map(number => "{number}") else "-",
         gap.map(span => figures.signed_milliseconds(span.middle(), 3)) else "-",
         gap.map(span => figures.milliseconds(span.uncertainty(), 3)) else "-",
@@ -34,8 +34,6 @@ fn line(stride: Str, time: Str, lap: Str, gap: Str, uncertainty: Str, verdict: S
   "{stride.pad_end(7)} {time.pad_start(9)} {lap.pad_start(5)} "
     + "{gap.pad_start(10)} {uncertainty.pad_start(10)}  {verdict}\n"
 }
-
-fn time_since(start: Int?, time: Int?) -> Text? { figures.stopwatch((try time) - (try start)) }
 
 fn describe(verdict: Verdict, terms: Terms) -> Text {
   :undecided(doubt) = verdict else return terms.word_for(verdict.kind())

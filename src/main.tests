@@ -450,7 +450,7 @@ test "the coach learns at what pace a judge could see the flights" {
   with_server(() => {
     upload("w", three_racing_laps())
     expect ask("REPORT w OVER 40") == """
-      OK 14
+      OK 15
       Limit:     Only flights over 40 ms count as lifting.
       Pace:      Lifting starts at 4:10-4:14 /km (100% visible).
       At worst:  Lifting starts at 4:10-4:14 /km (100% visible).
@@ -458,6 +458,7 @@ test "the coach learns at what pace a judge could see the flights" {
       Fatigue:   The two halves have no pace in common to compare.
       1st half:  No lifting seen, even at 4:35-4:39 /km (0% visible).
       2nd half:  Lifting at every pace, even 4:10-4:14 /km (100% visible).
+      Runs:      The longest has 398 visible strides, from L461 at 3:49.9.
       Timing:    A typical gap is known to within 1.1 ms.
       Undecided: 3 no report
 
@@ -475,6 +476,7 @@ test "the coach learns at what pace a judge could see the flights" {
     higher = ask("REPORT w OVER 60")
     expect higher.contains("Pace:      No lifting seen, even at 4:10-4:14 /km (0% visible).\n")
     expect higher.contains("Leg:       No stride was called visible.\n")
+    expect higher.contains("Runs:      none\n")
 
     plain = ask("REPORT w")
     expect plain.starts_with("OK 13\nPace:      Lifting at every pace")
@@ -589,6 +591,8 @@ test "a run takes six visible strides, with at most one other between any two" {
     upload("w", athlete.log())
     expect rows("RUNS w OVER 40")[1..]
       == ["L11 L14 0:04.9 1 4:10 4 2 +55.0", "R199 L202 1:39.2 1 4:10 3 3 +50.0"]
+    expect rows("REPORT w OVER 40")
+      .has("Runs: The longest has 6 visible strides, from L11 at 0:04.9.")
     expect rows("STRIDES w visible 2 OVER 40")[1..].map(row => "{row.cut(' ').0}")
       == ["L201", "R201", "L202"]
   })

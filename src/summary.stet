@@ -5,9 +5,9 @@ import ./laps { Analysis }
 import ./legs
 import ./paces { Band, Onset }
 import ./pages
+import ./runs
 import ./strides { Stride }
 import ./tallies { Sample, Tally }
-import ./verdicts { Limit }
 
 const min_growth = 1_000  // A change of fewer microseconds is finer than the sensors.
 
@@ -17,23 +17,27 @@ pub fn page(analysis: Analysis) -> Text {
   bands = paces.bands(analysis.laps)
   halves = Halves.of(analysis.laps)
   terms = Terms.at(analysis.limit)
-  limit_line(analysis.limit) + """
+  findings = """
     Pace:      {pace_finding(paces.onset(bands), terms)}
     At worst:  {pace_finding(paces.onset(bands.map(band => band.at_worst())), terms)}
     Leg:       {leg_finding(left.for_comparing_legs(), right.for_comparing_legs(), terms)}
     Fatigue:   {fatigue_finding(halves)}
     1st half:  {pace_finding(paces.onset(halves.first), terms)}
     2nd half:  {pace_finding(paces.onset(halves.second), terms)}
+    """
+  counts = """
     Timing:    {timing_finding(analysis.strides)}
     Undecided: {doubts(analysis.strides)}
 
     {pages.leg_list(left, right, Tally.of(analysis.strides), terms)}
     """
-}
-
-fn limit_line(limit: Limit?) -> Text {
-  milliseconds = limit else return ""
-  "Limit:     Only flights over {milliseconds} ms count as lifting.\n"
+  limit = analysis.limit else return "{findings}\n{counts}"
+  """
+    Limit:     Only flights over {limit} ms count as lifting.
+    {findings}
+    Runs:      {run_finding(analysis)}
+    {counts}
+    """
 }
 
 fn pace_finding(onset: Onset, terms: Terms) -> Text {
@@ -85,6 +89,15 @@ fn fatigue_finding(halves: Halves) -> Text {
 
   direction = if growth > 0 { "toward flight" } else { "away from flight" }
   "At the same pace, gaps move {figures.milliseconds(growth.abs())} ms {direction} in the 2nd half."
+}
+
+// The earliest run wins a tie.
+fn run_finding(analysis: Analysis) -> Text {
+  found = runs.find(analysis.strides)
+  longest = found.min_by(run => (-run.flights(analysis.strides).size, run.first)) else return "none"
+  flights = longest.flights(analysis.strides)
+  "The longest has {flights.size} visible strides, "
+    + "from {figures.name_of(flights[0])} at {figures.time_of(flights[0], analysis)}."
 }
 
 fn timing_finding(all: [Stride]) -> Text {

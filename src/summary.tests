@@ -1,4 +1,5 @@
 import ./reports { WalkLog }
+import ./verdicts { Limit }
 import ./walker { SimulatedShoe, Walker }
 import ./workout { Workout }
 
@@ -260,6 +261,7 @@ test "a pace isn't cleared while its flights are too close to the limit" {
   expect finding(log, "Pace:", over: 40) == "Too close to call at 4:10-4:14 /km (5-94% visible)."
   expect finding(log, "At worst:", over: 40) == "Lifting starts at 4:10-4:14 /km (94% visible)."
   expect finding(log, "Undecided:", over: 40) == "358 too close, 3 no report"
+  expect finding(log, "Runs:", over: 40) == "none"
 }
 
 test "strides that a limit decides count toward the 20 that a finding needs" {
@@ -283,4 +285,13 @@ test "at no limit does an error in the clocks get a leg of an even athlete blame
     overlap,
   )
   expect not finding(log, "Leg:", over: limit).contains("leg")
+}
+
+test "the longest run is the one with most flights, and not the first or the one with most strides" {
+  var athlete = Workout {}
+  athlete.lap_of(20, [20, 50])
+  athlete.lap_of(4, [20])
+  athlete.lap_of(13, [50])
+  expect finding(athlete.log(), "Runs:", over: 40)
+    == "The longest has 11 visible strides, from L13 at 0:05.9."
 }

@@ -8,9 +8,9 @@ import ./spans { Span }
 
 // Two clocks may drift apart by one microsecond in each period. That's 100 parts per million, but
 // 1,000 in looking for a jump that would spoil a pace. A clock that slow shows 999 for every 1,000.
-table Drift | period: Int {
-  for_gaps  | 10_000
-  for_paces | 999
+pub table Drift | period: Int {
+  for_gaps      | 10_000
+  for_paces     | 999
 }
 
 // Clocks show whole microseconds, so an interval may be off by one on each of two clocks.
@@ -39,10 +39,19 @@ pub type Clocks {
 pub fn Clocks.new(left: [Check], right: [Check]) -> Clocks {
   // True checks of good clocks are paired truly, and never seem to contradict each other.
   claim every instants: List<Instant> {
-    if all_keep_time(instants)
+    if all_keep_time(instants, :for_gaps)
         and are_true(left, :left, instants)
         and are_true(right, :right, instants) {
       result.are_true_to(instants)
+    }
+  }
+
+  // Clocks that keep within 1,000 parts per million show no jump that would spoil a pace.
+  claim every instants: List<Instant> {
+    if all_keep_time(instants, :for_paces)
+        and are_true(left, :left, instants)
+        and are_true(right, :right, instants) {
+      result.stretches.show_no_jump()
     }
   }
 
@@ -91,7 +100,7 @@ fn carry(reading: Span, from: Span, to: Span, drift: Drift) -> Span {
     if from.has(first_then)
         and reading.has(first_now)
         and to.has(second_then)
-        and keep_time(first_now - first_then, second_now - second_then) {
+        and keep_time(first_now - first_then, second_now - second_then, drift) {
       result.has(second_now)
     }
   }
@@ -103,9 +112,10 @@ fn carry(reading: Span, from: Span, to: Span, drift: Drift) -> Span {
   }
 }
 
-// Whether two clocks' measures of one interval are within 100 parts per million, after rounding.
-spec fn keep_time(first: Int, second: Int) -> Bool {
-  ((second - first).abs() - 2) * 1_000_000 <= first.abs() * 100
+// Whether two clocks' measures of one interval are within the allowed drift, after rounding.
+spec fn keep_time(first: Int, second: Int, drift: Drift) -> Bool {
+  ((second - first).abs() - 2) * 1_000_000
+    <= if drift == :for_gaps { first.abs() * 100 } else { first.abs() * 1_000 }
 }
 
 fn Drift.most_in(self, elapsed: Int) -> Int { elapsed.abs().ceil_div(@period) + rounding }
@@ -127,6 +137,18 @@ fn narrowest(spans: [Span]) -> Span? {
 
 // Returns the syncs of the left shoe's checks, and those of the right's.
 fn syncs_of(left: [Check], right: [Check], drift: Drift) -> (List<Sync>, List<Sync>) {
+  claim every instants: List<Instant> {
+    if all_keep_time(instants, drift)
+        and are_true(left, :left, instants)
+        and are_true(right, :right, instants) {
+      (every sync in result.0 { sync.is_among(instants) })
+        and every sync in result.1 { sync.is_among(instants) }
+    }
+  }
+
+  claim every sync in result.1 { right.has(sync.check) }
+  claim (result.0.size + result.1.size > 0) == share_a_run(left, right)
+
   by_left =
     paired(left, right, drift).map(((own, other, check)) => Sync { left: own, right: other, check })
   by_right =
@@ -138,7 +160,7 @@ fn syncs_of(left: [Check], right: [Check], drift: Drift) -> (List<Sync>, List<Sy
 // is left out if the other shoe made none in the same run of the collector.
 fn paired(own: [Check], other: [Check], drift: Drift) -> List<(Span, Span, Check)> {
   claim every instants: List<Instant>, foot: Foot {
-    if all_keep_time(instants)
+    if all_keep_time(instants, drift)
         and are_true(own, foot, instants)
         and are_true(other, foot.other(), instants) {
       every pair in result {
@@ -168,7 +190,7 @@ fn paired(own: [Check], other: [Check], drift: Drift) -> List<(Span, Span, Check
 // Returns what the shoe that made `check` showed when the collector showed `answer`, in that run.
 fn shoe_time_at(answer: Reading, check: Check, drift: Drift) -> Span {
   claim every instants: List<Instant>, foot: Foot {
-    if all_keep_time(instants) and is_true(check, foot, instants) {
+    if all_keep_time(instants, drift) and is_true(check, foot, instants) {
       every now in instants {
         if now.run == check.run and now.collector == answer { result.has(now.shoe(foot)) }
       }
@@ -193,7 +215,9 @@ fn around(syncs: [Sync], place: Int) -> [Sync] {
 
 fn all_agree(syncs: [Sync]) -> Bool {
   claim every instants: List<Instant> {
-    if all_keep_time(instants) and (every sync in syncs { sync.is_among(instants) }) { result }
+    if all_keep_time(instants, :for_gaps) and (every sync in syncs { sync.is_among(instants) }) {
+      result
+    }
   }
 
   syncs.all(
@@ -208,7 +232,7 @@ fn all_agree(syncs: [Sync]) -> Bool {
 // shoe's and all rest on one check of this shoe.
 fn find_jumps(own: [Sync], foot: Foot) -> List<Span> {
   claim every instants: List<Instant> {
-    if all_keep_time(instants) and (every sync in own { sync.is_among(instants) }) {
+    if all_keep_time(instants, :for_gaps) and (every sync in own { sync.is_among(instants) }) {
       result.is_empty()
     }
   }
@@ -225,7 +249,7 @@ fn find_jumps(own: [Sync], foot: Foot) -> List<Span> {
 fn contradictions(syncs: [Sync], drift: Drift) -> List<Jump> {
   claim every jump in result {
     jump.before < jump.after < syncs.size
-      and not could_be_true(syncs[jump.before], syncs[jump.after])
+      and not could_be_true(syncs[jump.before], syncs[jump.after], drift)
   }
 
   var jumps = List<Jump>()
@@ -251,7 +275,7 @@ fn contradictions(syncs: [Sync], drift: Drift) -> List<Jump> {
 }
 
 fn agree(a: Sync, b: Sync, drift: Drift) -> Bool {
-  claim if could_be_true(a, b) { result }
+  claim if could_be_true(a, b, drift) { result }
 
   carry(b.right, a.right, a.left, drift).overlap(b.left) is not none
     and carry(a.right, b.right, b.left, drift).overlap(a.left) is not none
@@ -283,13 +307,13 @@ pub spec fn Instant.shoe(self, foot: Foot) -> Int {
   if foot == :left { @left } else { @right }
 }
 
-// No clock jumps, and no two drift apart by more than 100 parts per million.
-pub spec fn all_keep_time(instants: [Instant]) -> Bool {
+// No clock jumps, and no two drift apart by more than 100 parts per million, or 1,000 for paces.
+pub spec fn all_keep_time(instants: [Instant], drift: Drift) -> Bool {
   every a in instants, b in instants {
-    keep_time(b.right - a.right, b.left - a.left)
+    keep_time(b.right - a.right, b.left - a.left, drift)
       and if a.run == b.run {
-        keep_time(b.collector - a.collector, b.left - a.left)
-          and keep_time(b.collector - a.collector, b.right - a.right)
+        keep_time(b.collector - a.collector, b.left - a.left, drift)
+          and keep_time(b.collector - a.collector, b.right - a.right, drift)
       }
   }
 }
@@ -308,7 +332,7 @@ spec fn is_true(check: Check, foot: Foot, instants: [Instant]) -> Bool {
 }
 
 pub spec fn Clocks.are_true_to(self, instants: [Instant]) -> Bool {
-  all_keep_time(instants)
+  all_keep_time(instants, :for_gaps)
     and (every sync in @syncs { sync.is_among(instants) })
     and @left_jumps.is_empty()
     and @right_jumps.is_empty()
@@ -317,13 +341,13 @@ pub spec fn Clocks.are_true_to(self, instants: [Instant]) -> Bool {
 }
 
 // Two good clocks could have given both syncs.
-spec fn could_be_true(a: Sync, b: Sync) -> Bool {
+spec fn could_be_true(a: Sync, b: Sync, drift: Drift) -> Bool {
   any left_then: Int, right_then: Int, left_now: Int, right_now: Int {
     a.left.has(left_then)
       and a.right.has(right_then)
       and b.left.has(left_now)
       and b.right.has(right_now)
-      and keep_time(right_now - right_then, left_now - left_then)
+      and keep_time(right_now - right_then, left_now - left_then, drift)
   }
 }
 

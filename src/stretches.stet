@@ -14,7 +14,7 @@ type Stretches {
 
 fn Stretches.new(left: [Check], right: [Check]) -> Stretches {
   claim every instants: List<Instant> {
-    if all_keep_time(instants)
+    if all_keep_time(instants, :for_paces)
         and are_true(left, :left, instants)
         and are_true(right, :right, instants) {
       result.show_no_jump()
@@ -39,6 +39,9 @@ pub fn Clocks.may_have_jumped(self, foot: Foot, split: Split, from: Int, to: Int
   claim every instants: List<Instant> {
     if @are_true_to(instants) { not result }
   }
+
+  // Nor do any others that show no jump.
+  claim if @stretches.show_no_jump() { not result }
 
   // If the left clock went far back, a right shoe's lap may end before it begins.
   @stretches.on_timeline.any(stretches => touches_two(stretches, min(from, to), max(from, to)))
@@ -77,14 +80,16 @@ fn cut(syncs: [Sync], jumps: [Jump], jumper: Foot) -> List<Stretch> {
 
 fn jumps_within_runs(checks: [Check]) -> List<Jump> {
   claim every instants: List<Instant>, foot: Foot {
-    if all_keep_time(instants) and are_true(checks, foot, instants) { result.is_empty() }
+    if all_keep_time(instants, :for_paces) and are_true(checks, foot, instants) {
+      result.is_empty()
+    }
   }
 
   syncs = with_collector(checks)
 
   // The instants at which two checks were answered show that they could both be true.
   prove every instants: List<Instant>, foot: Foot {
-    if all_keep_time(instants) and are_true(checks, foot, instants) {
+    if all_keep_time(instants, :for_paces) and are_true(checks, foot, instants) {
       every a in syncs, b in syncs {
         every then in instants, now in instants {
           if then.run == now.run
@@ -92,7 +97,7 @@ fn jumps_within_runs(checks: [Check]) -> List<Jump> {
               and a.right.has(then.collector)
               and b.left.has(now.shoe(foot))
               and b.right.has(now.collector) {
-            could_be_true(a, b)
+            could_be_true(a, b, :for_paces)
           }
         }
       }
@@ -104,6 +109,12 @@ fn jumps_within_runs(checks: [Check]) -> List<Jump> {
 }
 
 fn jumps_across_runs(syncs: [Sync]) -> List<Jump> {
+  claim every instants: List<Instant> {
+    if all_keep_time(instants, :for_paces) and (every sync in syncs { sync.is_among(instants) }) {
+      result.is_empty()
+    }
+  }
+
   contradictions(syncs, :for_paces)
     .filter(jump => syncs[jump.before].check.run != syncs[jump.after].check.run)
 }

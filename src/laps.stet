@@ -103,6 +103,22 @@ pub fn analyze(log: WalkLog) -> Analysis {
 
 // Returns the walk as a judge would see it.
 pub fn Analysis.over(self, limit: Limit) -> Analysis {
+  // Only verdicts change, so every stride is still counted once, in the same lap at the same pace.
+  claim differ_only_in_verdicts(result.strides, @strides)
+  claim differ_only_in_verdicts(result.outside_laps, @outside_laps)
+  claim differ_only_in_strides(result.laps, @laps) and every at, lap in @laps {
+    differ_only_in_verdicts(result.laps[at].strides, lap.strides)
+  }
+
+  // Verdicts that were true of the real walk stay true.
+  claim every walk: TrueWalk {
+    if truth.are_in_order(walk.left) and truth.are_in_order(walk.right) {
+      every at, stride in @strides {
+        if walk.bears_out(stride) { walk.bears_out_over(result.strides[at], limit) }
+      }
+    }
+  }
+
   Analysis {
     strides: @strides.map(stride => stride.over(limit)),
     laps: @laps.map(lap => Lap { ..lap, strides: lap.strides.map(stride => stride.over(limit)) }),
@@ -324,4 +340,30 @@ spec fn are_in_order(laps: [Lap]) -> Bool {
 
 spec fn differ_only_in_strides(a: [Lap], b: [Lap]) -> Bool {
   a.size == b.size and every at in 0..a.size { a[at] == Lap { ..b[at], strides: a[at].strides } }
+}
+
+// ## What a limit means
+
+spec fn differ_only_in_verdicts(a: [Stride], b: [Stride]) -> Bool {
+  a.size == b.size and every at in 0..a.size {
+    a[at] == Stride { ..b[at], verdict: a[at].verdict }
+      and a[at].verdict.gap() == b[at].verdict.gap()
+  }
+}
+
+// If the shoes are honest, every verdict is true of the real walk, whichever reports were lost.
+pub proof fn verdicts_are_true_at_any_limit(log: WalkLog, limit: Limit, walk: TrueWalk) {
+  require walk.is_told_by(log)
+
+  claim if analyze(log) returns plain and plain.over(limit) returns seen {
+    every stride in seen.strides { walk.bears_out_over(stride, limit) }
+  }
+}
+
+pub proof fn a_higher_limit_shows_no_more(analysis: Analysis, limit: Limit, higher: Limit) {
+  require limit <= higher
+
+  claim every at, stride in analysis.over(higher).strides {
+    if stride.verdict is :airborne(_) { analysis.over(limit).strides[at].verdict is :airborne(_) }
+  }
 }

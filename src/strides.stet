@@ -17,6 +17,12 @@ pub data Stride {
 }
 
 pub fn Stride.over(self, limit: Limit) -> Stride {
+  claim every walk: TrueWalk {
+    if walk.bears_out(self) and truth.are_in_order(walk.contacts(@foot.other())) {
+      walk.bears_out_over(result, limit)
+    }
+  }
+
   Stride { ..self, verdict: @verdict.over(limit) }
 }
 

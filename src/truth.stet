@@ -41,7 +41,7 @@ pub spec fn TrueWalk.is_close(self, foot: Foot, reading: Int, time: Int) -> Bool
   }
 }
 
-spec fn are_in_order(real: [TrueContact]) -> Bool {
+pub spec fn are_in_order(real: [TrueContact]) -> Bool {
   (every contact in real { contact.touchdown < contact.liftoff })
     and every i in 0..real.size, j in 0..i { real[j].liftoff <= real[i].touchdown }
 }
@@ -69,6 +69,28 @@ pub spec fn TrueWalk.bears_out(self, stride: Stride) -> Bool {
     }
     :grounded(gap) => any landing in other {
       landing.touchdown <= lifted <= landing.liftoff and gap.has(landing.touchdown - lifted)
+    }
+    :undecided(:too_close(gap)) => gap.low <= 0 and any landing in other {
+      lifted <= landing.liftoff and gap.has(landing.touchdown - lifted)
+    }
+    :undecided(:blurred(gap)) => gap.low <= 0
+    :undecided(_) => true
+  }
+}
+
+// After a visible stride's liftoff, neither foot was down until more than `limit` milliseconds had
+// passed. After an unseen one's, the other foot was down at some moment by then.
+pub spec fn TrueWalk.bears_out_over(self, stride: Stride, limit: Int) -> Bool {
+  own = @contacts(stride.foot)
+  other = @contacts(stride.foot.other())
+  pushed_off = own.get(stride.number - 1) else return false
+  lifted = pushed_off.liftoff
+  deadline = lifted + 1_000 * limit
+  match stride.verdict {
+    :airborne(_) =>
+      is_in_the_air(own, lifted, deadline + 1) and is_in_the_air(other, lifted, deadline + 1)
+    :grounded(_) => any landing in other {
+      landing.touchdown <= deadline and lifted <= landing.liftoff
     }
     :undecided(_) => true
   }

@@ -41,7 +41,17 @@ pub fn Verdict.gap(self) -> Span? {
 
 // Judges the stride again, by its gap and uncertainty as the coach reads them.
 pub fn Verdict.over(self, limit: Limit) -> Verdict {
-  // Its real gap may run until the next landing.
+  claim result.gap() == @gap()
+
+  // A stride that's blurred or has no gap stays undecided, for the same reason.
+  claim if @gap() is some(gap) and self is not :undecided(:blurred(_)) {
+    (result is :airborne(_)) == (gap.low > 1_000 * limit)
+      and (result is :grounded(_)) == (gap.middle() + gap.uncertainty() <= 1_000 * limit)
+  } else {
+    result == self
+  }
+
+  // A blurred stride's real gap may run until the next landing.
   if self is :undecided(:blurred(_)) { return self }
 
   gap = @gap() else return self

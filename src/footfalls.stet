@@ -66,6 +66,13 @@ pub fn place(clocks: Clocks, foot: Foot, contacts: [Contact?]) -> List<Footfall>
   claim result.size == contacts.size
   claim every at, contact in contacts { (result[at] is :missing) == (contact is none) }
 
+  // A trusted contact is a stop just when it lasts more than 2 seconds.
+  claim every at, report in contacts {
+    if result[at] is :timed(stance) and report is some(contact) {
+      stance.is_stop == (contact.liftoff - contact.touchdown > 2_000_000)
+    }
+  }
+
   // An honest shoe's true times are inside their spans, and none of its contacts is distrusted.
   claim every walk: TrueWalk {
     if clocks.are_true_to(walk.instants) and walk.is_sensed_as(foot, contacts) {

@@ -49,6 +49,14 @@ pub fn analyze(log: WalkLog) -> Analysis {
     }
   }
 
+  // A lost report's stride has no gap. One that has a gap is from a stop if its contact is long.
+  claim every stride in result.strides {
+    if stride.verdict.gap() is not none {
+      log.shoe(stride.foot).contacts.get(stride.number - 1) is some(some(contact))
+        and stride.is_from_stop == (contact.liftoff - contact.touchdown > 2_000_000)
+    }
+  }
+
   // If the shoes are honest, every verdict is true of the real walk, whichever reports were lost.
   claim every walk: TrueWalk {
     if walk.is_told_by(log) {

@@ -62,6 +62,7 @@ pub spec fn Stride.is_judged(self, own: [Footfall], other: [Footfall]) -> Bool {
   1 <= @number <= own.size and any partner in 0..=other.size {
     verdicts.judge(own, @number - 1, other, partner) returns _
       and @verdict == verdicts.judge(own, @number - 1, other, partner)
+      and @is_from_stop == (own[@number - 1] is :timed(stance) and stance.is_stop)
       and @is_complete
         == (@verdict.gap() is not none
           and verdicts.has_four_contacts(own, @number - 1, other, partner))

@@ -105,6 +105,15 @@ fn try_the_largest_walk(port: net.Port) {
   check(ask(port, "STRIDES ana").size == 1 + 2 * contacts, "every stride is listed")
   check(ask(port, "LAPS ana").size == 2 + laps, "every lap is listed")
   check(ask(port, "PACES ana").size == 4, "one pace is listed for both halves")
+  check(ask(port, "RUNS ana").size == 2, "the second half is one run")
+  check(
+    ask(port, "REPORT ana OVER 10")[7].contains("has 49999 visible"),
+    "that run has every flight",
+  )
+  check(
+    ask(port, "STRIDES ana unseen OVER 40").size == 2 * contacts - 1,
+    "a judge sees none of them",
+  )
   check(ask(port, "DELETE ana").is_empty(), "the walk is deleted")
   check(ask(port, "WALKS").size == 1, "no walk is left")
 }

@@ -21,7 +21,6 @@ pub fn find(strides: [Stride]) -> List<Run> {
     }
   }
 
-  proof more_strides_have_no_fewer_flights(strides)
   of_any_length(strides).filter(run => run.flights(strides).size >= min_flights)
 }
 
@@ -103,15 +102,4 @@ spec fn flights_in(strides: [Stride], first: Int, last: Int) -> Int {
 
 spec fn are_apart(runs: [Run]) -> Bool {
   every i in 0..runs.size, j in 0..i { runs[j].last < runs[i].first }
-}
-
-proof fn more_strides_have_no_fewer_flights(strides: [Stride]) {
-  claim every from: Int, first: Int, last: Int, to: Int {
-    if 0 <= from <= first <= last <= to < strides.size {
-      flights_in(strides, first, last) <= flights_in(strides, from, to)
-    }
-  } by {
-    prove strides[from..to + 1]
-      == strides[from..first] + strides[first..last + 1] + strides[last + 1..to + 1]
-  }
 }

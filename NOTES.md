@@ -1,7 +1,7 @@
 # Notes
 
 ## Open questions
-- **May a stride be `unseen` if the contact that its gap is measured to may have ended before the liftoff?** It stays too close, even when its gap plus its uncertainty is within the limit. Its real gap could run to the next landing and be over the limit, which rule 12 forbids. This takes a contact that's shorter than twice the uncertainty, as when clock checks take a few hundred milliseconds.
+- **May `Balance:` name a leg whose gaps are 5 ms longer or more, if the clocks could explain that?** It says "Neither leg's gaps stand out.", since rule 6 outranks the ticket. An error between the clocks lengthens one leg's gaps and shortens the other's, so checks that take 15 ms one way and none the other show an even walker's legs 15 ms apart. The cost is that a real limp goes unnamed if it's less than about twice the figure in `Timing:`. Should such a walk have a sentence of its own?
 
 ## Rules that must always hold
 1. A stride is called airborne only when its gap exceeds the uncertainty between the two clocks.
@@ -18,6 +18,8 @@
 12. A stride is called visible only if its flight really was longer than the limit, and unseen only if its gap really wasn't, for any clocks that fit the checks.
 13. At any limit, every stride is counted exactly once, and raising the limit never makes another stride visible.
 14. A run never reaches across a lost report, and no stride is in two runs.
+15. A leg that `Balance:` names has the greater gap in the table, by 5 ms or more.
+16. `Balance:` reads the same at every limit as with none.
 
 ## Other rules
 - Any two clocks are taken to run within 100 parts per million of each other, and a sensor to time a touchdown or a liftoff to within 0.5 ms.
@@ -35,7 +37,8 @@
 - Time stopped is measured on the left shoe's clock, and so is the rest of a lap that has any. The right shoe's part in it is only as exact as the clock checks. `LAPS` shows it in whole seconds, with halves rounded up.
 - A lost stride is placed evenly between its foot's known contacts. With none on one side, it's in no lap and is listed last.
 - Paces are grouped in bands of 5 seconds a kilometer. Lifting starts at the slowest band that lifts along with all faster ones.
-- A pace or a leg needs 20 strides that are complete and decided to count in a finding. A leg is named only if its lead is also more than twice what chance would typically give. To keep rule 6, a stride that's out of step by no more than the clocks could explain counts against that lead as a close call does.
+- A pace, or a leg in `Leg:`, needs 20 strides that are complete and decided to count in a finding. `Leg:` names a leg only if its lead is also more than twice what chance would typically give. To keep rule 6, a stride that's out of step by no more than the clocks could explain counts against that lead as a close call does.
+- To keep rule 6, `Balance:` names a leg only if its median gap is still the longer with each of its gaps as short as the uncertainty allows, and each of the other leg's as long. There, a stride that's out of step by no more than the clocks could explain may have any gap, and one whose gap is measured to a contact that may have ended may have any longer gap.
 - Fatigue compares the first and second halves of the laps' distance, at the paces that both have.
 - A line gets `ERR bad limit` only if a good limit would make it a command, so `STRIDES w airborne OVER 0` closes the connection. A limit may have leading zeros, and no sign.
 - A datagram gets no reply if it's too long, or is neither a clock check nor a batch with a serial below 2^63.

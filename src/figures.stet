@@ -48,6 +48,9 @@ pub fn milliseconds(micros: Int, places: Size = 1) -> Text {
   (F64(micros) / 1_000.0).to_fixed(places)
 }
 
+// This is to the nearest tenth, with halves rounded up. As a float, 5.05 is just under the half.
+pub fn rounded_milliseconds(micros: Int) -> Text { milliseconds((micros + 50) / 100 * 100) }
+
 pub fn signed_milliseconds(micros: Int, places: Size = 1) -> Text {
   "{if micros < 0 { "-" } else { "+" }}{milliseconds(micros.abs(), places)}"
 }
@@ -68,5 +71,8 @@ pub table reason(doubt: Doubt) -> Str {
 
 expect pace(245) == "4:05"
 expect stopwatch(61_250_000) == "1:01.2"
+expect rounded_milliseconds(5_049) == "5.0"
+expect rounded_milliseconds(5_050) == "5.1"
+expect rounded_milliseconds(9_950) == "10.0"
 expect signed_milliseconds(-20_040) == "-20.0"
 expect signed_milliseconds(3_001, 3) == "+3.001"

@@ -240,6 +240,7 @@ test "the coach sees a tired athlete lift at a pace that was safe before" {
     upload("ana", athlete.log())
     expect ask("REPORT ana").contains("""
       Leg:       Neither stands out by more than the clocks or chance could explain.
+      Balance:   Neither leg's gaps stand out.
       Fatigue:   At the same pace, gaps move 12.0 ms toward flight in the 2nd half.
       1st half:  No lifting seen, even at 4:30-4:34 /km (0% airborne).
       2nd half:  Lifting at every pace, even 4:30-4:34 /km (100% airborne).
@@ -450,11 +451,12 @@ test "the coach learns at what pace a judge could see the flights" {
   with_server(() => {
     upload("w", three_racing_laps())
     expect ask("REPORT w OVER 40") == """
-      OK 15
+      OK 16
       Limit:     Only flights over 40 ms count as lifting.
       Pace:      Lifting starts at 4:10-4:14 /km (100% visible).
       At worst:  Lifting starts at 4:10-4:14 /km (100% visible).
       Leg:       Neither stands out by more than the clocks or chance could explain.
+      Balance:   Neither leg's gaps stand out.
       Fatigue:   The two halves have no pace in common to compare.
       1st half:  No lifting seen, even at 4:35-4:39 /km (0% visible).
       2nd half:  Lifting at every pace, even 4:10-4:14 /km (100% visible).
@@ -479,7 +481,7 @@ test "the coach learns at what pace a judge could see the flights" {
     expect higher.contains("Runs:      none\n")
 
     plain = ask("REPORT w")
-    expect plain.starts_with("OK 13\nPace:      Lifting at every pace")
+    expect plain.starts_with("OK 14\nPace:      Lifting at every pace")
     expect not plain.contains("Limit:") and not plain.contains("Runs:")
   })
 }
@@ -621,5 +623,50 @@ test "a flight from a stop begins a new run" {
     upload("w", athlete.log())
     expect rows("RUNS w OVER 40")[1..]
       == ["R1 R100 0:00.2 1 4:10 99 100 +50.0", "L101 R199 0:53.0 1 4:10 99 99 +50.0"]
+  })
+}
+
+// ## Balance
+
+fn limping(steps: Int) -> WalkLog {
+  var athlete = Workout {}
+  for step in 0..steps {
+    athlete.walk(1, if step % 2 == 0 { 50 } else { 25 })
+  }
+
+  athlete.log()
+}
+
+const limp_line = "Balance:   The left leg's gaps are 25.0 ms longer than the right's."
+const too_few_line = "Balance:   Too few strides to compare the legs yet."
+
+test "the coach learns of a limp in an athlete who always lifts, at any limit" {
+  with_server(() => {
+    upload("w", limping(400))
+    plain = ask("REPORT w")
+    expect plain.lines()[0] == "OK 14"
+    expect plain.lines()[3]
+      == "Leg:       Neither stands out by more than the clocks or chance could explain."
+    expect plain.lines()[4] == limp_line
+    for limit in [40, 25] {
+      report = ask("REPORT w OVER {limit}")
+      expect report.lines()[0] == "OK 16" and report.lines()[5] == limp_line
+    }
+  })
+}
+
+test "the legs are compared once each has 20 complete strides" {
+  var lossy = limping(44)
+  lossy.right.contacts[9] = none
+  with_server(() => {
+    upload("short", limping(42))
+    expect ask("REPORT short").contains(too_few_line)
+    upload("whole", limping(44))
+    expect ask("REPORT whole").contains(limp_line)
+
+    upload("w", lossy)
+    expect ask("REPORT w").contains(too_few_line)
+    upload("w", limping(44))
+    expect ask("REPORT w").contains(limp_line)
   })
 }

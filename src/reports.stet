@@ -15,7 +15,7 @@ pub table Foot | letter: Str {
   right        | "R"
 }
 
-pub spec fn Foot.other(self) -> Foot {
+pub fn Foot.other(self) -> Foot {
   if self == :left { :right } else { :left }
 }
 

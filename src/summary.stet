@@ -1,4 +1,5 @@
 // The page that tells the coach what a walk showed, in a few sentences.
+import ./balance { Balance }
 import ./fatigue { Halves }
 import ./figures { Terms }
 import ./laps { Analysis }
@@ -21,6 +22,7 @@ pub fn page(analysis: Analysis) -> Text {
     Pace:      {pace_finding(paces.onset(bands), terms)}
     At worst:  {pace_finding(paces.onset(bands.map(band => band.at_worst())), terms)}
     Leg:       {leg_finding(left.for_comparing_legs(), right.for_comparing_legs(), terms)}
+    Balance:   {balance_finding(Balance.of(analysis.strides))}
     Fatigue:   {fatigue_finding(halves)}
     1st half:  {pace_finding(paces.onset(halves.first), terms)}
     2nd half:  {pace_finding(paces.onset(halves.second), terms)}
@@ -77,6 +79,15 @@ fn leg_finding(left: Sample, right: Sample, terms: Terms) -> Text {
     "No stride was called {terms.airborne}."
   } else {
     "Neither stands out by more than the clocks or chance could explain."
+  }
+}
+
+fn balance_finding(found: Balance) -> Text {
+  match found {
+    :too_few => "Too few strides to compare the legs yet."
+    :even => "Neither leg's gaps stand out."
+    :longer(foot, difference) => "The {foot.name} leg's gaps are "
+      + "{figures.rounded_milliseconds(difference)} ms longer than the {foot.other().name}'s."
   }
 }
 

@@ -295,3 +295,80 @@ test "the longest run is the one with most flights, and not the first or the one
   expect finding(athlete.log(), "Runs:", over: 40)
     == "The longest has 11 visible strides, from L13 at 0:05.9."
 }
+
+// ## Balance
+
+// Takes 400 steps in no lap. The gaps are in microseconds, and repeat.
+fn steps_with(gaps: [Int]) -> WalkLog {
+  var athlete = Workout {}
+  athlete.walk(400, gap: 0)
+  for step, edit contact in athlete.contacts { contact.liftoff -= gaps[step % gaps.size] }
+  athlete.log()
+}
+
+fn gap_in_table(log: WalkLog, leg: Str) -> Text { finding(log, leg).cut_last(' ').1 else "" }
+
+test "the longer gap is the one further toward flight, even if neither leg lifts" {
+  log = steps_with([-30_000, -10_000])
+  expect finding(log, "Leg:") == "No stride was called airborne."
+  expect finding(log, "Balance:") == "The right leg's gaps are 20.0 ms longer than the left's."
+}
+
+test "a difference has to be 5 ms before it's rounded" {
+  (gap, shown, expected) = each(
+    (20_000, "+20.0", "Neither leg's gaps stand out."),
+    (24_960, "+25.0", "Neither leg's gaps stand out."),
+    (25_010, "+25.0", "The left leg's gaps are 5.0 ms longer than the right's."),
+    (25_260, "+25.3", "The left leg's gaps are 5.3 ms longer than the right's."),
+  )
+  log = steps_with([gap, 20_000])
+  expect gap_in_table(log, "left") == shown and finding(log, "Balance:") == expected
+}
+
+expect balance_finding(:longer(:left, 5_050))
+  == "The left leg's gaps are 5.1 ms longer than the right's."
+
+test "close calls count toward the 20 strides that Balance needs" {
+  log = steps_with([12_000, 0])
+  expect finding(log, "right").words().list()[..3] == ["0", "0", "200"]
+  expect finding(log, "Balance:") == "The left leg's gaps are 12.0 ms longer than the right's."
+}
+
+test "a few long flights don't make a leg's gaps the longer" {
+  log = steps_with([150_000] + List.filled(19, 20_000))
+  expect gap_in_table(log, "left") == "+20.0" and gap_in_table(log, "right") == "+20.0"
+  expect finding(log, "Balance:") == "Neither leg's gaps stand out."
+}
+
+test "on a slow network, a limp is named only if it's more than the clocks could explain" {
+  (gap, expected) = each(
+    (50, "Neither leg's gaps stand out."),
+    (60, "The left leg's gaps are 35.0 ms longer than the right's."),
+  )
+  var athlete = on_a_slow_network()
+  athlete.lap_of(400, [gap, 25])
+  expect finding(athlete.log(), "Balance:", over: each(none, some(40))) == expected
+}
+
+test "Balance agrees with the table, and reads the same at every limit" (
+  gaps: [Gap; 4],
+  lost: [u8; 8],
+  limit: Limit,
+) {
+  var log = steps_with([1_000 * gaps[0], 1_000 * gaps[1], 1_000 * gaps[2], 1_000 * gaps[3]])
+  for at in lost { log.left.contacts[Int(at) % 200] = none }
+  line = finding(log, "Balance:")
+  expect finding(log, "Balance:", over: limit) == line
+
+  [some(left), some(right)] =
+    ["left", "right"].map(leg => gap_in_table(log, leg).to_float()) else panic("each leg has a gap")
+  (longer, shorter) = if left > right { ("left", "right") } else { ("right", "left") }
+  difference = (left - right).abs()
+  if line.starts_with("Neither") {
+    expect difference <= 5.0
+  } else {
+    expect difference >= 5.0
+    expect line
+      == "The {longer} leg's gaps are {difference.to_fixed(1)} ms longer than the {shorter}'s."
+  }
+}

@@ -1,8 +1,10 @@
 // Decides whether one leg's gaps are longer than the other's.
+import ./laps { Analysis }
 import ./reports { Foot }
 import ./spans { Span }
 import ./strides { Stride }
 import ./tallies { Tally }
+import ./verdicts { Limit }
 
 const min_strides = 20
 const min_difference = 5_000  // Fewer microseconds aren't worth a coach's time.
@@ -11,6 +13,34 @@ pub type Balance = too_few | even | longer(foot: Foot, difference: Int)
 
 // Takes all of a walk's strides.
 pub fn Balance.of(strides: [Stride]) -> Balance {
+  // Every complete stride that has a gap counts toward the 20, so close calls do too.
+  claim (result is :too_few) == any foot: Foot {
+    Tally.of(tallies.of_leg(strides, foot)).complete.measured() < 20
+  }
+
+  // A leg that's named has the greater gap in the table, by the figure given, and by 5 ms or more.
+  claim if result is :longer(foot, difference) {
+    Tally.of(tallies.of_leg(strides, foot)).complete.typical_gap is some(gap)
+      and Tally.of(tallies.of_leg(strides, foot.other())).complete.typical_gap is some(other)
+      and gap - other == difference
+      and difference >= 5_000
+  }
+
+  // A leg is never named for a difference that the clocks could explain.
+  claim if result is :longer(foot, _) {
+    is_surely_longer(tallies.of_leg(strides, foot), tallies.of_leg(strides, foot.other()))
+  }
+
+  // Nothing else keeps a leg from being named.
+  claim every foot: Foot {
+    if result is :even
+        and Tally.of(tallies.of_leg(strides, foot)).complete.typical_gap is some(gap)
+        and Tally.of(tallies.of_leg(strides, foot.other())).complete.typical_gap is some(other)
+        and gap - other >= 5_000 {
+      not is_surely_longer(tallies.of_leg(strides, foot), tallies.of_leg(strides, foot.other()))
+    }
+  }
+
   left = tallies.of_leg(strides, :left)
   right = tallies.of_leg(strides, :right)
   left_gap = gap_to_compare(left) else return :too_few
@@ -23,6 +53,9 @@ pub fn Balance.of(strides: [Stride]) -> Balance {
 
 // Returns the leg's gap in the report's table, or none if it has too few complete strides.
 fn gap_to_compare(leg: [Stride]) -> Int? {
+  claim (result is none) == (Tally.of(leg).complete.measured() < 20)
+  claim if result is not none { leg.any(stride => stride.is_complete) }
+
   sample = Tally.of(leg).complete
   if sample.measured() < min_strides { none } else { sample.typical_gap }
 }
@@ -30,9 +63,31 @@ fn gap_to_compare(leg: [Stride]) -> Int? {
 // An error in the clocks lengthens one leg's gaps by as much as it shortens the other's, which
 // looks just like a limp. So the lead has to last when every doubt goes against it.
 fn stays_longer(leg: [Stride], other: [Stride]) -> Bool {
-  tallies.median(possible_gaps(leg).map(gap => gap.low)) is some(shortest)
-    and tallies.median(possible_gaps(other).map(gap => gap.high)) is some(longest)
-    and shortest > longest
+  claim if result { is_surely_longer(leg, other) }
+  claim if not result
+      and leg.any(stride => stride.is_complete)
+      and other.any(stride => stride.is_complete) {
+    not is_surely_longer(leg, other)
+  }
+
+  lows = possible_gaps(leg).map(gap => gap.low)
+  highs = possible_gaps(other).map(gap => gap.high)
+  shortest = tallies.median(lows) else return false
+  longest = tallies.median(highs) else return false
+  prove could_have(leg, lows) and could_have(other, highs)
+  prove every gaps: List<Int>, middle: Int {
+    if could_have(leg, gaps) and tallies.is_median(middle, gaps) { shortest <= middle }
+  } by {
+    medians_keep_order(lows, gaps, shortest, middle)
+  }
+
+  prove every gaps: List<Int>, middle: Int {
+    if could_have(other, gaps) and tallies.is_median(middle, gaps) { middle <= longest }
+  } by {
+    medians_keep_order(gaps, highs, middle, longest)
+  }
+
+  shortest > longest
 }
 
 // The error can also move a median by putting one leg's strides out of step, so those count here.
@@ -50,4 +105,118 @@ fn possible_gap(stride: Stride) -> Span {
     :undecided(:blurred(gap)) => Span { low: gap.low, high: Int.max_value() }
     :undecided(_) => Span { low: Int.min_value(), high: Int.max_value() }
   }
+}
+
+// ## What the clocks could explain
+
+// The leg has the greater median, whatever the gaps really were.
+spec fn is_surely_longer(leg: [Stride], other: [Stride]) -> Bool {
+  every gaps: List<Int>, other_gaps: List<Int>, middle: Int, other_middle: Int {
+    if could_have(leg, gaps)
+        and could_have(other, other_gaps)
+        and tallies.is_median(middle, gaps)
+        and tallies.is_median(other_middle, other_gaps) {
+      middle > other_middle
+    }
+  }
+}
+
+// `gaps` has one for each stride that's complete, or that the clocks may have put out of step.
+spec fn could_have(leg: [Stride], gaps: [Int]) -> Bool {
+  counted =
+    leg.filter(stride => stride.is_complete or stride.verdict is :undecided(:barely_out_of_step))
+  gaps.size == counted.size and every at, stride in counted {
+    match stride.verdict {
+      :undecided(:blurred(gap)) => gap.low <= gaps[at]
+      else => if stride.verdict.gap() is some(gap) { gap.has(gaps[at]) }
+    }
+  }
+}
+
+proof fn medians_keep_order(lower: [Int], upper: [Int], low: Int, high: Int) {
+  require lower.size == upper.size, every at in 0..lower.size { lower[at] <= upper[at] }
+
+  claim upper.count(value => value <= high) <= lower.count(value => value <= high)
+  claim if tallies.is_median(low, lower) and tallies.is_median(high, upper) { low <= high }
+}
+
+// ## With a limit
+
+pub proof fn a_limit_changes_no_balance(analysis: Analysis, limit: Limit) {
+  claim Balance.of(analysis.over(limit).strides) == Balance.of(analysis.strides)
+
+  seen = analysis.over(limit).strides
+  prove are_alike(seen, analysis.strides)
+  legs_are_alike(seen, analysis.strides, :left)
+  legs_are_alike(seen, analysis.strides, :right)
+  alike_legs_have_the_same_gaps(
+    tallies.of_leg(seen, :left),
+    tallies.of_leg(analysis.strides, :left),
+  )
+  alike_legs_have_the_same_gaps(
+    tallies.of_leg(seen, :right),
+    tallies.of_leg(analysis.strides, :right),
+  )
+}
+
+// The strides differ in nothing that the balance goes by.
+spec fn are_alike(a: [Stride], b: [Stride]) -> Bool {
+  a.size == b.size and every at in 0..a.size {
+    a[at].foot == b[at].foot
+      and a[at].is_complete == b[at].is_complete
+      and a[at].verdict.gap() == b[at].verdict.gap()
+      and (a[at].verdict is :undecided(:blurred(_))) == (b[at].verdict is :undecided(:blurred(_)))
+      and (a[at].verdict is :undecided(:barely_out_of_step))
+        == (b[at].verdict is :undecided(:barely_out_of_step))
+  }
+}
+
+proof fn legs_are_alike(a: [Stride], b: [Stride], foot: Foot) {
+  require are_alike(a, b)
+
+  claim are_alike(tallies.of_leg(a, foot), tallies.of_leg(b, foot))
+
+  filters_are_alike(a, b, stride => stride.foot == foot)
+}
+
+proof fn filters_are_alike(a: [Stride], b: [Stride], keep: fn(Stride) -> Bool) {
+  require are_alike(a, b), every at in 0..a.size { keep(a[at]) == keep(b[at]) }
+
+  claim are_alike(a.filter(keep), b.filter(keep))
+
+  if a.size > 0 { filters_are_alike(a[..a.size - 1], b[..b.size - 1], keep) }
+}
+
+proof fn alike_legs_have_the_same_gaps(a: [Stride], b: [Stride]) {
+  require are_alike(a, b)
+
+  claim possible_gaps(a) == possible_gaps(b)
+  claim gap_to_compare(a) == gap_to_compare(b)
+
+  filters_are_alike(
+    a,
+    b,
+    stride => stride.is_complete or stride.verdict is :undecided(:barely_out_of_step),
+  )
+  filters_are_alike(a, b, stride => stride.is_complete)
+  complete_a = a.filter(stride => stride.is_complete)
+  complete_b = b.filter(stride => stride.is_complete)
+  middles_are_equal(complete_a, complete_b)
+  legs_are_alike(complete_a, complete_b, :left)
+  legs_are_alike(complete_a, complete_b, :right)
+  middles_are_equal(tallies.of_leg(complete_a, :left), tallies.of_leg(complete_b, :left))
+  middles_are_equal(tallies.of_leg(complete_a, :right), tallies.of_leg(complete_b, :right))
+  prove Tally.of(a).complete.measured() == Tally.of(b).complete.measured()
+  prove Tally.of(a).complete.typical_gap == Tally.of(b).complete.typical_gap
+}
+
+proof fn middles_are_equal(a: [Stride], b: [Stride]) {
+  require are_alike(a, b)
+
+  claim a.count(stride => stride.verdict.gap() is not none)
+    == b.count(stride => stride.verdict.gap() is not none)
+  claim a.filter_map(stride => stride.verdict.gap()?.middle())
+    == b.filter_map(stride => stride.verdict.gap()?.middle())
+
+  if a.size > 0 { middles_are_equal(a[..a.size - 1], b[..b.size - 1]) }
 }

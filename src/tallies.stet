@@ -69,6 +69,8 @@ pub fn Sample.is_enough(self) -> Bool { @grounded + @airborne >= min_decided }
 // as much as it shortens the other's, so it cancels. A mean would be swamped by one pause for a
 // drink.
 fn typical_gap(strides: [Stride]) -> Int? {
+  claim (result is not none) == strides.any(stride => stride.verdict.gap() is not none)
+
   medians = Foot.all.filter_map(foot => {
     median(of_leg(strides, foot).filter_map(stride => stride.verdict.gap()?.middle()))
   })
@@ -86,7 +88,16 @@ pub fn of_leg(strides: [Stride], foot: Foot) -> List<Stride> {
 }
 
 // Of two middle values, this returns the lower.
-pub fn median(values: [Int]) -> Int? { values.sorted().get((values.size - 1) / 2) }
+pub fn median(values: [Int]) -> Int? {
+  claim if result is some(middle) { is_median(middle, values) } else { values.is_empty() }
+
+  values.sorted().get((values.size - 1) / 2)
+}
+
+pub spec fn is_median(middle: Int, values: [Int]) -> Bool {
+  2 * values.count(value => value < middle) < values.size
+    and values.size <= 2 * values.count(value => value <= middle)
+}
 
 expect median([]) is none
 expect median([9, -900, 4]) == 4

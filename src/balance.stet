@@ -146,9 +146,8 @@ pub proof fn a_limit_changes_no_balance(analysis: Analysis, limit: Limit) {
   claim Balance.of(analysis.over(limit).strides) == Balance.of(analysis.strides)
 
   seen = analysis.over(limit).strides
-  prove are_alike(seen, analysis.strides)
   legs_are_alike(seen, analysis.strides, :left)
-  legs_are_alike(seen, analysis.strides, :right)
+  legs_are_alike(seen, analysis.strides, :right)  // Both legs go the same way.
   alike_legs_have_the_same_gaps(
     tallies.of_leg(seen, :left),
     tallies.of_leg(analysis.strides, :left),

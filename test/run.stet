@@ -102,7 +102,7 @@ fn try_the_largest_walk(port: net.Port) {
   totals = report[report.size - 1].words().list()
   check(totals[..4].join(" ") == "both 149999 49999 2", "every stride is counted")
   check(report[2].contains("The left leg"), "the left leg is responsible")
-  check(report[3].contains("Neither leg's gaps"), "just under half of its gaps are the longer")
+  check(report[3].contains("Neither leg's gaps"), "half of a leg's gaps don't move its median")
   check(ask(port, "STRIDES ana").size == 1 + 2 * contacts, "every stride is listed")
   check(ask(port, "LAPS ana").size == 2 + laps, "every lap is listed")
   check(ask(port, "PACES ana").size == 4, "one pace is listed for both halves")

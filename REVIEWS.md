@@ -67,3 +67,60 @@ Each of these follows a rule or a limit in README.md or NOTES.md. I tried each, 
 - The largest walk, with good, noisy and random checks. Every page took about half a second or less, and `DELETE` took 2 s. Walk 10,001 gets `full`.
 - Killing the collector five times while eight shoes were sending, which lost none of 51,040 acknowledged reports.
 - A second collector on the same data, and data reached through a link, removed while in use, or cut short. Only a damaged journal lost reports, and the log said so.
+
+## 2027-01-08, at b0c19b1
+Three bugs, all seen on the built collector, and all with honest shoes. The last review checked each stride's verdict, so this one checked the report's findings and the reasons for undecided strides. That review's two bugs aren't mended yet.
+
+Unless a case says otherwise, the walk is the one described above, and lasts 400 s. The checks go on until 10 s after its end.
+
+### Bug 3: a slow network gives an athlete who doesn't tire 100 ms of fatigue
+**Input.** A walk of 800 s, with every gap -20 ms and nothing lost. From 500 s, the answers to the right shoe's checks take 400 ms to reach it. Ask `REPORT w`.
+
+**Right answer.** `Fatigue:` reports no change, or says that it can't tell. Every stride is the same, and all 2,040 that are decided show -20 ms. SPEC.md has the collector allow for timing uncertainty, and README.md lets the network be "as slow and lopsided as it likes". Its warning about chance doesn't apply, since nothing here is random.
+
+**What it did.**
+
+    Fatigue:   At the same pace, gaps move 99.7 ms toward flight in the 2nd half.
+    Timing:    A typical gap is known to within 3.4 ms.
+
+`LAPS` gives laps 7 and 8 a gap of +179.5, though neither has a decided stride. Answers that take 260 ms give 64.7 ms of fatigue, and 240 ms gives none. Nor does a delay that's the same both ways, or for both shoes.
+
+I also tried 2,400 random walks by athletes who don't tire, each with one spell of slow or missing checks, and delays of up to about 500 ms. Of those, 124 reported 20 ms or more, in one direction or the other. In some, a single check was slow, and that shoe's next ones were lost.
+
+Lost reports can do it too, on a quick network. Make the left's gaps +30 ms and the right's -20 ms throughout. After 220 s, lose the left's contacts whose numbers divide by 3, and the right's that leave 2. `Fatigue:` says "25.0 ms toward flight", and the 2nd half is "100% airborne" against the 1st half's 50%. With nothing lost, it reports no change.
+
+### Bug 4: a slow network clears an athlete who lifts on every left stride, even "at worst"
+**Input.** The left's gaps are +50 ms, and the right's are +25 ms. The right foot lands 275 ms after the left, and the left 225 ms after the right. The right shoe's checks take 235 ms to reach the collector, and 1 ms to come back. Nothing is lost. Ask `REPORT w OVER 40`.
+
+**Right answer.** The pace is too close to call, or has too few decided strides. With quick checks, the same walk has "Lifting at every pace" and a run of 798 visible strides. A slower network should make the report less sure, and not reverse it. README.md sends the coach to `At worst:` for what the uncertainty could hide. Rule 10 holds to the letter, since these strides aren't listed as close calls, but only the clocks' uncertainty left them undecided.
+
+**What it did.** It called 798 of the left's 800 strides "out of step", and cleared her on the right's alone. Both halves say the same.
+
+    Pace:      No lifting seen, even at 4:10-4:14 /km (0% visible).
+    At worst:  No lifting seen, even at 4:10-4:14 /km (0% visible).
+
+With no limit, gaps of +15 and -10 ms do the same. That takes a delay from about 225 to 245 ms, so it's much rarer than bug 3. At 220 ms she's lifting, and at 250 ms no pace has enough decided strides.
+
+### Bug 5: one lost report is counted as 801 strides with "no report"
+**Input.** None of the right shoe's checks arrive, and its contact 1 is lost. Ask `REPORT w` and `STRIDES w`.
+
+**Right answer.** All but the first few strides are "no clock", as all 1,600 are when contact 1 arrives. README.md keeps "no report" for when a contact that would decide the stride hasn't arrived.
+
+**What it did.** `Undecided: 801 no report, 799 no clock`. L400 is `undecided (no report)`, though every contact within three minutes of it has arrived. No verdict is false, but the coach is sent looking for lost reports.
+
+### More for the owner to decide
+Each of these follows a rule in README.md or NOTES.md. I tried each, and it could mislead a coach.
+
+- **Should "Lifting at every pace" pass over a pace that's all close calls?** Two laps at 5:00 with gaps of -2 ms, and one at 4:10 with +20 ms, give "Lifting at every pace, even 4:10-4:14 /km". She had no flight in 959 strides at 5:00, and finding the pace where lifting starts is the collector's job.
+- **Should "Lifting starts at" mention a slower pace that lifts?** An athlete lifts at 4:10, doesn't at 4:35, and then lifts for two tired laps at 5:00. Both `Pace:` and `At worst:` say "Lifting starts at 4:10-4:14 /km". Only `2nd half:` shows the rest.
+- **Should the halves allow for lost splits?** In ten laps whose gaps go from -20 to +20 ms halfway, losing the first five splits turns 40.0 ms of fatigue into "no different", and laps 6 to 8 become the 1st half. `REPORT` doesn't say that half the strides are in no lap.
+- **Should a sensor that bounces be noticed?** Let the left one break contact for 3 ms, 8 ms after each touchdown. An even walker who doesn't tire gets "The right leg's gaps are 249.0 ms longer than the left's" and 119.0 ms of fatigue, with only 2 strides undecided. If every gap is +50 ms, `RUNS` lists nothing for 1,597 flights.
+- **Should a shoe's last check count for more than the quicker ones before it?** Every gap is +50 ms, and the right shoe's checks stop at 100 s. If the answer to that last one takes 600 ms, 1,039 strides are too close, and the table gives the legs +250.5 and -150.5. Without that check, none is too close, and both show +50.0.
+
+### What else I tried, and found right
+- The 2,400 walks above, with no limit and at `OVER 40`. None named a leg of an even walker, or cleared a pace at which she lifts.
+- 2,000 walks with one jump of either clock, from 30 ms to 50 minutes in either direction, with quick checks 1 to 30 s apart, and some with a restart. No pace was false. One walk had 8 flights called grounded, when the left clock went back 77 s just before the collector was down for 20 s. That's close to README.md's limit on a clock that goes back while its checks are lost.
+- `Balance:` through the whole collector at differences of 4.999, 5.000 and 5.050 ms.
+- Writes that fail, under a limit on file size, which stood in for a full disk. Shoes got `down`, the coach could still read, and saving went on once the limit was lifted. Every acknowledged batch was there after a kill.
+- Sixty walks of 48,000 strides, read by 90 coaches at once while ten were deleted. Each reply was whole and right, or `no such walk`, and memory peaked at about 170 MB. The other fifty read the same after a kill and a restart of 0.4 s.
+- A coach who asks for long pages and doesn't read them, and a collector that's paused for 3 s. I didn't try a real sleep.

@@ -1,7 +1,10 @@
 import ./laps
+import ./outing { ClockJump, finding, Outing }
 import ./reports { Contact, ShoeLog, Split, WalkLog }
+import ./runs
 import ./summary
 import ./tallies { Tally }
+import ./verdicts { Verdict }
 import ./walker { SimulatedShoe }
 import ./workout { Workout }
 
@@ -401,4 +404,77 @@ test "clocks within 1,000 parts per million cost no pace, whichever checks a res
 
   speed_up_collector(edit log, rates[2])
   expect paces(log) == [300, 300, 300]
+}
+
+// ## Jumps that a shoe's own checks reveal
+
+fn check_at(sent: Int, run: Int, answer: Int) -> Check {
+  Check { sent, run, answer, received: sent + 2_000 }
+}
+
+fn contacts_from(touchdown: Int) -> List<Contact?> {
+  [touchdown, touchdown + 500_000].map(at => some(Contact { touchdown: at, liftoff: at + 270_000 }))
+}
+
+test "a check from before a jump decides no stride after it" {
+  first = check_at(10 * second, 1, 10_001_000)
+  log = WalkLog {
+    left: ShoeLog { contacts: contacts_from(45 * second), checks: [first] },
+    right: ShoeLog {
+      contacts: contacts_from(44_850_000),
+      checks: [first, check_at(30 * second, 2, 5_001_000), check_at(40_100_000, 2, 15_001_000)],
+    },
+  }
+
+  expect laps.analyze(log).strides.first_where(stride => stride.foot == :left)?.verdict
+    == Verdict.undecided(:no_clock)
+}
+
+fn expect_nothing_false(log: WalkLog, lap_with_jump: Int) {
+  analysis = laps.analyze(log)
+  expect flights(log) == 0 and runs.find(analysis.strides).is_empty()
+  expect finding(log, "Leg:") == "No stride was called airborne."
+  expect finding(log, "Balance:") == "Neither leg's gaps stand out."
+  for lap in analysis.laps {
+    expect lap.pace == if lap.number == lap_with_jump { none } else { some(250) }
+  }
+}
+
+test "a jump is heeded though the other shoe hasn't checked since the collector restarted" {
+  var walk = Outing(300)
+  walk.restart = 61 * second
+  walk.left.lose_checks(from: 61)
+  walk.right.jumps = [ClockJump { at: 105 * second, size: 100_000 }]
+  expect_nothing_false(walk.log(), lap_with_jump: 1)
+}
+
+test "a jump is heeded though the other shoe's checks stopped long ago" {
+  var walk = Outing(800)
+  walk.left.lose_checks(from: 61)
+  walk.right.jumps = [ClockJump { at: 665 * second, size: 100_000 }]
+  expect_nothing_false(walk.log(), lap_with_jump: 7)
+}
+
+test "a jump is heeded though the other shoe's checks are slow" {
+  var walk = Outing(300)
+  walk.left.slow_checks(50_000, 50_000)
+  walk.right.jumps = [ClockJump { at: 165 * second, size: 90_000 }]
+  expect_nothing_false(walk.log(), lap_with_jump: 2)
+}
+
+test "a jump is heeded though the other clock makes the same one, and costs no stride far off" {
+  var walk = Outing(300)
+  walk.left.jumps = [ClockJump { at: 151 * second, size: 100_000 }]
+  walk.right.jumps = [ClockJump { at: 159 * second, size: 100_000 }]
+  expect_nothing_false(walk.log(), lap_with_jump: 2)
+  for stride in laps.analyze(walk.log()).strides[..1_199] {
+    lifted = walk.contacts[outing.step_of(stride)].liftoff
+    expect stride.verdict is :grounded(_) or 100 * second <= lifted <= 220 * second
+  }
+}
+
+test "a collector's clock that's 500 parts per million fast costs no stride its verdict" {
+  var log = Outing(300).log()
+  speed_up_collector(edit log, 500)
+  expect Tally.of(laps.analyze(log).strides).grounded == 1_199
 }

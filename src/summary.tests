@@ -1,3 +1,4 @@
+import ./outing { finding }
 import ./reports { WalkLog }
 import ./verdicts { Limit }
 import ./walker { SimulatedShoe, Walker }
@@ -6,13 +7,6 @@ import ./workout { Workout }
 type Gap = Int where -30 <= it <= 30   // in milliseconds
 type Rate = Int where -49 <= it <= 49  // parts per million
 type Delay = Int where 0 <= it <= 20_000
-
-fn finding(log: WalkLog, label: Str, over: Limit? = none) -> Text {
-  analysis = laps.analyze(log)
-  text = page(if over is some(limit) { analysis.over(limit) } else { analysis })
-  [rest] = text.lines().filter_map(line => line.strip_prefix(label)) else panic("it has one line")
-  rest.trim()
-}
 
 // Each lap has a pace, and a gap in milliseconds.
 fn walk_of(plan: [(Int, Int)]) -> WalkLog {

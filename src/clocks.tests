@@ -1,5 +1,5 @@
 import ./laps
-import ./outing { ClockJump, finding, Outing }
+import ./outing { ClockJump, finding, Outing, TrackShoe }
 import ./reports { Contact, ShoeLog, Split, WalkLog }
 import ./runs
 import ./summary
@@ -477,4 +477,95 @@ test "a collector's clock that's 500 parts per million fast costs no stride its 
   var log = Outing(300).log()
   speed_up_collector(edit log, 500)
   expect Tally.of(laps.analyze(log).strides).grounded == 1_199
+}
+
+type Phase = Int where 0 <= it < 10 * second
+type WalkSecond = Int where 0 <= it <= 450
+
+// One shoe's checks come later by `phase`, and are in trouble from one of `ends` until the other.
+data Checking { phase: Phase, ends: [WalkSecond; 2], trouble: Trouble }
+
+fn TrackShoe.check_as(edit self, checking: Checking) {
+  for edit exchange in @exchanges { exchange.at += checking.phase }
+  (from, to) = (min(checking.ends[0], checking.ends[1]), max(checking.ends[0], checking.ends[1]))
+  match checking.trouble {
+    :lost => @lose_checks(from, to)
+    :slow(out, back) => @slow_checks(out, back, from, to)
+  }
+}
+
+fn Outing.run_at(self, time: Int) -> Int {
+  if @restart is some(at) and at <= time { 2 } else { 1 }
+}
+
+// Returns the runs in which the shoe has a check that's answered from `from` until `to`.
+fn Outing.runs_checked(self, foot: Foot, from: Int = 0, to: Int = 999 * second) -> Set<Int> {
+  answers = @shoe(foot).exchanges.map(exchange => exchange.at + exchange.out)
+  Set.of(answers.filter(time => from <= time <= to).map(time => @run_at(time)))
+}
+
+// Returns the true times of the shoe's checks on each side of its jump, if they surely contradict
+// each other.
+fn Outing.revealed(self, foot: Foot) -> Span? {
+  ClockJump { at, size } = try @shoe(foot).jumps.first()
+  exchanges = @shoe(foot).exchanges
+  before = try exchanges.last_where(exchange => exchange.at + exchange.out + exchange.back < at)
+  after = try exchanges.first_where(exchange => exchange.at >= at)
+  between = Span { low: before.at + before.out, high: after.at + after.out }
+  doubt = if @run_at(between.low) == @run_at(between.high) {
+    (between.high - between.low) / 999 + before.out + before.back + after.out + after.back + 100
+  } else {
+    // The other shoe has to span the restart with a steady clock, and may be slow and seldom.
+    if @runs_checked(foot.other()).size < 2 or not @shoe(foot.other()).jumps.is_empty() {
+      return none
+    }
+
+    5 * second
+  }
+
+  if size.abs() > doubt { between } else { none }
+}
+
+test "no stride is decided across a jump that's revealed, whatever else is slow, lost or jumps" (
+  jumpers: [Foot; 2],
+  seconds: [JumpSecond; 2],
+  size: JumpSize,
+  checking: [Checking; 2],
+  restart: WalkSecond?,
+) {
+  var walk = Outing(400)
+  walk.restart = restart.map(at => at * second + 500_000)
+  moved = each(size, -size, 100_000, -100_000)
+  for at, foot in jumpers {
+    walk.shoe(foot).jumps = [ClockJump { at: seconds[at] * second + 100_000, size: moved }]
+  }
+
+  for foot in Foot.all {
+    walk.shoe(foot).zero = 1_000 * second
+    walk.shoe(foot).check_as(checking[Int(foot)])
+  }
+
+  // README.md warns of a jump that no check reveals.
+  if jumpers.any(foot => walk.revealed(foot) is none) { return }
+
+  log = walk.log()
+  is_whole = Foot.all.all(foot => not log.shoe(foot).contacts.has(none))
+  for stride in laps.analyze(log).strides {
+    lifted = walk.contacts[outing.step_of(stride)].liftoff
+    var from = 0, to = 999 * second  // the stride's side of the jumps
+    for between in jumpers.filter_map(foot => walk.revealed(foot)) {
+      if between.low < lifted < between.high and lifted < 420 * second {
+        expect stride.verdict == :undecided(:no_clock)
+          or (not is_whole and stride.verdict == :undecided(:no_report))
+      }
+
+      if between.high <= lifted { from = max(from, between.high) }
+      if lifted <= between.low { to = min(to, between.low) }
+    }
+
+    if stride.verdict.gap() is none { continue }
+    expect walk.runs_checked(:left, from, to).has_any(walk.runs_checked(:right, from, to))
+    if stride.verdict is :grounded(gap) { expect gap.low <= -20_000 <= gap.high }
+    expect stride.verdict is not :airborne(_)
+  }
 }

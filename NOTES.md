@@ -20,6 +20,7 @@
 14. A run never reaches across a lost report, and no stride is in two runs.
 15. A leg that `Balance:` names has the greater gap in the table, by 5 ms or more.
 16. `Balance:` reads the same at every limit as with none.
+17. No stride is decided across a jump that a shoe's own checks reveal.
 
 ## Other rules
 - Any two clocks are taken to run within 100 parts per million of each other, and a sensor to time a touchdown or a liftoff to within 0.5 ms.
@@ -27,13 +28,15 @@
 - An athlete is lifting when one complete stride in ten is airborne, however short the flight.
 - The coach's pages are in English.
 - A gap's uncertainty covers both shoes' round trips to the collector, the drift since those checks, and both sensors.
-- Two clock checks are compared only if the collector didn't restart or sleep between them. Where checks contradict each other, the strides between them and within about four checks of each shoe are undecided. So are those at times that the checks say a clock showed twice. A check that's far off can do the same to the start or the end of the walk.
+- A left check and a right one are compared only if the collector didn't restart or sleep between them, and no jump lies between them. So after a jump, both shoes have to check again. A check that's made between the two that reveal a jump isn't used.
+- A shoe's checks **reveal a jump** where drift of 1,000 parts per million can't explain two of them, taken in the order of their numbers. They're compared by the collector's clock, or by the other shoe's if the collector restarted between them. The jump may lie anywhere between the two. A right contact that lasts from one side of it to the other isn't used.
+- Where comparing the two shoes shows more drift than 100 parts per million, the strides between those checks and within about four checks of each shoe are undecided. So are those at times that a clock may have shown twice. A check that's far off can do the same to the start or the end of the walk.
 - A contact isn't used if it begins before its foot's last trusted one has ended, or ends after the next one that has arrived has begun. That next one isn't used either, unless the first also ends after a third has begun, which shows that the first is the wild one.
 - Nor is a contact used if it ends after more than 8 of the next 16 that have arrived have begun. So up to 8 in a row that are far too late cost only their own strides.
 - A long contact makes no stop and decides no stride if its foot is reported to have landed again during it, even when the reports in between are lost or wild.
 - A group's gap is halfway between its two legs' median gaps.
 - A stride has the average pace of its lap. If both shoes report a lap, the left one's is used, and the right one's needs the clocks to have been compared, and to be trusted at both of its ends, as for a stride. A lap ends early if another begins.
-- For a lap's pace, a jump may lie anywhere between two checks of one shoe that drift of 1,000 parts per million can't explain, taken in the order of their numbers. They're compared by the collector's clock, or by the other shoe's if the collector restarted between them. A lap with times that a clock may have shown twice has no pace either.
+- A lap has no pace if a revealed jump may lie in it, or if it has times that a clock may have shown twice.
 - Time stopped is measured on the left shoe's clock, and so is the rest of a lap that has any. The right shoe's part in it is only as exact as the clock checks. `LAPS` shows it in whole seconds, with halves rounded up.
 - A lost stride is placed evenly between its foot's known contacts. With none on one side, it's in no lap and is listed last.
 - Paces are grouped in bands of 5 seconds a kilometer. Lifting starts at the slowest band that lifts along with all faster ones.

@@ -1,9 +1,9 @@
 // Relates the two shoes' clocks. The shoes never talk to each other, so each is compared with the
 // collector's clock, which then cancels out. Nothing assumes that a datagram's two trips take
 // equally long, so a slow network widens the uncertainty and can't move a span off the truth.
-part stretches
+part sides, stretches
 
-import ./reports { Check, Foot, Reading, Split }
+import ./reports { Check, Foot, Reading, ShoeLog, Split, WalkLog }
 import ./spans { Span }
 
 // Two clocks may drift apart by one microsecond in each period. That's 100 parts per million, but
@@ -23,7 +23,12 @@ const reach = 8
 const jump_margin = 3
 
 // What the two shoes' clocks showed as a check of either one was answered.
-data Sync { left: Span, right: Span, check: Check }
+data Sync {
+  left: Span,
+  right: Span,
+  check: Check,
+  sides: List<Size> = [],  // the check's side in each division
+}
 
 // The places of two syncs that contradict each other.
 data Jump { before: Size, after: Size }
@@ -34,31 +39,37 @@ pub type Clocks {
   left_jumps: List<Span>,  // the times around each jump, in order, by that shoe's own clock
   right_jumps: List<Span>,
   stretches: Stretches,
+  divisions: List<Division>,
 }
 
-pub fn Clocks.new(left: [Check], right: [Check]) -> Clocks {
+pub fn Clocks.new(log: WalkLog) -> Clocks {
   // True checks of good clocks are paired truly, and never seem to contradict each other.
   claim every instants: List<Instant> {
     if all_keep_time(instants, :for_gaps)
-        and are_true(left, :left, instants)
-        and are_true(right, :right, instants) {
+        and are_true(log.left.checks, :left, instants)
+        and are_true(log.right.checks, :right, instants) {
       result.are_true_to(instants)
     }
   }
 
-  // Clocks that keep within 1,000 parts per million show no jump that would spoil a pace.
+  // Clocks that keep within 1,000 parts per million show no jump that would spoil a pace, or that
+  // would keep two checks from being compared.
   claim every instants: List<Instant> {
     if all_keep_time(instants, :for_paces)
-        and are_true(left, :left, instants)
-        and are_true(right, :right, instants) {
-      result.stretches.show_no_jump()
+        and are_true(log.left.checks, :left, instants)
+        and are_true(log.right.checks, :right, instants) {
+      result.stretches.show_no_jump() and result.divisions.is_empty()
     }
   }
 
-  // It takes one check from each shoe, in the same run of the collector.
-  claim result.are_compared() == share_a_run(left, right)
+  // It takes one check from each shoe, in the same run of the collector. With no jump, that's all.
+  claim if result.are_compared() { share_a_run(log.left.checks, log.right.checks) }
+  claim if result.divisions.is_empty() and share_a_run(log.left.checks, log.right.checks) {
+    result.are_compared()
+  }
 
-  (by_left, by_right) = syncs_of(left, right, :for_gaps)
+  divisions = divide(log)
+  (by_left, by_right) = syncs_of(log.left.checks, log.right.checks, :for_gaps, divisions)
   var syncs = by_left + by_right
   syncs.sort_by_int(sync => sync.right.middle())
   is_steady = List.filled_by(syncs.size + 1, place => all_agree(around(syncs, place)))
@@ -67,12 +78,14 @@ pub fn Clocks.new(left: [Check], right: [Check]) -> Clocks {
     is_steady,
     left_jumps: find_jumps(by_left, :left),
     right_jumps: find_jumps(by_right, :right),
-    stretches: Stretches(left, right),
+    stretches: Stretches(log.left.checks, log.right.checks),
+    divisions,
   }
 }
 
 // Returns what the left shoe's clock showed when the right one showed `reading`. That's none if
-// the clocks haven't been compared, or if the checks show that one jumped or drifts too fast.
+// the clocks haven't been compared on its side of a jump, or if the checks show that one jumped
+// around then or drifts too fast.
 pub fn Clocks.to_left(self, reading: Span) -> Span? {
   claim every instants: List<Instant> {
     if @are_true_to(instants) and @are_compared() {
@@ -86,7 +99,11 @@ pub fn Clocks.to_left(self, reading: Span) -> Span? {
 
   place = @syncs.partition_point(sync => sync.right.middle() <= reading.middle())
   if not @is_steady[place] or is_near_jump(@right_jumps, reading) { return none }
-  spans = around(@syncs, place).map(sync => carry(reading, sync.right, sync.left, :for_gaps))
+  spans = around(@syncs, place).filter_map(sync => {
+    span = carry(reading, sync.right, sync.left, :for_gaps)
+    if is_on_side_of(sync, reading, span, @divisions) { span } else { none }
+  })
+
   found = try narrowest(spans)
   if is_near_jump(@left_jumps, found) { none } else { found }
 }
@@ -136,7 +153,12 @@ fn narrowest(spans: [Span]) -> Span? {
 }
 
 // Returns the syncs of the left shoe's checks, and those of the right's.
-fn syncs_of(left: [Check], right: [Check], drift: Drift) -> (List<Sync>, List<Sync>) {
+fn syncs_of(
+  left: [Check],
+  right: [Check],
+  drift: Drift,
+  divisions: [Division],
+) -> (List<Sync>, List<Sync>) {
   claim every instants: List<Instant> {
     if all_keep_time(instants, drift)
         and are_true(left, :left, instants)
@@ -147,43 +169,44 @@ fn syncs_of(left: [Check], right: [Check], drift: Drift) -> (List<Sync>, List<Sy
   }
 
   claim every sync in result.1 { right.has(sync.check) }
-  claim (result.0.size + result.1.size > 0) == share_a_run(left, right)
+  claim if result.0.size + result.1.size > 0 { share_a_run(left, right) }
+  claim if divisions.is_empty() and share_a_run(left, right) { result.0.size > 0 }
 
-  by_left =
-    paired(left, right, drift).map(((own, other, check)) => Sync { left: own, right: other, check })
-  by_right =
-    paired(right, left, drift).map(((own, other, check)) => Sync { left: other, right: own, check })
-  (by_left, by_right)
+  by_right = paired(right, left, drift, divisions).map(sync => sync.swapped())
+  (paired(left, right, drift, divisions), by_right)
 }
 
-// Returns what the shoe's own clock and the other shoe's showed as each check was answered. A check
-// is left out if the other shoe made none in the same run of the collector.
-fn paired(own: [Check], other: [Check], drift: Drift) -> List<(Span, Span, Check)> {
+// Returns a sync for each check, with the shoe's own clock as its left one. A check is left out if
+// the other shoe made none in the same era.
+fn paired(own: [Check], other: [Check], drift: Drift, divisions: [Division]) -> List<Sync> {
   claim every instants: List<Instant>, foot: Foot {
     if all_keep_time(instants, drift)
         and are_true(own, foot, instants)
         and are_true(other, foot.other(), instants) {
-      every pair in result {
+      every sync in result {
         any then in instants {
-          pair.0.has(then.shoe(foot)) and pair.1.has(then.shoe(foot.other()))
+          sync.left.has(then.shoe(foot)) and sync.right.has(then.shoe(foot.other()))
         }
       }
     }
   }
 
-  claim every pair in result { own.has(pair.2) }
-  claim (result.size > 0) == share_a_run(own, other)
+  claim every sync in result { own.has(sync.check) }
+  claim if result.size > 0 { share_a_run(own, other) }
+  claim if divisions.is_empty() and share_a_run(own, other) { result.size > 0 }
 
-  others_by_run = other.sorted_by(check => check.answer).group_by(check => check.run)
-  prove every run, group in others_by_run {
-    every check in group { check.run == run and other.has(check) }
+  others_by_era = other.sorted_by(check => check.answer).group_by(check => era_of(check, divisions))
+  prove every era, group in others_by_era {
+    every check in group { era_of(check, divisions) == era and other.has(check) }
   }
 
-  prove every check in other { others_by_run.has(check.run) }
+  prove every check in other { others_by_era.has(era_of(check, divisions)) }
 
   own.filter_map(check => {
-    partner = try nearest(try others_by_run.get(check.run), check.answer)
-    (round_trip(check), shoe_time_at(check.answer, partner, drift), check)
+    era = try era_of(check, divisions)
+    partner = try nearest(try others_by_era.get(era), check.answer)
+    right = shoe_time_at(check.answer, partner, drift)
+    Sync { left: round_trip(check), right, check, sides: era.sides }
   })
 }
 
@@ -337,6 +360,7 @@ pub spec fn Clocks.are_true_to(self, instants: [Instant]) -> Bool {
     and @left_jumps.is_empty()
     and @right_jumps.is_empty()
     and @stretches.show_no_jump()
+    and @divisions.is_empty()
     and every is_steady in @is_steady { is_steady }
 }
 

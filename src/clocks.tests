@@ -1,3 +1,4 @@
+import ./figures
 import ./laps
 import ./outing { ClockJump, finding, Outing, TrackShoe }
 import ./reports { Contact, ShoeLog, Split, WalkLog }
@@ -38,6 +39,10 @@ fn TrueClock.check(self, exchange: Exchange) -> Check {
 const left_clock = TrueClock { zero: 5_000_000 }
 const right_clock = TrueClock { zero: 0 }
 
+fn clocks_of(left: List<Check>, right: List<Check>) -> Clocks {
+  Clocks(WalkLog { left: ShoeLog { checks: left }, right: ShoeLog { checks: right } })
+}
+
 fn placed(clocks: Clocks, seconds: Int) -> Span? {
   clocks.to_left(Span.around(seconds * second, 0))
 }
@@ -50,7 +55,7 @@ test "the true time is inside the span, whatever the offsets, drifts, delays and
   at: Second,
 ) {
   clocks =
-    Clocks(left_exchanges.map(it => left.check(it)), right_exchanges.map(it => right.check(it)))
+    clocks_of(left_exchanges.map(it => left.check(it)), right_exchanges.map(it => right.check(it)))
   found = clocks.to_left(Span.around(right.at(at * second), 0))
   if left_exchanges.any(a => right_exchanges.any(b => a.is_after_restart == b.is_after_restart)) {
     expect found is some(span) and span.low <= left.at(at * second) <= span.high
@@ -60,7 +65,8 @@ test "the true time is inside the span, whatever the offsets, drifts, delays and
 }
 
 test "the uncertainty is half of both round trips, and grows by 0.1 ms a second" {
-  clocks = Clocks([left_clock.check(Exchange { at: 10 })], [right_clock.check(Exchange { at: 10 })])
+  clocks =
+    clocks_of([left_clock.check(Exchange { at: 10 })], [right_clock.check(Exchange { at: 10 })])
   expect placed(clocks, 10) == Span.around(15 * second, 2_005)
   expect placed(clocks, 70)?.uncertainty() == 8_005
 }
@@ -68,14 +74,14 @@ test "the uncertainty is half of both round trips, and grows by 0.1 ms a second"
 test "a slow check does no harm beside a quick one" {
   exchanges = [Exchange { at: 10 }, Exchange { at: 11, back: 400_000 }]
   clocks =
-    Clocks(exchanges.map(it => left_clock.check(it)), exchanges.map(it => right_clock.check(it)))
+    clocks_of(exchanges.map(it => left_clock.check(it)), exchanges.map(it => right_clock.check(it)))
   expect placed(clocks, 11)?.uncertainty() == 2_105
 }
 
 test "a clock that jumps isn't trusted around the jump, and is trusted again later" {
   exchanges = List.filled_by(40, i => Exchange { at: 5 + 10 * i })
   jumped = TrueClock { zero: left_clock.zero + 30_000 }
-  clocks = Clocks(
+  clocks = clocks_of(
     exchanges.map(it => if it.at < 200 { left_clock.check(it) } else { jumped.check(it) }),
     exchanges.map(it => right_clock.check(it)),
   )
@@ -302,7 +308,9 @@ test "a jump costs a lap its pace even if the other shoe has stopped checking" {
   edit shoe = if foot == :left { log.left } else { log.right }
   jump(edit shoe, 300, 20 * second)
   restart(edit shoe, 100)
-  expect paces(log) == [300, 300, 0, 300, 300]
+
+  // After the right clock's jump, nothing can put its laps on the left one.
+  expect paces(log) == if foot == :left { [300, 300, 0, 300, 300] } else { [300, 300] }
 }
 
 test "a jump ten seconds from a lap's end leaves the lap next to it alone" {
@@ -477,6 +485,71 @@ test "a collector's clock that's 500 parts per million fast costs no stride its 
   var log = Outing(300).log()
   speed_up_collector(edit log, 500)
   expect Tally.of(laps.analyze(log).strides).grounded == 1_199
+}
+
+// Returns each verdict's name, for the strides that lift between these two true seconds.
+fn verdicts_between(walk: Outing, from: Int, to: Int) -> List<Text> {
+  lifted = laps.analyze(walk.log()).strides.filter(stride => {
+    from * second <= walk.contacts[outing.step_of(stride)].liftoff < to * second
+  })
+
+  names = lifted.map(stride => match stride.verdict {
+    :undecided(doubt) => "{figures.reason(doubt)}"
+    else => "{stride.verdict.kind().name}"
+  })
+
+  Set.of(names).keys()
+}
+
+test "after a jump, it takes a check from the other shoe too" {
+  var walk = Outing(400)
+  foot = each(Foot.all)
+  walk.shoe(foot).jumps = [ClockJump { at: 105 * second, size: 100_000 }]
+  walk.shoe(foot.other()).lose_checks(from: 101, to: 200)
+  expect verdicts_between(walk, 300, 419) == ["grounded"]
+
+  walk.shoe(foot.other()).lose_checks(from: 101)
+  expect verdicts_between(walk, 20, 99) == ["grounded"]
+  expect verdicts_between(walk, 100, 419) == ["no clock"]
+}
+
+test "a clock that goes back while its own checks are lost puts nobody in the air" {
+  var walk = Outing(600)
+  edit shoe = walk.shoe(each(Foot.all))
+  shoe.jumps = [ClockJump { at: 300_100_000, size: -each(60_100_000, 160_100_000) }]
+  (from, to) = each((291, 500), (311, 9_999), (0, 290))
+  shoe.lose_checks(from, to)
+  expect flights(walk.log()) == 0
+}
+
+test "the strides between two checks are no clock, though slow checks misplace the nearest" {
+  var walk = Outing(400)
+  walk.right.jumps = [ClockJump { at: 150_100_000, size: 60_000 }]
+  (out, back) = each((477_925, 0), (0, 477_925))
+  walk.left.slow_checks(out, back)
+  expect verdicts_between(walk, 150, 160) == ["no clock"]
+}
+
+test "a clock that jumps far ahead during a restart costs only the strides around it" {
+  var walk = Outing(400)
+  walk.restart = 205 * second
+  walk.shoe(each(Foot.all)).jumps = [ClockJump { at: 205 * second, size: 3_600 * second }]
+  expect verdicts_between(walk, 20, 160) == ["grounded"]
+  expect verdicts_between(walk, 200, 210) == ["no clock"]
+  expect verdicts_between(walk, 250, 419) == ["grounded"]
+}
+
+test "a contact that lasts from one side of a jump to the other decides no stride" {
+  var walk = Outing(300)
+  for foot in Foot.all {
+    walk.shoe(foot).jumps = [ClockJump { at: 155 * second, size: 100_000 }]
+  }
+
+  // She stands from 145 s, and lifts the left foot at 159.9 s and the right at 160.3 s.
+  walk.contacts[500].liftoff = 159_900_000
+  walk.contacts[501].liftoff = 160_300_000
+  walk.contacts.remove_range(502, 560)
+  expect verdicts_between(walk, 150, 160) == ["no clock"]
 }
 
 type Phase = Int where 0 <= it < 10 * second

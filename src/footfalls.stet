@@ -127,6 +127,14 @@ fn place_one(clocks: Clocks, foot: Foot, report: Contact?) -> Footfall {
   contact = report else return :missing
   touchdown = on_timeline(clocks, foot, contact.touchdown) else return :untimed
   liftoff = on_timeline(clocks, foot, contact.liftoff) else return :untimed
+
+  // Every gap takes a right contact, and a long one may last from one side of a jump to the other.
+  if foot == :right
+      and (clocks.has_jump_between(:right, contact.touchdown, contact.liftoff)
+        or clocks.has_jump_between(:left, touchdown.low, liftoff.high)) {
+    return :untimed
+  }
+
   :timed(Stance { touchdown, liftoff, is_stop: contact.is_long() })
 }
 

@@ -1,4 +1,6 @@
-import ./reports { Check }
+import ./reports { Check, ShoeLog, WalkLog }
+
+const no_reports = WalkLog { left: ShoeLog {}, right: ShoeLog {} }
 
 // Each contact begins at one of these seconds.
 fn are_timed(seconds: [Size]) -> List<Bool> {
@@ -7,17 +9,18 @@ fn are_timed(seconds: [Size]) -> List<Bool> {
     liftoff: second * 1_000_000 + 300_000,
   }))
 
-  place(Clocks([], []), :left, contacts).map(footfall => footfall is :timed(_))
+  place(Clocks(no_reports), :left, contacts).map(footfall => footfall is :timed(_))
 }
 
 test "a right contact moves to the left shoe's clock, once the clocks have been compared" {
   contacts: List<Contact?> = [none, Contact { touchdown: 1_000, liftoff: 301_000 }]
-  expect place(Clocks([], []), :right, contacts) == [Footfall.missing, Footfall.untimed]
+  expect place(Clocks(no_reports), :right, contacts) == [Footfall.missing, Footfall.untimed]
 
-  clocks = Clocks(
-    [Check { sent: 70_000, run: 1, answer: 9, received: 72_000 }],
-    [Check { sent: 0, run: 1, answer: 9, received: 2_000 }],
-  )
+  clocks = Clocks(WalkLog {
+    left: ShoeLog { checks: [Check { sent: 70_000, run: 1, answer: 9, received: 72_000 }] },
+    right: ShoeLog { checks: [Check { sent: 0, run: 1, answer: 9, received: 2_000 }] },
+  })
+
   expect place(clocks, :right, contacts)[1] is :timed(stance)
     and stance.touchdown == Span.around(71_000, 2_505)
 }

@@ -79,9 +79,8 @@ pub fn analyze(log: WalkLog) -> Analysis {
 
   // A lap's time stopped and its pace come from its own split, and from all of both feet's stops.
   claim any stopped: StoppedTime {
-    (every time: Int { stopped.has(time) == is_stopped(log, time) }) and every lap in result.laps {
-      lap.is_reported(log, Clocks(log.left.checks, log.right.checks), stopped)
-    }
+    (every time: Int { stopped.has(time) == is_stopped(log, time) })
+      and every lap in result.laps { lap.is_reported(log, Clocks(log), stopped) }
   }
 
   // If the shoes are honest, every long contact that has arrived is a stop, whatever else is lost.
@@ -94,7 +93,7 @@ pub fn analyze(log: WalkLog) -> Analysis {
   // No lap is listed twice, and none that the left shoe reports is left out.
   claim has_each_lap_once(result.laps, log)
 
-  clocks = Clocks(log.left.checks, log.right.checks)
+  clocks = Clocks(log)
   left = footfalls.place(clocks, :left, log.left.contacts)
   right = footfalls.place(clocks, :right, log.right.contacts)
   stopped_time = StoppedTime(
@@ -231,7 +230,7 @@ fn pace_of(split: Split, elapsed: Int, stopped: Int) -> Pace? {
 // ## What a lap's times mean
 
 spec fn is_stopped(log: WalkLog, time: Int) -> Bool {
-  clocks = Clocks(log.left.checks, log.right.checks)
+  clocks = Clocks(log)
   left = footfalls.place(clocks, :left, log.left.contacts)
   right = footfalls.place(clocks, :right, log.right.contacts)
   stops.is_standing(clocks, :left, log.left.contacts, left, time)
@@ -239,7 +238,7 @@ spec fn is_stopped(log: WalkLog, time: Int) -> Bool {
 }
 
 spec fn is_in_long_contact(log: WalkLog, time: Int) -> Bool {
-  clocks = Clocks(log.left.checks, log.right.checks)
+  clocks = Clocks(log)
   stops.has_long_contact(clocks, :left, log.left.contacts, time)
     or stops.has_long_contact(clocks, :right, log.right.contacts, time)
 }

@@ -65,7 +65,9 @@ pub fn Outing.log(self) -> WalkLog {
   for number in 1..=@contacts.size * step_time / lap_time {
     start = @left.clock(start_time + (number - 1) * lap_time)
     end = @left.clock(start_time + number * lap_time)
-    if start < end { log.left.splits.push((number, Split { start, end, meters: 400 })) }
+    if start < end {
+      log.left.splits.push((number, Split { start, end, meters: 400 }))
+    }
   }
 
   log

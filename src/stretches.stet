@@ -21,7 +21,7 @@ fn Stretches.new(left: [Check], right: [Check]) -> Stretches {
     }
   }
 
-  (by_left, by_right) = syncs_of(left, right, :for_paces)
+  (by_left, by_right) = syncs_of(left, right, :for_paces, [])
   Stretches {
     on_timeline: [
       cut(with_collector(left), jumps_within_runs(left), :left),

@@ -642,3 +642,29 @@ test "no stride is decided across a jump that's revealed, whatever else is slow,
     expect stride.verdict is not :airborne(_)
   }
 }
+
+test "a revealed jump costs its lap the pace, whichever runs the other shoe checked in" (
+  foot: Foot,
+  seconds: JumpSecond,
+  size: JumpSize,
+  restart: JumpSecond,
+  is_silent_first: Bool,
+) {
+  var walk = Outing(400)
+  walk.restart = restart * second + 500_000
+  walk.shoe(foot).zero = 1_000 * second
+  walk.shoe(foot).jumps = [ClockJump { at: seconds * second + 100_000, size: each(size, -size) }]
+  (from, to) = if is_silent_first { (0, restart + 1) } else { (restart + 1, 9_999) }
+  walk.shoe(foot.other()).lose_checks(from, to)
+  between = walk.revealed(foot) else return
+
+  for lap in laps.analyze(walk.log()).laps {
+    (start, end) = ((100 * lap.number - 80) * second, (100 * lap.number + 20) * second)
+    margin = second + if foot == :left { size } else { 0 }
+    if start <= seconds * second < end {
+      expect lap.pace is none
+    } else if end < between.low - margin or between.high + margin < start {
+      expect lap.pace == 250
+    }
+  }
+}

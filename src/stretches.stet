@@ -26,11 +26,36 @@ fn Stretches.new(left: [Check], right: [Check]) -> Stretches {
     on_timeline: [
       cut(with_collector(left), jumps_within_runs(left), :left),
       cut(by_left, jumps_across_runs(by_left), :left),
-      cut(by_right, jumps_within_runs(by_right.map(sync => sync.check)), :right),
+      cut(for_every_check(right, by_right), jumps_within_runs(right), :right),
       cut(by_right, jumps_across_runs(by_right), :right),
     ],
     on_right_clock: cut(with_collector(right), jumps_within_runs(right), :left),
   }
+}
+
+// Returns a sync for each of the right shoe's checks, if any has one. A run in which the left shoe
+// made no check is tied to another by the right clock, and then followed by the collector's.
+fn for_every_check(right: [Check], by_right: [Sync]) -> List<Sync> {
+  var anchor = by_right.first() else return []
+  known = Map.of(by_right, sync => (sync.check, sync))
+  var syncs = List<Sync>(), is_anchor_ahead = true
+  for run in right.chunks_by(check => check.run) {
+    if known.get(run[run.size - 1]) is some(last) {
+      syncs.extend(run.filter_map(check => known.get(check)))
+      anchor = last
+      is_anchor_ahead = false
+      continue
+    }
+
+    near = if is_anchor_ahead { run[run.size - 1] } else { run[0] }
+    then = carry(round_trip(near), anchor.right, anchor.left, :for_paces)
+    for check in run {
+      left = carry(Span.around(check.answer, 0), Span.around(near.answer, 0), then, :for_paces)
+      syncs.push(Sync { left, right: round_trip(check), check })
+    }
+  }
+
+  syncs
 }
 
 // The split is this foot's, and runs from `from` until `to` on the timeline.

@@ -1,8 +1,10 @@
+import random
 import ./laps { Pace }
 import ./outing { finding, Outing }
 import ./pages
-import ./reports { WalkLog }
+import ./reports { Foot, WalkLog }
 import ./tallies { Tally }
+import ./verdicts { Limit }
 import ./walker { Walker }
 
 // Each lap has a pace, and a gap in milliseconds. The result is to the nearest millisecond.
@@ -95,4 +97,76 @@ test "lost reports don't turn a limp into fatigue" {
 test "a lap shows no gap if only one leg has complete strides in it" {
   expect gaps_shown(with_slow_answers(400_000))[6..8] == ["-", "-"]
   expect gaps_shown(limping_and_lossy())[..4] == ["+5.0", "+5.0", "-", "-"]
+}
+
+type Gap = Int where -60 <= it <= 60   // in milliseconds
+type Rate = Int where -49 <= it <= 49  // parts per million
+
+// Each shoe has spells of slow or lost checks, from a little slow to far too slow.
+fn Outing.spoil_checks(edit self, edit rng: random.Rng, slowest: Int) {
+  for foot in Foot.all {
+    for _ in 0..rng.below(3) {
+      from = rng.below(420)
+      to = from + rng.below(420)
+      (out, back) = (rng.below(slowest) * rng.below(2), rng.below(slowest) * rng.below(2))
+      if rng.below(4) == 0 {
+        @shoe(foot).lose_checks(from, to)
+      } else {
+        @shoe(foot).slow_checks(out, back, from, to)
+      }
+    }
+  }
+}
+
+// For a while, steps are lost in a pattern, which may leave only one leg's strides complete.
+fn lose_reports(edit log: WalkLog, edit rng: random.Rng) {
+  pattern = List.filled_by(4 + rng.below(9), _ => rng.below(5) == 0)
+  from = rng.below(1_600)
+  for step in from..min(from + rng.below(1_600), 1_600) {
+    edit shoe = if step % 2 == 0 { log.left } else { log.right }
+    if pattern[step % pattern.size] { shoe.contacts[step / 2] = none }
+  }
+}
+
+test "legs that each keep one gap have no fatigue, whatever is slow or lost" (
+  gaps: [Gap; 2],
+  rates: [Rate; 2],
+  limit: Limit?,
+  seed: u32,
+) {
+  var rng = random.new(seed), walk = Outing(400)
+
+  // Her steps may be uneven, so that a gap to the wrong contact wouldn't cancel either.
+  unevenness = rng.below(2) * 40_000 + 1
+  for edit contact in walk.contacts { contact.touchdown -= rng.below(unevenness) }
+  walk.set_gaps(step => gaps[step % 2])
+  for foot in Foot.all { walk.shoe(foot).rate = rates[Int(foot)] }
+  walk.spoil_checks(edit rng, slowest: each(20_000, 600_000))
+  var log = walk.log()
+  lose_reports(edit log, edit rng)
+  expect not finding(log, "Fatigue:", over: limit).contains("move")
+}
+
+test "a change in gaps is found at its true size, however lopsided the checks turn" (
+  gaps: [Gap; 2],
+  change: Gap,
+  seed: u32,
+) {
+  var rng = random.new(seed), walk = Outing(400)
+  walk.set_gaps(step => gaps[step % 2] + if step < 800 { 0 } else { change })
+  walk.spoil_checks(edit rng, slowest: 20_000)
+  var log = walk.log()
+
+  // If every fifth step is lost, no two complete strides are next to each other.
+  if each(false, true) {
+    for step in 0..1_600 by 5 {
+      edit shoe = if step % 2 == 0 { log.left } else { log.right }
+      shoe.contacts[step / 2] = none
+    }
+  }
+
+  halves = Halves.of(laps.analyze(log).laps)
+  if (halves.first + halves.second).all(half => half.tally.complete.is_enough()) {
+    expect halves.gap_growth() is some(micros) and (micros - 1_000 * change).abs() < 50
+  }
 }

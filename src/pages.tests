@@ -337,6 +337,30 @@ test "the gap of a stride that lacks one of its four reports changes no share an
     == if complete.is_empty() { "-" } else { "{100 * flights / complete.size}%" }
 }
 
+test "a row shows a gap just when each leg that it covers has a complete stride in it" (
+  pattern: [Bool; 8],
+  is_first_lap_whole: Bool,
+) {
+  has_arrived =
+    List.filled_by(200, step => pattern[step % 8] or (is_first_lap_whole and step < 100))
+  analysis = laps.analyze(lossy_walk(List.filled(200, 10), has_arrived))
+  rows = rows_of(summary.page(analysis)).last_items(3)
+    + rows_of(lap_list(analysis)).first_items(2)
+    + rows_of(pace_list(analysis))
+
+  whole = (0, 200)
+  early = (0, 100)
+  late = (100, 200)
+
+  // The first two rows are each one leg's. A row covers the steps from one of these to the other.
+  for at, (from, to) in [whole, whole, whole, early, late, early, late, whole] {
+    complete =
+      List.filled_by(to - from, i => from + i).filter(step => has_four_reports(has_arrived, step))
+    has_gap = [0, 1].all(leg => at == 1 - leg or complete.any(step => step % 2 == leg))
+    expect rows[at].last() == if has_gap { "+10.0" } else { "-" }
+  }
+}
+
 test "no log makes a page panic" (log: WalkLog, limit: Limit) {
   var analysis = laps.analyze(log)
   if each(false, true) { analysis = analysis.over(limit) }

@@ -34,7 +34,7 @@
 - A contact isn't used if it begins before its foot's last trusted one has ended, or ends after the next one that has arrived has begun. That next one isn't used either, unless the first also ends after a third has begun, which shows that the first is the wild one.
 - Nor is a contact used if it ends after more than 8 of the next 16 that have arrived have begun. So up to 8 in a row that are far too late cost only their own strides.
 - A long contact makes no stop and decides no stride if its foot is reported to have landed again during it, even when the reports in between are lost or wild.
-- A group's gap is halfway between its two legs' median gaps.
+- A group's gap is halfway between its two legs' median gaps, so a row that covers both legs has none unless each has a complete stride in it.
 - A stride has the average pace of its lap. If both shoes report a lap, the left one's is used, and the right one's needs the clocks to have been compared, and to be trusted at both of its ends, as for a stride. A lap ends early if another begins.
 - A lap has no pace if a revealed jump may lie in it, or if it has times that a clock may have shown twice.
 - Time stopped is measured on the left shoe's clock, and so is the rest of a lap that has any. The right shoe's part in it is only as exact as the clock checks. `LAPS` shows it in whole seconds, with halves rounded up.

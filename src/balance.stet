@@ -20,8 +20,9 @@ pub fn Balance.of(strides: [Stride]) -> Balance {
 
   // A leg that's named has the greater gap in the table, by the figure given, and by 5 ms or more.
   claim if result is :longer(foot, difference) {
-    Tally.of(tallies.of_leg(strides, foot)).complete.typical_gap is some(gap)
-      and Tally.of(tallies.of_leg(strides, foot.other())).complete.typical_gap is some(other)
+    Tally.of(tallies.of_leg(strides, foot)).complete.gap_of(foot) is some(gap)
+      and Tally.of(tallies.of_leg(strides, foot.other())).complete.gap_of(foot.other())
+        is some(other)
       and gap - other == difference
       and difference >= 5_000
   }
@@ -34,8 +35,9 @@ pub fn Balance.of(strides: [Stride]) -> Balance {
   // Nothing else keeps a leg from being named.
   claim every foot: Foot {
     if result is :even
-        and Tally.of(tallies.of_leg(strides, foot)).complete.typical_gap is some(gap)
-        and Tally.of(tallies.of_leg(strides, foot.other())).complete.typical_gap is some(other)
+        and Tally.of(tallies.of_leg(strides, foot)).complete.gap_of(foot) is some(gap)
+        and Tally.of(tallies.of_leg(strides, foot.other())).complete.gap_of(foot.other())
+          is some(other)
         and gap - other >= 5_000 {
       not is_surely_longer(tallies.of_leg(strides, foot), tallies.of_leg(strides, foot.other()))
     }
@@ -43,8 +45,8 @@ pub fn Balance.of(strides: [Stride]) -> Balance {
 
   left = tallies.of_leg(strides, :left)
   right = tallies.of_leg(strides, :right)
-  left_gap = gap_to_compare(left) else return :too_few
-  right_gap = gap_to_compare(right) else return :too_few
+  left_gap = gap_to_compare(left, :left) else return :too_few
+  right_gap = gap_to_compare(right, :right) else return :too_few
   lead = left_gap - right_gap
   if lead >= min_difference and stays_longer(left, right) { return :longer(:left, lead) }
   if -lead >= min_difference and stays_longer(right, left) { return :longer(:right, -lead) }
@@ -52,12 +54,13 @@ pub fn Balance.of(strides: [Stride]) -> Balance {
 }
 
 // Returns the leg's gap in the report's table, or none if it has too few complete strides.
-fn gap_to_compare(leg: [Stride]) -> Int? {
+fn gap_to_compare(leg: [Stride], foot: Foot) -> Int? {
+  proved require every stride in leg { stride.foot == foot }
   claim (result is none) == (Tally.of(leg).complete.measured() < 20)
   claim if result is not none { leg.any(stride => stride.is_complete) }
 
   sample = Tally.of(leg).complete
-  if sample.measured() < min_strides { none } else { sample.typical_gap }
+  if sample.measured() < min_strides { none } else { sample.gap_of(foot) }
 }
 
 // An error in the clocks lengthens one leg's gaps by as much as it shortens the other's, which
@@ -151,10 +154,12 @@ pub proof fn a_limit_changes_no_balance(analysis: Analysis, limit: Limit) {
   alike_legs_have_the_same_gaps(
     tallies.of_leg(seen, :left),
     tallies.of_leg(analysis.strides, :left),
+    :left,
   )
   alike_legs_have_the_same_gaps(
     tallies.of_leg(seen, :right),
     tallies.of_leg(analysis.strides, :right),
+    :right,
   )
 }
 
@@ -186,11 +191,11 @@ proof fn filters_are_alike(a: [Stride], b: [Stride], keep: fn(Stride) -> Bool) {
   if a.size > 0 { filters_are_alike(a[..a.size - 1], b[..b.size - 1], keep) }
 }
 
-proof fn alike_legs_have_the_same_gaps(a: [Stride], b: [Stride]) {
-  require are_alike(a, b)
+proof fn alike_legs_have_the_same_gaps(a: [Stride], b: [Stride], foot: Foot) {
+  require are_alike(a, b), every stride in a { stride.foot == foot }
 
   claim possible_gaps(a) == possible_gaps(b)
-  claim gap_to_compare(a) == gap_to_compare(b)
+  claim gap_to_compare(a, foot) == gap_to_compare(b, foot)
 
   filters_are_alike(
     a,
@@ -201,12 +206,10 @@ proof fn alike_legs_have_the_same_gaps(a: [Stride], b: [Stride]) {
   complete_a = a.filter(stride => stride.is_complete)
   complete_b = b.filter(stride => stride.is_complete)
   middles_are_equal(complete_a, complete_b)
-  legs_are_alike(complete_a, complete_b, :left)
-  legs_are_alike(complete_a, complete_b, :right)
-  middles_are_equal(tallies.of_leg(complete_a, :left), tallies.of_leg(complete_b, :left))
-  middles_are_equal(tallies.of_leg(complete_a, :right), tallies.of_leg(complete_b, :right))
+  legs_are_alike(complete_a, complete_b, foot)
+  middles_are_equal(tallies.of_leg(complete_a, foot), tallies.of_leg(complete_b, foot))
   prove Tally.of(a).complete.measured() == Tally.of(b).complete.measured()
-  prove Tally.of(a).complete.typical_gap == Tally.of(b).complete.typical_gap
+  prove Tally.of(a).complete.gap_of(foot) == Tally.of(b).complete.gap_of(foot)
 }
 
 proof fn middles_are_equal(a: [Stride], b: [Stride]) {

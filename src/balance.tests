@@ -69,8 +69,8 @@ fn walked(gaps: [Int], delays: [Int; 4], rates: [Int; 2] = [0, 0]) -> List<Strid
 }
 
 fn lead_in_table(strides: [Stride]) -> Int? {
-  (try gap_to_compare(tallies.of_leg(strides, :left)))
-    - (try gap_to_compare(tallies.of_leg(strides, :right)))
+  (try gap_to_compare(tallies.of_leg(strides, :left), :left))
+    - (try gap_to_compare(tallies.of_leg(strides, :right), :right))
 }
 
 test "a lopsided network doesn't give an even walker a limp" {

@@ -2,7 +2,6 @@
 // tiredness.
 import ./laps { Lap }
 import ./paces { Band }
-import ./tallies { Sample }
 
 pub data Halves { first: List<Band>, second: List<Band> }
 
@@ -31,14 +30,11 @@ pub fn Halves.gap_growth(self) -> Int? {
     early = band.tally.complete
     late = @second.first_where(other => other.fastest == band.fastest)?.tally.complete else continue
     if not early.is_enough() or not late.is_enough() { continue }
+    (some(before), some(after)) = (early.typical_gap(), late.typical_gap()) else continue
     weight = min(early.measured(), late.measured())
-    weighted_sum += i128(typical_gap(late) - typical_gap(early)) * weight
+    weighted_sum += i128(after - before) * weight
     total_weight += weight
   }
 
   if total_weight == 0 { none } else { Int(weighted_sum / total_weight) }
-}
-
-fn typical_gap(sample: Sample) -> Int {
-  sample.typical_gap else panic("a decided stride has a gap")
 }

@@ -3,7 +3,7 @@ import ./laps { Pace }
 import ./outing { finding, Outing }
 import ./pages
 import ./reports { Foot, WalkLog }
-import ./tallies { Tally }
+import ./tallies { Sample, Tally }
 import ./verdicts { Limit }
 import ./walker { Walker }
 
@@ -29,7 +29,7 @@ test "there's nothing to compare unless both halves share a pace" {
 }
 
 fn band(fastest: Pace, grounded: Size, gap: Int) -> Band {
-  complete = Sample { grounded, airborne: 0, too_close: 0, typical_gap: gap }
+  complete = Sample { grounded, airborne: 0, too_close: 0, left_gap: gap, right_gap: gap }
   Band { fastest, tally: Tally { grounded, airborne: 0, undecided: 0, complete } }
 }
 

@@ -82,8 +82,8 @@ fn run_row(run: Run, analysis: Analysis) -> List<Text> {
 pub fn leg_list(left: Tally, right: Tally, both: Tally, terms: Terms) -> Text {
   table_of_numbers([
     tally_heading(["push-off"], terms),
-    tally_row(["left"], left),
-    tally_row(["right"], right),
+    row_with_gap(["left"], left, left.complete.left_gap),
+    row_with_gap(["right"], right, right.complete.right_gap),
     tally_row(["both"], both),
   ])
 }
@@ -93,13 +93,18 @@ fn tally_heading(labels: List<Text>, terms: Terms) -> List<Text> {
   labels + headings
 }
 
+// This is for a row that covers both legs.
 fn tally_row(labels: List<Text>, tally: Tally) -> List<Text> {
+  row_with_gap(labels, tally, tally.complete.typical_gap())
+}
+
+fn row_with_gap(labels: List<Text>, tally: Tally, gap: Int?) -> List<Text> {
   cells: List<Text> = [
     "{tally.grounded}",
     "{tally.airborne}",
     "{tally.undecided}",
     figures.airborne_share(tally.complete),
-    tally.complete.typical_gap.map(gap => figures.signed_milliseconds(gap)) else "-",
+    gap.map(micros => figures.signed_milliseconds(micros)) else "-",
   ]
   labels + cells
 }

@@ -142,7 +142,7 @@ test "a tally counts each kind of verdict" {
 test "the typical gap is between the legs', and a lopsided network doesn't move it" {
   var athlete = Walker { right: SimulatedShoe { zero: 0, rate: 0, out: each(1_000, 15_000) } }
   athlete.walk_lap(250, 30, -10)
-  expect Tally.of(strides_of(athlete.log())).complete.typical_gap is some(gap)
+  expect Tally.of(strides_of(athlete.log())).complete.typical_gap() is some(gap)
     and 9_950 < gap < 10_050
 }
 

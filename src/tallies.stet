@@ -14,7 +14,13 @@ pub data Tally {
 
 // A group's complete strides, which are all that a share or a finding may use. A grounded stride
 // takes two reports and a flight takes four, so among the rest, losses hide more of the flights.
-pub data Sample { grounded: Size, airborne: Size, too_close: Size, typical_gap: Int? = none }
+pub data Sample {
+  grounded: Size,
+  airborne: Size,
+  too_close: Size,
+  left_gap: Int? = none,  // Each leg's gap is its median.
+  right_gap: Int? = none,
+}
 
 pub fn Tally.of(strides: [Stride]) -> Tally {
   // Every stride is counted exactly once.
@@ -55,7 +61,8 @@ fn Sample.of(strides: [Stride]) -> Sample {
     grounded: strides.count(stride => stride.verdict is :grounded(_)),
     airborne: strides.count(stride => stride.verdict is :airborne(_)),
     too_close: strides.count(stride => stride.verdict is :undecided(:too_close(_) | :blurred(_))),
-    typical_gap: typical_gap(strides),
+    left_gap: median_gap(of_leg(strides, :left)),
+    right_gap: median_gap(of_leg(strides, :right)),
   }
 }
 
@@ -65,17 +72,19 @@ pub fn Sample.measured(self) -> Int { @grounded + @airborne + @too_close }
 // No finding rests on fewer strides than this.
 pub fn Sample.is_enough(self) -> Bool { @grounded + @airborne >= min_decided }
 
-// This is halfway between the two legs' medians. An error in the clocks lengthens one leg's gaps by
-// as much as it shortens the other's, so it cancels. A mean would be swamped by one pause for a
-// drink.
-fn typical_gap(strides: [Stride]) -> Int? {
+// This is halfway between the two legs' gaps, and takes both. An error in the clocks lengthens one
+// leg's gaps by as much as it shortens the other's, so it cancels.
+pub fn Sample.typical_gap(self) -> Int? { ((try @left_gap) + (try @right_gap)) / 2 }
+
+pub fn Sample.gap_of(self, foot: Foot) -> Int? {
+  if foot == :left { @left_gap } else { @right_gap }
+}
+
+// A mean would be swamped by one pause for a drink.
+fn median_gap(strides: [Stride]) -> Int? {
   claim (result is not none) == strides.any(stride => stride.verdict.gap() is not none)
 
-  medians = Foot.all.filter_map(foot => {
-    median(of_leg(strides, foot).filter_map(stride => stride.verdict.gap()?.middle()))
-  })
-
-  if medians.is_empty() { none } else { medians.sum() / medians.size }
+  median(strides.filter_map(stride => stride.verdict.gap()?.middle()))
 }
 
 pub fn of_leg(strides: [Stride], foot: Foot) -> List<Stride> {

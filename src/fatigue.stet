@@ -22,16 +22,16 @@ pub fn Halves.share_a_pace(self) -> Bool {
   @first.any(early => @second.any(late => late.fastest == early.fastest))
 }
 
-// Returns how many microseconds the typical gap grew by, or none if no pace has enough decided
-// strides in both halves. A pace is weighted by the half that has fewer strides at it.
+// Returns how many microseconds the gap grew by, or none if no pace has enough decided strides in
+// both halves, and enough that are matched. A pace is weighted by the half that has fewer strides
+// at it.
 pub fn Halves.gap_growth(self) -> Int? {
   var weighted_sum: i128 = 0, total_weight = 0
-  for band in @first {
-    early = band.tally.complete
-    late = @second.first_where(other => other.fastest == band.fastest)?.tally.complete else continue
-    if not early.is_enough() or not late.is_enough() { continue }
-    (some(before), some(after)) = (early.typical_gap(), late.typical_gap()) else continue
-    weight = min(early.measured(), late.measured())
+  for early in @first {
+    late = @second.first_where(other => other.fastest == early.fastest) else continue
+    if not early.tally.complete.is_enough() or not late.tally.complete.is_enough() { continue }
+    (some(before), some(after)) = (early.matched_gap, late.matched_gap) else continue
+    weight = min(early.tally.complete.measured(), late.tally.complete.measured())
     weighted_sum += i128(after - before) * weight
     total_weight += weight
   }

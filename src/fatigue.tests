@@ -29,8 +29,8 @@ test "there's nothing to compare unless both halves share a pace" {
 }
 
 fn band(fastest: Pace, grounded: Size, gap: Int) -> Band {
-  complete = Sample { grounded, airborne: 0, too_close: 0, left_gap: gap, right_gap: gap }
-  Band { fastest, tally: Tally { grounded, airborne: 0, undecided: 0, complete } }
+  complete = Sample { grounded, airborne: 0, too_close: 0 }
+  Band { fastest, tally: Tally { grounded, airborne: 0, undecided: 0, complete }, matched_gap: gap }
 }
 
 test "a pace needs 20 decided strides in each half" {

@@ -13,7 +13,8 @@ const slack = 2 * sensor_error + clocks.rounding
 // Up to this many contacts in a row may be far too late. More than that means a clock went back.
 const longest_burst = 8
 
-pub data Stance { touchdown: Span, liftoff: Span, is_stop: Bool = false }
+// `reported` has its times by its own shoe's clock.
+pub data Stance { touchdown: Span, liftoff: Span, reported: Contact, is_stop: Bool = false }
 
 // What's known of one contact. A foot has one of these for each number, so neighbors in its list
 // are consecutive contacts.
@@ -135,7 +136,7 @@ fn place_one(clocks: Clocks, foot: Foot, report: Contact?) -> Footfall {
     return :untimed
   }
 
-  :timed(Stance { touchdown, liftoff, is_stop: contact.is_long() })
+  :timed(Stance { touchdown, liftoff, reported: contact, is_stop: contact.is_long() })
 }
 
 // Whether this is a long contact during which its foot landed again. Its neighbors may be lost or

@@ -1,5 +1,6 @@
 // Finds the pace at which the athlete starts to leave the ground.
 import ./laps { Lap, Pace }
+import ./matches
 import ./tallies { Sample, Tally }
 
 pub const band_width = 5  // seconds a kilometer
@@ -8,7 +9,7 @@ pub const band_width = 5  // seconds a kilometer
 const lifting_ratio = 10
 
 // The strides of all the laps whose paces are in one band.
-pub data Band { fastest: Pace, tally: Tally }
+pub data Band { fastest: Pace, tally: Tally, matched_gap: Int? = none }
 
 pub type Onset =
   | unknown  // No band has enough strides.
@@ -49,7 +50,8 @@ pub fn bands(walked: [Lap]) -> List<Band> {
   }
 
   found = groups.filter_map((fastest, group) => {
-    Band { fastest: try fastest, tally: Tally.of(group.flat_map(lap => lap.strides)) }
+    strides = group.flat_map(lap => lap.strides)
+    Band { fastest: try fastest, tally: Tally.of(strides), matched_gap: matches.gap_of(strides) }
   })
 
   prove every band in found { band.fastest % 5 == 0 }

@@ -14,6 +14,10 @@ pub data Stride {
 
   // Its gap is measured, and the four contacts that a flight takes have arrived and are trusted.
   is_complete: Bool,
+
+  // The landing by one shoe's clock, less the liftoff by the other's. It's none if the clocks are
+  // too uncertain to show which contact took the weight.
+  raw_gap: Int? = none,
 }
 
 pub fn Stride.over(self, limit: Limit) -> Stride {
@@ -89,10 +93,20 @@ fn pushed_off_by(foot: Foot, own: [Footfall], other: [Footfall]) -> List<Stride>
     verdict = verdicts.judge(own, at, other, partner)
     is_complete = verdict.gap() is not none and verdicts.has_four_contacts(own, at, other, partner)
     is_from_stop = own[at] is :timed(stance) and stance.is_stop
-    strides.push(Stride { foot, number: at + 1, time, verdict, is_from_stop, is_complete })
+    raw_gap = raw_gap_of(own[at], other, partner)
+    strides.push(Stride { foot, number: at + 1, time, verdict, is_from_stop, is_complete, raw_gap })
   }
 
   strides
+}
+
+fn raw_gap_of(footfall: Footfall, other: [Footfall], partner: Size) -> Int? {
+  :timed(stance) = footfall else return none
+  some(:timed(previous)) = other.get(partner - 1) else return none
+  some(:timed(landing)) = other.get(partner) else return none
+  is_sure =
+    previous.liftoff.high <= stance.liftoff.low and stance.liftoff.high <= landing.liftoff.low
+  if is_sure { landing.reported.touchdown - stance.reported.liftoff } else { none }
 }
 
 fn liftoffs(all: [Footfall]) -> List<Liftoff> {

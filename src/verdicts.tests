@@ -1,6 +1,9 @@
+import ./reports { Contact }
+
 // Each time is uncertain by 2, so a gap is uncertain by 4.
 fn down(from: Int, to: Int) -> Footfall {
-  :timed(Stance { touchdown: Span.around(from, 2), liftoff: Span.around(to, 2) })
+  reported = Contact { touchdown: 1_000 + from, liftoff: 1_000 + to }
+  :timed(Stance { touchdown: Span.around(from, 2), liftoff: Span.around(to, 2), reported })
 }
 
 // One foot lifts at 300, and the other lands `gap` later.

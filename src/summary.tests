@@ -1,4 +1,4 @@
-import ./outing { finding }
+import ./outing { finding, Outing }
 import ./reports { WalkLog }
 import ./verdicts { Limit }
 import ./walker { SimulatedShoe, Walker }
@@ -179,6 +179,27 @@ test "no line of the report clears a pace at which she really lifts, however slo
     expect not report.contains("No lifting seen, even at {pace}")
     expect not report.contains("not seen at the faster {pace}")
   }
+}
+
+// The gaps are in milliseconds. The right foot lands `late` microseconds after halfway between the
+// left's landings.
+fn limping_outing(left_gap: Int, right_gap: Int, late: Int) -> Outing {
+  var walk = Outing(400)
+  for step in 1..walk.contacts.size by 2 { walk.contacts[step].touchdown += late }
+  walk.set_gaps(step => if step % 2 == 0 { left_gap } else { right_gap })
+  walk
+}
+
+test "a slow network doesn't clear an athlete by putting her lifting leg out of step" {
+  var walk = limping_outing(50, 25, late: 25_000)
+  walk.right.slow_checks(235_000, 1_000)
+  log = walk.log()
+  expect finding(log, "Pace:", over: 40) == "Too close to call at 4:10-4:14 /km (0-49% visible)."
+  expect finding(log, "At worst:", over: 40)
+    == "Lifting at every pace, even 4:10-4:14 /km (49% visible)."
+  expect finding(log, "Undecided:", over: 40) == "798 out of step, 3 no report"
+  expect finding(log, each("1st half:", "2nd half:"), over: 40).starts_with("Too close to call")
+  expect finding(log, "both", over: 40).words().list() == ["799", "0", "801", "0%", "-"]
 }
 
 // ## Flights that are too long

@@ -70,10 +70,12 @@ spec fn is_in_band(lap: Lap, fastest: Int) -> Bool {
 }
 
 pub fn onset(slowest_first: [Band]) -> Onset {
-  // No pace is cleared if its close calls could make one stride in ten airborne.
+  // No pace is cleared if one stride in ten could be airborne, counting its close calls and the
+  // strides that the clocks may have put out of step.
   claim if result is :not_seen(band) | :uneven(_, band) {
     Sample { grounded, airborne, too_close, .. } = band.tally.complete
-    10 * (airborne + too_close) < grounded + airborne + too_close
+    doubtful = too_close + band.tally.barely_out_of_step
+    10 * (airborne + doubtful) < grounded + airborne + doubtful
   }
 
   usable = slowest_first.filter(band => band.tally.complete.is_enough())

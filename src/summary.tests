@@ -1,5 +1,5 @@
 import ./outing { finding, Outing }
-import ./reports { WalkLog }
+import ./reports { Foot, WalkLog }
 import ./verdicts { Limit }
 import ./walker { SimulatedShoe, Walker }
 import ./workout { Workout }
@@ -200,6 +200,29 @@ test "a slow network doesn't clear an athlete by putting her lifting leg out of 
   expect finding(log, "Undecided:", over: 40) == "798 out of step, 3 no report"
   expect finding(log, each("1st half:", "2nd half:"), over: 40).starts_with("Too close to call")
   expect finding(log, "both", over: 40).words().list() == ["799", "0", "801", "0%", "-"]
+}
+
+type LongDelay = Int where 0 <= it <= 600_000
+type Lateness = Int where -40_000 <= it <= 40_000
+
+test "no delay, however long, clears an athlete who lifts on every stride of one leg" (
+  lifter: Foot,
+  slow: Foot,
+  late: Lateness,
+  delay: LongDelay,
+  limit: Limit?,
+) {
+  (lifting, clear) = ((limit else 0) + 10, (limit else 0) - 15)
+  (left_gap, right_gap) = if lifter == :left { (lifting, clear) } else { (clear, lifting) }
+  var walk = limping_outing(left_gap, right_gap, late)
+
+  // The order of the feet begins to blur at about one step's time.
+  slowest = each(delay, 200_000 + delay / 6)
+  (out, back) = each((slowest, 1_000), (1_000, slowest))
+  walk.shoe(slow).slow_checks(out, back)
+  analysis = laps.analyze(walk.log())
+  report = page(if limit is some(over) { analysis.over(over) } else { analysis })
+  expect not report.contains("No lifting seen")
 }
 
 // ## Flights that are too long

@@ -13,7 +13,7 @@
 7. Standing for longer in a reported stop never changes a lap's pace, with two exceptions that can move it by a second. The longer stop may take the other foot's contact past 2 seconds, so that all of that becomes a stop. And the right shoe's uncertainty may tip a pace that's on a rounding edge.
 8. A lost report never counts as time stopped.
 9. A stride that lacks one of its four reports never counts in a share, or in a finding on pace, leg or fatigue.
-10. The pace that a finding names as having no lifting seen is never one that its close calls could make lifting.
+10. The pace that a finding names as having no lifting seen is never one that could be made lifting by its close calls, and its strides that are out of step by no more than the clocks could explain.
 11. No pace faster than 2:30 /km is ever shown.
 12. A stride is called visible only if its flight really was longer than the limit, and unseen only if its gap really wasn't, for any clocks that fit the checks.
 13. At any limit, every stride is counted exactly once, and raising the limit never makes another stride visible.

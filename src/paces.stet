@@ -93,11 +93,9 @@ pub fn onset(slowest_first: [Band]) -> Onset {
 
 // Returns the band as a finding would see it if all of its close calls had been airborne.
 pub fn Band.at_worst(self) -> Band {
-  var worst = copy self
-  edit sample = worst.tally.complete
-  sample.airborne += sample.too_close
-  sample.too_close = 0
-  worst
+  sample = @tally.with_clock_doubts()
+  complete = Sample { ..sample, airborne: sample.airborne + sample.too_close, too_close: 0 }
+  Band { ..self, tally: Tally { ..@tally, complete, barely_out_of_step: 0 } }
 }
 
 fn Band.is_lifting(self) -> Bool {

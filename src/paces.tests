@@ -21,6 +21,16 @@ test "a pace is too close to call once its close calls could make one stride in 
   expect onset([band(300, 50), close]) == :maybe_uneven(band(300, 50), close)
 }
 
+test "a stride that the clocks may have put out of step counts once, and only at worst" {
+  var found = band(270, 0, grounded: 91)
+  found.tally.barely_out_of_step = 10
+  expect onset([found]) == :not_seen(found)
+  expect onset([found.at_worst()]) is :not_seen(_)
+  found.tally.barely_out_of_step = 11
+  expect onset([found]) == :too_close(found)
+  expect onset([found.at_worst()]) is :throughout(_)
+}
+
 test "a jog to warm up isn't taken for the pace at which lifting starts" {
   expect onset([band(400, 900), band(300, 0), band(270, 30)]) == :starts(band(270, 30))
 }

@@ -21,7 +21,7 @@ pub fn page(analysis: Analysis) -> Text {
   findings = """
     Pace:      {pace_finding(paces.onset(bands), terms)}
     At worst:  {pace_finding(paces.onset(bands.map(band => band.at_worst())), terms)}
-    Leg:       {leg_finding(left.for_comparing_legs(), right.for_comparing_legs(), terms)}
+    Leg:       {leg_finding(left.with_clock_doubts(), right.with_clock_doubts(), terms)}
     Balance:   {balance_finding(Balance.of(analysis.strides))}
     Fatigue:   {fatigue_finding(halves)}
     1st half:  {pace_finding(paces.onset(halves.first), terms)}

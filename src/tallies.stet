@@ -42,8 +42,9 @@ pub fn Tally.of(strides: [Stride]) -> Tally {
 }
 
 // An error in the clocks can put one leg's strides out of step and leave the other's, which looks
-// like a limp. So where legs are compared, such strides count as close calls.
-pub fn Tally.for_comparing_legs(self) -> Sample {
+// like a limp, and can hide that leg's flights. So where legs are compared, and at worst, such
+// strides count as close calls.
+pub fn Tally.with_clock_doubts(self) -> Sample {
   Sample { ..@complete, too_close: @complete.too_close + @barely_out_of_step }
 }
 

@@ -72,7 +72,8 @@ pub fn judge(own: [Footfall], at: Size, other: [Footfall], partner: Size) -> Ver
   // It takes the contacts on both sides of the flight, from both feet, with no number skipped.
   claim if result is :airborne(_) { has_four_contacts(own, at, other, partner) }
 
-  // A stride that's barely out of step can count in the finding on legs, so it takes them too.
+  // A stride that's barely out of step can count in findings on legs and pace, so it takes them
+  // too.
   claim if result is :undecided(:barely_out_of_step) { has_four_contacts(own, at, other, partner) }
 
   decide(own, at, other, partner) catch doubt {

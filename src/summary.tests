@@ -410,3 +410,21 @@ test "Balance agrees with the table, and reads the same at every limit" (
       == "The {longer} leg's gaps are {difference.to_fixed(1)} ms longer than the {shorter}'s."
   }
 }
+
+test "an even walker whose gaps are of two kinds in about equal numbers has no limp" {
+  var walk = Outing(400)
+  walk.set_gaps(step => if step < 799 { -20 } else { 20 })
+  log = walk.log()
+  expect gap_in_table(log, "left") == "-20.0" and gap_in_table(log, "right") == "+20.0"
+  expect finding(log, "Balance:") == "Neither leg's gaps stand out."
+}
+
+test "a leg has to win 61 of 100 pairs" {
+  (last_long, expected) = each(
+    (62, "The left leg's gaps are 30.0 ms longer than the right's."),
+    (61, "Neither leg's gaps stand out."),
+  )
+  var walk = Outing(51)
+  walk.set_gaps(step => if step % 2 == 0 and step / 2 < last_long { 50 } else { 20 })
+  expect finding(walk.log(), "Balance:", over: each(none, some(40))) == expected
+}

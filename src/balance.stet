@@ -32,6 +32,9 @@ pub fn Balance.of(strides: [Stride]) -> Balance {
     is_surely_longer(tallies.of_leg(strides, foot), tallies.of_leg(strides, foot.other()))
   }
 
+  // A leg is never named unless it wins more than half of the pairs.
+  claim if result is :longer(foot, _) { 2 * times_won(strides, foot) > pair_count(strides) }
+
   // Nothing else keeps a leg from being named.
   claim every foot: Foot {
     if result is :even
@@ -141,6 +144,30 @@ proof fn medians_keep_order(lower: [Int], upper: [Int], low: Int, high: Int) {
 
   claim upper.count(value => value <= high) <= lower.count(value => value <= high)
   claim if tallies.is_median(low, lower) and tallies.is_median(high, upper) { low <= high }
+}
+
+// ## Pairs
+
+spec fn pair_count(strides: [Stride]) -> Int {
+  range_list(0, strides.size).count(at => begins_pair(strides, at))
+}
+
+spec fn times_won(strides: [Stride], foot: Foot) -> Int {
+  range_list(0, strides.size).count(at => begins_pair(strides, at) and is_won(strides, at, foot))
+}
+
+// A pair is a complete left stride and the next in the walk, if that's a complete right one.
+spec fn begins_pair(strides: [Stride], at: Int) -> Bool {
+  strides.get(at) is some(Stride { foot: :left, is_complete: true, .. })
+    and strides.get(at + 1) is some(Stride { foot: :right, is_complete: true, .. })
+}
+
+// The leg's gap is the longer by more than the two strides' uncertainties together.
+spec fn is_won(strides: [Stride], at: Int, foot: Foot) -> Bool {
+  left = strides.get(at)?.verdict.gap() else return false
+  right = strides.get(at + 1)?.verdict.gap() else return false
+  lead = if foot == :left { left.middle() - right.middle() } else { right.middle() - left.middle() }
+  lead > left.uncertainty() + right.uncertainty()
 }
 
 // ## With a limit

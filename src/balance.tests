@@ -125,6 +125,14 @@ test "a leg's gap is its median, which one stride can tip when two kinds are tie
   expect Balance.of(strides) is :longer(_, lead) and lead_in_table(strides)?.abs() == lead
 }
 
+type Step = Int where 0 <= it < 240
+
+test "no leg is named for a change that both make, whenever it comes" (gaps: [Gap; 2], at: Step) {
+  change = each(at, 118 + at % 5)
+  steps = List.filled_by(240, step => Int(gaps[if step < change { 0 } else { 1 }]))
+  expect Balance.of(walked(steps, [0; 4])) is not :longer(_, _)
+}
+
 type ShortGap = Int where -60 <= it <= 60
 
 test "a leg that's named really has the longer gaps, and a clear limp is named, at any limit" (

@@ -22,6 +22,7 @@
 16. `Balance:` reads the same at every limit as with none.
 17. No stride is decided across a jump that a shoe's own checks reveal.
 18. With honest shoes, slow checks and lost reports never give fatigue to an athlete whose legs each keep one gap.
+19. `Balance:` never names a leg that wins no more than half of the pairs.
 
 ## Other rules
 - Any two clocks are taken to run within 100 parts per million of each other, and a sensor to time a touchdown or a liftoff to within 0.5 ms.

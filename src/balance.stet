@@ -35,13 +35,17 @@ pub fn Balance.of(strides: [Stride]) -> Balance {
   // A leg is never named unless it wins more than half of the pairs.
   claim if result is :longer(foot, _) { 2 * times_won(strides, foot) > pair_count(strides) }
 
+  // Its wins outnumber the other pairs by more than twice the square root of all the pairs.
+  claim if result is :longer(foot, _) { wins_beyond_chance(strides, foot) }
+
   // Nothing else keeps a leg from being named.
   claim every foot: Foot {
     if result is :even
         and Tally.of(tallies.of_leg(strides, foot)).complete.gap_of(foot) is some(gap)
         and Tally.of(tallies.of_leg(strides, foot.other())).complete.gap_of(foot.other())
           is some(other)
-        and gap - other >= 5_000 {
+        and gap - other >= 5_000
+        and wins_beyond_chance(strides, foot) {
       not is_surely_longer(tallies.of_leg(strides, foot), tallies.of_leg(strides, foot.other()))
     }
   }
@@ -51,9 +55,43 @@ pub fn Balance.of(strides: [Stride]) -> Balance {
   left_gap = gap_to_compare(left, :left) else return :too_few
   right_gap = gap_to_compare(right, :right) else return :too_few
   lead = left_gap - right_gap
-  if lead >= min_difference and stays_longer(left, right) { return :longer(:left, lead) }
-  if -lead >= min_difference and stays_longer(right, left) { return :longer(:right, -lead) }
+  if lead >= min_difference and stays_longer(left, right) and wins_enough(strides, :left) {
+    return :longer(:left, lead)
+  }
+
+  if -lead >= min_difference and stays_longer(right, left) and wins_enough(strides, :right) {
+    return :longer(:right, -lead)
+  }
+
   :even
+}
+
+// Two medians can be far apart by chance, or because both legs changed at about halfway. A real
+// limp also shows from each left stride to the right one that follows it.
+fn wins_enough(strides: [Stride], foot: Foot) -> Bool {
+  claim result == wins_beyond_chance(strides, foot)
+
+  var pairs = 0, wins = 0
+  for at, left in strides {
+    invariant pairs == range_list(0, at).count(i => begins_pair(strides, i))
+    invariant wins
+      == range_list(0, at).count(i => begins_pair(strides, i) and is_won(strides, i, foot))
+
+    right = strides.get(at + 1) else continue
+    if left.foot != :left or right.foot != :right { continue }
+    if not left.is_complete or not right.is_complete { continue }
+    pairs += 1
+    has_won = if foot == :left { beats(left, right) } else { beats(right, left) }
+    if has_won { wins += 1 }
+  }
+
+  excess = wins - (pairs - wins)
+  excess > 0 and excess * excess > 4 * pairs
+}
+
+fn beats(stride: Stride, other: Stride) -> Bool {
+  (some(gap), some(other_gap)) = (stride.verdict.gap(), other.verdict.gap()) else return false
+  gap.middle() - other_gap.middle() > gap.uncertainty() + other_gap.uncertainty()
 }
 
 // Returns the leg's gap in the report's table, or none if it has too few complete strides.
@@ -148,6 +186,12 @@ proof fn medians_keep_order(lower: [Int], upper: [Int], low: Int, high: Int) {
 
 // ## Pairs
 
+spec fn wins_beyond_chance(strides: [Stride], foot: Foot) -> Bool {
+  others = pair_count(strides) - times_won(strides, foot)
+  excess = times_won(strides, foot) - others
+  excess > 0 and excess * excess > 4 * pair_count(strides)
+}
+
 spec fn pair_count(strides: [Stride]) -> Int {
   range_list(0, strides.size).count(at => begins_pair(strides, at))
 }
@@ -176,6 +220,8 @@ pub proof fn a_limit_changes_no_balance(analysis: Analysis, limit: Limit) {
   claim Balance.of(analysis.over(limit).strides) == Balance.of(analysis.strides)
 
   seen = analysis.over(limit).strides
+  alike_walks_have_the_same_pairs(seen, analysis.strides, :left)
+  alike_walks_have_the_same_pairs(seen, analysis.strides, :right)
   legs_are_alike(seen, analysis.strides, :left)
   legs_are_alike(seen, analysis.strides, :right)  // Both legs go the same way.
   alike_legs_have_the_same_gaps(
@@ -200,6 +246,15 @@ spec fn are_alike(a: [Stride], b: [Stride]) -> Bool {
       and (a[at].verdict is :undecided(:barely_out_of_step))
         == (b[at].verdict is :undecided(:barely_out_of_step))
   }
+}
+
+proof fn alike_walks_have_the_same_pairs(a: [Stride], b: [Stride], foot: Foot) {
+  require are_alike(a, b)
+
+  claim pair_count(a) == pair_count(b) and times_won(a, foot) == times_won(b, foot)
+
+  prove every at in 0..a.size { begins_pair(a, at) == begins_pair(b, at) }
+  prove every at in 0..a.size { is_won(a, at, foot) == is_won(b, at, foot) }
 }
 
 proof fn legs_are_alike(a: [Stride], b: [Stride], foot: Foot) {

@@ -17,9 +17,13 @@ fn flight(gap: Int, uncertainty: Size = 1_000) -> Verdict {
   :airborne(Span.around(gap, uncertainty))
 }
 
+fn in_turn(strides: [Stride]) -> List<Stride> {
+  strides.sorted_by(stride => 2 * stride.number + Int(stride.foot))
+}
+
 // Each leg has 20 strides that are all alike.
 fn balance_of(left: Verdict, right: Verdict) -> Balance {
-  Balance.of(strides_of(:left, 20, left) + strides_of(:right, 20, right))
+  Balance.of(in_turn(strides_of(:left, 20, left) + strides_of(:right, 20, right)))
 }
 
 expect Balance.of([]) == :too_few
@@ -32,7 +36,7 @@ test "each leg needs 20 complete strides, and no others make up for them" {
   (short, other) = each((Foot.left, Foot.right), (Foot.right, Foot.left))
   var strides = strides_of(short, 20, :grounded(Span.around(-20_000, 1_000)))
     + strides_of(other, 100, flight(20_000))
-  expect Balance.of(strides) == :longer(other, 40_000)
+  expect Balance.of(in_turn(strides)) == :longer(other, 40_000)
   strides[0].is_complete = false
   expect Balance.of(strides + strides_of(short, 1, :undecided(:barely_out_of_step))) == :too_few
 }
@@ -52,6 +56,28 @@ test "a gap that's measured to a contact that may have ended may be longer than 
   expect balance_of(flight(150_000), :undecided(:blurred(gap))) == :even
   expect balance_of(:grounded(Span.around(-90_000, 1_000)), :undecided(:blurred(gap)))
     == :longer(:right, 90_000)
+}
+
+test "a pair is won only by more than its two uncertainties together" {
+  (gap, expected) = each((22_000, Balance.even), (22_001, Balance.longer(:left, 10_000)))
+  var strides =
+    in_turn(strides_of(:left, 20, flight(30_000)) + strides_of(:right, 20, flight(20_000)))
+  for at in 0..12 by 2 { strides[at].verdict = flight(gap) }
+  expect Balance.of(strides) == expected
+}
+
+test "a left stride makes a pair only with the very next, and only if both are complete" {
+  lefts = strides_of(:left, 24, flight(30_000))
+  rights = strides_of(:right, 24, flight(20_000))
+  expect Balance.of(lefts + rights) == :even
+
+  // Only 4 pairs are left, and it takes 5.
+  var strides = in_turn(lefts[..4] + rights[..4]) + rights[4..] + lefts[4..]
+  expect Balance.of(strides) == :even
+  strides.push(rights[0])
+  expect Balance.of(strides) == :longer(:left, 10_000)
+  strides[each(0, 1)].is_complete = false
+  expect Balance.of(strides) == :even
 }
 
 type Delay = Int where 0 <= it <= 20_000
@@ -114,15 +140,18 @@ test "no error in the clocks gets a leg of an even athlete named, whatever her s
 }
 
 test "a leg's gap is its median, which one stride can tip when two kinds are tied" {
-  // In each of these walks, one kind of stride in three is out of step.
-  (gaps, delays) = each(
-    ([180, 203, 0], [0, 0, 0, 0]),
-    ([200, 203, 0], [0, 0, 1, 0]),
-    ([-84, -84, 218], [0, 0, 0, 0]),
+  // In each of these walks, one kind of stride in three is out of step. In the first two, that
+  // leaves only the pairs that the right leg wins.
+  (gaps, delays, is_named) = each(
+    ([180, 203, 0], [0, 0, 0, 0], true),
+    ([200, 203, 0], [0, 0, 1, 0], true),
+    ([-84, -84, 218], [0, 0, 0, 0], false),
   )
   strides = walked(gaps, delays)
   expect Balance.of(without_ends(strides)) == :even
-  expect Balance.of(strides) is :longer(_, lead) and lead_in_table(strides)?.abs() == lead
+  lead = lead_in_table(strides) else panic("each leg has a gap")
+  expect lead.abs() >= 5_000
+  expect Balance.of(strides) == if is_named { :longer(:right, -lead) } else { :even }
 }
 
 type Step = Int where 0 <= it < 240

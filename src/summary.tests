@@ -402,10 +402,14 @@ test "Balance agrees with the table, and reads the same at every limit" (
     ["left", "right"].map(leg => gap_in_table(log, leg).to_float()) else panic("each leg has a gap")
   (longer, shorter) = if left > right { ("left", "right") } else { ("right", "left") }
   difference = (left - right).abs()
+
+  // There are two kinds of pair, and it takes a lead of 3 ms to win one.
+  sign = if left > right { 1 } else { -1 }
+  wins_both = sign * (gaps[0] - gaps[1]) >= 3 and sign * (gaps[2] - gaps[3]) >= 3
   if line.starts_with("Neither") {
-    expect difference <= 5.0
+    expect difference <= 5.0 or not wins_both
   } else {
-    expect difference >= 5.0
+    expect difference >= 5.0 and wins_both
     expect line
       == "The {longer} leg's gaps are {difference.to_fixed(1)} ms longer than the {shorter}'s."
   }

@@ -1,5 +1,6 @@
 import random
 import ./laps
+import ./outing { ClockJump, finding, Outing }
 import ./reports { Contact, Foot, Split, WalkLog }
 import ./stride_list
 import ./summary
@@ -144,6 +145,21 @@ test "a lap may be as fast as 2:30, and no faster" {
   athlete.lap_of(steps, [20])
   expect shown(athlete.log()) == lap
   expect rows_of(pace_list(laps.analyze(athlete.log()))).size == bands
+}
+
+// ## The order of laps
+
+test "the first lap stays first when the left clock goes far back" {
+  var walk = Outing(600)
+  walk.set_gaps(_ => 20)
+  walk.left.zero = 5_000 * second
+  walk.left.jumps = [ClockJump { at: 155_400_000, size: -3_600 * second }]
+  log = walk.log()
+  analysis = laps.analyze(log)
+  expect rows_of(lap_list(analysis)).map(row => "{row[0]}") == ["1", "3", "4", "5", "6", "none"]
+  expect rows_of(pace_list(analysis))[0][..4].join(" ") == "4:10-4:14 1st 0 399"
+  expect finding(log, "1st half:") == "Lifting at every pace, even 4:10-4:14 /km (100% airborne)."
+  expect finding(log, "2nd half:") == "No pace has enough decided strides yet."
 }
 
 // ## The pages against each other

@@ -162,6 +162,31 @@ test "the first lap stays first when the left clock goes far back" {
   expect finding(log, "2nd half:") == "No pace has enough decided strides yet."
 }
 
+test "LAPS and the halves follow the laps' numbers, whatever their times" (
+  seed: u32,
+  laps_from: Foot,
+) {
+  // Each lap is at a pace of its own, so PACES shows which half it's in.
+  var athlete = Workout {}, rng = random.new(seed)
+  for lap in 0..6 {
+    meters = 10 * (1 + rng.below(4))
+    athlete.walk(meters + meters / 10 * lap)
+    athlete.end_lap(meters: meters)
+  }
+
+  rng.shuffle(edit athlete.laps)
+  analysis = laps.analyze(athlete.log(laps_from))
+  lap_rows = rows_of(lap_list(analysis))
+  pace_rows = rows_of(pace_list(analysis))
+  total = athlete.laps.sum(lap => Int(lap.meters))
+  for at, lap in athlete.laps {
+    expect lap_rows[at][..2].join(" ") == "{at + 1} {lap.meters}"
+    twice_middle = 2 * athlete.laps[..at].sum(earlier => Int(earlier.meters)) + lap.meters
+    halves = pace_rows.filter(row => is_among(lap_rows[at][2], row[0])).map(row => "{row[1]}")
+    expect halves == [if twice_middle <= total { "1st" } else { "2nd" }]
+  }
+}
+
 // ## The pages against each other
 
 type Gap = Int where -4 <= it <= 4  // in milliseconds, so that some are too close to call

@@ -6,7 +6,8 @@ import ./paces { Band }
 pub data Halves { first: List<Band>, second: List<Band> }
 
 // Each lap goes to the half of the distance that its middle is in.
-pub fn Halves.of(walked: [Lap]) -> Halves {
+pub fn Halves.of(all: [Lap]) -> Halves {
+  walked = laps.in_order_walked(all)
   total = walked.sum(lap => Int(lap.meters))
   var covered = 0, count = 0
   for lap in walked {

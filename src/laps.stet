@@ -24,7 +24,7 @@ pub data Lap {
 // A whole walk, judged.
 pub data Analysis {
   strides: List<Stride>,
-  laps: List<Lap>,             // in the order they began
+  laps: List<Lap>,             // by their starts, which isn't as walked if a clock went back
   outside_laps: List<Stride>,  // such as a warm-up, or a lap that hasn't been reported yet
   limit: Limit? = none,        // the one that the verdicts go by
 }
@@ -107,6 +107,8 @@ pub fn analyze(log: WalkLog) -> Analysis {
   prove every lap in analysis.laps { lap.is_reported(log, clocks, stopped_time) }
   analysis
 }
+
+pub fn in_order_walked(laps: [Lap]) -> List<Lap> { laps.sorted_by(lap => lap.number) }
 
 // Returns the walk as a judge would see it.
 pub fn Analysis.over(self, limit: Limit) -> Analysis {

@@ -22,7 +22,7 @@ pub fn walk_list(all: [(WalkName, Walk)]) -> Text {
 pub fn lap_list(analysis: Analysis) -> Text {
   terms = Terms.at(analysis.limit)
   var rows: List<List<Text>> = [tally_heading(["lap", "meters", "pace", "stopped"], terms)]
-  for lap in analysis.laps {
+  for lap in laps.in_order_walked(analysis.laps) {
     pace = lap.pace.map(seconds => figures.pace(seconds)) else "-"
     stopped = figures.whole_seconds(lap.stopped)
     rows.push(tally_row(["{lap.number}", "{lap.meters}", pace, stopped], Tally.of(lap.strides)))

@@ -157,7 +157,11 @@ test "the first lap stays first when the left clock goes far back" {
   log = walk.log()
   analysis = laps.analyze(log)
   expect rows_of(lap_list(analysis)).map(row => "{row[0]}") == ["1", "3", "4", "5", "6", "none"]
-  expect rows_of(pace_list(analysis))[0][..4].join(" ") == "4:10-4:14 1st 0 399"
+
+  // The strides at both ends of lap 1 are near a contradiction, and all the later ones are no
+  // clock.
+  expect rows_of(lap_list(analysis))[0][4..6].join(" ") == "0 302"
+  expect rows_of(pace_list(analysis))[0][..4].join(" ") == "4:10-4:14 1st 0 302"
   expect finding(log, "1st half:") == "Lifting at every pace, even 4:10-4:14 /km (100% airborne)."
   expect finding(log, "2nd half:") == "No pace has enough decided strides yet."
 }

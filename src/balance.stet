@@ -122,13 +122,13 @@ fn stays_longer(leg: [Stride], other: [Stride]) -> Bool {
   prove every gaps: List<Int>, middle: Int {
     if could_have(leg, gaps) and tallies.is_median(middle, gaps) { shortest <= middle }
   } by {
-    medians_keep_order(lows, gaps, shortest, middle)
+    tallies.medians_keep_order(lows, gaps, shortest, middle, 0)
   }
 
   prove every gaps: List<Int>, middle: Int {
     if could_have(other, gaps) and tallies.is_median(middle, gaps) { middle <= longest }
   } by {
-    medians_keep_order(gaps, highs, middle, longest)
+    tallies.medians_keep_order(gaps, highs, middle, longest, 0)
   }
 
   shortest > longest
@@ -175,13 +175,6 @@ spec fn could_have(leg: [Stride], gaps: [Int]) -> Bool {
       else => if stride.verdict.gap() is some(gap) { gap.has(gaps[at]) }
     }
   }
-}
-
-proof fn medians_keep_order(lower: [Int], upper: [Int], low: Int, high: Int) {
-  require lower.size == upper.size, every at in 0..lower.size { lower[at] <= upper[at] }
-
-  claim upper.count(value => value <= high) <= lower.count(value => value <= high)
-  claim if tallies.is_median(low, lower) and tallies.is_median(high, upper) { low <= high }
 }
 
 // ## Pairs

@@ -99,13 +99,25 @@ pub fn Clocks.to_left(self, reading: Span) -> Span? {
 
   place = @syncs.partition_point(sync => sync.right.middle() <= reading.middle())
   if not @is_steady[place] or is_near_jump(@right_jumps, reading) { return none }
-  spans = around(@syncs, place).filter_map(sync => {
-    span = carry(reading, sync.right, sync.left, :for_gaps)
-    if is_on_side_of(sync, reading, span, @divisions) { span } else { none }
-  })
-
-  found = try narrowest(spans)
+  found = try narrowest(carry_by_each(reading, around(@syncs, place), @divisions))
   if is_near_jump(@left_jumps, found) { none } else { found }
+}
+
+// Returns where each sync puts the right clock's reading, unless that's across a jump.
+fn carry_by_each(reading: Span, syncs: [Sync], divisions: [Division]) -> List<Span> {
+  claim if divisions.is_empty() and not syncs.is_empty() { not result.is_empty() }
+  claim every instants: List<Instant> {
+    if all_keep_time(instants, :for_gaps) and (every sync in syncs { sync.is_among(instants) }) {
+      every now in instants, span in result {
+        if reading.has(now.right) { span.has(now.left) }
+      }
+    }
+  }
+
+  syncs.filter_map(sync => {
+    span = carry(reading, sync.right, sync.left, :for_gaps)
+    if is_on_side_of(sync, reading, span, divisions) { span } else { none }
+  })
 }
 
 // At some instant, one clock showed `from` and another showed `to`. Returns what the second showed
@@ -191,8 +203,10 @@ fn paired(own: [Check], other: [Check], drift: Drift, divisions: [Division]) -> 
     }
   }
 
-  claim every sync in result { own.has(sync.check) }
-  claim if result.size > 0 { share_a_run(own, other) }
+  claim every sync in result {
+    own.has(sync.check) and any partner in other { partner.run == sync.check.run }
+  }
+
   claim if divisions.is_empty() and share_a_run(own, other) { result.size > 0 }
 
   others_by_era = other.sorted_by(check => check.answer).group_by(check => era_of(check, divisions))
@@ -205,6 +219,7 @@ fn paired(own: [Check], other: [Check], drift: Drift, divisions: [Division]) -> 
   own.filter_map(check => {
     era = try era_of(check, divisions)
     partner = try nearest(try others_by_era.get(era), check.answer)
+    prove other.has(partner) and partner.run == check.run
     right = shoe_time_at(check.answer, partner, drift)
     Sync { left: round_trip(check), right, check, sides: era.sides }
   })

@@ -32,6 +32,13 @@ fn typical_gap(found: [Match]) -> Int? {
   negated_right_gaps = found.map(pair => pair.left_gap - pair.total)
   left = try tallies.median(left_gaps)
   negated_right = try tallies.median(negated_right_gaps)
+  prove every least: Int, most: Int {
+    if every pair in found { least <= pair.total <= most } { least <= left - negated_right <= most }
+  } by {
+    tallies.medians_keep_order(negated_right_gaps, left_gaps, negated_right, left, least)
+    tallies.medians_keep_order(left_gaps, negated_right_gaps, left, negated_right, -most)
+  }
+
   (left - negated_right) / 2
 }
 

@@ -109,6 +109,14 @@ pub spec fn is_median(middle: Int, values: [Int]) -> Bool {
     and values.size <= 2 * values.count(value => value <= middle)
 }
 
+// If each value is at least `lead` below its counterpart, so is the median.
+pub proof fn medians_keep_order(lower: [Int], upper: [Int], low: Int, high: Int, lead: Int) {
+  require lower.size == upper.size, every at in 0..lower.size { lower[at] + lead <= upper[at] }
+
+  claim upper.count(value => value <= high) <= lower.count(value => value <= high - lead)
+  claim if is_median(low, lower) and is_median(high, upper) { low + lead <= high }
+}
+
 expect median([]) is none
 expect median([9, -900, 4]) == 4
 expect median([4, 1, 3, 2]) == 2

@@ -45,7 +45,7 @@
 - A pace, or a leg in `Leg:`, needs 20 strides that are complete and decided to count in a finding. `Leg:` names a leg only if its lead is also more than twice what chance would typically give. To keep rule 6, a stride that's out of step by no more than the clocks could explain counts against that lead as a close call does.
 - To keep rule 6, `Balance:` names a leg only if its median gap is still the longer with each of its gaps as short as the uncertainty allows, and each of the other leg's as long. There, a stride that's out of step by no more than the clocks could explain may have any gap, and one whose gap is measured to a contact that may have ended may have any longer gap.
 - Fatigue compares the first and second halves of the laps' distance, taken in the order of their numbers, at the paces that both have.
-- To keep rule 18, fatigue goes by **matched** strides alone, and a pace needs 20 of them in each half. A complete stride is matched with the next one if that's the other leg's and is within 5 seconds. One is passed over if the clocks leave in doubt which contact its gap is measured to. Both gaps in a match are timed as the left one was, so `Fatigue:` can differ from the gaps in `PACES`.
+- To keep rule 18, fatigue goes by **matched** strides alone, and a pace needs 20 of them in each half. A complete stride is matched with the next one if that's the other leg's and is within 2 seconds. One is passed over if the clocks leave in doubt which contact its gap is measured to. Both gaps in a match are timed as the left one was, so `Fatigue:` can differ from the gaps in `PACES`.
 - A line gets `ERR bad limit` only if a good limit would make it a command, so `STRIDES w airborne OVER 0` closes the connection. A limit may have leading zeros, and no sign.
 - A datagram gets no reply if it's too long, or is neither a clock check nor a batch with a serial below 2^63.
 - A deleted walk begins again if its shoes are still sending. Deleting the largest walk delays other shoes' acknowledgments by about two seconds.

@@ -6,8 +6,8 @@ import ./tallies
 
 const min_matches = 10
 
-// In this many microseconds, drift moves the total of two gaps by at most half a millisecond.
-const furthest_apart = 5_000_000
+// In this many microseconds, drift moves the total of two gaps by at most 0.2 ms.
+const furthest_apart = 2_000_000
 
 // A stride of each leg. `total` is their two gaps together, which takes no clock check to measure.
 data Match { left_gap: Int, total: Int }

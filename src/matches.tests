@@ -25,11 +25,11 @@ test "an error cancels wherever it begins, even at halfway or between two matche
   expect gap_of(steps(24, 250_000, step => if step < from { 0 } else { error })) == -20_000
 }
 
-test "it takes 20 strides, each within 5 seconds of its match" {
-  expect gap_of(steps(20, 5 * second, _ => 0)) == -20_000
-  expect gap_of(steps(21, 5 * second, _ => 0)[1..]) == -20_000
-  expect gap_of(steps(19, 5 * second, _ => 0)) is none
-  expect gap_of(steps(20, 5 * second + 1, _ => 0)) is none
+test "it takes 20 strides, each within 2 seconds of its match" {
+  expect gap_of(steps(20, 2 * second, _ => 0)) == -20_000
+  expect gap_of(steps(21, 2 * second, _ => 0)[1..]) == -20_000
+  expect gap_of(steps(19, 2 * second, _ => 0)) is none
+  expect gap_of(steps(20, 2 * second + 1, _ => 0)) is none
 }
 
 test "a stride isn't matched with its own leg's, or if it's incomplete or its landing is in doubt" {

@@ -1,7 +1,7 @@
 # Notes
 
 ## Open questions
-- **May `Balance:` name a leg whose gaps are 5 ms longer or more, if the clocks could explain that?** It says "Neither leg's gaps stand out.", since rule 6 outranks the ticket. An error between the clocks lengthens one leg's gaps and shortens the other's, so checks that take 15 ms one way and none the other show an even walker's legs 15 ms apart. The cost is that a real limp goes unnamed if it's less than about twice the figure in `Timing:`. Should such a walk have a sentence of its own?
+None.
 
 ## Rules that must always hold
 1. A stride is called airborne only when its gap exceeds the uncertainty between the two clocks.

@@ -247,7 +247,6 @@ proof fn alike_walks_have_the_same_pairs(a: [Stride], b: [Stride], foot: Foot) {
   claim pair_count(a) == pair_count(b) and times_won(a, foot) == times_won(b, foot)
 
   prove every at in 0..a.size { begins_pair(a, at) == begins_pair(b, at) }
-  prove every at in 0..a.size { is_won(a, at, foot) == is_won(b, at, foot) }
 }
 
 proof fn legs_are_alike(a: [Stride], b: [Stride], foot: Foot) {

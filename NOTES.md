@@ -4,25 +4,18 @@
 None.
 
 ## Rules that must always hold
-1. A stride is called airborne only when its gap exceeds the uncertainty between the two clocks.
-2. A lost report never counts as time in the air.
-3. Every stride is counted exactly once, as grounded, airborne or undecided.
+1. A stride is called airborne only when its gap exceeds the uncertainty between the two clocks. With a limit, it's called visible only if its flight really was longer than the limit, and unseen only if its gap really wasn't, for any clocks that fit the checks.
+2. A lost report never counts as time in the air or as time stopped, and no run reaches across one. A stride that lacks one of its four reports never counts in a share, or in a finding on pace, leg or fatigue.
+3. Every stride is counted exactly once, as grounded, airborne or undecided, and is in at most one run. That holds at any limit too, and raising the limit never makes another stride visible.
 4. Reports that come late, twice or out of order give the same answer as reports that come in order.
 5. A report that the collector has acknowledged is kept until the coach deletes its walk.
 6. A leg is never blamed for a difference that the clocks could explain.
-7. Standing for longer in a reported stop never changes a lap's pace, with two exceptions that can move it by a second. The longer stop may take the other foot's contact past 2 seconds, so that all of that becomes a stop. And the right shoe's uncertainty may tip a pace that's on a rounding edge.
-8. A lost report never counts as time stopped.
-9. A stride that lacks one of its four reports never counts in a share, or in a finding on pace, leg or fatigue.
-10. The pace that a finding names as having no lifting seen is never one that could be made lifting by its close calls, and its strides that are out of step by no more than the clocks could explain.
-11. No pace faster than 2:30 /km is ever shown.
-12. A stride is called visible only if its flight really was longer than the limit, and unseen only if its gap really wasn't, for any clocks that fit the checks.
-13. At any limit, every stride is counted exactly once, and raising the limit never makes another stride visible.
-14. A run never reaches across a lost report, and no stride is in two runs.
-15. A leg that `Balance:` names has the greater gap in the table, by 5 ms or more.
-16. `Balance:` reads the same at every limit as with none.
-17. No stride is decided across a jump that a shoe's own checks reveal.
-18. With honest shoes, slow checks and lost reports never give fatigue to an athlete whose legs each keep one gap.
-19. `Balance:` never names a leg that wins no more than half of the pairs.
+7. A leg that `Balance:` names has the greater gap in the table, by 5 ms or more, and wins more than half of the pairs. The line reads the same at every limit as with none.
+8. Standing for longer in a reported stop never changes a lap's pace, with two exceptions that can move it by a second. The longer stop may take the other foot's contact past 2 seconds, so that all of that becomes a stop. And the right shoe's uncertainty may tip a pace that's on a rounding edge.
+9. The pace that a finding names as having no lifting seen is never one that could be made lifting by its close calls, and its strides that are out of step by no more than the clocks could explain.
+10. No pace faster than 2:30 /km is ever shown.
+11. No stride is decided across a jump that a shoe's own checks reveal, with one exception. A clock that goes back while its own checks are lost can still give false verdicts, if its contacts don't show the jump either.
+12. With honest shoes, slow checks and lost reports never give fatigue to an athlete whose legs each keep one gap.
 
 ## Other rules
 - Any two clocks are taken to run within 100 parts per million of each other, and a sensor to time a touchdown or a liftoff to within 0.5 ms.
@@ -45,7 +38,7 @@ None.
 - A pace, or a leg in `Leg:`, needs 20 strides that are complete and decided to count in a finding. `Leg:` names a leg only if its lead is also more than twice what chance would typically give. To keep rule 6, a stride that's out of step by no more than the clocks could explain counts against that lead as a close call does.
 - To keep rule 6, `Balance:` names a leg only if its median gap is still the longer with each of its gaps as short as the uncertainty allows, and each of the other leg's as long. There, a stride that's out of step by no more than the clocks could explain may have any gap, and one whose gap is measured to a contact that may have ended may have any longer gap.
 - Fatigue compares the first and second halves of the laps' distance, taken in the order of their numbers, at the paces that both have.
-- To keep rule 18, fatigue goes by **matched** strides alone, and a pace needs 20 of them in each half. A complete stride is matched with the next one if that's the other leg's and is within 2 seconds. One is passed over if the clocks leave in doubt which contact its gap is measured to. Both gaps in a match are timed as the left one was, so `Fatigue:` can differ from the gaps in `PACES`.
+- To keep rule 12, fatigue goes by **matched** strides alone, and a pace needs 20 of them in each half. A complete stride is matched with the next one if that's the other leg's and is within 2 seconds. One is passed over if the clocks leave in doubt which contact its gap is measured to. Both gaps in a match are timed as the left one was, so `Fatigue:` can differ from the gaps in `PACES`.
 - A line gets `ERR bad limit` only if a good limit would make it a command, so `STRIDES w airborne OVER 0` closes the connection. A limit may have leading zeros, and no sign.
 - A datagram gets no reply if it's too long, or is neither a clock check nor a batch with a serial below 2^63.
 - A deleted walk begins again if its shoes are still sending. Deleting the largest walk delays other shoes' acknowledgments by about two seconds.

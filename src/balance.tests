@@ -1,6 +1,6 @@
 import ./laps
 import ./verdicts { Limit, Verdict }
-import ./walker { SimulatedShoe, Walker }
+import ./simulator { Workout }
 
 fn strides_of(foot: Foot, count: Size, verdict: Verdict) -> List<Stride> {
   List.filled_by(count, at => Stride {
@@ -84,13 +84,10 @@ type Delay = Int where 0 <= it <= 20_000
 type Rate = Int where -49 <= it <= 49  // parts per million
 
 // The gaps are in milliseconds, and repeat. The delays are each shoe's, out and back.
-fn walked(gaps: [Int], delays: [Int; 4], rates: [Int; 2] = [0, 0]) -> List<Stride> {
-  athlete = Walker {
-    left: SimulatedShoe { zero: 0, rate: rates[0], out: delays[0], back: delays[1] },
-    right: SimulatedShoe { zero: 123_456_789, rate: rates[1], out: delays[2], back: delays[3] },
-    gaps: List.filled_by(240, step => 1_000 * gaps[step % gaps.size]),
-  }
-
+fn walked(gaps: [Int], delays: [Int], rates: [Int] = [0, 0]) -> List<Stride> {
+  var athlete = Workout.with_shoes(delays, rates)
+  athlete.step_time = 300_000  // This leaves room for a gap of 250 ms.
+  for step in 0..240 { athlete.walk(1, gaps[step % gaps.size]) }
   laps.analyze(athlete.log()).strides
 }
 
@@ -133,8 +130,8 @@ test "no error in the clocks gets a leg of an even athlete named, whatever her s
 ) {
   strides = walked(
     each([gaps[0], gaps[0], gaps[1]], [long, long, gaps[0]], [long, gaps[0], gaps[1]]),
-    [delays[0], delays[1], delays[2], delays[3]],
-    [rates[0], rates[1]],
+    delays,
+    rates,
   )
   expect Balance.of(without_ends(strides)) is not :longer(_, _)
 }
@@ -169,7 +166,7 @@ test "a leg that's named really has the longer gaps, and a clear limp is named, 
   delays: [Delay; 4],
   limit: Limit,
 ) {
-  strides = walked([gaps[0], gaps[1]], [delays[0], delays[1], delays[2], delays[3]])
+  strides = walked([gaps[0], gaps[1]], delays)
   found = Balance.of(strides)
   expect Balance.of(strides.map(stride => stride.over(limit))) == found
 

@@ -6,8 +6,7 @@ import ./runs
 import ./summary
 import ./tallies { Tally }
 import ./verdicts { Verdict }
-import ./walker { SimulatedShoe }
-import ./workout { Workout }
+import ./simulator { SimulatedClock, SimulatedShoe, Workout }
 
 const second = 1_000_000
 
@@ -95,7 +94,7 @@ test "a clock that jumps isn't trusted around the jump, and is trusted again lat
 // Every gap is -20 ms. Each shoe checks its clock every 5 seconds, and shows 1,000 more than the
 // truth.
 fn grounded_walk(seconds: Int) -> WalkLog {
-  shoe = SimulatedShoe { zero: 1_000 * second, rate: 0 }
+  shoe = SimulatedShoe { clock: SimulatedClock { zero: 1_000 * second }, out: 1_000, back: 1_000 }
   var athlete = Workout { left: shoe, right: shoe }
   athlete.walk(4 * seconds, gap: -20)
   athlete.log()
@@ -200,7 +199,7 @@ test "a jump between good checks puts nobody in the air, however the checks are 
 // ## The pace of a lap with a jump
 
 fn shoes_from_1000() -> Workout {
-  shoe = SimulatedShoe { zero: 1_000 * second, rate: 0, out: 0, back: 0 }
+  shoe = SimulatedShoe { clock: SimulatedClock { zero: 1_000 * second } }
   Workout { left: shoe, right: shoe }
 }
 
@@ -224,7 +223,7 @@ test "a clock's jump gives no false pace and no false fatigue" {
 fn five_laps(laps_from: Foot = :left) -> WalkLog {
   var athlete = shoes_from_1000()
   for _ in 0..5 { athlete.slow_lap() }
-  athlete.log(laps_from)
+  athlete.log([laps_from])
 }
 
 // The collector's clock starts again, this many seconds into the walk.
@@ -379,7 +378,7 @@ test "a collector's clock may be 1,000 parts per million off before it costs the
 
 test "a shoe that's 200 parts per million off leaves the paces, but no verdicts" {
   var athlete = shoes_from_1000()
-  athlete.right.rate = 200
+  athlete.right.clock.rate = 200
   athlete.fast_lap()
   expect paces(athlete.log()) == [250]
   expect laps.analyze(athlete.log()).strides.all(stride => stride.verdict == :undecided(:no_clock))
@@ -400,8 +399,8 @@ test "clocks within 1,000 parts per million cost no pace, whichever checks a res
   lost: [CheckCount; 2],
 ) {
   var athlete = shoes_from_1000()
-  athlete.left.rate = rates[0]
-  athlete.right.rate = rates[1]
+  athlete.left.clock.rate = rates[0]
+  athlete.right.clock.rate = rates[1]
   for _ in 0..3 { athlete.slow_lap() }
   var log = athlete.log()
   for foot in Foot.all {
@@ -476,7 +475,7 @@ test "a jump is heeded though the other clock makes the same one, and costs no s
   walk.right.jumps = [ClockJump { at: 159 * second, size: 100_000 }]
   expect_nothing_false(walk.log(), lap_with_jump: 2)
   for stride in laps.analyze(walk.log()).strides[..1_199] {
-    lifted = walk.contacts[outing.step_of(stride)].liftoff
+    lifted = walk.contacts[simulator.step_of(stride)].liftoff
     expect stride.verdict is :grounded(_) or 100 * second <= lifted <= 220 * second
   }
 }
@@ -490,7 +489,7 @@ test "a collector's clock that's 500 parts per million fast costs no stride its 
 // Returns each verdict's name, for the strides that lift between these two true seconds.
 fn verdicts_between(walk: Outing, from: Int, to: Int) -> List<Text> {
   lifted = laps.analyze(walk.log()).strides.filter(stride => {
-    from * second <= walk.contacts[outing.step_of(stride)].liftoff < to * second
+    from * second <= walk.contacts[simulator.step_of(stride)].liftoff < to * second
   })
 
   names = lifted.map(stride => match stride.verdict {
@@ -624,7 +623,7 @@ test "no stride is decided across a jump that's revealed, whatever else is slow,
   log = walk.log()
   is_whole = Foot.all.all(foot => not log.shoe(foot).contacts.has(none))
   for stride in laps.analyze(log).strides {
-    lifted = walk.contacts[outing.step_of(stride)].liftoff
+    lifted = walk.contacts[simulator.step_of(stride)].liftoff
     var from = 0, to = 999 * second  // the stride's side of the jumps
     for between in jumpers.filter_map(foot => walk.revealed(foot)) {
       if between.low < lifted < between.high and lifted < 420 * second {

@@ -5,12 +5,12 @@ import ./pages
 import ./reports { Foot, WalkLog }
 import ./tallies { Sample, Tally }
 import ./verdicts { Limit }
-import ./walker { Walker }
+import ./simulator { Workout }
 
 // Each lap has a pace, and a gap in milliseconds. The result is to the nearest millisecond.
 fn growth(plan: [(Int, Int)]) -> Int? {
-  var athlete = Walker {}
-  for (pace, gap) in plan { athlete.walk_lap(pace, gap, gap) }
+  var athlete = Workout.with_realistic_shoes()
+  for (pace, gap) in plan { athlete.lap_at(pace, gap, gap) }
   micros = try Halves.of(laps.analyze(athlete.log()).laps).gap_growth()
   (micros + 500).floor_div(1_000)
 }

@@ -1,10 +1,9 @@
-import ./walker { SimulatedShoe, Walker }
-import ./workout { Workout, second, step_time }
+import ./simulator { Workout, second }
 
 fn three_laps() -> WalkLog {
-  var athlete = Walker {}
-  for pace in [300, 280, 260] { athlete.walk_lap(pace, -20, -20) }
-  athlete.log()
+  var athlete = Workout.with_realistic_shoes()
+  for pace in [300, 280, 260] { athlete.lap_at(pace, -20, -20) }
+  athlete.log(laps_from: Foot.all)
 }
 
 // Returns each lap's number, pace and count of strides.
@@ -67,23 +66,19 @@ test "however long she stands, and whichever shoe times the lap, its pace is the
   rates: [Rate; 2],
   delays: [Delay; 4],
 ) {
-  var athlete = Workout {
-    left: SimulatedShoe { zero: 0, rate: rates[0], out: delays[0], back: delays[1] },
-    right: SimulatedShoe { zero: 123_456_789, rate: rates[1], out: delays[2], back: delays[3] },
-  }
-
+  var athlete = Workout.with_shoes(delays, rates)
   athlete.walk(steps_before)
   athlete.stop(length)
   athlete.walk(50 - steps_before)
   athlete.end_lap(meters: 50)
-  expect analyze(athlete.log(laps_from)).laps[0].pace == 250
+  expect analyze(athlete.log([laps_from])).laps[0].pace == 250
 }
 
 // A tick is the time of one step. Every stop and every split below is a whole number of ticks.
 type Ticks = Int where 2 <= it <= 20
 type Move = walk(Ticks) | stand(Ticks)
 
-fn tick_time(tick: Int) -> Int { walker.start_time + tick * step_time }
+fn Workout.tick_time(self, tick: Int) -> Int { simulator.start_time + tick * @step_time }
 
 fn is_reported_standing(log: WalkLog, time: Int) -> Bool {
   Foot.all.any(foot => log.shoe(foot).contacts.any(report => {
@@ -103,14 +98,18 @@ test "a pace leaves out just the reported stops, whatever is lost and wherever t
   for move in moves {
     match move {
       :walk(ticks) => athlete.walk(ticks)
-      :stand(ticks) => athlete.stop(ticks * step_time)
+      :stand(ticks) => athlete.stop(ticks * athlete.step_time)
     }
   }
 
   ranges = ends.map(((a, b)) => (Int(min(a, b)), Int(max(a, b)) + 1))
-  athlete.laps =
-    ranges.map(((from, to)) => Split { start: tick_time(from), end: tick_time(to), meters: 4 })
-  var log = athlete.log(laps_from)
+  athlete.laps = ranges.map(((from, to)) => Split {
+    start: athlete.tick_time(from),
+    end: athlete.tick_time(to),
+    meters: 4,
+  })
+
+  var log = athlete.log([laps_from])
   for (foot, at) in lost {
     edit shoe = if foot == :left { log.left } else { log.right }
     if not shoe.contacts.is_empty() { shoe.contacts[Int(at) % shoe.contacts.size] = none }
@@ -120,7 +119,7 @@ test "a pace leaves out just the reported stops, whatever is lost and wherever t
     (from, to) = ranges[lap.number - 1]
     var walked = 0
     for tick in from..to {
-      if not is_reported_standing(log, tick_time(tick)) { walked += 1 }
+      if not is_reported_standing(log, athlete.tick_time(tick)) { walked += 1 }
     }
 
     // A tick is 62.5 s/km, so an odd number of them is rounded wrongly if a microsecond goes
@@ -157,7 +156,7 @@ test "a wild liftoff makes no stop and grounds no flight, even if the next repor
   edit shoe = if each(Foot.all) == :left { log.left } else { log.right }
   edit wild = shoe.contacts[10] else panic("nothing is lost yet")
   wild.liftoff += 900 * second
-  also_wild = Contact { touchdown: 907 * second, liftoff: 907 * second + step_time }
+  also_wild = Contact { touchdown: 907 * second, liftoff: 907 * second + athlete.step_time }
   shoe.contacts[11] = each(none, some(also_wild))
 
   analysis = analyze(log)

@@ -1,6 +1,6 @@
 import ./laps
 import ./tallies { Tally }
-import ./walker { SimulatedShoe, Walker }
+import ./simulator { SimulatedShoe, Workout }
 
 fn sample(grounded: Size, airborne: Size, too_close: Size = 0) -> Sample {
   Sample { grounded, airborne, too_close }
@@ -17,8 +17,9 @@ expect responsible(sample(0, 19), sample(20, 0)) is none
 expect responsible(sample(0, 0), sample(0, 0)) is none
 
 test "a lopsided network doesn't make an even walker look lame" {
-  var athlete = Walker { right: SimulatedShoe { zero: 0, rate: 0, out: 15_000, back: 0 } }
-  athlete.walk_lap(250, 10, 10)
+  var athlete = Workout.with_realistic_shoes()
+  athlete.right = SimulatedShoe { out: 15_000 }
+  athlete.lap_at(250, 10, 10)
   all = laps.analyze(athlete.log()).strides
   left = Tally.of(tallies.of_leg(all, :left)).complete
   right = Tally.of(tallies.of_leg(all, :right)).complete

@@ -5,9 +5,8 @@ import server/scenarios {
   checkpoint, move_clock, power_loss, send_sigterm, set_disk_fault, start, udp_connect_to, wait,
   write_bytes,
 }
-import ./reports { WalkLog }
-import ./walker { Walker }
-import ./workout { Workout, second }
+import ./reports { Foot, WalkLog }
+import ./simulator { Workout, second }
 
 with scenarios
 
@@ -27,7 +26,7 @@ fn ask(command: Str, connection: Str = "coach") -> Text {
 }
 
 fn upload(walk: Str, log: WalkLog) {
-  for serial, datagram in walker.datagrams(walk, log) {
+  for serial, datagram in simulator.datagrams(walk, log) {
     expect send("shoes", datagram) == "OK {serial}"
   }
 }
@@ -194,14 +193,19 @@ test "the report counts each leg's strides, and says what it's waiting for" {
   })
 }
 
+// `lap_at` walks 600 m at this step time.
+fn on_600_meter_laps() -> Workout {
+  Workout { ..Workout.with_realistic_shoes(), step_time: 300_000 }
+}
+
 test "the coach reads each lap, and the strides since the last one" {
-  var athlete = Walker {}
-  athlete.walk_lap(300, -20, -20)
-  athlete.walk_lap(250, 25, -10)
-  athlete.gaps.extend([-20_000, -20_000])
+  var athlete = on_600_meter_laps()
+  athlete.lap_at(300, -20, -20)
+  athlete.lap_at(250, 25, -10)
+  athlete.walk(2, gap: -20)
   with_server(() => {
     expect ask("LAPS ana") == "ERR no such walk"
-    upload("ana", athlete.log())
+    upload("ana", athlete.log(laps_from: Foot.all))
     expect ask("laps ana") == """
       OK 4
       lap   meters  pace  stopped  grounded  airborne  undecided  share  gap ms
@@ -213,12 +217,12 @@ test "the coach reads each lap, and the strides since the last one" {
 }
 
 test "the coach learns at what pace lifting starts, and from which leg" {
-  var athlete = Walker {}
-  athlete.walk_lap(290, -15, -25)
-  athlete.walk_lap(270, 10, -10)
-  athlete.walk_lap(250, 30, 10)
+  var athlete = on_600_meter_laps()
+  athlete.lap_at(290, -15, -25)
+  athlete.lap_at(270, 10, -10)
+  athlete.lap_at(250, 30, 10)
   with_server(() => {
-    upload("ana", athlete.log())
+    upload("ana", athlete.log(laps_from: Foot.all))
     report = ask("REPORT ana")
     expect report.contains("Pace:      Lifting starts at 4:30-4:34 /km (50% airborne).\n")
     expect report.contains("Leg:       The left leg pushes off into flight more often.\n")
@@ -233,11 +237,11 @@ test "the coach learns at what pace lifting starts, and from which leg" {
 }
 
 test "the coach sees a tired athlete lift at a pace that was safe before" {
-  var athlete = Walker {}
-  athlete.walk_lap(270, -6, -6)
-  athlete.walk_lap(270, 6, 6)
+  var athlete = on_600_meter_laps()
+  athlete.lap_at(270, -6, -6)
+  athlete.lap_at(270, 6, 6)
   with_server(() => {
-    upload("ana", athlete.log())
+    upload("ana", athlete.log(laps_from: Foot.all))
     expect ask("REPORT ana").contains("""
       Leg:       Neither stands out by more than the clocks or chance could explain.
       Balance:   Neither leg's gaps stand out.
@@ -369,18 +373,18 @@ test "datagrams that are shuffled, repeated and split by a power cut give the sa
   seed: u32,
 ) {
   var athlete = Workout {}
-  athlete.right.rate = 40
+  athlete.right.clock.rate = 40
   for gap in [-20, 20] {
     athlete.walk(60, gap)
     athlete.stop(60 * second)
     athlete.end_lap(meters: 60)
   }
 
-  var sent = walker.datagrams("mixed", athlete.log(laps_from: :right)), rng = random.new(seed)
+  var sent = simulator.datagrams("mixed", athlete.log(laps_from: [:right])), rng = random.new(seed)
   sent = sent + sent
   rng.shuffle(edit sent)
   with_server(() => {
-    upload("tidy", athlete.log(laps_from: :right))
+    upload("tidy", athlete.log(laps_from: [:right]))
     for at, datagram in sent {
       expect send("shoes", datagram).starts_with("OK ")
       if at == sent.size / 2 {

@@ -1,6 +1,6 @@
 import ./reports { Foot }
 import ./spans { Span }
-import ./workout { second }
+import ./simulator { second }
 
 // Every true gap is -20 ms. The right clock is an hour behind, and is placed `error` too late.
 fn stride(foot: Foot, time: Int, error: Int = 0) -> Stride {

@@ -2,11 +2,11 @@
 // changes that, all clocks show the true time, and the left shoe reports 400 m every 100 seconds.
 import ./laps
 import ./reports { Check, Contact, Foot, ShoeLog, Split, WalkLog }
-import ./strides { Stride }
 import ./summary
 import ./verdicts { Limit }
-import ./workout { second, step_time }
+import ./simulator { second }
 
+const step_time = 250_000
 const start_time = 20 * second
 const lap_time = 100 * second
 
@@ -57,8 +57,6 @@ pub fn Outing.shoe(self, foot: Foot) -> edit TrackShoe {
     :right => @right
   }
 }
-
-pub fn step_of(stride: Stride) -> Int { 2 * (stride.number - 1) + Int(stride.foot) }
 
 pub fn Outing.log(self) -> WalkLog {
   var log = WalkLog { left: @shoe_log(:left), right: @shoe_log(:right) }

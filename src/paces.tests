@@ -1,4 +1,4 @@
-import ./walker { Walker }
+import ./simulator { Workout }
 
 fn band(fastest: Pace, airborne: Size, grounded: Size = 90, too_close: Size = 0) -> Band {
   complete = Sample { grounded, airborne, too_close }
@@ -36,8 +36,8 @@ test "a jog to warm up isn't taken for the pace at which lifting starts" {
 }
 
 test "laps of about the same pace are counted together, in whatever order they were walked" {
-  var athlete = Walker {}
-  for pace in [274, 300, 269, 270] { athlete.walk_lap(pace, -20, -20) }
+  var athlete = Workout.with_realistic_shoes()
+  for pace in [274, 300, 269, 270] { athlete.lap_at(pace, -20, -20) }
   found = bands(laps.analyze(athlete.log()).laps)
   expect found.map(it => it.fastest) == [300, 270, 265]
   expect found.map(it => it.tally.grounded + it.tally.undecided) == [600, 1_088, 538]

@@ -5,8 +5,7 @@ import ./reports { Contact, Foot, Split, WalkLog }
 import ./stride_list
 import ./summary
 import ./verdicts { Limit }
-import ./walker
-import ./workout { Workout, second, step_time }
+import ./simulator { Workout, second }
 
 // Returns each lap's pace and seconds stopped, as LAPS shows them.
 fn shown(log: WalkLog) -> Text {
@@ -43,7 +42,7 @@ test "a stop across a split is shared between its laps" {
   athlete.stop(20 * second)
   athlete.end_lap(ago: 15 * second)
   athlete.fast_lap()
-  expect shown(athlete.log(laps_from: each(Foot.all))) == "4:10 5, 4:10 15"
+  expect shown(athlete.log(laps_from: [each(Foot.all)])) == "4:10 5, 4:10 15"
 }
 
 test "a contact is a stop only if it lasts more than 2 seconds" {
@@ -53,7 +52,7 @@ test "a contact is a stop only if it lasts more than 2 seconds" {
 
 test "the 2 seconds are by the contact's own shoe" {
   var athlete = Workout {}
-  athlete.right.rate = 50
+  athlete.right.clock.rate = 50
   athlete.fast_lap(stop: 2_249_950)  // Only the right shoe's fast clock makes this a stop.
   expect shown(athlete.log()) == "4:11 2"
 }
@@ -98,13 +97,13 @@ test "a wild time just before a stop doesn't spoil it" {
 
 test "a lap that's all rest has no pace, and is in no band" {
   var athlete = Workout {}
-  athlete.right.rate = each(0, -90, 90)
+  athlete.right.clock.rate = each(0, -90, 90)
   athlete.walk(400)
   athlete.stop(60 * second)
   athlete.end_lap(ago: 50 * second)
   athlete.end_lap(ago: 10 * second)
   athlete.fast_lap()
-  log = athlete.log(laps_from: each(Foot.all))
+  log = athlete.log(laps_from: [each(Foot.all)])
   expect shown(log) == "4:10 10, - 40, 4:10 10"
 
   page = pace_list(laps.analyze(log))
@@ -179,7 +178,7 @@ test "LAPS and the halves follow the laps' numbers, whatever their times" (
   }
 
   rng.shuffle(edit athlete.laps)
-  analysis = laps.analyze(athlete.log(laps_from))
+  analysis = laps.analyze(athlete.log([laps_from]))
   lap_rows = rows_of(lap_list(analysis))
   pace_rows = rows_of(pace_list(analysis))
   total = athlete.laps.sum(lap => Int(lap.meters))
@@ -226,8 +225,8 @@ test "every page counts the strides that STRIDES lists, whatever is lost and how
   for (gap, _) in steps { athlete.walk(1, gap) }
   athlete.stop(3 * second)
   athlete.laps = ends.map(((a, b)) => Split {
-    start: walker.start_time + min(a, b) * step_time,
-    end: walker.start_time + (max(a, b) + 1) * step_time,
+    start: simulator.start_time + min(a, b) * athlete.step_time,
+    end: simulator.start_time + (max(a, b) + 1) * athlete.step_time,
     meters: (a - b).abs() + 2,  // This gives paces from 2:05 to 4:04, so some laps have none.
   })
 
@@ -335,8 +334,9 @@ fn lossy_walk(gaps: [Int], has_arrived: [Bool]) -> WalkLog {
   }
 
   // Each lap ends late enough to keep its last stride, whatever that one's gap.
+  late = athlete.step_time / 2
   for edit lap in athlete.laps {
-    lap = Split { ..lap, start: lap.start + step_time / 2, end: lap.end + step_time / 2 }
+    lap = Split { ..lap, start: lap.start + late, end: lap.end + late }
   }
 
   var log = athlete.log()

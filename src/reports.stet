@@ -65,7 +65,7 @@ pub data ShoeLog {
 
 pub data WalkLog { left: ShoeLog, right: ShoeLog }
 
-pub fn WalkLog.shoe(self, foot: Foot) -> read ShoeLog {
+pub fn WalkLog.shoe(self, foot: Foot) -> edit ShoeLog {
   match foot {
     :left => @left
     :right => @right

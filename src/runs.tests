@@ -1,7 +1,7 @@
 import random
 import ./laps
 import ./reports { Foot, WalkLog }
-import ./workout { Workout, second }
+import ./simulator { Workout, second }
 
 // A letter is a step: F is a flight, g is grounded and c is too close. A step that's lost is x. S
 // is a flight from a stop, and s is grounded from one. Grounded steps are added at both ends.

@@ -2,13 +2,18 @@ import ./laps
 import ./reports { Contact, WalkLog }
 import ./stride_list
 import ./tallies { Sample, Tally }
-import ./walker { SimulatedShoe, Walker }
-import ./workout { Workout, second }
+import ./simulator { SimulatedShoe, Workout, second }
 
 type Gap = Int where -60_000 <= it <= 60_000
 type Delay = Int where 0 <= it <= 20_000
 
 fn strides_of(log: WalkLog) -> List<Stride> { laps.analyze(log).strides }
+
+fn log_of(gap_micros: [Int]) -> WalkLog {
+  var athlete = Workout.with_realistic_shoes()
+  athlete.walk_exactly(gap_micros)
+  athlete.log()
+}
 
 fn names(strides: [Stride]) -> Text {
   strides.map(stride => "{stride.foot.letter}{stride.number}").join(" ")
@@ -20,7 +25,7 @@ fn lose(edit log: WalkLog, step: Int) {
 }
 
 test "the feet take turns, and a lost stride keeps its place" {
-  var log = Walker { gaps: List.filled(8, -20_000) }.log()
+  var log = log_of(List.filled(8, -20_000))
   for step in [2, 3, 4] { lose(edit log, step) }
   expect names(strides_of(log)) == "L1 R1 L2 R2 L3 R3 L4 R4"
 }
@@ -29,12 +34,8 @@ test "verdicts match the true gaps, whatever is lost and however lopsided the ne
   steps: List<(Gap, u8)>,
   delays: [Delay; 4],
 ) {
-  athlete = Walker {
-    left: SimulatedShoe { zero: 0, rate: 49, out: delays[0], back: delays[1] },
-    right: SimulatedShoe { zero: 123_456_789, rate: -49, out: delays[2], back: delays[3] },
-    gaps: steps.map(step => Int(step.0)),
-  }
-
+  var athlete = Workout.with_shoes(delays, rates: [49, -49])
+  athlete.walk_exactly(steps.map(step => Int(step.0)))
   has_arrived = steps.map(step => step.1 % 5 != 1)
   var log = athlete.log()
   for step, arrived in has_arrived {
@@ -45,13 +46,13 @@ test "verdicts match the true gaps, whatever is lost and however lopsided the ne
   expect strides.size == steps.size
   margin = delays.sum() + 4_000
   for stride in strides {
-    gap = athlete.true_gap(stride.foot, stride.number)
+    step = simulator.step_of(stride)
+    gap = Int(steps[step].0)
     if stride.verdict.gap() is some(span) { expect span.low <= gap <= span.high }
     if stride.verdict is :airborne(_) { expect gap > 0 }
     if stride.verdict is :grounded(_) { expect gap <= 0 }
 
     // A clear stride isn't left undecided if the reports around it arrived.
-    step = 2 * (stride.number - 1) + Int(stride.foot)
     if gap < -margin and [0, 1].all(n => has_arrived.get(step + n) == true) {
       expect stride.verdict is :grounded(_)
     }
@@ -67,12 +68,8 @@ test "at any limit, verdicts match the true gaps, and a higher one makes no more
   delays: [Delay; 4],
   limits: [Limit; 2],
 ) {
-  athlete = Walker {
-    left: SimulatedShoe { zero: 0, rate: 49, out: delays[0], back: delays[1] },
-    right: SimulatedShoe { zero: 123_456_789, rate: -49, out: delays[2], back: delays[3] },
-    gaps: steps.map(step => step.0 + 50_000),
-  }
-
+  var athlete = Workout.with_shoes(delays, rates: [49, -49])
+  athlete.walk_exactly(steps.map(step => step.0 + 50_000))
   var log = athlete.log()
   for step, (_, luck) in steps {
     if luck % 5 == 1 { lose(edit log, step) }
@@ -83,7 +80,7 @@ test "at any limit, verdicts match the true gaps, and a higher one makes no more
   (seen, higher) = (plain.over(limit), plain.over(max(limits[0], limits[1])))
   expect names(seen.strides) == names(plain.strides)
   for at, stride in seen.strides {
-    excess = athlete.true_gap(stride.foot, stride.number) - 1_000 * limit
+    excess = steps[simulator.step_of(stride)].0 + 50_000 - 1_000 * limit
     expect stride.verdict.gap() == plain.strides[at].verdict.gap()
     if higher.strides[at].verdict is :airborne(_) { expect stride.verdict is :airborne(_) }
     gap = stride.verdict.gap() else continue
@@ -97,7 +94,7 @@ test "at any limit, verdicts match the true gaps, and a higher one makes no more
 
 test "a long flight isn't unseen, even if the clocks pair it with a contact that had ended" {
   for delay in 0..=600_000 by 10_000 {
-    var athlete = Workout { right: SimulatedShoe { zero: 0, rate: 0, out: delay, back: 0 } }
+    var athlete = Workout { right: SimulatedShoe { out: delay } }
     athlete.lap_of(20, [90, 20])
     seen = laps.analyze(athlete.log()).over(40)
     expect Tally.of(tallies.of_leg(seen.strides, :left)).grounded == 0
@@ -105,13 +102,13 @@ test "a long flight isn't unseen, even if the clocks pair it with a contact that
 }
 
 test "the stride after a lost contact can still be grounded" {
-  var log = Walker { gaps: [0, -4_001, 0] }.log()
+  var log = log_of([0, -4_001, 0])
   lose(edit log, 0)
   expect strides_of(log)[0] is Stride { foot: :right, number: 1, verdict: :grounded(_), .. }
 }
 
 test "no pattern of lost reports puts a grounded walker in the air" {
-  whole = Walker { gaps: List.filled(10, -20_000) }.log()
+  whole = log_of(List.filled(10, -20_000))
   for pattern in 0..1_024 {
     var log = copy whole
     for step in 0..10 {
@@ -124,14 +121,14 @@ test "no pattern of lost reports puts a grounded walker in the air" {
 }
 
 test "until both shoes have checked their clocks, every stride is undecided" {
-  var log = Walker { gaps: List.filled(6, 40_000) }.log()
+  var log = log_of(List.filled(6, 40_000))
   log.right.checks.clear()
   expect strides_of(log).map(stride => stride.verdict)
     == List.filled(6, Verdict.undecided(:no_clock))
 }
 
 test "a tally counts each kind of verdict" {
-  log = Walker { gaps: [-30_000, 20_000, 1_000, -10_000, -20_000, 0] }.log()
+  log = log_of([-30_000, 20_000, 1_000, -10_000, -20_000, 0])
   tally = Tally.of(strides_of(log))
   expect (tally.grounded, tally.airborne, tally.undecided) == (3, 1, 2)
 
@@ -140,8 +137,9 @@ test "a tally counts each kind of verdict" {
 }
 
 test "the typical gap is between the legs', and a lopsided network doesn't move it" {
-  var athlete = Walker { right: SimulatedShoe { zero: 0, rate: 0, out: each(1_000, 15_000) } }
-  athlete.walk_lap(250, 30, -10)
+  var athlete = Workout.with_realistic_shoes()
+  athlete.right = SimulatedShoe { out: each(1_000, 15_000), back: 1_000 }
+  athlete.lap_at(250, 30, -10)
   expect Tally.of(strides_of(athlete.log())).complete.typical_gap() is some(gap)
     and 9_950 < gap < 10_050
 }
@@ -150,8 +148,8 @@ test "the typical gap is between the legs', and a lopsided network doesn't move 
 
 // The gap is in milliseconds. The shoes' zeros leave room for a time that's far too early.
 fn steady_lap(steps: Int, gap: Int) -> WalkLog {
-  shoe = SimulatedShoe { zero: 1_000 * second, rate: 0 }
-  var athlete = Workout { left: shoe, right: shoe }
+  var athlete = Workout.with_shoes([1_000; 4])
+  for foot in Foot.all { athlete.shoe(foot).clock.zero = 1_000 * second }
   athlete.walk(steps, gap)
   athlete.end_lap()
   athlete.log()

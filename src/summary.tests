@@ -1,8 +1,7 @@
 import ./outing { finding, Outing }
 import ./reports { Foot, WalkLog }
 import ./verdicts { Limit }
-import ./walker { SimulatedShoe, Walker }
-import ./workout { Workout }
+import ./simulator { Workout }
 
 type Gap = Int where -30 <= it <= 30   // in milliseconds
 type Rate = Int where -49 <= it <= 49  // parts per million
@@ -10,8 +9,8 @@ type Delay = Int where 0 <= it <= 20_000
 
 // Each lap has a pace, and a gap in milliseconds.
 fn walk_of(plan: [(Int, Int)]) -> WalkLog {
-  var athlete = Walker {}
-  for (pace, gap) in plan { athlete.walk_lap(pace, gap, gap) }
+  var athlete = Workout.with_realistic_shoes()
+  for (pace, gap) in plan { athlete.lap_at(pace, gap, gap) }
   athlete.log()
 }
 
@@ -20,20 +19,16 @@ test "no drift or lopsided network gets a leg of an even walker blamed" (
   rates: [Rate; 2],
   delays: [Delay; 4],
 ) {
-  var athlete = Walker {
-    left: SimulatedShoe { zero: 0, rate: rates[0], out: delays[0], back: delays[1] },
-    right: SimulatedShoe { zero: 123_456_789, rate: rates[1], out: delays[2], back: delays[3] },
-  }
-
-  athlete.walk_lap(30, -60, -60)  // This gives both legs enough decided strides.
-  athlete.walk_lap(60, gap, gap)
+  var athlete = Workout.with_shoes(delays, rates)
+  athlete.lap_at(30, -60, -60)  // This gives both legs enough decided strides.
+  athlete.lap_at(60, gap, gap)
   expect not finding(athlete.log(), "Leg:").contains("leg")
 }
 
 test "the leg that limps is the one that's named" {
   (left_gap, right_gap, leg) = each((20, -20, "left"), (-20, 20, "right"))
-  var athlete = Walker {}
-  athlete.walk_lap(30, left_gap, right_gap)
+  var athlete = Workout.with_realistic_shoes()
+  athlete.lap_at(30, left_gap, right_gap)
   expect finding(athlete.log(), "Leg:") == "The {leg} leg pushes off into flight more often."
 }
 
@@ -50,7 +45,9 @@ test "lifting at a slow pace alone names both paces" {
 }
 
 test "each doubt has its own name" {
-  var log = Walker { gaps: List.filled(10, -20_000) }.log()
+  var athlete = Workout.with_realistic_shoes()
+  athlete.walk(10, gap: -20)
+  var log = athlete.log()
   _ = log.right.contacts.remove(2)  // The sensor never noticed this one.
   expect finding(log, "Undecided:") == "1 out of step, 1 no report"
   log.right.checks.clear()
@@ -116,10 +113,7 @@ test "reports lost in the first half give an untiring walker no fatigue" {
 // ## Close calls
 
 // Every clock check takes 7 ms each way, so a gap is known to within about 15 ms.
-fn on_a_slow_network() -> Workout {
-  shoe = SimulatedShoe { zero: 0, rate: 0, out: 7_000, back: 7_000 }
-  Workout { left: shoe, right: shoe }
-}
+fn on_a_slow_network() -> Workout { Workout.with_shoes([7_000; 4]) }
 
 fn Workout.mixed_lap(edit self) { @lap_of(400, [30, -30] + List.filled(18, 10)) }
 
@@ -162,10 +156,7 @@ test "no line of the report clears a pace at which she really lifts, however slo
   flights: [Flights; 2],
   delays: [Delay; 4],
 ) {
-  var athlete = Workout {
-    left: SimulatedShoe { zero: 0, rate: 0, out: delays[0], back: delays[1] },
-    right: SimulatedShoe { zero: 0, rate: 0, out: delays[2], back: delays[3] },
-  }
+  var athlete = Workout.with_shoes(delays)
 
   // The first lap is at 5:00, and the second is at 4:10.
   for lap, steps in [480, 400] {
@@ -228,14 +219,11 @@ test "no delay, however long, clears an athlete who lifts on every stride of one
 // ## Flights that are too long
 
 // One stride in three is a flight of this many milliseconds, so the legs take turns at it.
-fn even_leaper(gap: Int, delays: [Int; 4], overlap: Int = 45) -> WalkLog {
-  var athlete = Walker {
-    left: SimulatedShoe { zero: 0, rate: 0, out: delays[0], back: delays[1] },
-    right: SimulatedShoe { zero: 0, rate: 0, out: delays[2], back: delays[3] },
-  }
-
+fn even_leaper(gap: Int, delays: [Int], overlap: Int = 45) -> WalkLog {
+  var athlete = Workout.with_shoes(delays)
+  athlete.step_time = 300_000  // This leaves room for a gap of 250 ms.
   for _ in 0..140 {
-    athlete.gaps.extend([gap * 1_000, -overlap * 1_000, -overlap * 1_000])
+    athlete.walk_exactly([gap * 1_000, -overlap * 1_000, -overlap * 1_000])
   }
 
   athlete.log()
@@ -261,7 +249,7 @@ test "no error in the clocks gets a leg of an even athlete blamed, whatever her 
   overlap: Overlap,
   delays: [Delay; 4],
 ) {
-  log = even_leaper(gap, [delays[0], delays[1], delays[2], delays[3]], overlap)
+  log = even_leaper(gap, delays, overlap)
   expect not finding(log, "Leg:").contains("leg")
 }
 
@@ -317,11 +305,7 @@ test "at no limit does an error in the clocks get a leg of an even athlete blame
   delays: [Delay; 4],
   limit: Limit,
 ) {
-  log = even_leaper(
-    each(gap, limit + gap % 10),
-    [delays[0], delays[1], delays[2], delays[3]],
-    overlap,
-  )
+  log = even_leaper(each(gap, limit + gap % 10), delays, overlap)
   expect not finding(log, "Leg:", over: limit).contains("leg")
 }
 
@@ -339,8 +323,7 @@ test "the longest run is the one with most flights, and not the first or the one
 // Takes 400 steps in no lap. The gaps are in microseconds, and repeat.
 fn steps_with(gaps: [Int]) -> WalkLog {
   var athlete = Workout {}
-  athlete.walk(400, gap: 0)
-  for step, edit contact in athlete.contacts { contact.liftoff -= gaps[step % gaps.size] }
+  athlete.walk_exactly(List.filled_by(400, step => gaps[step % gaps.size]))
   athlete.log()
 }
 

@@ -1,26 +1,27 @@
 // If no shoes could meet `is_told_by`, the proofs that assume it would say nothing.
-import ./walker { SimulatedShoe, Walker }
+import ./simulator { Workout }
 
 type Gap = Int where -60_000 <= it <= 60_000
 type Rate = Int where -49 <= it <= 49  // parts per million
 type Delay = Int where 0 <= it <= 500_000
 
-fn true_walk(athlete: Walker) -> TrueWalk {
+fn true_walk(athlete: Workout) -> TrueWalk {
   var walk = TrueWalk { left: [], right: [], instants: [] }
-  var times = athlete.log().left.checks.map(check => Int(check.answer))
-  for step, contact in athlete.contacts() {
+  log = athlete.log()
+  var times = (log.left.checks + log.right.checks).map(check => Int(check.answer))
+  for step, contact in athlete.contacts {
     edit foot = if step % 2 == 0 { walk.left } else { walk.right }
     foot.push(TrueContact {
-      touchdown: athlete.left.clock(contact.touchdown),
-      liftoff: athlete.left.clock(contact.liftoff),
+      touchdown: athlete.left.clock.at(contact.touchdown),
+      liftoff: athlete.left.clock.at(contact.liftoff),
     })
 
     times.extend([contact.touchdown, contact.liftoff])
   }
 
   walk.instants = times.map(time => Instant {
-    left: athlete.left.clock(time),
-    right: athlete.right.clock(time),
+    left: athlete.left.clock.at(time),
+    right: athlete.right.clock.at(time),
     run: 1,
     collector: time,
   })
@@ -33,12 +34,8 @@ test "shoes that drift and lose reports are honest, unless a sensor is over 0.5 
   rates: [Rate; 2],
   delays: [Delay; 4],
 ) {
-  athlete = Walker {
-    left: SimulatedShoe { zero: 0, rate: rates[0], out: delays[0], back: delays[1] },
-    right: SimulatedShoe { zero: 123_456_789, rate: rates[1], out: delays[2], back: delays[3] },
-    gaps: gaps.map(gap => Int(gap)),
-  }
-
+  var athlete = Workout.with_shoes(delays, rates)
+  athlete.walk_exactly(gaps)
   var log = athlete.log()
   log.left.contacts[3] = none
   edit sensed = log.right.contacts[5] else panic("that one isn't lost")

@@ -1,12 +1,12 @@
 import ./figures
 import ./laps
-import ./outing { ClockJump, finding, Outing, TrackShoe }
+import ./readouts { finding }
 import ./reports { Contact, ShoeLog, Split, WalkLog }
 import ./runs
 import ./summary
 import ./tallies { Tally }
 import ./verdicts { Verdict }
-import ./simulator { SimulatedClock, SimulatedShoe, Workout }
+import ./simulator { ClockJump, SimulatedClock, SimulatedShoe, Workout }
 
 const second = 1_000_000
 
@@ -448,31 +448,31 @@ fn expect_nothing_false(log: WalkLog, lap_with_jump: Int) {
 }
 
 test "a jump is heeded though the other shoe hasn't checked since the collector restarted" {
-  var walk = Outing(300)
-  walk.restart = 61 * second
+  var walk = Workout.steady(300)
+  walk.restarts = [61 * second]
   walk.left.lose_checks(from: 61)
-  walk.right.jumps = [ClockJump { at: 105 * second, size: 100_000 }]
+  walk.right.clock.jumps = [ClockJump { at: 105 * second, size: 100_000 }]
   expect_nothing_false(walk.log(), lap_with_jump: 1)
 }
 
 test "a jump is heeded though the other shoe's checks stopped long ago" {
-  var walk = Outing(800)
+  var walk = Workout.steady(800)
   walk.left.lose_checks(from: 61)
-  walk.right.jumps = [ClockJump { at: 665 * second, size: 100_000 }]
+  walk.right.clock.jumps = [ClockJump { at: 665 * second, size: 100_000 }]
   expect_nothing_false(walk.log(), lap_with_jump: 7)
 }
 
 test "a jump is heeded though the other shoe's checks are slow" {
-  var walk = Outing(300)
+  var walk = Workout.steady(300)
   walk.left.slow_checks(50_000, 50_000)
-  walk.right.jumps = [ClockJump { at: 165 * second, size: 90_000 }]
+  walk.right.clock.jumps = [ClockJump { at: 165 * second, size: 90_000 }]
   expect_nothing_false(walk.log(), lap_with_jump: 2)
 }
 
 test "a jump is heeded though the other clock makes the same one, and costs no stride far off" {
-  var walk = Outing(300)
-  walk.left.jumps = [ClockJump { at: 151 * second, size: 100_000 }]
-  walk.right.jumps = [ClockJump { at: 159 * second, size: 100_000 }]
+  var walk = Workout.steady(300)
+  walk.left.clock.jumps = [ClockJump { at: 151 * second, size: 100_000 }]
+  walk.right.clock.jumps = [ClockJump { at: 159 * second, size: 100_000 }]
   expect_nothing_false(walk.log(), lap_with_jump: 2)
   for stride in laps.analyze(walk.log()).strides[..1_199] {
     lifted = walk.contacts[simulator.step_of(stride)].liftoff
@@ -481,13 +481,13 @@ test "a jump is heeded though the other clock makes the same one, and costs no s
 }
 
 test "a collector's clock that's 500 parts per million fast costs no stride its verdict" {
-  var log = Outing(300).log()
+  var log = Workout.steady(300).log()
   speed_up_collector(edit log, 500)
   expect Tally.of(laps.analyze(log).strides).grounded == 1_199
 }
 
 // Returns each verdict's name, for the strides that lift between these two true seconds.
-fn verdicts_between(walk: Outing, from: Int, to: Int) -> List<Text> {
+fn verdicts_between(walk: Workout, from: Int, to: Int) -> List<Text> {
   lifted = laps.analyze(walk.log()).strides.filter(stride => {
     from * second <= walk.contacts[simulator.step_of(stride)].liftoff < to * second
   })
@@ -501,9 +501,9 @@ fn verdicts_between(walk: Outing, from: Int, to: Int) -> List<Text> {
 }
 
 test "after a jump, it takes a check from the other shoe too" {
-  var walk = Outing(400)
+  var walk = Workout.steady(400)
   foot = each(Foot.all)
-  walk.shoe(foot).jumps = [ClockJump { at: 105 * second, size: 100_000 }]
+  walk.shoe(foot).clock.jumps = [ClockJump { at: 105 * second, size: 100_000 }]
   walk.shoe(foot.other()).lose_checks(from: 101, to: 200)
   expect verdicts_between(walk, 300, 419) == ["grounded"]
 
@@ -513,35 +513,35 @@ test "after a jump, it takes a check from the other shoe too" {
 }
 
 test "a clock that goes back while its own checks are lost puts nobody in the air" {
-  var walk = Outing(600)
+  var walk = Workout.steady(600)
   edit shoe = walk.shoe(each(Foot.all))
-  shoe.jumps = [ClockJump { at: 300_100_000, size: -each(60_100_000, 160_100_000) }]
+  shoe.clock.jumps = [ClockJump { at: 300_100_000, size: -each(60_100_000, 160_100_000) }]
   (from, to) = each((291, 500), (311, 9_999), (0, 290))
   shoe.lose_checks(from, to)
   expect flights(walk.log()) == 0
 }
 
 test "the strides between two checks are no clock, though slow checks misplace the nearest" {
-  var walk = Outing(400)
-  walk.right.jumps = [ClockJump { at: 150_100_000, size: 60_000 }]
+  var walk = Workout.steady(400)
+  walk.right.clock.jumps = [ClockJump { at: 150_100_000, size: 60_000 }]
   (out, back) = each((477_925, 0), (0, 477_925))
   walk.left.slow_checks(out, back)
   expect verdicts_between(walk, 150, 160) == ["no clock"]
 }
 
 test "a clock that jumps far ahead during a restart costs only the strides around it" {
-  var walk = Outing(400)
-  walk.restart = 205 * second
-  walk.shoe(each(Foot.all)).jumps = [ClockJump { at: 205 * second, size: 3_600 * second }]
+  var walk = Workout.steady(400)
+  walk.restarts = [205 * second]
+  walk.shoe(each(Foot.all)).clock.jumps = [ClockJump { at: 205 * second, size: 3_600 * second }]
   expect verdicts_between(walk, 20, 160) == ["grounded"]
   expect verdicts_between(walk, 200, 210) == ["no clock"]
   expect verdicts_between(walk, 250, 419) == ["grounded"]
 }
 
 test "a contact that lasts from one side of a jump to the other decides no stride" {
-  var walk = Outing(300)
+  var walk = Workout.steady(300)
   for foot in Foot.all {
-    walk.shoe(foot).jumps = [ClockJump { at: 155 * second, size: 100_000 }]
+    walk.shoe(foot).clock.jumps = [ClockJump { at: 155 * second, size: 100_000 }]
   }
 
   // She stands from 145 s, and lifts the left foot at 159.9 s and the right at 160.3 s.
@@ -557,8 +557,8 @@ type WalkSecond = Int where 0 <= it <= 450
 // One shoe's checks come later by `phase`, and are in trouble from one of `ends` until the other.
 data Checking { phase: Phase, ends: [WalkSecond; 2], trouble: Trouble }
 
-fn TrackShoe.check_as(edit self, checking: Checking) {
-  for edit exchange in @exchanges { exchange.at += checking.phase }
+fn SimulatedShoe.check_as(edit self, checking: Checking) {
+  @first_check += checking.phase
   (from, to) = (min(checking.ends[0], checking.ends[1]), max(checking.ends[0], checking.ends[1]))
   match checking.trouble {
     :lost => @lose_checks(from, to)
@@ -566,21 +566,17 @@ fn TrackShoe.check_as(edit self, checking: Checking) {
   }
 }
 
-fn Outing.run_at(self, time: Int) -> Int {
-  if @restart is some(at) and at <= time { 2 } else { 1 }
-}
-
 // Returns the runs in which the shoe has a check that's answered from `from` until `to`.
-fn Outing.runs_checked(self, foot: Foot, from: Int = 0, to: Int = 999 * second) -> Set<Int> {
-  answers = @shoe(foot).exchanges.map(exchange => exchange.at + exchange.out)
+fn Workout.runs_checked(self, foot: Foot, from: Int = 0, to: Int = 999 * second) -> Set<Int> {
+  answers = @exchanges(foot).map(exchange => exchange.at + exchange.out)
   Set.of(answers.filter(time => from <= time <= to).map(time => @run_at(time)))
 }
 
 // Returns the true times of the shoe's checks on each side of its jump, if they surely contradict
 // each other.
-fn Outing.revealed(self, foot: Foot) -> Span? {
-  ClockJump { at, size } = try @shoe(foot).jumps.first()
-  exchanges = @shoe(foot).exchanges
+fn Workout.revealed(self, foot: Foot) -> Span? {
+  ClockJump { at, size } = try @shoe(foot).clock.jumps.first()
+  exchanges = @exchanges(foot)
   before = try exchanges.last_where(exchange => exchange.at + exchange.out + exchange.back < at)
   after = try exchanges.first_where(exchange => exchange.at >= at)
   between = Span { low: before.at + before.out, high: after.at + after.out }
@@ -588,7 +584,7 @@ fn Outing.revealed(self, foot: Foot) -> Span? {
     (between.high - between.low) / 999 + before.out + before.back + after.out + after.back + 100
   } else {
     // The other shoe has to span the restart with a steady clock, and may be slow and seldom.
-    if @runs_checked(foot.other()).size < 2 or not @shoe(foot.other()).jumps.is_empty() {
+    if @runs_checked(foot.other()).size < 2 or not @shoe(foot.other()).clock.jumps.is_empty() {
       return none
     }
 
@@ -605,15 +601,15 @@ test "no stride is decided across a jump that's revealed, whatever else is slow,
   checking: [Checking; 2],
   restart: WalkSecond?,
 ) {
-  var walk = Outing(400)
-  walk.restart = restart.map(at => at * second + 500_000)
+  var walk = Workout.steady(400)
+  if restart is some(at) { walk.restarts = [at * second + 500_000] }
   moved = each(size, -size, 100_000, -100_000)
   for at, foot in jumpers {
-    walk.shoe(foot).jumps = [ClockJump { at: seconds[at] * second + 100_000, size: moved }]
+    walk.shoe(foot).clock.jumps = [ClockJump { at: seconds[at] * second + 100_000, size: moved }]
   }
 
   for foot in Foot.all {
-    walk.shoe(foot).zero = 1_000 * second
+    walk.shoe(foot).clock.zero = 1_000 * second
     walk.shoe(foot).check_as(checking[Int(foot)])
   }
 
@@ -649,10 +645,12 @@ test "a revealed jump costs its lap the pace, whichever runs the other shoe chec
   restart: JumpSecond,
   is_silent_first: Bool,
 ) {
-  var walk = Outing(400)
-  walk.restart = restart * second + 500_000
-  walk.shoe(foot).zero = 1_000 * second
-  walk.shoe(foot).jumps = [ClockJump { at: seconds * second + 100_000, size: each(size, -size) }]
+  var walk = Workout.steady(400)
+  walk.restarts = [restart * second + 500_000]
+  walk.shoe(foot).clock.zero = 1_000 * second
+  walk.shoe(foot).clock.jumps = [
+    ClockJump { at: seconds * second + 100_000, size: each(size, -size) },
+  ]
   (from, to) = if is_silent_first { (0, restart + 1) } else { (restart + 1, 9_999) }
   walk.shoe(foot.other()).lose_checks(from, to)
   between = walk.revealed(foot) else return

@@ -1,6 +1,6 @@
 import random
 import ./laps { Pace }
-import ./outing { finding, Outing }
+import ./readouts { finding }
 import ./pages
 import ./reports { Foot, WalkLog }
 import ./tallies { Sample, Tally }
@@ -59,7 +59,7 @@ fn gaps_shown(log: WalkLog) -> List<Text> {
 }
 
 fn with_slow_answers(back: Int) -> WalkLog {
-  var walk = Outing(800)
+  var walk = Workout.steady(800)
   walk.right.slow_checks(1_000, back, from: 500)
   walk.log()
 }
@@ -69,7 +69,7 @@ test "checks that turn slow in one direction are no fatigue" {
 }
 
 test "a real change is found though it's smaller than the uncertainty" {
-  var walk = Outing(800)
+  var walk = Workout.steady(800)
   walk.set_gaps(step => if step < 1_600 { -20 } else { -17 })
   walk.right.slow_checks(1_000, 15_000, from: 420)
   expect finding(walk.log(), "Fatigue:")
@@ -78,7 +78,7 @@ test "a real change is found though it's smaller than the uncertainty" {
 
 // From halfway, only the left leg has complete strides.
 fn limping_and_lossy() -> WalkLog {
-  var walk = Outing(400)
+  var walk = Workout.steady(400)
   walk.set_gaps(step => if step % 2 == 0 { 30 } else { -20 })
   var log = walk.log()
   for number in 401..=800 {
@@ -103,7 +103,7 @@ type Gap = Int where -60 <= it <= 60   // in milliseconds
 type Rate = Int where -49 <= it <= 49  // parts per million
 
 // Each shoe has spells of slow or lost checks, from a little slow to far too slow.
-fn Outing.spoil_checks(edit self, edit rng: random.Rng, slowest: Int) {
+fn Workout.spoil_checks(edit self, edit rng: random.Rng, slowest: Int) {
   for foot in Foot.all {
     for _ in 0..rng.below(3) {
       from = rng.below(420)
@@ -134,13 +134,13 @@ test "legs that each keep one gap have no fatigue, whatever is slow or lost" (
   limit: Limit?,
   seed: u32,
 ) {
-  var rng = random.new(seed), walk = Outing(400)
+  var rng = random.new(seed), walk = Workout.steady(400)
 
   // Her steps may be uneven, so that a gap to the wrong contact wouldn't cancel either.
   unevenness = rng.below(2) * 40_000 + 1
   for edit contact in walk.contacts { contact.touchdown -= rng.below(unevenness) }
   walk.set_gaps(step => gaps[step % 2])
-  for foot in Foot.all { walk.shoe(foot).rate = rates[Int(foot)] }
+  for foot in Foot.all { walk.shoe(foot).clock.rate = rates[Int(foot)] }
   walk.spoil_checks(edit rng, slowest: each(20_000, 600_000))
   var log = walk.log()
   lose_reports(edit log, edit rng)
@@ -152,7 +152,7 @@ test "a change in gaps is found at its true size, however lopsided the checks tu
   change: Gap,
   seed: u32,
 ) {
-  var rng = random.new(seed), walk = Outing(400)
+  var rng = random.new(seed), walk = Workout.steady(400)
   walk.set_gaps(step => gaps[step % 2] + if step < 800 { 0 } else { change })
   walk.spoil_checks(edit rng, slowest: 20_000)
   var log = walk.log()

@@ -1,11 +1,11 @@
 import random
 import ./laps
-import ./outing { ClockJump, finding, Outing }
+import ./readouts { finding }
 import ./reports { Contact, Foot, Split, WalkLog }
 import ./stride_list
 import ./summary
 import ./verdicts { Limit }
-import ./simulator { Workout, second }
+import ./simulator { ClockJump, Workout, second }
 
 // Returns each lap's pace and seconds stopped, as LAPS shows them.
 fn shown(log: WalkLog) -> Text {
@@ -149,10 +149,10 @@ test "a lap may be as fast as 2:30, and no faster" {
 // ## The order of laps
 
 test "the first lap stays first when the left clock goes far back" {
-  var walk = Outing(600)
+  var walk = Workout.steady(600)
   walk.set_gaps(_ => 20)
-  walk.left.zero = 5_000 * second
-  walk.left.jumps = [ClockJump { at: 155_400_000, size: -3_600 * second }]
+  walk.left.clock.zero = 5_000 * second
+  walk.left.clock.jumps = [ClockJump { at: 155_400_000, size: -3_600 * second }]
   log = walk.log()
   analysis = laps.analyze(log)
   expect rows_of(lap_list(analysis)).map(row => "{row[0]}") == ["1", "3", "4", "5", "6", "none"]

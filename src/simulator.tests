@@ -6,26 +6,70 @@ import ./strides { Stride }
 pub const second = 1_000_000
 pub const start_time = second
 
-const check_period = 5 * second
+pub data ClockJump { at: Int, size: Int }
 
 // `rate` is in parts per million.
-pub data SimulatedClock { zero: Int = 0, rate: Int = 0 }
+pub data SimulatedClock { zero: Int = 0, rate: Int = 0, jumps: List<ClockJump> = [] }
 
 pub fn SimulatedClock.at(self, time: Int) -> Int {
-  @zero + time + (time * @rate).floor_div(1_000_000)
+  jumped = @jumps.sum(jump => if jump.at <= time { jump.size } else { 0 })
+  @zero + time + (time * @rate).floor_div(1_000_000) + jumped
 }
 
-// `out` and `back` are the network's delays.
-pub data SimulatedShoe { clock: SimulatedClock = SimulatedClock {}, out: Int = 0, back: Int = 0 }
+// A clock check, which is sent at `at`. `out` and `back` are the network's delays.
+pub data Exchange { at: Int, out: Int = 1_000, back: Int = 1_000 }
 
-// She hasn't started yet, every clock shows the true time, and the network takes no time.
+// The checks that are sent from `from` seconds until just before `to` are lost, or have these
+// delays out and back.
+pub data Spell { from: Int, to: Int, delays: (Int, Int)? }
+
+pub data SimulatedShoe {
+  clock: SimulatedClock = SimulatedClock {},
+  first_check: Int = start_time,
+  check_period: Int = 5 * second,
+  out: Int = 0,  // These are the delays outside any spell.
+  back: Int = 0,
+  spells: List<Spell> = [],
+}
+
+pub fn SimulatedShoe.lose_checks(edit self, from: Int, to: Int = 9_999) {
+  @spells.push(Spell { from, to, delays: none })
+}
+
+pub fn SimulatedShoe.slow_checks(edit self, out: Int, back: Int, from: Int = 0, to: Int = 9_999) {
+  @spells.push(Spell { from, to, delays: (out, back) })
+}
+
+// `Workout {}` hasn't started yet, every clock shows the true time, and the network takes no time.
 pub data Workout {
   left: SimulatedShoe = SimulatedShoe {},
   right: SimulatedShoe = SimulatedShoe {},
+  collector: SimulatedClock = SimulatedClock {},
+  restarts: List<Int> = [],  // when the collector's clock starts again, in order
+  overtime: Int = 0,         // The shoes stop checking just before this long after the walk.
   step_time: Int = 250_000,
   contacts: List<Contact> = [],  // The feet take turns, left first.
   laps: List<Split> = [],
   now: Int = start_time,
+}
+
+// A whole walk, from 20 s, in which every gap is -20 ms and a lap of 400 m takes 100 s. Each shoe
+// checks its clock every 10 s, from before the walk until after it, taking 1 ms each way.
+pub fn Workout.steady(seconds: Int) -> Workout {
+  shoe = SimulatedShoe {
+    first_check: 10 * second,
+    check_period: 10 * second,
+    out: 1_000,
+    back: 1_000,
+  }
+
+  var workout = Workout { left: shoe, right: shoe, overtime: 20 * second, now: 20 * second }
+  workout.walk(4 * seconds, gap: -20)
+  workout.laps = List.filled_by(seconds / 100, at => {
+    Split { start: (20 + 100 * at) * second, end: (120 + 100 * at) * second, meters: 400 }
+  })
+
+  workout
 }
 
 // The delays are the left shoe's, out and back, and then the right's.
@@ -116,6 +160,14 @@ pub fn Workout.lap_at(edit self, pace: Int, left_gap: Int, right_gap: Int) {
   @laps.push(Split { start, end: @now + @step_time / 2, meters: 2 * @step_time / 1_000 })
 }
 
+// Moves each liftoff, so that its step has the gap that's given.
+pub fn Workout.set_gaps(edit self, gap_of_step: fn(Int) -> Int) {
+  for step in 0..@contacts.size {
+    landing = @contacts.get(step + 1)?.touchdown else (@contacts[step].touchdown + @step_time)
+    @contacts[step].liftoff = landing - 1_000 * gap_of_step(step)
+  }
+}
+
 // Steps are counted from 0, over both feet.
 pub fn step_of(stride: Stride) -> Int { 2 * (stride.number - 1) + Int(stride.foot) }
 
@@ -130,25 +182,50 @@ pub fn Workout.log(self, laps_from: [Foot] = [:left]) -> WalkLog {
   log
 }
 
+// A shoe can't report anything that would end before it began, as when its clock goes back.
 fn Workout.shoe_log(self, foot: Foot) -> ShoeLog {
-  SimulatedShoe { clock, out, back } = @shoe(foot)
-  var log = ShoeLog {}
+  clock = @shoe(foot).clock
+  var log = ShoeLog { checks: @exchanges(foot).filter_map(exchange => @check(foot, exchange)) }
   for step in Int(foot)..@contacts.size by 2 {
-    Contact { touchdown, liftoff } = @contacts[step]
-    log.contacts.push(Contact { touchdown: clock.at(touchdown), liftoff: clock.at(liftoff) })
-  }
-
-  for time in start_time..@now by check_period {
-    (sent, received) = (clock.at(time), clock.at(time + out + back))
-    log.checks.push(Check { sent, run: 1, answer: time + out, received })
+    (touchdown, liftoff) = (clock.at(@contacts[step].touchdown), clock.at(@contacts[step].liftoff))
+    log.contacts.push(if touchdown < liftoff { Contact { touchdown, liftoff } } else { none })
   }
 
   for at, lap in @laps {
-    log.splits.push((at + 1, Split { ..lap, start: clock.at(lap.start), end: clock.at(lap.end) }))
+    (start, end) = (clock.at(lap.start), clock.at(lap.end))
+    if start < end {
+      log.splits.push((at + 1, Split { start, end, meters: lap.meters }))
+    }
   }
 
   log
 }
+
+// Returns the shoe's clock checks that aren't lost.
+pub fn Workout.exchanges(self, foot: Foot) -> List<Exchange> {
+  shoe = @shoe(foot)
+  var found = List<Exchange>()
+  for at in shoe.first_check..@now + @overtime by shoe.check_period {
+    spells = shoe.spells.filter(spell => spell.from * second <= at < spell.to * second)
+    if spells.any(spell => spell.delays is none) { continue }
+    (out, back) = spells.last()?.delays else (shoe.out, shoe.back)
+    found.push(Exchange { at, out, back })
+  }
+
+  found
+}
+
+pub fn Workout.check(self, foot: Foot, exchange: Exchange) -> Check? {
+  clock = @shoe(foot).clock
+  answered = exchange.at + exchange.out
+  run = @run_at(answered)
+  answer = @collector.at(answered - (@restarts.get(run - 2) else 0))
+  (sent, received) = (clock.at(exchange.at), clock.at(answered + exchange.back))
+  if sent <= received { Check { sent, run, answer, received } } else { none }
+}
+
+// The collector's runs are numbered from 1.
+pub fn Workout.run_at(self, time: Int) -> Int { 1 + @restarts.count(restart => restart <= time) }
 
 // Returns the datagrams that the two shoes would send. Each one's serial number is its index.
 pub fn datagrams(walk: Str, log: WalkLog) -> List<Text> {

@@ -1,4 +1,4 @@
-import ./outing { finding, Outing }
+import ./readouts { finding }
 import ./reports { Foot, WalkLog }
 import ./verdicts { Limit }
 import ./simulator { Workout }
@@ -174,15 +174,15 @@ test "no line of the report clears a pace at which she really lifts, however slo
 
 // The gaps are in milliseconds. The right foot lands `late` microseconds after halfway between the
 // left's landings.
-fn limping_outing(left_gap: Int, right_gap: Int, late: Int) -> Outing {
-  var walk = Outing(400)
+fn limping_walk(left_gap: Int, right_gap: Int, late: Int) -> Workout {
+  var walk = Workout.steady(400)
   for step in 1..walk.contacts.size by 2 { walk.contacts[step].touchdown += late }
   walk.set_gaps(step => if step % 2 == 0 { left_gap } else { right_gap })
   walk
 }
 
 test "a slow network doesn't clear an athlete by putting her lifting leg out of step" {
-  var walk = limping_outing(50, 25, late: 25_000)
+  var walk = limping_walk(50, 25, late: 25_000)
   walk.right.slow_checks(235_000, 1_000)
   log = walk.log()
   expect finding(log, "Pace:", over: 40) == "Too close to call at 4:10-4:14 /km (0-49% visible)."
@@ -205,7 +205,7 @@ test "no delay, however long, clears an athlete who lifts on every stride of one
 ) {
   (lifting, clear) = ((limit else 0) + 10, (limit else 0) - 15)
   (left_gap, right_gap) = if lifter == :left { (lifting, clear) } else { (clear, lifting) }
-  var walk = limping_outing(left_gap, right_gap, late)
+  var walk = limping_walk(left_gap, right_gap, late)
 
   // The order of the feet begins to blur at about one step's time.
   slowest = each(delay, 200_000 + delay / 6)
@@ -399,7 +399,7 @@ test "Balance agrees with the table, and reads the same at every limit" (
 }
 
 test "an even walker whose gaps are of two kinds in about equal numbers has no limp" {
-  var walk = Outing(400)
+  var walk = Workout.steady(400)
   walk.set_gaps(step => if step < 799 { -20 } else { 20 })
   log = walk.log()
   expect gap_in_table(log, "left") == "-20.0" and gap_in_table(log, "right") == "+20.0"
@@ -411,7 +411,7 @@ test "a leg has to win 61 of 100 pairs" {
     (62, "The left leg's gaps are 30.0 ms longer than the right's."),
     (61, "Neither leg's gaps stand out."),
   )
-  var walk = Outing(51)
+  var walk = Workout.steady(51)
   walk.set_gaps(step => if step % 2 == 0 and step / 2 < last_long { 50 } else { 20 })
   expect finding(walk.log(), "Balance:", over: each(none, some(40))) == expected
 }

@@ -6,84 +6,79 @@ import ./runs
 import ./summary
 import ./tallies { Tally }
 import ./verdicts { Verdict }
-import ./simulator { ClockJump, SimulatedClock, SimulatedShoe, Workout }
-
-const second = 1_000_000
+import ./simulator { ClockJump, Exchange, SimulatedClock, SimulatedShoe, Workout, second }
 
 type Rate = Int where -49 <= it <= 49  // parts per million
 type Delay = Int where 0 <= it <= 500_000
 type Second = Int where 1 <= it <= 20_000
 
-data TrueClock { zero: u32, rate: Rate = 0 }
-
-data Exchange {
-  at: Second,
-  out: Delay = 1_000,
-  back: Delay = 1_000,
-  is_after_restart: Bool = false,
-}
-
-fn TrueClock.at(self, time: Int) -> Int { @zero + time + (time * @rate).floor_div(1_000_000) }
-
-fn TrueClock.check(self, exchange: Exchange) -> Check {
-  time = exchange.at * second
-  Check {
-    sent: @at(time - exchange.out),
-    run: if exchange.is_after_restart { 2 } else { 1 },
-    answer: if exchange.is_after_restart { time } else { time + 777 * second },
-    received: @at(time + exchange.back),
-  }
-}
-
-const left_clock = TrueClock { zero: 5_000_000 }
-const right_clock = TrueClock { zero: 0 }
-
 fn clocks_of(left: List<Check>, right: List<Check>) -> Clocks {
   Clocks(WalkLog { left: ShoeLog { checks: left }, right: ShoeLog { checks: right } })
+}
+
+// The left clock is 5 seconds ahead of the others. Both shoes make the same checks.
+fn clocks_after(exchanges: [Exchange], left_jumps: [ClockJump] = []) -> Clocks {
+  var athlete = Workout {}
+  athlete.left.clock = SimulatedClock { zero: 5 * second, jumps: left_jumps }
+  clocks_of(
+    exchanges.filter_map(exchange => athlete.check(:left, exchange)),
+    exchanges.filter_map(exchange => athlete.check(:right, exchange)),
+  )
+}
+
+// It's answered this many seconds into the walk.
+fn exchange_at(seconds: Int, out: Int = 1_000, back: Int = 1_000) -> Exchange {
+  Exchange { at: seconds * second - out, out, back }
 }
 
 fn placed(clocks: Clocks, seconds: Int) -> Span? {
   clocks.to_left(Span.around(seconds * second, 0))
 }
 
+// Checks are drawn in any order, and each is answered in either of two runs, whatever its time.
+data DrawnCheck { at: Second, out: Delay, back: Delay, is_after_restart: Bool }
+
 test "the true time is inside the span, whatever the offsets, drifts, delays and restarts" (
-  left: TrueClock,
-  right: TrueClock,
-  left_exchanges: List<Exchange>,
-  right_exchanges: List<Exchange>,
+  zeros: [u32; 2],
+  rates: [Rate; 2],
+  left: List<DrawnCheck>,
+  right: List<DrawnCheck>,
   at: Second,
 ) {
-  clocks =
-    clocks_of(left_exchanges.map(it => left.check(it)), right_exchanges.map(it => right.check(it)))
-  found = clocks.to_left(Span.around(right.at(at * second), 0))
-  if left_exchanges.any(a => right_exchanges.any(b => a.is_after_restart == b.is_after_restart)) {
-    expect found is some(span) and span.low <= left.at(at * second) <= span.high
+  var athlete = Workout { collector: SimulatedClock { zero: 777 * second } }
+  for i, foot in Foot.all {
+    athlete.shoe(foot).clock = SimulatedClock { zero: zeros[i], rate: rates[i] }
+  }
+
+  restarted = Workout { ..athlete, collector: SimulatedClock {}, restarts: [0] }
+  checks = Foot.all.map(foot => (if foot == :left { left } else { right }).filter_map(drawn => {
+    exchange = exchange_at(drawn.at, drawn.out, drawn.back)
+    (if drawn.is_after_restart { restarted } else { athlete }).check(foot, exchange)
+  }))
+
+  reading = Span.around(athlete.right.clock.at(at * second), 0)
+  found = clocks_of(checks[0], checks[1]).to_left(reading)
+  if left.any(a => right.any(b => a.is_after_restart == b.is_after_restart)) {
+    expect found is some(span) and span.low <= athlete.left.clock.at(at * second) <= span.high
   } else {
     expect found is none
   }
 }
 
 test "the uncertainty is half of both round trips, and grows by 0.1 ms a second" {
-  clocks =
-    clocks_of([left_clock.check(Exchange { at: 10 })], [right_clock.check(Exchange { at: 10 })])
+  clocks = clocks_after([exchange_at(10)])
   expect placed(clocks, 10) == Span.around(15 * second, 2_005)
   expect placed(clocks, 70)?.uncertainty() == 8_005
 }
 
 test "a slow check does no harm beside a quick one" {
-  exchanges = [Exchange { at: 10 }, Exchange { at: 11, back: 400_000 }]
-  clocks =
-    clocks_of(exchanges.map(it => left_clock.check(it)), exchanges.map(it => right_clock.check(it)))
+  clocks = clocks_after([exchange_at(10), exchange_at(11, back: 400_000)])
   expect placed(clocks, 11)?.uncertainty() == 2_105
 }
 
 test "a clock that jumps isn't trusted around the jump, and is trusted again later" {
-  exchanges = List.filled_by(40, i => Exchange { at: 5 + 10 * i })
-  jumped = TrueClock { zero: left_clock.zero + 30_000 }
-  clocks = clocks_of(
-    exchanges.map(it => if it.at < 200 { left_clock.check(it) } else { jumped.check(it) }),
-    exchanges.map(it => right_clock.check(it)),
-  )
+  exchanges = List.filled_by(40, i => exchange_at(5 + 10 * i))
+  clocks = clocks_after(exchanges, left_jumps: [ClockJump { at: 200 * second, size: 30_000 }])
   expect placed(clocks, 100)?.middle() == 105 * second
   for seconds in 190..=210 { expect placed(clocks, seconds) is none }
   expect placed(clocks, 300)?.middle() == 305 * second + 30_000
@@ -91,66 +86,38 @@ test "a clock that jumps isn't trusted around the jump, and is trusted again lat
 
 // ## Jumps in a whole walk
 
-// Every gap is -20 ms. Each shoe checks its clock every 5 seconds, and shows 1,000 more than the
-// truth.
-fn grounded_walk(seconds: Int) -> WalkLog {
-  shoe = SimulatedShoe { clock: SimulatedClock { zero: 1_000 * second }, out: 1_000, back: 1_000 }
-  var athlete = Workout { left: shoe, right: shoe }
+// Both shoes show 1,000 seconds more than the truth, which leaves room to go back.
+fn shoes_from_1000(delay: Int = 0) -> Workout {
+  shoe = SimulatedShoe { clock: SimulatedClock { zero: 1_000 * second }, out: delay, back: delay }
+  Workout { left: shoe, right: shoe }
+}
+
+fn grounded_walk(seconds: Int) -> Workout {
+  var athlete = shoes_from_1000(delay: 1_000)
   athlete.walk(4 * seconds, gap: -20)
-  athlete.log()
-}
-
-// The shoe's clock moves by `size` microseconds, this many seconds into the walk.
-fn jump(edit shoe: ShoeLog, seconds: Int, size: Int) {
-  for edit report in shoe.contacts {
-    if report is some(was) and was.touchdown >= (1_000 + seconds) * second {
-      report = Contact { touchdown: was.touchdown + size, liftoff: was.liftoff + size }
-    }
-  }
-
-  for edit report in shoe.splits {
-    Split { start, end, meters } = report.1
-    if end < (1_000 + seconds) * second { continue }
-    report.1 = Split {
-      start: if start < (1_000 + seconds) * second { start } else { start + size },
-      end: end + size,
-      meters,
-    }
-  }
-
-  for edit check in shoe.checks {
-    if check.answer >= seconds * second {
-      check = Check { ..check, sent: check.sent + size, received: check.received + size }
-    }
-  }
-}
-
-fn delay(edit checks: [Check], out: Int, back: Int) {
-  for edit check in checks {
-    check = Check { ..check, sent: check.sent - out, received: check.received + back }
-  }
+  athlete
 }
 
 fn flights(log: WalkLog) -> Int { Tally.of(laps.analyze(log).strides).airborne }
 
 test "a clock that jumps while its checks are being lost puts nobody in the air" {
-  var log = grounded_walk(400)
-  jump(edit log.right, 65, 40_000)
-  log.right.checks.remove_range(13, 49)
-  expect flights(log) == 0
+  var athlete = grounded_walk(400)
+  athlete.jump_between_contacts(:right, 65, 40_000)
+  athlete.right.lose_checks(from: 65, to: 245)
+  expect flights(athlete.log()) == 0
 }
 
 test "a clock that jumps while its checks are slow puts nobody in the air" {
-  var log = grounded_walk(400)
-  jump(edit log.right, 65, 40_000)
-  delay(edit log.right.checks[13..33], 50_000, 50_000)
-  expect flights(log) == 0
+  var athlete = grounded_walk(400)
+  athlete.jump_between_contacts(:right, 65, 40_000)
+  athlete.right.slow_checks(51_000, 51_000, from: 65, to: 165)
+  expect flights(athlete.log()) == 0
 }
 
 test "a left clock that goes back by a minute puts nobody in the air" {
-  var log = grounded_walk(400)
-  jump(edit log.left, 200, -60_100_000)
-  expect flights(log) == 0
+  var athlete = grounded_walk(400)
+  athlete.jump_between_contacts(:left, 200, -60_100_000)
+  expect flights(athlete.log()) == 0
 }
 
 type JumpSecond = Int where 150 <= it <= 250
@@ -159,7 +126,7 @@ type Interval = Int where 1 <= it <= 6                  // in fives of seconds
 type CheckCount = Int where 0 <= it <= 16
 
 // One shoe's checks are lost or slow for a while, on both sides of the jump.
-data Spell { foot: Foot, before: CheckCount, after: CheckCount, trouble: Trouble }
+data BadPatch { foot: Foot, before: CheckCount, after: CheckCount, trouble: Trouble }
 type Trouble = lost | slow(out: Delay, back: Delay)
 
 test "a jump between good checks puts nobody in the air, however the checks are spaced" (
@@ -167,29 +134,22 @@ test "a jump between good checks puts nobody in the air, however the checks are 
   seconds: JumpSecond,
   size: JumpSize,
   intervals: [Interval; 2],
-  spell: Spell,
+  patch: BadPatch,
 ) {
-  var log = grounded_walk(600)
-  for side in Foot.all {
-    edit shoe = if side == :left { log.left } else { log.right }
-    is_silent = side == spell.foot and spell.trouble is :lost
-
-    // NOTES.md asks about a clock that goes back further than this while its checks are lost.
-    setback = if is_silent { min(size, 15 * second) } else { size }
-    if side == foot {
-      jump(edit shoe, seconds, each(size, -setback, 60_000, -60_000))
-    }
-
-    (from, to) = (seconds / 5 - spell.before, seconds / 5 + spell.after)
-    if side == spell.foot and spell.trouble is :slow(out, back) {
-      delay(edit shoe.checks[from..to], out, back)
-    }
-
-    if is_silent { shoe.checks.remove_range(from, to) }
-    shoe.checks.retain(check => check.answer / (5 * second) % intervals[Int(side)] == 0)
+  var athlete = grounded_walk(600)
+  for side in Foot.all { athlete.shoe(side).check_period *= intervals[Int(side)] }
+  (from, to) = (5 * (seconds / 5 - patch.before), 5 * (seconds / 5 + patch.after))
+  match patch.trouble {
+    :lost => athlete.shoe(patch.foot).lose_checks(from, to)
+    :slow(out, back) => athlete.shoe(patch.foot).slow_checks(1_000 + out, 1_000 + back, from, to)
   }
 
-  strides = laps.analyze(log).strides
+  // README.md warns of a clock that goes far back while its own checks are lost.
+  is_silent = foot == patch.foot and patch.trouble is :lost
+  setback = if is_silent { min(size, 15 * second) } else { size }
+  athlete.jump_between_contacts(foot, seconds, each(size, -setback, 60_000, -60_000))
+
+  strides = laps.analyze(athlete.log()).strides
   expect Tally.of(strides).airborne == 0
 
   // The clocks are trusted again by the end.
@@ -198,11 +158,6 @@ test "a jump between good checks puts nobody in the air, however the checks are 
 
 // ## The pace of a lap with a jump
 
-fn shoes_from_1000() -> Workout {
-  shoe = SimulatedShoe { clock: SimulatedClock { zero: 1_000 * second } }
-  Workout { left: shoe, right: shoe }
-}
-
 // A lap with no pace has 0.
 fn paces(log: WalkLog) -> List<Int> { laps.analyze(log).laps.map(lap => lap.pace else 0) }
 
@@ -210,8 +165,8 @@ test "a clock's jump gives no false pace and no false fatigue" {
   var athlete = shoes_from_1000()
   athlete.slow_lap()
   for _ in 0..3 { athlete.fast_lap() }
-  var log = athlete.log()
-  jump(edit log.left, 271, 20 * second)
+  athlete.jump_between_contacts(:left, 271, 20 * second)
+  log = athlete.log()
   expect paces(log) == [300, 250, 0, 250]
 
   report = summary.page(laps.analyze(log))
@@ -220,19 +175,10 @@ test "a clock's jump gives no false pace and no false fatigue" {
 }
 
 // These are at 5:00, and lap n ends 120 n + 1 seconds into the walk.
-fn five_laps(laps_from: Foot = :left) -> WalkLog {
+fn five_laps() -> Workout {
   var athlete = shoes_from_1000()
   for _ in 0..5 { athlete.slow_lap() }
-  athlete.log([laps_from])
-}
-
-// The collector's clock starts again, this many seconds into the walk.
-fn restart(edit shoe: ShoeLog, seconds: Int) {
-  for edit check in shoe.checks {
-    if check.answer >= seconds * second {
-      check = Check { ..check, run: 2, answer: check.answer - seconds * second }
-    }
-  }
+  athlete
 }
 
 // When both clocks jump, only the collector's can show it. After a restart, only the other shoe's.
@@ -247,28 +193,25 @@ test "a lap has no pace if a clock jumps in it, and has its own if the checks ru
   laps_from: Foot,
 ) {
   moved = each(size, -size)
-  var log = five_laps(laps_from)
+  var athlete = five_laps()
+  if culprit is :during_restart(_) { athlete.restarts = [seconds * second] }
 
   // The checks leave the jump's time open, from `earliest` until `latest`.
   var earliest = seconds * second, latest = seconds * second
   var silences = List<Span>()
-  for side in Foot.all {
-    edit shoe = if side == :left { log.left } else { log.right }
-    shoe.checks.retain(check => {
-      fives = check.answer / (5 * second)
-      fives % intervals[Int(side)] == 0 and (fives - seconds / 5).abs() >= lost[Int(side)]
-    })
-
+  for i, side in Foot.all {
+    athlete.shoe(side).check_period *= intervals[i]
+    athlete.shoe(side).lose_checks(5 * (seconds / 5 - lost[i] + 1), 5 * (seconds / 5 + lost[i]))
     if culprit is :one(foot) and foot != side { continue }
     if culprit is :one(_) | :both or culprit == :during_restart(side) {
-      jump(edit shoe, seconds, moved)
+      athlete.jump_between_contacts(side, seconds, moved)
     }
 
-    next = shoe.checks.partition_point(check => check.answer < seconds * second)
-    earliest = min(earliest, shoe.checks[next - 1].answer)
-    latest = max(latest, shoe.checks[next].answer)
-    silences.push(Span { low: shoe.checks[next - 1].answer, high: shoe.checks[next].answer })
-    if culprit is :during_restart(_) { restart(edit shoe, seconds) }
+    times = athlete.exchanges(side).map(exchange => exchange.at)
+    next = times.partition_point(time => time < seconds * second)
+    earliest = min(earliest, times[next - 1])
+    latest = max(latest, times[next])
+    silences.push(Span { low: times[next - 1], high: times[next] })
   }
 
   // Clocks drift between one shoe's checks. Across a restart, each is also tied to the other
@@ -285,7 +228,7 @@ test "a lap has no pace if a clock jumps in it, and has its own if the checks ru
 
   // A lap can't be cleared if it has times that a clock may have shown twice.
   margin = second + if moved < 0 or culprit is :during_restart(_) { size } else { 0 }
-  found = laps.analyze(log).laps
+  found = laps.analyze(athlete.log([laps_from])).laps
   expect laps_from == :right or found.size == 5
   for lap in found {
     (start, end) = ((120 * lap.number - 119) * second, (120 * lap.number + 1) * second)
@@ -301,79 +244,67 @@ test "a lap has no pace if a clock jumps in it, and has its own if the checks ru
 
 test "a jump costs a lap its pace even if the other shoe has stopped checking" {
   foot = each(Foot.all)
-  var log = five_laps(laps_from: foot)
-  edit other = if foot == :left { log.right } else { log.left }
-  other.checks.truncate(10)
-  edit shoe = if foot == :left { log.left } else { log.right }
-  jump(edit shoe, 300, 20 * second)
-  restart(edit shoe, 100)
+  var athlete = five_laps()
+  athlete.shoe(foot.other()).lose_checks(from: 50)
+  athlete.restarts = [100 * second]
+  athlete.jump_between_contacts(foot, 300, 20 * second)
 
   // After the right clock's jump, nothing can put its laps on the left one.
-  expect paces(log) == if foot == :left { [300, 300, 0, 300, 300] } else { [300, 300] }
+  expect paces(athlete.log(laps_from: [foot]))
+    == if foot == :left { [300, 300, 0, 300, 300] } else { [300, 300] }
 }
 
 test "a jump ten seconds from a lap's end leaves the lap next to it alone" {
-  var log = five_laps()
-  edit shoe = if each(Foot.all) == :left { log.left } else { log.right }
-  jump(edit shoe, each(251, 351), 20 * second)
-  expect paces(log) == [300, 300, 0, 300, 300]
+  var athlete = five_laps()
+  athlete.jump_between_contacts(each(Foot.all), each(251, 351), 20 * second)
+  expect paces(athlete.log()) == [300, 300, 0, 300, 300]
 }
 
 test "a check that's far off costs just the lap that it was made in" {
-  var log = five_laps()
-  edit shoe = if each(Foot.all) == :left { log.left } else { log.right }
+  var log = five_laps().log()
   error = each(-900, 900) * second
-  check = shoe.checks[60]
-  shoe.checks[60] = Check { ..check, sent: check.sent + error, received: check.received + error }
+  edit check = log.shoe(each(Foot.all)).checks[60]
+  check = Check { ..check, sent: check.sent + error, received: check.received + error }
   expect paces(log) == [300, 300, 0, 300, 300]
 }
 
 test "a clock that goes back to before the walk doesn't cost the other laps their paces" {
-  var log = five_laps()
-  _ = log.left.splits.remove(2)  // It would end before it began, so the shoe can't report it.
-  edit shoe = if each(Foot.all) == :left { log.left } else { log.right }
-  jump(edit shoe, 300, -900 * second)
+  var athlete = five_laps()
+  athlete.jump_between_contacts(each(Foot.all), 300, -900 * second)
+  var log = athlete.log()
+  log.left.splits.retain(((number, _)) => number != 3)  // This is the lap with the jump.
   expect paces(log) == [300, 300, 300, 300]
 }
 
 test "a right-shoe lap has no pace if the left clock goes back by more than its length" {
-  var log = five_laps(laps_from: :right)
-  jump(edit log.left, 300, -900 * second)
-  expect laps.analyze(log).laps.filter(lap => lap.pace is none).map(lap => lap.number) == [3]
+  var athlete = five_laps()
+  athlete.jump_between_contacts(:left, 300, -900 * second)
+  found = laps.analyze(athlete.log(laps_from: [:right])).laps
+  expect found.filter(lap => lap.pace is none).map(lap => lap.number) == [3]
 }
 
 test "a right-shoe lap with an end near a jump isn't listed" {
-  var log = five_laps(laps_from: :right)
-  jump(edit log.right, 243, 20 * second)
-  expect laps.analyze(log).laps.map(lap => lap.number) == [1, 4, 5]
+  var athlete = five_laps()
+  athlete.jump_between_contacts(:right, 243, 20 * second)
+  expect laps.analyze(athlete.log(laps_from: [:right])).laps.map(lap => lap.number) == [1, 4, 5]
 }
 
 test "a right clock that jumps far ahead during a restart costs the laps within that of it" {
-  var log = five_laps()
-  jump(edit log.right, 300, 100 * second)
-  restart(edit log.left, 300)
-  restart(edit log.right, 300)
-  expect paces(log) == [300, 0, 0, 0, 300]
+  var athlete = five_laps()
+  athlete.restarts = [300 * second]
+  athlete.jump_between_contacts(:right, 300, 100 * second)
+  expect paces(athlete.log()) == [300, 0, 0, 0, 300]
 }
 
 // ## Drift that only a pace allows
-
-// The collector's clock runs fast by this many parts per million.
-fn speed_up_collector(edit log: WalkLog, rate: Int) {
-  for foot in Foot.all {
-    edit shoe = if foot == :left { log.left } else { log.right }
-    for edit check in shoe.checks { check.answer += (check.answer * rate).floor_div(1_000_000) }
-  }
-}
 
 test "a collector's clock may be 1,000 parts per million off before it costs the paces" {
   var athlete = shoes_from_1000()
   athlete.slow_lap()
   athlete.fast_lap()
-  var log = athlete.log()
   rate = each(200, 1_000, 1_010, 2_000)
-  speed_up_collector(edit log, each(rate, -rate))
-  expect paces(log) == if rate <= 1_000 { [300, 250] } else { [0, 0] }
+  athlete.collector.rate = each(rate, -rate)
+  expect paces(athlete.log()) == if rate <= 1_000 { [300, 250] } else { [0, 0] }
 }
 
 test "a shoe that's 200 parts per million off leaves the paces, but no verdicts" {
@@ -385,11 +316,10 @@ test "a shoe that's 200 parts per million off leaves the paces, but no verdicts"
 }
 
 test "between checks that are 5 seconds apart, a jump of 5 ms passes for drift" {
-  var log = five_laps()
-  edit shoe = if each(Foot.all) == :left { log.left } else { log.right }
+  var athlete = five_laps()
   (size, pace) = each((5_000, 300), (5_020, 0))
-  jump(edit shoe, 300, each(size, -size))
-  expect paces(log) == [300, 300, pace, 300, 300]
+  athlete.jump_between_contacts(each(Foot.all), 300, each(size, -size))
+  expect paces(athlete.log()) == [300, 300, pace, 300, 300]
 }
 
 type LooseRate = Int where -499 <= it <= 499
@@ -399,18 +329,15 @@ test "clocks within 1,000 parts per million cost no pace, whichever checks a res
   lost: [CheckCount; 2],
 ) {
   var athlete = shoes_from_1000()
-  athlete.left.clock.rate = rates[0]
-  athlete.right.clock.rate = rates[1]
   for _ in 0..3 { athlete.slow_lap() }
-  var log = athlete.log()
-  for foot in Foot.all {
-    edit shoe = if foot == :left { log.left } else { log.right }
-    restart(edit shoe, 180)
-    shoe.checks.remove_range(36 - lost[Int(foot)], 36 + lost[Int(foot)])
+  athlete.restarts = [180 * second]
+  athlete.collector.rate = rates[2]
+  for i, foot in Foot.all {
+    athlete.shoe(foot).clock.rate = rates[i]
+    athlete.shoe(foot).lose_checks(from: 180 - 5 * lost[i], to: 180 + 5 * lost[i])
   }
 
-  speed_up_collector(edit log, rates[2])
-  expect paces(log) == [300, 300, 300]
+  expect paces(athlete.log()) == [300, 300, 300]
 }
 
 // ## Jumps that a shoe's own checks reveal
@@ -481,9 +408,9 @@ test "a jump is heeded though the other clock makes the same one, and costs no s
 }
 
 test "a collector's clock that's 500 parts per million fast costs no stride its verdict" {
-  var log = Workout.steady(300).log()
-  speed_up_collector(edit log, 500)
-  expect Tally.of(laps.analyze(log).strides).grounded == 1_199
+  var walk = Workout.steady(300)
+  walk.collector.rate = 500
+  expect Tally.of(laps.analyze(walk.log()).strides).grounded == 1_199
 }
 
 // Returns each verdict's name, for the strides that lift between these two true seconds.

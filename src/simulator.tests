@@ -97,6 +97,17 @@ pub fn Workout.shoe(self, foot: Foot) -> edit SimulatedShoe {
   }
 }
 
+// The shoe's clock jumps at this second, or if its foot is down then, as that contact begins.
+pub fn Workout.jump_between_contacts(edit self, foot: Foot, seconds: Int, size: Int) {
+  var at = seconds * second
+  for step in Int(foot)..@contacts.size by 2 {
+    Contact { touchdown, liftoff } = @contacts[step]
+    if touchdown < at <= liftoff { at = touchdown }
+  }
+
+  @shoe(foot).clock.jumps.push(ClockJump { at, size })
+}
+
 // ## Walking
 
 // Takes a step for each gap. These are the only gaps that are in microseconds.

@@ -1,6 +1,6 @@
 import ./laps
 import ./verdicts { Limit, Verdict }
-import ./simulator { Workout }
+import ./simulator { Delay, GapMs, Rate, Workout }
 
 fn strides_of(foot: Foot, count: Size, verdict: Verdict) -> List<Stride> {
   List.filled_by(count, at => Stride {
@@ -80,9 +80,6 @@ test "a left stride makes a pair only with the very next, and only if both are c
   expect Balance.of(strides) == :even
 }
 
-type Delay = Int where 0 <= it <= 20_000
-type Rate = Int where -49 <= it <= 49  // parts per million
-
 // The gaps are in milliseconds, and repeat. The delays are each shoe's, out and back.
 fn walked(gaps: [Int], delays: [Int], rates: [Int] = [0, 0]) -> List<Stride> {
   var athlete = Workout.with_shoes(delays, rates)
@@ -113,8 +110,8 @@ test "a few such flights don't hide a limp, nor do many that are far too long" {
   expect Balance.of(walked([50, 25, 50, 220, 50, 220], [0; 4])) is :longer(:left, _)
 }
 
-type Gap = Int where -150 <= it <= 250  // in milliseconds
-type LongGap = Int where 180 <= it <= 220
+type AnyGapMs = Int where -150 <= it <= 250
+type LongFlightMs = Int where 180 <= it <= 220
 
 // Some strides at a walk's ends are incomplete. Between those, both legs have each of three gaps
 // that repeat just as often.
@@ -123,8 +120,8 @@ fn without_ends(strides: [Stride]) -> List<Stride> {
 }
 
 test "no error in the clocks gets a leg of an even athlete named, whatever her strides" (
-  gaps: [Gap; 2],
-  long: LongGap,
+  gaps: [AnyGapMs; 2],
+  long: LongFlightMs,
   delays: [Delay; 4],
   rates: [Rate; 2],
 ) {
@@ -153,16 +150,17 @@ test "a leg's gap is its median, which one stride can tip when two kinds are tie
 
 type Step = Int where 0 <= it < 240
 
-test "no leg is named for a change that both make, whenever it comes" (gaps: [Gap; 2], at: Step) {
+test "no leg is named for a change that both make, whenever it comes" (
+  gaps: [AnyGapMs; 2],
+  at: Step,
+) {
   change = each(at, 118 + at % 5)
   steps = List.filled_by(240, step => Int(gaps[if step < change { 0 } else { 1 }]))
   expect Balance.of(walked(steps, [0; 4])) is not :longer(_, _)
 }
 
-type ShortGap = Int where -60 <= it <= 60
-
 test "a leg that's named really has the longer gaps, and a clear limp is named, at any limit" (
-  gaps: [ShortGap; 2],
+  gaps: [GapMs; 2],
   delays: [Delay; 4],
   limit: Limit,
 ) {

@@ -6,10 +6,10 @@ import ./runs
 import ./summary
 import ./tallies { Tally }
 import ./verdicts { Verdict }
-import ./simulator { ClockJump, Exchange, SimulatedClock, SimulatedShoe, Workout, second }
+import ./simulator {
+  ClockJump, Exchange, LongDelay, Rate, second, SimulatedClock, SimulatedShoe, Workout,
+}
 
-type Rate = Int where -49 <= it <= 49  // parts per million
-type Delay = Int where 0 <= it <= 500_000
 type Second = Int where 1 <= it <= 20_000
 
 fn clocks_of(left: List<Check>, right: List<Check>) -> Clocks {
@@ -36,7 +36,7 @@ fn placed(clocks: Clocks, seconds: Int) -> Span? {
 }
 
 // Checks are drawn in any order, and each is answered in either of two runs, whatever its time.
-data DrawnCheck { at: Second, out: Delay, back: Delay, is_after_restart: Bool }
+data DrawnCheck { at: Second, out: LongDelay, back: LongDelay, is_after_restart: Bool }
 
 test "the true time is inside the span, whatever the offsets, drifts, delays and restarts" (
   zeros: [u32; 2],
@@ -127,7 +127,7 @@ type CheckCount = Int where 0 <= it <= 16
 
 // One shoe's checks are lost or slow for a while, on both sides of the jump.
 data BadPatch { foot: Foot, before: CheckCount, after: CheckCount, trouble: Trouble }
-type Trouble = lost | slow(out: Delay, back: Delay)
+type Trouble = lost | slow(out: LongDelay, back: LongDelay)
 
 test "a jump between good checks puts nobody in the air, however the checks are spaced" (
   foot: Foot,

@@ -5,7 +5,7 @@ import ./pages
 import ./reports { Foot, WalkLog }
 import ./tallies { Sample, Tally }
 import ./verdicts { Limit }
-import ./simulator { Workout }
+import ./simulator { GapMs, lose_step, Rate, Workout }
 
 // Each lap has a pace, and a gap in milliseconds. The result is to the nearest millisecond.
 fn growth(plan: [(Int, Int)]) -> Int? {
@@ -99,9 +99,6 @@ test "a lap shows no gap if only one leg has complete strides in it" {
   expect gaps_shown(limping_and_lossy())[..4] == ["+5.0", "+5.0", "-", "-"]
 }
 
-type Gap = Int where -60 <= it <= 60   // in milliseconds
-type Rate = Int where -49 <= it <= 49  // parts per million
-
 // Each shoe has spells of slow or lost checks, from a little slow to far too slow.
 fn Workout.spoil_checks(edit self, edit rng: random.Rng, slowest: Int) {
   for foot in Foot.all {
@@ -123,13 +120,12 @@ fn lose_reports(edit log: WalkLog, edit rng: random.Rng) {
   pattern = List.filled_by(4 + rng.below(9), _ => rng.below(5) == 0)
   from = rng.below(1_600)
   for step in from..min(from + rng.below(1_600), 1_600) {
-    edit shoe = if step % 2 == 0 { log.left } else { log.right }
-    if pattern[step % pattern.size] { shoe.contacts[step / 2] = none }
+    if pattern[step % pattern.size] { lose_step(edit log, step) }
   }
 }
 
 test "legs that each keep one gap have no fatigue, whatever is slow or lost" (
-  gaps: [Gap; 2],
+  gaps: [GapMs; 2],
   rates: [Rate; 2],
   limit: Limit?,
   seed: u32,
@@ -148,8 +144,8 @@ test "legs that each keep one gap have no fatigue, whatever is slow or lost" (
 }
 
 test "a change in gaps is found at its true size, however lopsided the checks turn" (
-  gaps: [Gap; 2],
-  change: Gap,
+  gaps: [GapMs; 2],
+  change: GapMs,
   seed: u32,
 ) {
   var rng = random.new(seed), walk = Workout.steady(400)
@@ -159,10 +155,7 @@ test "a change in gaps is found at its true size, however lopsided the checks tu
 
   // If every fifth step is lost, no two complete strides are next to each other.
   if each(false, true) {
-    for step in 0..1_600 by 5 {
-      edit shoe = if step % 2 == 0 { log.left } else { log.right }
-      shoe.contacts[step / 2] = none
-    }
+    for step in 0..1_600 by 5 { lose_step(edit log, step) }
   }
 
   halves = Halves.of(laps.analyze(log).laps)

@@ -1,4 +1,4 @@
-import ./simulator { Workout, second }
+import ./simulator { Rate, second, Workout }
 
 fn three_laps() -> WalkLog {
   var athlete = Workout.with_realistic_shoes()
@@ -54,8 +54,7 @@ test "no log makes the analysis panic" (log: WalkLog) { _ = analyze(log) }
 
 // ## Stops
 
-type Rate = Int where -49 <= it <= 49  // parts per million
-type Delay = Int where 0 <= it <= 5_000
+type ShortDelay = Int where 0 <= it <= 5_000
 type StopLength = Int where 3 * second <= it <= 900 * second
 type Steps = Int where 0 <= it <= 50
 
@@ -64,7 +63,7 @@ test "however long she stands, and whichever shoe times the lap, its pace is the
   length: StopLength,
   laps_from: Foot,
   rates: [Rate; 2],
-  delays: [Delay; 4],
+  delays: [ShortDelay; 4],
 ) {
   var athlete = Workout.with_shoes(delays, rates)
   athlete.walk(steps_before)
@@ -111,7 +110,7 @@ test "a pace leaves out just the reported stops, whatever is lost and wherever t
 
   var log = athlete.log([laps_from])
   for (foot, at) in lost {
-    edit shoe = if foot == :left { log.left } else { log.right }
+    edit shoe = log.shoe(foot)
     if not shoe.contacts.is_empty() { shoe.contacts[Int(at) % shoe.contacts.size] = none }
   }
 
@@ -138,7 +137,7 @@ test "a wild time that another report contradicts is no stop, whichever others a
   // The foot's 11th contact is stretched over five others, and at least one of those arrives.
   for arrived in 1..32 {
     var log = athlete.log()
-    edit shoe = if foot == :left { log.left } else { log.right }
+    edit shoe = log.shoe(foot)
     edit wild = shoe.contacts[10] else panic("nothing is lost yet")
     if direction < 0 { wild.touchdown -= 2_600_000 } else { wild.liftoff += 2_600_000 }
     for bit in 0..5 {
@@ -153,7 +152,7 @@ test "a wild liftoff makes no stop and grounds no flight, even if the next repor
   var athlete = Workout {}
   athlete.fast_lap()
   var log = athlete.log()
-  edit shoe = if each(Foot.all) == :left { log.left } else { log.right }
+  edit shoe = log.shoe(each(Foot.all))
   edit wild = shoe.contacts[10] else panic("nothing is lost yet")
   wild.liftoff += 900 * second
   also_wild = Contact { touchdown: 907 * second, liftoff: 907 * second + athlete.step_time }

@@ -5,7 +5,7 @@ import ./reports { Contact, Foot, Split, WalkLog }
 import ./stride_list
 import ./summary
 import ./verdicts { Limit }
-import ./simulator { ClockJump, Workout, second }
+import ./simulator { ClockJump, lose_step, second, Workout }
 
 // Returns each lap's pace and seconds stopped, as LAPS shows them.
 fn shown(log: WalkLog) -> Text {
@@ -192,7 +192,7 @@ test "LAPS and the halves follow the laps' numbers, whatever their times" (
 
 // ## The pages against each other
 
-type Gap = Int where -4 <= it <= 4  // in milliseconds, so that some are too close to call
+type CloseGapMs = Int where -4 <= it <= 4  // Some of these are too close to call.
 type Tick = Int where 0 <= it <= 40
 
 // Returns the words of each line but the first.
@@ -218,7 +218,7 @@ fn is_among(pace: Str, band: Str) -> Bool {
 }
 
 test "every page counts the strides that STRIDES lists, whatever is lost and however laps overlap" (
-  steps: [(Gap, u8); 30],
+  steps: [(CloseGapMs, u8); 30],
   ends: List<(Tick, Tick)>,
 ) {
   var athlete = Workout {}
@@ -232,8 +232,7 @@ test "every page counts the strides that STRIDES lists, whatever is lost and how
 
   var log = athlete.log()
   for at, (_, luck) in steps {
-    edit shoe = if at % 2 == 0 { log.left } else { log.right }
-    if luck % 8 == 3 { shoe.contacts[at / 2] = none }
+    if luck % 8 == 3 { lose_step(edit log, at) }
   }
 
   limit: Limit? = each(none, some(2))
@@ -341,8 +340,7 @@ fn lossy_walk(gaps: [Int], has_arrived: [Bool]) -> WalkLog {
 
   var log = athlete.log()
   for step, arrived in has_arrived {
-    edit shoe = if step % 2 == 0 { log.left } else { log.right }
-    if not arrived { shoe.contacts[step / 2] = none }
+    if not arrived { lose_step(edit log, step) }
   }
 
   log

@@ -1,7 +1,7 @@
 import random
 import ./laps
 import ./reports { Foot, WalkLog }
-import ./simulator { Workout, second }
+import ./simulator { lose_step, second, Workout }
 
 // A letter is a step: F is a flight, g is grounded and c is too close. A step that's lost is x. S
 // is a flight from a stop, and s is grounded from one. Grounded steps are added at both ends.
@@ -15,8 +15,7 @@ fn walk_of(steps: Str) -> WalkLog {
 
   var log = athlete.log()
   for at, step in all.bytes {
-    edit shoe = if at % 2 == 0 { log.left } else { log.right }
-    if step == 'x' { shoe.contacts[at / 2] = none }
+    if step == 'x' { lose_step(edit log, at) }
   }
 
   log

@@ -6,6 +6,13 @@ import ./strides { Stride }
 pub const second = 1_000_000
 pub const start_time = second
 
+// Tests that draw their inputs share these ranges. A narrower or wider one has a name of its own.
+pub type Rate = Int where -49 <= it <= 49  // parts per million, so any two clocks are within 100
+pub type Delay = Int where 0 <= it <= 20_000
+pub type LongDelay = Int where 0 <= it <= 500_000
+pub type GapMs = Int where -60 <= it <= 60
+pub type GapMicros = Int where -60_000 <= it <= 60_000
+
 pub data ClockJump { at: Int, size: Int }
 
 // `rate` is in parts per million.
@@ -182,6 +189,8 @@ pub fn Workout.set_gaps(edit self, gap_of_step: fn(Int) -> Int) {
 // Steps are counted from 0, over both feet.
 pub fn step_of(stride: Stride) -> Int { 2 * (stride.number - 1) + Int(stride.foot) }
 
+pub fn foot_of(step: Int) -> Foot { Foot.all[step % 2] }
+
 // ## What the shoes report
 
 pub fn Workout.log(self, laps_from: [Foot] = [:left]) -> WalkLog {
@@ -237,6 +246,9 @@ pub fn Workout.check(self, foot: Foot, exchange: Exchange) -> Check? {
 
 // The collector's runs are numbered from 1.
 pub fn Workout.run_at(self, time: Int) -> Int { 1 + @restarts.count(restart => restart <= time) }
+
+// Loses the report of one step's contact.
+pub fn lose_step(edit log: WalkLog, step: Int) { log.shoe(foot_of(step)).contacts[step / 2] = none }
 
 // Returns the datagrams that the two shoes would send. Each one's serial number is its index.
 pub fn datagrams(walk: Str, log: WalkLog) -> List<Text> {

@@ -2,10 +2,7 @@ import ./laps
 import ./reports { Contact, WalkLog }
 import ./stride_list
 import ./tallies { Sample, Tally }
-import ./simulator { SimulatedShoe, Workout, second }
-
-type Gap = Int where -60_000 <= it <= 60_000
-type Delay = Int where 0 <= it <= 20_000
+import ./simulator { Delay, foot_of, GapMicros, lose_step, second, SimulatedShoe, Workout }
 
 fn strides_of(log: WalkLog) -> List<Stride> { laps.analyze(log).strides }
 
@@ -19,19 +16,14 @@ fn names(strides: [Stride]) -> Text {
   strides.map(stride => "{stride.foot.letter}{stride.number}").join(" ")
 }
 
-fn lose(edit log: WalkLog, step: Int) {
-  edit shoe = if step % 2 == 0 { log.left } else { log.right }
-  shoe.contacts[step / 2] = none
-}
-
 test "the feet take turns, and a lost stride keeps its place" {
   var log = log_of(List.filled(8, -20_000))
-  for step in [2, 3, 4] { lose(edit log, step) }
+  for step in [2, 3, 4] { lose_step(edit log, step) }
   expect names(strides_of(log)) == "L1 R1 L2 R2 L3 R3 L4 R4"
 }
 
 test "verdicts match the true gaps, whatever is lost and however lopsided the network is" (
-  steps: List<(Gap, u8)>,
+  steps: List<(GapMicros, u8)>,
   delays: [Delay; 4],
 ) {
   var athlete = Workout.with_shoes(delays, rates: [49, -49])
@@ -39,7 +31,7 @@ test "verdicts match the true gaps, whatever is lost and however lopsided the ne
   has_arrived = steps.map(step => step.1 % 5 != 1)
   var log = athlete.log()
   for step, arrived in has_arrived {
-    if not arrived { lose(edit log, step) }
+    if not arrived { lose_step(edit log, step) }
   }
 
   strides = strides_of(log)
@@ -64,7 +56,7 @@ test "verdicts match the true gaps, whatever is lost and however lopsided the ne
 }
 
 test "at any limit, verdicts match the true gaps, and a higher one makes no more visible" (
-  steps: List<(Gap, u8)>,
+  steps: List<(GapMicros, u8)>,
   delays: [Delay; 4],
   limits: [Limit; 2],
 ) {
@@ -72,7 +64,7 @@ test "at any limit, verdicts match the true gaps, and a higher one makes no more
   athlete.walk_exactly(steps.map(step => step.0 + 50_000))
   var log = athlete.log()
   for step, (_, luck) in steps {
-    if luck % 5 == 1 { lose(edit log, step) }
+    if luck % 5 == 1 { lose_step(edit log, step) }
   }
 
   plain = laps.analyze(log)
@@ -103,7 +95,7 @@ test "a long flight isn't unseen, even if the clocks pair it with a contact that
 
 test "the stride after a lost contact can still be grounded" {
   var log = log_of([0, -4_001, 0])
-  lose(edit log, 0)
+  lose_step(edit log, 0)
   expect strides_of(log)[0] is Stride { foot: :right, number: 1, verdict: :grounded(_), .. }
 }
 
@@ -112,7 +104,7 @@ test "no pattern of lost reports puts a grounded walker in the air" {
   for pattern in 0..1_024 {
     var log = copy whole
     for step in 0..10 {
-      if ((pattern >> step) & 1) == 1 { lose(edit log, step) }
+      if ((pattern >> step) & 1) == 1 { lose_step(edit log, step) }
     }
 
     tally = Tally.of(strides_of(log))
@@ -157,18 +149,14 @@ fn steady_lap(steps: Int, gap: Int) -> WalkLog {
 
 // Moves each end of a reported contact by this many microseconds.
 fn mistime(edit log: WalkLog, step: Int, touchdown: Int, liftoff: Int) {
-  edit shoe = if step % 2 == 0 { log.left } else { log.right }
-  real = shoe.contacts[step / 2] else panic("the contact isn't lost")
-  shoe.contacts[step / 2] = Contact {
-    touchdown: real.touchdown + touchdown,
-    liftoff: real.liftoff + liftoff,
-  }
+  edit contact = log.shoe(foot_of(step)).contacts[step / 2] else panic("the contact isn't lost")
+  contact = Contact { touchdown: contact.touchdown + touchdown, liftoff: contact.liftoff + liftoff }
 }
 
 test "a liftoff that's under 2 seconds late grounds no flight, though the next report is lost" {
   var log = steady_lap(400, gap: 20)
   mistime(edit log, 20, 0, 1_700_000)
-  lose(edit log, 22)
+  lose_step(edit log, 22)
   expect Tally.of(strides_of(log)).grounded == 0
 }
 
@@ -188,7 +176,7 @@ test "a touchdown that's inside its foot's previous contact grounds no flight" {
 test "a contact that's far too late spoils only its own strides, though the next report is lost" {
   var log = steady_lap(400, gap: 20)
   mistime(edit log, 20, 900 * second, 900 * second)
-  lose(edit log, 22)
+  lose_step(edit log, 22)
 
   // Six strides need one of those two contacts, and three are at the ends of the walk.
   expect Tally.of(strides_of(log)).airborne == 400 - 6 - 3
@@ -216,7 +204,7 @@ test "a wild contact that any report contradicts can only leave nearby strides u
   for pattern in 0..64 {
     var honest = copy whole
     for bit, distance in [-3, -2, -1, 1, 2, 3] {
-      if ((pattern >> bit) & 1) == 1 { lose(edit honest, step + 2 * distance) }
+      if ((pattern >> bit) & 1) == 1 { lose_step(edit honest, step + 2 * distance) }
     }
 
     expected = verdicts_by_step(honest)
@@ -224,7 +212,7 @@ test "a wild contact that any report contradicts can only leave nearby strides u
       for liftoff in errors[i..] {
         var log = copy honest
         mistime(edit log, step, touchdown, liftoff)
-        if not is_out_of_order(log.shoe(Foot.all[step % 2]).contacts, step / 2) { continue }
+        if not is_out_of_order(log.shoe(foot_of(step)).contacts, step / 2) { continue }
 
         expect laps.analyze(log).laps[0].stopped == 0
         for at, verdict in verdicts_by_step(log) {
@@ -258,8 +246,8 @@ test "a burst of up to eight contacts that are far off can only leave nearby str
     mistime(edit log, step, error, error)
     step += 2
     if is_next_lost {
-      lose(edit log, step)
-      lose(edit honest, step)
+      lose_step(edit log, step)
+      lose_step(edit honest, step)
       step += 2
     }
   }
@@ -306,8 +294,9 @@ test "no pattern of missed contacts puts a grounded walker in the air" {
   for pattern in 0..1_024 {
     var log = copy whole
     for step in reverse 2..12 {
-      edit shoe = if step % 2 == 0 { log.left } else { log.right }
-      if ((pattern >> (step - 2)) & 1) == 1 { _ = shoe.contacts.remove(step / 2) }
+      if ((pattern >> (step - 2)) & 1) == 1 {
+        _ = log.shoe(foot_of(step)).contacts.remove(step / 2)
+      }
     }
 
     expect Tally.of(strides_of(log)).airborne == 0

@@ -1,11 +1,9 @@
 import ./readouts { finding }
 import ./reports { Foot, WalkLog }
 import ./verdicts { Limit }
-import ./simulator { Workout }
+import ./simulator { Delay, Rate, Workout }
 
-type Gap = Int where -30 <= it <= 30   // in milliseconds
-type Rate = Int where -49 <= it <= 49  // parts per million
-type Delay = Int where 0 <= it <= 20_000
+type SmallGapMs = Int where -30 <= it <= 30
 
 // Each lap has a pace, and a gap in milliseconds.
 fn walk_of(plan: [(Int, Int)]) -> WalkLog {
@@ -15,7 +13,7 @@ fn walk_of(plan: [(Int, Int)]) -> WalkLog {
 }
 
 test "no drift or lopsided network gets a leg of an even walker blamed" (
-  gap: Gap,
+  gap: SmallGapMs,
   rates: [Rate; 2],
   delays: [Delay; 4],
 ) {
@@ -60,7 +58,7 @@ test "halves that were walked at one pace aren't said to have none in common" {
 }
 
 test "the report says that no pace is in common just when the halves share none" (
-  gaps: [Gap; 2],
+  gaps: [SmallGapMs; 2],
   has_clocks: Bool,
 ) {
   late_pace = each(150, 154, 155)
@@ -193,14 +191,14 @@ test "a slow network doesn't clear an athlete by putting her lifting leg out of 
   expect finding(log, "both", over: 40).words().list() == ["799", "0", "801", "0%", "-"]
 }
 
-type LongDelay = Int where 0 <= it <= 600_000
+type BlurringDelay = Int where 0 <= it <= 600_000
 type Lateness = Int where -40_000 <= it <= 40_000
 
 test "no delay, however long, clears an athlete who lifts on every stride of one leg" (
   lifter: Foot,
   slow: Foot,
   late: Lateness,
-  delay: LongDelay,
+  delay: BlurringDelay,
   limit: Limit?,
 ) {
   (lifting, clear) = ((limit else 0) + 10, (limit else 0) - 15)
@@ -241,12 +239,12 @@ test "clocks that blur the order of one leg's short contacts don't get the other
     == "Neither stands out by more than the clocks or chance could explain."
 }
 
-type LongGap = Int where 0 <= it <= 250  // in milliseconds
-type Overlap = Int where 0 <= it <= 150
+type FlightMs = Int where 0 <= it <= 250
+type OverlapMs = Int where 0 <= it <= 150
 
 test "no error in the clocks gets a leg of an even athlete blamed, whatever her strides" (
-  gap: LongGap,
-  overlap: Overlap,
+  gap: FlightMs,
+  overlap: OverlapMs,
   delays: [Delay; 4],
 ) {
   log = even_leaper(gap, delays, overlap)
@@ -300,8 +298,8 @@ test "strides that a limit decides count toward the 20 that a finding needs" {
 }
 
 test "at no limit does an error in the clocks get a leg of an even athlete blamed" (
-  gap: LongGap,
-  overlap: Overlap,
+  gap: FlightMs,
+  overlap: OverlapMs,
   delays: [Delay; 4],
   limit: Limit,
 ) {
@@ -372,7 +370,7 @@ test "on a slow network, a limp is named only if it's more than the clocks could
 }
 
 test "Balance agrees with the table, and reads the same at every limit" (
-  gaps: [Gap; 4],
+  gaps: [SmallGapMs; 4],
   lost: [u8; 8],
   limit: Limit,
 ) {

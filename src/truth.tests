@@ -1,9 +1,5 @@
 // If no shoes could meet `is_told_by`, the proofs that assume it would say nothing.
-import ./simulator { Workout }
-
-type Gap = Int where -60_000 <= it <= 60_000
-type Rate = Int where -49 <= it <= 49  // parts per million
-type Delay = Int where 0 <= it <= 500_000
+import ./simulator { GapMicros, LongDelay, Rate, Workout }
 
 fn true_walk(athlete: Workout) -> TrueWalk {
   var walk = TrueWalk { left: [], right: [], instants: [] }
@@ -30,9 +26,9 @@ fn true_walk(athlete: Workout) -> TrueWalk {
 }
 
 test "shoes that drift and lose reports are honest, unless a sensor is over 0.5 ms off" (
-  gaps: [Gap; 20],
+  gaps: [GapMicros; 20],
   rates: [Rate; 2],
-  delays: [Delay; 4],
+  delays: [LongDelay; 4],
 ) {
   var athlete = Workout.with_shoes(delays, rates)
   athlete.walk_exactly(gaps)

@@ -1,7 +1,6 @@
 import random
 import ./laps { Pace }
-import ./readouts { finding }
-import ./pages
+import ./readouts { finding, lap_rows }
 import ./reports { Foot, WalkLog }
 import ./tallies { Sample, Tally }
 import ./verdicts { Limit }
@@ -53,10 +52,7 @@ test "a pace is weighted by the half that has fewer strides at it" {
 const no_move = "At the same pace, gaps are no different in the 2nd half."
 
 // Returns each lap's `gap ms`, as LAPS shows it.
-fn gaps_shown(log: WalkLog) -> List<Text> {
-  page = pages.lap_list(laps.analyze(log))
-  page.lines()[1..].map(line => "{line.cut_last(' ').1 else panic("a row has cells")}")
-}
+fn gaps_shown(log: WalkLog) -> List<Text> { lap_rows(laps.analyze(log)).map(row => row[8]) }
 
 fn with_slow_answers(back: Int) -> WalkLog {
   var walk = Workout.steady(800)

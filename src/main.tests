@@ -5,6 +5,7 @@ import server/scenarios {
   checkpoint, move_clock, power_loss, send_sigterm, set_disk_fault, start, udp_connect_to, wait,
   write_bytes,
 }
+import ./readouts { rows_of }
 import ./reports { Foot, WalkLog }
 import ./simulator { Workout, second }
 
@@ -33,16 +34,14 @@ fn upload(walk: Str, log: WalkLog) {
 
 // Returns each walk's name and its number of strides.
 fn listed_walks() -> List<Text> {
-  listing = ask("WALKS")
-  listing.lines()[2..].map(line => {
-    [name, _, count] = line.words().list() else panic("a row has three cells")
+  rows_of(ask("WALKS"))[1..].map(row => {
+    [name, _, count] = row else panic("a row has three cells")
     "{name} {count}"
   })
 }
 
 fn listed_strides(filter: Str) -> Text {
-  listing = ask("STRIDES ana {filter}")
-  listing.lines()[2..].map(line => line.cut(' ').0).join(" ")
+  rows_of(ask("STRIDES ana {filter}"))[1..].map(row => row[0]).join(" ")
 }
 
 // Returns the collector's run, and what its clock showed.
@@ -440,10 +439,7 @@ test "a shoe that's given a walk's name with a space in it is told that it's bad
 // ## Limits
 
 // Returns the reply's lines after `OK n`, without their padding.
-fn rows(command: Str) -> List<Text> {
-  reply = ask(command)
-  reply.lines()[1..].map(line => line.words().list().join(" "))
-}
+fn rows(command: Str) -> List<Text> { rows_of(ask(command)).map(row => row.join(" ")) }
 
 fn three_racing_laps() -> WalkLog {
   var athlete = Workout {}

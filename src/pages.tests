@@ -1,6 +1,6 @@
 import random
 import ./laps
-import ./readouts { finding }
+import ./readouts { analysis_of, finding, lap_rows, leg_rows, pace_rows, Row, rows_of, stride_rows }
 import ./reports { Contact, Foot, Split, WalkLog }
 import ./stride_list
 import ./summary
@@ -9,11 +9,8 @@ import ./simulator { ClockJump, lose_step, second, Workout }
 
 // Returns each lap's pace and seconds stopped, as LAPS shows them.
 fn shown(log: WalkLog) -> Text {
-  page = lap_list(laps.analyze(log))
-  page.lines()[1..]
-    .filter(line => not line.starts_with("none"))
-    .map(line => line.words().list()[2..4].join(" "))
-    .join(", ")
+  rows = lap_rows(laps.analyze(log)).filter(row => row[0] != "none")
+  rows.map(row => row[2..4].join(" ")).join(", ")
 }
 
 fn fast_lap(stop: Int?) -> WalkLog {
@@ -106,8 +103,8 @@ test "a lap that's all rest has no pace, and is in no band" {
   log = athlete.log(laps_from: [each(Foot.all)])
   expect shown(log) == "4:10 10, - 40, 4:10 10"
 
-  page = pace_list(laps.analyze(log))
-  expect page.lines()[1..].map(line => line.cut(' ').0).join(" ") == "4:10-4:14 4:10-4:14 4:10-4:14"
+  expect pace_rows(laps.analyze(log)).map(row => row[0]).join(" ")
+    == "4:10-4:14 4:10-4:14 4:10-4:14"
 }
 
 test "the meters of a lap that's all rest count toward the halves" {
@@ -131,7 +128,7 @@ test "a rest that's reported as a lap doesn't become the fastest pace" {
   expect shown(log) == "5:00 0, 4:10 0, - 60, 4:10 0"
 
   analysis = laps.analyze(log)
-  expect rows_of(lap_list(analysis))[2][4] == "24"
+  expect lap_rows(analysis)[2][4] == "24"
   expect summary.page(analysis).starts_with("""
     Pace:      Lifting starts at 4:10-4:14 /km (99% airborne).
     At worst:  Lifting starts at 4:10-4:14 /km (99% airborne).
@@ -143,7 +140,7 @@ test "a lap may be as fast as 2:30, and no faster" {
   var athlete = Workout {}
   athlete.lap_of(steps, [20])
   expect shown(athlete.log()) == lap
-  expect rows_of(pace_list(laps.analyze(athlete.log()))).size == bands
+  expect pace_rows(laps.analyze(athlete.log())).size == bands
 }
 
 // ## The order of laps
@@ -155,12 +152,12 @@ test "the first lap stays first when the left clock goes far back" {
   walk.left.clock.jumps = [ClockJump { at: 155_400_000, size: -3_600 * second }]
   log = walk.log()
   analysis = laps.analyze(log)
-  expect rows_of(lap_list(analysis)).map(row => "{row[0]}") == ["1", "3", "4", "5", "6", "none"]
+  expect lap_rows(analysis).map(row => "{row[0]}") == ["1", "3", "4", "5", "6", "none"]
 
   // The strides at both ends of lap 1 are near a contradiction, and all the later ones are no
   // clock.
-  expect rows_of(lap_list(analysis))[0][4..6].join(" ") == "0 302"
-  expect rows_of(pace_list(analysis))[0][..4].join(" ") == "4:10-4:14 1st 0 302"
+  expect lap_rows(analysis)[0][4..6].join(" ") == "0 302"
+  expect pace_rows(analysis)[0][..4].join(" ") == "4:10-4:14 1st 0 302"
   expect finding(log, "1st half:") == "Lifting at every pace, even 4:10-4:14 /km (100% airborne)."
   expect finding(log, "2nd half:") == "No pace has enough decided strides yet."
 }
@@ -179,13 +176,13 @@ test "LAPS and the halves follow the laps' numbers, whatever their times" (
 
   rng.shuffle(edit athlete.laps)
   analysis = laps.analyze(athlete.log([laps_from]))
-  lap_rows = rows_of(lap_list(analysis))
-  pace_rows = rows_of(pace_list(analysis))
+  laps_listed = lap_rows(analysis)
+  paces_listed = pace_rows(analysis)
   total = athlete.laps.sum(lap => Int(lap.meters))
   for at, lap in athlete.laps {
-    expect lap_rows[at][..2].join(" ") == "{at + 1} {lap.meters}"
+    expect laps_listed[at][..2].join(" ") == "{at + 1} {lap.meters}"
     twice_middle = 2 * athlete.laps[..at].sum(earlier => Int(earlier.meters)) + lap.meters
-    halves = pace_rows.filter(row => is_among(lap_rows[at][2], row[0])).map(row => "{row[1]}")
+    halves = paces_listed.filter(row => is_among(laps_listed[at][2], row[0])).map(row => "{row[1]}")
     expect halves == [if twice_middle <= total { "1st" } else { "2nd" }]
   }
 }
@@ -195,13 +192,8 @@ test "LAPS and the halves follow the laps' numbers, whatever their times" (
 type CloseGapMs = Int where -4 <= it <= 4  // Some of these are too close to call.
 type Tick = Int where 0 <= it <= 40
 
-// Returns the words of each line but the first.
-fn rows_of(page: Str) -> List<List<Text>> {
-  page.lines()[1..].map(line => line.words().map(word => "{word}"))
-}
-
 // Counts these rows of STRIDES by their verdicts, as the other pages show them.
-fn counted(listed: [List<Text>], limit: Limit?) -> List<Text> {
+fn counted(listed: [Row], limit: Limit?) -> List<Text> {
   (clear, lifting) = if limit is none { ("grounded", "airborne") } else { ("unseen", "visible") }
   [clear, lifting, "undecided"].map(kind => "{listed.count(row => row[5] == kind)}")
 }
@@ -236,26 +228,25 @@ test "every page counts the strides that STRIDES lists, whatever is lost and how
   }
 
   limit: Limit? = each(none, some(2))
-  var analysis = laps.analyze(log)
-  if limit is some(milliseconds) { analysis = analysis.over(milliseconds) }
-  listed = rows_of(stride_list.page(analysis, stride_list.Filter {}))
+  analysis = analysis_of(log, limit)
+  listed = stride_rows(analysis)
   expect listed.size == 32 and Set.of(listed.map(row => row[0])).size == 32
 
-  [left, right, both] = rows_of(summary.page(analysis)).last_items(3) else panic("it has 3 rows")
+  [left, right, both] = leg_rows(analysis) else panic("it has 3 rows")
   expect left[1..4] == counted(listed.filter(row => row[0].starts_with("L")), limit)
   expect right[1..4] == counted(listed.filter(row => row[0].starts_with("R")), limit)
   expect both[1..4] == counted(listed, limit)
 
-  lap_rows = rows_of(lap_list(analysis).replace("none", "-"))
-  expect listed.all(row => lap_rows.count(lap => lap[0] == row[2]) == 1)
-  for lap in lap_rows {
+  laps_listed = rows_of(lap_list(analysis).replace("none", "-"))
+  expect listed.all(row => laps_listed.count(lap => lap[0] == row[2]) == 1)
+  for lap in laps_listed {
     expect lap[4..7] == counted(listed.filter(row => row[2] == lap[0]), limit)
   }
 
-  pace_rows = rows_of(pace_list(analysis))
-  expect lap_rows.all(lap => lap[2] == "-" or pace_rows.any(row => is_among(lap[2], row[0])))
-  for band, rows in pace_rows.group_by(row => row[0]) {
-    numbers = lap_rows.filter(lap => is_among(lap[2], band)).map(lap => lap[0])
+  paces_listed = pace_rows(analysis)
+  expect laps_listed.all(lap => lap[2] == "-" or paces_listed.any(row => is_among(lap[2], row[0])))
+  for band, rows in paces_listed.group_by(row => row[0]) {
+    numbers = laps_listed.filter(lap => is_among(lap[2], band)).map(lap => lap[0])
     in_band = listed.filter(row => numbers.has(row[2]))
     expect rows[rows.size - 1][2..5] == counted(in_band, limit)
 
@@ -265,8 +256,8 @@ test "every page counts the strides that STRIDES lists, whatever is lost and how
 }
 
 // Sifts the rows of STRIDES as a coach would by hand, and returns the flights of each run.
-fn runs_by_hand(listed: [List<Text>], stops: [Text]) -> List<List<List<Text>>> {
-  var found = List<List<List<Text>>>(), between = 0, is_broken = true
+fn runs_by_hand(listed: [Row], stops: [Text]) -> List<List<Row>> {
+  var found = List<List<Row>>(), between = 0, is_broken = true
   for row in listed {
     if row[3] == "-" or stops.has(row[0]) { is_broken = true }
     if row[5] != "airborne" and row[5] != "visible" {
@@ -300,14 +291,13 @@ test "RUNS lists the runs that can be sifted from STRIDES" (seed: u32, limit: Li
   var log = athlete.log()
   log.left.contacts[rng.below(150)] = none
   log.right.contacts[rng.below(150)] = none
-  var analysis = laps.analyze(log)
-  if limit is some(milliseconds) { analysis = analysis.over(milliseconds) }
+  analysis = analysis_of(log, limit)
 
-  lap_rows = rows_of(lap_list(analysis))
-  listed = rows_of(stride_list.page(analysis, stride_list.Filter {}))
+  laps_listed = lap_rows(analysis)
+  listed = stride_rows(analysis)
   expected = runs_by_hand(listed, stops).map(flights => {
     [from, time, lap, ..] = flights[0] else panic("a row has six cells")
-    pace = lap_rows.first_where(row => row[0] == lap).map(row => "{row[2]}") else "-"
+    pace = laps_listed.first_where(row => row[0] == lap).map(row => "{row[2]}") else "-"
     left = flights.count(row => row[0].starts_with("L"))
     longest = flights.filter_map(row => row[3].to_float()).max() else panic("a flight has a gap")
     "{from} {flights[flights.size - 1][0]} {time} {lap} {pace} "
@@ -351,9 +341,7 @@ fn findings_and_shares(log: WalkLog) -> List<Text> {
   analysis = laps.analyze(log)
   report = summary.page(analysis)
   (findings, _) = report.cut_text("Timing:")
-  rows = rows_of(report).last_items(3)
-    + rows_of(lap_list(analysis)).first_items(2)
-    + rows_of(pace_list(analysis))
+  rows = rows_of(report).last_items(3) + lap_rows(analysis).first_items(2) + pace_rows(analysis)
   ["{findings}"] + rows.map(row => row.last_items(2).join(" "))
 }
 
@@ -387,9 +375,7 @@ test "a row shows a gap just when each leg that it covers has a complete stride 
   has_arrived =
     List.filled_by(200, step => pattern[step % 8] or (is_first_lap_whole and step < 100))
   analysis = laps.analyze(lossy_walk(List.filled(200, 10), has_arrived))
-  rows = rows_of(summary.page(analysis)).last_items(3)
-    + rows_of(lap_list(analysis)).first_items(2)
-    + rows_of(pace_list(analysis))
+  rows = leg_rows(analysis) + lap_rows(analysis).first_items(2) + pace_rows(analysis)
 
   whole = (0, 200)
   early = (0, 100)
@@ -405,8 +391,7 @@ test "a row shows a gap just when each leg that it covers has a complete stride 
 }
 
 test "no log makes a page panic" (log: WalkLog, limit: Limit) {
-  var analysis = laps.analyze(log)
-  if each(false, true) { analysis = analysis.over(limit) }
+  analysis = analysis_of(log, each(none, some(limit)))
   _ = summary.page(analysis)
   _ = lap_list(analysis)
   _ = pace_list(analysis)

@@ -1,13 +1,43 @@
 // Reads the coach's pages, for the tests.
-import ./laps
+import ./laps { Analysis }
+import ./pages
 import ./reports { WalkLog }
+import ./stride_list
 import ./summary
 import ./verdicts { Limit }
 
+// A row of a table, as its words.
+pub type Row = List<Text>
+
+pub fn analysis_of(log: WalkLog, over: Limit? = none) -> Analysis {
+  analysis = laps.analyze(log)
+  if over is some(limit) { analysis.over(limit) } else { analysis }
+}
+
+// Returns each line but the first, which is a table's heading or a reply's `OK n`.
+pub fn rows_of(page: Str) -> List<Row> {
+  page.lines()[1..].map(line => line.words().map(word => "{word}"))
+}
+
+pub fn lap_rows(analysis: Analysis) -> List<Row> { rows_of(pages.lap_list(analysis)) }
+
+pub fn pace_rows(analysis: Analysis) -> List<Row> { rows_of(pages.pace_list(analysis)) }
+
+pub fn stride_rows(analysis: Analysis) -> List<Row> {
+  rows_of(stride_list.page(analysis, stride_list.Filter {}))
+}
+
+// Returns the rows left, right and both of the report's table.
+pub fn leg_rows(analysis: Analysis) -> List<Row> { rows_of(summary.page(analysis)).last_items(3) }
+
+// Returns the cells that follow `label` in the report's table.
+pub fn leg_row(log: WalkLog, label: Str, over: Limit? = none) -> Row {
+  finding(log, label, over).words().map(word => "{word}")
+}
+
 // Returns the rest of the report's line that begins with `label`.
 pub fn finding(log: WalkLog, label: Str, over: Limit? = none) -> Text {
-  analysis = laps.analyze(log)
-  text = summary.page(if over is some(limit) { analysis.over(limit) } else { analysis })
+  text = summary.page(analysis_of(log, over))
   [rest] = text.lines().filter_map(line => line.strip_prefix(label)) else panic("it has one line")
   rest.trim()
 }

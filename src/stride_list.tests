@@ -1,10 +1,5 @@
+import ./readouts { stride_rows }
 import ./reports { Check, Contact, ShoeLog, WalkLog }
-
-// Returns the rows without their padding.
-fn rows(analysis: Analysis, filter: Filter = Filter {}) -> List<Text> {
-  text = page(analysis, filter)
-  text.lines()[1..].map(row => row.words().list().join(" "))
-}
 
 fn shoe_with(times: [(Int, Int)]) -> ShoeLog {
   ShoeLog {
@@ -26,5 +21,5 @@ test "a stride is unseen or visible only when all of its uncertainty is on that 
     right: shoe_with([(700_000, 1_010_000), (landing, 1_610_000)]),
   }
 
-  expect rows(laps.analyze(log).over(40))[1] == "L1 0:00.2 - {shown}"
+  expect stride_rows(laps.analyze(log).over(40))[1].join(" ") == "L1 0:00.2 - {shown}"
 }

@@ -1,6 +1,6 @@
 import ./laps
+import ./readouts { stride_rows }
 import ./reports { Contact, WalkLog }
-import ./stride_list
 import ./tallies { Sample, Tally }
 import ./simulator { Delay, foot_of, GapMicros, lose_step, second, SimulatedShoe, Workout }
 
@@ -262,9 +262,9 @@ test "a burst of up to eight contacts that are far off can only leave nearby str
 
 // Returns the stride's gap, uncertainty and verdict, as STRIDES lists them.
 fn listed(log: WalkLog, name: Str) -> Text {
-  page = stride_list.page(laps.analyze(log), stride_list.Filter {})
-  line = page.lines().first_where(row => row.starts_with("{name} ")) else panic("it's listed")
-  line.words().list()[3..].join(" ")
+  rows = stride_rows(laps.analyze(log))
+  row = rows.first_where(other => other[0] == name) else panic("it's listed")
+  row[3..].join(" ")
 }
 
 fn slow_lap() -> WalkLog {

@@ -1,4 +1,4 @@
-import ./readouts { finding }
+import ./readouts { analysis_of, finding, leg_row, pace_rows }
 import ./reports { Foot, WalkLog }
 import ./verdicts { Limit }
 import ./simulator { Delay, Rate, Workout }
@@ -86,8 +86,8 @@ test "lost reports give an even walker no limp" {
   log = varied_laps(last_lost: 840)
   expect finding(log, "Leg:")
     == "Neither stands out by more than the clocks or chance could explain."
-  expect finding(log, "left").words().list() == ["224", "224", "392", "66%", "+10.0"]
-  expect finding(log, "right").words().list() == ["168", "336", "336", "66%", "+10.0"]
+  expect leg_row(log, "left") == ["224", "224", "392", "66%", "+10.0"]
+  expect leg_row(log, "right") == ["168", "336", "336", "66%", "+10.0"]
 }
 
 test "a pace needs 20 decided strides that are complete, and a group with none shows no share" {
@@ -96,15 +96,14 @@ test "a pace needs 20 decided strides that are complete, and a group with none s
   var log = athlete.log()
   for at in 0..240 by 2 { log.left.contacts[at] = none }
   expect finding(log, "Pace:") == "No pace has enough decided strides yet."
-  expect finding(log, "both").words().list() == ["240", "0", "240", "-", "-"]
+  expect leg_row(log, "both") == ["240", "0", "240", "-", "-"]
   expect finding(log, "Timing:").starts_with("A typical gap is known to within")
 }
 
 test "reports lost in the first half give an untiring walker no fatigue" {
   log = varied_laps(last_lost: 420)
   expect finding(log, "Fatigue:") == "At the same pace, gaps are no different in the 2nd half."
-  paces_page = pages.pace_list(laps.analyze(log))
-  expect paces_page.lines()[1..].map(row => row.words().list()[5..].join(" "))
+  expect pace_rows(laps.analyze(log)).map(row => row[5..].join(" "))
     == ["66% +10.0", "66% +10.0", "66% +10.0"]
 }
 
@@ -188,7 +187,7 @@ test "a slow network doesn't clear an athlete by putting her lifting leg out of 
     == "Lifting at every pace, even 4:10-4:14 /km (49% visible)."
   expect finding(log, "Undecided:", over: 40) == "798 out of step, 3 no report"
   expect finding(log, each("1st half:", "2nd half:"), over: 40).starts_with("Too close to call")
-  expect finding(log, "both", over: 40).words().list() == ["799", "0", "801", "0%", "-"]
+  expect leg_row(log, "both", over: 40) == ["799", "0", "801", "0%", "-"]
 }
 
 type BlurringDelay = Int where 0 <= it <= 600_000
@@ -209,9 +208,7 @@ test "no delay, however long, clears an athlete who lifts on every stride of one
   slowest = each(delay, 200_000 + delay / 6)
   (out, back) = each((slowest, 1_000), (1_000, slowest))
   walk.shoe(slow).slow_checks(out, back)
-  analysis = laps.analyze(walk.log())
-  report = page(if limit is some(over) { analysis.over(over) } else { analysis })
-  expect not report.contains("No lifting seen")
+  expect not page(analysis_of(walk.log(), limit)).contains("No lifting seen")
 }
 
 // ## Flights that are too long
@@ -271,8 +268,8 @@ test "no leg is named while the other's flights are too close to the limit" {
   var athlete = on_a_slow_network()
   athlete.lap_of(400, [60, 30])
   log = athlete.log()
-  expect finding(log, "left", over: 40).words().list()[..3] == ["0", "198", "2"]
-  expect finding(log, "right", over: 40).words().list()[..3] == ["0", "0", "200"]
+  expect leg_row(log, "left", over: 40)[..3] == ["0", "198", "2"]
+  expect leg_row(log, "right", over: 40)[..3] == ["0", "0", "200"]
   expect finding(log, "Undecided:", over: 40) == "199 too close, 3 no report"
   expect finding(log, "Leg:", over: 40).starts_with("Neither")
 }
@@ -325,7 +322,7 @@ fn steps_with(gaps: [Int]) -> WalkLog {
   athlete.log()
 }
 
-fn gap_in_table(log: WalkLog, leg: Str) -> Text { finding(log, leg).cut_last(' ').1 else "" }
+fn gap_in_table(log: WalkLog, leg: Str) -> Text { leg_row(log, leg)[4] }
 
 test "the longer gap is the one further toward flight, even if neither leg lifts" {
   log = steps_with([-30_000, -10_000])
@@ -349,7 +346,7 @@ expect balance_finding(:longer(:left, 5_050))
 
 test "close calls count toward the 20 strides that Balance needs" {
   log = steps_with([12_000, 0])
-  expect finding(log, "right").words().list()[..3] == ["0", "0", "200"]
+  expect leg_row(log, "right")[..3] == ["0", "0", "200"]
   expect finding(log, "Balance:") == "The left leg's gaps are 12.0 ms longer than the right's."
 }
 

@@ -82,10 +82,10 @@ test "a left stride makes a pair only with the very next, and only if both are c
 
 // The gaps are in milliseconds, and repeat. The delays are each shoe's, out and back.
 fn walked(gaps: [Int], delays: [Int], rates: [Int] = [0, 0]) -> List<Stride> {
-  var athlete = Workout.with_shoes(delays, rates)
-  athlete.step_time = 300_000  // This leaves room for a gap of 250 ms.
-  for step in 0..240 { athlete.walk(1, gaps[step % gaps.size]) }
-  laps.analyze(athlete.log()).strides
+  var workout = Workout.with_shoes(delays, rates)
+  workout.step_time = 300_000  // This leaves room for a gap of 250 ms.
+  for step in 0..240 { workout.walk(1, gaps[step % gaps.size]) }
+  laps.analyze(workout.log()).strides
 }
 
 fn lead_in_table(strides: [Stride]) -> Int? {

@@ -18,11 +18,11 @@ fn clocks_of(left: List<Check>, right: List<Check>) -> Clocks {
 
 // The left clock is 5 seconds ahead of the others. Both shoes make the same checks.
 fn clocks_after(exchanges: [Exchange], left_jumps: [ClockJump] = []) -> Clocks {
-  var athlete = Workout {}
-  athlete.left.clock = SimulatedClock { zero: 5 * second, jumps: left_jumps }
+  var workout = Workout {}
+  workout.left.clock = SimulatedClock { zero: 5 * second, jumps: left_jumps }
   clocks_of(
-    exchanges.filter_map(exchange => athlete.check(:left, exchange)),
-    exchanges.filter_map(exchange => athlete.check(:right, exchange)),
+    exchanges.filter_map(exchange => workout.check(:left, exchange)),
+    exchanges.filter_map(exchange => workout.check(:right, exchange)),
   )
 }
 
@@ -45,21 +45,21 @@ test "the true time is inside the span, whatever the offsets, drifts, delays and
   right: List<DrawnCheck>,
   at: Second,
 ) {
-  var athlete = Workout { collector: SimulatedClock { zero: 777 * second } }
+  var workout = Workout { collector: SimulatedClock { zero: 777 * second } }
   for i, foot in Foot.all {
-    athlete.shoe(foot).clock = SimulatedClock { zero: zeros[i], rate: rates[i] }
+    workout.shoe(foot).clock = SimulatedClock { zero: zeros[i], rate: rates[i] }
   }
 
-  restarted = Workout { ..athlete, collector: SimulatedClock {}, restarts: [0] }
+  restarted = Workout { ..workout, collector: SimulatedClock {}, restarts: [0] }
   checks = Foot.all.map(foot => (if foot == :left { left } else { right }).filter_map(drawn => {
     exchange = exchange_at(drawn.at, drawn.out, drawn.back)
-    (if drawn.is_after_restart { restarted } else { athlete }).check(foot, exchange)
+    (if drawn.is_after_restart { restarted } else { workout }).check(foot, exchange)
   }))
 
-  reading = Span.around(athlete.right.clock.at(at * second), 0)
+  reading = Span.around(workout.right.clock.at(at * second), 0)
   found = clocks_of(checks[0], checks[1]).to_left(reading)
   if left.any(a => right.any(b => a.is_after_restart == b.is_after_restart)) {
-    expect found is some(span) and span.low <= athlete.left.clock.at(at * second) <= span.high
+    expect found is some(span) and span.low <= workout.left.clock.at(at * second) <= span.high
   } else {
     expect found is none
   }
@@ -93,31 +93,31 @@ fn shoes_from_1000(delay: Int = 0) -> Workout {
 }
 
 fn grounded_walk(seconds: Int) -> Workout {
-  var athlete = shoes_from_1000(delay: 1_000)
-  athlete.walk(4 * seconds, gap: -20)
-  athlete
+  var workout = shoes_from_1000(delay: 1_000)
+  workout.walk(4 * seconds, gap: -20)
+  workout
 }
 
 fn flights(log: WalkLog) -> Int { Tally.of(laps.analyze(log).strides).airborne }
 
 test "a clock that jumps while its checks are being lost puts nobody in the air" {
-  var athlete = grounded_walk(400)
-  athlete.jump_between_contacts(:right, 65, 40_000)
-  athlete.right.lose_checks(from: 65, to: 245)
-  expect flights(athlete.log()) == 0
+  var workout = grounded_walk(400)
+  workout.jump_between_contacts(:right, 65, 40_000)
+  workout.right.lose_checks(from: 65, to: 245)
+  expect flights(workout.log()) == 0
 }
 
 test "a clock that jumps while its checks are slow puts nobody in the air" {
-  var athlete = grounded_walk(400)
-  athlete.jump_between_contacts(:right, 65, 40_000)
-  athlete.right.slow_checks(51_000, 51_000, from: 65, to: 165)
-  expect flights(athlete.log()) == 0
+  var workout = grounded_walk(400)
+  workout.jump_between_contacts(:right, 65, 40_000)
+  workout.right.slow_checks(51_000, 51_000, from: 65, to: 165)
+  expect flights(workout.log()) == 0
 }
 
 test "a left clock that goes back by a minute puts nobody in the air" {
-  var athlete = grounded_walk(400)
-  athlete.jump_between_contacts(:left, 200, -60_100_000)
-  expect flights(athlete.log()) == 0
+  var workout = grounded_walk(400)
+  workout.jump_between_contacts(:left, 200, -60_100_000)
+  expect flights(workout.log()) == 0
 }
 
 type JumpSecond = Int where 150 <= it <= 250
@@ -136,20 +136,20 @@ test "a jump between good checks puts nobody in the air, however the checks are 
   intervals: [Interval; 2],
   patch: BadPatch,
 ) {
-  var athlete = grounded_walk(600)
-  for side in Foot.all { athlete.shoe(side).check_period *= intervals[Int(side)] }
+  var workout = grounded_walk(600)
+  for side in Foot.all { workout.shoe(side).check_period *= intervals[Int(side)] }
   (from, to) = (5 * (seconds / 5 - patch.before), 5 * (seconds / 5 + patch.after))
   match patch.trouble {
-    :lost => athlete.shoe(patch.foot).lose_checks(from, to)
-    :slow(out, back) => athlete.shoe(patch.foot).slow_checks(1_000 + out, 1_000 + back, from, to)
+    :lost => workout.shoe(patch.foot).lose_checks(from, to)
+    :slow(out, back) => workout.shoe(patch.foot).slow_checks(1_000 + out, 1_000 + back, from, to)
   }
 
   // README.md warns of a clock that goes far back while its own checks are lost.
   is_silent = foot == patch.foot and patch.trouble is :lost
   setback = if is_silent { min(size, 15 * second) } else { size }
-  athlete.jump_between_contacts(foot, seconds, each(size, -setback, 60_000, -60_000))
+  workout.jump_between_contacts(foot, seconds, each(size, -setback, 60_000, -60_000))
 
-  strides = laps.analyze(athlete.log()).strides
+  strides = laps.analyze(workout.log()).strides
   expect Tally.of(strides).airborne == 0
 
   // The clocks are trusted again by the end.
@@ -162,11 +162,11 @@ test "a jump between good checks puts nobody in the air, however the checks are 
 fn paces(log: WalkLog) -> List<Int> { laps.analyze(log).laps.map(lap => lap.pace else 0) }
 
 test "a clock's jump gives no false pace and no false fatigue" {
-  var athlete = shoes_from_1000()
-  athlete.slow_lap()
-  for _ in 0..3 { athlete.fast_lap() }
-  athlete.jump_between_contacts(:left, 271, 20 * second)
-  log = athlete.log()
+  var workout = shoes_from_1000()
+  workout.slow_lap()
+  for _ in 0..3 { workout.fast_lap() }
+  workout.jump_between_contacts(:left, 271, 20 * second)
+  log = workout.log()
   expect paces(log) == [300, 250, 0, 250]
 
   report = summary.page(laps.analyze(log))
@@ -176,9 +176,9 @@ test "a clock's jump gives no false pace and no false fatigue" {
 
 // These are at 5:00, and lap n ends 120 n + 1 seconds into the walk.
 fn five_laps() -> Workout {
-  var athlete = shoes_from_1000()
-  for _ in 0..5 { athlete.slow_lap() }
-  athlete
+  var workout = shoes_from_1000()
+  for _ in 0..5 { workout.slow_lap() }
+  workout
 }
 
 // When both clocks jump, only the collector's can show it. After a restart, only the other shoe's.
@@ -193,21 +193,21 @@ test "a lap has no pace if a clock jumps in it, and has its own if the checks ru
   laps_from: Foot,
 ) {
   moved = each(size, -size)
-  var athlete = five_laps()
-  if culprit is :during_restart(_) { athlete.restarts = [seconds * second] }
+  var workout = five_laps()
+  if culprit is :during_restart(_) { workout.restarts = [seconds * second] }
 
   // The checks leave the jump's time open, from `earliest` until `latest`.
   var earliest = seconds * second, latest = seconds * second
   var silences = List<Span>()
   for i, side in Foot.all {
-    athlete.shoe(side).check_period *= intervals[i]
-    athlete.shoe(side).lose_checks(5 * (seconds / 5 - lost[i] + 1), 5 * (seconds / 5 + lost[i]))
+    workout.shoe(side).check_period *= intervals[i]
+    workout.shoe(side).lose_checks(5 * (seconds / 5 - lost[i] + 1), 5 * (seconds / 5 + lost[i]))
     if culprit is :one(foot) and foot != side { continue }
     if culprit is :one(_) | :both or culprit == :during_restart(side) {
-      athlete.jump_between_contacts(side, seconds, moved)
+      workout.jump_between_contacts(side, seconds, moved)
     }
 
-    times = athlete.exchanges(side).map(exchange => exchange.at)
+    times = workout.exchanges(side).map(exchange => exchange.at)
     next = times.partition_point(time => time < seconds * second)
     earliest = min(earliest, times[next - 1])
     latest = max(latest, times[next])
@@ -228,7 +228,7 @@ test "a lap has no pace if a clock jumps in it, and has its own if the checks ru
 
   // A lap can't be cleared if it has times that a clock may have shown twice.
   margin = second + if moved < 0 or culprit is :during_restart(_) { size } else { 0 }
-  found = laps.analyze(athlete.log([laps_from])).laps
+  found = laps.analyze(workout.log([laps_from])).laps
   expect laps_from == :right or found.size == 5
   for lap in found {
     (start, end) = ((120 * lap.number - 119) * second, (120 * lap.number + 1) * second)
@@ -244,20 +244,20 @@ test "a lap has no pace if a clock jumps in it, and has its own if the checks ru
 
 test "a jump costs a lap its pace even if the other shoe has stopped checking" {
   foot = each(Foot.all)
-  var athlete = five_laps()
-  athlete.shoe(foot.other()).lose_checks(from: 50)
-  athlete.restarts = [100 * second]
-  athlete.jump_between_contacts(foot, 300, 20 * second)
+  var workout = five_laps()
+  workout.shoe(foot.other()).lose_checks(from: 50)
+  workout.restarts = [100 * second]
+  workout.jump_between_contacts(foot, 300, 20 * second)
 
   // After the right clock's jump, nothing can put its laps on the left one.
-  expect paces(athlete.log(laps_from: [foot]))
+  expect paces(workout.log(laps_from: [foot]))
     == if foot == :left { [300, 300, 0, 300, 300] } else { [300, 300] }
 }
 
 test "a jump ten seconds from a lap's end leaves the lap next to it alone" {
-  var athlete = five_laps()
-  athlete.jump_between_contacts(each(Foot.all), each(251, 351), 20 * second)
-  expect paces(athlete.log()) == [300, 300, 0, 300, 300]
+  var workout = five_laps()
+  workout.jump_between_contacts(each(Foot.all), each(251, 351), 20 * second)
+  expect paces(workout.log()) == [300, 300, 0, 300, 300]
 }
 
 test "a check that's far off costs just the lap that it was made in" {
@@ -269,57 +269,57 @@ test "a check that's far off costs just the lap that it was made in" {
 }
 
 test "a clock that goes back to before the walk doesn't cost the other laps their paces" {
-  var athlete = five_laps()
-  athlete.jump_between_contacts(each(Foot.all), 300, -900 * second)
-  var log = athlete.log()
+  var workout = five_laps()
+  workout.jump_between_contacts(each(Foot.all), 300, -900 * second)
+  var log = workout.log()
   log.left.splits.retain(((number, _)) => number != 3)  // This is the lap with the jump.
   expect paces(log) == [300, 300, 300, 300]
 }
 
 test "a right-shoe lap has no pace if the left clock goes back by more than its length" {
-  var athlete = five_laps()
-  athlete.jump_between_contacts(:left, 300, -900 * second)
-  found = laps.analyze(athlete.log(laps_from: [:right])).laps
+  var workout = five_laps()
+  workout.jump_between_contacts(:left, 300, -900 * second)
+  found = laps.analyze(workout.log(laps_from: [:right])).laps
   expect found.filter(lap => lap.pace is none).map(lap => lap.number) == [3]
 }
 
 test "a right-shoe lap with an end near a jump isn't listed" {
-  var athlete = five_laps()
-  athlete.jump_between_contacts(:right, 243, 20 * second)
-  expect laps.analyze(athlete.log(laps_from: [:right])).laps.map(lap => lap.number) == [1, 4, 5]
+  var workout = five_laps()
+  workout.jump_between_contacts(:right, 243, 20 * second)
+  expect laps.analyze(workout.log(laps_from: [:right])).laps.map(lap => lap.number) == [1, 4, 5]
 }
 
 test "a right clock that jumps far ahead during a restart costs the laps within that of it" {
-  var athlete = five_laps()
-  athlete.restarts = [300 * second]
-  athlete.jump_between_contacts(:right, 300, 100 * second)
-  expect paces(athlete.log()) == [300, 0, 0, 0, 300]
+  var workout = five_laps()
+  workout.restarts = [300 * second]
+  workout.jump_between_contacts(:right, 300, 100 * second)
+  expect paces(workout.log()) == [300, 0, 0, 0, 300]
 }
 
 // ## Drift that only a pace allows
 
 test "a collector's clock may be 1,000 parts per million off before it costs the paces" {
-  var athlete = shoes_from_1000()
-  athlete.slow_lap()
-  athlete.fast_lap()
+  var workout = shoes_from_1000()
+  workout.slow_lap()
+  workout.fast_lap()
   rate = each(200, 1_000, 1_010, 2_000)
-  athlete.collector.rate = each(rate, -rate)
-  expect paces(athlete.log()) == if rate <= 1_000 { [300, 250] } else { [0, 0] }
+  workout.collector.rate = each(rate, -rate)
+  expect paces(workout.log()) == if rate <= 1_000 { [300, 250] } else { [0, 0] }
 }
 
 test "a shoe that's 200 parts per million off leaves the paces, but no verdicts" {
-  var athlete = shoes_from_1000()
-  athlete.right.clock.rate = 200
-  athlete.fast_lap()
-  expect paces(athlete.log()) == [250]
-  expect laps.analyze(athlete.log()).strides.all(stride => stride.verdict == :undecided(:no_clock))
+  var workout = shoes_from_1000()
+  workout.right.clock.rate = 200
+  workout.fast_lap()
+  expect paces(workout.log()) == [250]
+  expect laps.analyze(workout.log()).strides.all(stride => stride.verdict == :undecided(:no_clock))
 }
 
 test "between checks that are 5 seconds apart, a jump of 5 ms passes for drift" {
-  var athlete = five_laps()
+  var workout = five_laps()
   (size, pace) = each((5_000, 300), (5_020, 0))
-  athlete.jump_between_contacts(each(Foot.all), 300, each(size, -size))
-  expect paces(athlete.log()) == [300, 300, pace, 300, 300]
+  workout.jump_between_contacts(each(Foot.all), 300, each(size, -size))
+  expect paces(workout.log()) == [300, 300, pace, 300, 300]
 }
 
 type LooseRate = Int where -499 <= it <= 499
@@ -328,16 +328,16 @@ test "clocks within 1,000 parts per million cost no pace, whichever checks a res
   rates: [LooseRate; 3],
   lost: [CheckCount; 2],
 ) {
-  var athlete = shoes_from_1000()
-  for _ in 0..3 { athlete.slow_lap() }
-  athlete.restarts = [180 * second]
-  athlete.collector.rate = rates[2]
+  var workout = shoes_from_1000()
+  for _ in 0..3 { workout.slow_lap() }
+  workout.restarts = [180 * second]
+  workout.collector.rate = rates[2]
   for i, foot in Foot.all {
-    athlete.shoe(foot).clock.rate = rates[i]
-    athlete.shoe(foot).lose_checks(from: 180 - 5 * lost[i], to: 180 + 5 * lost[i])
+    workout.shoe(foot).clock.rate = rates[i]
+    workout.shoe(foot).lose_checks(from: 180 - 5 * lost[i], to: 180 + 5 * lost[i])
   }
 
-  expect paces(athlete.log()) == [300, 300, 300]
+  expect paces(workout.log()) == [300, 300, 300]
 }
 
 // ## Jumps that a shoe's own checks reveal
@@ -375,48 +375,48 @@ fn expect_nothing_false(log: WalkLog, lap_with_jump: Int) {
 }
 
 test "a jump is heeded though the other shoe hasn't checked since the collector restarted" {
-  var walk = Workout.steady(300)
-  walk.restarts = [61 * second]
-  walk.left.lose_checks(from: 61)
-  walk.right.clock.jumps = [ClockJump { at: 105 * second, size: 100_000 }]
-  expect_nothing_false(walk.log(), lap_with_jump: 1)
+  var workout = Workout.steady(300)
+  workout.restarts = [61 * second]
+  workout.left.lose_checks(from: 61)
+  workout.right.clock.jumps = [ClockJump { at: 105 * second, size: 100_000 }]
+  expect_nothing_false(workout.log(), lap_with_jump: 1)
 }
 
 test "a jump is heeded though the other shoe's checks stopped long ago" {
-  var walk = Workout.steady(800)
-  walk.left.lose_checks(from: 61)
-  walk.right.clock.jumps = [ClockJump { at: 665 * second, size: 100_000 }]
-  expect_nothing_false(walk.log(), lap_with_jump: 7)
+  var workout = Workout.steady(800)
+  workout.left.lose_checks(from: 61)
+  workout.right.clock.jumps = [ClockJump { at: 665 * second, size: 100_000 }]
+  expect_nothing_false(workout.log(), lap_with_jump: 7)
 }
 
 test "a jump is heeded though the other shoe's checks are slow" {
-  var walk = Workout.steady(300)
-  walk.left.slow_checks(50_000, 50_000)
-  walk.right.clock.jumps = [ClockJump { at: 165 * second, size: 90_000 }]
-  expect_nothing_false(walk.log(), lap_with_jump: 2)
+  var workout = Workout.steady(300)
+  workout.left.slow_checks(50_000, 50_000)
+  workout.right.clock.jumps = [ClockJump { at: 165 * second, size: 90_000 }]
+  expect_nothing_false(workout.log(), lap_with_jump: 2)
 }
 
 test "a jump is heeded though the other clock makes the same one, and costs no stride far off" {
-  var walk = Workout.steady(300)
-  walk.left.clock.jumps = [ClockJump { at: 151 * second, size: 100_000 }]
-  walk.right.clock.jumps = [ClockJump { at: 159 * second, size: 100_000 }]
-  expect_nothing_false(walk.log(), lap_with_jump: 2)
-  for stride in laps.analyze(walk.log()).strides[..1_199] {
-    lifted = walk.contacts[simulator.step_of(stride)].liftoff
+  var workout = Workout.steady(300)
+  workout.left.clock.jumps = [ClockJump { at: 151 * second, size: 100_000 }]
+  workout.right.clock.jumps = [ClockJump { at: 159 * second, size: 100_000 }]
+  expect_nothing_false(workout.log(), lap_with_jump: 2)
+  for stride in laps.analyze(workout.log()).strides[..1_199] {
+    lifted = workout.contacts[simulator.step_of(stride)].liftoff
     expect stride.verdict is :grounded(_) or 100 * second <= lifted <= 220 * second
   }
 }
 
 test "a collector's clock that's 500 parts per million fast costs no stride its verdict" {
-  var walk = Workout.steady(300)
-  walk.collector.rate = 500
-  expect Tally.of(laps.analyze(walk.log()).strides).grounded == 1_199
+  var workout = Workout.steady(300)
+  workout.collector.rate = 500
+  expect Tally.of(laps.analyze(workout.log()).strides).grounded == 1_199
 }
 
 // Returns each verdict's name, for the strides that lift between these two true seconds.
-fn verdicts_between(walk: Workout, from: Int, to: Int) -> List<Text> {
-  lifted = laps.analyze(walk.log()).strides.filter(stride => {
-    from * second <= walk.contacts[simulator.step_of(stride)].liftoff < to * second
+fn verdicts_between(workout: Workout, from: Int, to: Int) -> List<Text> {
+  lifted = laps.analyze(workout.log()).strides.filter(stride => {
+    from * second <= workout.contacts[simulator.step_of(stride)].liftoff < to * second
   })
 
   names = lifted.map(stride => match stride.verdict {
@@ -428,54 +428,54 @@ fn verdicts_between(walk: Workout, from: Int, to: Int) -> List<Text> {
 }
 
 test "after a jump, it takes a check from the other shoe too" {
-  var walk = Workout.steady(400)
+  var workout = Workout.steady(400)
   foot = each(Foot.all)
-  walk.shoe(foot).clock.jumps = [ClockJump { at: 105 * second, size: 100_000 }]
-  walk.shoe(foot.other()).lose_checks(from: 101, to: 200)
-  expect verdicts_between(walk, 300, 419) == ["grounded"]
+  workout.shoe(foot).clock.jumps = [ClockJump { at: 105 * second, size: 100_000 }]
+  workout.shoe(foot.other()).lose_checks(from: 101, to: 200)
+  expect verdicts_between(workout, 300, 419) == ["grounded"]
 
-  walk.shoe(foot.other()).lose_checks(from: 101)
-  expect verdicts_between(walk, 20, 99) == ["grounded"]
-  expect verdicts_between(walk, 100, 419) == ["no clock"]
+  workout.shoe(foot.other()).lose_checks(from: 101)
+  expect verdicts_between(workout, 20, 99) == ["grounded"]
+  expect verdicts_between(workout, 100, 419) == ["no clock"]
 }
 
 test "a clock that goes back while its own checks are lost puts nobody in the air" {
-  var walk = Workout.steady(600)
-  edit shoe = walk.shoe(each(Foot.all))
+  var workout = Workout.steady(600)
+  edit shoe = workout.shoe(each(Foot.all))
   shoe.clock.jumps = [ClockJump { at: 300_100_000, size: -each(60_100_000, 160_100_000) }]
   (from, to) = each((291, 500), (311, 9_999), (0, 290))
   shoe.lose_checks(from, to)
-  expect flights(walk.log()) == 0
+  expect flights(workout.log()) == 0
 }
 
 test "the strides between two checks are no clock, though slow checks misplace the nearest" {
-  var walk = Workout.steady(400)
-  walk.right.clock.jumps = [ClockJump { at: 150_100_000, size: 60_000 }]
+  var workout = Workout.steady(400)
+  workout.right.clock.jumps = [ClockJump { at: 150_100_000, size: 60_000 }]
   (out, back) = each((477_925, 0), (0, 477_925))
-  walk.left.slow_checks(out, back)
-  expect verdicts_between(walk, 150, 160) == ["no clock"]
+  workout.left.slow_checks(out, back)
+  expect verdicts_between(workout, 150, 160) == ["no clock"]
 }
 
 test "a clock that jumps far ahead during a restart costs only the strides around it" {
-  var walk = Workout.steady(400)
-  walk.restarts = [205 * second]
-  walk.shoe(each(Foot.all)).clock.jumps = [ClockJump { at: 205 * second, size: 3_600 * second }]
-  expect verdicts_between(walk, 20, 160) == ["grounded"]
-  expect verdicts_between(walk, 200, 210) == ["no clock"]
-  expect verdicts_between(walk, 250, 419) == ["grounded"]
+  var workout = Workout.steady(400)
+  workout.restarts = [205 * second]
+  workout.shoe(each(Foot.all)).clock.jumps = [ClockJump { at: 205 * second, size: 3_600 * second }]
+  expect verdicts_between(workout, 20, 160) == ["grounded"]
+  expect verdicts_between(workout, 200, 210) == ["no clock"]
+  expect verdicts_between(workout, 250, 419) == ["grounded"]
 }
 
 test "a contact that lasts from one side of a jump to the other decides no stride" {
-  var walk = Workout.steady(300)
+  var workout = Workout.steady(300)
   for foot in Foot.all {
-    walk.shoe(foot).clock.jumps = [ClockJump { at: 155 * second, size: 100_000 }]
+    workout.shoe(foot).clock.jumps = [ClockJump { at: 155 * second, size: 100_000 }]
   }
 
   // She stands from 145 s, and lifts the left foot at 159.9 s and the right at 160.3 s.
-  walk.contacts[500].liftoff = 159_900_000
-  walk.contacts[501].liftoff = 160_300_000
-  walk.contacts.remove_range(502, 560)
-  expect verdicts_between(walk, 150, 160) == ["no clock"]
+  workout.contacts[500].liftoff = 159_900_000
+  workout.contacts[501].liftoff = 160_300_000
+  workout.contacts.remove_range(502, 560)
+  expect verdicts_between(workout, 150, 160) == ["no clock"]
 }
 
 type Phase = Int where 0 <= it < 10 * second
@@ -528,27 +528,27 @@ test "no stride is decided across a jump that's revealed, whatever else is slow,
   checking: [Checking; 2],
   restart: WalkSecond?,
 ) {
-  var walk = Workout.steady(400)
-  if restart is some(at) { walk.restarts = [at * second + 500_000] }
+  var workout = Workout.steady(400)
+  if restart is some(at) { workout.restarts = [at * second + 500_000] }
   moved = each(size, -size, 100_000, -100_000)
   for at, foot in jumpers {
-    walk.shoe(foot).clock.jumps = [ClockJump { at: seconds[at] * second + 100_000, size: moved }]
+    workout.shoe(foot).clock.jumps = [ClockJump { at: seconds[at] * second + 100_000, size: moved }]
   }
 
   for foot in Foot.all {
-    walk.shoe(foot).clock.zero = 1_000 * second
-    walk.shoe(foot).check_as(checking[Int(foot)])
+    workout.shoe(foot).clock.zero = 1_000 * second
+    workout.shoe(foot).check_as(checking[Int(foot)])
   }
 
   // README.md warns of a jump that no check reveals.
-  if jumpers.any(foot => walk.revealed(foot) is none) { return }
+  if jumpers.any(foot => workout.revealed(foot) is none) { return }
 
-  log = walk.log()
+  log = workout.log()
   is_whole = Foot.all.all(foot => not log.shoe(foot).contacts.has(none))
   for stride in laps.analyze(log).strides {
-    lifted = walk.contacts[simulator.step_of(stride)].liftoff
+    lifted = workout.contacts[simulator.step_of(stride)].liftoff
     var from = 0, to = 999 * second  // the stride's side of the jumps
-    for between in jumpers.filter_map(foot => walk.revealed(foot)) {
+    for between in jumpers.filter_map(foot => workout.revealed(foot)) {
       if between.low < lifted < between.high and lifted < 420 * second {
         expect stride.verdict == :undecided(:no_clock)
           or (not is_whole and stride.verdict == :undecided(:no_report))
@@ -559,7 +559,7 @@ test "no stride is decided across a jump that's revealed, whatever else is slow,
     }
 
     if stride.verdict.gap() is none { continue }
-    expect walk.runs_checked(:left, from, to).has_any(walk.runs_checked(:right, from, to))
+    expect workout.runs_checked(:left, from, to).has_any(workout.runs_checked(:right, from, to))
     if stride.verdict is :grounded(gap) { expect gap.low <= -20_000 <= gap.high }
     expect stride.verdict is not :airborne(_)
   }
@@ -572,17 +572,17 @@ test "a revealed jump costs its lap the pace, whichever runs the other shoe chec
   restart: JumpSecond,
   is_silent_first: Bool,
 ) {
-  var walk = Workout.steady(400)
-  walk.restarts = [restart * second + 500_000]
-  walk.shoe(foot).clock.zero = 1_000 * second
-  walk.shoe(foot).clock.jumps = [
+  var workout = Workout.steady(400)
+  workout.restarts = [restart * second + 500_000]
+  workout.shoe(foot).clock.zero = 1_000 * second
+  workout.shoe(foot).clock.jumps = [
     ClockJump { at: seconds * second + 100_000, size: each(size, -size) },
   ]
   (from, to) = if is_silent_first { (0, restart + 1) } else { (restart + 1, 9_999) }
-  walk.shoe(foot.other()).lose_checks(from, to)
-  between = walk.revealed(foot) else return
+  workout.shoe(foot.other()).lose_checks(from, to)
+  between = workout.revealed(foot) else return
 
-  for lap in laps.analyze(walk.log()).laps {
+  for lap in laps.analyze(workout.log()).laps {
     (start, end) = ((100 * lap.number - 80) * second, (100 * lap.number + 20) * second)
     margin = second + if foot == :left { size } else { 0 }
     if start <= seconds * second < end {

@@ -8,9 +8,9 @@ import ./simulator { GapMs, lose_step, Rate, Workout }
 
 // Each lap has a pace, and a gap in milliseconds. The result is to the nearest millisecond.
 fn growth(plan: [(Int, Int)]) -> Int? {
-  var athlete = Workout.with_realistic_shoes()
-  for (pace, gap) in plan { athlete.lap_at(pace, gap, gap) }
-  micros = try Halves.of(laps.analyze(athlete.log()).laps).gap_growth()
+  var workout = Workout.with_realistic_shoes()
+  for (pace, gap) in plan { workout.lap_at(pace, gap, gap) }
+  micros = try Halves.of(laps.analyze(workout.log()).laps).gap_growth()
   (micros + 500).floor_div(1_000)
 }
 
@@ -55,9 +55,9 @@ const no_move = "At the same pace, gaps are no different in the 2nd half."
 fn gaps_shown(log: WalkLog) -> List<Text> { lap_rows(laps.analyze(log)).map(row => row[8]) }
 
 fn with_slow_answers(back: Int) -> WalkLog {
-  var walk = Workout.steady(800)
-  walk.right.slow_checks(1_000, back, from: 500)
-  walk.log()
+  var workout = Workout.steady(800)
+  workout.right.slow_checks(1_000, back, from: 500)
+  workout.log()
 }
 
 test "checks that turn slow in one direction are no fatigue" {
@@ -65,18 +65,18 @@ test "checks that turn slow in one direction are no fatigue" {
 }
 
 test "a real change is found though it's smaller than the uncertainty" {
-  var walk = Workout.steady(800)
-  walk.set_gaps(step => if step < 1_600 { -20 } else { -17 })
-  walk.right.slow_checks(1_000, 15_000, from: 420)
-  expect finding(walk.log(), "Fatigue:")
+  var workout = Workout.steady(800)
+  workout.set_gaps(step => if step < 1_600 { -20 } else { -17 })
+  workout.right.slow_checks(1_000, 15_000, from: 420)
+  expect finding(workout.log(), "Fatigue:")
     == "At the same pace, gaps move 3.0 ms toward flight in the 2nd half."
 }
 
 // From halfway, only the left leg has complete strides.
 fn limping_and_lossy() -> WalkLog {
-  var walk = Workout.steady(400)
-  walk.set_gaps(step => if step % 2 == 0 { 30 } else { -20 })
-  var log = walk.log()
+  var workout = Workout.steady(400)
+  workout.set_gaps(step => if step % 2 == 0 { 30 } else { -20 })
+  var log = workout.log()
   for number in 401..=800 {
     if number % 3 == 0 { log.left.contacts[number - 1] = none }
     if number % 3 == 2 { log.right.contacts[number - 1] = none }
@@ -126,15 +126,15 @@ test "legs that each keep one gap have no fatigue, whatever is slow or lost" (
   limit: Limit?,
   seed: u32,
 ) {
-  var rng = random.new(seed), walk = Workout.steady(400)
+  var rng = random.new(seed), workout = Workout.steady(400)
 
   // Her steps may be uneven, so that a gap to the wrong contact wouldn't cancel either.
   unevenness = rng.below(2) * 40_000 + 1
-  for edit contact in walk.contacts { contact.touchdown -= rng.below(unevenness) }
-  walk.set_gaps(step => gaps[step % 2])
-  for foot in Foot.all { walk.shoe(foot).clock.rate = rates[Int(foot)] }
-  walk.spoil_checks(edit rng, slowest: each(20_000, 600_000))
-  var log = walk.log()
+  for edit contact in workout.contacts { contact.touchdown -= rng.below(unevenness) }
+  workout.set_gaps(step => gaps[step % 2])
+  for foot in Foot.all { workout.shoe(foot).clock.rate = rates[Int(foot)] }
+  workout.spoil_checks(edit rng, slowest: each(20_000, 600_000))
+  var log = workout.log()
   lose_reports(edit log, edit rng)
   expect not finding(log, "Fatigue:", over: limit).contains("move")
 }
@@ -144,10 +144,10 @@ test "a change in gaps is found at its true size, however lopsided the checks tu
   change: GapMs,
   seed: u32,
 ) {
-  var rng = random.new(seed), walk = Workout.steady(400)
-  walk.set_gaps(step => gaps[step % 2] + if step < 800 { 0 } else { change })
-  walk.spoil_checks(edit rng, slowest: 20_000)
-  var log = walk.log()
+  var rng = random.new(seed), workout = Workout.steady(400)
+  workout.set_gaps(step => gaps[step % 2] + if step < 800 { 0 } else { change })
+  workout.spoil_checks(edit rng, slowest: 20_000)
+  var log = workout.log()
 
   // If every fifth step is lost, no two complete strides are next to each other.
   if each(false, true) {

@@ -1,9 +1,9 @@
 import ./simulator { Rate, second, Workout }
 
 fn three_laps() -> WalkLog {
-  var athlete = Workout.with_realistic_shoes()
-  for pace in [300, 280, 260] { athlete.lap_at(pace, -20, -20) }
-  athlete.log(laps_from: Foot.all)
+  var workout = Workout.with_realistic_shoes()
+  for pace in [300, 280, 260] { workout.lap_at(pace, -20, -20) }
+  workout.log(laps_from: Foot.all)
 }
 
 // Returns each lap's number, pace and count of strides.
@@ -65,12 +65,12 @@ test "however long she stands, and whichever shoe times the lap, its pace is the
   rates: [Rate; 2],
   delays: [ShortDelay; 4],
 ) {
-  var athlete = Workout.with_shoes(delays, rates)
-  athlete.walk(steps_before)
-  athlete.stop(length)
-  athlete.walk(50 - steps_before)
-  athlete.end_lap(meters: 50)
-  expect analyze(athlete.log([laps_from])).laps[0].pace == 250
+  var workout = Workout.with_shoes(delays, rates)
+  workout.walk(steps_before)
+  workout.stop(length)
+  workout.walk(50 - steps_before)
+  workout.end_lap(meters: 50)
+  expect analyze(workout.log([laps_from])).laps[0].pace == 250
 }
 
 // A tick is the time of one step. Every stop and every split below is a whole number of ticks.
@@ -93,22 +93,22 @@ test "a pace leaves out just the reported stops, whatever is lost and wherever t
   ends: List<(u8, u8)>,
   laps_from: Foot,
 ) {
-  var athlete = Workout {}
+  var workout = Workout {}
   for move in moves {
     match move {
-      :walk(ticks) => athlete.walk(ticks)
-      :stand(ticks) => athlete.stop(ticks * athlete.step_time)
+      :walk(ticks) => workout.walk(ticks)
+      :stand(ticks) => workout.stop(ticks * workout.step_time)
     }
   }
 
   ranges = ends.map(((a, b)) => (Int(min(a, b)), Int(max(a, b)) + 1))
-  athlete.laps = ranges.map(((from, to)) => Split {
-    start: athlete.tick_time(from),
-    end: athlete.tick_time(to),
+  workout.laps = ranges.map(((from, to)) => Split {
+    start: workout.tick_time(from),
+    end: workout.tick_time(to),
     meters: 4,
   })
 
-  var log = athlete.log([laps_from])
+  var log = workout.log([laps_from])
   for (foot, at) in lost {
     edit shoe = log.shoe(foot)
     if not shoe.contacts.is_empty() { shoe.contacts[Int(at) % shoe.contacts.size] = none }
@@ -118,7 +118,7 @@ test "a pace leaves out just the reported stops, whatever is lost and wherever t
     (from, to) = ranges[lap.number - 1]
     var walked = 0
     for tick in from..to {
-      if not is_reported_standing(log, athlete.tick_time(tick)) { walked += 1 }
+      if not is_reported_standing(log, workout.tick_time(tick)) { walked += 1 }
     }
 
     // A tick is 62.5 s/km, so an odd number of them is rounded wrongly if a microsecond goes
@@ -128,15 +128,15 @@ test "a pace leaves out just the reported stops, whatever is lost and wherever t
 }
 
 test "a wild time that another report contradicts is no stop, whichever others are lost" {
-  var athlete = Workout {}
-  athlete.walk(40)
-  athlete.end_lap(meters: 40)
+  var workout = Workout {}
+  workout.walk(40)
+  workout.end_lap(meters: 40)
   foot = each(Foot.all)
   direction = each(-1, 1)
 
   // The foot's 11th contact is stretched over five others, and at least one of those arrives.
   for arrived in 1..32 {
-    var log = athlete.log()
+    var log = workout.log()
     edit shoe = log.shoe(foot)
     edit wild = shoe.contacts[10] else panic("nothing is lost yet")
     if direction < 0 { wild.touchdown -= 2_600_000 } else { wild.liftoff += 2_600_000 }
@@ -149,13 +149,13 @@ test "a wild time that another report contradicts is no stop, whichever others a
 }
 
 test "a wild liftoff makes no stop and grounds no flight, even if the next report is lost or wild" {
-  var athlete = Workout {}
-  athlete.fast_lap()
-  var log = athlete.log()
+  var workout = Workout {}
+  workout.fast_lap()
+  var log = workout.log()
   edit shoe = log.shoe(each(Foot.all))
   edit wild = shoe.contacts[10] else panic("nothing is lost yet")
   wild.liftoff += 900 * second
-  also_wild = Contact { touchdown: 907 * second, liftoff: 907 * second + athlete.step_time }
+  also_wild = Contact { touchdown: 907 * second, liftoff: 907 * second + workout.step_time }
   shoe.contacts[11] = each(none, some(also_wild))
 
   analysis = analyze(log)
@@ -167,9 +167,9 @@ test "a wild liftoff makes no stop and grounds no flight, even if the next repor
 }
 
 test "a long contact that's later than those after it is no stop, whichever of those are lost" {
-  var athlete = Workout {}
-  athlete.fast_lap()
-  var log = athlete.log()
+  var workout = Workout {}
+  workout.fast_lap()
+  var log = workout.log()
   log.left.contacts[10] = Contact { touchdown: 50 * second, liftoff: 55 * second }
   for at in 95..115 { log.left.contacts[at] = none }
   for at in 11..each(11, 12, 90) { log.left.contacts[at] = none }

@@ -17,10 +17,10 @@ expect responsible(sample(0, 19), sample(20, 0)) is none
 expect responsible(sample(0, 0), sample(0, 0)) is none
 
 test "a lopsided network doesn't make an even walker look lame" {
-  var athlete = Workout.with_realistic_shoes()
-  athlete.right = SimulatedShoe { out: 15_000 }
-  athlete.lap_at(250, 10, 10)
-  all = laps.analyze(athlete.log()).strides
+  var workout = Workout.with_realistic_shoes()
+  workout.right = SimulatedShoe { out: 15_000 }
+  workout.lap_at(250, 10, 10)
+  all = laps.analyze(workout.log()).strides
   left = Tally.of(tallies.of_leg(all, :left)).complete
   right = Tally.of(tallies.of_leg(all, :right)).complete
 

@@ -198,13 +198,13 @@ fn on_600_meter_laps() -> Workout {
 }
 
 test "the coach reads each lap, and the strides since the last one" {
-  var athlete = on_600_meter_laps()
-  athlete.lap_at(300, -20, -20)
-  athlete.lap_at(250, 25, -10)
-  athlete.walk(2, gap: -20)
+  var workout = on_600_meter_laps()
+  workout.lap_at(300, -20, -20)
+  workout.lap_at(250, 25, -10)
+  workout.walk(2, gap: -20)
   with_server(() => {
     expect ask("LAPS ana") == "ERR no such walk"
-    upload("ana", athlete.log(laps_from: Foot.all))
+    upload("ana", workout.log(laps_from: Foot.all))
     expect ask("laps ana") == """
       OK 4
       lap   meters  pace  stopped  grounded  airborne  undecided  share  gap ms
@@ -216,12 +216,12 @@ test "the coach reads each lap, and the strides since the last one" {
 }
 
 test "the coach learns at what pace lifting starts, and from which leg" {
-  var athlete = on_600_meter_laps()
-  athlete.lap_at(290, -15, -25)
-  athlete.lap_at(270, 10, -10)
-  athlete.lap_at(250, 30, 10)
+  var workout = on_600_meter_laps()
+  workout.lap_at(290, -15, -25)
+  workout.lap_at(270, 10, -10)
+  workout.lap_at(250, 30, 10)
   with_server(() => {
-    upload("ana", athlete.log(laps_from: Foot.all))
+    upload("ana", workout.log(laps_from: Foot.all))
     report = ask("REPORT ana")
     expect report.contains("Pace:      Lifting starts at 4:30-4:34 /km (50% airborne).\n")
     expect report.contains("Leg:       The left leg pushes off into flight more often.\n")
@@ -236,11 +236,11 @@ test "the coach learns at what pace lifting starts, and from which leg" {
 }
 
 test "the coach sees a tired athlete lift at a pace that was safe before" {
-  var athlete = on_600_meter_laps()
-  athlete.lap_at(270, -6, -6)
-  athlete.lap_at(270, 6, 6)
+  var workout = on_600_meter_laps()
+  workout.lap_at(270, -6, -6)
+  workout.lap_at(270, 6, 6)
   with_server(() => {
-    upload("ana", athlete.log(laps_from: Foot.all))
+    upload("ana", workout.log(laps_from: Foot.all))
     expect ask("REPORT ana").contains("""
       Leg:       Neither stands out by more than the clocks or chance could explain.
       Balance:   Neither leg's gaps stand out.
@@ -259,13 +259,13 @@ test "the coach sees a tired athlete lift at a pace that was safe before" {
 }
 
 test "a stop for a drink gives no false pace and no false fatigue" {
-  var athlete = Workout {}
-  athlete.slow_lap()
-  athlete.fast_lap()
-  athlete.fast_lap(stop: 20 * second)
-  athlete.fast_lap()
+  var workout = Workout {}
+  workout.slow_lap()
+  workout.fast_lap()
+  workout.fast_lap(stop: 20 * second)
+  workout.fast_lap()
   with_server(() => {
-    upload("ana", athlete.log())
+    upload("ana", workout.log())
     report = ask("REPORT ana")
     expect report.contains("Pace:      Lifting starts at 4:10-4:14 /km (99% airborne).\n")
     expect report.contains("Fatigue:   At the same pace, gaps are no different in the 2nd half.\n")
@@ -371,19 +371,19 @@ fn all_pages(walk: Str) -> List<Text> {
 test "datagrams that are shuffled, repeated and split by a power cut give the same pages" (
   seed: u32,
 ) {
-  var athlete = Workout {}
-  athlete.right.clock.rate = 40
+  var workout = Workout {}
+  workout.right.clock.rate = 40
   for gap in [-20, 20] {
-    athlete.walk(60, gap)
-    athlete.stop(60 * second)
-    athlete.end_lap(meters: 60)
+    workout.walk(60, gap)
+    workout.stop(60 * second)
+    workout.end_lap(meters: 60)
   }
 
-  var sent = simulator.datagrams("mixed", athlete.log(laps_from: [:right])), rng = random.new(seed)
+  var sent = simulator.datagrams("mixed", workout.log(laps_from: [:right])), rng = random.new(seed)
   sent = sent + sent
   rng.shuffle(edit sent)
   with_server(() => {
-    upload("tidy", athlete.log(laps_from: [:right]))
+    upload("tidy", workout.log(laps_from: [:right]))
     for at, datagram in sent {
       expect send("shoes", datagram).starts_with("OK ")
       if at == sent.size / 2 {
@@ -442,9 +442,9 @@ test "a shoe that's given a walk's name with a space in it is told that it's bad
 fn rows(command: Str) -> List<Text> { rows_of(ask(command)).map(row => row.join(" ")) }
 
 fn three_racing_laps() -> WalkLog {
-  var athlete = Workout {}
-  for (steps, gap) in [(480, 20), (440, 30), (400, 50)] { athlete.lap_of(steps, [gap]) }
-  athlete.log()
+  var workout = Workout {}
+  for (steps, gap) in [(480, 20), (440, 30), (400, 50)] { workout.lap_of(steps, [gap]) }
+  workout.log()
 }
 
 test "the coach learns at what pace a judge could see the flights" {
@@ -571,10 +571,10 @@ test "the coach reads each run once, though it crosses laps" {
 }
 
 test "one leg's flights make a run" {
-  var athlete = Workout {}
-  athlete.lap_of(400, [50, 25])
+  var workout = Workout {}
+  workout.lap_of(400, [50, 25])
   with_server(() => {
-    upload("w", athlete.log())
+    upload("w", workout.log())
     expect rows("RUNS w OVER 40")[1..] == ["L2 L199 0:00.5 1 4:10 198 0 +50.0"]
   })
 }
@@ -586,11 +586,11 @@ table gap_of_step(step: Int) -> Int {
 }
 
 test "a run takes six visible strides, with at most one other between any two" {
-  var athlete = Workout {}
-  athlete.lap_of(400, List.filled_by(400, at => gap_of_step(at + 1)))
-  athlete.lap_of(480, List.filled_by(480, at => gap_of_step(at + 401)))
+  var workout = Workout {}
+  workout.lap_of(400, List.filled_by(400, at => gap_of_step(at + 1)))
+  workout.lap_of(480, List.filled_by(480, at => gap_of_step(at + 401)))
   with_server(() => {
-    upload("w", athlete.log())
+    upload("w", workout.log())
     expect rows("RUNS w OVER 40")[1..]
       == ["L11 L14 0:04.9 1 4:10 4 2 +55.0", "R199 L202 1:39.2 1 4:10 3 3 +50.0"]
     expect rows("REPORT w OVER 40")
@@ -601,26 +601,26 @@ test "a run takes six visible strides, with at most one other between any two" {
 }
 
 test "a lost report cuts a run in two, until it arrives" {
-  var athlete = Workout {}
-  athlete.lap_of(400, [50])
-  var log = athlete.log()
+  var workout = Workout {}
+  workout.lap_of(400, [50])
+  var log = workout.log()
   log.right.contacts[99] = none
   with_server(() => {
     upload("w", log)
     expect rows("RUNS w OVER 40")[1..]
       == ["R1 L99 0:00.2 1 4:10 98 98 +50.0", "R101 R199 0:50.2 1 4:10 98 99 +50.0"]
-    upload("w", athlete.log())
+    upload("w", workout.log())
     expect rows("RUNS w OVER 40")[1..] == ["R1 R199 0:00.2 1 4:10 198 199 +50.0"]
   })
 }
 
 test "a flight from a stop begins a new run" {
-  var athlete = Workout {}
-  athlete.walk(200, 50)
-  athlete.linger(3 * second, 50)
-  athlete.lap_of(199, [50])
+  var workout = Workout {}
+  workout.walk(200, 50)
+  workout.linger(3 * second, 50)
+  workout.lap_of(199, [50])
   with_server(() => {
-    upload("w", athlete.log())
+    upload("w", workout.log())
     expect rows("RUNS w OVER 40")[1..]
       == ["R1 R100 0:00.2 1 4:10 99 100 +50.0", "L101 R199 0:53.0 1 4:10 99 99 +50.0"]
   })
@@ -629,12 +629,12 @@ test "a flight from a stop begins a new run" {
 // ## Balance
 
 fn limping(steps: Int) -> WalkLog {
-  var athlete = Workout {}
+  var workout = Workout {}
   for step in 0..steps {
-    athlete.walk(1, if step % 2 == 0 { 50 } else { 25 })
+    workout.walk(1, if step % 2 == 0 { 50 } else { 25 })
   }
 
-  athlete.log()
+  workout.log()
 }
 
 const limp_line = "Balance:   The left leg's gaps are 25.0 ms longer than the right's."

@@ -14,32 +14,32 @@ fn shown(log: WalkLog) -> Text {
 }
 
 fn fast_lap(stop: Int?) -> WalkLog {
-  var athlete = Workout {}
-  athlete.fast_lap(stop)
-  athlete.log()
+  var workout = Workout {}
+  workout.fast_lap(stop)
+  workout.log()
 }
 
 test "rests at the end of each repeat don't slow it" {
-  var athlete = Workout {}
+  var workout = Workout {}
   for _ in 0..4 {
-    athlete.walk(400)
-    athlete.stop(60 * second)
-    athlete.end_lap()
+    workout.walk(400)
+    workout.stop(60 * second)
+    workout.end_lap()
   }
 
-  log = athlete.log()
+  log = workout.log()
   expect shown(log) == "4:10 60, 4:10 60, 4:10 60, 4:10 60"
   expect summary.page(laps.analyze(log))
     .starts_with("Pace:      Lifting at every pace, even 4:10-4:14 /km (99% airborne).\n")
 }
 
 test "a stop across a split is shared between its laps" {
-  var athlete = Workout {}
-  athlete.walk(400)
-  athlete.stop(20 * second)
-  athlete.end_lap(ago: 15 * second)
-  athlete.fast_lap()
-  expect shown(athlete.log(laps_from: [each(Foot.all)])) == "4:10 5, 4:10 15"
+  var workout = Workout {}
+  workout.walk(400)
+  workout.stop(20 * second)
+  workout.end_lap(ago: 15 * second)
+  workout.fast_lap()
+  expect shown(workout.log(laps_from: [each(Foot.all)])) == "4:10 5, 4:10 15"
 }
 
 test "a contact is a stop only if it lasts more than 2 seconds" {
@@ -48,10 +48,10 @@ test "a contact is a stop only if it lasts more than 2 seconds" {
 }
 
 test "the 2 seconds are by the contact's own shoe" {
-  var athlete = Workout {}
-  athlete.right.clock.rate = 50
-  athlete.fast_lap(stop: 2_249_950)  // Only the right shoe's fast clock makes this a stop.
-  expect shown(athlete.log()) == "4:11 2"
+  var workout = Workout {}
+  workout.right.clock.rate = 50
+  workout.fast_lap(stop: 2_249_950)  // Only the right shoe's fast clock makes this a stop.
+  expect shown(workout.log()) == "4:11 2"
 }
 
 test "half a second stopped is rounded up" {
@@ -93,14 +93,14 @@ test "a wild time just before a stop doesn't spoil it" {
 }
 
 test "a lap that's all rest has no pace, and is in no band" {
-  var athlete = Workout {}
-  athlete.right.clock.rate = each(0, -90, 90)
-  athlete.walk(400)
-  athlete.stop(60 * second)
-  athlete.end_lap(ago: 50 * second)
-  athlete.end_lap(ago: 10 * second)
-  athlete.fast_lap()
-  log = athlete.log(laps_from: [each(Foot.all)])
+  var workout = Workout {}
+  workout.right.clock.rate = each(0, -90, 90)
+  workout.walk(400)
+  workout.stop(60 * second)
+  workout.end_lap(ago: 50 * second)
+  workout.end_lap(ago: 10 * second)
+  workout.fast_lap()
+  log = workout.log(laps_from: [each(Foot.all)])
   expect shown(log) == "4:10 10, - 40, 4:10 10"
 
   expect pace_rows(laps.analyze(log)).map(row => row[0]).join(" ")
@@ -108,23 +108,23 @@ test "a lap that's all rest has no pace, and is in no band" {
 }
 
 test "the meters of a lap that's all rest count toward the halves" {
-  var athlete = Workout {}
-  athlete.stop(60 * second)
-  athlete.end_lap(meters: 800)
-  athlete.fast_lap()
-  athlete.fast_lap()
-  halves = Halves.of(laps.analyze(athlete.log()).laps)
+  var workout = Workout {}
+  workout.stop(60 * second)
+  workout.end_lap(meters: 800)
+  workout.fast_lap()
+  workout.fast_lap()
+  halves = Halves.of(laps.analyze(workout.log()).laps)
   expect halves.first.is_empty() and halves.second.map(band => band.fastest) == [250]
 }
 
 test "a rest that's reported as a lap doesn't become the fastest pace" {
-  var athlete = Workout {}
-  athlete.slow_lap()
-  athlete.fast_lap()
-  athlete.stop(60 * second)
-  athlete.lap_of(24, [-20])
-  athlete.fast_lap()
-  log = athlete.log()
+  var workout = Workout {}
+  workout.slow_lap()
+  workout.fast_lap()
+  workout.stop(60 * second)
+  workout.lap_of(24, [-20])
+  workout.fast_lap()
+  log = workout.log()
   expect shown(log) == "5:00 0, 4:10 0, - 60, 4:10 0"
 
   analysis = laps.analyze(log)
@@ -137,20 +137,20 @@ test "a rest that's reported as a lap doesn't become the fastest pace" {
 
 test "a lap may be as fast as 2:30, and no faster" {
   (steps, lap, bands) = each((240, "2:30 0", 1), (238, "- 0", 0))
-  var athlete = Workout {}
-  athlete.lap_of(steps, [20])
-  expect shown(athlete.log()) == lap
-  expect pace_rows(laps.analyze(athlete.log())).size == bands
+  var workout = Workout {}
+  workout.lap_of(steps, [20])
+  expect shown(workout.log()) == lap
+  expect pace_rows(laps.analyze(workout.log())).size == bands
 }
 
 // ## The order of laps
 
 test "the first lap stays first when the left clock goes far back" {
-  var walk = Workout.steady(600)
-  walk.set_gaps(_ => 20)
-  walk.left.clock.zero = 5_000 * second
-  walk.left.clock.jumps = [ClockJump { at: 155_400_000, size: -3_600 * second }]
-  log = walk.log()
+  var workout = Workout.steady(600)
+  workout.set_gaps(_ => 20)
+  workout.left.clock.zero = 5_000 * second
+  workout.left.clock.jumps = [ClockJump { at: 155_400_000, size: -3_600 * second }]
+  log = workout.log()
   analysis = laps.analyze(log)
   expect lap_rows(analysis).map(row => "{row[0]}") == ["1", "3", "4", "5", "6", "none"]
 
@@ -167,21 +167,21 @@ test "LAPS and the halves follow the laps' numbers, whatever their times" (
   laps_from: Foot,
 ) {
   // Each lap is at a pace of its own, so PACES shows which half it's in.
-  var athlete = Workout {}, rng = random.new(seed)
+  var workout = Workout {}, rng = random.new(seed)
   for lap in 0..6 {
     meters = 10 * (1 + rng.below(4))
-    athlete.walk(meters + meters / 10 * lap)
-    athlete.end_lap(meters: meters)
+    workout.walk(meters + meters / 10 * lap)
+    workout.end_lap(meters: meters)
   }
 
-  rng.shuffle(edit athlete.laps)
-  analysis = laps.analyze(athlete.log([laps_from]))
+  rng.shuffle(edit workout.laps)
+  analysis = laps.analyze(workout.log([laps_from]))
   laps_listed = lap_rows(analysis)
   paces_listed = pace_rows(analysis)
-  total = athlete.laps.sum(lap => Int(lap.meters))
-  for at, lap in athlete.laps {
+  total = workout.laps.sum(lap => Int(lap.meters))
+  for at, lap in workout.laps {
     expect laps_listed[at][..2].join(" ") == "{at + 1} {lap.meters}"
-    twice_middle = 2 * athlete.laps[..at].sum(earlier => Int(earlier.meters)) + lap.meters
+    twice_middle = 2 * workout.laps[..at].sum(earlier => Int(earlier.meters)) + lap.meters
     halves = paces_listed.filter(row => is_among(laps_listed[at][2], row[0])).map(row => "{row[1]}")
     expect halves == [if twice_middle <= total { "1st" } else { "2nd" }]
   }
@@ -213,16 +213,16 @@ test "every page counts the strides that STRIDES lists, whatever is lost and how
   steps: [(CloseGapMs, u8); 30],
   ends: List<(Tick, Tick)>,
 ) {
-  var athlete = Workout {}
-  for (gap, _) in steps { athlete.walk(1, gap) }
-  athlete.stop(3 * second)
-  athlete.laps = ends.map(((a, b)) => Split {
-    start: simulator.start_time + min(a, b) * athlete.step_time,
-    end: simulator.start_time + (max(a, b) + 1) * athlete.step_time,
+  var workout = Workout {}
+  for (gap, _) in steps { workout.walk(1, gap) }
+  workout.stop(3 * second)
+  workout.laps = ends.map(((a, b)) => Split {
+    start: simulator.start_time + min(a, b) * workout.step_time,
+    end: simulator.start_time + (max(a, b) + 1) * workout.step_time,
     meters: (a - b).abs() + 2,  // This gives paces from 2:05 to 4:04, so some laps have none.
   })
 
-  var log = athlete.log()
+  var log = workout.log()
   for at, (_, luck) in steps {
     if luck % 8 == 3 { lose_step(edit log, at) }
   }
@@ -275,20 +275,20 @@ fn runs_by_hand(listed: [Row], stops: [Text]) -> List<List<Row>> {
 }
 
 test "RUNS lists the runs that can be sifted from STRIDES" (seed: u32, limit: Limit?) {
-  var rng = random.new(seed), athlete = Workout {}, stops = List<Text>()
+  var rng = random.new(seed), workout = Workout {}, stops = List<Text>()
   for step in 0..300 {
     gap = (limit else 0) + rng.below(30) - 6
     is_stop = rng.below(40) == 0
     if is_stop { stops.push("{Foot.all[step % 2].letter}{step / 2 + 1}") }
-    athlete.linger(if is_stop { 3 * second } else { 0 }, gap)
+    workout.linger(if is_stop { 3 * second } else { 0 }, gap)
 
     // The second lap has no pace, and the last steps are in no lap.
     if step is 100 | 200 {
-      athlete.end_lap(meters: if step == 100 { 100 } else { 1_000 })
+      workout.end_lap(meters: if step == 100 { 100 } else { 1_000 })
     }
   }
 
-  var log = athlete.log()
+  var log = workout.log()
   log.left.contacts[rng.below(150)] = none
   log.right.contacts[rng.below(150)] = none
   analysis = analysis_of(log, limit)
@@ -316,19 +316,19 @@ fn has_four_reports(has_arrived: [Bool], step: Int) -> Bool {
 
 // This is two laps at one pace, with a step for each gap.
 fn lossy_walk(gaps: [Int], has_arrived: [Bool]) -> WalkLog {
-  var athlete = Workout {}
+  var workout = Workout {}
   for lap in gaps.chunks(gaps.size / 2) {
-    for gap in lap { athlete.walk(1, gap) }
-    athlete.end_lap(meters: lap.size)
+    for gap in lap { workout.walk(1, gap) }
+    workout.end_lap(meters: lap.size)
   }
 
   // Each lap ends late enough to keep its last stride, whatever that one's gap.
-  late = athlete.step_time / 2
-  for edit lap in athlete.laps {
+  late = workout.step_time / 2
+  for edit lap in workout.laps {
     lap = Split { ..lap, start: lap.start + late, end: lap.end + late }
   }
 
-  var log = athlete.log()
+  var log = workout.log()
   for step, arrived in has_arrived {
     if not arrived { lose_step(edit log, step) }
   }

@@ -6,14 +6,14 @@ import ./simulator { lose_step, second, Workout }
 // A letter is a step: F is a flight, g is grounded and c is too close. A step that's lost is x. S
 // is a flight from a stop, and s is grounded from one. Grounded steps are added at both ends.
 fn walk_of(steps: Str) -> WalkLog {
-  var athlete = Workout {}
+  var workout = Workout {}
   all = "gg{steps}gg"
   for step in all.bytes {
     gap = if step is 'F' | 'S' | 'x' { 50 } else if step == 'c' { 0 } else { -20 }
-    if step is 'S' | 's' { athlete.linger(3 * second, gap) } else { athlete.walk(1, gap) }
+    if step is 'S' | 's' { workout.linger(3 * second, gap) } else { workout.walk(1, gap) }
   }
 
-  var log = athlete.log()
+  var log = workout.log()
   for at, step in all.bytes {
     if step == 'x' { lose_step(edit log, at) }
   }
@@ -40,19 +40,19 @@ test runs_in {
 }
 
 test "one stride with no gap ends a run" {
-  var athlete = Workout {}
-  for (steps, gap) in [(7, 50), (1, 220), (8, 50)] { athlete.walk(steps, gap) }
-  expect find(laps.analyze(athlete.log()).strides)
+  var workout = Workout {}
+  for (steps, gap) in [(7, 50), (1, 220), (8, 50)] { workout.walk(steps, gap) }
+  expect find(laps.analyze(workout.log()).strides)
     == [Run { first: 1, last: 6 }, Run { first: 8, last: 13 }]
 }
 
 test "either foot's contact ends a run only if it lasts more than 2 seconds" {
   (extra, count) = each((1_800_000, 1), (1_800_001, 2))
-  var athlete = Workout {}
-  athlete.walk(each(10, 11), 50)
-  athlete.linger(extra, 50)
-  athlete.walk(10, 50)
-  expect find(laps.analyze(athlete.log()).strides).size == count
+  var workout = Workout {}
+  workout.walk(each(10, 11), 50)
+  workout.linger(extra, 50)
+  workout.walk(10, 50)
+  expect find(laps.analyze(workout.log()).strides).size == count
 }
 
 test "no run reaches across a lost report, wherever the lost stride is listed" (seed: u32) {

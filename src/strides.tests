@@ -7,9 +7,9 @@ import ./simulator { Delay, foot_of, GapMicros, lose_step, second, SimulatedShoe
 fn strides_of(log: WalkLog) -> List<Stride> { laps.analyze(log).strides }
 
 fn log_of(gap_micros: [Int]) -> WalkLog {
-  var athlete = Workout.with_realistic_shoes()
-  athlete.walk_exactly(gap_micros)
-  athlete.log()
+  var workout = Workout.with_realistic_shoes()
+  workout.walk_exactly(gap_micros)
+  workout.log()
 }
 
 fn names(strides: [Stride]) -> Text {
@@ -26,10 +26,10 @@ test "verdicts match the true gaps, whatever is lost and however lopsided the ne
   steps: List<(GapMicros, u8)>,
   delays: [Delay; 4],
 ) {
-  var athlete = Workout.with_shoes(delays, rates: [49, -49])
-  athlete.walk_exactly(steps.map(step => Int(step.0)))
+  var workout = Workout.with_shoes(delays, rates: [49, -49])
+  workout.walk_exactly(steps.map(step => Int(step.0)))
   has_arrived = steps.map(step => step.1 % 5 != 1)
-  var log = athlete.log()
+  var log = workout.log()
   for step, arrived in has_arrived {
     if not arrived { lose_step(edit log, step) }
   }
@@ -60,9 +60,9 @@ test "at any limit, verdicts match the true gaps, and a higher one makes no more
   delays: [Delay; 4],
   limits: [Limit; 2],
 ) {
-  var athlete = Workout.with_shoes(delays, rates: [49, -49])
-  athlete.walk_exactly(steps.map(step => step.0 + 50_000))
-  var log = athlete.log()
+  var workout = Workout.with_shoes(delays, rates: [49, -49])
+  workout.walk_exactly(steps.map(step => step.0 + 50_000))
+  var log = workout.log()
   for step, (_, luck) in steps {
     if luck % 5 == 1 { lose_step(edit log, step) }
   }
@@ -86,9 +86,9 @@ test "at any limit, verdicts match the true gaps, and a higher one makes no more
 
 test "a long flight isn't unseen, even if the clocks pair it with a contact that had ended" {
   for delay in 0..=600_000 by 10_000 {
-    var athlete = Workout { right: SimulatedShoe { out: delay } }
-    athlete.lap_of(20, [90, 20])
-    seen = laps.analyze(athlete.log()).over(40)
+    var workout = Workout { right: SimulatedShoe { out: delay } }
+    workout.lap_of(20, [90, 20])
+    seen = laps.analyze(workout.log()).over(40)
     expect Tally.of(tallies.of_leg(seen.strides, :left)).grounded == 0
   }
 }
@@ -129,10 +129,10 @@ test "a tally counts each kind of verdict" {
 }
 
 test "the typical gap is between the legs', and a lopsided network doesn't move it" {
-  var athlete = Workout.with_realistic_shoes()
-  athlete.right = SimulatedShoe { out: each(1_000, 15_000), back: 1_000 }
-  athlete.lap_at(250, 30, -10)
-  expect Tally.of(strides_of(athlete.log())).complete.typical_gap() is some(gap)
+  var workout = Workout.with_realistic_shoes()
+  workout.right = SimulatedShoe { out: each(1_000, 15_000), back: 1_000 }
+  workout.lap_at(250, 30, -10)
+  expect Tally.of(strides_of(workout.log())).complete.typical_gap() is some(gap)
     and 9_950 < gap < 10_050
 }
 
@@ -140,11 +140,11 @@ test "the typical gap is between the legs', and a lopsided network doesn't move 
 
 // The gap is in milliseconds. The shoes' zeros leave room for a time that's far too early.
 fn steady_lap(steps: Int, gap: Int) -> WalkLog {
-  var athlete = Workout.with_shoes([1_000; 4])
-  for foot in Foot.all { athlete.shoe(foot).clock.zero = 1_000 * second }
-  athlete.walk(steps, gap)
-  athlete.end_lap()
-  athlete.log()
+  var workout = Workout.with_shoes([1_000; 4])
+  for foot in Foot.all { workout.shoe(foot).clock.zero = 1_000 * second }
+  workout.walk(steps, gap)
+  workout.end_lap()
+  workout.log()
 }
 
 // Moves each end of a reported contact by this many microseconds.
@@ -268,9 +268,9 @@ fn listed(log: WalkLog, name: Str) -> Text {
 }
 
 fn slow_lap() -> WalkLog {
-  var athlete = Workout {}
-  athlete.slow_lap()
-  athlete.log()
+  var workout = Workout {}
+  workout.slow_lap()
+  workout.log()
 }
 
 test "a contact that both sensors miss isn't a flight" {

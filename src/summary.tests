@@ -7,9 +7,9 @@ type SmallGapMs = Int where -30 <= it <= 30
 
 // Each lap has a pace, and a gap in milliseconds.
 fn walk_of(plan: [(Int, Int)]) -> WalkLog {
-  var athlete = Workout.with_realistic_shoes()
-  for (pace, gap) in plan { athlete.lap_at(pace, gap, gap) }
-  athlete.log()
+  var workout = Workout.with_realistic_shoes()
+  for (pace, gap) in plan { workout.lap_at(pace, gap, gap) }
+  workout.log()
 }
 
 test "no drift or lopsided network gets a leg of an even walker blamed" (
@@ -17,17 +17,17 @@ test "no drift or lopsided network gets a leg of an even walker blamed" (
   rates: [Rate; 2],
   delays: [Delay; 4],
 ) {
-  var athlete = Workout.with_shoes(delays, rates)
-  athlete.lap_at(30, -60, -60)  // This gives both legs enough decided strides.
-  athlete.lap_at(60, gap, gap)
-  expect not finding(athlete.log(), "Leg:").contains("leg")
+  var workout = Workout.with_shoes(delays, rates)
+  workout.lap_at(30, -60, -60)  // This gives both legs enough decided strides.
+  workout.lap_at(60, gap, gap)
+  expect not finding(workout.log(), "Leg:").contains("leg")
 }
 
 test "the leg that limps is the one that's named" {
   (left_gap, right_gap, leg) = each((20, -20, "left"), (-20, 20, "right"))
-  var athlete = Workout.with_realistic_shoes()
-  athlete.lap_at(30, left_gap, right_gap)
-  expect finding(athlete.log(), "Leg:") == "The {leg} leg pushes off into flight more often."
+  var workout = Workout.with_realistic_shoes()
+  workout.lap_at(30, left_gap, right_gap)
+  expect finding(workout.log(), "Leg:") == "The {leg} leg pushes off into flight more often."
 }
 
 test "fatigue has a direction, and 2 ms is enough to report" {
@@ -43,9 +43,9 @@ test "lifting at a slow pace alone names both paces" {
 }
 
 test "each doubt has its own name" {
-  var athlete = Workout.with_realistic_shoes()
-  athlete.walk(10, gap: -20)
-  var log = athlete.log()
+  var workout = Workout.with_realistic_shoes()
+  workout.walk(10, gap: -20)
+  var log = workout.log()
   _ = log.right.contacts.remove(2)  // The sensor never noticed this one.
   expect finding(log, "Undecided:") == "1 out of step, 1 no report"
   log.right.checks.clear()
@@ -71,9 +71,9 @@ test "the report says that no pace is in common just when the halves share none"
 
 // Every fifth contact of both shoes is lost, up to this one.
 fn varied_laps(last_lost: Int) -> WalkLog {
-  var athlete = Workout {}
-  for _ in 0..4 { athlete.lap_of(420, [-10, -10, 10, 10, 20, 20]) }
-  var log = athlete.log()
+  var workout = Workout {}
+  for _ in 0..4 { workout.lap_of(420, [-10, -10, 10, 10, 20, 20]) }
+  var log = workout.log()
   for number in 5..=last_lost by 5 {
     log.left.contacts[number - 1] = none
     log.right.contacts[number - 1] = none
@@ -91,9 +91,9 @@ test "lost reports give an even walker no limp" {
 }
 
 test "a pace needs 20 decided strides that are complete, and a group with none shows no share" {
-  var athlete = Workout {}
-  athlete.slow_lap()
-  var log = athlete.log()
+  var workout = Workout {}
+  workout.slow_lap()
+  var log = workout.log()
   for at in 0..240 by 2 { log.left.contacts[at] = none }
   expect finding(log, "Pace:") == "No pace has enough decided strides yet."
   expect leg_row(log, "both") == ["240", "0", "240", "-", "-"]
@@ -115,10 +115,10 @@ fn on_a_slow_network() -> Workout { Workout.with_shoes([7_000; 4]) }
 fn Workout.mixed_lap(edit self) { @lap_of(400, [30, -30] + List.filled(18, 10)) }
 
 test "a slow network doesn't clear an athlete who lifts" {
-  var athlete = on_a_slow_network()
-  athlete.slow_lap()
-  athlete.mixed_lap()
-  log = athlete.log()
+  var workout = on_a_slow_network()
+  workout.slow_lap()
+  workout.mixed_lap()
+  log = workout.log()
   expect page(laps.analyze(log)).starts_with("""
     Pace:      Too close to call at 4:10-4:14 /km (5-94% airborne).
     At worst:  Lifting starts at 4:10-4:14 /km (94% airborne).
@@ -128,11 +128,11 @@ test "a slow network doesn't clear an athlete who lifts" {
 }
 
 test "a slow network doesn't clear a pace that's faster than one at which she lifts" {
-  var athlete = on_a_slow_network()
-  athlete.slow_lap()
-  athlete.lap_of(440, [30])
-  athlete.mixed_lap()
-  log = athlete.log()
+  var workout = on_a_slow_network()
+  workout.slow_lap()
+  workout.lap_of(440, [30])
+  workout.mixed_lap()
+  log = workout.log()
   expect finding(log, "Pace:")
     == "Lifting at 4:35-4:39 /km (99% airborne), "
       + "but too close to call at the faster 4:10-4:14 /km (5-94% airborne)."
@@ -140,10 +140,10 @@ test "a slow network doesn't clear a pace that's faster than one at which she li
 }
 
 test "at worst, close calls count toward the 20 decided strides that a pace needs" {
-  var athlete = on_a_slow_network()
-  athlete.lap_of(400, [10])
-  expect finding(athlete.log(), "Pace:") == "No pace has enough decided strides yet."
-  expect finding(athlete.log(), "At worst:")
+  var workout = on_a_slow_network()
+  workout.lap_of(400, [10])
+  expect finding(workout.log(), "Pace:") == "No pace has enough decided strides yet."
+  expect finding(workout.log(), "At worst:")
     == "Lifting at every pace, even 4:10-4:14 /km (100% airborne)."
 }
 
@@ -153,14 +153,14 @@ test "no line of the report clears a pace at which she really lifts, however slo
   flights: [Flights; 2],
   delays: [Delay; 4],
 ) {
-  var athlete = Workout.with_shoes(delays)
+  var workout = Workout.with_shoes(delays)
 
   // The first lap is at 5:00, and the second is at 4:10.
   for lap, steps in [480, 400] {
-    athlete.lap_of(steps, List.filled_by(20, step => if step < flights[lap] { 5 } else { -60 }))
+    workout.lap_of(steps, List.filled_by(20, step => if step < flights[lap] { 5 } else { -60 }))
   }
 
-  report = page(laps.analyze(athlete.log()))
+  report = page(laps.analyze(workout.log()))
   for lap, pace in ["5:00", "4:10"] {
     // Two in 20 is just the threshold, which the strides at a lap's ends could tip.
     if flights[lap] <= 2 { continue }
@@ -172,16 +172,16 @@ test "no line of the report clears a pace at which she really lifts, however slo
 // The gaps are in milliseconds. The right foot lands `late` microseconds after halfway between the
 // left's landings.
 fn limping_walk(left_gap: Int, right_gap: Int, late: Int) -> Workout {
-  var walk = Workout.steady(400)
-  for step in 1..walk.contacts.size by 2 { walk.contacts[step].touchdown += late }
-  walk.set_gaps(step => if step % 2 == 0 { left_gap } else { right_gap })
-  walk
+  var workout = Workout.steady(400)
+  for step in 1..workout.contacts.size by 2 { workout.contacts[step].touchdown += late }
+  workout.set_gaps(step => if step % 2 == 0 { left_gap } else { right_gap })
+  workout
 }
 
 test "a slow network doesn't clear an athlete by putting her lifting leg out of step" {
-  var walk = limping_walk(50, 25, late: 25_000)
-  walk.right.slow_checks(235_000, 1_000)
-  log = walk.log()
+  var workout = limping_walk(50, 25, late: 25_000)
+  workout.right.slow_checks(235_000, 1_000)
+  log = workout.log()
   expect finding(log, "Pace:", over: 40) == "Too close to call at 4:10-4:14 /km (0-49% visible)."
   expect finding(log, "At worst:", over: 40)
     == "Lifting at every pace, even 4:10-4:14 /km (49% visible)."
@@ -202,26 +202,26 @@ test "no delay, however long, clears an athlete who lifts on every stride of one
 ) {
   (lifting, clear) = ((limit else 0) + 10, (limit else 0) - 15)
   (left_gap, right_gap) = if lifter == :left { (lifting, clear) } else { (clear, lifting) }
-  var walk = limping_walk(left_gap, right_gap, late)
+  var workout = limping_walk(left_gap, right_gap, late)
 
   // The order of the feet begins to blur at about one step's time.
   slowest = each(delay, 200_000 + delay / 6)
   (out, back) = each((slowest, 1_000), (1_000, slowest))
-  walk.shoe(slow).slow_checks(out, back)
-  expect not page(analysis_of(walk.log(), limit)).contains("No lifting seen")
+  workout.shoe(slow).slow_checks(out, back)
+  expect not page(analysis_of(workout.log(), limit)).contains("No lifting seen")
 }
 
 // ## Flights that are too long
 
 // One stride in three is a flight of this many milliseconds, so the legs take turns at it.
 fn even_leaper(gap: Int, delays: [Int], overlap: Int = 45) -> WalkLog {
-  var athlete = Workout.with_shoes(delays)
-  athlete.step_time = 300_000  // This leaves room for a gap of 250 ms.
+  var workout = Workout.with_shoes(delays)
+  workout.step_time = 300_000  // This leaves room for a gap of 250 ms.
   for _ in 0..140 {
-    athlete.walk_exactly([gap * 1_000, -overlap * 1_000, -overlap * 1_000])
+    workout.walk_exactly([gap * 1_000, -overlap * 1_000, -overlap * 1_000])
   }
 
-  athlete.log()
+  workout.log()
 }
 
 test "clocks that make one leg's flights seem too long don't get the other leg blamed" {
@@ -249,25 +249,25 @@ test "no error in the clocks gets a leg of an even athlete blamed, whatever her 
 }
 
 test "gaps that are far too long don't hide a limp in the other leg" {
-  var athlete = Workout {}
-  athlete.lap_of(400, [20, 220, -20, -20, -20, -20])
-  expect finding(athlete.log(), "Leg:") == "The left leg pushes off into flight more often."
+  var workout = Workout {}
+  workout.lap_of(400, [20, 220, -20, -20, -20, -20])
+  expect finding(workout.log(), "Leg:") == "The left leg pushes off into flight more often."
 }
 
 // ## With a limit
 
 test "a limit names the leg whose flights a judge could see" {
-  var athlete = Workout {}
-  athlete.lap_of(400, [50, 25])
-  expect finding(athlete.log(), "Leg:").starts_with("Neither")
-  expect finding(athlete.log(), "Leg:", over: 40)
+  var workout = Workout {}
+  workout.lap_of(400, [50, 25])
+  expect finding(workout.log(), "Leg:").starts_with("Neither")
+  expect finding(workout.log(), "Leg:", over: 40)
     == "The left leg pushes off into visible flight more often."
 }
 
 test "no leg is named while the other's flights are too close to the limit" {
-  var athlete = on_a_slow_network()
-  athlete.lap_of(400, [60, 30])
-  log = athlete.log()
+  var workout = on_a_slow_network()
+  workout.lap_of(400, [60, 30])
+  log = workout.log()
   expect leg_row(log, "left", over: 40)[..3] == ["0", "198", "2"]
   expect leg_row(log, "right", over: 40)[..3] == ["0", "0", "200"]
   expect finding(log, "Undecided:", over: 40) == "199 too close, 3 no report"
@@ -275,10 +275,10 @@ test "no leg is named while the other's flights are too close to the limit" {
 }
 
 test "a pace isn't cleared while its flights are too close to the limit" {
-  var athlete = on_a_slow_network()
-  athlete.lap_of(480, [20])
-  athlete.lap_of(400, [60, 20] + List.filled(18, 45))
-  log = athlete.log()
+  var workout = on_a_slow_network()
+  workout.lap_of(480, [20])
+  workout.lap_of(400, [60, 20] + List.filled(18, 45))
+  log = workout.log()
   expect finding(log, "Pace:", over: 40) == "Too close to call at 4:10-4:14 /km (5-94% visible)."
   expect finding(log, "At worst:", over: 40) == "Lifting starts at 4:10-4:14 /km (94% visible)."
   expect finding(log, "Undecided:", over: 40) == "358 too close, 3 no report"
@@ -286,9 +286,9 @@ test "a pace isn't cleared while its flights are too close to the limit" {
 }
 
 test "strides that a limit decides count toward the 20 that a finding needs" {
-  var athlete = on_a_slow_network()
-  for gap in [4, 10] { athlete.lap_of(400, [gap]) }
-  log = athlete.log()
+  var workout = on_a_slow_network()
+  for gap in [4, 10] { workout.lap_of(400, [gap]) }
+  log = workout.log()
   expect finding(log, "Fatigue:") == "No pace has enough decided strides in both halves."
   expect finding(log, "Fatigue:", over: 40)
     == "At the same pace, gaps move 6.0 ms toward flight in the 2nd half."
@@ -305,11 +305,11 @@ test "at no limit does an error in the clocks get a leg of an even athlete blame
 }
 
 test "the longest run is the one with most flights, and not the first or the one with most strides" {
-  var athlete = Workout {}
-  athlete.lap_of(20, [20, 50])
-  athlete.lap_of(4, [20])
-  athlete.lap_of(13, [50])
-  expect finding(athlete.log(), "Runs:", over: 40)
+  var workout = Workout {}
+  workout.lap_of(20, [20, 50])
+  workout.lap_of(4, [20])
+  workout.lap_of(13, [50])
+  expect finding(workout.log(), "Runs:", over: 40)
     == "The longest has 11 visible strides, from L13 at 0:05.9."
 }
 
@@ -317,9 +317,9 @@ test "the longest run is the one with most flights, and not the first or the one
 
 // Takes 400 steps in no lap. The gaps are in microseconds, and repeat.
 fn steps_with(gaps: [Int]) -> WalkLog {
-  var athlete = Workout {}
-  athlete.walk_exactly(List.filled_by(400, step => gaps[step % gaps.size]))
-  athlete.log()
+  var workout = Workout {}
+  workout.walk_exactly(List.filled_by(400, step => gaps[step % gaps.size]))
+  workout.log()
 }
 
 fn gap_in_table(log: WalkLog, leg: Str) -> Text { leg_row(log, leg)[4] }
@@ -361,9 +361,9 @@ test "on a slow network, a limp is named only if it's more than the clocks could
     (50, "Neither leg's gaps stand out."),
     (60, "The left leg's gaps are 35.0 ms longer than the right's."),
   )
-  var athlete = on_a_slow_network()
-  athlete.lap_of(400, [gap, 25])
-  expect finding(athlete.log(), "Balance:", over: each(none, some(40))) == expected
+  var workout = on_a_slow_network()
+  workout.lap_of(400, [gap, 25])
+  expect finding(workout.log(), "Balance:", over: each(none, some(40))) == expected
 }
 
 test "Balance agrees with the table, and reads the same at every limit" (
@@ -394,9 +394,9 @@ test "Balance agrees with the table, and reads the same at every limit" (
 }
 
 test "an even walker whose gaps are of two kinds in about equal numbers has no limp" {
-  var walk = Workout.steady(400)
-  walk.set_gaps(step => if step < 799 { -20 } else { 20 })
-  log = walk.log()
+  var workout = Workout.steady(400)
+  workout.set_gaps(step => if step < 799 { -20 } else { 20 })
+  log = workout.log()
   expect gap_in_table(log, "left") == "-20.0" and gap_in_table(log, "right") == "+20.0"
   expect finding(log, "Balance:") == "Neither leg's gaps stand out."
 }
@@ -406,7 +406,7 @@ test "a leg has to win 61 of 100 pairs" {
     (62, "The left leg's gaps are 30.0 ms longer than the right's."),
     (61, "Neither leg's gaps stand out."),
   )
-  var walk = Workout.steady(51)
-  walk.set_gaps(step => if step % 2 == 0 and step / 2 < last_long { 50 } else { 20 })
-  expect finding(walk.log(), "Balance:", over: each(none, some(40))) == expected
+  var workout = Workout.steady(51)
+  workout.set_gaps(step => if step % 2 == 0 and step / 2 < last_long { 50 } else { 20 })
+  expect finding(workout.log(), "Balance:", over: each(none, some(40))) == expected
 }

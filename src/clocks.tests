@@ -1,6 +1,6 @@
 import ./figures
 import ./laps
-import ./readouts { finding }
+import ./readouts { finding, lap_rows }
 import ./reports { Contact, ShoeLog, Split, WalkLog }
 import ./runs
 import ./summary
@@ -591,4 +591,33 @@ test "a revealed jump costs its lap the pace, whichever runs the other shoe chec
       expect lap.pace == 250
     }
   }
+}
+
+// Returns each lap's pace, and its counts of grounded, airborne and undecided strides.
+fn laps_shown(log: WalkLog) -> List<Text> {
+  lap_rows(laps.analyze(log)).map(row => "{row[2]} {row[4..7].join(" ")}")
+}
+
+test "each of two jumps costs just its own lap, whether or not one clock makes both" {
+  var workout = Workout.steady(800)
+  workout.shoe(each(Foot.all)).clock.jumps.push(ClockJump { at: 165 * second, size: 100_000 })
+  workout.right.clock.jumps.push(ClockJump { at: 565 * second, size: -100_000 })
+  log = workout.log()
+  shown = laps_shown(log)
+  expect shown[0] == "4:10 399 0 0"
+  for lap in [2, 6] { expect shown[lap - 1] == "- 118 0 282" }
+  for lap in [3, 4, 5, 7, 8] { expect shown[lap - 1] == "4:10 400 0 0" }
+  expect flights(log) == 0
+  expect finding(log, "Undecided:") == "564 no clock, 1 no report"
+}
+
+test "a jump between two restarts is placed, though the other shoe made no check between them" {
+  var workout = Workout.steady(600)
+  workout.restarts = [135 * second, 385 * second]
+  workout.left.lose_checks(from: 135, to: 385)
+  workout.right.clock.jumps = [ClockJump { at: 265 * second, size: 100_000 }]
+  log = workout.log()
+  expect paces(log) == [250, 250, 0, 250, 250, 250]
+  expect lap_rows(laps.analyze(log))[..6].map(row => row[4]).join(" ") == "318 0 0 0 399 400"
+  expect finding(log, "Undecided:") == "1282 no clock, 1 no report"
 }

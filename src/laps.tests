@@ -1,3 +1,4 @@
+import ./readouts { lap_rows }
 import ./simulator { Rate, second, Workout }
 
 fn three_laps() -> WalkLog {
@@ -34,6 +35,17 @@ test "either shoe's splits give the same laps as both" {
   }
 
   expect outline(log) == "1 300 600, 2 280 560, 3 260 520"
+}
+
+test "a lap is the left shoe's if both report it, and the right's if the left's is lost" {
+  var log = Workout.steady(200).log()
+  _ = log.left.splits.remove(1)
+  log.right.splits = [
+    (1, Split { start: 20 * second, end: 110 * second, meters: 300 }),
+    (2, Split { start: 120 * second, end: 220 * second, meters: 500 }),
+  ]
+  expect lap_rows(analyze(log)).map(row => row.join(" "))
+    == ["1 400 4:10 0 399 0 0 0% -20.0", "2 500 3:20 0 400 0 0 0% -20.0", "none - - - 0 0 1 - -"]
 }
 
 test "a lost split leaves its strides outside the laps, and the other laps as they were" {

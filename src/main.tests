@@ -258,6 +258,56 @@ test "the coach sees a tired athlete lift at a pace that was safe before" {
   })
 }
 
+// The left's gaps are -10 ms from 220 s, which is halfway.
+fn tiring_left_leg() -> WalkLog {
+  var workout = Workout.steady(400)
+  workout.set_gaps(step => if step % 2 == 0 and step >= 800 { -10 } else { -20 })
+  workout.log()
+}
+
+test "the coach sees half of a change that only one leg makes" {
+  with_server(() => {
+    upload("w", tiring_left_leg())
+    expect ask("REPORT w")
+      .contains("Fatigue:   At the same pace, gaps move 5.0 ms toward flight in the 2nd half.\n")
+    expect rows_of(ask("PACES w"))[1..3].map(row => "{row[1]} {row[6]}")
+      == ["1st -20.0", "2nd -15.0"]
+  })
+}
+
+test "every page of a walk with no reports is empty, and the report says why" {
+  with_server(() => {
+    expect send("left", "BFG1 REPORTS 1 w L 1") == "OK 1"
+    for (page, first_word) in [
+      ("LAPS", "lap"),
+      ("PACES", "pace"),
+      ("STRIDES", "stride"),
+      ("RUNS", "from"),
+    ] {
+      reply = ask("{page} w")
+      expect reply.starts_with("OK 1\n{first_word} ") and reply.lines().size == 2
+    }
+
+    expect ask("REPORT w") == """
+      OK 14
+      Pace:      No pace has enough decided strides yet.
+      At worst:  No pace has enough decided strides yet.
+      Leg:       No stride was called airborne.
+      Balance:   Too few strides to compare the legs yet.
+      Fatigue:   The two halves have no pace in common to compare.
+      1st half:  No pace has enough decided strides yet.
+      2nd half:  No pace has enough decided strides yet.
+      Timing:    No gap is measured yet. That takes contacts and clock checks from both shoes.
+      Undecided: none
+
+      push-off  grounded  airborne  undecided  share  gap ms
+      left             0         0          0      -       -
+      right            0         0          0      -       -
+      both             0         0          0      -       -
+      """
+  })
+}
+
 test "a stop for a drink gives no false pace and no false fatigue" {
   var workout = Workout {}
   workout.slow_lap()
@@ -295,6 +345,35 @@ test "a line that isn't a command closes the connection, and the lines after it 
     reply = write_bytes("stranger", "HELLO\nWALKS\n", 1s)
     expect reply.bytes() == "ERR unknown command\n"
     expect reply.is_closed()
+  })
+}
+
+test "blank lines get no reply, and a command's case, leading zeros and line ending don't matter" {
+  with_server(() => {
+    upload("w", tiring_left_leg())
+    reply = ask("\n   \nreport W over 040\r")
+    expect reply.starts_with("OK 16\nLimit:") and reply == ask("REPORT w OVER 40")
+  })
+}
+
+test "STRIDES takes any lap from 1 to 2,000, whether or not it was walked, and no other" {
+  with_server(() => {
+    upload("w", tiring_left_leg())
+    for lap in [9, 2_000] {
+      expect ask("STRIDES w {lap}")
+        == "OK 1\nstride       time   lap     gap ms     +/- ms  verdict"
+    }
+
+    reply = write_bytes("coach", "STRIDES w {each(0, 2_001)}\n", 1s)
+    expect reply.bytes() == "ERR unknown command\n" and reply.is_closed()
+  })
+}
+
+test "a line may have 1,024 bytes before its newline, and a longer one closes the connection" {
+  with_server(() => {
+    expect ask("WALKS".pad_end(1_024)).starts_with("OK 1\nwalk ")
+    reply = write_bytes("coach", "{"WALKS".pad_end(1_025)}\n", 1s)
+    expect reply.bytes() == "ERR line too long\n" and reply.is_closed()
   })
 }
 

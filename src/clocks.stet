@@ -6,11 +6,12 @@ part sides, stretches
 import ./reports { Check, Foot, Reading, ShoeLog, Split, WalkLog }
 import ./spans { Span }
 
-// Two clocks may drift apart by one microsecond in each period. That's 100 parts per million, but
-// 1,000 in looking for a jump that would spoil a pace. A clock that slow shows 999 for every 1,000.
+// Two clocks may drift apart by one microsecond in each period. Every uncertainty allows for normal
+// drift, which is 100 parts per million. Checks reveal a jump only if even extreme drift, of 1,000,
+// can't explain them. A clock that slow shows 999 for every 1,000.
 pub table Drift | period: Int {
-  for_gaps      | 10_000
-  for_paces     | 999
+  normal        | 10_000
+  extreme       | 999
 }
 
 // Clocks show whole microseconds, so an interval may be off by one on each of two clocks.
@@ -45,7 +46,7 @@ pub type Clocks {
 pub fn Clocks.new(log: WalkLog) -> Clocks {
   // True checks of good clocks are paired truly, and never seem to contradict each other.
   claim every instants: List<Instant> {
-    if all_keep_time(instants, :for_gaps)
+    if all_keep_time(instants, :normal)
         and are_true(log.left.checks, :left, instants)
         and are_true(log.right.checks, :right, instants) {
       result.are_true_to(instants)
@@ -55,7 +56,7 @@ pub fn Clocks.new(log: WalkLog) -> Clocks {
   // Clocks that keep within 1,000 parts per million show no jump that would spoil a pace, or that
   // would keep two checks from being compared.
   claim every instants: List<Instant> {
-    if all_keep_time(instants, :for_paces)
+    if all_keep_time(instants, :extreme)
         and are_true(log.left.checks, :left, instants)
         and are_true(log.right.checks, :right, instants) {
       result.stretches.show_no_jump() and result.divisions.is_empty()
@@ -69,7 +70,7 @@ pub fn Clocks.new(log: WalkLog) -> Clocks {
   }
 
   divisions = divide(log)
-  (by_left, by_right) = syncs_of(log.left.checks, log.right.checks, :for_gaps, divisions)
+  (by_left, by_right) = syncs_of(log.left.checks, log.right.checks, :normal, divisions)
   var syncs = by_left + by_right
   syncs.sort_by_int(sync => sync.right.middle())
   is_steady = List.filled_by(syncs.size + 1, place => all_agree(around(syncs, place)))
@@ -107,7 +108,7 @@ pub fn Clocks.to_left(self, reading: Span) -> Span? {
 fn carry_by_each(reading: Span, syncs: [Sync], divisions: [Division]) -> List<Span> {
   claim if divisions.is_empty() and not syncs.is_empty() { not result.is_empty() }
   claim every instants: List<Instant> {
-    if all_keep_time(instants, :for_gaps) and (every sync in syncs { sync.is_among(instants) }) {
+    if all_keep_time(instants, :normal) and (every sync in syncs { sync.is_among(instants) }) {
       every now in instants, span in result {
         if reading.has(now.right) { span.has(now.left) }
       }
@@ -115,7 +116,7 @@ fn carry_by_each(reading: Span, syncs: [Sync], divisions: [Division]) -> List<Sp
   }
 
   syncs.filter_map(sync => {
-    span = carry(reading, sync.right, sync.left, :for_gaps)
+    span = carry(reading, sync.right, sync.left, :normal)
     if is_on_side_of(sync, reading, span, divisions) { span } else { none }
   })
 }
@@ -144,7 +145,7 @@ fn carry(reading: Span, from: Span, to: Span, drift: Drift) -> Span {
 // Whether two clocks' measures of one interval are within the allowed drift, after rounding.
 spec fn keep_time(first: Int, second: Int, drift: Drift) -> Bool {
   ((second - first).abs() - 2) * 1_000_000
-    <= if drift == :for_gaps { first.abs() * 100 } else { first.abs() * 1_000 }
+    <= if drift == :normal { first.abs() * 100 } else { first.abs() * 1_000 }
 }
 
 fn Drift.most_in(self, elapsed: Int) -> Int { elapsed.abs().ceil_div(@period) + rounding }
@@ -253,13 +254,13 @@ fn around(syncs: [Sync], place: Int) -> [Sync] {
 
 fn all_agree(syncs: [Sync]) -> Bool {
   claim every instants: List<Instant> {
-    if all_keep_time(instants, :for_gaps) and (every sync in syncs { sync.is_among(instants) }) {
+    if all_keep_time(instants, :normal) and (every sync in syncs { sync.is_among(instants) }) {
       result
     }
   }
 
   syncs.all(
-    a => syncs.all(b => carry(b.right, a.right, a.left, :for_gaps).overlap(b.left) is not none)
+    a => syncs.all(b => carry(b.right, a.right, a.left, :normal).overlap(b.left) is not none)
   )
 }
 
@@ -270,14 +271,14 @@ fn all_agree(syncs: [Sync]) -> Bool {
 // shoe's and all rest on one check of this shoe.
 fn find_jumps(own: [Sync], foot: Foot) -> List<Span> {
   claim every instants: List<Instant> {
-    if all_keep_time(instants, :for_gaps) and (every sync in own { sync.is_among(instants) }) {
+    if all_keep_time(instants, :normal) and (every sync in own { sync.is_among(instants) }) {
       result.is_empty()
     }
   }
 
   // If the clock went back, this order mixes the syncs of all the times that it showed twice.
   syncs = own.sorted_by(sync => sync.time(foot))
-  contradictions(syncs, :for_gaps).map(jump => Span {
+  contradictions(syncs, :normal).map(jump => Span {
     low: syncs[max(jump.before - jump_margin, 0)].time(foot),
     high: syncs[min(jump.after + jump_margin, syncs.size - 1)].time(foot),
   })
@@ -345,7 +346,7 @@ pub spec fn Instant.shoe(self, foot: Foot) -> Int {
   if foot == :left { @left } else { @right }
 }
 
-// No clock jumps, and no two drift apart by more than 100 parts per million, or 1,000 for paces.
+// No clock jumps, and no two drift apart by more than 100 parts per million, or 1,000 if extreme.
 pub spec fn all_keep_time(instants: [Instant], drift: Drift) -> Bool {
   every a in instants, b in instants {
     keep_time(b.right - a.right, b.left - a.left, drift)
@@ -370,7 +371,7 @@ spec fn is_true(check: Check, foot: Foot, instants: [Instant]) -> Bool {
 }
 
 pub spec fn Clocks.are_true_to(self, instants: [Instant]) -> Bool {
-  all_keep_time(instants, :for_gaps)
+  all_keep_time(instants, :normal)
     and (every sync in @syncs { sync.is_among(instants) })
     and @left_jumps.is_empty()
     and @right_jumps.is_empty()

@@ -27,20 +27,20 @@ data Era { run: Int, sides: List<Size> }
 // Returns a division for each shoe and each way that shows a jump.
 fn divide(log: WalkLog) -> List<Division> {
   claim every instants: List<Instant> {
-    if all_keep_time(instants, :for_paces)
+    if all_keep_time(instants, :extreme)
         and are_true(log.left.checks, :left, instants)
         and are_true(log.right.checks, :right, instants) {
       result.is_empty()
     }
   }
 
-  (by_left, by_right) = syncs_of(log.left.checks, log.right.checks, :for_paces, [])
+  (by_left, by_right) = syncs_of(log.left.checks, log.right.checks, :extreme, [])
   divide_shoe(:left, log.left, by_left) + divide_shoe(:right, log.right, by_right)
 }
 
 fn divide_shoe(foot: Foot, shoe: ShoeLog, syncs: [Sync]) -> List<Division> {
   claim every instants: List<Instant> {
-    if all_keep_time(instants, :for_paces)
+    if all_keep_time(instants, :extreme)
         and are_true(shoe.checks, foot, instants)
         and (every sync in syncs { sync.is_among(instants) }) {
       result.is_empty()

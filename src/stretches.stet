@@ -14,14 +14,14 @@ type Stretches {
 
 fn Stretches.new(left: [Check], right: [Check]) -> Stretches {
   claim every instants: List<Instant> {
-    if all_keep_time(instants, :for_paces)
+    if all_keep_time(instants, :extreme)
         and are_true(left, :left, instants)
         and are_true(right, :right, instants) {
       result.show_no_jump()
     }
   }
 
-  (by_left, by_right) = syncs_of(left, right, :for_paces, [])
+  (by_left, by_right) = syncs_of(left, right, :extreme, [])
   Stretches {
     on_timeline: [
       cut(with_collector(left), jumps_within_runs(left), :left),
@@ -48,9 +48,9 @@ fn for_every_check(right: [Check], by_right: [Sync]) -> List<Sync> {
     }
 
     near = if is_anchor_ahead { run[run.size - 1] } else { run[0] }
-    then = carry(round_trip(near), anchor.right, anchor.left, :for_paces)
+    then = carry(round_trip(near), anchor.right, anchor.left, :extreme)
     for check in run {
-      left = carry(Span.around(check.answer, 0), Span.around(near.answer, 0), then, :for_paces)
+      left = carry(Span.around(check.answer, 0), Span.around(near.answer, 0), then, :extreme)
       syncs.push(Sync { left, right: round_trip(check), check })
     }
   }
@@ -89,8 +89,8 @@ fn cut(syncs: [Sync], jumps: [Jump], jumper: Foot) -> List<Stretch> {
     // The jump may have come just before the later check, or just after the earlier one.
     (latest, earliest) = match jumper {
       :left => (
-        carry(after.right, before.right, before.left, :for_paces),
-        carry(before.right, after.right, after.left, :for_paces),
+        carry(after.right, before.right, before.left, :extreme),
+        carry(before.right, after.right, after.left, :extreme),
       )
       :right => (after.left, before.left)
     }
@@ -105,16 +105,14 @@ fn cut(syncs: [Sync], jumps: [Jump], jumper: Foot) -> List<Stretch> {
 
 fn jumps_within_runs(checks: [Check]) -> List<Jump> {
   claim every instants: List<Instant>, foot: Foot {
-    if all_keep_time(instants, :for_paces) and are_true(checks, foot, instants) {
-      result.is_empty()
-    }
+    if all_keep_time(instants, :extreme) and are_true(checks, foot, instants) { result.is_empty() }
   }
 
   syncs = with_collector(checks)
 
   // The instants at which two checks were answered show that they could both be true.
   prove every instants: List<Instant>, foot: Foot {
-    if all_keep_time(instants, :for_paces) and are_true(checks, foot, instants) {
+    if all_keep_time(instants, :extreme) and are_true(checks, foot, instants) {
       every a in syncs, b in syncs {
         every then in instants, now in instants {
           if then.run == now.run
@@ -122,25 +120,24 @@ fn jumps_within_runs(checks: [Check]) -> List<Jump> {
               and a.right.has(then.collector)
               and b.left.has(now.shoe(foot))
               and b.right.has(now.collector) {
-            could_be_true(a, b, :for_paces)
+            could_be_true(a, b, :extreme)
           }
         }
       }
     }
   }
 
-  contradictions(syncs, :for_paces)
-    .filter(jump => checks[jump.before].run == checks[jump.after].run)
+  contradictions(syncs, :extreme).filter(jump => checks[jump.before].run == checks[jump.after].run)
 }
 
 fn jumps_across_runs(syncs: [Sync]) -> List<Jump> {
   claim every instants: List<Instant> {
-    if all_keep_time(instants, :for_paces) and (every sync in syncs { sync.is_among(instants) }) {
+    if all_keep_time(instants, :extreme) and (every sync in syncs { sync.is_among(instants) }) {
       result.is_empty()
     }
   }
 
-  contradictions(syncs, :for_paces)
+  contradictions(syncs, :extreme)
     .filter(jump => syncs[jump.before].check.run != syncs[jump.after].check.run)
 }
 

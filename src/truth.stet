@@ -17,7 +17,7 @@ pub spec fn TrueWalk.contacts(self, foot: Foot) -> [TrueContact] {
 
 // The shoes are honest, though any of their reports may be lost.
 pub spec fn TrueWalk.is_told_by(self, log: WalkLog) -> Bool {
-  clocks.all_keep_time(@instants, :for_gaps)
+  clocks.all_keep_time(@instants, :normal)
     and clocks.are_true(log.left.checks, :left, @instants)
     and clocks.are_true(log.right.checks, :right, @instants)
     and @is_sensed_as(:left, log.left.contacts)

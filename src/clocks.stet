@@ -1,7 +1,7 @@
 // Relates the two shoes' clocks. The shoes never talk to each other, so each is compared with the
 // collector's clock, which then cancels out. Nothing assumes that a datagram's two trips take
 // equally long, so a slow network widens the uncertainty and can't move a span off the truth.
-part sides, stretches
+part comparisons, disputes, sides, stretches
 
 import ./reports { Check, Foot, Reading, ShoeLog, Split, WalkLog }
 import ./spans { Span }
@@ -20,9 +20,6 @@ pub const rounding = 2
 // A reading is placed by this many syncs on each side of it, so that a slow check does no harm.
 const reach = 8
 
-// A jump also puts this many of the shoe's checks in doubt, beyond the two that show it.
-const jump_margin = 3
-
 // What the two shoes' clocks showed as a check of either one was answered.
 data Sync {
   left: Span,
@@ -31,14 +28,9 @@ data Sync {
   sides: List<Size> = [],  // the check's side in each division
 }
 
-// The places of two syncs that contradict each other.
-data Jump { before: Size, after: Size }
-
 pub type Clocks {
-  syncs: List<Sync>,       // in the order of the right shoe's clock
-  is_steady: List<Bool>,   // for each place among the syncs, whether those around it agree
-  left_jumps: List<Span>,  // the times around each jump, in order, by that shoe's own clock
-  right_jumps: List<Span>,
+  syncs: List<Sync>,  // in the order of the right shoe's clock
+  disputes: Disputes,
   stretches: Stretches,
   divisions: List<Division>,
 }
@@ -73,12 +65,9 @@ pub fn Clocks.new(log: WalkLog) -> Clocks {
   (by_left, by_right) = syncs_of(log.left.checks, log.right.checks, :normal, divisions)
   var syncs = by_left + by_right
   syncs.sort_by_int(sync => sync.right.middle())
-  is_steady = List.filled_by(syncs.size + 1, place => all_agree(around(syncs, place)))
   Clocks {
+    disputes: Disputes(syncs, by_left, by_right),
     syncs,
-    is_steady,
-    left_jumps: find_jumps(by_left, :left),
-    right_jumps: find_jumps(by_right, :right),
     stretches: Stretches(log.left.checks, log.right.checks),
     divisions,
   }
@@ -99,9 +88,9 @@ pub fn Clocks.to_left(self, reading: Span) -> Span? {
   claim @are_compared() or result is none
 
   place = @syncs.partition_point(sync => sync.right.middle() <= reading.middle())
-  if not @is_steady[place] or is_near_jump(@right_jumps, reading) { return none }
+  if not @disputes.is_agreed[place] or is_disputed(@disputes.by_right, reading) { return none }
   found = try narrowest(carry_by_each(reading, around(@syncs, place), @divisions))
-  if is_near_jump(@left_jumps, found) { none } else { found }
+  if is_disputed(@disputes.by_left, found) { none } else { found }
 }
 
 // Returns where each sync puts the right clock's reading, unless that's across a jump.
@@ -185,22 +174,23 @@ fn syncs_of(
   claim if result.0.size + result.1.size > 0 { share_a_run(left, right) }
   claim if divisions.is_empty() and share_a_run(left, right) { result.0.size > 0 }
 
-  by_right = paired(right, left, drift, divisions).map(sync => sync.swapped())
-  (paired(left, right, drift, divisions), by_right)
+  (syncs_by(:left, left, right, drift, divisions), syncs_by(:right, right, left, drift, divisions))
 }
 
-// Returns a sync for each check, with the shoe's own clock as its left one. A check is left out if
-// the other shoe made none in the same era.
-fn paired(own: [Check], other: [Check], drift: Drift, divisions: [Division]) -> List<Sync> {
-  claim every instants: List<Instant>, foot: Foot {
+// Returns a sync for each of this foot's checks. A check is left out if the other shoe made none in
+// the same era.
+fn syncs_by(
+  foot: Foot,
+  own: [Check],
+  other: [Check],
+  drift: Drift,
+  divisions: [Division],
+) -> List<Sync> {
+  claim every instants: List<Instant> {
     if all_keep_time(instants, drift)
         and are_true(own, foot, instants)
         and are_true(other, foot.other(), instants) {
-      every sync in result {
-        any then in instants {
-          sync.left.has(then.shoe(foot)) and sync.right.has(then.shoe(foot.other()))
-        }
-      }
+      every sync in result { sync.is_among(instants) }
     }
   }
 
@@ -221,8 +211,9 @@ fn paired(own: [Check], other: [Check], drift: Drift, divisions: [Division]) -> 
     era = try era_of(check, divisions)
     partner = try nearest(try others_by_era.get(era), check.answer)
     prove other.has(partner) and partner.run == check.run
-    right = shoe_time_at(check.answer, partner, drift)
-    Sync { left: round_trip(check), right, check, sides: era.sides }
+    (sender, reference) = (round_trip(check), shoe_time_at(check.answer, partner, drift))
+    (left, right) = if foot == :left { (sender, reference) } else { (reference, sender) }
+    Sync { left, right, check, sides: era.sides }
   })
 }
 
@@ -252,89 +243,13 @@ fn around(syncs: [Sync], place: Int) -> [Sync] {
   syncs[max(place - reach, 0)..min(place + reach, syncs.size)]
 }
 
-fn all_agree(syncs: [Sync]) -> Bool {
-  claim every instants: List<Instant> {
-    if all_keep_time(instants, :normal) and (every sync in syncs { sync.is_among(instants) }) {
-      result
-    }
-  }
-
-  syncs.all(
-    a => syncs.all(b => carry(b.right, a.right, a.left, :normal).overlap(b.left) is not none)
-  )
+fn Sync.shoe(self, foot: Foot) -> Span {
+  if foot == :left { @left } else { @right }
 }
 
-// ## Jumps
-
-// Takes the syncs of one shoe's checks. If two contradict each other, its clock may have jumped at
-// any time between them. The nearest syncs can hide that, when they're slow, or are the other
-// shoe's and all rest on one check of this shoe.
-fn find_jumps(own: [Sync], foot: Foot) -> List<Span> {
-  claim every instants: List<Instant> {
-    if all_keep_time(instants, :normal) and (every sync in own { sync.is_among(instants) }) {
-      result.is_empty()
-    }
-  }
-
-  // If the clock went back, this order mixes the syncs of all the times that it showed twice.
-  syncs = own.sorted_by(sync => sync.time(foot))
-  contradictions(syncs, :normal).map(jump => Span {
-    low: syncs[max(jump.before - jump_margin, 0)].time(foot),
-    high: syncs[min(jump.after + jump_margin, syncs.size - 1)].time(foot),
-  })
-}
-
-// Follows the syncs in the order given, and starts afresh at each that contradicts an earlier one.
-fn contradictions(syncs: [Sync], drift: Drift) -> List<Jump> {
-  claim every jump in result {
-    jump.before < jump.after < syncs.size
-      and not could_be_true(syncs[jump.before], syncs[jump.after], drift)
-  }
-
-  var jumps = List<Jump>()
-
-  // Of the syncs since the last jump, these bound the left clock's lead most tightly.
-  var floor = syncs.first() else return jumps
-  var ceiling = floor
-  for at, sync in syncs {
-    if agree(floor, sync, drift) and agree(ceiling, sync, drift) {
-      if sync.lead().low >= floor.lead_at(sync, drift).low { floor = sync }
-      if sync.lead().high <= ceiling.lead_at(sync, drift).high { ceiling = sync }
-      continue
-    }
-
-    before = syncs[..at].find_last_where(earlier => not agree(earlier, sync, drift))
-      else panic("the floor or the ceiling disagrees")
-    jumps.push(Jump { before, after: at })
-    floor = sync
-    ceiling = sync
-  }
-
-  jumps
-}
-
-fn agree(a: Sync, b: Sync, drift: Drift) -> Bool {
-  claim if could_be_true(a, b, drift) { result }
-
-  carry(b.right, a.right, a.left, drift).overlap(b.left) is not none
-    and carry(a.right, b.right, b.left, drift).overlap(a.left) is not none
-}
-
-fn is_near_jump(jumps: [Span], reading: Span) -> Bool {
-  time = reading.middle()
-  jumps.get(jumps.partition_point(jump => jump.high < time)) is some(next) and next.low <= time
-}
-
-fn Sync.time(self, foot: Foot) -> Int {
-  if foot == :left { @left.middle() } else { @right.middle() }
-}
-
-// Returns how far the left clock was ahead of the right.
-fn Sync.lead(self) -> Span { @left.minus(@right) }
-
-// Returns what the lead could have drifted to by the time of another sync.
-fn Sync.lead_at(self, other: Sync, drift: Drift) -> Span {
-  @lead().minus(Span.around(0, drift.most_in(other.time(:right) - @time(:right))))
+// Compares this foot's clock with the other shoe's.
+fn Sync.comparison(self, foot: Foot) -> Comparison {
+  Comparison { clock: @shoe(foot), reference: @shoe(foot.other()) }
 }
 
 // ## What the clocks really showed
@@ -373,22 +288,9 @@ spec fn is_true(check: Check, foot: Foot, instants: [Instant]) -> Bool {
 pub spec fn Clocks.are_true_to(self, instants: [Instant]) -> Bool {
   all_keep_time(instants, :normal)
     and (every sync in @syncs { sync.is_among(instants) })
-    and @left_jumps.is_empty()
-    and @right_jumps.is_empty()
+    and @disputes.are_none()
     and @stretches.show_no_jump()
     and @divisions.is_empty()
-    and every is_steady in @is_steady { is_steady }
-}
-
-// Two good clocks could have given both syncs.
-spec fn could_be_true(a: Sync, b: Sync, drift: Drift) -> Bool {
-  any left_then: Int, right_then: Int, left_now: Int, right_now: Int {
-    a.left.has(left_then)
-      and a.right.has(right_then)
-      and b.left.has(left_now)
-      and b.right.has(right_now)
-      and keep_time(right_now - right_then, left_now - left_then, drift)
-  }
 }
 
 spec fn Sync.is_among(self, instants: [Instant]) -> Bool {

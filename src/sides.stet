@@ -50,17 +50,21 @@ fn divide_shoe(foot: Foot, shoe: ShoeLog, syncs: [Sync]) -> List<Division> {
   var found = List<Division>()
   within_runs = jumps_within_runs(shoe.checks)
   if not within_runs.is_empty() {
-    found.push(Division(foot, with_collector(shoe.checks), within_runs, :left, ends_if_back(shoe)))
+    stretches = cut_jumping(with_collector(shoe.checks), within_runs)
+    found.push(Division(foot, shoe.checks, within_runs, stretches, ends_if_back(shoe)))
   }
 
   across_runs = jumps_across_runs(syncs)
   if not across_runs.is_empty() {
-    own_first = syncs.map(sync => if foot == :left { sync } else { sync.swapped() })
-
     // One clock going back looks just like the other going ahead, except in the contacts.
     ends = ends_if_back(shoe)
-    jumper: Foot = if ends is none { :right } else { :left }
-    found.push(Division(foot, own_first, across_runs, jumper, ends))
+    stretches = if ends is none {
+      cut_steady(syncs.map(sync => sync.shoe(foot)), across_runs)
+    } else {
+      cut_jumping(syncs.map(sync => sync.comparison(foot)), across_runs)
+    }
+
+    found.push(Division(foot, syncs.map(sync => sync.check), across_runs, stretches, ends))
   }
 
   found
@@ -74,15 +78,14 @@ fn ends_if_back(shoe: ShoeLog) -> Stretch? {
   Stretch { from: contacts[0].touchdown, to: contacts[contacts.size - 1].liftoff }
 }
 
-// The syncs have this shoe's clock as their left one, and `jumper` is as for `cut`.
+// The stretches are by this shoe's clock.
 fn Division.new(
   foot: Foot,
-  syncs: [Sync],
-  jumps: [Jump],
-  jumper: Foot,
+  checks: [Check],
+  jumps: [Contradiction],
+  take stretches: List<Stretch>,
   ends: Stretch?,
 ) -> Division {
-  var stretches = cut(syncs, jumps, jumper)
   if ends is some(walked) {
     stretches[0].from = min(stretches[0].from, walked.from)
     stretches[jumps.size].to = max(stretches[jumps.size].to, walked.to)
@@ -93,15 +96,15 @@ fn Division.new(
     first = jumps.get(side - 1)?.after
     last = jumps.get(side)?.before
     checked = Stretch {
-      from: first.map(at => syncs[at].left.high) else Int.min_value(),
-      to: last.map(at => syncs[at].left.low) else Int.max_value(),
+      from: first.map(at => checks[at].received) else Int.min_value(),
+      to: last.map(at => checks[at].sent) else Int.max_value(),
     }
 
     var low = stretch.from, high = stretch.to
-    for at in (first else 0)..=(last else (syncs.size - 1)) {
-      low = min(low, syncs[at].left.low)
-      high = max(high, syncs[at].left.high)
-      Check { run, answer, .. } = syncs[at].check
+    for at in (first else 0)..=(last else (checks.size - 1)) {
+      low = min(low, checks[at].sent)
+      high = max(high, checks[at].received)
+      Check { run, answer, .. } = checks[at]
       marks.push(Mark { run, answer, side, follows_jump: first == at, precedes_jump: last == at })
     }
 
@@ -174,5 +177,3 @@ fn Division.count_showing(self, low: Int, high: Int) -> Int {
   @shown_from.partition_point(time => time <= high)
     - @shown_until.partition_point(time => time < low)
 }
-
-fn Sync.swapped(self) -> Sync { Sync { ..self, left: @right, right: @left } }

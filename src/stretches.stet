@@ -24,24 +24,25 @@ fn Stretches.new(left: [Check], right: [Check]) -> Stretches {
   (by_left, by_right) = syncs_of(left, right, :extreme, [])
   Stretches {
     on_timeline: [
-      cut(with_collector(left), jumps_within_runs(left), :left),
-      cut(by_left, jumps_across_runs(by_left), :left),
-      cut(for_every_check(right, by_right), jumps_within_runs(right), :right),
-      cut(by_right, jumps_across_runs(by_right), :right),
+      cut_jumping(with_collector(left), jumps_within_runs(left)),
+      cut_jumping(by_left.map(sync => sync.comparison(:left)), jumps_across_runs(by_left)),
+      cut_steady(left_times_of(right, by_right), jumps_within_runs(right)),
+      cut_steady(by_right.map(sync => sync.left), jumps_across_runs(by_right)),
     ],
-    on_right_clock: cut(with_collector(right), jumps_within_runs(right), :left),
+    on_right_clock: cut_jumping(with_collector(right), jumps_within_runs(right)),
   }
 }
 
-// Returns a sync for each of the right shoe's checks, if any has one. A run in which the left shoe
-// made no check is tied to another by the right clock, and then followed by the collector's.
-fn for_every_check(right: [Check], by_right: [Sync]) -> List<Sync> {
+// Returns what the left clock showed at each of the right shoe's checks, if any has a sync. A run
+// in which the left shoe made no check is tied to another by the right clock, and then followed by
+// the collector's.
+fn left_times_of(right: [Check], by_right: [Sync]) -> List<Span> {
   var anchor = by_right.first() else return []
   known = Map.of(by_right, sync => (sync.check, sync))
-  var syncs = List<Sync>(), is_anchor_ahead = true
+  var times = List<Span>(), is_anchor_ahead = true
   for run in right.chunks_by(check => check.run) {
     if known.get(run[run.size - 1]) is some(last) {
-      syncs.extend(run.filter_map(check => known.get(check)))
+      times.extend(run.filter_map(check => known.get(check)?.left))
       anchor = last
       is_anchor_ahead = false
       continue
@@ -50,12 +51,11 @@ fn for_every_check(right: [Check], by_right: [Sync]) -> List<Sync> {
     near = if is_anchor_ahead { run[run.size - 1] } else { run[0] }
     then = carry(round_trip(near), anchor.right, anchor.left, :extreme)
     for check in run {
-      left = carry(Span.around(check.answer, 0), Span.around(near.answer, 0), then, :extreme)
-      syncs.push(Sync { left, right: round_trip(check), check })
+      times.push(carry(Span.around(check.answer, 0), Span.around(near.answer, 0), then, :extreme))
     }
   }
 
-  syncs
+  times
 }
 
 // The split is this foot's, and runs from `from` until `to` on the timeline.
@@ -77,49 +77,48 @@ fn touches_two(stretches: [Stretch], from: Int, to: Int) -> Bool {
   stretches.count(stretch => stretch.from <= to and from <= stretch.to) >= 2
 }
 
-// Returns stretches of the syncs' left clock. `jumper` is the side of the syncs that's suspected.
-fn cut(syncs: [Sync], jumps: [Jump], jumper: Foot) -> List<Stretch> {
+// Returns each side's stretch on a clock that kept time while another jumped. It showed `times` at
+// the checks. A jump may have come just before the later of its checks, or just after the earlier.
+fn cut_steady(times: [Span], jumps: [Contradiction]) -> List<Stretch> {
   claim result.size <= jumps.size + 1
 
-  first = syncs.first() else return []
-  var stretches = List<Stretch>(), from = first.left.low
-  for jump in jumps {
-    (before, after) = (syncs[jump.before], syncs[jump.after])
+  if times.is_empty() { return [] }
+  List.filled_by(jumps.size + 1, side => Stretch {
+    from: times[jumps.get(side - 1)?.before else 0].low,
+    to: times[jumps.get(side)?.after else (times.size - 1)].high,
+  })
+}
 
-    // The jump may have come just before the later check, or just after the earlier one.
-    (latest, earliest) = match jumper {
-      :left => (
-        carry(after.right, before.right, before.left, :extreme),
-        carry(before.right, after.right, after.left, :extreme),
-      )
-      :right => (after.left, before.left)
-    }
-
-    stretches.push(Stretch { from, to: latest.high })
-    from = earliest.low
+// Returns each side's stretch on the clock that jumped. Its times across a jump are of no use, so
+// the reference shows how far it could have got.
+fn cut_jumping(compared: [Comparison], jumps: [Contradiction]) -> List<Stretch> {
+  var stretches = cut_steady(compared.map(comparison => comparison.clock), jumps)
+  for side, jump in jumps {
+    (before, after) = (compared[jump.before], compared[jump.after])
+    stretches[side].to = before.clock_at(after, :extreme).high
+    stretches[side + 1].from = after.clock_at(before, :extreme).low
   }
 
-  stretches.push(Stretch { from, to: syncs[syncs.size - 1].left.high })
   stretches
 }
 
-fn jumps_within_runs(checks: [Check]) -> List<Jump> {
+fn jumps_within_runs(checks: [Check]) -> List<Contradiction> {
   claim every instants: List<Instant>, foot: Foot {
     if all_keep_time(instants, :extreme) and are_true(checks, foot, instants) { result.is_empty() }
   }
 
-  syncs = with_collector(checks)
+  compared = with_collector(checks)
 
   // The instants at which two checks were answered show that they could both be true.
   prove every instants: List<Instant>, foot: Foot {
     if all_keep_time(instants, :extreme) and are_true(checks, foot, instants) {
-      every a in syncs, b in syncs {
+      every a in compared, b in compared {
         every then in instants, now in instants {
           if then.run == now.run
-              and a.left.has(then.shoe(foot))
-              and a.right.has(then.collector)
-              and b.left.has(now.shoe(foot))
-              and b.right.has(now.collector) {
+              and a.clock.has(then.shoe(foot))
+              and a.reference.has(then.collector)
+              and b.clock.has(now.shoe(foot))
+              and b.reference.has(now.collector) {
             could_be_true(a, b, :extreme)
           }
         }
@@ -127,23 +126,26 @@ fn jumps_within_runs(checks: [Check]) -> List<Jump> {
     }
   }
 
-  contradictions(syncs, :extreme).filter(jump => checks[jump.before].run == checks[jump.after].run)
+  contradictions(compared, :extreme)
+    .filter(jump => checks[jump.before].run == checks[jump.after].run)
 }
 
-fn jumps_across_runs(syncs: [Sync]) -> List<Jump> {
+fn jumps_across_runs(syncs: [Sync]) -> List<Contradiction> {
   claim every instants: List<Instant> {
     if all_keep_time(instants, :extreme) and (every sync in syncs { sync.is_among(instants) }) {
       result.is_empty()
     }
   }
 
-  contradictions(syncs, :extreme)
+  contradictions_among(syncs, :extreme)
     .filter(jump => syncs[jump.before].check.run != syncs[jump.after].check.run)
 }
 
-// In these syncs, the shoe's clock stands for the left one and the collector's for the right.
-fn with_collector(checks: [Check]) -> List<Sync> {
-  checks.map(check => Sync { left: round_trip(check), right: Span.around(check.answer, 0), check })
+fn with_collector(checks: [Check]) -> List<Comparison> {
+  checks.map(check => Comparison {
+    clock: round_trip(check),
+    reference: Span.around(check.answer, 0),
+  })
 }
 
 spec fn Stretches.show_no_jump(self) -> Bool {

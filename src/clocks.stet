@@ -1,9 +1,9 @@
 // Relates the two shoes' clocks. The shoes never talk to each other, so each is compared with the
 // collector's clock, which then cancels out. Nothing assumes that a datagram's two trips take
 // equally long, so a slow network widens the uncertainty and can't move a span off the truth.
-part comparisons, disputes, sides, stretches
+part comparisons, disputes, jumps
 
-import ./reports { Check, Foot, Reading, ShoeLog, Split, WalkLog }
+import ./reports { Check, Contact, Foot, Reading, ShoeLog, Split, WalkLog }
 import ./spans { Span }
 
 // Two clocks may drift apart by one microsecond in each period. Every uncertainty allows for normal
@@ -25,14 +25,13 @@ data Sync {
   left: Span,
   right: Span,
   check: Check,
-  sides: List<Size> = [],  // the check's side in each division
+  sides: List<Size>,  // the check's side in each division
 }
 
 pub type Clocks {
   syncs: List<Sync>,  // in the order of the right shoe's clock
   disputes: Disputes,
-  stretches: Stretches,
-  divisions: List<Division>,
+  divisions: List<Division>,  // the jumps that are revealed
 }
 
 pub fn Clocks.new(log: WalkLog) -> Clocks {
@@ -45,13 +44,13 @@ pub fn Clocks.new(log: WalkLog) -> Clocks {
     }
   }
 
-  // Clocks that keep within 1,000 parts per million show no jump that would spoil a pace, or that
-  // would keep two checks from being compared.
+  // Clocks that keep within 1,000 parts per million reveal no jump. So none spoils a pace, or keeps
+  // two checks from being compared.
   claim every instants: List<Instant> {
     if all_keep_time(instants, :extreme)
         and are_true(log.left.checks, :left, instants)
         and are_true(log.right.checks, :right, instants) {
-      result.stretches.show_no_jump() and result.divisions.is_empty()
+      result.divisions.is_empty()
     }
   }
 
@@ -65,12 +64,7 @@ pub fn Clocks.new(log: WalkLog) -> Clocks {
   (by_left, by_right) = syncs_of(log.left.checks, log.right.checks, :normal, divisions)
   var syncs = by_left + by_right
   syncs.sort_by_int(sync => sync.right.middle())
-  Clocks {
-    disputes: Disputes(syncs, by_left, by_right),
-    syncs,
-    stretches: Stretches(log.left.checks, log.right.checks),
-    divisions,
-  }
+  Clocks { disputes: Disputes(syncs, by_left, by_right), syncs, divisions }
 }
 
 // Returns what the left shoe's clock showed when the right one showed `reading`. That's none if
@@ -178,7 +172,7 @@ fn syncs_of(
 }
 
 // Returns a sync for each of this foot's checks. A check is left out if the other shoe made none in
-// the same era.
+// the same run, on the same side of every jump.
 fn syncs_by(
   foot: Foot,
   own: [Check],
@@ -200,20 +194,22 @@ fn syncs_by(
 
   claim if divisions.is_empty() and share_a_run(own, other) { result.size > 0 }
 
-  others_by_era = other.sorted_by(check => check.answer).group_by(check => era_of(check, divisions))
-  prove every era, group in others_by_era {
-    every check in group { era_of(check, divisions) == era and other.has(check) }
+  groups = other
+    .sorted_by(check => check.answer)
+    .group_by(check => (check.run, sides_of(check, divisions)))
+  prove every key, group in groups {
+    every check in group { check.run == key.0 and other.has(check) }
   }
 
-  prove every check in other { others_by_era.has(era_of(check, divisions)) }
+  prove every check in other { groups.has((check.run, sides_of(check, divisions))) }
 
   own.filter_map(check => {
-    era = try era_of(check, divisions)
-    partner = try nearest(try others_by_era.get(era), check.answer)
+    sides = try sides_of(check, divisions)
+    partner = try nearest(try groups.get((check.run, some(sides))), check.answer)
     prove other.has(partner) and partner.run == check.run
     (sender, reference) = (round_trip(check), shoe_time_at(check.answer, partner, drift))
     (left, right) = if foot == :left { (sender, reference) } else { (reference, sender) }
-    Sync { left, right, check, sides: era.sides }
+    Sync { left, right, check, sides }
   })
 }
 
@@ -289,7 +285,6 @@ pub spec fn Clocks.are_true_to(self, instants: [Instant]) -> Bool {
   all_keep_time(instants, :normal)
     and (every sync in @syncs { sync.is_among(instants) })
     and @disputes.are_none()
-    and @stretches.show_no_jump()
     and @divisions.is_empty()
 }
 

@@ -130,9 +130,7 @@ fn place_one(clocks: Clocks, foot: Foot, report: Contact?) -> Footfall {
   liftoff = on_timeline(clocks, foot, contact.liftoff) else return :untimed
 
   // Every gap takes a right contact, and a long one may last from one side of a jump to the other.
-  if foot == :right
-      and (clocks.has_jump_between(:right, contact.touchdown, contact.liftoff)
-        or clocks.has_jump_between(:left, touchdown.low, liftoff.high)) {
+  if foot == :right and clocks.may_have_jumped_in_contact(contact, touchdown.low, liftoff.high) {
     return :untimed
   }
 

@@ -206,7 +206,7 @@ fn empty_laps(log: WalkLog, clocks: Clocks, stopped_time: StoppedTime) -> List<L
       to = footfalls.best_time(clocks, foot, split.end) else continue
       if numbers.add(number) {
         stopped = stopped_time.between(from, to)
-        is_spoiled = clocks.may_have_jumped(foot, split, from, to)
+        is_spoiled = clocks.may_have_jumped_in_lap(foot, split, from, to)
         pace = if is_spoiled { none } else { pace_of(split, to - from, stopped) }
         laps.push(Lap { number, start, end, meters: split.meters, pace, stopped })
       }
@@ -255,7 +255,13 @@ spec fn Lap.is_reported(self, log: WalkLog, clocks: Clocks, stopped: StoppedTime
         and footfalls.on_timeline(clocks, foot, split.end)?.middle() == @end
         and footfalls.best_time(clocks, foot, split.start) is some(from)
         and footfalls.best_time(clocks, foot, split.end) is some(to)
-        and @is_timed_by(split, from, to, stopped, clocks.may_have_jumped(foot, split, from, to))
+        and @is_timed_by(
+          split,
+          from,
+          to,
+          stopped,
+          clocks.may_have_jumped_in_lap(foot, split, from, to),
+        )
     }
   }
 }

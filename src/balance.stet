@@ -1,5 +1,5 @@
 // Decides whether one leg's gaps are longer than the other's.
-import ./laps { Analysis }
+import ./analysis { Analysis }
 import ./reports { Foot }
 import ./spans { Span }
 import ./strides { Stride }

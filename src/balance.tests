@@ -1,4 +1,4 @@
-import ./laps
+import ./analysis { analyze }
 import ./verdicts { Limit, Verdict }
 import ./simulator { Delay, GapMs, Rate, Workout }
 
@@ -85,7 +85,7 @@ fn walked(gaps: [Int], delays: [Int], rates: [Int] = [0, 0]) -> List<Stride> {
   var workout = Workout.with_shoes(delays, rates)
   workout.step_time = 300_000  // This leaves room for a gap of 250 ms.
   for step in 0..240 { workout.walk(1, gaps[step % gaps.size]) }
-  laps.analyze(workout.log()).strides
+  analyze(workout.log()).strides
 }
 
 fn lead_in_table(strides: [Stride]) -> Int? {

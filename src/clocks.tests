@@ -1,5 +1,5 @@
+import ./analysis { analyze }
 import ./figures
-import ./laps
 import ./readouts { finding, lap_rows }
 import ./reports { Contact, ShoeLog, Split, WalkLog }
 import ./runs
@@ -98,7 +98,7 @@ fn grounded_walk(seconds: Int) -> Workout {
   workout
 }
 
-fn flights(log: WalkLog) -> Int { Tally.of(laps.analyze(log).strides).airborne }
+fn flights(log: WalkLog) -> Int { Tally.of(analyze(log).strides).airborne }
 
 test "a clock that jumps while its checks are being lost puts nobody in the air" {
   var workout = grounded_walk(400)
@@ -149,7 +149,7 @@ test "a jump between good checks puts nobody in the air, however the checks are 
   setback = if is_silent { min(size, 15 * second) } else { size }
   workout.jump_between_contacts(foot, seconds, each(size, -setback, 60_000, -60_000))
 
-  strides = laps.analyze(workout.log()).strides
+  strides = analyze(workout.log()).strides
   expect Tally.of(strides).airborne == 0
 
   // The clocks are trusted again by the end.
@@ -159,7 +159,7 @@ test "a jump between good checks puts nobody in the air, however the checks are 
 // ## The pace of a lap with a jump
 
 // A lap with no pace has 0.
-fn paces(log: WalkLog) -> List<Int> { laps.analyze(log).laps.map(lap => lap.pace else 0) }
+fn paces(log: WalkLog) -> List<Int> { analyze(log).laps.map(lap => lap.pace else 0) }
 
 test "a clock's jump gives no false pace and no false fatigue" {
   var workout = shoes_from_1000()
@@ -169,7 +169,7 @@ test "a clock's jump gives no false pace and no false fatigue" {
   log = workout.log()
   expect paces(log) == [300, 250, 0, 250]
 
-  report = summary.page(laps.analyze(log))
+  report = summary.page(analyze(log))
   expect report.contains("Pace:      Lifting starts at 4:10-4:14 /km (99% airborne).\n")
   expect report.contains("Fatigue:   At the same pace, gaps are no different in the 2nd half.\n")
 }
@@ -228,7 +228,7 @@ test "a lap has no pace if a clock jumps in it, and has its own if the checks ru
 
   // A lap can't be cleared if it has times that a clock may have shown twice.
   margin = second + if moved < 0 or culprit is :during_restart(_) { size } else { 0 }
-  found = laps.analyze(workout.log([laps_from])).laps
+  found = analyze(workout.log([laps_from])).laps
   expect laps_from == :right or found.size == 5
   for lap in found {
     (start, end) = ((120 * lap.number - 119) * second, (120 * lap.number + 1) * second)
@@ -279,14 +279,14 @@ test "a clock that goes back to before the walk doesn't cost the other laps thei
 test "a right-shoe lap has no pace if the left clock goes back by more than its length" {
   var workout = five_laps()
   workout.jump_between_contacts(:left, 300, -900 * second)
-  found = laps.analyze(workout.log(laps_from: [:right])).laps
+  found = analyze(workout.log(laps_from: [:right])).laps
   expect found.filter(lap => lap.pace is none).map(lap => lap.number) == [3]
 }
 
 test "a right-shoe lap with an end near a jump isn't listed" {
   var workout = five_laps()
   workout.jump_between_contacts(:right, 243, 20 * second)
-  expect laps.analyze(workout.log(laps_from: [:right])).laps.map(lap => lap.number) == [1, 4, 5]
+  expect analyze(workout.log(laps_from: [:right])).laps.map(lap => lap.number) == [1, 4, 5]
 }
 
 test "a right clock that jumps far ahead during a restart costs the laps within that of it" {
@@ -312,7 +312,7 @@ test "a shoe that's 200 parts per million off leaves the paces, but no verdicts"
   workout.right.clock.rate = 200
   workout.fast_lap()
   expect paces(workout.log()) == [250]
-  expect laps.analyze(workout.log()).strides.all(stride => stride.verdict == :undecided(:no_clock))
+  expect analyze(workout.log()).strides.all(stride => stride.verdict == :undecided(:no_clock))
 }
 
 test "between checks that are 5 seconds apart, a jump of 5 ms passes for drift" {
@@ -360,12 +360,12 @@ test "a check from before a jump decides no stride after it" {
     },
   }
 
-  expect laps.analyze(log).strides.first_where(stride => stride.foot == :left)?.verdict
+  expect analyze(log).strides.first_where(stride => stride.foot == :left)?.verdict
     == Verdict.undecided(:no_clock)
 }
 
 fn expect_nothing_false(log: WalkLog, lap_with_jump: Int) {
-  analysis = laps.analyze(log)
+  analysis = analyze(log)
   expect flights(log) == 0 and runs.find(analysis.strides).is_empty()
   expect finding(log, "Leg:") == "No stride was called airborne."
   expect finding(log, "Balance:") == "Neither leg's gaps stand out."
@@ -401,7 +401,7 @@ test "a jump is heeded though the other clock makes the same one, and costs no s
   workout.left.clock.jumps = [ClockJump { at: 151 * second, size: 100_000 }]
   workout.right.clock.jumps = [ClockJump { at: 159 * second, size: 100_000 }]
   expect_nothing_false(workout.log(), lap_with_jump: 2)
-  for stride in laps.analyze(workout.log()).strides[..1_199] {
+  for stride in analyze(workout.log()).strides[..1_199] {
     lifted = workout.contacts[simulator.step_of(stride)].liftoff
     expect stride.verdict is :grounded(_) or 100 * second <= lifted <= 220 * second
   }
@@ -410,12 +410,12 @@ test "a jump is heeded though the other clock makes the same one, and costs no s
 test "a collector's clock that's 500 parts per million fast costs no stride its verdict" {
   var workout = Workout.steady(300)
   workout.collector.rate = 500
-  expect Tally.of(laps.analyze(workout.log()).strides).grounded == 1_199
+  expect Tally.of(analyze(workout.log()).strides).grounded == 1_199
 }
 
 // Returns each verdict's name, for the strides that lift between these two true seconds.
 fn verdicts_between(workout: Workout, from: Int, to: Int) -> List<Text> {
-  lifted = laps.analyze(workout.log()).strides.filter(stride => {
+  lifted = analyze(workout.log()).strides.filter(stride => {
     from * second <= workout.contacts[simulator.step_of(stride)].liftoff < to * second
   })
 
@@ -545,7 +545,7 @@ test "no stride is decided across a jump that's revealed, whatever else is slow,
 
   log = workout.log()
   is_whole = Foot.all.all(foot => not log.shoe(foot).contacts.has(none))
-  for stride in laps.analyze(log).strides {
+  for stride in analyze(log).strides {
     lifted = workout.contacts[simulator.step_of(stride)].liftoff
     var from = 0, to = 999 * second  // the stride's side of the jumps
     for between in jumpers.filter_map(foot => workout.revealed(foot)) {
@@ -582,7 +582,7 @@ test "a revealed jump costs its lap the pace, whichever runs the other shoe chec
   workout.shoe(foot.other()).lose_checks(from, to)
   between = workout.revealed(foot) else return
 
-  for lap in laps.analyze(workout.log()).laps {
+  for lap in analyze(workout.log()).laps {
     (start, end) = ((100 * lap.number - 80) * second, (100 * lap.number + 20) * second)
     margin = second + if foot == :left { size } else { 0 }
     if start <= seconds * second < end {
@@ -595,7 +595,7 @@ test "a revealed jump costs its lap the pace, whichever runs the other shoe chec
 
 // Returns each lap's pace, and its counts of grounded, airborne and undecided strides.
 fn laps_shown(log: WalkLog) -> List<Text> {
-  lap_rows(laps.analyze(log)).map(row => "{row[2]} {row[4..7].join(" ")}")
+  lap_rows(analyze(log)).map(row => "{row[2]} {row[4..7].join(" ")}")
 }
 
 test "each of two jumps costs just its own lap, whether or not one clock makes both" {
@@ -618,6 +618,6 @@ test "a jump between two restarts is placed, though the other shoe made no check
   workout.right.clock.jumps = [ClockJump { at: 265 * second, size: 100_000 }]
   log = workout.log()
   expect paces(log) == [250, 250, 0, 250, 250, 250]
-  expect lap_rows(laps.analyze(log))[..6].map(row => row[4]).join(" ") == "318 0 0 0 399 400"
+  expect lap_rows(analyze(log))[..6].map(row => row[4]).join(" ") == "318 0 0 0 399 400"
   expect finding(log, "Undecided:") == "1282 no clock, 1 no report"
 }

@@ -7,8 +7,8 @@ import server/listener
 import server/rules
 import server/saved_state
 import server/store
+import ./analysis { Analysis, analyze }
 import ./figures { Terms }
-import ./laps { Analysis }
 import ./pages
 import ./reports { LapNumber, WalkName }
 import ./state { database, State }
@@ -119,7 +119,7 @@ fn run(command: Command) -> Text {
       log = store.read_state(database.state(), state => state.log(name)) else fail Rejection.missing
 
       // This runs on another thread, since a clock check that's kept waiting is less exact.
-      cores.compute(() => render(laps.analyze(log), page, limit)) else fail Rejection.busy
+      cores.compute(() => render(analyze(log), page, limit)) else fail Rejection.busy
     }
     :bad_limit => fail Rejection.bad_limit
     :delete(name) => {

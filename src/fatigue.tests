@@ -1,4 +1,5 @@
 import random
+import ./analysis { analyze }
 import ./laps { Pace }
 import ./readouts { finding, lap_rows }
 import ./reports { Foot, WalkLog }
@@ -10,7 +11,7 @@ import ./simulator { GapMs, lose_step, Rate, Workout }
 fn growth(plan: [(Int, Int)]) -> Int? {
   var workout = Workout.with_realistic_shoes()
   for (pace, gap) in plan { workout.lap_at(pace, gap, gap) }
-  micros = try Halves.of(laps.analyze(workout.log()).laps).gap_growth()
+  micros = try Halves.of(analyze(workout.log()).laps).gap_growth()
   (micros + 500).floor_div(1_000)
 }
 
@@ -52,7 +53,7 @@ test "a pace is weighted by the half that has fewer strides at it" {
 const no_move = "At the same pace, gaps are no different in the 2nd half."
 
 // Returns each lap's `gap ms`, as LAPS shows it.
-fn gaps_shown(log: WalkLog) -> List<Text> { lap_rows(laps.analyze(log)).map(row => row[8]) }
+fn gaps_shown(log: WalkLog) -> List<Text> { lap_rows(analyze(log)).map(row => row[8]) }
 
 fn with_slow_answers(back: Int) -> WalkLog {
   var workout = Workout.steady(800)
@@ -154,7 +155,7 @@ test "a change in gaps is found at its true size, however lopsided the checks tu
     for step in 0..1_600 by 5 { lose_step(edit log, step) }
   }
 
-  halves = Halves.of(laps.analyze(log).laps)
+  halves = Halves.of(analyze(log).laps)
   if (halves.first + halves.second).all(half => half.tally.complete.is_enough()) {
     expect halves.gap_growth() is some(micros) and (micros - 1_000 * change).abs() < 50
   }

@@ -1,5 +1,6 @@
 // How numbers, verdicts and reasons are written for the coach.
-import ./laps { Analysis, Pace }
+import ./analysis { Analysis }
+import ./laps { Pace }
 import ./paces { Band }
 import ./strides { Stride }
 import ./tallies { Sample }

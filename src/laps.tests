@@ -1,4 +1,6 @@
+import ./analysis { analyze }
 import ./readouts { lap_rows }
+import ./reports { Contact }
 import ./simulator { Rate, second, Workout }
 
 fn three_laps() -> WalkLog {

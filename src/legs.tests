@@ -1,4 +1,4 @@
-import ./laps
+import ./analysis { analyze }
 import ./tallies { Tally }
 import ./simulator { SimulatedShoe, Workout }
 
@@ -20,7 +20,7 @@ test "a lopsided network doesn't make an even walker look lame" {
   var workout = Workout.with_realistic_shoes()
   workout.right = SimulatedShoe { out: 15_000 }
   workout.lap_at(250, 10, 10)
-  all = laps.analyze(workout.log()).strides
+  all = analyze(workout.log()).strides
   left = Tally.of(tallies.of_leg(all, :left)).complete
   right = Tally.of(tallies.of_leg(all, :right)).complete
 

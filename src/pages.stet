@@ -1,8 +1,9 @@
 // The tables that the coach reads. Every line of a page ends with a newline.
 import unicode
+import ./analysis { Analysis, find_lap }
 import ./fatigue { Halves }
 import ./figures { Terms }
-import ./laps { Analysis }
+import ./laps
 import ./paces
 import ./reports { WalkName }
 import ./runs { Run }
@@ -63,7 +64,7 @@ pub fn run_list(analysis: Analysis) -> Text {
 
 fn run_row(run: Run, analysis: Analysis) -> List<Text> {
   flights = run.flights(analysis.strides)
-  lap = laps.find_lap(analysis.laps, flights[0])
+  lap = find_lap(analysis.laps, flights[0])
   pace = if lap is some(at) { analysis.laps[at].pace } else { none }
   longest = flights.filter_map(flight => flight.verdict.gap()?.middle()).max()
     else panic("a flight has a gap")

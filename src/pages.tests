@@ -1,5 +1,5 @@
 import random
-import ./laps
+import ./analysis { analyze }
 import ./readouts { analysis_of, finding, lap_rows, leg_rows, pace_rows, Row, rows_of, stride_rows }
 import ./reports { Contact, Foot, Split, WalkLog }
 import ./stride_list
@@ -9,7 +9,7 @@ import ./simulator { ClockJump, lose_step, second, Workout }
 
 // Returns each lap's pace and seconds stopped, as LAPS shows them.
 fn shown(log: WalkLog) -> Text {
-  rows = lap_rows(laps.analyze(log)).filter(row => row[0] != "none")
+  rows = lap_rows(analyze(log)).filter(row => row[0] != "none")
   rows.map(row => row[2..4].join(" ")).join(", ")
 }
 
@@ -29,7 +29,7 @@ test "rests at the end of each repeat don't slow it" {
 
   log = workout.log()
   expect shown(log) == "4:10 60, 4:10 60, 4:10 60, 4:10 60"
-  expect summary.page(laps.analyze(log))
+  expect summary.page(analyze(log))
     .starts_with("Pace:      Lifting at every pace, even 4:10-4:14 /km (99% airborne).\n")
 }
 
@@ -103,8 +103,7 @@ test "a lap that's all rest has no pace, and is in no band" {
   log = workout.log(laps_from: [each(Foot.all)])
   expect shown(log) == "4:10 10, - 40, 4:10 10"
 
-  expect pace_rows(laps.analyze(log)).map(row => row[0]).join(" ")
-    == "4:10-4:14 4:10-4:14 4:10-4:14"
+  expect pace_rows(analyze(log)).map(row => row[0]).join(" ") == "4:10-4:14 4:10-4:14 4:10-4:14"
 }
 
 test "the meters of a lap that's all rest count toward the halves" {
@@ -113,7 +112,7 @@ test "the meters of a lap that's all rest count toward the halves" {
   workout.end_lap(meters: 800)
   workout.fast_lap()
   workout.fast_lap()
-  halves = Halves.of(laps.analyze(workout.log()).laps)
+  halves = Halves.of(analyze(workout.log()).laps)
   expect halves.first.is_empty() and halves.second.map(band => band.fastest) == [250]
 }
 
@@ -127,7 +126,7 @@ test "a rest that's reported as a lap doesn't become the fastest pace" {
   log = workout.log()
   expect shown(log) == "5:00 0, 4:10 0, - 60, 4:10 0"
 
-  analysis = laps.analyze(log)
+  analysis = analyze(log)
   expect lap_rows(analysis)[2][4] == "24"
   expect summary.page(analysis).starts_with("""
     Pace:      Lifting starts at 4:10-4:14 /km (99% airborne).
@@ -140,7 +139,7 @@ test "a lap may be as fast as 2:30, and no faster" {
   var workout = Workout {}
   workout.lap_of(steps, [20])
   expect shown(workout.log()) == lap
-  expect pace_rows(laps.analyze(workout.log())).size == bands
+  expect pace_rows(analyze(workout.log())).size == bands
 }
 
 // ## The order of laps
@@ -151,7 +150,7 @@ test "the first lap stays first when the left clock goes far back" {
   workout.left.clock.zero = 5_000 * second
   workout.left.clock.jumps = [ClockJump { at: 155_400_000, size: -3_600 * second }]
   log = workout.log()
-  analysis = laps.analyze(log)
+  analysis = analyze(log)
   expect lap_rows(analysis).map(row => "{row[0]}") == ["1", "3", "4", "5", "6", "none"]
 
   // The strides at both ends of lap 1 are near a contradiction, and all the later ones are no
@@ -175,7 +174,7 @@ test "LAPS and the halves follow the laps' numbers, whatever their times" (
   }
 
   rng.shuffle(edit workout.laps)
-  analysis = laps.analyze(workout.log([laps_from]))
+  analysis = analyze(workout.log([laps_from]))
   laps_listed = lap_rows(analysis)
   paces_listed = pace_rows(analysis)
   total = workout.laps.sum(lap => Int(lap.meters))
@@ -338,7 +337,7 @@ fn lossy_walk(gaps: [Int], has_arrived: [Bool]) -> WalkLog {
 
 // Returns the lines on pace, leg and fatigue, and then every row's share and gap.
 fn findings_and_shares(log: WalkLog) -> List<Text> {
-  analysis = laps.analyze(log)
+  analysis = analyze(log)
   report = summary.page(analysis)
   (findings, _) = report.cut_text("Timing:")
   rows = rows_of(report).last_items(3) + lap_rows(analysis).first_items(2) + pace_rows(analysis)
@@ -374,7 +373,7 @@ test "a row shows a gap just when each leg that it covers has a complete stride 
 ) {
   has_arrived =
     List.filled_by(200, step => pattern[step % 8] or (is_first_lap_whole and step < 100))
-  analysis = laps.analyze(lossy_walk(List.filled(200, 10), has_arrived))
+  analysis = analyze(lossy_walk(List.filled(200, 10), has_arrived))
   rows = leg_rows(analysis) + lap_rows(analysis).first_items(2) + pace_rows(analysis)
 
   whole = (0, 200)

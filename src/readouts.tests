@@ -1,5 +1,5 @@
 // Reads the coach's pages, for the tests.
-import ./laps { Analysis }
+import ./analysis { Analysis, analyze }
 import ./pages
 import ./reports { WalkLog }
 import ./stride_list
@@ -10,7 +10,7 @@ import ./verdicts { Limit }
 pub type Row = List<Text>
 
 pub fn analysis_of(log: WalkLog, over: Limit? = none) -> Analysis {
-  analysis = laps.analyze(log)
+  analysis = analyze(log)
   if over is some(limit) { analysis.over(limit) } else { analysis }
 }
 

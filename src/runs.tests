@@ -1,5 +1,5 @@
 import random
-import ./laps
+import ./analysis { analyze }
 import ./reports { Foot, WalkLog }
 import ./simulator { lose_step, second, Workout }
 
@@ -22,9 +22,7 @@ fn walk_of(steps: Str) -> WalkLog {
 }
 
 fn runs_in(steps: Str) -> Text {
-  find(laps.analyze(walk_of(steps)).strides)
-    .map(run => steps[run.first - 2..run.last - 1])
-    .join(" ")
+  find(analyze(walk_of(steps)).strides).map(run => steps[run.first - 2..run.last - 1]).join(" ")
 }
 
 test runs_in {
@@ -42,7 +40,7 @@ test runs_in {
 test "one stride with no gap ends a run" {
   var workout = Workout {}
   for (steps, gap) in [(7, 50), (1, 220), (8, 50)] { workout.walk(steps, gap) }
-  expect find(laps.analyze(workout.log()).strides)
+  expect find(analyze(workout.log()).strides)
     == [Run { first: 1, last: 6 }, Run { first: 8, last: 13 }]
 }
 
@@ -52,14 +50,14 @@ test "either foot's contact ends a run only if it lasts more than 2 seconds" {
   workout.walk(each(10, 11), 50)
   workout.linger(extra, 50)
   workout.walk(10, 50)
-  expect find(laps.analyze(workout.log()).strides).size == count
+  expect find(analyze(workout.log()).strides).size == count
 }
 
 test "no run reaches across a lost report, wherever the lost stride is listed" (seed: u32) {
   var rng = random.new(seed), steps = ""
   choices = "FFFFFFFFFFFFFFFFFFFFFFFFgcSsxx"
   for _ in 0..200 { steps.push(choices[rng.below(choices.size)]) }
-  strides = laps.analyze(walk_of(steps)).strides
+  strides = analyze(walk_of(steps)).strides
   for run in find(strides) {
     ends = [run.first, run.last].map(at => 2 * (strides[at].number - 2) + Int(strides[at].foot))
     expect not steps[ends[0]..ends[1] + 1].has('x')

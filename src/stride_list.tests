@@ -1,3 +1,4 @@
+import ./analysis { analyze }
 import ./readouts { stride_rows }
 import ./reports { Check, Contact, ShoeLog, WalkLog }
 
@@ -21,5 +22,5 @@ test "a stride is unseen or visible only when all of its uncertainty is on that 
     right: shoe_with([(700_000, 1_010_000), (landing, 1_610_000)]),
   }
 
-  expect stride_rows(laps.analyze(log).over(40))[1].join(" ") == "L1 0:00.2 - {shown}"
+  expect stride_rows(analyze(log).over(40))[1].join(" ") == "L1 0:00.2 - {shown}"
 }

@@ -1,10 +1,10 @@
-import ./laps
+import ./analysis { analyze }
 import ./readouts { stride_rows }
 import ./reports { Contact, WalkLog }
 import ./tallies { Sample, Tally }
 import ./simulator { Delay, foot_of, GapMicros, lose_step, second, SimulatedShoe, Workout }
 
-fn strides_of(log: WalkLog) -> List<Stride> { laps.analyze(log).strides }
+fn strides_of(log: WalkLog) -> List<Stride> { analyze(log).strides }
 
 fn log_of(gap_micros: [Int]) -> WalkLog {
   var workout = Workout.with_realistic_shoes()
@@ -67,7 +67,7 @@ test "at any limit, verdicts match the true gaps, and a higher one makes no more
     if luck % 5 == 1 { lose_step(edit log, step) }
   }
 
-  plain = laps.analyze(log)
+  plain = analyze(log)
   limit = min(limits[0], limits[1])
   (seen, higher) = (plain.over(limit), plain.over(max(limits[0], limits[1])))
   expect names(seen.strides) == names(plain.strides)
@@ -88,7 +88,7 @@ test "a long flight isn't unseen, even if the clocks pair it with a contact that
   for delay in 0..=600_000 by 10_000 {
     var workout = Workout { right: SimulatedShoe { out: delay } }
     workout.lap_of(20, [90, 20])
-    seen = laps.analyze(workout.log()).over(40)
+    seen = analyze(workout.log()).over(40)
     expect Tally.of(tallies.of_leg(seen.strides, :left)).grounded == 0
   }
 }
@@ -214,7 +214,7 @@ test "a wild contact that any report contradicts can only leave nearby strides u
         mistime(edit log, step, touchdown, liftoff)
         if not is_out_of_order(log.shoe(foot_of(step)).contacts, step / 2) { continue }
 
-        expect laps.analyze(log).laps[0].stopped == 0
+        expect analyze(log).laps[0].stopped == 0
         for at, verdict in verdicts_by_step(log) {
           expect verdict == expected[at] or ((at - step).abs() <= 10 and verdict.gap() is none)
         }
@@ -262,7 +262,7 @@ test "a burst of up to eight contacts that are far off can only leave nearby str
 
 // Returns the stride's gap, uncertainty and verdict, as STRIDES lists them.
 fn listed(log: WalkLog, name: Str) -> Text {
-  rows = stride_rows(laps.analyze(log))
+  rows = stride_rows(analyze(log))
   row = rows.first_where(other => other[0] == name) else panic("it's listed")
   row[3..].join(" ")
 }

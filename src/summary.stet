@@ -1,8 +1,8 @@
 // The page that tells the coach what a walk showed, in a few sentences.
+import ./analysis { Analysis }
 import ./balance { Balance }
 import ./fatigue { Halves }
 import ./figures { Terms }
-import ./laps { Analysis }
 import ./legs
 import ./paces { Band, Onset }
 import ./pages

@@ -1,3 +1,4 @@
+import ./analysis { analyze }
 import ./readouts { analysis_of, finding, leg_row, pace_rows }
 import ./reports { Foot, WalkLog }
 import ./verdicts { Limit }
@@ -103,7 +104,7 @@ test "a pace needs 20 decided strides that are complete, and a group with none s
 test "reports lost in the first half give an untiring walker no fatigue" {
   log = varied_laps(last_lost: 420)
   expect finding(log, "Fatigue:") == "At the same pace, gaps are no different in the 2nd half."
-  expect pace_rows(laps.analyze(log)).map(row => row[5..].join(" "))
+  expect pace_rows(analyze(log)).map(row => row[5..].join(" "))
     == ["66% +10.0", "66% +10.0", "66% +10.0"]
 }
 
@@ -119,7 +120,7 @@ test "a slow network doesn't clear an athlete who lifts" {
   workout.slow_lap()
   workout.mixed_lap()
   log = workout.log()
-  expect page(laps.analyze(log)).starts_with("""
+  expect page(analyze(log)).starts_with("""
     Pace:      Too close to call at 4:10-4:14 /km (5-94% airborne).
     At worst:  Lifting starts at 4:10-4:14 /km (94% airborne).
     """)
@@ -160,7 +161,7 @@ test "no line of the report clears a pace at which she really lifts, however slo
     workout.lap_of(steps, List.filled_by(20, step => if step < flights[lap] { 5 } else { -60 }))
   }
 
-  report = page(laps.analyze(workout.log()))
+  report = page(analyze(workout.log()))
   for lap, pace in ["5:00", "4:10"] {
     // Two in 20 is just the threshold, which the strides at a lap's ends could tip.
     if flights[lap] <= 2 { continue }

@@ -9,11 +9,13 @@ import ./strides { Stride }
 import ./truth { TrueWalk }
 import ./verdicts { Limit }
 
-pub data Analysis {
-  strides: List<Stride>,
-  laps: List<Lap>,             // by their starts, which isn't as walked if a clock went back
-  outside_laps: List<Stride>,  // such as a warm-up, or a lap that hasn't been reported yet
-  limit: Limit? = none,        // the one that the verdicts go by
+pub type Analysis {
+  pub readonly strides: List<Stride>,
+  pub readonly outside_laps: List<Stride>,  // such as a warm-up, or a lap that isn't reported yet
+  pub readonly limit: Limit? = none,        // the one that the verdicts go by
+
+  // This order finds a stride's lap. It's private, since it isn't as walked if a clock went back.
+  laps_by_start: List<Lap>,
 }
 
 pub fn analyze(log: WalkLog) -> Analysis {
@@ -53,7 +55,8 @@ pub fn analyze(log: WalkLog) -> Analysis {
 
   // The laps and what's outside them add up to all the contacts that the shoes have made.
   claim result.strides.size == log.left.contacts.size + log.right.contacts.size
-  claim result.laps.sum(lap => lap.strides.size) + result.outside_laps.size == result.strides.size
+  claim result.laps_by_start.sum(lap => lap.strides.size) + result.outside_laps.size
+    == result.strides.size
 
   // Each of those contacts gives exactly one stride.
   claim every foot: Foot, number: Int {
@@ -67,7 +70,7 @@ pub fn analyze(log: WalkLog) -> Analysis {
   // A lap's time stopped and its pace come from its own split, and from all of both feet's stops.
   claim any stopped: StoppedTime {
     (every time: Int { stopped.has(time) == is_stopped(log, time) })
-      and every lap in result.laps { lap.is_reported(log, Clocks(log), stopped) }
+      and every lap in result.laps_by_start { lap.is_reported(log, Clocks(log), stopped) }
   }
 
   // If the shoes are honest, every long contact that has arrived is a stop, whatever else is lost.
@@ -78,7 +81,7 @@ pub fn analyze(log: WalkLog) -> Analysis {
   }
 
   // No lap is listed twice, and none that the left shoe reports is left out.
-  claim has_each_lap_once(result.laps, log)
+  claim has_each_lap_once(result.laps_by_start, log)
 
   clocks = Clocks(log)
   left = footfalls.place(clocks, :left, log.left.contacts)
@@ -91,8 +94,20 @@ pub fn analyze(log: WalkLog) -> Analysis {
   prove every time: Int { stopped_time.has(time) == is_stopped(log, time) }
 
   analysis = group_by_lap(strides.interleave(left, right), timed_laps(log, clocks, stopped_time))
-  prove every lap in analysis.laps { lap.is_reported(log, clocks, stopped_time) }
+  prove every lap in analysis.laps_by_start { lap.is_reported(log, clocks, stopped_time) }
   analysis
+}
+
+// Returns the laps in the order walked, which is that of their numbers.
+pub fn Analysis.laps(self) -> List<Lap> {
+  claim every lap: Lap { result.count_of(lap) == @laps_by_start.count_of(lap) }
+  claim every i in 0..result.size, j in 0..i { result[j].number <= result[i].number }
+
+  @laps_by_start.sorted_by(lap => lap.number)
+}
+
+pub fn Analysis.lap_of(self, stride: Stride) -> read Lap? {
+  @laps_by_start[try find_lap(@laps_by_start, stride)]
 }
 
 // Returns the walk as a judge would see it.
@@ -100,9 +115,10 @@ pub fn Analysis.over(self, limit: Limit) -> Analysis {
   // Only verdicts change, so every stride is still counted once, in the same lap at the same pace.
   claim differ_only_in_verdicts(result.strides, @strides)
   claim differ_only_in_verdicts(result.outside_laps, @outside_laps)
-  claim differ_only_in_strides(result.laps, @laps) and every at, lap in @laps {
-    differ_only_in_verdicts(result.laps[at].strides, lap.strides)
-  }
+  claim differ_only_in_strides(result.laps_by_start, @laps_by_start)
+    and every at, lap in @laps_by_start {
+      differ_only_in_verdicts(result.laps_by_start[at].strides, lap.strides)
+    }
 
   // Verdicts that were true of the real walk stay true.
   claim every walk: TrueWalk {
@@ -115,7 +131,10 @@ pub fn Analysis.over(self, limit: Limit) -> Analysis {
 
   Analysis {
     strides: @strides.map(stride => stride.over(limit)),
-    laps: @laps.map(lap => Lap { ..lap, strides: lap.strides.map(stride => stride.over(limit)) }),
+    laps_by_start: @laps_by_start.map(lap => Lap {
+      ..lap,
+      strides: lap.strides.map(stride => stride.over(limit)),
+    }),
     outside_laps: @outside_laps.map(stride => stride.over(limit)),
     limit,
   }
@@ -124,8 +143,8 @@ pub fn Analysis.over(self, limit: Limit) -> Analysis {
 fn group_by_lap(take all: List<Stride>, take laps: List<Lap>) -> Analysis {
   proved require are_in_order(laps) and every lap in laps { lap.strides.is_empty() }
   claim result.strides == all and result.has_each_stride_in_its_lap()
-  claim result.laps.sum(lap => lap.strides.size) + result.outside_laps.size == all.size
-  claim differ_only_in_strides(result.laps, old laps)
+  claim result.laps_by_start.sum(lap => lap.strides.size) + result.outside_laps.size == all.size
+  claim differ_only_in_strides(result.laps_by_start, old laps)
 
   var outside_laps = List<Stride>()
   for stride in all {
@@ -138,11 +157,11 @@ fn group_by_lap(take all: List<Stride>, take laps: List<Lap>) -> Analysis {
     }
   }
 
-  Analysis { strides: all, laps, outside_laps }
+  Analysis { strides: all, outside_laps, laps_by_start: laps }
 }
 
 // A lap is cut short if another begins before it ends.
-pub fn find_lap(laps: [Lap], stride: Stride) -> Size? {
+fn find_lap(laps: [Lap], stride: Stride) -> Size? {
   claim if are_in_order(laps) {
     every at in 0..laps.size { (result == at) == is_walked_in(stride, laps, at) }
   }
@@ -176,13 +195,13 @@ spec fn is_in_long_contact(log: WalkLog, time: Int) -> Bool {
 
 spec fn Analysis.has_each_stride_in_its_lap(self) -> Bool {
   is_listed_once = every stride: Stride {
-    @laps.sum(lap => lap.strides.count_of(stride)) + @outside_laps.count_of(stride)
+    @laps_by_start.sum(lap => lap.strides.count_of(stride)) + @outside_laps.count_of(stride)
       == @strides.count_of(stride)
   }
 
-  is_listed_once and every at, lap in @laps {
-    (every stride in lap.strides { is_walked_in(stride, @laps, at) })
-      and every stride in @outside_laps { not is_walked_in(stride, @laps, at) }
+  is_listed_once and every at, lap in @laps_by_start {
+    (every stride in lap.strides { is_walked_in(stride, @laps_by_start, at) })
+      and every stride in @outside_laps { not is_walked_in(stride, @laps_by_start, at) }
   }
 }
 

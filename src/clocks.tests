@@ -159,7 +159,7 @@ test "a jump between good checks puts nobody in the air, however the checks are 
 // ## The pace of a lap with a jump
 
 // A lap with no pace has 0.
-fn paces(log: WalkLog) -> List<Int> { analyze(log).laps.map(lap => lap.pace else 0) }
+fn paces(log: WalkLog) -> List<Int> { analyze(log).laps().map(lap => lap.pace else 0) }
 
 test "a clock's jump gives no false pace and no false fatigue" {
   var workout = shoes_from_1000()
@@ -228,7 +228,7 @@ test "a lap has no pace if a clock jumps in it, and has its own if the checks ru
 
   // A lap can't be cleared if it has times that a clock may have shown twice.
   margin = second + if moved < 0 or culprit is :during_restart(_) { size } else { 0 }
-  found = analyze(workout.log([laps_from])).laps
+  found = analyze(workout.log([laps_from])).laps()
   expect laps_from == :right or found.size == 5
   for lap in found {
     (start, end) = ((120 * lap.number - 119) * second, (120 * lap.number + 1) * second)
@@ -279,14 +279,14 @@ test "a clock that goes back to before the walk doesn't cost the other laps thei
 test "a right-shoe lap has no pace if the left clock goes back by more than its length" {
   var workout = five_laps()
   workout.jump_between_contacts(:left, 300, -900 * second)
-  found = analyze(workout.log(laps_from: [:right])).laps
+  found = analyze(workout.log(laps_from: [:right])).laps()
   expect found.filter(lap => lap.pace is none).map(lap => lap.number) == [3]
 }
 
 test "a right-shoe lap with an end near a jump isn't listed" {
   var workout = five_laps()
   workout.jump_between_contacts(:right, 243, 20 * second)
-  expect analyze(workout.log(laps_from: [:right])).laps.map(lap => lap.number) == [1, 4, 5]
+  expect analyze(workout.log(laps_from: [:right])).laps().map(lap => lap.number) == [1, 4, 5]
 }
 
 test "a right clock that jumps far ahead during a restart costs the laps within that of it" {
@@ -369,7 +369,7 @@ fn expect_nothing_false(log: WalkLog, lap_with_jump: Int) {
   expect flights(log) == 0 and runs.find(analysis.strides).is_empty()
   expect finding(log, "Leg:") == "No stride was called airborne."
   expect finding(log, "Balance:") == "Neither leg's gaps stand out."
-  for lap in analysis.laps {
+  for lap in analysis.laps() {
     expect lap.pace == if lap.number == lap_with_jump { none } else { some(250) }
   }
 }
@@ -582,7 +582,7 @@ test "a revealed jump costs its lap the pace, whichever runs the other shoe chec
   workout.shoe(foot.other()).lose_checks(from, to)
   between = workout.revealed(foot) else return
 
-  for lap in analyze(workout.log()).laps {
+  for lap in analyze(workout.log()).laps() {
     (start, end) = ((100 * lap.number - 80) * second, (100 * lap.number + 20) * second)
     margin = second + if foot == :left { size } else { 0 }
     if start <= seconds * second < end {

@@ -5,9 +5,8 @@ import ./paces { Band }
 
 pub data Halves { first: List<Band>, second: List<Band> }
 
-// Each lap goes to the half of the distance that its middle is in.
-pub fn Halves.of(all: [Lap]) -> Halves {
-  walked = laps.in_order_walked(all)
+// Takes the laps in the order walked. Each goes to the half of the distance that its middle is in.
+pub fn Halves.of(walked: [Lap]) -> Halves {
   total = walked.sum(lap => Int(lap.meters))
   var covered = 0, count = 0
   for lap in walked {

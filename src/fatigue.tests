@@ -11,7 +11,7 @@ import ./simulator { GapMs, lose_step, Rate, Workout }
 fn growth(plan: [(Int, Int)]) -> Int? {
   var workout = Workout.with_realistic_shoes()
   for (pace, gap) in plan { workout.lap_at(pace, gap, gap) }
-  micros = try Halves.of(analyze(workout.log()).laps).gap_growth()
+  micros = try Halves.of(analyze(workout.log()).laps()).gap_growth()
   (micros + 500).floor_div(1_000)
 }
 
@@ -155,7 +155,7 @@ test "a change in gaps is found at its true size, however lopsided the checks tu
     for step in 0..1_600 by 5 { lose_step(edit log, step) }
   }
 
-  halves = Halves.of(analyze(log).laps)
+  halves = Halves.of(analyze(log).laps())
   if (halves.first + halves.second).all(half => half.tally.complete.is_enough()) {
     expect halves.gap_growth() is some(micros) and (micros - 1_000 * change).abs() < 50
   }

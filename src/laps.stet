@@ -19,8 +19,6 @@ pub data Lap {
   strides: List<Stride> = [],
 }
 
-pub fn in_order_walked(laps: [Lap]) -> List<Lap> { laps.sorted_by(lap => lap.number) }
-
 // Returns the laps in the order of their starts, with no strides yet. Either shoe may report a lap.
 // If both do, the left one's split is used.
 pub fn timed_laps(log: WalkLog, clocks: Clocks, stopped_time: StoppedTime) -> List<Lap> {

@@ -11,7 +11,8 @@ fn three_laps() -> WalkLog {
 
 // Returns each lap's number, pace and count of strides.
 fn outline(log: WalkLog) -> Text {
-  analyze(log).laps
+  analyze(log)
+    .laps()
     .map(lap => "{lap.number} {lap.pace else panic("each lap was walked")} {lap.strides.size}")
     .join(", ")
 }
@@ -84,7 +85,7 @@ test "however long she stands, and whichever shoe times the lap, its pace is the
   workout.stop(length)
   workout.walk(50 - steps_before)
   workout.end_lap(meters: 50)
-  expect analyze(workout.log([laps_from])).laps[0].pace == 250
+  expect analyze(workout.log([laps_from])).laps()[0].pace == 250
 }
 
 // A tick is the time of one step. Every stop and every split below is a whole number of ticks.
@@ -128,7 +129,7 @@ test "a pace leaves out just the reported stops, whatever is lost and wherever t
     if not shoe.contacts.is_empty() { shoe.contacts[Int(at) % shoe.contacts.size] = none }
   }
 
-  for lap in analyze(log).laps {
+  for lap in analyze(log).laps() {
     (from, to) = ranges[lap.number - 1]
     var walked = 0
     for tick in from..to {
@@ -158,7 +159,7 @@ test "a wild time that another report contradicts is no stop, whichever others a
       if ((arrived >> bit) & 1) == 0 { shoe.contacts[10 + direction * (bit + 1)] = none }
     }
 
-    expect analyze(log).laps[0].stopped == 0
+    expect analyze(log).laps()[0].stopped == 0
   }
 }
 
@@ -173,7 +174,7 @@ test "a wild liftoff makes no stop and grounds no flight, even if the next repor
   shoe.contacts[11] = each(none, some(also_wild))
 
   analysis = analyze(log)
-  expect analysis.laps[0].stopped == 0
+  expect analysis.laps()[0].stopped == 0
   expect analysis.strides.count(stride => stride.verdict is :grounded(_)) == 0
 
   // Six strides need one of those two contacts, and three are at the ends of the walk.
@@ -187,5 +188,5 @@ test "a long contact that's later than those after it is no stop, whichever of t
   log.left.contacts[10] = Contact { touchdown: 50 * second, liftoff: 55 * second }
   for at in 95..115 { log.left.contacts[at] = none }
   for at in 11..each(11, 12, 90) { log.left.contacts[at] = none }
-  expect analyze(log).laps[0].stopped == 0
+  expect analyze(log).laps()[0].stopped == 0
 }

@@ -39,7 +39,7 @@ test "a jog to warm up isn't taken for the pace at which lifting starts" {
 test "laps of about the same pace are counted together, in whatever order they were walked" {
   var workout = Workout.with_realistic_shoes()
   for pace in [274, 300, 269, 270] { workout.lap_at(pace, -20, -20) }
-  found = bands(analyze(workout.log()).laps)
+  found = bands(analyze(workout.log()).laps())
   expect found.map(it => it.fastest) == [300, 270, 265]
   expect found.map(it => it.tally.grounded + it.tally.undecided) == [600, 1_088, 538]
 }

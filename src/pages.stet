@@ -1,9 +1,8 @@
 // The tables that the coach reads. Every line of a page ends with a newline.
 import unicode
-import ./analysis { Analysis, find_lap }
+import ./analysis { Analysis }
 import ./fatigue { Halves }
 import ./figures { Terms }
-import ./laps
 import ./paces
 import ./reports { WalkName }
 import ./runs { Run }
@@ -23,7 +22,7 @@ pub fn walk_list(all: [(WalkName, Walk)]) -> Text {
 pub fn lap_list(analysis: Analysis) -> Text {
   terms = Terms.at(analysis.limit)
   var rows: List<List<Text>> = [tally_heading(["lap", "meters", "pace", "stopped"], terms)]
-  for lap in laps.in_order_walked(analysis.laps) {
+  for lap in analysis.laps() {
     pace = lap.pace.map(seconds => figures.pace(seconds)) else "-"
     stopped = figures.whole_seconds(lap.stopped)
     rows.push(tally_row(["{lap.number}", "{lap.meters}", pace, stopped], Tally.of(lap.strides)))
@@ -38,9 +37,10 @@ pub fn lap_list(analysis: Analysis) -> Text {
 
 // A pace that was walked in both halves has a row for each, and one for their total.
 pub fn pace_list(analysis: Analysis) -> Text {
-  halves = Halves.of(analysis.laps)
+  walked = analysis.laps()
+  halves = Halves.of(walked)
   var rows: List<List<Text>> = [tally_heading(["pace", "half"], Terms.at(analysis.limit))]
-  for band in paces.bands(analysis.laps) {
+  for band in paces.bands(walked) {
     label = figures.paces_of(band)
     first = halves.first.first_where(part => part.fastest == band.fastest)
     second = halves.second.first_where(part => part.fastest == band.fastest)
@@ -64,16 +64,15 @@ pub fn run_list(analysis: Analysis) -> Text {
 
 fn run_row(run: Run, analysis: Analysis) -> List<Text> {
   flights = run.flights(analysis.strides)
-  lap = find_lap(analysis.laps, flights[0])
-  pace = if lap is some(at) { analysis.laps[at].pace } else { none }
+  lap = analysis.lap_of(flights[0])
   longest = flights.filter_map(flight => flight.verdict.gap()?.middle()).max()
     else panic("a flight has a gap")
   [
     figures.name_of(flights[0]),
     figures.name_of(flights[flights.size - 1]),
     figures.time_of(flights[0], analysis),
-    lap.map(at => "{analysis.laps[at].number}") else "-",
-    pace.map(seconds => figures.pace(seconds)) else "-",
+    lap.map(found => "{found.number}") else "-",
+    lap?.pace.map(seconds => figures.pace(seconds)) else "-",
     "{flights.count(flight => flight.foot == :left)}",
     "{flights.count(flight => flight.foot == :right)}",
     figures.signed_milliseconds(longest),

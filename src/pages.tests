@@ -112,7 +112,7 @@ test "the meters of a lap that's all rest count toward the halves" {
   workout.end_lap(meters: 800)
   workout.fast_lap()
   workout.fast_lap()
-  halves = Halves.of(analyze(workout.log()).laps)
+  halves = Halves.of(analyze(workout.log()).laps())
   expect halves.first.is_empty() and halves.second.map(band => band.fastest) == [250]
 }
 

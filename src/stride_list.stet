@@ -1,6 +1,6 @@
 // The page with a line for each stride. It can be very long, so its columns have fixed widths and
 // it's written a line at a time.
-import ./analysis { Analysis, find_lap }
+import ./analysis { Analysis }
 import ./figures { Terms }
 import ./reports { LapNumber }
 import ./verdicts { Kind, Verdict }
@@ -10,7 +10,7 @@ pub data Filter { kind: Kind? = none, lap: LapNumber? = none }
 pub fn page(analysis: Analysis, filter: Filter) -> Text {
   var text = line("stride", "time", "lap", "gap ms", "+/- ms", "verdict")
   for stride in analysis.strides {
-    lap = find_lap(analysis.laps, stride).map(at => analysis.laps[at].number)
+    lap = analysis.lap_of(stride)?.number
     if filter.kind is some(kind) and kind != stride.verdict.kind() { continue }
     if filter.lap is not none and filter.lap != lap { continue }
 

@@ -214,7 +214,7 @@ test "a wild contact that any report contradicts can only leave nearby strides u
         mistime(edit log, step, touchdown, liftoff)
         if not is_out_of_order(log.shoe(foot_of(step)).contacts, step / 2) { continue }
 
-        expect analyze(log).laps[0].stopped == 0
+        expect analyze(log).laps()[0].stopped == 0
         for at, verdict in verdicts_by_step(log) {
           expect verdict == expected[at] or ((at - step).abs() <= 10 and verdict.gap() is none)
         }

@@ -15,8 +15,9 @@ const min_growth = 1_000  // A change of fewer microseconds is finer than the se
 pub fn page(analysis: Analysis) -> Text {
   left = Tally.of(tallies.of_leg(analysis.strides, :left))
   right = Tally.of(tallies.of_leg(analysis.strides, :right))
-  bands = paces.bands(analysis.laps)
-  halves = Halves.of(analysis.laps)
+  walked = analysis.laps()
+  bands = paces.bands(walked)
+  halves = Halves.of(walked)
   terms = Terms.at(analysis.limit)
   findings = """
     Pace:      {pace_finding(paces.onset(bands), terms)}

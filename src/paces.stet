@@ -11,6 +11,10 @@ const lifting_ratio = 10
 // The strides of all the laps whose paces are in one band.
 pub data Band { fastest: Pace, tally: Tally, matched_gap: Int? = none }
 
+// A finding on pace goes by the strides as they were called, or with every doubt taken for a
+// flight.
+pub type Counting = as_called | at_worst
+
 pub type Onset =
   | unknown  // No band has enough strides.
   | not_seen(fastest: Band)
@@ -69,7 +73,7 @@ spec fn is_in_band(lap: Lap, fastest: Int) -> Bool {
   lap.pace is some(pace) and fastest <= pace < fastest + 5
 }
 
-pub fn onset(slowest_first: [Band]) -> Onset {
+pub fn onset(slowest_first: [Band], counting: Counting = :as_called) -> Onset {
   // No pace is cleared if one stride in ten could be airborne, counting its close calls and the
   // strides that the clocks may have put out of step.
   claim if result is :not_seen(band) | :uneven(_, band) {
@@ -78,26 +82,27 @@ pub fn onset(slowest_first: [Band]) -> Onset {
     10 * (airborne + doubtful) < grounded + airborne + doubtful
   }
 
-  usable = slowest_first.filter(band => band.tally.complete.is_enough())
+  usable = slowest_first.filter(band => band.sample(counting).is_enough())
   fastest = usable.last() else return :unknown
   last_clear =
-    usable.find_last_where(band => not band.is_lifting()) else return :throughout(usable[0])
+    usable.find_last_where(band => not band.is_lifting(counting)) else return :throughout(usable[0])
   if usable.get(last_clear + 1) is some(band) { return :starts(band) }
-  is_too_close = fastest.at_worst().is_lifting()
-  if usable.last_where(band => band.is_lifting()) is some(lifting) {
+  is_too_close = fastest.is_lifting(:at_worst)
+  if usable.last_where(band => band.is_lifting(counting)) is some(lifting) {
     return if is_too_close { :maybe_uneven(lifting, fastest) } else { :uneven(lifting, fastest) }
   }
 
   if is_too_close { :too_close(fastest) } else { :not_seen(fastest) }
 }
 
-// Returns the band as a finding would see it if all of its close calls had been airborne.
-pub fn Band.at_worst(self) -> Band {
-  sample = @tally.with_clock_doubts()
-  complete = Sample { ..sample, airborne: sample.airborne + sample.too_close, too_close: 0 }
-  Band { ..self, tally: Tally { ..@tally, complete, barely_out_of_step: 0 } }
+pub fn Band.sample(self, counting: Counting) -> Sample {
+  match counting {
+    :as_called => @tally.complete
+    :at_worst => @tally.at_worst()
+  }
 }
 
-fn Band.is_lifting(self) -> Bool {
-  @tally.complete.airborne * lifting_ratio >= @tally.complete.measured()
+fn Band.is_lifting(self, counting: Counting) -> Bool {
+  sample = @sample(counting)
+  sample.airborne * lifting_ratio >= sample.measured()
 }

@@ -26,10 +26,10 @@ test "a stride that the clocks may have put out of step counts once, and only at
   var found = band(270, 0, grounded: 91)
   found.tally.barely_out_of_step = 10
   expect onset([found]) == :not_seen(found)
-  expect onset([found.at_worst()]) is :not_seen(_)
+  expect onset([found], :at_worst) is :not_seen(_)
   found.tally.barely_out_of_step = 11
   expect onset([found]) == :too_close(found)
-  expect onset([found.at_worst()]) is :throughout(_)
+  expect onset([found], :at_worst) is :throughout(_)
 }
 
 test "a jog to warm up isn't taken for the pace at which lifting starts" {

@@ -4,7 +4,7 @@ import ./balance { Balance }
 import ./fatigue { Halves }
 import ./figures { Terms }
 import ./legs
-import ./paces { Band, Onset }
+import ./paces { Band, Counting }
 import ./pages
 import ./runs
 import ./strides { Stride }
@@ -20,13 +20,13 @@ pub fn page(analysis: Analysis) -> Text {
   halves = Halves.of(walked)
   terms = Terms.at(analysis.limit)
   findings = """
-    Pace:      {pace_finding(paces.onset(bands), terms)}
-    At worst:  {pace_finding(paces.onset(bands.map(band => band.at_worst())), terms)}
+    Pace:      {pace_finding(bands, :as_called, terms)}
+    At worst:  {pace_finding(bands, :at_worst, terms)}
     Leg:       {leg_finding(left.with_clock_doubts(), right.with_clock_doubts(), terms)}
     Balance:   {balance_finding(Balance.of(analysis.strides))}
     Fatigue:   {fatigue_finding(halves)}
-    1st half:  {pace_finding(paces.onset(halves.first), terms)}
-    2nd half:  {pace_finding(paces.onset(halves.second), terms)}
+    1st half:  {pace_finding(halves.first, :as_called, terms)}
+    2nd half:  {pace_finding(halves.second, :as_called, terms)}
     """
   counts = """
     Timing:    {timing_finding(analysis.strides)}
@@ -43,27 +43,28 @@ pub fn page(analysis: Analysis) -> Text {
     """
 }
 
-fn pace_finding(onset: Onset, terms: Terms) -> Text {
-  match onset {
+fn pace_finding(bands: [Band], counting: Counting, terms: Terms) -> Text {
+  match paces.onset(bands, counting) {
     :unknown => "No pace has enough decided strides yet."
-    :not_seen(band) => "No lifting seen, even at {with_share(band, terms)}."
+    :not_seen(band) => "No lifting seen, even at {with_share(band, counting, terms)}."
     :too_close(band) => "Too close to call at {with_range(band, terms)}."
-    :starts(band) => "Lifting starts at {with_share(band, terms)}."
-    :throughout(band) => "Lifting at every pace, even {with_share(band, terms)}."
-    :uneven(lifting, faster) => "Lifting at {with_share(lifting, terms)}, "
-      + "but not seen at the faster {with_share(faster, terms)}."
-    :maybe_uneven(lifting, faster) => "Lifting at {with_share(lifting, terms)}, "
+    :starts(band) => "Lifting starts at {with_share(band, counting, terms)}."
+    :throughout(band) => "Lifting at every pace, even {with_share(band, counting, terms)}."
+    :uneven(lifting, faster) => "Lifting at {with_share(lifting, counting, terms)}, "
+      + "but not seen at the faster {with_share(faster, counting, terms)}."
+    :maybe_uneven(lifting, faster) => "Lifting at {with_share(lifting, counting, terms)}, "
       + "but too close to call at the faster {with_range(faster, terms)}."
   }
 }
 
-fn with_share(band: Band, terms: Terms) -> Text {
-  "{figures.paces_of(band)} /km ({figures.airborne_share(band.tally.complete)} {terms.airborne})"
+fn with_share(band: Band, counting: Counting, terms: Terms) -> Text {
+  share = figures.airborne_share(band.sample(counting))
+  "{figures.paces_of(band)} /km ({share} {terms.airborne})"
 }
 
 fn with_range(band: Band, terms: Terms) -> Text {
-  least = figures.airborne_share(band.tally.complete).trim_suffix("%")
-  most = figures.airborne_share(band.at_worst().tally.complete)
+  least = figures.airborne_share(band.sample(:as_called)).trim_suffix("%")
+  most = figures.airborne_share(band.sample(:at_worst))
   "{figures.paces_of(band)} /km ({least}-{most} {terms.airborne})"
 }
 

@@ -48,6 +48,12 @@ pub fn Tally.with_clock_doubts(self) -> Sample {
   Sample { ..@complete, too_close: @complete.too_close + @barely_out_of_step }
 }
 
+// Returns the sample as it would be if all of those close calls had been airborne.
+pub fn Tally.at_worst(self) -> Sample {
+  sample = @with_clock_doubts()
+  Sample { ..sample, airborne: sample.airborne + sample.too_close, too_close: 0 }
+}
+
 pub spec fn Tally.counts(self, strides: [Stride]) -> Bool {
   @grounded == strides.count(stride => stride.verdict.kind() == :grounded)
     and @airborne == strides.count(stride => stride.verdict.kind() == :airborne)

@@ -1,9 +1,15 @@
 // Compares the two halves of a walk. Only like paces are compared, or a fast finish would look like
 // tiredness.
 import ./laps { Lap }
+import ./matches
 import ./paces { Band }
+import ./tallies { Sample }
 
-pub data Halves { first: List<Band>, second: List<Band> }
+pub data Half { laps: [Lap], bands: List<Band> }
+pub data Halves { first: Half, second: Half }
+
+// What one half shows at one pace. It has no gap if too few of its strides are matched.
+data Measure { sample: Sample, matched_gap: Int? }
 
 // Takes the laps in the order walked. Each goes to the half of the distance that its middle is in.
 pub fn Halves.of(walked: [Lap]) -> Halves {
@@ -15,23 +21,40 @@ pub fn Halves.of(walked: [Lap]) -> Halves {
     count += 1
   }
 
-  Halves { first: paces.bands(walked[..count]), second: paces.bands(walked[count..]) }
+  Halves { first: Half.of(walked[..count]), second: Half.of(walked[count..]) }
+}
+
+fn Half.of(walked: [Lap]) -> Half { Half { laps: walked, bands: paces.bands(walked) } }
+
+// Returns this half's band at the same pace as another.
+pub fn Half.band_like(self, other: Band) -> read Band? {
+  @bands.first_where(band => band.fastest == other.fastest)
 }
 
 pub fn Halves.share_a_pace(self) -> Bool {
-  @first.any(early => @second.any(late => late.fastest == early.fastest))
+  @first.bands.any(early => @second.band_like(early) is not none)
 }
 
 // Returns how many microseconds the gap grew by, or none if no pace has enough decided strides in
-// both halves, and enough that are matched. A pace is weighted by the half that has fewer strides
-// at it.
+// both halves, and enough that are matched.
 pub fn Halves.gap_growth(self) -> Int? {
+  weighted_growth(@first.bands.filter_map(early => {
+    late = try @second.band_like(early)
+    (@first.measure(early), @second.measure(late))
+  }))
+}
+
+fn Half.measure(self, band: Band) -> Measure {
+  Measure { sample: band.tally.complete, matched_gap: matches.gap_of(band.strides(@laps)) }
+}
+
+// Takes both halves' measures of each pace. A pace is weighted by the half that has fewer strides.
+fn weighted_growth(by_pace: [(Measure, Measure)]) -> Int? {
   var weighted_sum: i128 = 0, total_weight = 0
-  for early in @first {
-    late = @second.first_where(other => other.fastest == early.fastest) else continue
-    if not early.tally.complete.is_enough() or not late.tally.complete.is_enough() { continue }
+  for (early, late) in by_pace {
+    if not early.sample.is_enough() or not late.sample.is_enough() { continue }
     (some(before), some(after)) = (early.matched_gap, late.matched_gap) else continue
-    weight = min(early.tally.complete.measured(), late.tally.complete.measured())
+    weight = min(early.sample.measured(), late.sample.measured())
     weighted_sum += i128(after - before) * weight
     total_weight += weight
   }

@@ -1,9 +1,7 @@
 import random
 import ./analysis { analyze }
-import ./laps { Pace }
 import ./readouts { finding, lap_rows }
 import ./reports { Foot, WalkLog }
-import ./tallies { Sample, Tally }
 import ./verdicts { Limit }
 import ./simulator { GapMs, lose_step, Rate, Workout }
 
@@ -28,24 +26,18 @@ test "there's nothing to compare unless both halves share a pace" {
   expect growth([(300, -30), (250, 20)]) is none
 }
 
-fn band(fastest: Pace, grounded: Size, gap: Int) -> Band {
-  complete = Sample { grounded, airborne: 0, too_close: 0 }
-  Band { fastest, tally: Tally { grounded, airborne: 0, undecided: 0, complete }, matched_gap: gap }
+fn measure(grounded: Size, matched_gap: Int) -> Measure {
+  Measure { sample: Sample { grounded, airborne: 0, too_close: 0 }, matched_gap }
 }
 
 test "a pace needs 20 decided strides in each half" {
   (early, late, expected) = each((19, 20, none), (20, 19, none), (20, 20, some(5)))
-  expect Halves { first: [band(270, early, 0)], second: [band(270, late, 5)] }.gap_growth()
-    == expected
+  expect weighted_growth([(measure(early, 0), measure(late, 5))]) == expected
 }
 
 test "a pace is weighted by the half that has fewer strides at it" {
-  halves = Halves {
-    first: [band(300, 900, 0), band(270, 60, 0)],
-    second: [band(300, 20, 4_000), band(270, 100, 0)],
-  }
-
-  expect halves.gap_growth() == 1_000
+  expect weighted_growth([(measure(900, 0), measure(20, 4_000)), (measure(60, 0), measure(100, 0))])
+    == 1_000
 }
 
 // ## Slow checks and lost reports
@@ -155,8 +147,9 @@ test "a change in gaps is found at its true size, however lopsided the checks tu
     for step in 0..1_600 by 5 { lose_step(edit log, step) }
   }
 
-  halves = Halves.of(analyze(log).laps())
-  if (halves.first + halves.second).all(half => half.tally.complete.is_enough()) {
+  walked = analyze(log).laps()
+  halves = Halves.of(walked)
+  if (halves.first.bands + halves.second.bands).all(band => band.tally.complete.is_enough()) {
     expect halves.gap_growth() is some(micros) and (micros - 1_000 * change).abs() < 50
   }
 }

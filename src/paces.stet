@@ -1,6 +1,6 @@
 // Finds the pace at which the athlete starts to leave the ground.
 import ./laps { Lap, Pace }
-import ./matches
+import ./strides { Stride }
 import ./tallies { Sample, Tally }
 
 pub const band_width = 5  // seconds a kilometer
@@ -9,7 +9,7 @@ pub const band_width = 5  // seconds a kilometer
 const lifting_ratio = 10
 
 // The strides of all the laps whose paces are in one band.
-pub data Band { fastest: Pace, tally: Tally, matched_gap: Int? = none }
+pub data Band { fastest: Pace, tally: Tally }
 
 // A finding on pace goes by the strides as they were called, or with every doubt taken for a
 // flight.
@@ -42,7 +42,7 @@ pub fn bands(walked: [Lap]) -> List<Band> {
     )
   }
 
-  groups = walked.group_by(lap => lap.pace.map(pace => pace / band_width * band_width))
+  groups = walked.group_by(lap => band_of(lap))
   prove every key, group in groups {
     if key is some(fastest) { fastest % 5 == 0 }
   } by {
@@ -54,8 +54,7 @@ pub fn bands(walked: [Lap]) -> List<Band> {
   }
 
   found = groups.filter_map((fastest, group) => {
-    strides = group.flat_map(lap => lap.strides)
-    Band { fastest: try fastest, tally: Tally.of(strides), matched_gap: matches.gap_of(strides) }
+    Band { fastest: try fastest, tally: Tally.of(group.flat_map(lap => lap.strides)) }
   })
 
   prove every band in found { band.fastest % 5 == 0 }
@@ -67,6 +66,19 @@ pub fn bands(walked: [Lap]) -> List<Band> {
   }
 
   found.sorted_by(band => -band.fastest)
+}
+
+// Returns the fastest pace of the lap's band.
+fn band_of(lap: Lap) -> Int? { lap.pace.map(pace => pace / band_width * band_width) }
+
+// Takes the laps that the band was made from.
+pub fn Band.strides(self, walked: [Lap]) -> List<Stride> {
+  var found = List<Stride>()
+  for lap in walked {
+    if band_of(lap) == @fastest { found.extend(lap.strides) }
+  }
+
+  found
 }
 
 spec fn is_in_band(lap: Lap, fastest: Int) -> Bool {

@@ -42,8 +42,8 @@ pub fn pace_list(analysis: Analysis) -> Text {
   var rows: List<List<Text>> = [tally_heading(["pace", "half"], Terms.at(analysis.limit))]
   for band in paces.bands(walked) {
     label = figures.paces_of(band)
-    first = halves.first.first_where(part => part.fastest == band.fastest)
-    second = halves.second.first_where(part => part.fastest == band.fastest)
+    first = halves.first.band_like(band)
+    second = halves.second.band_like(band)
     if first is some(part) { rows.push(tally_row([label, "1st"], part.tally)) }
     if second is some(part) { rows.push(tally_row([label, "2nd"], part.tally)) }
     if first is not none and second is not none {

@@ -112,8 +112,9 @@ test "the meters of a lap that's all rest count toward the halves" {
   workout.end_lap(meters: 800)
   workout.fast_lap()
   workout.fast_lap()
-  halves = Halves.of(analyze(workout.log()).laps())
-  expect halves.first.is_empty() and halves.second.map(band => band.fastest) == [250]
+  walked = analyze(workout.log()).laps()
+  halves = Halves.of(walked)
+  expect halves.first.bands.is_empty() and halves.second.bands.map(band => band.fastest) == [250]
 }
 
 test "a rest that's reported as a lap doesn't become the fastest pace" {

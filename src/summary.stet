@@ -25,8 +25,8 @@ pub fn page(analysis: Analysis) -> Text {
     Leg:       {leg_finding(left.with_clock_doubts(), right.with_clock_doubts(), terms)}
     Balance:   {balance_finding(Balance.of(analysis.strides))}
     Fatigue:   {fatigue_finding(halves)}
-    1st half:  {pace_finding(halves.first, :as_called, terms)}
-    2nd half:  {pace_finding(halves.second, :as_called, terms)}
+    1st half:  {pace_finding(halves.first.bands, :as_called, terms)}
+    2nd half:  {pace_finding(halves.second.bands, :as_called, terms)}
     """
   counts = """
     Timing:    {timing_finding(analysis.strides)}

@@ -34,7 +34,7 @@ pub fn analyze(log: WalkLog) -> Analysis {
     if stride.is_complete {
       own = log.shoe(stride.foot).contacts
       other = log.shoe(stride.foot.other()).contacts
-      has_pair_from(own, stride.number - 1) and any at in 0..other.size { has_pair_from(other, at) }
+      has_two_from(own, stride.number - 1) and any at in 0..other.size { has_two_from(other, at) }
     }
   }
 
@@ -173,7 +173,7 @@ fn find_lap(laps: [Lap], stride: Stride) -> Size? {
 
 // ## What the shoes reported
 
-spec fn has_pair_from(contacts: [Contact?], at: Int) -> Bool {
+spec fn has_two_from(contacts: [Contact?], at: Int) -> Bool {
   contacts.get(at) is some(some(_)) and contacts.get(at + 1) is some(some(_))
 }
 

@@ -20,8 +20,8 @@ pub fn Balance.of(strides: [Stride]) -> Balance {
 
   // A leg that's named has the greater gap in the table, by the figure given, and by 5 ms or more.
   claim if result is :longer(foot, difference) {
-    Tally.of(tallies.of_leg(strides, foot)).complete.gap_of(foot) is some(gap)
-      and Tally.of(tallies.of_leg(strides, foot.other())).complete.gap_of(foot.other())
+    Tally.of(tallies.of_leg(strides, foot)).complete.gap_of_leg(foot) is some(gap)
+      and Tally.of(tallies.of_leg(strides, foot.other())).complete.gap_of_leg(foot.other())
         is some(other)
       and gap - other == difference
       and difference >= 5_000
@@ -41,8 +41,8 @@ pub fn Balance.of(strides: [Stride]) -> Balance {
   // Nothing else keeps a leg from being named.
   claim every foot: Foot {
     if result is :even
-        and Tally.of(tallies.of_leg(strides, foot)).complete.gap_of(foot) is some(gap)
-        and Tally.of(tallies.of_leg(strides, foot.other())).complete.gap_of(foot.other())
+        and Tally.of(tallies.of_leg(strides, foot)).complete.gap_of_leg(foot) is some(gap)
+        and Tally.of(tallies.of_leg(strides, foot.other())).complete.gap_of_leg(foot.other())
           is some(other)
         and gap - other >= 5_000
         and wins_beyond_chance(strides, foot) {
@@ -101,7 +101,7 @@ fn gap_to_compare(leg: [Stride], foot: Foot) -> Int? {
   claim if result is not none { leg.any(stride => stride.is_complete) }
 
   sample = Tally.of(leg).complete
-  if sample.measured() < min_strides { none } else { sample.gap_of(foot) }
+  if sample.measured() < min_strides { none } else { sample.gap_of_leg(foot) }
 }
 
 // An error in the clocks lengthens one leg's gaps by as much as it shortens the other's, which
@@ -283,7 +283,7 @@ proof fn alike_legs_have_the_same_gaps(a: [Stride], b: [Stride], foot: Foot) {
   legs_are_alike(complete_a, complete_b, foot)
   middles_are_equal(tallies.of_leg(complete_a, foot), tallies.of_leg(complete_b, foot))
   prove Tally.of(a).complete.measured() == Tally.of(b).complete.measured()
-  prove Tally.of(a).complete.gap_of(foot) == Tally.of(b).complete.gap_of(foot)
+  prove Tally.of(a).complete.gap_of_leg(foot) == Tally.of(b).complete.gap_of_leg(foot)
 }
 
 proof fn middles_are_equal(a: [Stride], b: [Stride]) {

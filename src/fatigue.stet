@@ -45,7 +45,7 @@ pub fn Halves.gap_growth(self) -> Int? {
 }
 
 fn Half.measure(self, band: Band) -> Measure {
-  Measure { sample: band.tally.complete, matched_gap: matches.gap_of(band.strides(@laps)) }
+  Measure { sample: band.tally.complete, matched_gap: matches.matched_gap(band.strides(@laps)) }
 }
 
 // Takes both halves' measures of each pace. A pace is weighted by the half that has fewer strides.

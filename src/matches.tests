@@ -5,6 +5,7 @@ import ./simulator { second }
 // Every true gap is -20 ms. The right clock is an hour behind, and is placed `error` too late.
 fn stride(foot: Foot, time: Int, error: Int = 0) -> Stride {
   sign = if foot == :left { 1 } else { -1 }
+  liftoff = time + second + if foot == :left { 3_600 * second } else { 0 }
   Stride {
     foot,
     number: 1,
@@ -12,7 +13,7 @@ fn stride(foot: Foot, time: Int, error: Int = 0) -> Stride {
     verdict: :undecided(:too_close(Span.around(-20_000 + sign * error, 50_000))),
     is_from_stop: false,
     is_complete: true,
-    raw_gap: -20_000 - sign * 3_600 * second,
+    readings: GapReadings { liftoff, landing: liftoff - 20_000 - sign * 3_600 * second },
   }
 }
 
@@ -22,14 +23,14 @@ fn steps(count: Size, apart: Int, error_of: fn(Int) -> Int) -> List<Stride> {
 
 test "an error cancels wherever it begins, even at halfway or between two matched strides" {
   (from, error) = (each(0..=24), each(-7_000, 7_000))
-  expect gap_of(steps(24, 250_000, step => if step < from { 0 } else { error })) == -20_000
+  expect matched_gap(steps(24, 250_000, step => if step < from { 0 } else { error })) == -20_000
 }
 
 test "it takes 20 strides, each within 2 seconds of its match" {
-  expect gap_of(steps(20, 2 * second, _ => 0)) == -20_000
-  expect gap_of(steps(21, 2 * second, _ => 0)[1..]) == -20_000
-  expect gap_of(steps(19, 2 * second, _ => 0)) is none
-  expect gap_of(steps(20, 2 * second + 1, _ => 0)) is none
+  expect matched_gap(steps(20, 2 * second, _ => 0)) == -20_000
+  expect matched_gap(steps(21, 2 * second, _ => 0)[1..]) == -20_000
+  expect matched_gap(steps(19, 2 * second, _ => 0)) is none
+  expect matched_gap(steps(20, 2 * second + 1, _ => 0)) is none
 }
 
 test "a stride isn't matched with its own leg's, or if it's incomplete or its landing is in doubt" {
@@ -37,8 +38,8 @@ test "a stride isn't matched with its own leg's, or if it's incomplete or its la
   match each(0..3) {
     0 => strides[7].foot = :left
     1 => strides[7].is_complete = false
-    else => strides[7].raw_gap = none
+    else => strides[7].readings = none
   }
 
-  expect gap_of(strides) is none
+  expect matched_gap(strides) is none
 }

@@ -95,7 +95,7 @@ fn tally_heading(labels: List<Text>, terms: Terms) -> List<Text> {
 
 // This is for a row that covers both legs.
 fn tally_row(labels: List<Text>, tally: Tally) -> List<Text> {
-  row_with_gap(labels, tally, tally.complete.typical_gap())
+  row_with_gap(labels, tally, tally.complete.gap_of_both_legs())
 }
 
 fn row_with_gap(labels: List<Text>, tally: Tally, gap: Int?) -> List<Text> {

@@ -1,7 +1,7 @@
 // Interleaves the two feet. Every contact that a shoe has made ends in one stride, whether or not
 // its report arrived.
 import ./footfalls { Footfall }
-import ./reports { Foot }
+import ./reports { Foot, Reading }
 import ./truth { describes, TrueWalk }
 import ./verdicts { Limit, Verdict }
 
@@ -15,10 +15,13 @@ pub data Stride {
   // Its gap is measured, and the four contacts that a flight takes have arrived and are trusted.
   is_complete: Bool,
 
-  // The landing by one shoe's clock, less the liftoff by the other's. It's none if the clocks are
-  // too uncertain to show which contact took the weight.
-  raw_gap: Int? = none,
+  // This is none if the clocks are too uncertain to show which contact took the weight.
+  readings: GapReadings? = none,
 }
+
+// The two ends of a gap, as reported. Each is by its own shoe's clock, so one can't be taken from
+// the other.
+pub data GapReadings { liftoff: Reading, landing: Reading }
 
 pub fn Stride.over(self, limit: Limit) -> Stride {
   claim every walk: TrueWalk {
@@ -93,20 +96,29 @@ fn pushed_off_by(foot: Foot, own: [Footfall], other: [Footfall]) -> List<Stride>
     verdict = verdicts.judge(own, at, other, partner)
     is_complete = verdict.gap() is not none and verdicts.has_four_contacts(own, at, other, partner)
     is_from_stop = own[at] is :timed(stance) and stance.is_stop
-    raw_gap = raw_gap_of(own[at], other, partner)
-    strides.push(Stride { foot, number: at + 1, time, verdict, is_from_stop, is_complete, raw_gap })
+    readings = readings_of(own[at], other, partner)
+    strides.push(Stride {
+      foot,
+      number: at + 1,
+      time,
+      verdict,
+      is_from_stop,
+      is_complete,
+      readings,
+    })
   }
 
   strides
 }
 
-fn raw_gap_of(footfall: Footfall, other: [Footfall], partner: Size) -> Int? {
+fn readings_of(footfall: Footfall, other: [Footfall], partner: Size) -> GapReadings? {
   :timed(stance) = footfall else return none
   some(:timed(previous)) = other.get(partner - 1) else return none
   some(:timed(landing)) = other.get(partner) else return none
   is_sure =
     previous.liftoff.high <= stance.liftoff.low and stance.liftoff.high <= landing.liftoff.low
-  if is_sure { landing.reported.touchdown - stance.reported.liftoff } else { none }
+  if not is_sure { return none }
+  GapReadings { liftoff: stance.reported.liftoff, landing: landing.reported.touchdown }
 }
 
 fn liftoffs(all: [Footfall]) -> List<Liftoff> {

@@ -128,11 +128,11 @@ test "a tally counts each kind of verdict" {
   expect tally.complete is Sample { grounded: 1, airborne: 1, too_close: 1, .. }
 }
 
-test "the typical gap is between the legs', and a lopsided network doesn't move it" {
+test "the gap for both legs is between the legs', and a lopsided network doesn't move it" {
   var workout = Workout.with_realistic_shoes()
   workout.right = SimulatedShoe { out: each(1_000, 15_000), back: 1_000 }
   workout.lap_at(250, 30, -10)
-  expect Tally.of(strides_of(workout.log())).complete.typical_gap() is some(gap)
+  expect Tally.of(strides_of(workout.log())).complete.gap_of_both_legs() is some(gap)
     and 9_950 < gap < 10_050
 }
 

@@ -81,9 +81,9 @@ pub fn Sample.is_enough(self) -> Bool { @grounded + @airborne >= min_decided }
 
 // This is halfway between the two legs' gaps, and takes both. An error in the clocks lengthens one
 // leg's gaps by as much as it shortens the other's, so it cancels.
-pub fn Sample.typical_gap(self) -> Int? { ((try @left_gap) + (try @right_gap)) / 2 }
+pub fn Sample.gap_of_both_legs(self) -> Int? { ((try @left_gap) + (try @right_gap)) / 2 }
 
-pub fn Sample.gap_of(self, foot: Foot) -> Int? {
+pub fn Sample.gap_of_leg(self, foot: Foot) -> Int? {
   if foot == :left { @left_gap } else { @right_gap }
 }
 

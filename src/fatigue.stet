@@ -1,6 +1,6 @@
 // Compares the two halves of a walk. Only like paces are compared, or a fast finish would look like
 // tiredness.
-import ./laps { Lap }
+import ./laps { Lap, Pace }
 import ./matches
 import ./paces { Band }
 import ./tallies { Sample }
@@ -38,14 +38,16 @@ pub fn Halves.share_a_pace(self) -> Bool {
 // Returns how many microseconds the gap grew by, or none if no pace has enough decided strides in
 // both halves, and enough that are matched.
 pub fn Halves.gap_growth(self) -> Int? {
-  weighted_growth(@first.bands.filter_map(early => {
-    late = try @second.band_like(early)
-    (@first.measure(early), @second.measure(late))
-  }))
+  (early, late) = (@first.measures(), @second.measures())
+  weighted_growth(early.filter_map((fastest, measure) => (measure, try late.get(fastest))))
 }
 
-fn Half.measure(self, band: Band) -> Measure {
-  Measure { sample: band.tally.complete, matched_gap: matches.matched_gap(band.strides(@laps)) }
+fn Half.measures(self) -> Map<Pace, Measure> {
+  strides = paces.strides_by_band(@laps)
+  Map.of(@bands, band => {
+    matched_gap = matches.matched_gap(strides[band.fastest])
+    (band.fastest, Measure { sample: band.tally.complete, matched_gap })
+  })
 }
 
 // Takes both halves' measures of each pace. A pace is weighted by the half that has fewer strides.

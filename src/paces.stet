@@ -42,20 +42,8 @@ pub fn bands(walked: [Lap]) -> List<Band> {
     )
   }
 
-  groups = walked.group_by(lap => band_of(lap))
-  prove every key, group in groups {
-    if key is some(fastest) { fastest % 5 == 0 }
-  } by {
-    prove walked.has(group[0])
-  }
-
-  prove every key, group in groups {
-    if key is some(fastest) { group == walked.filter(lap => is_in_band(lap, fastest)) }
-  }
-
-  found = groups.filter_map((fastest, group) => {
-    Band { fastest: try fastest, tally: Tally.of(group.flat_map(lap => lap.strides)) }
-  })
+  found =
+    strides_by_band(walked).map((fastest, strides) => Band { fastest, tally: Tally.of(strides) })
 
   prove every band in found { band.fastest % 5 == 0 }
   prove every i in 0..found.size, j in 0..i { found[i].fastest != found[j].fastest }
@@ -68,17 +56,29 @@ pub fn bands(walked: [Lap]) -> List<Band> {
   found.sorted_by(band => -band.fastest)
 }
 
-// Returns the fastest pace of the lap's band.
-fn band_of(lap: Lap) -> Int? { lap.pace.map(pace => pace / band_width * band_width) }
+// Returns the strides of each band, under its fastest pace and in the order of the laps.
+pub fn strides_by_band(walked: [Lap]) -> Map<Pace, List<Stride>> {
+  claim are_grouped(walked, result)
 
-// Takes the laps that the band was made from.
-pub fn Band.strides(self, walked: [Lap]) -> List<Stride> {
-  var found = List<Stride>()
-  for lap in walked {
-    if band_of(lap) == @fastest { found.extend(lap.strides) }
+  var groups = Map<Pace, List<Stride>>()
+  for at, lap in walked {
+    invariant are_grouped(walked[..at], groups)
+
+    pace = lap.pace else continue
+    groups.get_or_insert(pace / band_width * band_width, []).extend(lap.strides)
   }
 
-  found
+  groups
+}
+
+spec fn are_grouped(walked: [Lap], groups: Map<Pace, List<Stride>>) -> Bool {
+  (every lap in walked {
+    if lap.pace is some(pace) { groups.has(pace / 5 * 5) }
+  })
+    and every fastest, strides in groups {
+      fastest % 5 == 0
+        and strides == walked.filter(lap => is_in_band(lap, fastest)).flat_map(lap => lap.strides)
+    }
 }
 
 spec fn is_in_band(lap: Lap, fastest: Int) -> Bool {

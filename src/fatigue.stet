@@ -3,9 +3,10 @@
 import ./laps { Lap, Pace }
 import ./matches
 import ./paces { Band }
+import ./strides { Stride }
 import ./tallies { Sample }
 
-pub data Half { laps: [Lap], bands: List<Band> }
+pub data Half { bands: List<Band>, strides: Map<Pace, List<Stride>> }
 pub data Halves { first: Half, second: Half }
 
 // What one half shows at one pace. It has no gap if too few of its strides are matched.
@@ -24,7 +25,10 @@ pub fn Halves.of(walked: [Lap]) -> Halves {
   Halves { first: Half.of(walked[..count]), second: Half.of(walked[count..]) }
 }
 
-fn Half.of(walked: [Lap]) -> Half { Half { laps: walked, bands: paces.bands(walked) } }
+fn Half.of(walked: [Lap]) -> Half {
+  strides = paces.strides_by_band(walked)
+  Half { bands: paces.bands_of(strides), strides }
+}
 
 // Returns this half's band at the same pace as another.
 pub fn Half.band_like(self, other: Band) -> read Band? {
@@ -38,16 +42,14 @@ pub fn Halves.share_a_pace(self) -> Bool {
 // Returns how many microseconds the gap grew by, or none if no pace has enough decided strides in
 // both halves, and enough that are matched.
 pub fn Halves.gap_growth(self) -> Int? {
-  (early, late) = (@first.measures(), @second.measures())
-  weighted_growth(early.filter_map((fastest, measure) => (measure, try late.get(fastest))))
+  weighted_growth(@first.bands.filter_map(early => {
+    late = try @second.band_like(early)
+    (@first.measure(early), @second.measure(late))
+  }))
 }
 
-fn Half.measures(self) -> Map<Pace, Measure> {
-  strides = paces.strides_by_band(@laps)
-  Map.of(@bands, band => {
-    matched_gap = matches.matched_gap(strides[band.fastest])
-    (band.fastest, Measure { sample: band.tally.complete, matched_gap })
-  })
+fn Half.measure(self, band: Band) -> Measure {
+  Measure { sample: band.tally.complete, matched_gap: matches.matched_gap(@strides[band.fastest]) }
 }
 
 // Takes both halves' measures of each pace. A pace is weighted by the half that has fewer strides.

@@ -147,8 +147,7 @@ test "a change in gaps is found at its true size, however lopsided the checks tu
     for step in 0..1_600 by 5 { lose_step(edit log, step) }
   }
 
-  walked = analyze(log).laps()
-  halves = Halves.of(walked)
+  halves = Halves.of(analyze(log).laps())
   if (halves.first.bands + halves.second.bands).all(band => band.tally.complete.is_enough()) {
     expect halves.gap_growth() is some(micros) and (micros - 1_000 * change).abs() < 50
   }

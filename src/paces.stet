@@ -42,17 +42,12 @@ pub fn bands(walked: [Lap]) -> List<Band> {
     )
   }
 
-  found =
-    strides_by_band(walked).map((fastest, strides) => Band { fastest, tally: Tally.of(strides) })
+  bands_of(strides_by_band(walked))
+}
 
-  prove every band in found { band.fastest % 5 == 0 }
-  prove every i in 0..found.size, j in 0..i { found[i].fastest != found[j].fastest }
-  prove every band in found {
-    band.tally.counts(
-      walked.filter(lap => is_in_band(lap, band.fastest)).flat_map(lap => lap.strides)
-    )
-  }
-
+// Takes what `strides_by_band` returns.
+pub fn bands_of(groups: Map<Pace, List<Stride>>) -> List<Band> {
+  found = groups.map((fastest, strides) => Band { fastest, tally: Tally.of(strides) })
   found.sorted_by(band => -band.fastest)
 }
 

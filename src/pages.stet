@@ -38,9 +38,10 @@ pub fn lap_list(analysis: Analysis) -> Text {
 // A pace that was walked in both halves has a row for each, and one for their total.
 pub fn pace_list(analysis: Analysis) -> Text {
   walked = analysis.laps()
+  bands = paces.bands(walked)
   halves = Halves.of(walked)
   var rows: List<List<Text>> = [tally_heading(["pace", "half"], Terms.at(analysis.limit))]
-  for band in paces.bands(walked) {
+  for band in bands {
     label = figures.paces_of(band)
     first = halves.first.band_like(band)
     second = halves.second.band_like(band)

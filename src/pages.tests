@@ -112,8 +112,7 @@ test "the meters of a lap that's all rest count toward the halves" {
   workout.end_lap(meters: 800)
   workout.fast_lap()
   workout.fast_lap()
-  walked = analyze(workout.log()).laps()
-  halves = Halves.of(walked)
+  halves = Halves.of(analyze(workout.log()).laps())
   expect halves.first.bands.is_empty() and halves.second.bands.map(band => band.fastest) == [250]
 }
 

@@ -8,8 +8,12 @@
 // - `may_have_jumped_in_lap` says whether a lap's pace is.
 part of clocks
 
-// The two checks that reveal it. It may have come at any time between them.
-data Jump { before: Check, after: Check }
+// A jump may have come at any time from one side's last check until the next side's first.
+data Side {
+  first: Check?,  // This is none if no jump comes before the side.
+  last: Check?,   // This is none if none comes after.
+  shown: Span,    // all that the shoe's clock may have shown, from one jump until the next
+}
 
 // The times that a clock may have shown on one side. If it went back, two sides' stretches overlap.
 // It isn't a Span, since faulty checks can make it end before it begins.
@@ -19,10 +23,9 @@ data Stretch { from: Int, to: Int }
 // does.
 type Division {
   foot: Foot,
-  jumps: List<Jump>,
+  sides: List<Side>,
   checks: List<(Check, Size)>,  // those that are on a side, and which, in the collector's order
-  shown: List<Span>,            // all that the shoe's clock may have shown on each side
-  shown_from: List<Int>,        // These have the ends of those spans, sorted.
+  shown_from: List<Int>,        // These have the ends of each side's `shown`, sorted.
   shown_until: List<Int>,
 
   // Laps go by these. Each has a stretch for every side, or is empty if it has nothing to add.
@@ -163,7 +166,7 @@ fn Division.new(
   own: [Stretch],
   ends: Stretch?,
 ) -> Division {
-  var shown = List<Span>(), sided = List<(Check, Size)>()
+  var sides = List<Side>(), sided = List<(Check, Size)>()
   for side, stretch in own {
     var low = stretch.from, high = stretch.to
     if ends is some(walked) {
@@ -171,24 +174,27 @@ fn Division.new(
       if side == jumps.size { high = max(high, walked.to) }
     }
 
-    first = jumps.get(side - 1)?.after else 0
-    last = jumps.get(side)?.before else (checks.size - 1)
-    for check in checks[first..last + 1] {
+    first = jumps.get(side - 1)?.after
+    last = jumps.get(side)?.before
+    for check in checks[(first else 0)..(last else (checks.size - 1)) + 1] {
       low = min(low, check.sent)
       high = max(high, check.received)
       sided.push((check, side))
     }
 
-    shown.push(Span { low, high })
+    sides.push(Side {
+      first: first.map(at => checks[at]),
+      last: last.map(at => checks[at]),
+      shown: Span { low, high },
+    })
   }
 
   Division {
     foot,
-    jumps: jumps.map(jump => Jump { before: checks[jump.before], after: checks[jump.after] }),
     checks: sided.sorted_by(((check, _)) => (check.run, check.answer)),
-    shown_from: shown.map(times => times.low).sorted(),
-    shown_until: shown.map(times => times.high).sorted(),
-    shown,
+    shown_from: sides.map(side => side.shown.low).sorted(),
+    shown_until: sides.map(side => side.shown.high).sorted(),
+    sides,
   }
 }
 
@@ -266,12 +272,12 @@ fn sides_of(check: Check, divisions: [Division]) -> List<Size>? {
 fn Division.side_of(self, check: Check) -> Size? {
   place = @checks.partition_point(((own, _)) => (own.run, own.answer) <= (check.run, check.answer))
   if @checks.get(place - 1) is some((earlier, side)) and earlier.run == check.run {
-    may_be_past_jump = @jumps.get(side)?.before == earlier and earlier.answer < check.answer
+    may_be_past_jump = @sides[side].last == earlier and earlier.answer < check.answer
     return if may_be_past_jump { none } else { side }
   }
 
   (later, side) = try @checks.get(place)
-  if later.run != check.run or @jumps.get(side - 1)?.after == later { none } else { side }
+  if later.run != check.run or @sides[side].first == later { none } else { side }
 }
 
 // The sync puts the right clock's reading at `left`. Returns whether that's surely on the sync's
@@ -286,12 +292,12 @@ fn is_on_side_of(sync: Sync, reading: Span, left: Span, divisions: [Division]) -
       :right => reading.minus(Span.around(0, left.high - left.low))
     }
 
-    side = sync.sides[at]
-    if side > 0 and times.low < division.jumps[side - 1].after.received { return false }
-    if side < division.jumps.size and division.jumps[side].before.sent < times.high { return false }
+    side = division.sides[sync.sides[at]]
+    if side.first is some(check) and times.low < check.received { return false }
+    if side.last is some(check) and check.sent < times.high { return false }
 
     // A clock that went back has shown some times on two sides.
-    own_count = if division.shown[side].overlap(times) is none { 0 } else { 1 }
+    own_count = if side.shown.overlap(times) is none { 0 } else { 1 }
     if division.count_showing(times.low, times.high) > own_count { return false }
   }
 

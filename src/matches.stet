@@ -1,7 +1,7 @@
 // Measures a group's gap in a way that no error in the clocks can move. An error lengthens one
 // leg's gaps by as much as it shortens the other's, but it changes with the network. So it only
 // cancels between a left stride and a right one that are close together, and are timed alike.
-import ./strides { GapReadings, Stride }
+import ./strides { Stride }
 import ./tallies
 
 const min_matches = 10
@@ -48,7 +48,7 @@ fn gap_between_medians(found: [Match]) -> Int? {
 fn find(strides: [Stride]) -> List<Match> {
   var found = List<Match>(), waiting: Stride? = none
   for stride in strides {
-    if not stride.is_complete or stride.readings is none { continue }
+    if not stride.is_complete or stride.mixed_interval is none { continue }
     if waiting is some(earlier) and match_of(earlier, stride) is some(matched) {
       found.push(matched)
       waiting = none
@@ -63,11 +63,6 @@ fn find(strides: [Stride]) -> List<Match> {
 fn match_of(a: Stride, b: Stride) -> Match? {
   if a.foot == b.foot or ((try a.time) - (try b.time)).abs() > furthest_apart { return none }
   left = if a.foot == :left { a } else { b }
-  total = total_of_gaps(try a.readings, try b.readings)
+  total = (try a.mixed_interval).plus(try b.mixed_interval)
   Match { left_gap: try left.verdict.gap()?.middle(), total }
-}
-
-// The strides are from opposite legs, so each one's landing is by the clock of the other's liftoff.
-fn total_of_gaps(a: GapReadings, b: GapReadings) -> Int {
-  (a.landing - b.liftoff) + (b.landing - a.liftoff)
 }

@@ -1,6 +1,7 @@
 import ./reports { Foot }
 import ./spans { Span }
 import ./simulator { second }
+import ./strides { MixedInterval }
 
 // Every true gap is -20 ms. The right clock is an hour behind, and is placed `error` too late.
 fn stride(foot: Foot, time: Int, error: Int = 0) -> Stride {
@@ -13,7 +14,7 @@ fn stride(foot: Foot, time: Int, error: Int = 0) -> Stride {
     verdict: :undecided(:too_close(Span.around(-20_000 + sign * error, 50_000))),
     is_from_stop: false,
     is_complete: true,
-    readings: GapReadings { liftoff, landing: liftoff - 20_000 - sign * 3_600 * second },
+    mixed_interval: MixedInterval(liftoff, liftoff - 20_000 - sign * 3_600 * second),
   }
 }
 
@@ -38,7 +39,7 @@ test "a stride isn't matched with its own leg's, or if it's incomplete or its la
   match each(0..3) {
     0 => strides[7].foot = :left
     1 => strides[7].is_complete = false
-    else => strides[7].readings = none
+    else => strides[7].mixed_interval = none
   }
 
   expect matched_gap(strides) is none

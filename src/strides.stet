@@ -16,12 +16,19 @@ pub data Stride {
   is_complete: Bool,
 
   // This is none if the clocks are too uncertain to show which contact took the weight.
-  readings: GapReadings? = none,
+  mixed_interval: MixedInterval? = none,
 }
 
-// The two ends of a gap, as reported. Each is by its own shoe's clock, so one can't be taken from
-// the other.
-pub data GapReadings { liftoff: Reading, landing: Reading }
+// A landing by one shoe's clock, less a liftoff by the other's. It isn't a gap, since it also has
+// the difference between the clocks, so all that can be done with one is to add another to it.
+pub type MixedInterval { micros: Int }
+
+pub fn MixedInterval.new(liftoff: Reading, landing: Reading) -> MixedInterval {
+  MixedInterval { micros: landing - liftoff }
+}
+
+// Takes the other leg's, so that the clocks' difference cancels. Returns both gaps together.
+pub fn MixedInterval.plus(self, other: MixedInterval) -> Int { @micros + other.micros }
 
 pub fn Stride.over(self, limit: Limit) -> Stride {
   claim every walk: TrueWalk {
@@ -96,7 +103,7 @@ fn pushed_off_by(foot: Foot, own: [Footfall], other: [Footfall]) -> List<Stride>
     verdict = verdicts.judge(own, at, other, partner)
     is_complete = verdict.gap() is not none and verdicts.has_four_contacts(own, at, other, partner)
     is_from_stop = own[at] is :timed(stance) and stance.is_stop
-    readings = readings_of(own[at], other, partner)
+    mixed_interval = mixed_interval_of(own[at], other, partner)
     strides.push(Stride {
       foot,
       number: at + 1,
@@ -104,21 +111,24 @@ fn pushed_off_by(foot: Foot, own: [Footfall], other: [Footfall]) -> List<Stride>
       verdict,
       is_from_stop,
       is_complete,
-      readings,
+      mixed_interval,
     })
   }
 
   strides
 }
 
-fn readings_of(footfall: Footfall, other: [Footfall], partner: Size) -> GapReadings? {
+fn mixed_interval_of(footfall: Footfall, other: [Footfall], partner: Size) -> MixedInterval? {
   :timed(stance) = footfall else return none
   some(:timed(previous)) = other.get(partner - 1) else return none
   some(:timed(landing)) = other.get(partner) else return none
   is_sure =
     previous.liftoff.high <= stance.liftoff.low and stance.liftoff.high <= landing.liftoff.low
-  if not is_sure { return none }
-  GapReadings { liftoff: stance.reported.liftoff, landing: landing.reported.touchdown }
+  if is_sure {
+    MixedInterval(stance.reported.liftoff, landing.reported.touchdown)
+  } else {
+    none
+  }
 }
 
 fn liftoffs(all: [Footfall]) -> List<Liftoff> {

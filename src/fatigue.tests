@@ -3,7 +3,7 @@ import ./analysis { analyze }
 import ./readouts { finding, lap_rows }
 import ./reports { Foot, WalkLog }
 import ./verdicts { Limit }
-import ./simulator { GapMs, lose_step, Rate, Workout }
+import ./simulator { GapMs, lose_step, Rate, second, Workout }
 
 // Each lap has a pace, and a gap in milliseconds. The result is to the nearest millisecond.
 fn growth(plan: [(Int, Int)]) -> Int? {
@@ -24,6 +24,16 @@ test "there's nothing to compare unless both halves share a pace" {
   expect growth([]) is none
   expect growth([(270, 10)]) is none
   expect growth([(300, -30), (250, 20)]) is none
+}
+
+test "the meters of a lap that's all rest count toward the halves" {
+  var workout = Workout {}
+  workout.stop(60 * second)
+  workout.end_lap(meters: 800)
+  workout.fast_lap()
+  workout.fast_lap()
+  halves = Halves.of(analyze(workout.log()).laps())
+  expect halves.first.bands.is_empty() and halves.second.bands.map(band => band.fastest) == [250]
 }
 
 fn measure(grounded: Size, matched_gap: Int) -> Measure {

@@ -1,192 +1,13 @@
 import random
 import ./analysis { analyze }
-import ./readouts { analysis_of, finding, lap_rows, leg_rows, pace_rows, Row, rows_of, stride_rows }
-import ./reports { Contact, Foot, Split, WalkLog }
+import ./readouts {
+  analysis_of, is_among, lap_rows, leg_rows, pace_rows, Row, rows_of, stride_rows,
+}
+import ./reports { Foot, Split, WalkLog }
 import ./stride_list
 import ./summary
 import ./verdicts { Limit }
-import ./simulator { ClockJump, lose_step, second, Workout }
-
-// Returns each lap's pace and seconds stopped, as LAPS shows them.
-fn shown(log: WalkLog) -> Text {
-  rows = lap_rows(analyze(log)).filter(row => row[0] != "none")
-  rows.map(row => row[2..4].join(" ")).join(", ")
-}
-
-fn fast_lap(stop: Int?) -> WalkLog {
-  var workout = Workout {}
-  workout.fast_lap(stop)
-  workout.log()
-}
-
-test "rests at the end of each repeat don't slow it" {
-  var workout = Workout {}
-  for _ in 0..4 {
-    workout.walk(400)
-    workout.stop(60 * second)
-    workout.end_lap()
-  }
-
-  log = workout.log()
-  expect shown(log) == "4:10 60, 4:10 60, 4:10 60, 4:10 60"
-  expect summary.page(analyze(log))
-    .starts_with("Pace:      Lifting at every pace, even 4:10-4:14 /km (99% airborne).\n")
-}
-
-test "a stop across a split is shared between its laps" {
-  var workout = Workout {}
-  workout.walk(400)
-  workout.stop(20 * second)
-  workout.end_lap(ago: 15 * second)
-  workout.fast_lap()
-  expect shown(workout.log(laps_from: [each(Foot.all)])) == "4:10 5, 4:10 15"
-}
-
-test "a contact is a stop only if it lasts more than 2 seconds" {
-  expect shown(fast_lap(2_250_000)) == "4:16 0"
-  expect shown(fast_lap(2_250_001)) == "4:10 2"
-}
-
-test "the 2 seconds are by the contact's own shoe" {
-  var workout = Workout {}
-  workout.right.clock.rate = 50
-  workout.fast_lap(stop: 2_249_950)  // Only the right shoe's fast clock makes this a stop.
-  expect shown(workout.log()) == "4:11 2"
-}
-
-test "half a second stopped is rounded up" {
-  expect shown(fast_lap(2_499_999)) == "4:10 2"
-  expect shown(fast_lap(2_500_000)) == "4:10 3"
-}
-
-test "a stop counts as its contacts arrive" {
-  whole = fast_lap(20 * second)
-  var log = copy whole
-  log.left.contacts[100] = none
-  log.right.contacts[100] = none
-  expect shown(log) == "5:00 0"
-  log.left.contacts[100] = whole.left.contacts[100]
-  expect shown(log) == "4:11 20"
-  expect shown(whole) == "4:10 20"
-}
-
-test "a stretch of lost reports isn't a stop" {
-  var log = fast_lap(none)
-  for at in 80..120 {
-    log.left.contacts[at] = none
-    log.right.contacts[at] = none
-  }
-
-  expect shown(log) == "4:10 0"
-}
-
-test "the right foot makes no stop until the clocks have been compared" {
-  var log = fast_lap(20 * second)
-  log.right.checks.clear()
-  expect shown(log) == "4:11 20"
-}
-
-test "a wild time just before a stop doesn't spoil it" {
-  var log = fast_lap(20 * second)
-  log.left.contacts[99] = Contact { touchdown: each(50, 900) * second, liftoff: 901 * second }
-  expect shown(log) == "4:10 20"
-}
-
-test "a lap that's all rest has no pace, and is in no band" {
-  var workout = Workout {}
-  workout.right.clock.rate = each(0, -90, 90)
-  workout.walk(400)
-  workout.stop(60 * second)
-  workout.end_lap(ago: 50 * second)
-  workout.end_lap(ago: 10 * second)
-  workout.fast_lap()
-  log = workout.log(laps_from: [each(Foot.all)])
-  expect shown(log) == "4:10 10, - 40, 4:10 10"
-
-  expect pace_rows(analyze(log)).map(row => row[0]).join(" ") == "4:10-4:14 4:10-4:14 4:10-4:14"
-}
-
-test "the meters of a lap that's all rest count toward the halves" {
-  var workout = Workout {}
-  workout.stop(60 * second)
-  workout.end_lap(meters: 800)
-  workout.fast_lap()
-  workout.fast_lap()
-  halves = Halves.of(analyze(workout.log()).laps())
-  expect halves.first.bands.is_empty() and halves.second.bands.map(band => band.fastest) == [250]
-}
-
-test "a rest that's reported as a lap doesn't become the fastest pace" {
-  var workout = Workout {}
-  workout.slow_lap()
-  workout.fast_lap()
-  workout.stop(60 * second)
-  workout.lap_of(24, [-20])
-  workout.fast_lap()
-  log = workout.log()
-  expect shown(log) == "5:00 0, 4:10 0, - 60, 4:10 0"
-
-  analysis = analyze(log)
-  expect lap_rows(analysis)[2][4] == "24"
-  expect summary.page(analysis).starts_with("""
-    Pace:      Lifting starts at 4:10-4:14 /km (99% airborne).
-    At worst:  Lifting starts at 4:10-4:14 /km (99% airborne).
-    """)
-}
-
-test "a lap may be as fast as 2:30, and no faster" {
-  (steps, lap, bands) = each((240, "2:30 0", 1), (238, "- 0", 0))
-  var workout = Workout {}
-  workout.lap_of(steps, [20])
-  expect shown(workout.log()) == lap
-  expect pace_rows(analyze(workout.log())).size == bands
-}
-
-// ## The order of laps
-
-test "the first lap stays first when the left clock goes far back" {
-  var workout = Workout.steady(600)
-  workout.set_gaps(_ => 20)
-  workout.left.clock.zero = 5_000 * second
-  workout.left.clock.jumps = [ClockJump { at: 155_400_000, size: -3_600 * second }]
-  log = workout.log()
-  analysis = analyze(log)
-  expect lap_rows(analysis).map(row => "{row[0]}") == ["1", "3", "4", "5", "6", "none"]
-
-  // The strides at both ends of lap 1 are near a contradiction, and all the later ones are no
-  // clock.
-  expect lap_rows(analysis)[0][4..6].join(" ") == "0 302"
-  expect pace_rows(analysis)[0][..4].join(" ") == "4:10-4:14 1st 0 302"
-  expect finding(log, "1st half:") == "Lifting at every pace, even 4:10-4:14 /km (100% airborne)."
-  expect finding(log, "2nd half:") == "No pace has enough decided strides yet."
-}
-
-test "LAPS and the halves follow the laps' numbers, whatever their times" (
-  seed: u32,
-  laps_from: Foot,
-) {
-  // Each lap is at a pace of its own, so PACES shows which half it's in.
-  var workout = Workout {}, rng = random.new(seed)
-  for lap in 0..6 {
-    meters = 10 * (1 + rng.below(4))
-    workout.walk(meters + meters / 10 * lap)
-    workout.end_lap(meters: meters)
-  }
-
-  rng.shuffle(edit workout.laps)
-  analysis = analyze(workout.log([laps_from]))
-  laps_listed = lap_rows(analysis)
-  paces_listed = pace_rows(analysis)
-  total = workout.laps.sum(lap => Int(lap.meters))
-  for at, lap in workout.laps {
-    expect laps_listed[at][..2].join(" ") == "{at + 1} {lap.meters}"
-    twice_middle = 2 * workout.laps[..at].sum(earlier => Int(earlier.meters)) + lap.meters
-    halves = paces_listed.filter(row => is_among(laps_listed[at][2], row[0])).map(row => "{row[1]}")
-    expect halves == [if twice_middle <= total { "1st" } else { "2nd" }]
-  }
-}
-
-// ## The pages against each other
+import ./simulator { lose_step, second, Workout }
 
 type CloseGapMs = Int where -4 <= it <= 4  // Some of these are too close to call.
 type Tick = Int where 0 <= it <= 40
@@ -195,17 +16,6 @@ type Tick = Int where 0 <= it <= 40
 fn counted(listed: [Row], limit: Limit?) -> List<Text> {
   (clear, lifting) = if limit is none { ("grounded", "airborne") } else { ("unseen", "visible") }
   [clear, lifting, "undecided"].map(kind => "{listed.count(row => row[5] == kind)}")
-}
-
-fn seconds_in(pace: Str) -> Int? {
-  (minutes, seconds) = pace.cut(':')
-  60 * (try minutes.to_int()) + (try seconds?.to_int())
-}
-
-fn is_among(pace: Str, band: Str) -> Bool {
-  seconds = seconds_in(pace) else return false
-  [some(low), some(high)] = band.split('-').map(seconds_in) else panic("a band has two ends")
-  low <= seconds <= high
 }
 
 test "every page counts the strides that STRIDES lists, whatever is lost and however laps overlap" (

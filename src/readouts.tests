@@ -41,3 +41,21 @@ pub fn finding(log: WalkLog, label: Str, over: Limit? = none) -> Text {
   [rest] = text.lines().filter_map(line => line.strip_prefix(label)) else panic("it has one line")
   rest.trim()
 }
+
+// Returns each lap's pace and seconds stopped, as LAPS shows them.
+pub fn paces_and_stops(log: WalkLog) -> Text {
+  rows = lap_rows(analyze(log)).filter(row => row[0] != "none")
+  rows.map(row => row[2..4].join(" ")).join(", ")
+}
+
+// Whether a pace in LAPS is in a band of PACES.
+pub fn is_among(pace: Str, band: Str) -> Bool {
+  seconds = seconds_in(pace) else return false
+  [some(low), some(high)] = band.split('-').map(seconds_in) else panic("a band has two ends")
+  low <= seconds <= high
+}
+
+fn seconds_in(pace: Str) -> Int? {
+  (minutes, seconds) = pace.cut(':')
+  60 * (try minutes.to_int()) + (try seconds?.to_int())
+}

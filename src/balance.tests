@@ -1,6 +1,8 @@
 import ./analysis { analyze }
+import ./readouts { finding, leg_row }
+import ./reports { WalkLog }
 import ./verdicts { Limit, Verdict }
-import ./simulator { Delay, GapMs, Rate, Workout }
+import ./simulator { Delay, GapMs, Rate, SmallGapMs, Workout }
 
 fn strides_of(foot: Foot, count: Size, verdict: Verdict) -> List<Stride> {
   List.filled_by(count, at => Stride {
@@ -99,13 +101,13 @@ test "a lopsided network doesn't give an even walker a limp" {
   expect Balance.of(strides) == :even
 }
 
-test "nor do clocks that put just one leg's longest flights out of step" {
+test "clocks that put just one leg's longest flights out of step don't give an even walker a limp" {
   strides = walked([198, 198, 20], each([0, 0, 10_000, 0], [10_000, 0, 0, 0]))
   expect lead_in_table(strides) is some(lead) and lead.abs() > 150_000
   expect Balance.of(strides) == :even
 }
 
-test "a few such flights don't hide a limp, nor do many that are far too long" {
+test "a few flights that are barely too long don't hide a limp, nor do many that are far too long" {
   expect Balance.of(walked([50, 25, 50, 25, 50, 201], [0; 4])) is :longer(:left, _)
   expect Balance.of(walked([50, 25, 50, 220, 50, 220], [0; 4])) is :longer(:left, _)
 }
@@ -176,4 +178,99 @@ test "a leg that's named really has the longer gaps, and a clear limp is named, 
   } else {
     expect found == :even and not is_clear
   }
+}
+
+// ## What the report says
+
+// Takes 400 steps in no lap. The gaps are in microseconds, and repeat.
+fn steps_with(gaps: [Int]) -> WalkLog {
+  var workout = Workout {}
+  workout.walk_exactly(List.filled_by(400, step => gaps[step % gaps.size]))
+  workout.log()
+}
+
+fn gap_in_table(log: WalkLog, leg: Str) -> Text { leg_row(log, leg)[4] }
+
+test "the longer gap is the one further toward flight, even if neither leg lifts" {
+  log = steps_with([-30_000, -10_000])
+  expect finding(log, "Leg:") == "No stride was called airborne."
+  expect finding(log, "Balance:") == "The right leg's gaps are 20.0 ms longer than the left's."
+}
+
+test "a difference has to be 5 ms before it's rounded" {
+  (gap, shown, expected) = each(
+    (20_000, "+20.0", "Neither leg's gaps stand out."),
+    (24_960, "+25.0", "Neither leg's gaps stand out."),
+    (25_010, "+25.0", "The left leg's gaps are 5.0 ms longer than the right's."),
+    (25_260, "+25.3", "The left leg's gaps are 5.3 ms longer than the right's."),
+  )
+  log = steps_with([gap, 20_000])
+  expect gap_in_table(log, "left") == shown and finding(log, "Balance:") == expected
+}
+
+test "close calls count toward the 20 strides that Balance needs" {
+  log = steps_with([12_000, 0])
+  expect leg_row(log, "right")[..3] == ["0", "0", "200"]
+  expect finding(log, "Balance:") == "The left leg's gaps are 12.0 ms longer than the right's."
+}
+
+test "a few long flights don't make a leg's gaps the longer" {
+  log = steps_with([150_000] + List.filled(19, 20_000))
+  expect gap_in_table(log, "left") == "+20.0" and gap_in_table(log, "right") == "+20.0"
+  expect finding(log, "Balance:") == "Neither leg's gaps stand out."
+}
+
+test "on a slow network, a limp is named only if it's more than the clocks could explain" {
+  (gap, expected) = each(
+    (50, "Neither leg's gaps stand out."),
+    (60, "The left leg's gaps are 35.0 ms longer than the right's."),
+  )
+  var workout = Workout.on_a_slow_network()
+  workout.lap_of(400, [gap, 25])
+  expect finding(workout.log(), "Balance:", over: each(none, some(40))) == expected
+}
+
+test "Balance agrees with the table, and reads the same at every limit" (
+  gaps: [SmallGapMs; 4],
+  lost: [u8; 8],
+  limit: Limit,
+) {
+  var log = steps_with([1_000 * gaps[0], 1_000 * gaps[1], 1_000 * gaps[2], 1_000 * gaps[3]])
+  for at in lost { log.left.contacts[Int(at) % 200] = none }
+  line = finding(log, "Balance:")
+  expect finding(log, "Balance:", over: limit) == line
+
+  [some(left), some(right)] =
+    ["left", "right"].map(leg => gap_in_table(log, leg).to_float()) else panic("each leg has a gap")
+  (longer, shorter) = if left > right { ("left", "right") } else { ("right", "left") }
+  difference = (left - right).abs()
+
+  // There are two kinds of pair, and it takes a lead of 3 ms to win one.
+  sign = if left > right { 1 } else { -1 }
+  wins_both = sign * (gaps[0] - gaps[1]) >= 3 and sign * (gaps[2] - gaps[3]) >= 3
+  if line.starts_with("Neither") {
+    expect difference <= 5.0 or not wins_both
+  } else {
+    expect difference >= 5.0 and wins_both
+    expect line
+      == "The {longer} leg's gaps are {difference.to_fixed(1)} ms longer than the {shorter}'s."
+  }
+}
+
+test "an even walker whose gaps are of two kinds in about equal numbers has no limp" {
+  var workout = Workout.steady(400)
+  workout.set_gaps(step => if step < 799 { -20 } else { 20 })
+  log = workout.log()
+  expect gap_in_table(log, "left") == "-20.0" and gap_in_table(log, "right") == "+20.0"
+  expect finding(log, "Balance:") == "Neither leg's gaps stand out."
+}
+
+test "a leg has to win 61 of 100 pairs" {
+  (last_long, expected) = each(
+    (62, "The left leg's gaps are 30.0 ms longer than the right's."),
+    (61, "Neither leg's gaps stand out."),
+  )
+  var workout = Workout.steady(51)
+  workout.set_gaps(step => if step % 2 == 0 and step / 2 < last_long { 50 } else { 20 })
+  expect finding(workout.log(), "Balance:", over: each(none, some(40))) == expected
 }

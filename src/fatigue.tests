@@ -1,15 +1,20 @@
 import random
 import ./analysis { analyze }
-import ./readouts { finding, lap_rows }
+import ./readouts { finding, lap_rows, pace_rows }
 import ./reports { Foot, WalkLog }
 import ./verdicts { Limit }
-import ./simulator { GapMs, lose_step, Rate, second, Workout }
+import ./simulator { GapMs, lose_step, Rate, second, SmallGapMs, varied_laps, Workout }
 
-// Each lap has a pace, and a gap in milliseconds. The result is to the nearest millisecond.
-fn growth(plan: [(Int, Int)]) -> Int? {
+// Each lap has a pace, and a gap in milliseconds.
+fn walk_of(plan: [(Int, Int)]) -> WalkLog {
   var workout = Workout.with_realistic_shoes()
   for (pace, gap) in plan { workout.lap_at(pace, gap, gap) }
-  micros = try Halves.of(analyze(workout.log()).laps()).gap_growth()
+  workout.log()
+}
+
+// The result is to the nearest millisecond.
+fn growth(plan: [(Int, Int)]) -> Int? {
+  micros = try Halves.of(analyze(walk_of(plan)).laps()).gap_growth()
   (micros + 500).floor_div(1_000)
 }
 
@@ -50,6 +55,38 @@ test "a pace is weighted by the half that has fewer strides at it" {
     == 1_000
 }
 
+// ## What the report says
+
+test "fatigue has a direction, and 2 ms is enough to report" {
+  (late_gap, direction) = each((-18, "toward"), (-22, "away from"))
+  expect finding(walk_of([(270, -20), (270, late_gap)]), "Fatigue:")
+    == "At the same pace, gaps move 2.0 ms {direction} flight in the 2nd half."
+}
+
+test "halves that were walked at one pace aren't said to have none in common" {
+  expect finding(walk_of([(270, -2), (270, 20)]), "Fatigue:")
+    == "No pace has enough decided strides in both halves."
+}
+
+test "the report says that no pace is in common just when the halves share none" (
+  gaps: [SmallGapMs; 2],
+  has_clocks: Bool,
+) {
+  late_pace = each(150, 154, 155)
+  var log = walk_of([(150, gaps[0]), (late_pace, gaps[1])])
+  if not has_clocks { log.right.checks.clear() }
+  expect finding(log, "Fatigue:").contains("no pace in common") == (late_pace == 155)
+}
+
+test "strides that a limit decides count toward the 20 that a finding needs" {
+  var workout = Workout.on_a_slow_network()
+  for gap in [4, 10] { workout.lap_of(400, [gap]) }
+  log = workout.log()
+  expect finding(log, "Fatigue:") == "No pace has enough decided strides in both halves."
+  expect finding(log, "Fatigue:", over: 40)
+    == "At the same pace, gaps move 6.0 ms toward flight in the 2nd half."
+}
+
 // ## Slow checks and lost reports
 
 const no_move = "At the same pace, gaps are no different in the 2nd half."
@@ -73,6 +110,13 @@ test "a real change is found though it's smaller than the uncertainty" {
   workout.right.slow_checks(1_000, 15_000, from: 420)
   expect finding(workout.log(), "Fatigue:")
     == "At the same pace, gaps move 3.0 ms toward flight in the 2nd half."
+}
+
+test "reports lost in the first half give an untiring walker no fatigue" {
+  log = varied_laps(last_lost: 420)
+  expect finding(log, "Fatigue:") == "At the same pace, gaps are no different in the 2nd half."
+  expect pace_rows(analyze(log)).map(row => row[5..].join(" "))
+    == ["66% +10.0", "66% +10.0", "66% +10.0"]
 }
 
 // From halfway, only the left leg has complete strides.

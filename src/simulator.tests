@@ -11,6 +11,7 @@ pub type Rate = Int where -49 <= it <= 49  // parts per million, so any two cloc
 pub type Delay = Int where 0 <= it <= 20_000
 pub type LongDelay = Int where 0 <= it <= 500_000
 pub type GapMs = Int where -60 <= it <= 60
+pub type SmallGapMs = Int where -30 <= it <= 30
 pub type GapMicros = Int where -60_000 <= it <= 60_000
 
 pub data ClockJump { at: Int, size: Int }
@@ -96,6 +97,9 @@ pub fn Workout.with_realistic_shoes() -> Workout {
   workout.right.clock.zero = 1_800_000_000 * second
   workout
 }
+
+// Every clock check takes 7 ms each way, so a gap is known to within about 15 ms.
+pub fn Workout.on_a_slow_network() -> Workout { Workout.with_shoes([7_000; 4]) }
 
 pub fn Workout.shoe(self, foot: Foot) -> edit SimulatedShoe {
   match foot {
@@ -249,6 +253,20 @@ pub fn Workout.run_at(self, time: Int) -> Int { 1 + @restarts.count(restart => r
 
 // Loses the report of one step's contact.
 pub fn lose_step(edit log: WalkLog, step: Int) { log.shoe(foot_of(step)).contacts[step / 2] = none }
+
+// Four laps with gaps of several sizes, in which each shoe loses every fifth contact up to this
+// one.
+pub fn varied_laps(last_lost: Int) -> WalkLog {
+  var workout = Workout {}
+  for _ in 0..4 { workout.lap_of(420, [-10, -10, 10, 10, 20, 20]) }
+  var log = workout.log()
+  for number in 5..=last_lost by 5 {
+    log.left.contacts[number - 1] = none
+    log.right.contacts[number - 1] = none
+  }
+
+  log
+}
 
 // Returns the datagrams that the two shoes would send. Each one's serial number is its index.
 pub fn datagrams(walk: Str, log: WalkLog) -> List<Text> {

@@ -131,3 +131,6 @@ fn doubts(all: [Stride]) -> Text {
     .map(entry => "{entry.value} {entry.key}")
     .join(", ")
 }
+
+expect balance_finding(:longer(:left, 5_050))
+  == "The left leg's gaps are 5.1 ms longer than the right's."

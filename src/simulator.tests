@@ -254,6 +254,21 @@ pub fn Workout.run_at(self, time: Int) -> Int { 1 + @restarts.count(restart => r
 // Loses the report of one step's contact.
 pub fn lose_step(edit log: WalkLog, step: Int) { log.shoe(foot_of(step)).contacts[step / 2] = none }
 
+// Moves each end of a reported contact by this many microseconds.
+pub fn mistime(edit log: WalkLog, step: Int, touchdown: Int, liftoff: Int) {
+  edit contact = log.shoe(foot_of(step)).contacts[step / 2] else panic("the contact isn't lost")
+  contact = Contact { touchdown: contact.touchdown + touchdown, liftoff: contact.liftoff + liftoff }
+}
+
+// One lap with one gap. The shoes' zeros leave room for a time that's far too early.
+pub fn steady_lap(steps: Int, gap: Int) -> WalkLog {
+  var workout = Workout.with_shoes([1_000; 4])
+  for foot in Foot.all { workout.shoe(foot).clock.zero = 1_000 * second }
+  workout.walk(steps, gap)
+  workout.end_lap()
+  workout.log()
+}
+
 // Four laps with gaps of several sizes, in which each shoe loses every fifth contact up to this
 // one.
 pub fn varied_laps(last_lost: Int) -> WalkLog {

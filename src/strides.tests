@@ -1,8 +1,10 @@
 import ./analysis { analyze }
 import ./readouts { stride_rows }
-import ./reports { Contact, WalkLog }
-import ./tallies { Sample, Tally }
-import ./simulator { Delay, foot_of, GapMicros, lose_step, second, SimulatedShoe, Workout }
+import ./reports { WalkLog }
+import ./tallies { Tally }
+import ./simulator {
+  Delay, foot_of, GapMicros, lose_step, mistime, second, SimulatedShoe, steady_lap, Workout,
+}
 
 fn strides_of(log: WalkLog) -> List<Stride> { analyze(log).strides }
 
@@ -119,143 +121,11 @@ test "until both shoes have checked their clocks, every stride is undecided" {
     == List.filled(6, Verdict.undecided(:no_clock))
 }
 
-test "a tally counts each kind of verdict" {
-  log = log_of([-30_000, 20_000, 1_000, -10_000, -20_000, 0])
-  tally = Tally.of(strides_of(log))
-  expect (tally.grounded, tally.airborne, tally.undecided) == (3, 1, 2)
-
-  // The first stride and the last two each lack a contact.
-  expect tally.complete is Sample { grounded: 1, airborne: 1, too_close: 1, .. }
-}
-
-test "the gap for both legs is between the legs', and a lopsided network doesn't move it" {
-  var workout = Workout.with_realistic_shoes()
-  workout.right = SimulatedShoe { out: each(1_000, 15_000), back: 1_000 }
-  workout.lap_at(250, 30, -10)
-  expect Tally.of(strides_of(workout.log())).complete.gap_of_both_legs() is some(gap)
-    and 9_950 < gap < 10_050
-}
-
-// ## Wild times
-
-// The gap is in milliseconds. The shoes' zeros leave room for a time that's far too early.
-fn steady_lap(steps: Int, gap: Int) -> WalkLog {
-  var workout = Workout.with_shoes([1_000; 4])
-  for foot in Foot.all { workout.shoe(foot).clock.zero = 1_000 * second }
-  workout.walk(steps, gap)
-  workout.end_lap()
-  workout.log()
-}
-
-// Moves each end of a reported contact by this many microseconds.
-fn mistime(edit log: WalkLog, step: Int, touchdown: Int, liftoff: Int) {
-  edit contact = log.shoe(foot_of(step)).contacts[step / 2] else panic("the contact isn't lost")
-  contact = Contact { touchdown: contact.touchdown + touchdown, liftoff: contact.liftoff + liftoff }
-}
-
-test "a liftoff that's under 2 seconds late grounds no flight, though the next report is lost" {
-  var log = steady_lap(400, gap: 20)
-  mistime(edit log, 20, 0, 1_700_000)
-  lose_step(edit log, 22)
-  expect Tally.of(strides_of(log)).grounded == 0
-}
-
 test "a stride that's next to an untrusted contact is incomplete" {
   var log = steady_lap(40, gap: -20)
   mistime(edit log, 20, 900 * second, 900 * second)
   grounded = strides_of(log).filter(stride => stride.verdict is :grounded(_))
   expect names(grounded.filter(stride => not stride.is_complete)) == "L1 L10 R11 L20"
-}
-
-test "a touchdown that's inside its foot's previous contact grounds no flight" {
-  var log = steady_lap(400, gap: 20)
-  mistime(edit log, 20, -400_000, 0)
-  expect Tally.of(strides_of(log)).grounded == 0
-}
-
-test "a contact that's far too late spoils only its own strides, though the next report is lost" {
-  var log = steady_lap(400, gap: 20)
-  mistime(edit log, 20, 900 * second, 900 * second)
-  lose_step(edit log, 22)
-
-  // Six strides need one of those two contacts, and three are at the ends of the walk.
-  expect Tally.of(strides_of(log)).airborne == 400 - 6 - 3
-}
-
-fn is_out_of_order(contacts: [Contact?], at: Size) -> Bool {
-  contact = contacts[at] else return false
-  contacts[..at].any(report => report is some(other) and contact.touchdown < other.liftoff)
-    or contacts[at + 1..].any(report => report is some(other) and other.touchdown < contact.liftoff)
-}
-
-// Returns the verdicts in the order that the steps were really taken.
-fn verdicts_by_step(log: WalkLog) -> List<Verdict> {
-  strides_of(log)
-    .sorted_by(stride => 2 * stride.number + Int(stride.foot))
-    .map(stride => stride.verdict)
-}
-
-test "a wild contact that any report contradicts can only leave nearby strides undecided" {
-  errors = [-900_000, -2_600, -1_200, -400, 0, 400, 1_200, 2_600, 900_000].map(ms => ms * 1_000)
-  step = each(30, 31)
-  whole = steady_lap(60, gap: each(-20, 20))
-
-  // Any of the foot's three reports on each side may be lost.
-  for pattern in 0..64 {
-    var honest = copy whole
-    for bit, distance in [-3, -2, -1, 1, 2, 3] {
-      if ((pattern >> bit) & 1) == 1 { lose_step(edit honest, step + 2 * distance) }
-    }
-
-    expected = verdicts_by_step(honest)
-    for i, touchdown in errors {
-      for liftoff in errors[i..] {
-        var log = copy honest
-        mistime(edit log, step, touchdown, liftoff)
-        if not is_out_of_order(log.shoe(foot_of(step)).contacts, step / 2) { continue }
-
-        expect analyze(log).laps()[0].stopped == 0
-        for at, verdict in verdicts_by_step(log) {
-          expect verdict == expected[at] or ((at - step).abs() <= 10 and verdict.gap() is none)
-        }
-      }
-    }
-  }
-}
-
-test "two contacts in a row that are far too late don't spoil the rest of the walk" {
-  var log = steady_lap(400, gap: 20)
-  for step in [20, 22] { mistime(edit log, step, 900 * second, 900 * second) }
-  expect Tally.of(strides_of(log)).airborne == 400 - 6 - 3
-}
-
-// In seconds. It's further than the contacts around it could reach, even if half are lost.
-type FarOff = Int where 30 <= it <= 900
-type Burst = List<(FarOff, Bool, Bool)> where it.size <= 8
-
-test "a burst of up to eight contacts that are far off can only leave nearby strides undecided" (
-  burst: Burst,
-  foot: Foot,
-) {
-  var honest = steady_lap(400, gap: each(-20, 20))
-  var log = copy honest
-  first = 150 + Int(foot)
-  var step = first
-  for (seconds, is_early, is_next_lost) in burst {
-    error = if is_early { -seconds * second } else { seconds * second }
-    mistime(edit log, step, error, error)
-    step += 2
-    if is_next_lost {
-      lose_step(edit log, step)
-      lose_step(edit honest, step)
-      step += 2
-    }
-  }
-
-  expected = verdicts_by_step(honest)
-  for at, verdict in verdicts_by_step(log) {
-    expect verdict == expected[at] or (first - 4 <= at <= step and verdict.gap() is none)
-  }
 }
 
 // ## Contacts that a sensor misses

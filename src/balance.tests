@@ -1,8 +1,8 @@
 import ./analysis { analyze }
 import ./readouts { finding, leg_row }
 import ./reports { WalkLog }
-import ./verdicts { Limit, Verdict }
 import ./simulator { Delay, GapMs, Rate, SmallGapMs, Workout }
+import ./verdicts { Limit, Verdict }
 
 fn strides_of(foot: Foot, count: Size, verdict: Verdict) -> List<Stride> {
   List.filled_by(count, at => Stride {

@@ -35,7 +35,7 @@ pub type Clocks {
 }
 
 pub fn Clocks.new(log: WalkLog) -> Clocks {
-  // True checks of good clocks are paired truly, and never seem to contradict each other.
+  // True checks of good clocks give true syncs, and never seem to contradict each other.
   claim every instants: List<Instant> {
     if all_keep_time(instants, :normal)
         and are_true(log.left.checks, :left, instants)

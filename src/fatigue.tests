@@ -2,8 +2,8 @@ import random
 import ./analysis { analyze }
 import ./readouts { finding, lap_rows, pace_rows }
 import ./reports { Foot, WalkLog }
-import ./verdicts { Limit }
 import ./simulator { GapMs, lose_step, Rate, second, SmallGapMs, varied_laps, Workout }
+import ./verdicts { Limit }
 
 // Each lap has a pace, and a gap in milliseconds.
 fn walk_of(plan: [(Int, Int)]) -> WalkLog {

@@ -1,8 +1,8 @@
 import ./analysis { analyze }
 import ./readouts { finding, leg_row }
 import ./reports { WalkLog }
-import ./tallies { Tally }
 import ./simulator { Delay, Rate, SimulatedShoe, SmallGapMs, varied_laps, Workout }
+import ./tallies { Tally }
 import ./verdicts { Limit }
 
 fn sample(grounded: Size, airborne: Size, too_close: Size = 0) -> Sample {

@@ -7,7 +7,7 @@ import server/scenarios {
 }
 import ./readouts { rows_of }
 import ./reports { Foot, WalkLog }
-import ./simulator { Workout, second }
+import ./simulator { second, Workout }
 
 with scenarios
 

@@ -1,6 +1,6 @@
 import ./reports { Foot }
-import ./spans { Span }
 import ./simulator { second }
+import ./spans { Span }
 import ./strides { MixedInterval }
 
 // Every true gap is -20 ms. The right clock is an hour behind, and is placed `error` too late.

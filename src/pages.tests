@@ -4,10 +4,10 @@ import ./readouts {
   analysis_of, is_among, lap_rows, leg_rows, pace_rows, Row, rows_of, stride_rows,
 }
 import ./reports { Foot, Split, WalkLog }
+import ./simulator { foot_of, lose_step, second, Workout }
 import ./stride_list
 import ./summary
 import ./verdicts { Limit }
-import ./simulator { lose_step, second, Workout }
 
 type CloseGapMs = Int where -4 <= it <= 4  // Some of these are too close to call.
 type Tick = Int where 0 <= it <= 40
@@ -88,7 +88,7 @@ test "RUNS lists the runs that can be sifted from STRIDES" (seed: u32, limit: Li
   for step in 0..300 {
     gap = (limit else 0) + rng.below(30) - 6
     is_stop = rng.below(40) == 0
-    if is_stop { stops.push("{Foot.all[step % 2].letter}{step / 2 + 1}") }
+    if is_stop { stops.push("{foot_of(step).letter}{step / 2 + 1}") }
     workout.linger(if is_stop { 3 * second } else { 0 }, gap)
 
     // The second lap has no pace, and the last steps are in no lap.

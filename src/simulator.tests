@@ -1,5 +1,11 @@
 // The simulated athlete, shoes and collector that the tests share. Build a `Workout`, and its `log`
 // is what the shoes would report. Times are true ones, in microseconds, unless a comment says not.
+//
+// `Workout.steady` is a whole walk, which suits a test that spoils its clocks or checks. The other
+// starts have no steps yet, and differ only in their shoes:
+// - `Workout {}` has perfect ones, for exact answers.
+// - `Workout.with_realistic_shoes` and `Workout.on_a_slow_network` are a little less good.
+// - `Workout.with_shoes` takes any delays and drifts, such as drawn ones.
 import ./reports { Check, Contact, Foot, Meters, ShoeLog, Split, WalkLog }
 import ./strides { Stride }
 
@@ -13,6 +19,8 @@ pub type LongDelay = Int where 0 <= it <= 500_000
 pub type GapMs = Int where -60 <= it <= 60
 pub type SmallGapMs = Int where -30 <= it <= 30
 pub type GapMicros = Int where -60_000 <= it <= 60_000
+
+// ## Clocks and their checks
 
 pub data ClockJump { at: Int, size: Int }
 
@@ -48,7 +56,9 @@ pub fn SimulatedShoe.slow_checks(edit self, out: Int, back: Int, from: Int = 0, 
   @spells.push(Spell { from, to, delays: (out, back) })
 }
 
-// `Workout {}` hasn't started yet, every clock shows the true time, and the network takes no time.
+// ## Starting a workout
+
+// By default, every clock shows the true time, and the network takes no time.
 pub data Workout {
   left: SimulatedShoe = SimulatedShoe {},
   right: SimulatedShoe = SimulatedShoe {},
@@ -251,6 +261,8 @@ pub fn Workout.check(self, foot: Foot, exchange: Exchange) -> Check? {
 // The collector's runs are numbered from 1.
 pub fn Workout.run_at(self, time: Int) -> Int { 1 + @restarts.count(restart => restart <= time) }
 
+// ## Spoiling a log
+
 // Loses the report of one step's contact.
 pub fn lose_step(edit log: WalkLog, step: Int) { log.shoe(foot_of(step)).contacts[step / 2] = none }
 
@@ -259,6 +271,8 @@ pub fn mistime(edit log: WalkLog, step: Int, touchdown: Int, liftoff: Int) {
   edit contact = log.shoe(foot_of(step)).contacts[step / 2] else panic("the contact isn't lost")
   contact = Contact { touchdown: contact.touchdown + touchdown, liftoff: contact.liftoff + liftoff }
 }
+
+// ## Logs that several files use
 
 // One lap with one gap. The shoes' zeros leave room for a time that's far too early.
 pub fn steady_lap(steps: Int, gap: Int) -> WalkLog {
@@ -282,6 +296,8 @@ pub fn varied_laps(last_lost: Int) -> WalkLog {
 
   log
 }
+
+// ## Datagrams
 
 // Returns the datagrams that the two shoes would send. Each one's serial number is its index.
 pub fn datagrams(walk: Str, log: WalkLog) -> List<Text> {

@@ -1,10 +1,10 @@
 import ./analysis { analyze }
 import ./readouts { stride_rows }
 import ./reports { WalkLog }
-import ./tallies { Tally }
 import ./simulator {
   Delay, foot_of, GapMicros, lose_step, mistime, second, SimulatedShoe, steady_lap, Workout,
 }
+import ./tallies { Tally }
 
 fn strides_of(log: WalkLog) -> List<Stride> { analyze(log).strides }
 
@@ -86,7 +86,7 @@ test "at any limit, verdicts match the true gaps, and a higher one makes no more
   }
 }
 
-test "a long flight isn't unseen, even if the clocks pair it with a contact that had ended" {
+test "a long flight isn't unseen, even if the clocks measure it to a contact that had ended" {
   for delay in 0..=600_000 by 10_000 {
     var workout = Workout { right: SimulatedShoe { out: delay } }
     workout.lap_of(20, [90, 20])

@@ -26,6 +26,9 @@ pub fn Halves.of(walked: [Lap]) -> Halves {
 }
 
 fn Half.of(walked: [Lap]) -> Half {
+  // All that's claimed of a walk's bands holds of a half's.
+  claim result.bands == paces.bands(walked)
+
   strides = paces.strides_by_band(walked)
   Half { bands: paces.bands_of(strides), strides }
 }

@@ -6,6 +6,8 @@
 // - `is_on_side_of` says whether a sync may be used to place a reading.
 // - `may_have_jumped_in_contact` says whether a right contact is lost to a jump.
 // - `may_have_jumped_in_lap` says whether a lap's pace is.
+//
+// A reading can be lost with no jump revealed, too. `is_disputed`, in disputes.stet, decides that.
 part of clocks
 
 // A jump may have come at any time from one side's last check until the next side's first.

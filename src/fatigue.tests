@@ -1,8 +1,8 @@
 import random
 import ./analysis { analyze }
 import ./readouts { finding, lap_rows, pace_rows }
-import ./reports { Foot, WalkLog }
-import ./simulator { GapMs, lose_step, Rate, second, SmallGapMs, varied_laps, Workout }
+import ./reports { Foot, Split, WalkLog }
+import ./simulator { GapMs, lose_step, Rate, second, SmallGapMs, step_of, varied_laps, Workout }
 import ./verdicts { Limit }
 
 // Each lap has a pace, and a gap in milliseconds.
@@ -186,14 +186,27 @@ test "legs that each keep one gap have no fatigue, whatever is slow or lost" (
   expect not finding(log, "Fatigue:", over: limit).contains("move")
 }
 
+// Both legs' gaps change at halfway.
+fn tiring(gaps: [Int], change: Int, seed: u32) -> Workout {
+  var rng = random.new(seed), workout = Workout.steady(400)
+  workout.set_gaps(step => gaps[step % 2] + if step < 800 { 0 } else { change })
+  workout.spoil_checks(edit rng, slowest: 20_000)
+  workout
+}
+
 test "a change in gaps is found at its true size, however lopsided the checks turn" (
   gaps: [GapMs; 2],
   change: GapMs,
   seed: u32,
 ) {
-  var rng = random.new(seed), workout = Workout.steady(400)
-  workout.set_gaps(step => gaps[step % 2] + if step < 800 { 0 } else { change })
-  workout.spoil_checks(edit rng, slowest: 20_000)
+  var workout = tiring(gaps, change, seed)
+
+  // With splits that are half a step late, each half has just its own strides.
+  late = each(0, workout.step_time / 2)
+  for edit lap in workout.laps {
+    lap = Split { ..lap, start: lap.start + late, end: lap.end + late }
+  }
+
   var log = workout.log()
 
   // If every fifth step is lost, no two complete strides are next to each other.
@@ -203,6 +216,17 @@ test "a change in gaps is found at its true size, however lopsided the checks tu
 
   halves = Halves.of(analyze(log).laps())
   if (halves.first.bands + halves.second.bands).all(band => band.tally.complete.is_enough()) {
-    expect halves.gap_growth() is some(micros) and (micros - 1_000 * change).abs() < 50
+    // A stride from before the change may lift after the split. Its match then has half of the
+    // change, and can tip a median, as in the next test.
+    has_stray = late == 0
+      and halves.second.strides[250].any(stride => stride.is_complete and step_of(stride) < 800)
+    ends = [1_000 * change, if has_stray { 500 * change } else { 1_000 * change }].sorted()
+    expect halves.gap_growth() is some(micros) and ends[0] - 50 < micros < ends[1] + 50
   }
+}
+
+// README.md lists this limit. Here slow checks divide the left's gaps into two kinds.
+test "one stride from before a change can tip a tied median, and make the change seem smaller" {
+  expect finding(tiring([0, -3], change: -3, seed: 8).log(), "Fatigue:")
+    == "At the same pace, gaps move 2.5 ms away from flight in the 2nd half."
 }
